@@ -1,0 +1,99 @@
+// Works out the scattering angle of each pixel, and from it the pixel's profile bin.
+//
+// An angle 2θ is expressed as q = 4π sin(θ) / wavelength, in 1/Å. Crystal planes that are d apart
+// make a ring at q = 2π / d on any instrument.
+import json { Json }
+import math { tau }
+import parallel
+
+// The range is far wider than any instrument needs. It keeps the products of these numbers finite.
+pub type Positive = F64 where 1e-9 <= it <= 1e9, "must be from 1e-9 to 1e9"
+
+type Coordinate = F64 where -1e9 <= it <= 1e9, "must be from -1e9 to 1e9"
+type Tilt = F64 where -90.0 < it < 90.0, "must be between -90 and 90"
+
+// A flat detector with square pixels. The first pixel's center is at x = 0.5, y = 0.5.
+pub data Geometry is Json {
+  wavelength_angstrom: Positive,
+  distance_mm: Positive,  // Along the beam, from the sample to the detector's plane.
+  pixel_size_mm: Positive,
+  beam_x_pixels: Coordinate,
+  beam_y_pixels: Coordinate,
+  tilt_degrees: Tilt = 0.0,
+  tilt_direction_degrees: F64 = 0.0,  // The side that leans away: 0 for +x, and 90 for +y.
+}
+
+// Stands for a pixel that's masked or out of range.
+pub const no_bin: u16 = 65_535
+
+// Bins of equal width. Each has its lower edge, and not its upper one.
+pub data Axis is Json { q_min: F64, q_max: Positive, bins: BinCount }
+  where 0.0 <= q_min < q_max, "q_min must be at least 0, and below q_max"
+
+type BinCount = Int where 1 <= it <= no_bin
+
+pub fn Axis.bin_width(self) -> F64 { (@q_max - @q_min) / F64(@bins) }
+
+pub fn Axis.center(self, bin: Int) -> F64 { @q_min + (F64(bin) + 0.5) * @bin_width() }
+
+pub inline fn Axis.bin_of(self, q: F64) -> u16 {
+  claim if @q_min <= q < @q_max { result < @bins } else { result == no_bin }
+
+  // Rounding can carry a q just under q_max past the last bin, which is where it belongs.
+  bin = ((q - @q_min) / @bin_width()).to_int_clamped(0, @bins - 1)
+  if (@q_min <= q) & (q < @q_max) { u16(bin) } else { no_bin }
+}
+
+// What's known of each pixel before any image is read, row by row.
+pub data PixelMap {
+  bins: List<u16>,
+
+  // Makes up for a pixel's distance and slant. It's the solid angle of a pixel that faces the
+  // sample at the beam's center, divided by this one's.
+  weights: List<F32>,
+} where bins.size == weights.size
+
+pub fn map_pixels(geometry: Geometry, axis: Axis, width: Size, height: Size) -> PixelMap {
+  rows = parallel.filled_by(height, row => map_row(geometry, axis, row, width))
+  var bins = List<u16>(), weights = List<F32>()
+  for row in rows {
+    bins.extend(row.bins)
+    weights.extend(row.weights)
+  }
+
+  PixelMap { bins, weights }
+}
+
+// This works in F64, so that rounding almost never decides which side of a bin's edge a pixel is
+// on.
+simd fn map_row(geometry: Geometry, axis: Axis, row: Int, width: Size) -> PixelMap {
+  tilt = geometry.tilt_degrees.to_radians()
+  direction = geometry.tilt_direction_degrees.to_radians()
+  (tilt_cos, tilt_sin) = (tilt.cos(), tilt.sin())
+  (direction_cos, direction_sin) = (direction.cos(), direction.sin())
+  wavenumber = tau / geometry.wavelength_angstrom
+  foreshortening = 1.0 / tilt_cos
+
+  // Lengths are in units of the detector's distance.
+  pitch = geometry.pixel_size_mm / geometry.distance_mm
+  y = (F64(row) + 0.5 - geometry.beam_y_pixels) * pitch
+
+  var bins = List.filled(width, u16(0)), weights = List.filled(width, F32(0))
+  for column in 0..width {
+    x = (F64(column) + 0.5 - geometry.beam_x_pixels) * pitch
+    up_slope = x * direction_cos + y * direction_sin
+    along_hinge = y * direction_cos - x * direction_sin
+    across_hinge = up_slope * tilt_cos
+    depth = 1.0 + up_slope * tilt_sin
+    radius_squared = across_hinge * across_hinge + along_hinge * along_hinge
+    path = (radius_squared + depth * depth).sqrt()
+
+    // The chord between the directions of the beam and the scattered ray is 2 sin(θ), so the loop
+    // needs no trigonometry.
+    chord = (radius_squared + (path - depth) * (path - depth)).sqrt() / path
+    bins[column] = axis.bin_of(wavenumber * chord)
+    weights[column] = F32(path * path * path * foreshortening)
+  }
+
+  PixelMap { bins, weights }
+}
