@@ -1,0 +1,243 @@
+// Reads uncompressed grayscale TIFF images a block at a time, so that pixels stay in the cache.
+//
+// A `read` function fills a buffer from an offset in the file, and returns how many bytes it got.
+must not panic
+
+import cursor { ByteOrder }
+
+pub table Problem | message: Str {
+  not_tiff        | "isn't a TIFF image"
+  truncated       | "is cut short"
+  damaged         | "has a damaged TIFF directory"
+  compressed      | "is compressed, and only uncompressed TIFF can be read"
+  tiled           | "is stored in tiles, and only strips can be read"
+  several_images  | "holds more than one image"
+  unusual_pixels  | "isn't grayscale, with pixels of type uint16, uint32, int32 or float32"
+}
+
+pub type PixelType = uint16 | uint32 | int32 | float32
+
+fn PixelType.size(self) -> Size {
+  if self is :uint16 { 2 } else { 4 }
+}
+
+// Bytes of the file that hold pixels. Strips that follow one another make one extent.
+data Extent { offset: u32, size: Size }
+
+pub type Layout {
+  pub readonly width: u32,
+  pub readonly height: u32,
+  pixel_type: PixelType,
+  order: ByteOrder,
+  extents: List<Extent>,
+}
+
+table Tag           | number: u16 {
+  width             | 256
+  height            | 257
+  bits_per_sample   | 258
+  compression       | 259
+  strip_offsets     | 273
+  samples_per_pixel | 277
+  rows_per_strip    | 278
+  strip_sizes       | 279
+  tile_width        | 322
+  sample_format     | 339
+}
+
+const entry_size = 12
+
+type Directory { order: ByteOrder, values: Map<Tag, List<u32>> }
+
+pub fn read_layout<E>(file_size: Size, read: fn(Int, edit [u8]) -> Int fails E) -> Layout {
+  directory = read_directory(file_size, read)
+  if directory.number(:compression, default: 1) != 1 { fail Problem.compressed }
+  if directory.values.has(:tile_width) { fail Problem.tiled }
+  pixel_type = directory.pixel_type()
+  (width, height) = (directory.number(:width), directory.number(:height))
+  if width == 0 or height == 0 { fail Problem.damaged }
+
+  // Callers allocate memory for each pixel, so a small file mustn't pass for a huge image.
+  row_size = Int(width) * pixel_type.size()
+  if row_size > file_size / height { fail Problem.truncated }
+
+  extents = directory.extents(row_size, height, file_size)
+  Layout { width, height, pixel_type, order: directory.order, extents }
+}
+
+fn read_directory<E>(file_size: Size, read: fn(Int, edit [u8]) -> Int fails E) -> Directory {
+  if file_size < 8 { fail Problem.not_tiff }
+  header = read_bytes(0, 8, file_size, read)
+  order: ByteOrder = match header {
+    ['I', 'I', 42, 0, ..] => :little
+    ['M', 'M', 0, 42, ..] => :big
+    else => fail Problem.not_tiff
+  }
+
+  start = Int(load32(header, 4, order))
+  count = Int(load16(read_bytes(start, 2, file_size, read), 0, order))
+  entries = read_bytes(start + 2, count * entry_size + 4, file_size, read)
+  if load32(entries, count * entry_size, order) != 0 { fail Problem.several_images }
+
+  var values = Map<Tag, List<u32>>()
+  for index in 0..count {
+    entry = entries[index * entry_size..(index + 1) * entry_size]
+    tag = Tag.all.first_where(known => known.number == load16(entry, 0, order)) else continue
+    if values.has(tag) { fail Problem.damaged }
+    values[tag] = read_values(entry, order, file_size, read)
+  }
+
+  Directory { order, values }
+}
+
+// An entry has a tag, a type, a count, and then the values if they fit, or else their offset.
+fn read_values<E>(
+  entry: [u8],
+  order: ByteOrder,
+  file_size: Size,
+  read: fn(Int, edit [u8]) -> Int fails E,
+) -> List<u32> {
+  require entry.size == entry_size
+
+  is_short = match load16(entry, 2, order) {
+    3 => true
+    4 => false
+    else => fail Problem.damaged
+  }
+
+  count = Int(load32(entry, 4, order))
+  size = if is_short { 2 * count } else { 4 * count }
+  bytes = if size <= 4 {
+    copy entry[8..8 + size]
+  } else {
+    read_bytes(load32(entry, 8, order), size, file_size, read)
+  }
+
+  List.filled_by(count, i => {
+    if is_short { u32(load16(bytes, 2 * i, order)) } else { load32(bytes, 4 * i, order) }
+  })
+}
+
+fn read_bytes<E>(
+  offset: Size,
+  size: Size,
+  file_size: Size,
+  read: fn(Int, edit [u8]) -> Int fails E,
+) -> List<u8> {
+  claim if succeeds { result.size == size }
+
+  if offset + size > file_size { fail Problem.truncated }
+  var bytes = List.filled(size, u8(0))
+  if read(offset, edit bytes) != size { fail Problem.truncated }
+  bytes
+}
+
+inline fn load16(bytes: [u8], at: Size, order: ByteOrder) -> u16 {
+  require at + 2 <= bytes.size
+
+  if order is :little { bytes.load_le16(at) } else { bytes.load_be16(at) }
+}
+
+inline fn load32(bytes: [u8], at: Size, order: ByteOrder) -> u32 {
+  require at + 4 <= bytes.size
+
+  if order is :little { bytes.load_le32(at) } else { bytes.load_be32(at) }
+}
+
+fn Directory.number(self, tag: Tag, default: u32? = none) -> u32 {
+  values = @values.get(tag) else return (default else fail Problem.damaged)
+  [value] = values else fail Problem.damaged
+  value
+}
+
+fn Directory.pixel_type(self) -> PixelType {
+  if @number(:samples_per_pixel, default: 1) != 1 { fail Problem.unusual_pixels }
+  match (@number(:bits_per_sample, default: 1), @number(:sample_format, default: 1)) {
+    (16, 1) => :uint16
+    (32, 1) => :uint32
+    (32, 2) => :int32
+    (32, 3) => :float32
+    else => fail Problem.unusual_pixels
+  }
+}
+
+fn Directory.extents(self, row_size: Size, height: u32, file_size: Size) -> List<Extent> {
+  offsets = @values.get(:strip_offsets) else fail Problem.damaged
+  sizes = @values.get(:strip_sizes) else fail Problem.damaged
+  if sizes.size != offsets.size { fail Problem.damaged }
+  rows_per_strip = @number(:rows_per_strip, default: height)
+
+  var extents = List<Extent>(), rows_left = height
+  for strip, offset in offsets {
+    rows = min(rows_left, rows_per_strip)
+    rows_left -= rows
+    size = u32.of(i128(rows) * row_size) else fail Problem.damaged
+    if size == 0 or size > sizes[strip] { fail Problem.damaged }
+
+    // Only a last strip with fewer rows may be padded. Otherwise the image's width is wrong.
+    if size < sizes[strip] and (rows == rows_per_strip or strip == 0) { fail Problem.damaged }
+    if Int(offset) + size > file_size { fail Problem.truncated }
+
+    if extents.last() is some(last) and last.offset + last.size == offset {
+      extents[extents.size - 1].size += size
+    } else {
+      extents.push(Extent { offset, size })
+    }
+  }
+
+  if rows_left > 0 { fail Problem.damaged }
+  extents
+}
+
+// A block and what's worked out from it fit in a core's second-level cache.
+const block_pixels = 16_384
+
+// Passes the image to `visit` in order, as blocks of counts. A pixel that the detector flagged as
+// dead, saturated or in a gap is NaN.
+pub fn Layout.each_block<E>(self, read: fn(Int, edit [u8]) -> Int fails E, visit: fn([F32])) {
+  pixel_size = @pixel_type.size()
+  var bytes = List.filled(block_pixels * pixel_size, u8(0))
+  var counts = List.filled(block_pixels, F32(0))
+  for extent in @extents {
+    for done in 0..extent.size by bytes.size {
+      pixels = min((extent.size - done) / pixel_size, block_pixels)
+      size = pixels * pixel_size
+      if read(extent.offset + done, edit bytes[..size]) != size { fail Problem.truncated }
+      if @order is :big { swap_byte_order(@pixel_type, edit bytes[..size]) }
+      decode(@pixel_type, bytes[..size], edit counts[..pixels])
+      visit(counts[..pixels])
+    }
+  }
+}
+
+simd fn swap_byte_order(pixel_type: PixelType, edit bytes: [u8]) {
+  if pixel_type is :uint16 {
+    for i in 0..bytes.size / 2 { bytes.store_le16(2 * i, bytes.load_be16(2 * i)) }
+  } else {
+    for i in 0..bytes.size / 4 { bytes.store_le32(4 * i, bytes.load_be32(4 * i)) }
+  }
+}
+
+// Pilatus detectors flag a pixel with a negative count, and Eigers with the largest that fits.
+simd fn decode(pixel_type: PixelType, bytes: [u8], edit counts: [F32]) {
+  require bytes.size == counts.size * pixel_type.size()
+
+  match pixel_type {
+    :uint16 => for i in 0..counts.size {
+      count = bytes.load_le16(2 * i)
+      counts[i] = if count == u16.max_value() { F32.nan() } else { F32(count) }
+    }
+    :uint32 => for i in 0..counts.size {
+      count = bytes.load_le32(4 * i)
+      counts[i] = if count == u32.max_value() { F32.nan() } else { F32(count) }
+    }
+    :int32 => for i in 0..counts.size {
+      count = i32.wrap(bytes.load_le32(4 * i))
+      counts[i] = if count < 0 { F32.nan() } else { F32(count) }
+    }
+    :float32 => for i in 0..counts.size {
+      count = F32.from_bits(bytes.load_le32(4 * i))
+      counts[i] = if count.is_finite() { count } else { F32.nan() }
+    }
+  }
+}
