@@ -55,3 +55,15 @@ pub fn bin(axis: Axis, at_q: F64) -> Int? {
 
   none
 }
+
+pub data Reading { count: F64, exposure: F64 }
+
+pub fn corrected(sample: Reading, background: Reading, pixel_weight: F64) -> F64 {
+  (sample.count / sample.exposure - background.count / background.exposure) * pixel_weight
+}
+
+// The subtraction can leave almost nothing, so the tolerance is relative to what went into it.
+pub fn tolerance(sample: Reading, background: Reading, pixel_weight: F64) -> F64 {
+  rates = sample.count.abs() / sample.exposure + background.count.abs() / background.exposure
+  1e-6 * rates * pixel_weight
+}

@@ -1,0 +1,92 @@
+import random
+import ./plain { Reading }
+
+// From this far away, a few pixels all have a weight of 1, and fall in the first bin.
+fn distant_detector(pixels: Size) -> Detector {
+  placement = Geometry {
+    wavelength_angstrom: 1.0,
+    distance_mm: 1e6,
+    pixel_size_mm: 0.1,
+    beam_x_pixels: 0.0,
+    beam_y_pixels: 0.0,
+  }
+
+  Detector(placement, Axis { q_min: 0.0, q_max: 1.0, bins: 2 }, pixels, 1)
+}
+
+fn bins_of(counts: [F32], exposure: Positive = 1.0) -> List<Bin> {
+  detector = distant_detector(counts.size)
+  var gatherer = Gatherer(detector, exposure)
+  gatherer.add(counts)
+  gatherer.finish().bins
+}
+
+test "even pixels have the noise of their count, and an empty bin has no intensity" {
+  expect bins_of([100.0, 100.0, F32.nan(), 100.0, 100.0], exposure: 2.0) == [
+    Bin { pixels: 4, intensity: Intensity { mean: 50.0, noise: 2.5 } },
+    Bin { pixels: 0, intensity: none },
+  ]
+}
+
+test "a hot pixel adds as much noise as intensity" {
+  expect bins_of([0.0, 4000.0, 0.0, 0.0])[0].intensity == Intensity { mean: 1000.0, noise: 1000.0 }
+}
+
+expect bins_of([9.0])[0].intensity == Intensity { mean: 9.0, noise: 3.0 }
+expect bins_of([3e38], exposure: 0.1) fails Overflow {}
+
+data Pixel { count: u16?, background: u16?, is_masked: Bool }
+
+fn any_pixel(edit rng: random.Rng) -> Pixel {
+  Pixel {
+    count: if rng.chance(0.1) { none } else { u16(rng.below(60_000)) },
+    background: if rng.chance(0.1) { none } else { u16(rng.below(60_000)) },
+    is_masked: rng.chance(0.2),
+  }
+}
+
+fn as_read(count: u16?) -> F32 { count.map(n => F32(n)) else F32.nan() }
+
+test "each bin has exactly its unmasked pixels, however the image is cut into blocks" (seed: u32) {
+  var rng = random.new(seed)
+  (width, height) = (rng.between(1, 40), rng.between(1, 20))
+  placement = Geometry {
+    wavelength_angstrom: 1.0,
+    distance_mm: 80.0,
+    pixel_size_mm: 1.0,
+    beam_x_pixels: 30.0 * rng.float(),
+    beam_y_pixels: 20.0 * rng.float(),
+    tilt_degrees: 40.0 * rng.float(),
+    tilt_direction_degrees: 360.0 * rng.float(),
+  }
+
+  axis = Axis { q_min: 0.3, q_max: 1.5, bins: rng.between(1, 30) }
+  pixels = List.filled_by(width * height, _ => any_pixel(edit rng))
+  var detector = Detector(placement, axis, width, height)
+  detector.apply_mask(pixels.map(pixel => F32(Int(pixel.is_masked))))
+  detector.set_background(pixels.map(pixel => as_read(pixel.background)), 7.0)
+  var gatherer = Gatherer(detector, 0.3)
+  for block in pixels.chunks(rng.between(1, 300)) {
+    gatherer.add(block.map(pixel => as_read(pixel.count)))
+  }
+
+  var expected = List.filled(axis.bins, List<F64>()), tolerances = List.filled(axis.bins, 0.0)
+  for index, pixel in pixels {
+    if pixel.is_masked { continue }
+    (column, row) = (index % width, index / width)
+    bin = plain.bin(axis, plain.q(placement, column, row)) else continue
+    sample = Reading { count: F64(pixel.count else continue), exposure: 0.3 }
+    background = Reading { count: F64(pixel.background else continue), exposure: 7.0 }
+    weight = plain.weight(placement, column, row)
+    expected[bin].push(plain.corrected(sample, background, weight))
+    tolerances[bin] += plain.tolerance(sample, background, weight)
+  }
+
+  bins = gatherer.finish().bins
+  expect bins.map(bin => bin.pixels) == expected.map(values => Int(values.size))
+  for index, bin in bins {
+    expect (bin.intensity is none) == (bin.pixels == 0)
+    intensity = bin.intensity else continue
+    expect (intensity.mean * F64(bin.pixels)).is_near(expected[index].sum(), tolerances[index])
+  }
+}
