@@ -23,6 +23,12 @@ pub data Geometry is Json {
   tilt_direction_degrees: F64 = 0.0,  // The side that leans away: 0 for +x, and 90 for +y.
 }
 
+// Returns none for a q that the wavelength can't reach.
+pub fn Geometry.two_theta_degrees(self, q: F64) -> F64? {
+  theta_sin = q * @wavelength_angstrom / (2.0 * tau)
+  if theta_sin <= 1.0 { 2.0 * theta_sin.asin().to_degrees() } else { none }
+}
+
 // Stands for a pixel that's masked or out of range.
 pub const no_bin: u16 = 65_535
 
