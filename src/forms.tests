@@ -1,0 +1,117 @@
+import math { tau }
+import ./butter { Gaussian, halo, profile_of }
+
+fn form(name: Str, spacings: [F64]) -> Form {
+  Form { name, main: tau / spacings[0], required: spacings[1..].map(spacing => tau / spacing) }
+}
+
+const cocoa: List<Form> = [
+  form("I", [4.19, 3.70]),
+  form("II", [4.24]),
+  form("III", [4.25, 3.86]),
+  form("IV", [4.35, 4.15]),
+  form("V", [4.58, 3.98, 3.87, 3.75, 3.67]),
+  form("VI", [4.59, 3.86, 3.70]),
+]
+
+fn rings_of(name: Str, area: F64) -> List<Gaussian> {
+  found = cocoa.first_where(known => known.name == name) else panic("it's one of the six")
+  found.required.map(q => Gaussian { q, area: area / 3.0 }) + [Gaussian { q: found.main, area }]
+}
+
+fn findings_in(rings: List<Gaussian>, forms: [Form] = cocoa) -> Findings {
+  identify(profile_of(rings + [halo]), forms, butter.search)
+}
+
+fn names_in(rings: List<Gaussian>, forms: [Form] = cocoa) -> List<Text> {
+  findings_in(rings, forms).groups.map(group => group.forms.map(i => forms[i].name).join("/"))
+}
+
+fn named_in_pure(name: Str) -> Text { names_in(rings_of(name, 3.0)).join(" ") }
+
+test named_in_pure {
+  "I"   => "I"
+  "II"  => "II"
+  "III" => "II/III"  // Form III's main ring would hide form II's only one.
+  "IV"  => "IV"
+  "V"   => "V"
+  "VI"  => "VI"
+}
+
+expect names_in([]) == []
+
+test "a form that lacks any one of its required rings isn't named" {
+  var rings = rings_of("V", 3.0)
+  rings.remove(each(0..5))
+  expect findings_in(rings).verdicts.all(found => found is :absent)
+}
+
+test "separate forms share the strength by their main rings" {
+  rings = rings_of("IV", 2.0) + rings_of("V", 6.0)
+  expect names_in(rings) == ["IV", "V"]
+  findings = findings_in(rings)
+  expect findings.share(findings.groups[0]).is_near(0.25, 0.01)
+}
+
+test "forms with the same main ring are reported together, and it counts once" {
+  rings = rings_of("III", 4.0)
+  expect findings_in(rings).groups is [group] and group.strength.is_near(4.0, 0.15)
+}
+
+test "an optional ring needn't be seen, but joins its form to one whose main ring it overlaps" {
+  forms = [Form { name: "A", main: 1.2, optional: [1.61] }, Form { name: "B", main: 1.6 }]
+  (a, b) = (Gaussian { q: 1.2, area: 1.0 }, Gaussian { q: 1.6, area: 1.0 })
+  expect names_in([a], forms) == ["A"]
+  expect names_in([a, b], forms) == ["A/B"]
+}
+
+test "a hidden ring leaves a form unmeasured, unless another of its rings is missing" {
+  var profile = profile_of(rings_of("V", 3.0))
+  butter.mask_bin(edit profile, tau / 3.87)
+  expect identify(profile, cocoa, butter.search).verdicts
+    == [:absent, :absent, :absent, :absent, :unmeasured, :absent]
+}
+
+// With only six places for a ring, far apart, forms often share one.
+type Place = Int where 0 <= it < 6
+data Sketch { main: Place, required: Place?, optional: Place? }
+type Sketches = List<Sketch> where it.size <= 7
+
+fn q_at(place: Int) -> F64 { 1.201 + 0.1 * F64(place) }
+
+fn Sketch.has(self, place: Place) -> Bool {
+  @main == place or @required == place or @optional == place
+}
+
+test "groups match a plain model" (sketches: Sketches, is_dark: [Bool; 6]) {
+  forms = sketches.map(sketch => Form {
+    name: "",
+    main: q_at(sketch.main),
+    required: if sketch.required is some(place) { [q_at(place)] } else { [] },
+    optional: if sketch.optional is some(place) { [q_at(place)] } else { [] },
+  })
+
+  rings =
+    List.filled_by(6, place => Gaussian { q: q_at(place), area: F64(Int(not is_dark[place])) })
+
+  // The model grows each group from its first form, until nothing else touches it.
+  var left = List.filled_by(sketches.size, i => Int(i)), expected = List<List<Int>>()
+  left.retain(i => not is_dark[sketches[i].main])
+  left.retain(i => not (sketches[i].required is some(place) and is_dark[place]))
+  while not left.is_empty() {
+    var group: List<Int> = [left.remove(0)]
+    while left.find_where(i => group.any(j => touch(sketches[i], sketches[j]))) is some(at) {
+      group.push(left.remove(at))
+    }
+
+    expected.push(group.sorted())
+  }
+
+  groups = identify(profile_of(rings), forms, butter.search).groups
+  expect groups.map(group => group.forms) == expected
+  for group in groups {
+    expect group.strength.is_near(F64(Set.of(group.forms.map(i => sketches[i].main)).size), 0.05)
+  }
+}
+
+fn touch(a: Sketch, b: Sketch) -> Bool { a.has(b.main) or b.has(a.main) }
