@@ -1,0 +1,39 @@
+const rings_header = "form,d_angstrom,role\n"
+const series_header = "image,time_s,exposure_s\n"
+
+test "a form's rings are collected from anywhere in the table" {
+  expect parse_forms("{rings_header}V,4,required\nII, 2 ,main\nV,1,main\nV,8,optional\n") == [
+    Form { name: "V", main: tau, required: [tau / 4.0], optional: [tau / 8.0] },
+    Form { name: "II", main: tau / 2.0 },
+  ]
+}
+
+test "a form has exactly one main ring" {
+  expect parse_forms("{rings_header}V,4,optional\n") fails Invalid {
+    reason: "form V needs one main ring, but has 0",
+  }
+
+  expect parse_forms("{rings_header}V,4,main\nV,5,main\n") fails Invalid {
+    reason: "form V needs one main ring, but has 2",
+  }
+}
+
+test "a bad ring is refused" {
+  row = each("", "V,0,main", "V,-4,main", "V,nan,main", "V,4,strong", ",4,main", "V/VI,4,main")
+  expect parse_forms("{rings_header}{row}\n") fails Invalid { .. }
+}
+
+test "a series may leave out its temperatures" {
+  frame = Frame { image: "a.tif", time_s: 1.5, exposure_s: 2.0, temperature_c: none }
+  expect parse_series("{series_header}a.tif,1.5,2\n") == [frame]
+  expect parse_series("temperature_c,{series_header}-4,a.tif,1.5,2\n,a.tif,1.5,2\n")
+    == [Frame { ..frame, temperature_c: -4.0 }, frame]
+}
+
+test "a series that's empty, unexposed or out of order is refused" {
+  expect parse_series(series_header) fails Invalid { reason: "has no rows" }
+  expect parse_series("{series_header}a.tif,0,0\n") fails Invalid { .. }
+  expect parse_series("{series_header}a.tif,5,1\nb.tif,4,1\n") fails Invalid {
+    reason: "b.tif is earlier than the image above it",
+  }
+}
