@@ -1,0 +1,21 @@
+import ./peaks { Peak }
+
+const named = Verdict.named(Peak { q: 1.5, strength: 1.0, noise: 0.1 })
+
+// The events of one form, with a dot for an image that has none.
+fn history(verdicts: [Verdict]) -> Text {
+  frame = Frame { image: "a.tif", time_s: 0.0, exposure_s: 1.0, temperature_c: none }
+  findings = verdicts.map(verdict => Findings { verdicts: [:absent, verdict], groups: [] })
+  entries = follow(List.filled(verdicts.size, frame), findings)
+  expect entries.all(entry => entry.events[0] is none)
+  entries.map(entry => if entry.events[1] is some(change) { change.name } else { "." }).join(" ")
+}
+
+test history {
+  []                                        => ""
+  [named, named]                            => "appeared ."
+  [:absent, named, :absent, :absent, named] => ". appeared disappeared . appeared"
+  [named, :unmeasured, named]               => "appeared unmeasured ."
+  [named, :unmeasured, :absent]             => "appeared unmeasured disappeared"
+  [:unmeasured, :absent]                    => "unmeasured ."
+}
