@@ -1,13 +1,18 @@
 // Reads the researcher's files. Every failure names the file that's at fault.
 import io
 import json { Json }
+import ./forms { Form }
 import ./geometry { Axis, Geometry, Positive }
+import ./peaks { Search }
 import ./profile { Detector, Gatherer, Overflow, Profile }
+import ./tables { Frame }
 import ./tiff
 
 pub data BadInput { file: Text, reason: Text }
 
-pub data Setup is Json { geometry: Geometry, profile: Axis }
+pub data Setup is Json { geometry: Geometry, profile: Axis, search: Search }
+  where search.suits(profile),
+    "ring_width must span from 3 bins to the whole profile, and ring_tolerance at least 1 bin"
 
 pub fn read_setup(path: Path) -> Setup {
   file = io.open(path)
@@ -15,7 +20,27 @@ pub fn read_setup(path: Path) -> Setup {
   json.decode_strict<Setup>(contents) catch e { fail BadInput { file: file.name, reason: "{e}" } }
 }
 
+pub fn read_forms(path: Path) -> List<Form> { read_table(path, tables.parse_forms) }
+
+pub fn read_series(folder: Path) -> List<Frame> {
+  read_table("{folder}/series.csv", tables.parse_series)
+}
+
+fn read_table<T: Owned>(path: Path, parse: fn(Str) -> List<T> fails tables.Invalid) -> List<T> {
+  file = io.open(path)
+  text = file.read_all().into_text() else fail file.error(:not_utf8)
+  parse(text) catch e { fail BadInput { file: file.name, reason: e.reason } }
+}
+
 pub data Exposure { image: Path, seconds: Positive }
+
+pub fn exposure_of(frame: Frame, folder: Path) -> Exposure {
+  image = folder.resolve_inside(frame.image) catch _ {
+    fail BadInput { file: frame.image, reason: "isn't a file inside the series' folder" }
+  }
+
+  Exposure { image, seconds: frame.exposure_s }
+}
 
 // The detector takes its size from `first_image`.
 pub fn read_detector(

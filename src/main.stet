@@ -1,14 +1,17 @@
 import cli
+import cores
 import io
 import system
+import ./forms
 import ./geometry { Positive }
 import ./inputs { BadInput, Exposure, Setup }
 import ./profile { Detector }
 import ./report
+import ./timeline
 
 // Corrects X-ray ring images of cooling cocoa butter, and follows its crystal forms.
 data Options {
-  setup: cli.File,                 // JSON with the instrument's geometry and the profile's bins
+  setup: cli.File,                 // JSON with the geometry, the bins and the rings' width
   mask: cli.File?,                 // leave out the pixels that aren't 0 in this image
   background: cli.File?,           // subtract this image of the empty sample holder
   background_exposure: Positive?,  // how long the background was exposed
@@ -18,7 +21,13 @@ data Options {
     "--background and --background-exposure go together"
 
 type Command =
-  | profile(image: cli.File, ProfileOptions)  // print one image's profile, as CSV
+  | timeline(folder: cli.File, TimelineOptions)  // follow the images in FOLDER/series.csv
+  | profile(image: cli.File, ProfileOptions)     // print one image's profile, as CSV
+
+data TimelineOptions {
+  rings: cli.File,  // CSV with each form's reference rings
+  csv: Bool,        // print CSV instead of a table
+}
 
 data ProfileOptions {
   exposure: Positive,  // how long the image was exposed
@@ -48,12 +57,28 @@ fn main() -> u8 {
 fn run(options: Options) -> Text {
   setup = inputs.read_setup(options.setup.path())
   match options.command {
+    :timeline(folder, timeline_options) =>
+      run_timeline(options, setup, folder.path(), timeline_options)
     :profile(image, profile_options) => {
       exposure = Exposure { image: image.path(), seconds: profile_options.exposure }
       detector = read_detector(options, setup, exposure.image)
       report.profile_csv(inputs.read_profile(detector, exposure), setup.geometry)
     }
   }
+}
+
+fn run_timeline(options: Options, setup: Setup, folder: Path, chosen: TimelineOptions) -> Text {
+  references = inputs.read_forms(chosen.rings.path())
+  frames = inputs.read_series(folder)
+  exposures = frames.map(frame => inputs.exposure_of(frame, folder))
+  detector = read_detector(options, setup, exposures[0].image)
+  findings = cores.map(exposures, exposure => {
+    forms.identify(inputs.read_profile(detector, exposure), references, setup.search)
+  })
+
+  entries = timeline.follow(frames, findings)
+  if chosen.csv { return report.timeline_csv(entries, references) }
+  report.timeline_table(entries, references)
 }
 
 fn read_detector(options: Options, setup: Setup, first_image: Path) -> Detector {

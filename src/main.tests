@@ -1,5 +1,11 @@
 // These tests run the real main on a simulated machine.
+import csv
+import json
+import random
 import server/scenarios { CommandResult, run_command, write_file }
+import ./butter { Gaussian, halo }
+import ./geometry { Axis, Geometry }
+import ./plain
 import ./tiff_writer
 
 // The first pixel is on the beam, and the second is at 45 degrees, with a weight of √8.
@@ -9,7 +15,8 @@ const two_pixel_setup = `
       "wavelength_angstrom": 1, "distance_mm": 100, "pixel_size_mm": 100,
       "beam_x_pixels": 0.5, "beam_y_pixels": 0.5
     },
-    "profile": {"q_min": 0, "q_max": 6, "bins": 3}
+    "profile": {"q_min": 0, "q_max": 6, "bins": 3},
+    "search": {"ring_width": 6, "halo_width": 12}
   }
   `
 
@@ -67,6 +74,8 @@ test "a bad setup is refused, with the field that's wrong" with scenarios {
     (`"distance_mm": 100`, `"distance_mm": 100, "tilt_degrees": 90`, "tilt_degrees"),
     (`"q_min": 0`, `"q_min": 6`, "q_min"),
     (`"bins": 3`, `"bins": 65536`, "bins"),
+    (`"bins": 3`, `"bins": 2`, "ring_width"),
+    (`"halo_width": 12`, `"halo_width": 11`, "halo_width"),
   )
 
   with_two_pixels(() => {
@@ -81,5 +90,139 @@ test "a background needs its exposure" with scenarios {
   with_two_pixels(() => {
     result = run_command("{profile_command} --background sample.tif")
     expect result.exit_code == 2 and result.stderr.contains("go together")
+  })
+}
+
+// A narrow, tilted detector that crosses all the rings.
+const strip = Geometry {
+  wavelength_angstrom: 1.0,
+  distance_mm: 200.0,
+  pixel_size_mm: 0.1,
+  beam_x_pixels: -330.0,
+  beam_y_pixels: -60.0,
+  tilt_degrees: 15.0,
+  tilt_direction_degrees: 30.0,
+}
+
+const strip_width = 400
+const strip_height = 4
+
+// Spacings of 4.24, 4.58 and 3.98 Å.
+const form_ii: List<Gaussian> = [Gaussian { q: 1.482, area: 10.0 }]
+const form_v: List<Gaussian> = [Gaussian { q: 1.372, area: 30.0 }, Gaussian { q: 1.579, area: 9.0 }]
+
+// The sample holder has a ring of its own, just where form II's is.
+const holder: List<Gaussian> = [Gaussian { q: 1.482, area: 8.0 }]
+
+fn photograph(parts: [Gaussian], exposure: F64) -> List<Int> {
+  var rng = random.new(parts.size)
+  List.filled_by(strip_width * strip_height, pixel => {
+    (column, row) = (pixel % strip_width, pixel / strip_width)
+    rate = butter.intensity(parts, plain.q(strip, column, row)) + 50.0
+    mean = rate * exposure / plain.weight(strip, column, row)
+    (mean + mean.sqrt() * rng.normal()).round().to_int() else panic("it's a small number")
+  })
+}
+
+fn write_image(path: Str, pixels: [Int]) {
+  write_file(path, tiff_writer.write(strip_width, pixels))
+}
+
+fn with_cooling_run(scene: fn()) {
+  scenarios.run(main, autostart: false, () => {
+    setup = Setup {
+      geometry: strip,
+      profile: Axis { ..butter.axis, bins: 300 },
+      search: butter.search,
+    }
+
+    write_file("setup.json", json.encode(setup))
+    write_file("rings.csv", "form,d_angstrom,role\nII,4.24,main\nV,4.58,main\nV,3.98,required\n")
+    write_series("0.tif,0,5\n1.tif,10,5\n2.tif,20,2000\n3.tif,30,5")
+    write_image("empty.tif", photograph(holder, 4000.0))
+    write_image("run/0.tif", photograph(holder + [halo], 5.0))
+    write_image("run/1.tif", photograph(holder + [halo] + form_ii, 5.0))
+    write_image("run/2.tif", photograph(holder + form_ii + form_v, 2000.0))
+    write_image("run/3.tif", photograph(holder + form_v, 5.0))
+    scene()
+  })
+}
+
+fn write_series(rows: Str) {
+  write_file("run/series.csv", "image,time_s,exposure_s\n{rows}\n")
+}
+
+const timeline_command = "timeline run --setup setup.json --rings rings.csv"
+  + " --background empty.tif --background-exposure 4000"
+
+data Row is csv.Csv { time_s: Int, status: Text, forms: Text, share: F64?, strength: F64? }
+
+fn timeline_rows() -> List<Row> {
+  csv.decode<Row>(run_command("{timeline_command} --csv").stdout, ',')
+}
+
+fn story(rows: [Row]) -> List<Text> { rows.map(row => "{row.time_s} {row.status} {row.forms}") }
+
+test "form II sets from the melt, and gives way to form V" with scenarios {
+  with_cooling_run(() => {
+    rows = timeline_rows()
+    expect story(rows) == [
+      "0 none ",
+      "10 appeared II",
+      "10 present II",
+      "20 appeared V",
+      "20 present II",
+      "20 present V",
+      "30 disappeared II",
+      "30 present V",
+    ]
+
+    // The strength doesn't depend on the exposure, which differs 400 times between these.
+    expect rows[5].strength is some(long) and long.is_near(30.0, 1.5)
+    expect rows[7].strength is some(short) and short.is_near(30.0, 1.5)
+    expect rows[5].share is some(share) and share.is_near(0.75, 0.015)
+    expect run_command(timeline_command).stdout.lines().last()
+      == "      30      V      100.0%  ####################  II disappeared"
+  })
+}
+
+test "the melt has no forms, with a long exposure or a hot pixel on form II's ring" with scenarios {
+  with_cooling_run(() => {
+    var hot = photograph(holder + [halo], 5.0)
+    for column in 0..strip_width {
+      if plain.q(strip, column, 0) > 1.482 {
+        hot[column] = 1_000_000
+        break
+      }
+    }
+
+    write_image("run/hot.tif", hot)
+    write_image("run/long.tif", photograph(holder + [halo], 1e6))
+    write_series("hot.tif,0,5\nlong.tif,10,1e6")
+    expect story(timeline_rows()) == ["0 none ", "10 none "]
+  })
+}
+
+test "a form doesn't disappear in an image whose pixels are all flagged" with scenarios {
+  with_cooling_run(() => {
+    write_image("run/dead.tif", List.filled(strip_width * strip_height, -1))
+    write_series("1.tif,0,5\ndead.tif,10,5\n1.tif,20,5")
+    expect story(timeline_rows())[2..]
+      == ["10 unmeasured II", "10 unmeasured V", "10 none ", "20 present II"]
+  })
+}
+
+test "one bad image is named, and no part of the timeline is printed" with scenarios {
+  with_cooling_run(() => {
+    write_file("run/3.tif", tiff_writer.write(strip_width, photograph([], 1.0))[..5000])
+    expect run_command(timeline_command) == refusal("run/3.tif: is cut short")
+    write_image("run/3.tif", List.filled(strip_width, 0))
+    expect run_command(timeline_command)
+      == refusal("run/3.tif: is 400 by 1 pixels, but the first image is 400 by 4")
+    write_series("0.tif,0,5\n../empty.tif,1,5")
+    expect run_command(timeline_command)
+      == refusal("../empty.tif: isn't a file inside the series' folder")
+    write_series("")
+    expect run_command(timeline_command) == refusal("run/series.csv: has no rows")
   })
 }

@@ -34,16 +34,16 @@ pub fn timeline_csv(entries: [Entry], forms: [Form]) -> Text {
     when: List<Text> = ["{frame.time_s}", cell(frame.temperature_c), frame.image]
     for form, event in entry.events {
       if event is some(change) {
-        out.write_row(when + [change.name, forms[form].name, "", "", ""])
+        out.write_row(copy when + [change.name, forms[form].name, "", "", ""])
       }
     }
 
     for group in entry.findings.groups {
       numbers = [entry.findings.share(group), group.strength, group.noise].map(n => cell(n))
-      out.write_row(when + ["present", group_name(group, forms)] + numbers)
+      out.write_row(copy when + ["present", group_name(group, forms)] + numbers)
     }
 
-    if entry.findings.groups.is_empty() { out.write_row(when + ["none", "", "", "", ""]) }
+    if entry.findings.groups.is_empty() { out.write_row(copy when + ["none", "", "", "", ""]) }
   }
 
   out.take_text()
