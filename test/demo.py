@@ -1,0 +1,36 @@
+#!/usr/bin/env python3
+"""Runs the built program on the demo, and compares its timeline with what was simulated."""
+import csv
+import os
+import pathlib
+import subprocess
+import sys
+
+DEMO = pathlib.Path(__file__).resolve().parent.parent / "demo"
+sys.dont_write_bytecode = True
+sys.path.insert(0, str(DEMO))
+import simulate
+
+simulate.main(pathlib.Path("run"))
+output = subprocess.check_output(
+    [os.environ["PROGRAM"], "timeline", "run", "--csv", "--setup", DEMO / "setup.json",
+     "--rings", DEMO / "rings.csv", "--background", "run/empty.tif",
+     "--background-exposure", str(simulate.BACKGROUND_EXPOSURE)], text=True)
+rows = list(csv.DictReader(output.splitlines()))
+
+
+def rows_at(time, status):
+    return {row["forms"]: row for row in rows
+            if row["time_s"] == str(time) and row["status"] == status}
+
+
+before = set()
+for time, _, _, amounts in simulate.RUN:
+    now = set(amounts)
+    assert set(rows_at(time, "present")) == now, output
+    assert set(rows_at(time, "appeared")) == now - before, output
+    assert set(rows_at(time, "disappeared")) == before - now, output
+    assert not rows_at(time, "unmeasured"), output
+    for form, row in rows_at(time, "present").items():
+        assert abs(float(row["share"]) - amounts[form] / sum(amounts.values())) < 0.03, row
+    before = now
