@@ -102,31 +102,33 @@ pub fn Gatherer.finish(self) -> Profile {
   Profile { axis: @detector.axis, bins: @tallies.map(tally => tally.bin()) }
 }
 
-type Tally { pixels: Int = 0, sum: F64 = 0.0, sum_of_squares: F64 = 0.0, variance: F64 = 0.0 }
+// A bin's count of pixels, and the sums of their intensities, of those squared, and of their
+// variances. They're one vector, so that a pixel takes one load, one addition and one store.
+type Tally { sums: [F64; 4] = [0.0; 4] }
 
-fn gather(bins: [u16], intensities: [F32], variances: [F32], edit tallies: [Tally]) {
+simd fn gather(bins: [u16], intensities: [F32], variances: [F32], edit tallies: [Tally]) {
   require intensities.size == bins.size, variances.size == bins.size
 
-  for i, bin in bins {
-    if bin == no_bin { continue }
-    intensity = F64(intensities[i])
-    edit tally = tallies[bin]
-    tally.pixels += 1
-    tally.sum += intensity
-    tally.sum_of_squares += intensity * intensity
-    tally.variance += F64(variances[i])
-  }
+  for i, bin in bins { add_pixel(bin, intensities[i], variances[i], edit tallies) }
+}
+
+inline fn add_pixel(bin: u16, intensity: F64, variance: F64, edit tallies: [Tally]) {
+  if bin == no_bin { return }
+  terms = [1.0, intensity, intensity * intensity, variance]
+  edit tally = tallies[bin]
+  for k in 0..4 { tally.sums[k] += terms[k] }
 }
 
 // The noise is the larger of what counting photons predicts and what the pixels' scatter shows. The
 // first holds where photons are few. The second keeps one hot pixel from passing for a ring.
 fn Tally.bin(self) -> Bin {
-  if @pixels == 0 { return Bin { pixels: 0, intensity: none } }
-  if not (@sum.is_finite() and @variance.is_finite()) { fail Overflow {} }
+  [count, sum, sum_of_squares, variance] = @sums
+  if count == 0.0 { return Bin { pixels: 0, intensity: none } }
+  if not (sum.is_finite() and variance.is_finite()) { fail Overflow {} }
 
-  count = F64(@pixels)
-  mean = @sum / count
-  scatter = if @pixels > 1 { (@sum_of_squares - @sum * mean) / (count - 1.0) } else { 0.0 }
-  noise = (max(@variance / count, scatter) / count).sqrt()
-  Bin { pixels: @pixels, intensity: Intensity { mean, noise } }
+  mean = sum / count
+  scatter = if count > 1.0 { (sum_of_squares - sum * mean) / (count - 1.0) } else { 0.0 }
+  noise = (max(variance / count, scatter) / count).sqrt()
+  pixels = count.to_int() else panic("it's a count of pixels")
+  Bin { pixels, intensity: Intensity { mean, noise } }
 }
