@@ -77,7 +77,7 @@ fn Image.open(path: Path) -> Image {
     file.size(),
     (at, edit buffer) => file.read_at(at, edit buffer),
   ) catch tiff.Problem(problem) {
-    fail BadInput { file: file.name, reason: problem.message }
+    fail unreadable(file, problem)
   }
 
   Image { file, layout }
@@ -96,12 +96,20 @@ fn Image.open_for(detector: Detector, path: Path) -> Image {
 }
 
 fn Image.each_block(self, visit: fn([F32])) {
-  @layout.each_block(
-    (at, edit buffer) => @file.read_at(at, edit buffer),
-    visit,
-  ) catch tiff.Problem(problem) {
-    fail BadInput { file: @file.name, reason: problem.message }
+  var blocks = @layout.blocks()
+  loop {
+    block = blocks.next(
+      (at, edit buffer) => @file.read_at(at, edit buffer)
+    ) catch tiff.Problem(problem) {
+      fail unreadable(@file, problem)
+    }
+
+    visit(block else break)
   }
+}
+
+fn unreadable(file: io.File, problem: tiff.Problem) -> BadInput {
+  BadInput { file: file.name, reason: problem.message }
 }
 
 fn Image.counts(self) -> List<F32> {

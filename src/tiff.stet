@@ -22,7 +22,7 @@ fn PixelType.size(self) -> Size {
 }
 
 // Bytes of the file that hold pixels. Strips that follow one another make one extent.
-data Extent { offset: u32, size: Size }
+data Extent { start: Size, end: Size } where start <= end
 
 pub type Layout {
   pub readonly width: u32,
@@ -176,12 +176,13 @@ fn Directory.extents(self, row_size: Size, height: u32, file_size: Size) -> List
 
     // Only a last strip with fewer rows may be padded. Otherwise the image's width is wrong.
     if size < sizes[strip] and (rows == rows_per_strip or strip == 0) { fail Problem.damaged }
-    if Int(offset) + size > file_size { fail Problem.truncated }
+    end = Int(offset) + size
+    if end > file_size { fail Problem.truncated }
 
-    if extents.last() is some(last) and last.offset + last.size == offset {
-      extents[extents.size - 1].size += size
+    if extents.last() is some(last) and last.end == offset {
+      extents[extents.size - 1].end = end
     } else {
-      extents.push(Extent { offset, size })
+      extents.push(Extent { start: offset, end })
     }
   }
 
@@ -192,22 +193,36 @@ fn Directory.extents(self, row_size: Size, height: u32, file_size: Size) -> List
 // A block and what's worked out from it fit in a core's second-level cache.
 const block_pixels = 16_384
 
-// Passes the image to `visit` in order, as blocks of counts. A pixel that the detector flagged as
-// dead, saturated or in a gap is NaN.
-pub fn Layout.each_block<E>(self, read: fn(Int, edit [u8]) -> Int fails E, visit: fn([F32])) {
-  pixel_size = @pixel_type.size()
-  var bytes = List.filled(block_pixels * pixel_size, u8(0))
-  var counts = List.filled(block_pixels, F32(0))
-  for extent in @extents {
-    for done in 0..extent.size by bytes.size {
-      pixels = min((extent.size - done) / pixel_size, block_pixels)
-      size = pixels * pixel_size
-      if read(extent.offset + done, edit bytes[..size]) != size { fail Problem.truncated }
-      if @order is :big { swap_byte_order(@pixel_type, edit bytes[..size]) }
-      decode(@pixel_type, bytes[..size], edit counts[..pixels])
-      visit(counts[..pixels])
-    }
+// Reads an image's pixels in order.
+pub type Blocks {
+  layout: read Layout,
+  next_extent: Size = 0,
+  unread: Extent = Extent { start: 0, end: 0 },  // What's left of the current extent.
+  bytes: List<u8> = [],
+  counts: List<F32> = [],
+}
+
+pub fn Layout.blocks(self) -> Blocks { Blocks { layout: self } }
+
+// A pixel that the detector flagged as dead, saturated or in a gap is NaN.
+pub fn Blocks.next<E>(edit self, read: fn(Int, edit [u8]) -> Int fails E) -> edit [F32]?
+    fails E | Problem {
+  if @unread.start == @unread.end {
+    @unread = try @layout.extents.get(@next_extent)
+    @next_extent += 1
   }
+
+  (start, pixel_type) = (@unread.start, @layout.pixel_type)
+  pixels = min((@unread.end - start) / pixel_type.size(), block_pixels)
+  size = pixels * pixel_type.size()
+  @unread.start += size
+
+  @bytes.grow_to(size, 0)
+  @counts.grow_to(pixels, 0.0)
+  if read(start, edit @bytes[..size]) != size { fail Problem.truncated }
+  if @layout.order is :big { swap_byte_order(pixel_type, edit @bytes[..size]) }
+  decode(pixel_type, @bytes[..size], edit @counts[..pixels])
+  @counts[..pixels]
 }
 
 simd fn swap_byte_order(pixel_type: PixelType, edit bytes: [u8]) {

@@ -8,15 +8,12 @@ fn read_from(file: [u8], at: Int, edit buffer: [u8]) -> Int {
 // A flagged pixel is none.
 fn pixels_of(file: [u8]) -> List<F32?> {
   layout = read_layout(file.size, (at, edit buffer) => read_from(file, at, edit buffer))
-  var pixels = List<F32?>()
-  layout.each_block(
-    (at, edit buffer) => read_from(file, at, edit buffer),
-    counts => {
-      for count in counts {
-        pixels.push(if count.is_nan() { none } else { count })
-      }
-    },
-  )
+  var pixels = List<F32?>(), blocks = layout.blocks()
+  while blocks.next((at, edit buffer) => read_from(file, at, edit buffer)) is some(counts) {
+    for count in counts {
+      pixels.push(if count.is_nan() { none } else { count })
+    }
+  }
 
   expect pixels.size == Int(layout.width) * layout.height
   pixels
