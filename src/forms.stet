@@ -23,15 +23,83 @@ pub data Group { forms: List<Int>, strength: F64, noise: F64 }
 pub data Findings { verdicts: List<Verdict>, groups: List<Group> }
 
 pub fn identify(profile: Profile, forms: [Form], search: Search) -> Findings {
+  claim result.verdicts.size == forms.size
+  claim every index, form in forms {
+    (result.verdicts[index] is :named(_)) == has_required_rings(profile, form, search)
+  }
+
+  claim is_grouped(result.groups, forms, result.verdicts, search)
+
   verdicts = forms.map(form => judge(profile, form, search))
+  Findings { groups: group_forms(forms, verdicts, search), verdicts }
+}
+
+spec fn has_required_rings(profile: Profile, form: Form, search: Search) -> Bool {
+  peaks.find_ring(profile, search, form.main) is :seen(_)
+    and every q in form.required { peaks.find_ring(profile, search, q) is :seen(_) }
+}
+
+// A form is in a group exactly if it's named, it's never in two, and its group has each named form
+// that it can't be separated from.
+spec fn is_grouped(groups: [Group], forms: [Form], verdicts: [Verdict], search: Search) -> Bool {
+  verdicts.size == forms.size
+    and every a in 0..forms.size {
+      (verdicts[a] is :named(_)) == any group in groups { group.forms.has(a) }
+    }
+    and are_disjoint(groups)
+    and splits_no_pair(groups, forms, verdicts, search)
+}
+
+spec fn are_disjoint(groups: [Group]) -> Bool {
+  every i in 0..groups.size {
+    every j in 0..i {
+      every a in groups[i].forms { not groups[j].forms.has(a) }
+    }
+  }
+}
+
+spec fn splits_no_pair(
+  groups: [Group],
+  forms: [Form],
+  verdicts: [Verdict],
+  search: Search,
+) -> Bool {
+  every group in groups {
+    every a in 0..forms.size {
+      every b in 0..a {
+        if are_joined(forms, verdicts, search, a, b) { group.forms.has(a) == group.forms.has(b) }
+      }
+    }
+  }
+}
+
+fn group_forms(forms: [Form], verdicts: [Verdict], search: Search) -> List<Group> {
+  require verdicts.size == forms.size
+
+  claim is_grouped(result, forms, verdicts, search)
+
   labels = label_groups(forms, verdicts, search)
   var groups = List<Group>()
   for label in 0..forms.size {
+    invariant every group in groups {
+      every a in group.forms {
+        0 <= a < forms.size and labels[a] < label and verdicts[a] is :named(_)
+      }
+    }
+
+    invariant every a in 0..forms.size {
+      if verdicts[a] is :named(_) and labels[a] < label {
+        any group in groups { group.forms.has(a) }
+      }
+    }
+
+    invariant are_disjoint(groups) and splits_no_pair(groups, forms, verdicts, search)
+
     members = members_of(label, labels, verdicts)
     if not members.is_empty() { groups.push(measure(members, verdicts)) }
   }
 
-  Findings { verdicts, groups }
+  groups
 }
 
 pub fn Findings.share(self, group: Group) -> F64 {
@@ -39,6 +107,8 @@ pub fn Findings.share(self, group: Group) -> F64 {
 }
 
 fn judge(profile: Profile, form: Form, search: Search) -> Verdict {
+  claim (result is :named(_)) == has_required_rings(profile, form, search)
+
   required = form.required.map(q => peaks.find_ring(profile, search, q))
   verdict(peaks.find_ring(profile, search, form.main), required)
 }
@@ -66,15 +136,46 @@ fn are_inseparable(a: Form, b: Form, search: Search) -> Bool {
   a.scatters_near(b.main, resolution(search)) or b.scatters_near(a.main, resolution(search))
 }
 
+fn are_joined(forms: [Form], verdicts: [Verdict], search: Search, a: Size, b: Size) -> Bool {
+  verdicts[a] is :named(_)
+    and verdicts[b] is :named(_)
+    and are_inseparable(forms[a], forms[b], search)
+}
+
 // Gives two named forms the same label if a chain of inseparable named forms joins them.
 fn label_groups(forms: [Form], verdicts: [Verdict], search: Search) -> List<Int> {
   require verdicts.size == forms.size
 
+  claim result.size == forms.size
+  claim every label in result { 0 <= label < forms.size }
+  claim every a in 0..forms.size {
+    every b in 0..a {
+      if are_joined(forms, verdicts, search, a, b) { result[a] == result[b] }
+    }
+  }
+
   var labels = List.filled_by(forms.size, index => Int(index))
   for a in 0..forms.size {
+    invariant labels.size == forms.size
+    invariant every i in 0..a {
+      every j in 0..i {
+        if are_joined(forms, verdicts, search, i, j) { labels[i] == labels[j] }
+      }
+    }
+
     for b in 0..a {
-      are_named = verdicts[a] is :named(_) and verdicts[b] is :named(_)
-      if are_named and are_inseparable(forms[a], forms[b], search) { merge(edit labels, a, b) }
+      invariant labels.size == forms.size
+      invariant every i in 0..a {
+        every j in 0..i {
+          if are_joined(forms, verdicts, search, i, j) { labels[i] == labels[j] }
+        }
+      }
+
+      invariant every j in 0..b {
+        if are_joined(forms, verdicts, search, a, j) { labels[a] == labels[j] }
+      }
+
+      if are_joined(forms, verdicts, search, a, b) { merge(edit labels, a, b) }
     }
   }
 
@@ -90,6 +191,11 @@ fn merge(edit labels: List<Int>, a: Size, b: Size) {
 fn members_of(label: Int, labels: [Int], verdicts: [Verdict]) -> List<Int> {
   require verdicts.size == labels.size
 
+  claim every index: Int {
+    result.has(index)
+      == (0 <= index < labels.size and labels[index] == label and verdicts[index] is :named(_))
+  }
+
   var members = List<Int>()
   for index in 0..labels.size {
     if labels[index] == label and verdicts[index] is :named(_) { members.push(index) }
@@ -100,6 +206,8 @@ fn members_of(label: Int, labels: [Int], verdicts: [Verdict]) -> List<Int> {
 
 // A peak that's the main ring of several forms counts once.
 fn measure(take members: List<Int>, verdicts: [Verdict]) -> Group {
+  claim result.forms == old members
+
   var rings = List<Peak>()
   for member in members {
     :named(peak) = verdicts[member] else panic("only named forms are grouped")
