@@ -15,6 +15,10 @@ pub simd fn correct(
   require background.size == counts.size, weights.size == counts.size
   require intensities.size == counts.size, variances.size == counts.size
 
+  claim every i in 0..counts.size {
+    is_accurate(intensities[i], counts[i], background[i], weights[i], scales)
+  }
+
   for i in 0..counts.size {
     intensities[i] = intensity(counts[i], background[i], weights[i], scales)
     variances[i] = variance(counts[i], background[i], weights[i], scales)
@@ -22,7 +26,26 @@ pub simd fn correct(
 }
 
 inline fn intensity(count: F32, background: F32, weight: F32, scales: Scales) -> F32 {
+  claim is_accurate(result, count, background, weight, scales)
+
   (count * scales.sample - background * scales.background) * weight
+}
+
+// Compares with the plain formula in F64. The 1e-30 covers numbers that are too small for an F32.
+spec fn is_accurate(found: F32, count: F32, background: F32, weight: F32, scales: Scales) -> Bool {
+  rate = F64(count) * F64(scales.sample)
+  background_rate = F64(background) * F64(scales.background)
+  error = (F64(found) - (rate - background_rate) * F64(weight)).abs()
+  not is_realistic(count, background, weight, scales)
+    or error <= 1e-6 * (rate + background_rate) * F64(weight) + 1e-30
+}
+
+spec fn is_realistic(count: F32, background: F32, weight: F32, scales: Scales) -> Bool {
+  0.0 <= count <= 1e10
+    and 0.0 <= background <= 1e10
+    and 1e-3 <= weight <= 1e6
+    and 0.0 <= scales.sample <= 1e9
+    and 0.0 <= scales.background <= 1e9
 }
 
 // A count of photons is its own variance. One in a float image may be negative, if a dark image was

@@ -102,27 +102,61 @@ pub fn Gatherer.finish(self) -> Profile {
   Profile { axis: @detector.axis, bins: @tallies.map(tally => tally.bin()) }
 }
 
-// A bin's count of pixels, and the sums of their intensities, of those squared, and of their
-// variances. They're one vector, so that a pixel takes one load, one addition and one store.
+// The sums of a bin's intensities, variances and squared intensities, and its count of pixels.
+// They're one vector, so that a pixel takes one load, one addition and one store.
 type Tally { sums: [F64; 4] = [0.0; 4] }
 
 simd fn gather(bins: [u16], intensities: [F32], variances: [F32], edit tallies: [Tally]) {
-  require intensities.size == bins.size, variances.size == bins.size
+  require intensities.size == bins.size, variances.size == bins.size, tallies.size <= no_bin
 
-  for i, bin in bins { add_pixel(bin, intensities[i], variances[i], edit tallies) }
+  // Each pixel is added once to its own bin, and to no other.
+  claim every index in 0..tallies.size {
+    identical(
+      tallies[index],
+      tallied((old tallies)[index], index, bins, intensities, variances, bins.size),
+    )
+  }
+
+  for i, bin in bins {
+    invariant every index in 0..tallies.size {
+      identical(
+        tallies[index],
+        tallied((old tallies)[index], index, bins, intensities, variances, i),
+      )
+    }
+
+    if bin != no_bin {
+      tallies[bin] = tallies[bin].plus(intensities[i], variances[i])
+    }
+  }
 }
 
-inline fn add_pixel(bin: u16, intensity: F64, variance: F64, edit tallies: [Tally]) {
-  if bin == no_bin { return }
-  terms = [1.0, intensity, intensity * intensity, variance]
-  edit tally = tallies[bin]
-  for k in 0..4 { tally.sums[k] += terms[k] }
+// A bin's tally after the first `count` pixels.
+spec fn tallied(
+  start: Tally,
+  bin: Int,
+  bins: [u16],
+  intensities: [F32],
+  variances: [F32],
+  count: Int,
+) -> Tally {
+  if not (0 < count <= min(bins.size, min(intensities.size, variances.size))) { return start }
+  last = count - 1
+  before = tallied(start, bin, bins, intensities, variances, last)
+  if bins[last] == bin { before.plus(intensities[last], variances[last]) } else { before }
+}
+
+inline fn Tally.plus(self, intensity: F64, variance: F64) -> Tally {
+  terms = [intensity, variance, intensity * intensity, 1.0]
+  var sums = @sums
+  for k in 0..4 { sums[k] += terms[k] }
+  Tally { sums }
 }
 
 // The noise is the larger of what counting photons predicts and what the pixels' scatter shows. The
 // first holds where photons are few. The second keeps one hot pixel from passing for a ring.
 fn Tally.bin(self) -> Bin {
-  [count, sum, sum_of_squares, variance] = @sums
+  [sum, variance, sum_of_squares, count] = @sums
   if count == 0.0 { return Bin { pixels: 0, intensity: none } }
   if not (sum.is_finite() and variance.is_finite()) { fail Overflow {} }
 
