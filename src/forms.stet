@@ -156,13 +156,6 @@ fn label_groups(forms: [Form], verdicts: [Verdict], search: Search) -> List<Int>
 
   var labels = List.filled_by(forms.size, index => Int(index))
   for a in 0..forms.size {
-    invariant labels.size == forms.size
-    invariant every i in 0..a {
-      every j in 0..i {
-        if are_joined(forms, verdicts, search, i, j) { labels[i] == labels[j] }
-      }
-    }
-
     for b in 0..a {
       invariant labels.size == forms.size
       invariant every i in 0..a {

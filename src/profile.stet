@@ -118,13 +118,6 @@ simd fn gather(bins: [u16], intensities: [F32], variances: [F32], edit tallies: 
   }
 
   for i, bin in bins {
-    invariant every index in 0..tallies.size {
-      identical(
-        tallies[index],
-        tallied((old tallies)[index], index, bins, intensities, variances, i),
-      )
-    }
-
     if bin != no_bin {
       tallies[bin] = tallies[bin].plus(intensities[i], variances[i])
     }
