@@ -4,6 +4,7 @@ import unicode
 import ./forms { Form, Group }
 import ./geometry { Geometry }
 import ./profile { Profile }
+import ./tables { Frame }
 import ./timeline { Entry }
 
 pub fn profile_csv(profile: Profile, geometry: Geometry) -> Text {
@@ -30,8 +31,7 @@ pub fn timeline_csv(entries: [Entry], forms: [Form]) -> Text {
     "time_s", "temperature_c", "image", "status", "forms", "share", "strength", "noise",
   ])
   for entry in entries {
-    frame = entry.frame
-    when: List<Text> = ["{frame.time_s}", cell(frame.temperature_c), frame.image]
+    when = conditions(entry.frame) + [entry.frame.image]
     for form, event in entry.events {
       if event is some(change) {
         out.write_row(copy when + [change.name, forms[form].name, "", "", ""])
@@ -56,12 +56,15 @@ pub fn timeline_table(entries: [Entry], forms: [Form]) -> Text {
   for entry in entries {
     var lines = entry.findings.groups.map(group => share_cells(entry, group, forms))
     if lines.is_empty() { lines.push(["-", "", ""]) }
-    when: List<Text> = ["{entry.frame.time_s}", cell(entry.frame.temperature_c)]
-    rows.push(when + lines[0] + [describe_events(entry, forms)])
+    rows.push(conditions(entry.frame) + lines[0] + [describe_events(entry, forms)])
     for line in lines[1..] { rows.push(["", ""] + line) }
   }
 
   unicode.format_table(rows, [:right, :right, :left, :right])
+}
+
+fn conditions(frame: Frame) -> List<Text> {
+  ["{frame.time_s}", if frame.temperature_c is some(degrees) { "{degrees}" } else { "" }]
 }
 
 fn share_cells(entry: Entry, group: Group, forms: [Form]) -> List<Text> {

@@ -39,7 +39,15 @@ fn positions(rings: [Ring], role: Role) -> List<F64> {
   rings.filter(ring => ring.role == role).map(ring => tau / ring.d_angstrom)
 }
 
-pub data Frame is csv.Csv { image: Text, time_s: F64, exposure_s: Positive, temperature_c: F64? }
+type FileName = Text where not it.is_empty(), "can't be empty"
+type Finite = F64 where it.is_finite(), "must be a finite number"
+
+pub data Frame is csv.Csv {
+  image: FileName,
+  time_s: Finite,
+  exposure_s: Positive,
+  temperature_c: Finite?,
+}
 
 pub fn parse_series(text: Str) -> List<Frame> {
   frames = decode<Frame>(text, optional_columns: ["temperature_c"])

@@ -37,3 +37,8 @@ test "a series that's empty, unexposed or out of order is refused" {
     reason: "b.tif is earlier than the image above it",
   }
 }
+
+test "a frame needs an image, and finite numbers" {
+  row = each(",1,1,20", "a.tif,nan,1,20", "a.tif,1,inf,20", "a.tif,1,1,inf")
+  expect parse_series("image,time_s,exposure_s,temperature_c\n{row}\n") fails Invalid { .. }
+}
