@@ -17,3 +17,23 @@ SPEC.md is a brief, so these were decided without the owner.
 4. Corrected intensities match the plain version within tolerance.
 5. Melted butter is never reported as crystals, however long the exposure.
 6. A damaged or mismatched input is refused by name, and never gives part of a timeline.
+
+## Other rules
+- A pixel is flagged if it's negative in int32, the largest value in uint16 or uint32, or not finite in
+  float32. One that's flagged in the mask or the background is left out of every image.
+- A pixel's corrected intensity is its counts per second, less the background's, scaled to the solid
+  angle of a pixel that faces the sample at the beam's center. Polarization and absorption aren't
+  corrected for.
+- A pixel's center decides its bin. A bin has its lower edge and not its upper one. There can be up to
+  65,535 bins.
+- A bin's noise is the larger of its counting noise and what its pixels' scatter shows.
+- Two rings overlap if they're within 1.5 ring widths, or twice the tolerance if that's more.
+- A form that's named in the first image "appeared" there. An image in which a form is unmeasured
+  doesn't change whether it's held to be present.
+- A form that isn't named joins no group, so anything that it adds to another's main ring counts as
+  that form's strength.
+- In the CSV timeline, `status` is `appeared`, `disappeared` or `unmeasured` for a form, `present` for a
+  group, and `none` for an image with no named form.
+- A series' times may repeat but not go back. Its images are inside its folder, and no link may lead out.
+- The images, the mask and the background all have the same size, and a TIFF file holds just one image.
+- The exit code is 1 for a bad input or lost output, and 2 for a bad command line.
