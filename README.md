@@ -80,9 +80,9 @@ in 1/Å, and a width is the full width at half height.
 - No file can make the TIFF reader panic.
 
 ## What's only tested
-- Each pixel's angle, bin and weight, the mask, and cutting an image into blocks are compared with a
-  plain version (src/plain.tests) on generated detectors. test/large.py does the same for the built
-  program at full size.
+- Each pixel's angle, bin and weight, the mask, cutting an image into blocks, and each bin's count and
+  mean are compared with a plain version (src/plain.tests) on generated detectors. test/large.py
+  compares the built program with another, at full size.
 - Measuring a ring's strength and noise, and that the melt's halo, noise and hot pixels aren't rings.
 - Judging which rings overlap, keeping other forms apart, and counting a shared ring once.
 - Reading the files, and the timeline's events and layout.
