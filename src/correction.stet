@@ -3,29 +3,7 @@
 // The reciprocals of the two exposures, in 1/s.
 pub data Scales { sample: F32, background: F32 }
 
-// Writes each pixel's corrected intensity, and its variance from counting photons.
-pub simd fn correct(
-  counts: [F32],
-  background: [F32],
-  weights: [F32],
-  scales: Scales,
-  edit intensities: [F32],
-  edit variances: [F32],
-) {
-  require background.size == counts.size, weights.size == counts.size
-  require intensities.size == counts.size, variances.size == counts.size
-
-  claim every i in 0..counts.size {
-    is_accurate(intensities[i], counts[i], background[i], weights[i], scales)
-  }
-
-  for i in 0..counts.size {
-    intensities[i] = intensity(counts[i], background[i], weights[i], scales)
-    variances[i] = variance(counts[i], background[i], weights[i], scales)
-  }
-}
-
-inline fn intensity(count: F32, background: F32, weight: F32, scales: Scales) -> F32 {
+pub inline fn intensity(count: F32, background: F32, weight: F32, scales: Scales) -> F32 {
   claim is_accurate(result, count, background, weight, scales)
 
   (count * scales.sample - background * scales.background) * weight
@@ -50,7 +28,7 @@ spec fn is_realistic(count: F32, background: F32, weight: F32, scales: Scales) -
 
 // A count of photons is its own variance. One in a float image may be negative, if a dark image was
 // subtracted from it.
-inline fn variance(count: F32, background: F32, weight: F32, scales: Scales) -> F32 {
+pub inline fn variance(count: F32, background: F32, weight: F32, scales: Scales) -> F32 {
   (sample_gain, background_gain) = (scales.sample * weight, scales.background * weight)
   count.abs() * sample_gain * sample_gain + background.abs() * background_gain * background_gain
 }

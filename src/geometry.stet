@@ -4,7 +4,6 @@
 // make a ring at q = 2π / d on any instrument.
 import json { Json }
 import math { tau }
-import parallel
 
 // The range is far wider than any instrument needs. It keeps the products of these numbers finite.
 pub type Positive = F64 where 1e-9 <= it <= 1e9, "must be from 1e-9 to 1e9"
@@ -59,12 +58,22 @@ pub data PixelMap {
   weights: List<F32>,
 } where bins.size == weights.size
 
-pub fn map_pixels(geometry: Geometry, axis: Axis, width: Size, height: Size) -> PixelMap {
-  rows = parallel.filled_by(height, row => map_row(geometry, axis, row, width))
-  var bins = List<u16>(), weights = List<F32>()
-  for row in rows {
-    bins.extend(row.bins)
-    weights.extend(row.weights)
+// Maps `size` pixels from `start` on, in an image whose rows have `width` each.
+pub fn map_pixels(
+  geometry: Geometry,
+  axis: Axis,
+  width: Size,
+  start: Size,
+  size: Size,
+) -> PixelMap {
+  require width > 0
+
+  var bins = List.filled(size, u16(0)), weights = List.filled(size, F32(0)), done: Size = 0
+  while done < size {
+    (row, column) = ((start + done) / width, (start + done) % width)
+    end = min(done + width - column, size)
+    map_row(geometry, axis, row, column, edit bins[done..end], edit weights[done..end])
+    done = end
   }
 
   PixelMap { bins, weights }
@@ -72,7 +81,16 @@ pub fn map_pixels(geometry: Geometry, axis: Axis, width: Size, height: Size) -> 
 
 // This works in F64, so that rounding almost never decides which side of a bin's edge a pixel is
 // on.
-simd fn map_row(geometry: Geometry, axis: Axis, row: Int, width: Size) -> PixelMap {
+simd fn map_row(
+  geometry: Geometry,
+  axis: Axis,
+  row: Int,
+  first_column: Size,
+  edit bins: [u16],
+  edit weights: [F32],
+) {
+  require weights.size == bins.size
+
   tilt = geometry.tilt_degrees.to_radians()
   direction = geometry.tilt_direction_degrees.to_radians()
   (tilt_cos, tilt_sin) = (tilt.cos(), tilt.sin())
@@ -84,9 +102,8 @@ simd fn map_row(geometry: Geometry, axis: Axis, row: Int, width: Size) -> PixelM
   pitch = geometry.pixel_size_mm / geometry.distance_mm
   y = (F64(row) + 0.5 - geometry.beam_y_pixels) * pitch
 
-  var bins = List.filled(width, u16(0)), weights = List.filled(width, F32(0))
-  for column in 0..width {
-    x = (F64(column) + 0.5 - geometry.beam_x_pixels) * pitch
+  for i in 0..bins.size {
+    x = (F64(first_column + i) + 0.5 - geometry.beam_x_pixels) * pitch
     up_slope = x * direction_cos + y * direction_sin
     along_hinge = y * direction_cos - x * direction_sin
     across_hinge = up_slope * tilt_cos
@@ -97,9 +114,7 @@ simd fn map_row(geometry: Geometry, axis: Axis, row: Int, width: Size) -> PixelM
     // The chord between the directions of the beam and the scattered ray is 2 sin(θ), so the loop
     // needs no trigonometry.
     chord = (radius_squared + (path - depth) * (path - depth)).sqrt() / path
-    bins[column] = axis.bin_of(wavenumber * chord)
-    weights[column] = F32(path * path * path * foreshortening)
+    bins[i] = axis.bin_of(wavenumber * chord)
+    weights[i] = F32(path * path * path * foreshortening)
   }
-
-  PixelMap { bins, weights }
 }

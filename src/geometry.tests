@@ -14,7 +14,7 @@ const hundredths = Axis { q_min: 0.0, q_max: 10.0, bins: 1000 }
 
 test "an upright detector, worked by hand" {
   // At 45 degrees, q is 4π sin(22.5°) = 4.809, and the solid angle falls by cos³(45°).
-  map = map_pixels(upright, hundredths, 2, 1)
+  map = map_pixels(upright, hundredths, 2, 0, 2)
   expect map.bins == [0, 480]
   expect map.weights[0] == 1.0 and map.weights[1].is_near(2.82843, 1e-5)
 }
@@ -22,12 +22,12 @@ test "an upright detector, worked by hand" {
 test "a tilted detector, worked by hand" {
   // Leaning away by 30 degrees puts the pixel √3 distances away, at 30 degrees, where q is 3.252.
   leaning = Geometry { ..upright, tilt_degrees: 30.0 }
-  map = map_pixels(leaning, hundredths, 2, 1)
+  map = map_pixels(leaning, hundredths, 2, 0, 2)
   expect map.bins == [0, 325]
   expect map.weights[1].is_near(6.0, 1e-5)
 
   leaning_down = Geometry { ..leaning, tilt_direction_degrees: 90.0 }
-  expect map_pixels(leaning_down, hundredths, 1, 2).bins == [0, 325]
+  expect map_pixels(leaning_down, hundredths, 1, 0, 2).bins == [0, 325]
 }
 
 test "a bin has its lower edge, and not its upper one" {
@@ -50,11 +50,16 @@ test "every pixel has the plain version's bin and weight" (seed: u32) {
   }
 
   axis = Axis { q_min: rng.float(), q_max: 1.0 + 9.0 * rng.float(), bins: rng.between(1, 200) }
-  map = map_pixels(geometry, axis, width, height)
+  map = map_pixels(geometry, axis, width, 0, width * height)
   expect map.bins.size == width * height
   for pixel, bin in map.bins {
     (column, row) = (pixel % width, pixel / width)
     expect bin == (plain.bin(axis, plain.q(geometry, column, row)) else no_bin)
     expect (F64(map.weights[pixel]) / plain.weight(geometry, column, row)).is_near(1.0, 1e-7)
   }
+
+  start = rng.below(width * height)
+  size = rng.between(0, width * height - start)
+  part = map_pixels(geometry, axis, width, start, size)
+  expect part.bins == map.bins[start..][..size] and part.weights == map.weights[start..][..size]
 }

@@ -1,10 +1,11 @@
 // Reads the researcher's files. Every failure names the file that's at fault.
+import cores
 import io
 import json { Json }
 import ./forms { Form }
 import ./geometry { Axis, Geometry, Positive }
 import ./peaks { Search }
-import ./profile { Detector, Gatherer, Overflow, Profile }
+import ./profile { Detector, Overflow, Profile, View }
 import ./tables { Frame }
 import ./tiff
 
@@ -42,6 +43,9 @@ pub fn exposure_of(frame: Frame, folder: Path) -> Exposure {
   Exposure { image, seconds: frame.exposure_s }
 }
 
+// A larger section has more pixels in each bin, but takes more memory to sort.
+const section_pixels = 1 << 17
+
 // The detector takes its size from `first_image`.
 pub fn read_detector(
   setup: Setup,
@@ -50,21 +54,38 @@ pub fn read_detector(
   background: Exposure?,
 ) -> Detector {
   first = Image.open(first_image)
-  layout = first.layout
-  var detector = Detector(setup.geometry, setup.profile, layout.width, layout.height)
-  if mask is some(path) { detector.apply_mask(Image.open_for(detector, path).counts()) }
-  if background is some(exposure) {
-    detector.set_background(Image.open_for(detector, exposure.image).counts(), exposure.seconds)
-  }
+  (width, height) = (first.layout.width, first.layout.height)
+  view = View { geometry: setup.geometry, axis: setup.profile, width, height }
+  mask_image = mask.map(path => Image.open_for(view, path))
+  background_image = background.map(exposure => Image.open_for(view, exposure.image))
 
-  detector
+  pixels = Int(width) * height
+  starts = List.filled_by(pixels.ceil_div(section_pixels), index => index * section_pixels)
+  sections = cores.map(starts, start => {
+    size = min(section_pixels, pixels - start)
+    view.section(
+      start,
+      counts_or_zeros(mask_image, start, size),
+      counts_or_zeros(background_image, start, size),
+    )
+  })
+
+  Detector { view, sections, background_exposure: background?.seconds }
+}
+
+fn counts_or_zeros(image: Image?, start: Size, size: Size) -> List<F32> {
+  var counts = List.filled(size, F32(0)), scratch = tiff.Scratch()
+  if image is some(given) { given.read(start, edit counts, edit scratch) }
+  counts
 }
 
 pub fn read_profile(detector: Detector, exposure: Exposure) -> Profile {
-  image = Image.open_for(detector, exposure.image)
-  var gatherer = Gatherer(detector, exposure.seconds)
-  image.each_block(counts => gatherer.add(counts))
-  gatherer.finish() catch Overflow(_) {
+  image = Image.open_for(detector.view, exposure.image)
+  var scratch = tiff.Scratch()
+  detector.gather(
+    exposure.seconds,
+    (start, edit counts) => image.read(start, edit counts, edit scratch),
+  ) catch Overflow(_) {
     fail BadInput { file: image.file.name, reason: "has a pixel that's too bright to correct" }
   }
 }
@@ -83,11 +104,11 @@ fn Image.open(path: Path) -> Image {
   Image { file, layout }
 }
 
-fn Image.open_for(detector: Detector, path: Path) -> Image {
+fn Image.open_for(view: View, path: Path) -> Image {
   image = Image.open(path)
   (width, height) = (image.layout.width, image.layout.height)
-  if width != detector.width or height != detector.height {
-    expected = "{detector.width} by {detector.height}"
+  if width != view.width or height != view.height {
+    expected = "{view.width} by {view.height}"
     reason = "is {width} by {height} pixels, but the first image is {expected}"
     fail BadInput { file: image.file.name, reason }
   }
@@ -95,25 +116,17 @@ fn Image.open_for(detector: Detector, path: Path) -> Image {
   image
 }
 
-fn Image.each_block(self, visit: fn([F32])) {
-  var blocks = @layout.blocks()
-  loop {
-    block = blocks.next(
-      (at, edit buffer) => @file.read_at(at, edit buffer)
-    ) catch tiff.Problem(problem) {
-      fail unreadable(@file, problem)
-    }
-
-    visit(block else break)
+fn Image.read(self, start: Size, edit counts: [F32], edit scratch: tiff.Scratch) {
+  @layout.read_counts(
+    start,
+    edit counts,
+    edit scratch,
+    (at, edit buffer) => @file.read_at(at, edit buffer),
+  ) catch tiff.Problem(problem) {
+    fail unreadable(@file, problem)
   }
 }
 
 fn unreadable(file: io.File, problem: tiff.Problem) -> BadInput {
   BadInput { file: file.name, reason: problem.message }
-}
-
-fn Image.counts(self) -> List<F32> {
-  var counts = List<F32>()
-  @each_block(block => counts.extend(block))
-  counts
 }

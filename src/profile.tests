@@ -1,4 +1,5 @@
 import random
+import ./in_order
 import ./plain { Reading }
 
 // From this far away, a few pixels all have a weight of 1, and fall in the first bin.
@@ -11,14 +12,27 @@ fn distant_detector(pixels: Size) -> Detector {
     beam_y_pixels: 0.0,
   }
 
-  Detector(placement, Axis { q_min: 0.0, q_max: 1.0, bins: 2 }, pixels, 1)
+  axis = Axis { q_min: 0.0, q_max: 1.0, bins: 2 }
+  zeros = List.filled(pixels, F32(0))
+  detector_of(View { geometry: placement, axis, width: pixels, height: 1 }, zeros, zeros, pixels)
+}
+
+// The background was exposed for 7 s.
+fn detector_of(view: View, mask: [F32], backgrounds: [F32], section_size: Size) -> Detector {
+  sections = List.filled_by(mask.size.ceil_div(section_size), index => {
+    (start, end) = (index * section_size, min((index + 1) * section_size, mask.size))
+    view.section(start, mask[start..end], copy backgrounds[start..end])
+  })
+
+  Detector { view, sections, background_exposure: 7.0 }
+}
+
+fn Detector.bins(self, image: [F32], exposure: Positive) -> List<Bin> {
+  @gather(exposure, (start, edit counts) => counts.copy_from(image[start..][..counts.size])).bins
 }
 
 fn bins_of(counts: [F32], exposure: Positive = 1.0) -> List<Bin> {
-  detector = distant_detector(counts.size)
-  var gatherer = Gatherer(detector, exposure)
-  gatherer.add(counts)
-  gatherer.finish().bins
+  distant_detector(counts.size).bins(counts, exposure)
 }
 
 test "even pixels have the noise of their count, and an empty bin has no intensity" {
@@ -34,6 +48,14 @@ test "a hot pixel adds as much noise as intensity" {
 
 expect bins_of([9.0])[0].intensity == Intensity { mean: 9.0, noise: 3.0 }
 expect bins_of([3e38], exposure: 0.1) fails Overflow {}
+expect bins_of(List.filled(16, F32(3e38)), exposure: 0.1) fails Overflow {}
+
+test "a section with more pixels than a band has slots loses none" {
+  size = each(65_535, 65_536, 140_000)
+  bin = bins_of(List.filled_by(size, pixel => F32(pixel)))[0]
+  expect bin.pixels == size
+  expect bin.intensity is some(found) and (found.mean / F64(size - 1)).is_near(0.5, 1e-4)
+}
 
 data Pixel { count: u16?, background: u16?, is_masked: Bool }
 
@@ -47,7 +69,7 @@ fn any_pixel(edit rng: random.Rng) -> Pixel {
 
 fn as_read(count: u16?) -> F32 { count.map(n => F32(n)) else F32.nan() }
 
-test "each bin has exactly its unmasked pixels, however the image is cut into blocks" (seed: u32) {
+test "each bin has exactly its unmasked pixels, however the image is cut up" (seed: u32) {
   var rng = random.new(seed)
   (width, height) = (rng.between(1, 40), rng.between(1, 20))
   placement = Geometry {
@@ -62,13 +84,12 @@ test "each bin has exactly its unmasked pixels, however the image is cut into bl
 
   axis = Axis { q_min: 0.3, q_max: 1.5, bins: rng.between(1, 30) }
   pixels = List.filled_by(width * height, _ => any_pixel(edit rng))
-  var detector = Detector(placement, axis, width, height)
-  detector.apply_mask(pixels.map(pixel => F32(Int(pixel.is_masked))))
-  detector.set_background(pixels.map(pixel => as_read(pixel.background)), 7.0)
-  var gatherer = Gatherer(detector, 0.3)
-  for block in pixels.chunks(rng.between(1, 300)) {
-    gatherer.add(block.map(pixel => as_read(pixel.count)))
-  }
+  mask = pixels.map(pixel => F32(Int(pixel.is_masked)))
+  backgrounds = pixels.map(pixel => as_read(pixel.background))
+  counts = pixels.map(pixel => as_read(pixel.count))
+  view = View { geometry: placement, axis, width, height }
+  bins = detector_of(view, mask, backgrounds, rng.between(1, 800)).bins(counts, 0.3)
+  expect in_order.agree(bins, in_order.bins(view, mask, backgrounds, 7.0, counts, 0.3))
 
   var expected = List.filled(axis.bins, List<F64>()), tolerances = List.filled(axis.bins, 0.0)
   for index, pixel in pixels {
@@ -82,7 +103,6 @@ test "each bin has exactly its unmasked pixels, however the image is cut into bl
     tolerances[bin] += plain.tolerance(sample, background, weight)
   }
 
-  bins = gatherer.finish().bins
   expect bins.map(bin => bin.pixels) == expected.map(values => Int(values.size))
   for index, bin in bins {
     expect (bin.intensity is none) == (bin.pixels == 0)

@@ -1,4 +1,4 @@
-// Reads uncompressed grayscale TIFF images a block at a time, so that pixels stay in the cache.
+// Reads uncompressed grayscale TIFF images in parts, so that pixels stay in the cache.
 //
 // A `read` function fills a buffer from an offset in the file, and returns how many bytes it got.
 must not panic
@@ -17,12 +17,14 @@ pub table Problem | message: Str {
 
 pub type PixelType = uint16 | uint32 | int32 | float32
 
-fn PixelType.size(self) -> Size {
+type PixelSize = Int where 2 <= it <= 4
+
+fn PixelType.size(self) -> PixelSize {
   if self is :uint16 { 2 } else { 4 }
 }
 
-// Bytes of the file that hold pixels. Strips that follow one another make one extent.
-data Extent { start: Size, end: Size } where start <= end
+// Pixels that follow one another in the file, from `offset` on. Adjacent strips make one extent.
+data Extent { start: Size, end: Size, offset: u32 }
 
 pub type Layout {
   pub readonly width: u32,
@@ -61,7 +63,7 @@ pub fn read_layout<E>(file_size: Size, read: fn(Int, edit [u8]) -> Int fails E) 
   row_size = Int(width) * pixel_type.size()
   if row_size > file_size / height { fail Problem.truncated }
 
-  extents = directory.extents(row_size, height, file_size)
+  extents = directory.extents(width, height, pixel_type.size(), file_size)
   Layout { width, height, pixel_type, order: directory.order, extents }
 }
 
@@ -161,17 +163,24 @@ fn Directory.pixel_type(self) -> PixelType {
   }
 }
 
-fn Directory.extents(self, row_size: Size, height: u32, file_size: Size) -> List<Extent> {
+fn Directory.extents(
+  self,
+  width: u32,
+  height: u32,
+  pixel_size: PixelSize,
+  file_size: Size,
+) -> List<Extent> {
   offsets = @values.get(:strip_offsets) else fail Problem.damaged
   sizes = @values.get(:strip_sizes) else fail Problem.damaged
   if sizes.size != offsets.size { fail Problem.damaged }
   rows_per_strip = @number(:rows_per_strip, default: height)
 
-  var extents = List<Extent>(), rows_left = height
+  var extents = List<Extent>(), rows_left = height, last_end = -1
   for strip, offset in offsets {
     rows = min(rows_left, rows_per_strip)
     rows_left -= rows
-    size = u32.of(i128(rows) * row_size) else fail Problem.damaged
+    pixels = u32.of(u64(rows) * width) else fail Problem.damaged
+    size = u32.of(Int(pixels) * pixel_size) else fail Problem.damaged
     if size == 0 or size > sizes[strip] { fail Problem.damaged }
 
     // Only a last strip with fewer rows may be padded. Otherwise the image's width is wrong.
@@ -179,50 +188,55 @@ fn Directory.extents(self, row_size: Size, height: u32, file_size: Size) -> List
     end = Int(offset) + size
     if end > file_size { fail Problem.truncated }
 
-    if extents.last() is some(last) and last.end == offset {
-      extents[extents.size - 1].end = end
+    start_pixel = extents.last()?.end else 0
+    end_pixel = Size.of(start_pixel + pixels) else fail Problem.damaged
+    if offset == last_end and not extents.is_empty() {
+      extents[extents.size - 1].end = end_pixel
     } else {
-      extents.push(Extent { start: offset, end })
+      extents.push(Extent { start: start_pixel, end: end_pixel, offset })
     }
+
+    last_end = end
   }
 
   if rows_left > 0 { fail Problem.damaged }
   extents
 }
 
-// A block and what's worked out from it fit in a core's second-level cache.
-const block_pixels = 16_384
+// Room for the bytes of a few pixels, which are decoded while they're still in the fastest cache.
+pub type Scratch { bytes: [u8; scratch_size] = [0; scratch_size] }
 
-// Reads an image's pixels in order.
-pub type Blocks {
-  layout: read Layout,
-  next_extent: Size = 0,
-  unread: Extent = Extent { start: 0, end: 0 },  // What's left of the current extent.
-  bytes: List<u8> = [],
-  counts: List<F32> = [],
+const scratch_size = 8192
+
+pub fn Scratch.new() -> Scratch { Scratch {} }
+
+// Fills `counts` with the pixels from `start` on. One that the detector flagged as dead, saturated
+// or in a gap is NaN.
+pub fn Layout.read_counts<E>(
+  self,
+  start: Size,
+  edit counts: [F32],
+  edit scratch: Scratch,
+  read: fn(Int, edit [u8]) -> Int fails E,
+) fails E | Problem {
+  pixel_size = @pixel_type.size()
+  var done: Size = 0
+  while done < counts.size {
+    pixel = start + done
+    extent = @extent_with(pixel) else fail Problem.truncated
+    pixels = min(min(extent.end - pixel, counts.size - done), scratch_size / 4)
+    offset = extent.offset + (pixel - extent.start) * pixel_size
+    edit bytes = scratch.bytes[..pixels * pixel_size]
+    if read(offset, edit bytes) != bytes.size { fail Problem.truncated }
+    if @order is :big { swap_byte_order(@pixel_type, edit bytes) }
+    decode(@pixel_type, bytes, edit counts[done..done + pixels])
+    done += pixels
+  }
 }
 
-pub fn Layout.blocks(self) -> Blocks { Blocks { layout: self } }
-
-// A pixel that the detector flagged as dead, saturated or in a gap is NaN.
-pub fn Blocks.next<E>(edit self, read: fn(Int, edit [u8]) -> Int fails E) -> edit [F32]?
-    fails E | Problem {
-  if @unread.start == @unread.end {
-    @unread = try @layout.extents.get(@next_extent)
-    @next_extent += 1
-  }
-
-  (start, pixel_type) = (@unread.start, @layout.pixel_type)
-  pixels = min((@unread.end - start) / pixel_type.size(), block_pixels)
-  size = pixels * pixel_type.size()
-  @unread.start += size
-
-  @bytes.grow_to(size, 0)
-  @counts.grow_to(pixels, 0.0)
-  if read(start, edit @bytes[..size]) != size { fail Problem.truncated }
-  if @layout.order is :big { swap_byte_order(pixel_type, edit @bytes[..size]) }
-  decode(pixel_type, @bytes[..size], edit @counts[..pixels])
-  @counts[..pixels]
+inline fn Layout.extent_with(self, pixel: Int) -> Extent? {
+  extent = try @extents.get(@extents.partition_point(earlier => earlier.end <= pixel))
+  if extent.start <= pixel < extent.end { extent } else { none }
 }
 
 simd fn swap_byte_order(pixel_type: PixelType, edit bytes: [u8]) {

@@ -5,18 +5,25 @@ fn read_from(file: [u8], at: Int, edit buffer: [u8]) -> Int {
   buffer.size
 }
 
+// No pixel is read as this, since one that isn't finite is flagged.
+const unread = F32.infinity()
+
 // A flagged pixel is none.
-fn pixels_of(file: [u8]) -> List<F32?> {
+fn pixels_of(file: [u8], start: Size = 0, size: Size? = none) -> List<F32?> {
   layout = read_layout(file.size, (at, edit buffer) => read_from(file, at, edit buffer))
-  var pixels = List<F32?>(), blocks = layout.blocks()
-  while blocks.next((at, edit buffer) => read_from(file, at, edit buffer)) is some(counts) {
-    for count in counts {
-      pixels.push(if count.is_nan() { none } else { count })
-    }
+  var counts = List.filled(size else (Int(layout.width) * layout.height), unread)
+  var scratch = Scratch()
+  layout.read_counts(
+    start,
+    edit counts,
+    edit scratch,
+    (at, edit buffer) => read_from(file, at, edit buffer),
+  ) catch _ {
+    panic("an image whose layout was accepted has all its pixels")
   }
 
-  expect pixels.size == Int(layout.width) * layout.height
-  pixels
+  expect not counts.has(unread)
+  counts.map(count => if count.is_nan() { none } else { some(count) })
 }
 
 test "a file that's written out by hand" {
@@ -41,9 +48,13 @@ test "every type, byte order and arrangement of strips reads back" {
     gap: each(0, 3),
   }
 
-  pixels = List.filled_by(131 * 127, i => i * 3)  // That's a little more than one block.
+  pixels = List.filled_by(131 * 127, i => i * 3)  // That's more than the scratch space holds.
   stored = pixels.map(n => if style.pixel_type is :float32 { Int(F32(n).bits()) } else { n })
-  expect pixels_of(write(131, stored, style)) == pixels.map(pixel => some(F32(pixel)))
+  (file, expected) = (write(131, stored, style), pixels.map(pixel => some(F32(pixel))))
+  expect pixels_of(file) == expected
+  for (start, size) in [(5, 0), (916, 1), (917, 1), (900, 3000), (131 * 127 - 1, 1)] {
+    expect pixels_of(file, start, size) == expected[start..start + size]
+  }
 }
 
 test "flagged pixels have no count" {

@@ -1,0 +1,110 @@
+// Sorts a stretch of the detector's pixels by bin, once for a whole series. A bin's pixels can then
+// be corrected and added up a vector at a time, with the sums in registers.
+import ./geometry { PixelMap, no_bin }
+
+// While a band is gathered, its counts are in this many slots, which fit in a core's own cache.
+pub const slot_count = 65_536
+
+// This slot is kept flagged, and pads a row that isn't full.
+pub const spare_slot: u16 = 65_535
+
+pub const lanes = 16
+
+// Pixels that follow one another in the image. A band's spans fill its slots in order.
+pub data Span { start: Size, size: Size }
+
+// Pixels of one bin, side by side.
+pub data Row {
+  weights: [F32; lanes] = [0.0; lanes],
+  backgrounds: [F32; lanes] = [0.0; lanes],
+  slots: [u16; lanes] = [spare_slot; lanes],
+}
+
+// Says that the band's next rows belong to a bin.
+pub data Run { bin: u16, rows: u16 }
+
+// A pixel that's left over from its bin's rows, with too few others to be worth another.
+pub data Stray { weight: F32, background: F32, slot: u16, bin: u16 }
+
+pub data Band { spans: List<Span>, runs: List<Run>, rows: List<Row>, strays: List<Stray> }
+
+// What's known of the image's pixels from `start` on.
+pub data Stretch { start: Size, map: PixelMap, backgrounds: List<F32> }
+
+// Gives each pixel that has a bin one place, in a row or as a stray.
+pub fn Stretch.bands(self, bin_count: Size) -> List<Band> {
+  @cut().map(spans => @sort(spans, bin_count))
+}
+
+// Reading past this many unwanted pixels takes about as long as starting a new span.
+const max_gap = 64
+
+// Returns each band's spans.
+fn Stretch.cut(self) -> List<List<Span>> {
+  var bands = List<List<Span>>(), room = 0, end = 0
+  for pixel, bin in @map.bins {
+    if bin == no_bin { continue }
+    gap = pixel - end
+    end = pixel + 1
+    if room == 0 {
+      bands.push([])
+      room = spare_slot
+    }
+
+    edit spans = bands[bands.size - 1]
+    if gap <= max_gap and gap < room and not spans.is_empty() {
+      spans[spans.size - 1].size += gap + 1
+      room -= gap + 1
+    } else {
+      spans.push(Span { start: @start + pixel, size: 1 })
+      room -= 1
+    }
+  }
+
+  bands
+}
+
+// The lanes of a band's rows that one bin has yet to fill, counted from the first row.
+data Vacancies { next: u32, end: u32 }
+
+fn Stretch.sort(self, spans: [Span], bin_count: Size) -> Band {
+  var sizes = List.filled(bin_count, u32(0))
+  for span in spans {
+    for bin in @map.bins[span.start - @start..][..span.size] {
+      if bin != no_bin { sizes[bin] += 1 }
+    }
+  }
+
+  var runs = List<Run>(), vacancies = List<Vacancies>(), end: u32 = 0, stray_count = 0
+  for bin, size in sizes {
+    row_count = (size + lanes / 2) / lanes
+    if row_count > 0 { runs.push(Run { bin: u16(bin), rows: u16(row_count) }) }
+    vacancies.push(Vacancies { next: end, end: end + row_count * lanes })
+    end += row_count * lanes
+    stray_count += size - min(size, row_count * lanes)
+  }
+
+  var rows = List.filled(end / lanes, Row {}), strays = List<Stray>(), slot: u16 = 0
+  strays.reserve(stray_count)
+  for span in spans {
+    first = span.start - @start
+    for pixel in first..first + span.size {
+      (bin, weight, background) = (@map.bins[pixel], @map.weights[pixel], @backgrounds[pixel])
+      if bin != no_bin {
+        edit vacant = vacancies[bin]
+        if vacant.next == vacant.end {
+          strays.push(Stray { weight, background, slot, bin })
+        } else {
+          edit row = rows[vacant.next / lanes]
+          lane = vacant.next % lanes
+          (row.weights[lane], row.backgrounds[lane], row.slots[lane]) = (weight, background, slot)
+          vacant.next += 1
+        }
+      }
+
+      slot += 1
+    }
+  }
+
+  Band { spans, runs, rows, strays }
+}

@@ -1,0 +1,110 @@
+// The hot loops, which correct a band's pixels and add them to their bins.
+import cpu/simd
+import cpu/simd512
+import ./bands { Band, Row, Stray, lanes, slot_count, spare_slot }
+import ./correction { Scales }
+
+// The sums of a bin's intensities, variances and squared intensities, and its count of pixels.
+// They're one vector, so that adding to them takes one load, one addition and one store.
+pub data Tally { sums: [F64; 4] = [0.0; 4] }
+
+inline fn Tally.plus(self, terms: [F64; 4]) -> Tally {
+  var sums = @sums
+  for k in 0..4 { sums[k] += terms[k] }
+  Tally { sums }
+}
+
+// `counts` has the band's slots, in which a flagged pixel is NaN.
+pub simd fn add_band(band: Band, counts: [F32], scales: Scales, edit tallies: [Tally]) {
+  require counts.size == slot_count, counts[spare_slot].is_nan()
+
+  simd.enable_gathers()
+  simd512.enable()
+  var next_row: Size = 0
+  for run in band.runs {
+    rows = band.rows[next_row..next_row + run.rows]
+    tallies[run.bin] = tallies[run.bin].plus(sum_rows(rows, counts, scales))
+    next_row += run.rows
+  }
+
+  add_strays(band.strays, counts, scales, edit tallies)
+}
+
+inline fn sum_rows(rows: [Row], counts: [F32], scales: Scales) -> [F64; 4] {
+  require counts.size == slot_count
+
+  var sums = [0.0; lanes], variances = [0.0; lanes], squares = [0.0; lanes]
+  var pixels = [F32(0); lanes]  // A band has few enough for an F32 to count exactly.
+  for row in rows {
+    var count = [F32(0); lanes], intensity = [F32(0); lanes], variance = [F32(0); lanes]
+    for k in 0..lanes { count[k] = counts[row.slots[k]] }
+    for k in 0..lanes {
+      (background, weight) = (row.backgrounds[k], row.weights[k])
+      corrected = correction.intensity(count[k], background, weight, scales)
+      spread = correction.variance(count[k], background, weight, scales)
+      intensity[k] = if count[k].is_nan() { 0.0 } else { corrected }
+      variance[k] = if count[k].is_nan() { 0.0 } else { spread }
+      pixels[k] = if count[k].is_nan() { pixels[k] } else { pixels[k] + 1.0 }
+    }
+
+    for k in 0..lanes {
+      sums[k] += F64(intensity[k])
+      variances[k] += F64(variance[k])
+      squares[k] = F64(intensity[k]).mul_add(F64(intensity[k]), squares[k])
+    }
+  }
+
+  [total(sums), total(variances), total(squares), total(widened(pixels))]
+}
+
+inline fn widened(values: [F32; lanes]) -> [F64; lanes] {
+  var wide = [0.0; lanes]
+  for k in 0..lanes { wide[k] = F64(values[k]) }
+  wide
+}
+
+inline fn total(values: [F64; lanes]) -> F64 {
+  var eight = [0.0; 8], four = [0.0; 4]
+  for k in 0..8 { eight[k] = values[k] + values[k + 8] }
+  for k in 0..4 { four[k] = eight[k] + eight[k + 4] }
+  (four[0] + four[2]) + (four[1] + four[3])
+}
+
+simd fn add_strays(strays: [Stray], counts: [F32], scales: Scales, edit tallies: [Tally]) {
+  require counts.size == slot_count
+
+  // Each pixel that isn't flagged is added once to its own bin, and to no other.
+  tested claim every bin in 0..tallies.size {
+    identical(tallies[bin], tallied((old tallies)[bin], bin, strays, counts, scales, strays.size))
+  }
+
+  for stray in strays {
+    count = counts[stray.slot]
+    if not count.is_nan() {
+      tallies[stray.bin] = tallies[stray.bin].plus(terms_of(stray, count, scales))
+    }
+  }
+}
+
+// A bin's tally after the first `done` strays.
+spec fn tallied(
+  start: Tally,
+  bin: Int,
+  strays: [Stray],
+  counts: [F32],
+  scales: Scales,
+  done: Int,
+) -> Tally {
+  if not (0 < done <= strays.size and counts.size == slot_count) { return start }
+  stray = strays[done - 1]
+  count = counts[stray.slot]
+  before = tallied(start, bin, strays, counts, scales, done - 1)
+  if stray.bin != bin or count.is_nan() { return before }
+  before.plus(terms_of(stray, count, scales))
+}
+
+inline fn terms_of(stray: Stray, count: F32, scales: Scales) -> [F64; 4] {
+  intensity = F64(correction.intensity(count, stray.background, stray.weight, scales))
+  variance = F64(correction.variance(count, stray.background, stray.weight, scales))
+  [intensity, variance, intensity * intensity, 1.0]
+}
