@@ -6,6 +6,7 @@ import ./forms { Form }
 import ./geometry { Axis, Geometry, Positive }
 import ./peaks { Search }
 import ./profile { Detector, Overflow, Profile, View }
+import ./source { Source }
 import ./tables { Frame }
 import ./tiff
 
@@ -75,27 +76,34 @@ pub fn read_detector(
 
 fn counts_or_zeros(image: Image?, start: Size, size: Size) -> List<F32> {
   var counts = List.filled(size, F32(0)), scratch = tiff.Scratch()
-  if image is some(given) { given.read(start, edit counts, edit scratch) }
+  if image is some(given) {
+    given.read(start, edit counts, edit scratch)
+    given.check_still_whole()
+  }
+
   counts
 }
 
 pub fn read_profile(detector: Detector, exposure: Exposure) -> Profile {
   image = Image.open_for(detector.view, exposure.image)
   var scratch = tiff.Scratch()
-  detector.gather(
+  gathered = detector.gather(
     exposure.seconds,
     (start, edit counts) => image.read(start, edit counts, edit scratch),
   ) catch Overflow(_) {
     fail BadInput { file: image.file.name, reason: "has a pixel that's too bright to correct" }
   }
+
+  image.check_still_whole()
+  gathered
 }
 
-type Image { file: io.File, layout: tiff.Layout }
+type Image { file: Source, layout: tiff.Layout }
 
 fn Image.open(path: Path) -> Image {
-  file = io.open(path)
+  file = Source.open(path)
   layout = tiff.read_layout(
-    file.size(),
+    file.size,
     (at, edit buffer) => file.read_at(at, edit buffer),
   ) catch tiff.Problem(problem) {
     fail unreadable(file, problem)
@@ -127,6 +135,10 @@ fn Image.read(self, start: Size, edit counts: [F32], edit scratch: tiff.Scratch)
   }
 }
 
-fn unreadable(file: io.File, problem: tiff.Problem) -> BadInput {
+fn Image.check_still_whole(self) {
+  if @file.has_shrunk() { fail unreadable(@file, :truncated) }
+}
+
+fn unreadable(file: Source, problem: tiff.Problem) -> BadInput {
   BadInput { file: file.name, reason: problem.message }
 }
