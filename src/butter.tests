@@ -1,6 +1,7 @@
 // Makes up the scattering of cocoa butter, for tests.
 import math { tau }
-import ./geometry { Axis }
+import random
+import ./geometry { Axis, Positive }
 import ./peaks { Search }
 import ./profile { Bin, Intensity, Profile }
 
@@ -29,4 +30,24 @@ pub fn profile_of(parts: [Gaussian], noise: F64 = 0.1) -> Profile {
 
 pub fn mask_bin(edit profile: Profile, q: F64) {
   profile.bins[axis.bin_of(q)] = Bin { pixels: 0, intensity: none }
+}
+
+pub fn any_search(edit rng: random.Rng) -> Search {
+  ring_width = 0.007 + 0.03 * rng.float()
+  ring_tolerance: Positive? = if rng.chance(0.5) { none } else { 0.002 + 0.03 * rng.float() }
+  Search { ring_width, ring_tolerance, halo_width: ring_width * (2.0 + 10.0 * rng.float().powi(2)) }
+}
+
+// It has noise, dips from too much background, and sometimes an empty bin.
+pub fn any_profile(edit rng: random.Rng, rings: [F64]) -> Profile {
+  var parts = rings.map(q => Gaussian { q, area: 0.05 * (2.0 * rng.normal()).exp() })
+  parts.push(Gaussian { ..halo, area: 30.0 * rng.float() })
+  parts.push(Gaussian { q: 1.0 + rng.float(), area: -20.0 * rng.float(), width: 0.1 })
+  var profile = profile_of(parts)
+  for edit bin in profile.bins {
+    if edit bin.intensity is some(measured) { measured.mean += 0.1 * rng.normal() }
+  }
+
+  if rng.chance(0.5) { mask_bin(edit profile, 1.0 + rng.float()) }
+  profile
 }

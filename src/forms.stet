@@ -109,8 +109,9 @@ pub fn Findings.share(self, group: Group) -> F64 {
 fn judge(profile: Profile, form: Form, search: Search) -> Verdict {
   claim (result is :named(_)) == has_required_rings(profile, form, search)
 
-  required = form.required.map(q => peaks.find_ring(profile, search, q))
-  verdict(peaks.find_ring(profile, search, form.main), required)
+  main = peaks.find_ring(profile, search, form.main)
+  if main is :missing { return :absent }
+  verdict(main, form.required.map(q => peaks.find_ring(profile, search, q)))
 }
 
 fn verdict(main: Sighting, required: [Sighting]) -> Verdict {

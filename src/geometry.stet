@@ -41,6 +41,31 @@ pub fn Axis.bin_width(self) -> F64 { (@q_max - @q_min) / F64(@bins) }
 
 pub fn Axis.center(self, bin: Int) -> F64 { @q_min + (F64(bin) + 0.5) * @bin_width() }
 
+// The bins from `start` up to `end`, which is left out.
+pub data BinRange { start: Int, end: Int }
+
+pub fn Axis.bins_near(self, q: F64, reach: F64) -> BinRange {
+  @bins_within(reach, bin => @center(bin) - q)
+}
+
+// Returns the bins whose offset is within `reach` of 0. Offsets mustn't fall from bin to bin.
+pub fn Axis.bins_within(self, reach: F64, offset: fn(Int) -> F64) -> BinRange {
+  BinRange {
+    start: @first_bin_where(bin => offset(bin) >= -reach),
+    end: @first_bin_where(bin => offset(bin) > reach),
+  }
+}
+
+fn Axis.first_bin_where(self, is_reached: fn(Int) -> Bool) -> Int {
+  var low = 0, high: Int = @bins
+  while low < high {
+    middle = (low + high) / 2
+    if is_reached(middle) { high = middle } else { low = middle + 1 }
+  }
+
+  low
+}
+
 pub inline fn Axis.bin_of(self, q: F64) -> u16 {
   claim if @q_min <= q < @q_max { result < @bins } else { result == no_bin }
 

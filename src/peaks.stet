@@ -4,7 +4,7 @@
 // one rises above the other two. That needs no fitted baseline, and is narrow enough to tell apart
 // the close rings of form V.
 import json { Json }
-import ./geometry { Axis, Positive }
+import ./geometry { Axis, BinRange, Positive }
 import ./profile { Intensity, Profile }
 
 // Widths are in 1/Å, and are measured at half height.
@@ -41,11 +41,13 @@ pub fn find_ring(profile: Profile, search: Search, q: F64) -> Sighting {
   tolerance = search.tolerance()
   var is_covered = profile.axis.q_min <= q < profile.axis.q_max
   var best: Peak? = none
-  for bin in 0..profile.bins.size {
+  bins = tried_bins(profile.axis, search, q)
+  for bin in bins.start..bins.end {
     if not ((probe.q(bin) - q).abs() <= tolerance) { continue }
 
     // A summit can only be told from a slope if the probes on both sides of it have an answer.
-    (some(_), some(peak), some(_)) = (probe.at(bin - 1), probe.at(bin), probe.at(bin + 1)) else {
+    (before, after) = (probe.strength(bin - 1), probe.strength(bin + 1))
+    (some(_), some(peak), some(_)) = (before, probe.at(bin), after) else {
       is_covered = false
       continue
     }
@@ -56,6 +58,24 @@ pub fn find_ring(profile: Profile, search: Search, q: F64) -> Sighting {
   }
 
   if best is some(peak) { :seen(peak) } else if is_covered { :missing } else { :unmeasured }
+}
+
+// The bins at which a probe is within the tolerance of q.
+fn tried_bins(axis: Axis, search: Search, q: F64) -> BinRange {
+  width = search.window_bins(axis)
+  axis.bins_within(search.tolerance(), bin => window_center(axis, width, bin) - q)
+}
+
+fn Search.window_bins(self, axis: Axis) -> Size {
+  (@ring_width / 2.0 / axis.bin_width()).round().to_int(1, axis.bins)
+    else panic("a ring is wider than a bin, and narrower than the axis")
+}
+
+fn window_start(window_bins: Size, bin: Int) -> Int { bin - window_bins / 2 }
+
+fn window_center(axis: Axis, window_bins: Size, bin: Int) -> F64 {
+  start = window_start(window_bins, bin)
+  (axis.center(start) + axis.center(start + window_bins - 1)) / 2.0
 }
 
 type Probe {
@@ -72,11 +92,8 @@ type Probe {
 }
 
 fn Probe.new(profile: Profile, search: Search, q: F64) -> Probe {
-  bin_width = profile.axis.bin_width()
-  window_bins = (search.ring_width / 2.0 / bin_width).round().to_int(1, profile.axis.bins)
-    else panic("a ring is wider than a bin, and narrower than the axis")
-
-  window = F64(window_bins) * bin_width
+  window_bins = search.window_bins(profile.axis)
+  window = F64(window_bins) * profile.axis.bin_width()
 
   // A Gaussian of width w falls by 16^((x/w)²) at x from its top, and is less concave anywhere
   // else. So no sum of Gaussians that are at least as wide as the halo bulges more than this.
@@ -93,10 +110,9 @@ fn Probe.new(profile: Profile, search: Search, q: F64) -> Probe {
 // a ring if the halo weren't measured from the bottom of it.
 fn floor_near(profile: Profile, q: F64, reach: F64) -> F64 {
   var floor = 0.0
-  for index, bin in profile.bins {
-    if profile.axis.center(index).is_near(q, reach) and bin.intensity is some(intensity) {
-      floor = min(floor, intensity.mean)
-    }
+  bins = profile.axis.bins_near(q, reach)
+  for bin in profile.bins[bins.start..bins.end] {
+    if bin.intensity is some(intensity) and intensity.mean < floor { floor = intensity.mean }
   }
 
   floor
@@ -107,41 +123,53 @@ fn ring_area_within(span: F64, ring_width: F64) -> F64 {
   (2.0.ln().sqrt() * span / ring_width).erf()
 }
 
-fn Probe.window_start(self, bin: Int) -> Int { bin - @window_bins / 2 }
-
-fn Probe.q(self, bin: Int) -> F64 {
-  start = @window_start(bin)
-  (@profile.axis.center(start) + @profile.axis.center(start + @window_bins - 1)) / 2.0
-}
+fn Probe.q(self, bin: Int) -> F64 { window_center(@profile.axis, @window_bins, bin) }
 
 fn Probe.at(self, bin: Int) -> Peak? {
-  below = try @window(bin - @window_bins)
-  middle = try @window(bin)
-  above = try @window(bin + @window_bins)
-  outer = (below.mean + above.mean) / 2.0
-  rise = middle.mean - outer - @halo_bulge * (outer - @floor)
-  noise = middle.noise.hypot((1.0 + @halo_bulge) * below.noise.hypot(above.noise) / 2.0)
-  Peak { q: @q(bin), strength: rise / @unit_rise, noise: noise / @unit_rise }
+  Peak { q: @q(bin), strength: try @strength(bin), noise: try @noise(bin) }
+}
+
+fn Probe.strength(self, bin: Int) -> F64? {
+  below = try @window_mean(bin - @window_bins)
+  middle = try @window_mean(bin)
+  above = try @window_mean(bin + @window_bins)
+  outer = (below + above) / 2.0
+  (middle - outer - @halo_bulge * (outer - @floor)) / @unit_rise
+}
+
+fn Probe.noise(self, bin: Int) -> F64? {
+  below = try @window_noise(bin - @window_bins)
+  middle = try @window_noise(bin)
+  above = try @window_noise(bin + @window_bins)
+  middle.hypot((1.0 + @halo_bulge) * below.hypot(above) / 2.0) / @unit_rise
 }
 
 // Each bin has the same weight. If it went by their pixels, a mask could make a slope look curved.
-fn Probe.window(self, bin: Int) -> Intensity? {
-  start = @window_start(bin)
-  var sum = 0.0, variance = 0.0
+fn Probe.window_mean(self, bin: Int) -> F64? {
+  sum = try @window_sum(bin, intensity => intensity.mean)
+  sum / F64(@window_bins)
+}
+
+fn Probe.window_noise(self, bin: Int) -> F64? {
+  variance = try @window_sum(bin, intensity => intensity.noise * intensity.noise)
+  variance.sqrt() / F64(@window_bins)
+}
+
+fn Probe.window_sum(self, bin: Int, term: fn(Intensity) -> F64) -> F64? {
+  start = window_start(@window_bins, bin)
+  var sum = 0.0
   for index in start..start + @window_bins {
-    intensity = try (try @profile.bins.get(index)).intensity
-    sum += intensity.mean
-    variance += intensity.noise * intensity.noise
+    sum += term(try (try @profile.bins.get(index)).intensity)
   }
 
-  Intensity { mean: sum / F64(@window_bins), noise: variance.sqrt() / F64(@window_bins) }
+  sum
 }
 
 // Whether no probe within a window's width is higher. Of two that tie, the first is the summit.
 fn Probe.is_summit(self, bin: Int, peak: Peak) -> Bool {
   for distance in 1..=@window_bins {
-    if @at(bin - distance) is some(other) and other.strength >= peak.strength { return false }
-    if @at(bin + distance) is some(other) and other.strength > peak.strength { return false }
+    if @strength(bin - distance) is some(other) and other >= peak.strength { return false }
+    if @strength(bin + distance) is some(other) and other > peak.strength { return false }
   }
 
   true

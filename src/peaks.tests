@@ -1,5 +1,6 @@
 import random
 import ./butter { Gaussian, halo, profile_of }
+import ./plain_peaks
 
 fn find(profile: Profile, q: F64) -> Sighting { find_ring(profile, butter.search, q) }
 
@@ -55,4 +56,14 @@ test "a ring that's out of range or behind the mask is unmeasured, and not missi
   var profile = profile_of([halo, Gaussian { q: 1.5, area: 4.0 }])
   butter.mask_bin(edit profile, 1.5)
   expect find(profile, each(0.1, 0.995, 1.02, 1.48, 1.5, 1.52, 1.99, 2.0, 9.0)) == :unmeasured
+}
+
+test "a ring is found exactly as the plain search finds it" (seed: u32) {
+  var rng = random.new(seed)
+  rings = List.filled_by(8, _ => 0.95 + 0.001 * F64(rng.below(1100)))
+  profile = butter.any_profile(edit rng, rings[..5])
+  search = if rng.chance(0.3) { butter.search } else { butter.any_search(edit rng) }
+  for q in rings {
+    expect find_ring(profile, search, q) == plain_peaks.find_ring(profile, search, q)
+  }
 }
