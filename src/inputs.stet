@@ -8,6 +8,7 @@ import ./peaks { Search }
 import ./profile { Detector, Overflow, Profile, View }
 import ./source { Source }
 import ./tables { Frame }
+import ./tally { Detail }
 import ./tiff
 
 pub data BadInput { file: Text, reason: Text }
@@ -44,34 +45,32 @@ pub fn exposure_of(frame: Frame, folder: Path) -> Exposure {
   Exposure { image, seconds: frame.exposure_s }
 }
 
+// What a detector is made from. It takes its size from `first_image`.
+pub data Instrument { setup: Setup, first_image: Path, mask: Path?, background: Exposure? }
+
 // A larger section has more pixels in each bin, but takes more memory to sort.
 const section_pixels = 1 << 17
 
-// The detector takes its size from `first_image`.
-pub fn read_detector(
-  setup: Setup,
-  first_image: Path,
-  mask: Path?,
-  background: Exposure?,
-) -> Detector {
-  first = Image.open(first_image)
-  (width, height) = (first.layout.width, first.layout.height)
-  view = View { geometry: setup.geometry, axis: setup.profile, width, height }
-  mask_image = mask.map(path => Image.open_for(view, path))
-  background_image = background.map(exposure => Image.open_for(view, exposure.image))
+pub fn Instrument.detector(self, take details: List<Detail>) -> Detector {
+  view = @view()
+  mask_image = @mask.map(path => Image.open_for(view, path))
+  background_image = @background.map(exposure => Image.open_for(view, exposure.image))
 
-  pixels = Int(width) * height
+  pixels = view.width * view.height
   starts = List.filled_by(pixels.ceil_div(section_pixels), index => index * section_pixels)
   sections = cores.map(starts, start => {
     size = min(section_pixels, pixels - start)
-    view.section(
-      start,
-      counts_or_zeros(mask_image, start, size),
-      counts_or_zeros(background_image, start, size),
-    )
+    mask = counts_or_zeros(mask_image, start, size)
+    view.section(details, start, mask, counts_or_zeros(background_image, start, size))
   })
 
-  Detector { view, sections, background_exposure: background?.seconds }
+  Detector { view, details, sections, background_exposure: @background?.seconds }
+}
+
+fn Instrument.view(self) -> View {
+  first = Image.open(@first_image)
+  (width, height) = (first.layout.width, first.layout.height)
+  View { geometry: @setup.geometry, axis: @setup.profile, width, height }
 }
 
 fn counts_or_zeros(image: Image?, start: Size, size: Size) -> List<F32> {
@@ -84,8 +83,10 @@ fn counts_or_zeros(image: Image?, start: Size, size: Size) -> List<F32> {
   counts
 }
 
-pub fn read_profile(detector: Detector, exposure: Exposure) -> Profile {
+// Returns none if the detector skips a pixel that has to be checked in this image.
+pub fn read_profile(detector: Detector, exposure: Exposure) -> Profile? {
   image = Image.open_for(detector.view, exposure.image)
+  if detector.could_miss_overflow(exposure.seconds, image.layout.max_count()) { return none }
   var scratch = tiff.Scratch()
   gathered = detector.gather(
     exposure.seconds,

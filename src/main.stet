@@ -1,12 +1,11 @@
 import cli
-import cores
 import io
 import system
-import ./forms
 import ./geometry { Positive }
-import ./inputs { BadInput, Exposure, Setup }
-import ./profile { Detector }
+import ./inputs { BadInput, Exposure, Instrument, Setup }
 import ./report
+import ./series
+import ./tally { Detail }
 import ./timeline
 
 // Corrects X-ray ring images of cooling cocoa butter, and follows its crystal forms.
@@ -61,8 +60,10 @@ fn run(options: Options) -> Text {
       run_timeline(options, setup, folder.path(), timeline_options)
     :profile(image, profile_options) => {
       exposure = Exposure { image: image.path(), seconds: profile_options.exposure }
-      detector = read_detector(options, setup, exposure.image)
-      report.profile_csv(inputs.read_profile(detector, exposure), setup.geometry)
+      details = List.filled(setup.profile.bins, Detail.full)
+      detector = instrument_of(options, setup, exposure.image).detector(details)
+      profile = inputs.read_profile(detector, exposure) else panic("no bin is skipped")
+      report.profile_csv(profile, setup.geometry)
     }
   }
 }
@@ -71,18 +72,15 @@ fn run_timeline(options: Options, setup: Setup, folder: Path, chosen: TimelineOp
   references = inputs.read_forms(chosen.rings.path())
   frames = inputs.read_series(folder)
   exposures = frames.map(frame => inputs.exposure_of(frame, folder))
-  detector = read_detector(options, setup, exposures[0].image)
-  findings = cores.map(exposures, exposure => {
-    forms.identify(inputs.read_profile(detector, exposure), references, setup.search)
-  })
-
+  instrument = instrument_of(options, setup, exposures[0].image)
+  findings = series.identify(instrument, exposures, references)
   entries = timeline.follow(frames, findings)
   if chosen.csv { return report.timeline_csv(entries, references) }
   report.timeline_table(entries, references)
 }
 
-fn read_detector(options: Options, setup: Setup, first_image: Path) -> Detector {
-  inputs.read_detector(setup, first_image, options.mask?.path(), background_of(options))
+fn instrument_of(options: Options, setup: Setup, first_image: Path) -> Instrument {
+  Instrument { setup, first_image, mask: options.mask?.path(), background: background_of(options) }
 }
 
 fn background_of(options: Options) -> Exposure? {

@@ -6,7 +6,7 @@ import server/scenarios { CommandResult, run_command, write_file }
 import ./butter { Gaussian, halo }
 import ./geometry { Axis, Geometry }
 import ./plain
-import ./tiff_writer
+import ./tiff_writer { Style }
 
 // The first pixel is on the beam, and the second is at 45 degrees, with a weight of √8.
 const two_pixel_setup = `
@@ -224,5 +224,29 @@ test "one bad image is named, and no part of the timeline is printed" with scena
       == refusal("../empty.tif: isn't a file inside the series' folder")
     write_series("")
     expect run_command(timeline_command) == refusal("run/series.csv: has no rows")
+  })
+}
+
+test "an overflow far from any ring is refused" with scenarios {
+  with_cooling_run(() => {
+    var pixels = List.filled(strip_width * strip_height, 0)
+    expect 1.0 < plain.q(strip, 20, 0) < 1.1
+    pixels[20] = F32.max_value().bits()
+    write_file("run/bright.tif", tiff_writer.write(strip_width, pixels, Style {
+      pixel_type: :float32,
+    }))
+
+    write_series("0.tif,0,5\nbright.tif,1,0.5\n1.tif,2,5")
+    expect run_command(timeline_command)
+      == refusal("run/bright.tif: has a pixel that's too bright to correct")
+  })
+}
+
+test "a float image, whose every bin is gathered, gives the same timeline" with scenarios {
+  with_cooling_run(() => {
+    before = run_command("{timeline_command} --csv")
+    pixels = photograph(holder + form_ii + form_v, 2000.0).map(count => Int(F32(count).bits()))
+    write_file("run/2.tif", tiff_writer.write(strip_width, pixels, Style { pixel_type: :float32 }))
+    expect before.exit_code == 0 and run_command("{timeline_command} --csv") == before
   })
 }

@@ -60,6 +60,25 @@ pub fn find_ring(profile: Profile, search: Search, q: F64) -> Sighting {
   if best is some(peak) { :seen(peak) } else if is_covered { :missing } else { :unmeasured }
 }
 
+// The bins that `find_ring` may read. A range can run past the ends of the axis.
+pub data Reach {
+  floor: BinRange,  // It takes the lowest mean of these, if that's below 0.
+  means: BinRange,
+  noises: BinRange,
+}
+
+pub fn reach(axis: Axis, search: Search, q: F64) -> Reach {
+  width = search.window_bins(axis)
+  tried = tried_bins(axis, search, q)
+  start = window_start(width, tried.start) - width
+  end = window_start(width, tried.end - 1) + 2 * width
+  Reach {
+    floor: axis.bins_near(q, search.halo_width),
+    means: BinRange { start: start - width, end: end + width },
+    noises: BinRange { start, end },
+  }
+}
+
 // The bins at which a probe is within the tolerance of q.
 fn tried_bins(axis: Axis, search: Search, q: F64) -> BinRange {
   width = search.window_bins(axis)
@@ -108,9 +127,9 @@ fn Probe.new(profile: Profile, search: Search, q: F64) -> Probe {
 
 // This is 0, unless too much background was subtracted. That leaves a dip, whose rim would pass for
 // a ring if the halo weren't measured from the bottom of it.
-fn floor_near(profile: Profile, q: F64, reach: F64) -> F64 {
+fn floor_near(profile: Profile, q: F64, halo_width: F64) -> F64 {
   var floor = 0.0
-  bins = profile.axis.bins_near(q, reach)
+  bins = profile.axis.bins_near(q, halo_width)
   for bin in profile.bins[bins.start..bins.end] {
     if bin.intensity is some(intensity) and intensity.mean < floor { floor = intensity.mean }
   }

@@ -2,12 +2,12 @@
 import ./bands { Band, Stretch, slot_count, spare_slot }
 import ./correction { Scales }
 import ./geometry { Axis, Geometry, Positive, no_bin }
-import ./tally { Tally }
+import ./tally { Detail, Tally }
 
-// Counts per second, with one standard error.
+// Counts per second, with one standard error. That's infinite if only the mean was worked out.
 pub data Intensity { mean: F64, noise: F64 }
 
-// A bin with no pixels has no intensity.
+// A bin that has no pixels, or was skipped, has no intensity.
 pub data Bin { pixels: Int, intensity: Intensity? }
 
 pub data Profile { axis: Axis, bins: List<Bin> }
@@ -20,12 +20,44 @@ pub data View { geometry: Geometry, axis: Axis, width: Size, height: Size }
 
 // Sorts the pixels from `start` on, given their values in the mask and the background. It leaves
 // out each that isn't 0 in the mask, or is flagged in the background.
-pub fn View.section(self, start: Size, mask: [F32], take backgrounds: List<F32>) -> Section {
-  require backgrounds.size == mask.size
+pub fn View.section(
+  self,
+  details: [Detail],
+  start: Size,
+  mask: [F32],
+  take backgrounds: List<F32>,
+) -> Section {
+  require details.size == @axis.bins, backgrounds.size == mask.size
 
   var map = geometry.map_pixels(@geometry, @axis, @width, start, mask.size)
   apply_mask(mask, backgrounds, edit map.bins[..])
-  Section { bands: Stretch { start, map, backgrounds }.bands(@axis.bins) }
+  skipped = skip_bins(details, map.weights, backgrounds, edit map.bins[..])
+  Section { bands: Stretch { start, map, backgrounds }.bands(@axis.bins), skipped }
+}
+
+// The largest of each among some pixels, ignoring signs.
+data Extremes { weight: F32 = 0.0, background: F32 = 0.0 }
+
+fn skip_bins(details: [Detail], weights: [F32], backgrounds: [F32], edit bins: [u16]) -> Extremes? {
+  var skipped = Extremes {}, has_skipped = false
+  for pixel, edit bin in bins {
+    if bin == no_bin or details[bin] is not :skipped { continue }
+    bin = no_bin
+    has_skipped = true
+    if weights[pixel] > skipped.weight { skipped.weight = weights[pixel] }
+    if backgrounds[pixel].abs() > skipped.background {
+      skipped.background = backgrounds[pixel].abs()
+    }
+  }
+
+  if has_skipped { skipped } else { none }
+}
+
+// Rounding keeps numbers in order, so if the worst case fits an F32 then every other does.
+fn Extremes.can_overflow(self, max_count: F32, scales: Scales) -> Bool {
+  intensity = correction.intensity(max_count, -@background, @weight, scales)
+  variance = correction.variance(max_count, @background, @weight, scales)
+  not (intensity.is_finite() and variance.is_finite())
 }
 
 simd fn apply_mask(mask: [F32], backgrounds: [F32], edit bins: [u16]) {
@@ -37,10 +69,22 @@ simd fn apply_mask(mask: [F32], backgrounds: [F32], edit bins: [u16]) {
 }
 
 // A part of the detector. Each is worked out by itself, so that all the cores can share the job.
-pub type Section { bands: List<Band> }
+pub type Section { bands: List<Band>, skipped: Extremes? }
 
 // What all the images of a series share.
-pub data Detector { view: View, sections: List<Section>, background_exposure: Positive? }
+pub data Detector {
+  view: View,
+  details: List<Detail>,
+  sections: List<Section>,
+  background_exposure: Positive?,
+}
+
+// An image is refused if any pixel in range is too bright, so only those that can't be are safe to
+// skip.
+pub fn Detector.could_miss_overflow(self, exposure: Positive, max_count: F32) -> Bool {
+  scales = @scales(exposure)
+  @sections.any(section => section.skipped is some(worst) and worst.can_overflow(max_count, scales))
+}
 
 // `read` gives the image's counts from a pixel on, with NaN for a flagged one.
 pub fn Detector.gather<E>(self, exposure: Positive, read: fn(Size, edit [F32]) fails E) -> Profile {
@@ -55,7 +99,7 @@ pub fn Detector.gather<E>(self, exposure: Positive, read: fn(Size, edit [F32]) f
         slot += span.size
       }
 
-      tally.add_band(band, counts, scales, edit tallies)
+      tally.add_band(band, counts, scales, @details, edit tallies)
     }
   }
 

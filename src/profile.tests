@@ -19,12 +19,13 @@ fn distant_detector(pixels: Size) -> Detector {
 
 // The background was exposed for 7 s.
 fn detector_of(view: View, mask: [F32], backgrounds: [F32], section_size: Size) -> Detector {
+  details = List.filled(view.axis.bins, Detail.full)
   sections = List.filled_by(mask.size.ceil_div(section_size), index => {
     (start, end) = (index * section_size, min((index + 1) * section_size, mask.size))
-    view.section(start, mask[start..end], copy backgrounds[start..end])
+    view.section(details, start, mask[start..end], copy backgrounds[start..end])
   })
 
-  Detector { view, sections, background_exposure: 7.0 }
+  Detector { view, details, sections, background_exposure: 7.0 }
 }
 
 fn Detector.bins(self, image: [F32], exposure: Positive) -> List<Bin> {

@@ -14,8 +14,17 @@ inline fn Tally.plus(self, terms: [F64; 4]) -> Tally {
   Tally { sums }
 }
 
+// How much of a bin is worked out, from least to most.
+pub type Detail = skipped | mean | full
+
 // `counts` has the band's slots, in which a flagged pixel is NaN.
-pub simd fn add_band(band: Band, counts: [F32], scales: Scales, edit tallies: [Tally]) {
+pub simd fn add_band(
+  band: Band,
+  counts: [F32],
+  scales: Scales,
+  details: [Detail],
+  edit tallies: [Tally],
+) {
   require counts.size == slot_count, counts[spare_slot].is_nan()
 
   simd.enable_gathers()
@@ -23,14 +32,22 @@ pub simd fn add_band(band: Band, counts: [F32], scales: Scales, edit tallies: [T
   var next_row: Size = 0
   for run in band.runs {
     rows = band.rows[next_row..next_row + run.rows]
-    tallies[run.bin] = tallies[run.bin].plus(sum_rows(rows, counts, scales))
+
+    // Each call gets its own copy of the loop, and the second has half the instructions.
+    sums = if details[run.bin] is :full {
+      sum_rows(rows, counts, scales, has_noise: true)
+    } else {
+      sum_rows(rows, counts, scales, has_noise: false)
+    }
+
+    tallies[run.bin] = tallies[run.bin].plus(sums)
     next_row += run.rows
   }
 
   add_strays(band.strays, counts, scales, edit tallies)
 }
 
-inline fn sum_rows(rows: [Row], counts: [F32], scales: Scales) -> [F64; 4] {
+inline fn sum_rows(rows: [Row], counts: [F32], scales: Scales, has_noise: Bool) -> [F64; 4] {
   require counts.size == slot_count
 
   var sums = [0.0; lanes], variances = [0.0; lanes], squares = [0.0; lanes]
@@ -54,6 +71,7 @@ inline fn sum_rows(rows: [Row], counts: [F32], scales: Scales) -> [F64; 4] {
     }
   }
 
+  if not has_noise { return [total(sums), 0.0, 0.0, total(widened(pixels))] }
   [total(sums), total(variances), total(squares), total(widened(pixels))]
 }
 

@@ -34,6 +34,11 @@ pub type Layout {
   extents: List<Extent>,
 }
 
+// No pixel's count is further from 0 than this.
+pub fn Layout.max_count(self) -> F32 {
+  if @pixel_type is :float32 { F32.max_value() } else { F32(u32.max_value()) }
+}
+
 table Tag           | number: u16 {
   width             | 256
   height            | 257
