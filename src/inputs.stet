@@ -83,10 +83,13 @@ fn counts_or_zeros(image: Image?, start: Size, size: Size) -> List<F32> {
   counts
 }
 
+pub data Gathered { profile: Profile, lowest_bounded_mean: F64 }
+
 // Returns none if the detector skips a pixel that has to be checked in this image.
-pub fn read_profile(detector: Detector, exposure: Exposure) -> Profile? {
+pub fn read_profile(detector: Detector, exposure: Exposure) -> Gathered? {
   image = Image.open_for(detector.view, exposure.image)
-  if detector.could_miss_overflow(exposure.seconds, image.layout.max_count()) { return none }
+  count_range = image.layout.count_range()
+  if detector.could_miss_overflow(exposure.seconds, count_range) { return none }
   var scratch = tiff.Scratch()
   gathered = detector.gather(
     exposure.seconds,
@@ -96,7 +99,10 @@ pub fn read_profile(detector: Detector, exposure: Exposure) -> Profile? {
   }
 
   image.check_still_whole()
-  gathered
+  Gathered {
+    profile: gathered,
+    lowest_bounded_mean: detector.lowest_bounded_mean(exposure.seconds, count_range),
+  }
 }
 
 type Image { file: Source, layout: tiff.Layout }

@@ -250,3 +250,12 @@ test "a float image, whose every bin is gathered, gives the same timeline" with 
     expect before.exit_code == 0 and run_command("{timeline_command} --csv") == before
   })
 }
+
+test "too much background hides a required ring, even far from any main one" with scenarios {
+  with_cooling_run(() => {
+    write_series("3.tif,0,5")
+    expect story(timeline_rows()) == ["0 appeared V", "0 present V"]
+    write_image("empty.tif", photograph(holder + [Gaussian { q: 1.8, area: 2000.0 }], 4000.0))
+    expect story(timeline_rows()) == ["0 none "]
+  })
+}

@@ -1,13 +1,14 @@
 // Gathers an image's corrected pixels into a profile of intensity against scattering angle.
 import ./bands { Band, Stretch, slot_count, spare_slot }
 import ./correction { Scales }
-import ./geometry { Axis, Geometry, Positive, no_bin }
+import ./geometry { Axis, Geometry, PixelMap, Positive, no_bin }
 import ./tally { Detail, Tally }
+import ./tiff { CountRange }
 
 // Counts per second, with one standard error. That's infinite if only the mean was worked out.
 pub data Intensity { mean: F64, noise: F64 }
 
-// A bin that has no pixels, or was skipped, has no intensity.
+// A bin that has no pixels, or wasn't gathered, has no intensity.
 pub data Bin { pixels: Int, intensity: Intensity? }
 
 pub data Profile { axis: Axis, bins: List<Bin> }
@@ -31,26 +32,32 @@ pub fn View.section(
 
   var map = geometry.map_pixels(@geometry, @axis, @width, start, mask.size)
   apply_mask(mask, backgrounds, edit map.bins[..])
-  skipped = skip_bins(details, map.weights, backgrounds, edit map.bins[..])
-  Section { bands: Stretch { start, map, backgrounds }.bands(@axis.bins), skipped }
+  skipped = leave_out(:skipped, details, backgrounds, edit map)
+  bounded = leave_out(:bounded, details, backgrounds, edit map)
+  Section { bands: Stretch { start, map, backgrounds }.bands(@axis.bins), skipped, bounded }
 }
 
 // The largest of each among some pixels, ignoring signs.
-data Extremes { weight: F32 = 0.0, background: F32 = 0.0 }
+data Extremes { weight: F32, background: F32 }
 
-fn skip_bins(details: [Detail], weights: [F32], backgrounds: [F32], edit bins: [u16]) -> Extremes? {
-  var skipped = Extremes {}, has_skipped = false
-  for pixel, edit bin in bins {
-    if bin == no_bin or details[bin] is not :skipped { continue }
+// Takes the pixels out of the bins that have this detail. Returns none if there weren't any.
+fn leave_out(
+  detail: Detail,
+  details: [Detail],
+  backgrounds: [F32],
+  edit map: PixelMap,
+) -> Extremes? {
+  if not details.has(detail) { return none }
+  var weight = F32(0), background = F32(0), has_any = false
+  for pixel, edit bin in map.bins[..] {
+    if bin == no_bin or details[bin] != detail { continue }
     bin = no_bin
-    has_skipped = true
-    if weights[pixel] > skipped.weight { skipped.weight = weights[pixel] }
-    if backgrounds[pixel].abs() > skipped.background {
-      skipped.background = backgrounds[pixel].abs()
-    }
+    has_any = true
+    if map.weights[pixel] > weight { weight = map.weights[pixel] }
+    if backgrounds[pixel].abs() > background { background = backgrounds[pixel].abs() }
   }
 
-  if has_skipped { skipped } else { none }
+  if has_any { Extremes { weight, background } } else { none }
 }
 
 // Rounding keeps numbers in order, so if the worst case fits an F32 then every other does.
@@ -69,7 +76,7 @@ simd fn apply_mask(mask: [F32], backgrounds: [F32], edit bins: [u16]) {
 }
 
 // A part of the detector. Each is worked out by itself, so that all the cores can share the job.
-pub type Section { bands: List<Band>, skipped: Extremes? }
+pub type Section { bands: List<Band>, skipped: Extremes?, bounded: Extremes? }
 
 // What all the images of a series share.
 pub data Detector {
@@ -81,9 +88,26 @@ pub data Detector {
 
 // An image is refused if any pixel in range is too bright, so only those that can't be are safe to
 // skip.
-pub fn Detector.could_miss_overflow(self, exposure: Positive, max_count: F32) -> Bool {
+pub fn Detector.could_miss_overflow(self, exposure: Positive, counts: CountRange) -> Bool {
   scales = @scales(exposure)
-  @sections.any(section => section.skipped is some(worst) and worst.can_overflow(max_count, scales))
+  @sections.any(section => {
+    [section.skipped, section.bounded].any(
+      left_out => left_out is some(worst) and worst.can_overflow(counts.highest, scales)
+    )
+  })
+}
+
+// No bounded bin can have a mean below this.
+pub fn Detector.lowest_bounded_mean(self, exposure: Positive, counts: CountRange) -> F64 {
+  scales = @scales(exposure)
+  var lowest = F32(0)
+  for section in @sections {
+    worst = section.bounded else continue
+    lowest =
+      min(lowest, correction.intensity(counts.lowest, worst.background, worst.weight, scales))
+  }
+
+  lowest
 }
 
 // `read` gives the image's counts from a pixel on, with NaN for a flagged one.

@@ -3,10 +3,12 @@
 import ./forms { Findings, Form }
 import ./geometry { Axis, BinRange }
 import ./peaks { Search }
+import ./profile { Intensity, Profile }
 import ./tally { Detail }
 
 pub type Scope =
-  | all_rings  // Every bin that the search for a required ring can read.
+  | main_rings  // As below, but the floor under a ring that isn't a main one is only bounded.
+  | all_rings   // Every bin that the search for a required ring can read.
   | everything
 
 // Returns a detail for each bin.
@@ -14,9 +16,10 @@ pub fn Scope.details(self, axis: Axis, references: [Form], search: Search) -> Li
   if self is :everything { return List.filled(axis.bins, Detail.full) }
   var details = List.filled(axis.bins, Detail.skipped)
   for form in references {
-    for q in [form.main] + form.required {
+    for index, q in [form.main] + form.required {
       reach = peaks.reach(axis, search, q)
-      raise(edit details, reach.floor, :mean)
+      needs_floor = index == 0 or self is :all_rings
+      raise(edit details, reach.floor, if needs_floor { :mean } else { :bounded })
       raise(edit details, reach.means, :mean)
       raise(edit details, reach.noises, :full)
     }
@@ -29,4 +32,26 @@ fn raise(edit details: [Detail], bins: BinRange, detail: Detail) {
   for bin in max(bins.start, 0)..min(bins.end, details.size) {
     if Int(details[bin]) < Int(detail) { details[bin] = detail }
   }
+}
+
+// Returns none if the findings depend on the bounded bins, whose means are `lowest` or more.
+//
+// Those bins can only lower a ring's floor, and a lower floor can only make a ring weaker. So if
+// the findings are the same at both extremes, they're the same everywhere between.
+pub fn settle(
+  take profile: Profile,
+  details: [Detail],
+  lowest: F64,
+  references: [Form],
+  search: Search,
+) -> Findings? {
+  at_best = forms.identify(profile, references, search)
+  if lowest >= 0.0 { return at_best }
+  for bin, detail in details {
+    if detail is :bounded {
+      profile.bins[bin].intensity = Intensity { mean: lowest, noise: F64.infinity() }
+    }
+  }
+
+  if forms.identify(profile, references, search) == at_best { at_best } else { none }
 }

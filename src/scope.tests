@@ -1,6 +1,6 @@
 import random
-import ./butter { axis }
-import ./profile { Bin, Profile }
+import ./butter { Gaussian, axis }
+import ./profile { Bin }
 
 fn any_forms(edit rng: random.Rng) -> List<Form> {
   List.filled_by(rng.between(1, 3), index => {
@@ -12,7 +12,7 @@ fn any_forms(edit rng: random.Rng) -> List<Form> {
 fn with_only(details: [Detail], take whole: Profile) -> Profile {
   for index, edit bin in whole.bins {
     match details[index] {
-      :skipped => bin = Bin { pixels: 0, intensity: none }
+      :skipped | :bounded => bin = Bin { pixels: 0, intensity: none }
       :mean => if edit bin.intensity is some(intensity) { intensity.noise = F64.infinity() }
       :full => {}
     }
@@ -21,11 +21,38 @@ fn with_only(details: [Detail], take whole: Profile) -> Profile {
   whole
 }
 
-test "the bins around the rings give exactly the whole profile's findings" (seed: u32) {
+fn Scope.findings(
+  self,
+  whole: Profile,
+  lowest: F64,
+  references: [Form],
+  search: Search,
+) -> Findings? {
+  details = @details(axis, references, search)
+  settle(with_only(details, whole), details, lowest, references, search)
+}
+
+test "a scope that settles an image gives exactly the whole profile's findings" (seed: u32) {
   var rng = random.new(seed)
   (references, search) = (any_forms(edit rng), butter.any_search(edit rng))
   rings = references.flat_map(form => [form.main] + form.required)
   whole = butter.any_profile(edit rng, rings.map(q => q + 0.7 * search.tolerance() * rng.normal()))
-  part = with_only(Scope.all_rings.details(axis, references, search), whole)
-  expect forms.identify(part, references, search) == forms.identify(whole, references, search)
+  lowest = whole.bins.filter_map(bin => bin.intensity?.mean).min() else panic("few bins are empty")
+  expected = forms.identify(whole, references, search)
+  expect Scope.all_rings.findings(whole, lowest, references, search) == expected
+  narrow = Scope.main_rings.findings(whole, lowest, references, search)
+  expect narrow is none or narrow == expected
+}
+
+test "a ring that a dip in the bounded bins could hide isn't settled without them" {
+  references = [Form { name: "V", main: 1.3, required: [1.6] }]
+  search = butter.search
+  rings: List<Gaussian> = [Gaussian { q: 1.3, area: 4.0 }, Gaussian { q: 1.6, area: 0.03 }]
+  level = butter.profile_of(rings)
+  dipping = butter.profile_of(rings + [Gaussian { q: 1.8, area: -5.0 }])
+  expect forms.identify(level, references, search).verdicts[0] is :named(_)
+  expect forms.identify(dipping, references, search).verdicts[0] is :absent
+  expect Scope.main_rings.findings(dipping, -250.0, references, search) is none
+  expect Scope.main_rings.findings(level, -10.0, references, search)
+    == forms.identify(level, references, search)
 }

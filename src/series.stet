@@ -12,12 +12,14 @@ pub fn identify(
   (axis, search) = (instrument.setup.profile, instrument.setup.search)
   var findings = List<Findings?>.filled(exposures.size, none)
   var unsettled = List.filled_by(exposures.size, index => index)
-  for scope in Scope.all {
+  for attempt in Scope.all {
     if unsettled.is_empty() { break }
-    detector = instrument.detector(scope.details(axis, references, search))
+    detector = instrument.detector(attempt.details(axis, references, search))
     found = cores.map(unsettled, index => {
-      inputs.read_profile(detector, exposures[index])
-        .map(profile => forms.identify(profile, references, search))
+      gathered = try inputs.read_profile(detector, exposures[index])
+      scope.settle(
+        gathered.profile, detector.details, gathered.lowest_bounded_mean, references, search,
+      )
     })
 
     for at, finding in take found { findings[unsettled[at]] = finding }

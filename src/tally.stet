@@ -15,7 +15,11 @@ inline fn Tally.plus(self, terms: [F64; 4]) -> Tally {
 }
 
 // How much of a bin is worked out, from least to most.
-pub type Detail = skipped | mean | full
+pub type Detail =
+  | skipped
+  | bounded  // Its pixels aren't read, and all that's found is how low its mean could be.
+  | mean
+  | full
 
 // `counts` has the band's slots, in which a flagged pixel is NaN.
 pub simd fn add_band(

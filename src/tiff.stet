@@ -34,9 +34,15 @@ pub type Layout {
   extents: List<Extent>,
 }
 
-// No pixel's count is further from 0 than this.
-pub fn Layout.max_count(self) -> F32 {
-  if @pixel_type is :float32 { F32.max_value() } else { F32(u32.max_value()) }
+// The counts that an image's type of pixel can hold. `lowest` is no further from 0 than `highest`.
+pub data CountRange { lowest: F32, highest: F32 }
+
+pub fn Layout.count_range(self) -> CountRange {
+  if @pixel_type is :float32 {
+    return CountRange { lowest: -F32.max_value(), highest: F32.max_value() }
+  }
+
+  CountRange { lowest: 0.0, highest: F32(u32.max_value()) }
 }
 
 table Tag           | number: u16 {
