@@ -51,12 +51,16 @@ pub simd fn add_band(
   add_strays(band.strays, counts, scales, edit tallies)
 }
 
+// A detector's rows don't fit in a core's own cache, so each is asked for this far ahead.
+const rows_ahead = 12
+
 inline fn sum_rows(rows: [Row], counts: [F32], scales: Scales, has_noise: Bool) -> [F64; 4] {
   require counts.size == slot_count
 
   var sums = [0.0; lanes], variances = [0.0; lanes], squares = [0.0; lanes]
   var pixels = [F32(0); lanes]  // A band has few enough for an F32 to count exactly.
-  for row in rows {
+  for index, row in rows {
+    rows.prefetch(index + rows_ahead)
     var count = [F32(0); lanes], intensity = [F32(0); lanes], variance = [F32(0); lanes]
     for k in 0..lanes { count[k] = counts[row.slots[k]] }
     for k in 0..lanes {
