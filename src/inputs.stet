@@ -73,13 +73,20 @@ fn Instrument.view(self) -> View {
   View { geometry: @setup.geometry, axis: @setup.profile, width, height }
 }
 
+const decoded_at_once = 4096
+
 fn counts_or_zeros(image: Image?, start: Size, size: Size) -> List<F32> {
-  var counts = List.filled(size, F32(0)), scratch = tiff.Scratch()
-  if image is some(given) {
-    given.read(start, edit counts, edit scratch)
-    given.check_still_whole()
+  var counts = List.filled(size, F32(0)), buffer = [u8(0); 4 * decoded_at_once]
+  given = image else return counts
+  kind = given.layout.pixel_type
+  for done in 0..size by decoded_at_once {
+    edit part = counts[done..min(done + decoded_at_once, size)]
+    edit bytes = buffer[..part.size * kind.size()]
+    given.read(start + done, edit bytes)
+    kind.decode(bytes, edit part)
   }
 
+  given.check_still_whole()
   counts
 }
 
@@ -88,12 +95,12 @@ pub data Gathered { profile: Profile, lowest_bounded_mean: F64 }
 // Returns none if the detector skips a pixel that has to be checked in this image.
 pub fn read_profile(detector: Detector, exposure: Exposure) -> Gathered? {
   image = Image.open_for(detector.view, exposure.image)
-  count_range = image.layout.count_range()
-  if detector.could_miss_overflow(exposure.seconds, count_range) { return none }
-  var scratch = tiff.Scratch()
+  kind = image.layout.pixel_type
+  if detector.could_miss_overflow(exposure.seconds, kind) { return none }
   gathered = detector.gather(
     exposure.seconds,
-    (start, edit counts) => image.read(start, edit counts, edit scratch),
+    kind,
+    (start, edit bytes) => image.read(start, edit bytes),
   ) catch Overflow(_) {
     fail BadInput { file: image.file.name, reason: "has a pixel that's too bright to correct" }
   }
@@ -101,7 +108,7 @@ pub fn read_profile(detector: Detector, exposure: Exposure) -> Gathered? {
   image.check_still_whole()
   Gathered {
     profile: gathered,
-    lowest_bounded_mean: detector.lowest_bounded_mean(exposure.seconds, count_range),
+    lowest_bounded_mean: detector.lowest_bounded_mean(exposure.seconds, kind),
   }
 }
 
@@ -131,11 +138,10 @@ fn Image.open_for(view: View, path: Path) -> Image {
   image
 }
 
-fn Image.read(self, start: Size, edit counts: [F32], edit scratch: tiff.Scratch) {
-  @layout.read_counts(
+fn Image.read(self, start: Size, edit bytes: [u8]) {
+  @layout.read_pixels(
     start,
-    edit counts,
-    edit scratch,
+    edit bytes,
     (at, edit buffer) => @file.read_at(at, edit buffer),
   ) catch tiff.Problem(problem) {
     fail unreadable(@file, problem)

@@ -1,9 +1,9 @@
 // Gathers an image's corrected pixels into a profile of intensity against scattering angle.
-import ./bands { Band, Stretch, slot_count, spare_slot }
+import ./bands { Band, Stretch }
 import ./correction { Scales }
 import ./geometry { Axis, Geometry, PixelMap, Positive, no_bin }
+import ./pixel_type { PixelType, flag_byte }
 import ./tally { Detail, Tally }
-import ./tiff { CountRange }
 
 // Counts per second, with one standard error. That's infinite if only the mean was worked out.
 pub data Intensity { mean: F64, noise: F64 }
@@ -88,42 +88,48 @@ pub data Detector {
 
 // An image is refused if any pixel in range is too bright, so only those that can't be are safe to
 // skip.
-pub fn Detector.could_miss_overflow(self, exposure: Positive, counts: CountRange) -> Bool {
+pub fn Detector.could_miss_overflow(self, exposure: Positive, kind: PixelType) -> Bool {
   scales = @scales(exposure)
   @sections.any(section => {
     [section.skipped, section.bounded].any(
-      left_out => left_out is some(worst) and worst.can_overflow(counts.highest, scales)
+      left_out => left_out is some(worst) and worst.can_overflow(kind.count_limit(), scales)
     )
   })
 }
 
 // No bounded bin can have a mean below this.
-pub fn Detector.lowest_bounded_mean(self, exposure: Positive, counts: CountRange) -> F64 {
+pub fn Detector.lowest_bounded_mean(self, exposure: Positive, kind: PixelType) -> F64 {
   scales = @scales(exposure)
   var lowest = F32(0)
   for section in @sections {
     worst = section.bounded else continue
     lowest =
-      min(lowest, correction.intensity(counts.lowest, worst.background, worst.weight, scales))
+      min(lowest, correction.intensity(kind.lowest_count(), worst.background, worst.weight, scales))
   }
 
   lowest
 }
 
-// `read` gives the image's counts from a pixel on, with NaN for a flagged one.
-pub fn Detector.gather<E>(self, exposure: Positive, read: fn(Size, edit [F32]) fails E) -> Profile {
+// `read` fills a buffer with the image's pixels, from the given one on.
+pub fn Detector.gather<E>(
+  self,
+  exposure: Positive,
+  kind: PixelType,
+  read: fn(Size, edit [u8]) fails E,
+) -> Profile {
   scales = @scales(exposure)
-  var tallies = List.filled(@view.axis.bins, Tally {}), counts = List.filled(slot_count, F32(0))
-  counts[spare_slot] = F32.nan()
+  var tallies = List.filled(@view.axis.bins, Tally {})
+  var slots = List.filled(tally.slots_size, flag_byte)
   for section in @sections {
     for band in section.bands {
-      var slot: Size = 0
+      var filled: Size = 0
       for span in band.spans {
-        read(span.start, edit counts[slot..slot + span.size])
-        slot += span.size
+        end = filled + span.size * kind.size()
+        read(span.start, edit slots[filled..end])
+        filled = end
       }
 
-      tally.add_band(band, counts, scales, @details, edit tallies)
+      tally.add_band(band, slots, kind, scales, @details, edit tallies)
     }
   }
 

@@ -28,8 +28,18 @@ fn detector_of(view: View, mask: [F32], backgrounds: [F32], section_size: Size) 
   Detector { view, details, sections, background_exposure: 7.0 }
 }
 
-fn Detector.bins(self, image: [F32], exposure: Positive) -> List<Bin> {
-  @gather(exposure, (start, edit counts) => counts.copy_from(image[start..][..counts.size])).bins
+fn Detector.bins(self, image: [F32], exposure: Positive, kind: PixelType = :float32) -> List<Bin> {
+  stored = image.flat_map(count => copy bits_of(count, kind).le_bytes()[..kind.size()])
+  gathered = @gather(exposure, kind, (start, edit bytes) => {
+    bytes.copy_from(stored[start * kind.size()..][..bytes.size])
+  })
+
+  gathered.bins
+}
+
+fn bits_of(count: F32, kind: PixelType) -> u32 {
+  if kind is :float32 { return count.bits() }
+  u32.wrap(count.to_int() else (if kind is :int32 { -2 } else { -1 }))
 }
 
 fn bins_of(counts: [F32], exposure: Positive = 1.0) -> List<Bin> {
@@ -89,7 +99,8 @@ test "each bin has exactly its unmasked pixels, however the image is cut up" (se
   backgrounds = pixels.map(pixel => as_read(pixel.background))
   counts = pixels.map(pixel => as_read(pixel.count))
   view = View { geometry: placement, axis, width, height }
-  bins = detector_of(view, mask, backgrounds, rng.between(1, 800)).bins(counts, 0.3)
+  bins =
+    detector_of(view, mask, backgrounds, rng.between(1, 800)).bins(counts, 0.3, each(PixelType.all))
   expect in_order.agree(bins, in_order.bins(view, mask, backgrounds, 7.0, counts, 0.3))
 
   var expected = List.filled(axis.bins, List<F64>()), tolerances = List.filled(axis.bins, 0.0)

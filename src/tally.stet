@@ -3,6 +3,7 @@ import cpu/simd
 import cpu/simd512
 import ./bands { Band, Row, Stray, lanes, slot_count, spare_slot }
 import ./correction { Scales }
+import ./pixel_type { PixelType }
 
 // The sums of a bin's intensities, variances and squared intensities, and its count of pixels.
 // They're one vector, so that adding to them takes one load, one addition and one store.
@@ -21,55 +22,89 @@ pub type Detail =
   | mean
   | full
 
-// `counts` has the band's slots, in which a flagged pixel is NaN.
+// Room for a band's slots, with pixels of any type. They're left as the file has them, since a pass
+// to convert them first adds a quarter to the time.
+pub const slots_size = 4 * slot_count
+
+inline fn bits_in(slots: [u8], kind: PixelType, slot: u16) -> u32 {
+  require slots.size == slots_size
+
+  slots.load_le32(kind.size() * Int(slot))
+}
+
 pub simd fn add_band(
   band: Band,
-  counts: [F32],
+  slots: [u8],
+  kind: PixelType,
   scales: Scales,
   details: [Detail],
   edit tallies: [Tally],
 ) {
-  require counts.size == slot_count, counts[spare_slot].is_nan()
+  require slots.size == slots_size, kind.is_flagged(bits_in(slots, kind, spare_slot))
 
   simd.enable_gathers()
   simd512.enable()
+
+  // A literal argument gives each call its own copy of the loops, with no test inside them.
+  match kind {
+    :uint16 => add_runs(band, slots, :uint16, scales, details, edit tallies)
+    :uint32 => add_runs(band, slots, :uint32, scales, details, edit tallies)
+    :int32 => add_runs(band, slots, :int32, scales, details, edit tallies)
+    :float32 => add_runs(band, slots, :float32, scales, details, edit tallies)
+  }
+
+  add_strays(band.strays, slots, kind, scales, edit tallies)
+}
+
+inline fn add_runs(
+  band: Band,
+  slots: [u8],
+  kind: PixelType,
+  scales: Scales,
+  details: [Detail],
+  edit tallies: [Tally],
+) {
+  require slots.size == slots_size
+
   var next_row: Size = 0
   for run in band.runs {
     rows = band.rows[next_row..next_row + run.rows]
-
-    // Each call gets its own copy of the loop, and the second has half the instructions.
     sums = if details[run.bin] is :full {
-      sum_rows(rows, counts, scales, has_noise: true)
+      sum_rows(rows, slots, kind, scales, has_noise: true)
     } else {
-      sum_rows(rows, counts, scales, has_noise: false)
+      sum_rows(rows, slots, kind, scales, has_noise: false)
     }
 
     tallies[run.bin] = tallies[run.bin].plus(sums)
     next_row += run.rows
   }
-
-  add_strays(band.strays, counts, scales, edit tallies)
 }
 
 // A detector's rows don't fit in a core's own cache, so each is asked for this far ahead.
-const rows_ahead = 12
+const rows_ahead = 32
 
-inline fn sum_rows(rows: [Row], counts: [F32], scales: Scales, has_noise: Bool) -> [F64; 4] {
-  require counts.size == slot_count
+inline fn sum_rows(
+  rows: [Row],
+  slots: [u8],
+  kind: PixelType,
+  scales: Scales,
+  has_noise: Bool,
+) -> [F64; 4] {
+  require slots.size == slots_size
 
   var sums = [0.0; lanes], variances = [0.0; lanes], squares = [0.0; lanes]
   var pixels = [F32(0); lanes]  // A band has few enough for an F32 to count exactly.
   for index, row in rows {
     rows.prefetch(index + rows_ahead)
-    var count = [F32(0); lanes], intensity = [F32(0); lanes], variance = [F32(0); lanes]
-    for k in 0..lanes { count[k] = counts[row.slots[k]] }
+    var bits = [u32(0); lanes], intensity = [F32(0); lanes], variance = [F32(0); lanes]
+    for k in 0..lanes { bits[k] = bits_in(slots, kind, row.slots[k]) }
     for k in 0..lanes {
-      (background, weight) = (row.backgrounds[k], row.weights[k])
-      corrected = correction.intensity(count[k], background, weight, scales)
-      spread = correction.variance(count[k], background, weight, scales)
-      intensity[k] = if count[k].is_nan() { 0.0 } else { corrected }
-      variance[k] = if count[k].is_nan() { 0.0 } else { spread }
-      pixels[k] = if count[k].is_nan() { pixels[k] } else { pixels[k] + 1.0 }
+      (count, is_flagged) = (kind.count(bits[k]), kind.is_flagged(bits[k]))
+      corrected = correction.intensity(count, row.backgrounds[k], row.weights[k], scales)
+      spread = correction.variance(count, row.backgrounds[k], row.weights[k], scales)
+      intensity[k] = if is_flagged { 0.0 } else { corrected }
+      variance[k] = if is_flagged { 0.0 } else { spread }
+      pixels[k] = if is_flagged { pixels[k] } else { pixels[k] + 1.0 }
     }
 
     for k in 0..lanes {
@@ -96,18 +131,27 @@ inline fn total(values: [F64; lanes]) -> F64 {
   (four[0] + four[2]) + (four[1] + four[3])
 }
 
-simd fn add_strays(strays: [Stray], counts: [F32], scales: Scales, edit tallies: [Tally]) {
-  require counts.size == slot_count
+simd fn add_strays(
+  strays: [Stray],
+  slots: [u8],
+  kind: PixelType,
+  scales: Scales,
+  edit tallies: [Tally],
+) {
+  require slots.size == slots_size
 
   // Each pixel that isn't flagged is added once to its own bin, and to no other.
   tested claim every bin in 0..tallies.size {
-    identical(tallies[bin], tallied((old tallies)[bin], bin, strays, counts, scales, strays.size))
+    identical(
+      tallies[bin],
+      tallied((old tallies)[bin], bin, strays, slots, kind, scales, strays.size),
+    )
   }
 
   for stray in strays {
-    count = counts[stray.slot]
-    if not count.is_nan() {
-      tallies[stray.bin] = tallies[stray.bin].plus(terms_of(stray, count, scales))
+    bits = bits_in(slots, kind, stray.slot)
+    if not kind.is_flagged(bits) {
+      tallies[stray.bin] = tallies[stray.bin].plus(terms_of(stray, kind.count(bits), scales))
     }
   }
 }
@@ -117,16 +161,17 @@ spec fn tallied(
   start: Tally,
   bin: Int,
   strays: [Stray],
-  counts: [F32],
+  slots: [u8],
+  kind: PixelType,
   scales: Scales,
   done: Int,
 ) -> Tally {
-  if not (0 < done <= strays.size and counts.size == slot_count) { return start }
+  if not (0 < done <= strays.size and slots.size == slots_size) { return start }
   stray = strays[done - 1]
-  count = counts[stray.slot]
-  before = tallied(start, bin, strays, counts, scales, done - 1)
-  if stray.bin != bin or count.is_nan() { return before }
-  before.plus(terms_of(stray, count, scales))
+  bits = bits_in(slots, kind, stray.slot)
+  before = tallied(start, bin, strays, slots, kind, scales, done - 1)
+  if stray.bin != bin or kind.is_flagged(bits) { return before }
+  before.plus(terms_of(stray, kind.count(bits), scales))
 }
 
 inline fn terms_of(stray: Stray, count: F32, scales: Scales) -> [F64; 4] {

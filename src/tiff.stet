@@ -4,6 +4,7 @@
 must not panic
 
 import cursor { ByteOrder }
+import ./pixel_type { PixelSize, PixelType }
 
 pub table Problem | message: Str {
   not_tiff        | "isn't a TIFF image"
@@ -15,34 +16,15 @@ pub table Problem | message: Str {
   unusual_pixels  | "isn't grayscale, with pixels of type uint16, uint32, int32 or float32"
 }
 
-pub type PixelType = uint16 | uint32 | int32 | float32
-
-type PixelSize = Int where 2 <= it <= 4
-
-fn PixelType.size(self) -> PixelSize {
-  if self is :uint16 { 2 } else { 4 }
-}
-
 // Pixels that follow one another in the file, from `offset` on. Adjacent strips make one extent.
 data Extent { start: Size, end: Size, offset: u32 }
 
 pub type Layout {
   pub readonly width: u32,
   pub readonly height: u32,
-  pixel_type: PixelType,
+  pub readonly pixel_type: PixelType,
   order: ByteOrder,
   extents: List<Extent>,
-}
-
-// The counts that an image's type of pixel can hold. `lowest` is no further from 0 than `highest`.
-pub data CountRange { lowest: F32, highest: F32 }
-
-pub fn Layout.count_range(self) -> CountRange {
-  if @pixel_type is :float32 {
-    return CountRange { lowest: -F32.max_value(), highest: F32.max_value() }
-  }
-
-  CountRange { lowest: 0.0, highest: F32(u32.max_value()) }
 }
 
 table Tag           | number: u16 {
@@ -66,16 +48,16 @@ pub fn read_layout<E>(file_size: Size, read: fn(Int, edit [u8]) -> Int fails E) 
   directory = read_directory(file_size, read)
   if directory.number(:compression, default: 1) != 1 { fail Problem.compressed }
   if directory.values.has(:tile_width) { fail Problem.tiled }
-  pixel_type = directory.pixel_type()
+  kind = directory.pixel_type()
   (width, height) = (directory.number(:width), directory.number(:height))
   if width == 0 or height == 0 { fail Problem.damaged }
 
   // Callers allocate memory for each pixel, so a small file mustn't pass for a huge image.
-  row_size = Int(width) * pixel_type.size()
+  row_size = Int(width) * kind.size()
   if row_size > file_size / height { fail Problem.truncated }
 
-  extents = directory.extents(width, height, pixel_type.size(), file_size)
-  Layout { width, height, pixel_type, order: directory.order, extents }
+  extents = directory.extents(width, height, kind.size(), file_size)
+  Layout { width, height, pixel_type: kind, order: directory.order, extents }
 }
 
 fn read_directory<E>(file_size: Size, read: fn(Int, edit [u8]) -> Int fails E) -> Directory {
@@ -214,35 +196,27 @@ fn Directory.extents(
   extents
 }
 
-// Room for the bytes of a few pixels, which are decoded while they're still in the fastest cache.
-pub type Scratch { bytes: [u8; scratch_size] = [0; scratch_size] }
-
-const scratch_size = 8192
-
-pub fn Scratch.new() -> Scratch { Scratch {} }
-
-// Fills `counts` with the pixels from `start` on. One that the detector flagged as dead, saturated
-// or in a gap is NaN.
-pub fn Layout.read_counts<E>(
+// Fills `bytes` with as many pixels as fit, from `start` on, and makes them little-endian.
+pub fn Layout.read_pixels<E>(
   self,
   start: Size,
-  edit counts: [F32],
-  edit scratch: Scratch,
+  edit bytes: [u8],
   read: fn(Int, edit [u8]) -> Int fails E,
 ) fails E | Problem {
   pixel_size = @pixel_type.size()
+  wanted = bytes.size / pixel_size
   var done: Size = 0
-  while done < counts.size {
+  while done < wanted {
     pixel = start + done
     extent = @extent_with(pixel) else fail Problem.truncated
-    pixels = min(min(extent.end - pixel, counts.size - done), scratch_size / 4)
+    end = min(extent.end - start, wanted)
     offset = extent.offset + (pixel - extent.start) * pixel_size
-    edit bytes = scratch.bytes[..pixels * pixel_size]
-    if read(offset, edit bytes) != bytes.size { fail Problem.truncated }
-    if @order is :big { swap_byte_order(@pixel_type, edit bytes) }
-    decode(@pixel_type, bytes, edit counts[done..done + pixels])
-    done += pixels
+    edit part = bytes[done * pixel_size..end * pixel_size]
+    if read(offset, edit part) != part.size { fail Problem.truncated }
+    done = end
   }
+
+  if @order is :big { swap_byte_order(@pixel_type, edit bytes) }
 }
 
 inline fn Layout.extent_with(self, pixel: Int) -> Extent? {
@@ -250,34 +224,10 @@ inline fn Layout.extent_with(self, pixel: Int) -> Extent? {
   if extent.start <= pixel < extent.end { extent } else { none }
 }
 
-simd fn swap_byte_order(pixel_type: PixelType, edit bytes: [u8]) {
-  if pixel_type is :uint16 {
+simd fn swap_byte_order(kind: PixelType, edit bytes: [u8]) {
+  if kind is :uint16 {
     for i in 0..bytes.size / 2 { bytes.store_le16(2 * i, bytes.load_be16(2 * i)) }
   } else {
     for i in 0..bytes.size / 4 { bytes.store_le32(4 * i, bytes.load_be32(4 * i)) }
-  }
-}
-
-// Pilatus detectors flag a pixel with a negative count, and Eigers with the largest that fits.
-simd fn decode(pixel_type: PixelType, bytes: [u8], edit counts: [F32]) {
-  require bytes.size == counts.size * pixel_type.size()
-
-  match pixel_type {
-    :uint16 => for i in 0..counts.size {
-      count = bytes.load_le16(2 * i)
-      counts[i] = if count == u16.max_value() { F32.nan() } else { F32(count) }
-    }
-    :uint32 => for i in 0..counts.size {
-      count = bytes.load_le32(4 * i)
-      counts[i] = if count == u32.max_value() { F32.nan() } else { F32(count) }
-    }
-    :int32 => for i in 0..counts.size {
-      count = i32.wrap(bytes.load_le32(4 * i))
-      counts[i] = if count < 0 { F32.nan() } else { F32(count) }
-    }
-    :float32 => for i in 0..counts.size {
-      count = F32.from_bits(bytes.load_le32(4 * i))
-      counts[i] = if count.is_finite() { count } else { F32.nan() }
-    }
   }
 }

@@ -5,24 +5,25 @@ fn read_from(file: [u8], at: Int, edit buffer: [u8]) -> Int {
   buffer.size
 }
 
-// No pixel is read as this, since one that isn't finite is flagged.
-const unread = F32.infinity()
-
 // A flagged pixel is none.
 fn pixels_of(file: [u8], start: Size = 0, size: Size? = none) -> List<F32?> {
   layout = read_layout(file.size, (at, edit buffer) => read_from(file, at, edit buffer))
-  var counts = List.filled(size else (Int(layout.width) * layout.height), unread)
-  var scratch = Scratch()
-  layout.read_counts(
-    start,
-    edit counts,
-    edit scratch,
-    (at, edit buffer) => read_from(file, at, edit buffer),
-  ) catch _ {
-    panic("an image whose layout was accepted has all its pixels")
+  var counts = List.filled(size else (Int(layout.width) * layout.height), F32(0))
+
+  // A byte that wasn't read would differ between the two.
+  var buffers = [u8(0), 1].map(byte => List.filled(counts.size * layout.pixel_type.size(), byte))
+  for edit bytes in buffers {
+    layout.read_pixels(
+      start,
+      edit bytes,
+      (at, edit part) => read_from(file, at, edit part),
+    ) catch _ {
+      panic("an image whose layout was accepted has all its pixels")
+    }
   }
 
-  expect not counts.has(unread)
+  expect buffers[0] == buffers[1]
+  layout.pixel_type.decode(buffers[0], edit counts)
   counts.map(count => if count.is_nan() { none } else { some(count) })
 }
 
@@ -48,7 +49,7 @@ test "every type, byte order and arrangement of strips reads back" {
     gap: each(0, 3),
   }
 
-  pixels = List.filled_by(131 * 127, i => i * 3)  // That's more than the scratch space holds.
+  pixels = List.filled_by(131 * 127, i => i * 3)
   stored = pixels.map(n => if style.pixel_type is :float32 { Int(F32(n).bits()) } else { n })
   (file, expected) = (write(131, stored, style), pixels.map(pixel => some(F32(pixel))))
   expect pixels_of(file) == expected

@@ -1,6 +1,6 @@
 // Writes TIFF files for tests.
 import cursor { ByteOrder }
-import ./tiff { PixelType }
+import ./pixel_type { PixelType }
 
 pub data Style {
   pixel_type: PixelType = :int32,
