@@ -8,6 +8,8 @@ pub const slot_count = 65_536
 // This slot is kept flagged, and pads a row that isn't full.
 pub const spare_slot: u16 = 65_535
 
+pub const max_pixels = slot_count - 1
+
 pub const lanes = 16
 
 // Pixels that follow one another in the image. A band's spans fill its slots in order.
@@ -48,7 +50,7 @@ fn Stretch.cut(self) -> List<List<Span>> {
     end = pixel + 1
     if room == 0 {
       bands.push([])
-      room = spare_slot
+      room = max_pixels
     }
 
     edit spans = bands[bands.size - 1]

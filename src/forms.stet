@@ -106,7 +106,7 @@ pub fn Findings.share(self, group: Group) -> F64 {
   group.strength / @groups.sum(other => other.strength)
 }
 
-fn judge(profile: Profile, form: Form, search: Search) -> Verdict {
+pub fn judge(profile: Profile, form: Form, search: Search) -> Verdict {
   claim (result is :named(_)) == has_required_rings(profile, form, search)
 
   main = peaks.find_ring(profile, search, form.main)

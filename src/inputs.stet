@@ -2,6 +2,7 @@
 import cores
 import io
 import json { Json }
+import ./bands
 import ./forms { Form }
 import ./geometry { Axis, Geometry, Positive }
 import ./peaks { Search }
@@ -49,7 +50,7 @@ pub fn exposure_of(frame: Frame, folder: Path) -> Exposure {
 pub data Instrument { setup: Setup, first_image: Path, mask: Path?, background: Exposure? }
 
 // A larger section has more pixels in each bin, but takes more memory to sort.
-const section_pixels = 1 << 17
+const section_pixels = 2 * bands.max_pixels
 
 pub fn Instrument.detector(self, take details: List<Detail>) -> Detector {
   view = @view()

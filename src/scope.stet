@@ -53,5 +53,10 @@ pub fn settle(
     }
   }
 
-  if forms.identify(profile, references, search) == at_best { at_best } else { none }
+  for index, verdict in at_best.verdicts {
+    if verdict is :absent { continue }
+    if forms.judge(profile, references[index], search) != verdict { return none }
+  }
+
+  at_best
 }
