@@ -61,8 +61,13 @@ pub fn Instrument.detector(self, take details: List<Detail>) -> Detector {
   starts = List.filled_by(pixels.ceil_div(section_pixels), index => index * section_pixels)
   sections = cores.map(starts, start => {
     size = min(section_pixels, pixels - start)
-    mask = counts_or_zeros(mask_image, start, size)
-    view.section(details, start, mask, counts_or_zeros(background_image, start, size))
+    view.section(
+      details,
+      start,
+      size,
+      (edit mask) => read_or_zero(mask_image, start, edit mask),
+      (edit counts) => read_or_zero(background_image, start, edit counts),
+    )
   })
 
   Detector { view, details, sections, background_exposure: @background?.seconds }
@@ -76,10 +81,10 @@ fn Instrument.view(self) -> View {
 
 const decoded_at_once = 4096
 
-fn counts_or_zeros(image: Image?, start: Size, size: Size) -> List<F32> {
-  var counts = List.filled(size, F32(0)), buffer = [u8(0); 4 * decoded_at_once]
-  given = image else return counts
-  kind = given.layout.pixel_type
+fn read_or_zero(image: Image?, start: Size, edit counts: [F32]) {
+  given = image else return counts.fill(0.0)
+  (size, kind) = (counts.size, given.layout.pixel_type)
+  var buffer = [u8(0); 4 * decoded_at_once]
   for done in 0..size by decoded_at_once {
     edit part = counts[done..min(done + decoded_at_once, size)]
     edit bytes = buffer[..part.size * kind.size()]
@@ -88,7 +93,6 @@ fn counts_or_zeros(image: Image?, start: Size, size: Size) -> List<F32> {
   }
 
   given.check_still_whole()
-  counts
 }
 
 pub data Gathered { profile: Profile, lowest_bounded_mean: F64 }

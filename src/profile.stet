@@ -19,19 +19,27 @@ pub data Overflow {}
 // Where an image's pixels fall in a profile.
 pub data View { geometry: Geometry, axis: Axis, width: Size, height: Size }
 
-// Sorts the pixels from `start` on, given their values in the mask and the background. It leaves
-// out each that isn't 0 in the mask, or is flagged in the background.
-pub fn View.section(
+// Sorts `size` pixels from `start` on. It leaves out each that isn't 0 in the mask, or is flagged
+// in the background. The two are read in turn, so that they can share a buffer.
+pub fn View.section<E>(
   self,
   details: [Detail],
   start: Size,
-  mask: [F32],
-  take backgrounds: List<F32>,
+  size: Size,
+  read_mask: fn(edit [F32]) fails E,
+  read_background: fn(edit [F32]) fails E,
 ) -> Section {
-  require details.size == @axis.bins, backgrounds.size == mask.size
+  require details.size == @axis.bins
 
-  var map = geometry.map_pixels(@geometry, @axis, @width, start, mask.size)
-  apply_mask(mask, backgrounds, edit map.bins[..])
+  var map = geometry.map_pixels(@geometry, @axis, @width, start, size)
+  var mask = List.filled(size, F32(0))
+  read_mask(edit mask)
+  mask_where(mask, edit map.bins[..], value => value != 0.0)
+
+  var backgrounds = take mask
+  read_background(edit backgrounds)
+  mask_where(backgrounds, edit map.bins[..], count => count.is_nan())
+
   skipped = leave_out(:skipped, details, backgrounds, edit map)
   bounded = leave_out(:bounded, details, backgrounds, edit map)
   Section { bands: Stretch { start, map, backgrounds }.bands(@axis.bins), skipped, bounded }
@@ -67,11 +75,11 @@ fn Extremes.can_overflow(self, max_count: F32, scales: Scales) -> Bool {
   not (intensity.is_finite() and variance.is_finite())
 }
 
-simd fn apply_mask(mask: [F32], backgrounds: [F32], edit bins: [u16]) {
-  require backgrounds.size == mask.size, bins.size == mask.size
+simd fn mask_where(values: [F32], edit bins: [u16], is_masked: fn(F32) -> Bool) {
+  require bins.size == values.size
 
-  for i in 0..mask.size {
-    bins[i] = if (mask[i] != 0.0) | backgrounds[i].is_nan() { no_bin } else { bins[i] }
+  for i in 0..values.size {
+    bins[i] = if is_masked(values[i]) { no_bin } else { bins[i] }
   }
 }
 

@@ -22,7 +22,13 @@ fn detector_of(view: View, mask: [F32], backgrounds: [F32], section_size: Size) 
   details = List.filled(view.axis.bins, Detail.full)
   sections = List.filled_by(mask.size.ceil_div(section_size), index => {
     (start, end) = (index * section_size, min((index + 1) * section_size, mask.size))
-    view.section(details, start, mask[start..end], copy backgrounds[start..end])
+    view.section(
+      details,
+      start,
+      end - start,
+      (edit part) => part.copy_from(mask[start..end]),
+      (edit part) => part.copy_from(backgrounds[start..end]),
+    )
   })
 
   Detector { view, details, sections, background_exposure: 7.0 }
