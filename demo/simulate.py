@@ -30,10 +30,11 @@ RUN = [
 ]
 
 
-def write_tiff(path, width, height, counts):
-    pixels = array.array("i", counts).tobytes()
-    tags = [(256, width), (257, height), (258, 32), (259, 1), (262, 1), (273, 8), (278, height),
-            (279, len(pixels)), (339, 2)]
+def write_tiff(path, width, height, counts, kind="i"):
+    pixels = array.array(kind, counts).tobytes()
+    bits, sample_format = {"H": (16, 1), "I": (32, 1), "i": (32, 2), "f": (32, 3)}[kind]
+    tags = [(256, width), (257, height), (258, bits), (259, 1), (262, 1), (273, 8), (278, height),
+            (279, len(pixels)), (339, sample_format)]
     with open(path, "wb") as file:
         file.write(b"II" if sys.byteorder == "little" else b"MM")
         file.write(struct.pack("=HI", 42, 8 + len(pixels)) + pixels + struct.pack("=H", len(tags)))

@@ -14,12 +14,20 @@ fn distant_detector(pixels: Size) -> Detector {
 
   axis = Axis { q_min: 0.0, q_max: 1.0, bins: 2 }
   zeros = List.filled(pixels, F32(0))
-  detector_of(View { geometry: placement, axis, width: pixels, height: 1 }, zeros, zeros, pixels)
+  detector_of(View { geometry: placement, axis, width: pixels, height: 1 }, zeros, zeros, pixels, [
+    :full,
+    :full,
+  ])
 }
 
 // The background was exposed for 7 s.
-fn detector_of(view: View, mask: [F32], backgrounds: [F32], section_size: Size) -> Detector {
-  details = List.filled(view.axis.bins, Detail.full)
+fn detector_of(
+  view: View,
+  mask: [F32],
+  backgrounds: [F32],
+  section_size: Size,
+  details: [Detail],
+) -> Detector {
   sections = List.filled_by(mask.size.ceil_div(section_size), index => {
     (start, end) = (index * section_size, min((index + 1) * section_size, mask.size))
     view.section(
@@ -105,8 +113,13 @@ test "each bin has exactly its unmasked pixels, however the image is cut up" (se
   backgrounds = pixels.map(pixel => as_read(pixel.background))
   counts = pixels.map(pixel => as_read(pixel.count))
   view = View { geometry: placement, axis, width, height }
-  bins =
-    detector_of(view, mask, backgrounds, rng.between(1, 800)).bins(counts, 0.3, each(PixelType.all))
+  bins = detector_of(
+    view,
+    mask,
+    backgrounds,
+    rng.between(1, 800),
+    List.filled(axis.bins, Detail.full),
+  ).bins(counts, 0.3, each(PixelType.all))
   expect in_order.agree(bins, in_order.bins(view, mask, backgrounds, 7.0, counts, 0.3))
 
   var expected = List.filled(axis.bins, List<F64>()), tolerances = List.filled(axis.bins, 0.0)
@@ -127,4 +140,54 @@ test "each bin has exactly its unmasked pixels, however the image is cut up" (se
     intensity = bin.intensity else continue
     expect (intensity.mean * F64(bin.pixels)).is_near(expected[index].sum(), tolerances[index])
   }
+}
+
+test "a bin with less detail has the same mean, or one that's above the bound" (seed: u32) {
+  var rng = random.new(seed)
+  placement = Geometry {
+    wavelength_angstrom: 1.0,
+    distance_mm: 40.0,
+    pixel_size_mm: 1.0,
+    beam_x_pixels: 30.0 * rng.float(),
+    beam_y_pixels: 10.0 * rng.float(),
+  }
+
+  axis = Axis { q_min: 0.0, q_max: 3.0, bins: each(8, 300) }
+  view = View { geometry: placement, axis, width: 30, height: 10 }
+  pixels = List.filled_by(300, _ => any_pixel(edit rng))
+  mask = pixels.map(pixel => F32(Int(pixel.is_masked)))
+  backgrounds = pixels.map(pixel => as_read(pixel.background))
+  (kind, offset) = each((PixelType.int32, F32(0)), (PixelType.float32, F32(-1e9)))
+  counts = pixels.map(pixel => as_read(pixel.count) + offset)
+  details = List.filled_by(axis.bins, _ => Detail.all[rng.below(Detail.all.size)])
+
+  whole = detector_of(view, mask, backgrounds, 200, List.filled(axis.bins, Detail.full))
+  part = detector_of(view, mask, backgrounds, 200, details)
+  found = part.bins(counts, 1000.0, kind)
+  lowest = part.lowest_bounded_mean(1000.0, kind)
+  for index, bin in whole.bins(counts, 1000.0, kind) {
+    match details[index] {
+      :full => expect found[index] == bin
+      :mean => expect found[index].intensity?.mean == bin.intensity?.mean
+      :bounded => if bin.intensity is some(intensity) { expect intensity.mean >= lowest }
+      :skipped => expect found[index].intensity is none
+    }
+  }
+}
+
+test "an integer pixel isn't safe to leave out if its weight could make it overflow" {
+  // The pixel is far to the side, with a weight of about 3.5e17.
+  placement = Geometry {
+    wavelength_angstrom: 1.0,
+    distance_mm: 1e-6,
+    pixel_size_mm: 1.0,
+    beam_x_pixels: 0.0,
+    beam_y_pixels: 0.0,
+  }
+
+  axis = Axis { q_min: 0.0, q_max: 20.0, bins: 1 }
+  view = View { geometry: placement, axis, width: 1, height: 1 }
+  expect detector_of(view, [0.0], [0.0], 1, [:full]).bins([1e6], 1.0, :int32) fails Overflow {}
+  part = detector_of(view, [0.0], [0.0], 1, [each(Detail.skipped, Detail.bounded)])
+  expect part.could_miss_overflow(1.0, :int32) and not part.could_miss_overflow(1e9, :int32)
 }
