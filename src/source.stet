@@ -28,7 +28,7 @@ pub fn Source.read_at(self, at: Int, edit buffer: [u8]) -> Int {
   match @access {
     :unmapped(file) => file.read_at(at, edit buffer)
     :mapped(mapping) => {
-      if at > @size - buffer.size { return 0 }
+      if not (0 <= at <= mapping.size - buffer.size) { return 0 }
       mapping.all().copy_to(at, edit buffer) catch shared_memory.Lost(_) { return 0 }
       buffer.size
     }

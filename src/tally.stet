@@ -141,7 +141,7 @@ simd fn add_strays(
   require slots.size == slots_size
 
   // Each pixel that isn't flagged is added once to its own bin, and to no other.
-  tested claim every bin in 0..tallies.size {
+  claim every bin in 0..tallies.size {
     identical(
       tallies[bin],
       tallied((old tallies)[bin], bin, strays, slots, kind, scales, strays.size),
