@@ -9,6 +9,8 @@ SPEC.md is a brief, so these were decided without the owner.
 - **What is a relative strength?** A form's share of the summed areas of the named forms' main
   rings. The references give only positions, so it can't be a share by mass.
 - **What tolerance?** One part in a million of a pixel's corrected sample and background together.
+- **Does a timeline have to work out bins that can't affect it?** It's taken not to. It leaves them
+  out for speed, under rule 7. The `profile` command works out every bin.
 
 ## Rules that must always hold
 1. Every unmasked pixel in range enters exactly one profile bin, and no other pixel enters any.
@@ -17,6 +19,7 @@ SPEC.md is a brief, so these were decided without the owner.
 4. Corrected intensities match the plain version within tolerance.
 5. Melted butter is never reported as crystals, however long the exposure.
 6. A damaged or mismatched input is refused by name, and never gives part of a timeline.
+7. A timeline, or its refusal, is the one that each image's whole profile would give.
 
 ## Other rules
 - A pixel is flagged if it's negative in int32, the largest value in uint16 or uint32, or not finite in

@@ -28,8 +28,6 @@ pixels that aren't 0 in that image. To see one image's profile, as when you choo
 
     tmp/cocoa-rings profile tmp/run/2400.tif --exposure 0.5 --setup demo/setup.json
 
-On four cores, 200 images of 18 million pixels take about 4 seconds from the file cache, and 255 MB.
-
 ## What you supply
 **Images** are uncompressed grayscale TIFF, of type uint16, uint32, int32 or float32, in photon counts.
 
@@ -67,12 +65,28 @@ in 1/Å, and a width is the full width at half height.
 - A weak ring within two widths of a strong one can be missed, and too large a `ring_width` lets a
   form match another's rings.
 
+## Speed
+The timeline of an hour's run, which is 3,600 int32 images of 1475 by 1679 pixels, takes 1.0 to 1.4
+seconds on four cores with AVX-512, from the file cache. That rises to about 1.9 if the system has
+cached the files in small pages. It needs 15 MB of its own, and shows about 52 MB as resident, since
+that counts the cached images that it has mapped. To time it:
+
+    python3 bench/cooling_run.py tmp/hour
+    time tmp/cocoa-rings timeline tmp/hour --setup tmp/hour/setup.json --rings demo/rings.csv \
+      --mask tmp/hour/mask.tif --background tmp/hour/empty.tif --background-exposure 20
+
+The pixels are sorted by bin once for a series (src/bands.stet), and each bin is added up 16 pixels
+at a time (src/tally.stet). A timeline works out only the bins that can affect it (src/scope.stet).
+Float images usually take about twice as long, because any of their pixels could be too bright to
+correct, and so all have to be read.
+
 ## What's proved
-- An angle in range gets a bin, and one out of range gets none. Each pixel of a block is added once
-  to the bin that it's given, and to no other.
-- The vector loop's corrected intensity is within a millionth of the plain formula in F64, measured
-  against the corrected sample and background together. That's for counts from 0 to 10¹⁰ and
-  solid-angle weights from 10⁻³ to 10⁶, as they are after rounding to F32.
+- An angle in range gets a bin, and one out of range gets none.
+- The few pixels that are left over from a bin's vectors are each added once to the bin that they're
+  given, and to no other, unless they're flagged. For the rest, that's only tested.
+- The formula that the vector loop uses for a corrected intensity is within a millionth of the plain
+  one in F64, measured against the corrected sample and background together. That's for counts from 0
+  to 10¹⁰ and solid-angle weights from 10⁻³ to 10⁶, as they are after rounding to F32.
 - A ring is only seen if its measured strength is above `signal_to_noise` times its measured noise,
   within the tolerance of its reference. A form is named exactly when all its required rings are seen.
 - Each named form is in exactly one group, and no other form is in any. Two named forms that are
@@ -80,10 +94,13 @@ in 1/Å, and a width is the full width at half height.
 - No file can make the TIFF reader panic.
 
 ## What's only tested
-- Each pixel's angle, bin and weight, the mask, cutting an image into blocks, and each bin's count and
-  mean are compared with a plain version (src/plain.tests) on generated detectors. test/large.py
-  compares the built program with another, at full size.
-- Measuring a ring's strength and noise, and that the melt's halo, noise and hot pixels aren't rings.
+- Each pixel's angle, bin and weight, the mask, sorting the pixels by bin, the vector loop that adds
+  them up, and each bin's count and mean are compared with plain versions (src/plain.tests and
+  src/in_order.tests) on generated detectors. test/large.py compares the built program with another,
+  at full size.
+- That the bins which a timeline leaves out don't change it, or hide a pixel that's too bright.
+- Measuring a ring's strength and noise, which is also compared with src/plain_peaks.tests, and that
+  the melt's halo, noise and hot pixels aren't rings.
 - Judging which rings overlap, keeping other forms apart, and counting a shared ring once.
 - Reading the files, and the timeline's events and layout.
 
