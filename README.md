@@ -66,10 +66,8 @@ in 1/Å, and a width is the full width at half height.
   form match another's rings.
 
 ## Speed
-The timeline of an hour's run, which is 3,600 int32 images of 1475 by 1679 pixels, takes 1.0 to 1.4
-seconds on four cores with AVX-512, from the file cache. That rises to about 1.9 if the system has
-cached the files in small pages. It needs 15 MB of its own, and shows about 52 MB as resident, since
-that counts the cached images that it has mapped. To time it:
+The timeline of an hour's run, which is 3,600 int32 images of 1475 by 1679 pixels, takes about 1.6
+seconds and 18 MB on four cores with AVX-512, from the file cache. To time it:
 
     python3 bench/cooling_run.py tmp/hour
     time tmp/cocoa-rings timeline tmp/hour --setup tmp/hour/setup.json --rings demo/rings.csv \

@@ -38,8 +38,8 @@ pub fn Stretch.bands(self, bin_count: Size) -> List<Band> {
   @cut().map(spans => @sort(spans, bin_count))
 }
 
-// Reading past this many unwanted pixels takes about as long as starting a new span.
-const max_gap = 64
+// Reading past this many unwanted pixels takes about as long as the system call for a new span.
+const max_gap = 1024
 
 // Returns each band's spans.
 fn Stretch.cut(self) -> List<List<Span>> {

@@ -39,7 +39,8 @@ fn places_of(band: Band) -> List<Stray> {
 fn any_bins(edit rng: random.Rng, size: Size, bin_count: Size) -> List<u16> {
   var bins = List<u16>()
   while bins.size < size {
-    if rng.chance(0.03) { bins.grow_by(rng.between(1, 2 * max_gap), no_bin) }
+    if rng.chance(0.03) { bins.grow_by(rng.between(1, 128), no_bin) }
+    if rng.chance(0.003) { bins.grow_by(rng.between(max_gap - 1, max_gap + 2), no_bin) }
     bins.push(u16(rng.below(bin_count)))
   }
 
@@ -50,7 +51,7 @@ fn any_bins(edit rng: random.Rng, size: Size, bin_count: Size) -> List<u16> {
 test "each pixel that has a bin has one place" (seed: u32) {
   var rng = random.new(seed)
   bin_count = rng.between(1, 30)
-  check_places(any_bins(edit rng, rng.below(1000), bin_count), bin_count)
+  check_places(any_bins(edit rng, rng.below(5000), bin_count), bin_count)
 }
 
 test "a band may fill up just before, in or after a gap" {

@@ -7,7 +7,6 @@ import ./forms { Form }
 import ./geometry { Axis, Geometry, Positive }
 import ./peaks { Search }
 import ./profile { Detector, Overflow, Profile, View }
-import ./source { Source }
 import ./tables { Frame }
 import ./tally { Detail }
 import ./tiff
@@ -91,8 +90,6 @@ fn read_or_zero(image: Image?, start: Size, edit counts: [F32]) {
     given.read(start + done, edit bytes)
     kind.decode(bytes, edit part)
   }
-
-  given.check_still_whole()
 }
 
 pub data Gathered { profile: Profile, lowest_bounded_mean: F64 }
@@ -110,19 +107,18 @@ pub fn read_profile(detector: Detector, exposure: Exposure) -> Gathered? {
     fail BadInput { file: image.file.name, reason: "has a pixel that's too bright to correct" }
   }
 
-  image.check_still_whole()
   Gathered {
     profile: gathered,
     lowest_bounded_mean: detector.lowest_bounded_mean(exposure.seconds, kind),
   }
 }
 
-type Image { file: Source, layout: tiff.Layout }
+type Image { file: io.File, layout: tiff.Layout }
 
 fn Image.open(path: Path) -> Image {
-  file = Source.open(path)
+  file = io.open(path)
   layout = tiff.read_layout(
-    file.size,
+    file.size(),
     (at, edit buffer) => file.read_at(at, edit buffer),
   ) catch tiff.Problem(problem) {
     fail unreadable(file, problem)
@@ -153,10 +149,6 @@ fn Image.read(self, start: Size, edit bytes: [u8]) {
   }
 }
 
-fn Image.check_still_whole(self) {
-  if @file.has_shrunk() { fail unreadable(@file, :truncated) }
-}
-
-fn unreadable(file: Source, problem: tiff.Problem) -> BadInput {
+fn unreadable(file: io.File, problem: tiff.Problem) -> BadInput {
   BadInput { file: file.name, reason: problem.message }
 }
