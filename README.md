@@ -66,7 +66,7 @@ in 1/Å, and a width is the full width at half height.
   form match another's rings.
 
 ## Speed
-The timeline of an hour's run, which is 3,600 int32 images of 1475 by 1679 pixels, takes about 1.6
+The timeline of an hour's run, which is 3,600 int32 images of 1475 by 1679 pixels, takes about 1.7
 seconds and 18 MB on four cores with AVX-512, from the file cache. To time it:
 
     python3 bench/cooling_run.py tmp/hour
