@@ -94,7 +94,7 @@ fn read_or_zero(image: Image?, start: Size, edit counts: [F32]) {
 
 pub data Gathered { profile: Profile, lowest_bounded_mean: F64 }
 
-// Returns none if the detector skips a pixel that has to be checked in this image.
+// Returns none if a pixel that the detector doesn't check could be too bright in this image.
 pub fn read_profile(detector: Detector, exposure: Exposure) -> Gathered? {
   image = Image.open_for(detector.view, exposure.image)
   kind = image.layout.pixel_type

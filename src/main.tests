@@ -242,6 +242,34 @@ test "an overflow far from any ring is refused" with scenarios {
   })
 }
 
+test "a variance that overflows is refused where only the mean is needed" with scenarios {
+  scenarios.run(main, autostart: false, () => {
+    placement = Geometry {
+      wavelength_angstrom: 1.033,
+      distance_mm: 150.0,
+      pixel_size_mm: 0.172,
+      beam_x_pixels: 10.3,
+      beam_y_pixels: 5.8,
+      tilt_degrees: 8.0,
+      tilt_direction_degrees: 60.0,
+    }
+
+    // Every bin is under the ring's floor, so none is left out.
+    axis = Axis { q_min: 1.3, q_max: 1.7, bins: 200 }
+    setup = Setup { geometry: placement, profile: axis, search: butter.search }
+    write_file("setup.json", json.encode(setup))
+    write_file("rings.csv", "form,d_angstrom,role\nII,4.24,main\n")
+    write_series("hot.tif,0,0.001")
+    var pixels = List.filled(300 * 300, Int(F32(5).bits()))
+    pixels[220] = F32(1e34).bits()
+    write_file("run/hot.tif", tiff_writer.write(300, pixels, Style { pixel_type: :float32 }))
+
+    refused = refusal("run/hot.tif: has a pixel that's too bright to correct")
+    expect run_command("profile run/hot.tif --setup setup.json --exposure 0.001") == refused
+    expect run_command("timeline run --setup setup.json --rings rings.csv") == refused
+  })
+}
+
 test "a float image, whose every bin is gathered, gives the same timeline" with scenarios {
   with_cooling_run(() => {
     before = run_command("{timeline_command} --csv")

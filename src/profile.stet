@@ -40,28 +40,32 @@ pub fn View.section<E>(
   read_background(edit backgrounds)
   mask_where(backgrounds, edit map.bins[..], count => count.is_nan())
 
-  skipped = leave_out(:skipped, details, backgrounds, edit map)
-  bounded = leave_out(:bounded, details, backgrounds, edit map)
-  Section { bands: Stretch { start, map, backgrounds }.bands(@axis.bins), skipped, bounded }
+  var stretch = Stretch { start, map, backgrounds }
+  unchecked = extremes_of(stretch, details.map(detail => detail is not :full))
+  bounded = extremes_of(stretch, details.map(detail => detail is :bounded))
+  leave_out(details.map(detail => detail is :skipped | :bounded), edit stretch.map.bins[..])
+  Section { bands: stretch.bands(@axis.bins), unchecked, bounded }
+}
+
+fn leave_out(is_unread: [Bool], edit bins: [u16]) {
+  if not is_unread.has(true) { return }
+  for edit bin in bins {
+    if bin != no_bin and is_unread[bin] { bin = no_bin }
+  }
 }
 
 // The largest of each among some pixels, ignoring signs.
 data Extremes { weight: F32, background: F32 }
 
-// Takes the pixels out of the bins that have this detail. Returns none if there weren't any.
-fn leave_out(
-  detail: Detail,
-  details: [Detail],
-  backgrounds: [F32],
-  edit map: PixelMap,
-) -> Extremes? {
-  if not details.has(detail) { return none }
+// Returns none if the chosen bins have no pixels here.
+fn extremes_of(stretch: Stretch, is_chosen: [Bool]) -> Extremes? {
+  if not is_chosen.has(true) { return none }
+  (weights, backgrounds) = (stretch.map.weights[..], stretch.backgrounds[..])
   var weight = F32(0), background = F32(0), has_any = false
-  for pixel, edit bin in map.bins[..] {
-    if bin == no_bin or details[bin] != detail { continue }
-    bin = no_bin
+  for pixel, bin in stretch.map.bins {
+    if bin == no_bin or not is_chosen[bin] { continue }
     has_any = true
-    if map.weights[pixel] > weight { weight = map.weights[pixel] }
+    if weights[pixel] > weight { weight = weights[pixel] }
     if backgrounds[pixel].abs() > background { background = backgrounds[pixel].abs() }
   }
 
@@ -84,7 +88,11 @@ simd fn mask_where(values: [F32], edit bins: [u16], is_masked: fn(F32) -> Bool) 
 }
 
 // A part of the detector. Each is worked out by itself, so that all the cores can share the job.
-pub type Section { bands: List<Band>, skipped: Extremes?, bounded: Extremes? }
+pub type Section {
+  bands: List<Band>,
+  unchecked: Extremes?,  // Of the pixels whose variance isn't worked out, even if they're read.
+  bounded: Extremes?,
+}
 
 // What all the images of a series share.
 pub data Detector {
@@ -95,13 +103,11 @@ pub data Detector {
 }
 
 // An image is refused if any pixel in range is too bright, so only those that can't be are safe to
-// skip.
+// leave unchecked.
 pub fn Detector.could_miss_overflow(self, exposure: Positive, kind: PixelType) -> Bool {
   scales = @scales(exposure)
   @sections.any(section => {
-    [section.skipped, section.bounded].any(
-      left_out => left_out is some(worst) and worst.can_overflow(kind.count_limit(), scales)
-    )
+    section.unchecked is some(worst) and worst.can_overflow(kind.count_limit(), scales)
   })
 }
 
@@ -141,7 +147,8 @@ pub fn Detector.gather<E>(
     }
   }
 
-  Profile { axis: @view.axis, bins: tallies.map(sums => bin_of(sums)) }
+  bins = List.filled_by(tallies.size, bin => bin_of(tallies[bin], @details[bin]))
+  Profile { axis: @view.axis, bins }
 }
 
 fn Detector.scales(self, exposure: Positive) -> Scales {
@@ -151,14 +158,19 @@ fn Detector.scales(self, exposure: Positive) -> Scales {
 
 // The noise is the larger of what counting photons predicts and what the pixels' scatter shows. The
 // first holds where photons are few. The second keeps one hot pixel from passing for a ring.
-fn bin_of(totals: Tally) -> Bin {
+fn bin_of(totals: Tally, detail: Detail) -> Bin {
   [sum, variance, sum_of_squares, count] = totals.sums
   if count == 0.0 { return Bin { pixels: 0, intensity: none } }
   if not (sum.is_finite() and variance.is_finite()) { fail Overflow {} }
 
   mean = sum / count
   scatter = if count > 1.0 { (sum_of_squares - sum * mean) / (count - 1.0) } else { 0.0 }
-  noise = (max(variance / count, scatter) / count).sqrt()
+  noise = if detail is :full {
+    (max(variance / count, scatter) / count).sqrt()
+  } else {
+    F64.infinity()
+  }
+
   pixels = count.to_int() else panic("it's a count of pixels")
   Bin { pixels, intensity: Intensity { mean, noise } }
 }

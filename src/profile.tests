@@ -168,7 +168,10 @@ test "a bin with less detail has the same mean, or one that's above the bound" (
   for index, bin in whole.bins(counts, 1000.0, kind) {
     match details[index] {
       :full => expect found[index] == bin
-      :mean => expect found[index].intensity?.mean == bin.intensity?.mean
+      :mean => expect found[index] == Bin {
+        pixels: bin.pixels,
+        intensity: bin.intensity.map(exact => Intensity { ..exact, noise: F64.infinity() }),
+      }
       :bounded => if bin.intensity is some(intensity) { expect intensity.mean >= lowest }
       :skipped => expect found[index].intensity is none
     }
