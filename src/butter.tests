@@ -28,6 +28,18 @@ pub fn profile_of(parts: [Gaussian], noise: F64 = 0.1) -> Profile {
   Profile { axis, bins }
 }
 
+// A ring at 1.5, on the edge between two bins. Only rounding sets the probes beside it apart.
+pub fn midway_ring(area: F64) -> Profile {
+  var profile = profile_of([Gaussian { q: 1.5, area }])
+  for bin in 0..axis.bins / 2 { profile.bins[bin] = profile.bins[axis.bins - 1 - bin] }
+  profile
+}
+
+pub fn with_dip(take profile: Profile, q: F64, mean: F64) -> Profile {
+  profile.bins[axis.bin_of(q)].intensity = Intensity { mean, noise: 0.1 }
+  profile
+}
+
 pub fn mask_bin(edit profile: Profile, q: F64) {
   profile.bins[axis.bin_of(q)] = Bin { pixels: 0, intensity: none }
 }

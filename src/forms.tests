@@ -58,6 +58,20 @@ test "forms with the same main ring are reported together, and it counts once" {
   expect findings_in(rings).groups is [group] and group.strength.is_near(4.0, 0.15)
 }
 
+test "a ring that's midway between two probes counts once, whatever floor each form finds" {
+  // Only the first form is near enough to the dip to measure from it. With the wider tolerance,
+  // the references don't overlap, and the ring is at the edge of each one's reach.
+  (offset, tolerance) = each((0.005, 0.01), (0.0205, 0.02))
+  forms = [Form { name: "A", main: 1.5 - offset }, Form { name: "B", main: 1.5 + offset }]
+  search = Search { ..butter.search, ring_tolerance: tolerance }
+  for step in 0..200 {
+    area = 1.0 + 0.01 * F64(step)
+    profile = butter.with_dip(butter.midway_ring(area), 1.5 - offset - 0.246, -F64(step))
+    expect identify(profile, forms, search).groups is [group]
+      and group.strength.is_near(area, 0.05 * area)
+  }
+}
+
 test "an optional ring needn't be seen, but joins its form to one whose main ring it overlaps" {
   forms = [Form { name: "A", main: 1.2, optional: [1.61] }, Form { name: "B", main: 1.6 }]
   (a, b) = (Gaussian { q: 1.2, area: 1.0 }, Gaussian { q: 1.6, area: 1.0 })

@@ -54,7 +54,7 @@ pub fn find_ring(profile: Profile, search: Search, q: F64) -> Sighting {
 
     if not (peak.strength > search.signal_to_noise * peak.noise) { continue }
     if best is some(other) and other.strength >= peak.strength { continue }
-    if probe.is_summit(bin, peak) { best = peak }
+    if probe.is_summit(bin) { best = peak }
   }
 
   if best is some(peak) { :seen(peak) } else if is_covered { :missing } else { :unmeasured }
@@ -148,12 +148,14 @@ fn Probe.at(self, bin: Int) -> Peak? {
   Peak { q: @q(bin), strength: try @strength(bin), noise: try @noise(bin) }
 }
 
-fn Probe.strength(self, bin: Int) -> F64? {
+fn Probe.strength(self, bin: Int) -> F64? { @strength_above(@floor, bin) }
+
+fn Probe.strength_above(self, floor: F64, bin: Int) -> F64? {
   below = try @window_mean(bin - @window_bins)
   middle = try @window_mean(bin)
   above = try @window_mean(bin + @window_bins)
   outer = (below + above) / 2.0
-  (middle - outer - @halo_bulge * (outer - @floor)) / @unit_rise
+  (middle - outer - @halo_bulge * (outer - floor)) / @unit_rise
 }
 
 fn Probe.noise(self, bin: Int) -> F64? {
@@ -185,10 +187,14 @@ fn Probe.window_sum(self, bin: Int, term: fn(Intensity) -> F64) -> F64? {
 }
 
 // Whether no probe within a window's width is higher. Of two that tie, the first is the summit.
-fn Probe.is_summit(self, bin: Int, peak: Peak) -> Bool {
+//
+// The floor lowers them all alike, but its rounding could break a tie either way. It's left out, so
+// that a ring has the same summit for every form and in every scope.
+fn Probe.is_summit(self, bin: Int) -> Bool {
+  height = @strength_above(0.0, bin) else return false
   for distance in 1..=@window_bins {
-    if @strength(bin - distance) is some(other) and other >= peak.strength { return false }
-    if @strength(bin + distance) is some(other) and other > peak.strength { return false }
+    if @strength_above(0.0, bin - distance) is some(other) and other >= height { return false }
+    if @strength_above(0.0, bin + distance) is some(other) and other > height { return false }
   }
 
   true

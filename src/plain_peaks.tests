@@ -17,7 +17,7 @@ pub fn find_ring(profile: Profile, search: Search, q: F64) -> Sighting {
 
     if not (peak.strength > search.signal_to_noise * peak.noise) { continue }
     if best is some(other) and other.strength >= peak.strength { continue }
-    if probe.is_summit(bin, peak) { best = peak }
+    if probe.is_summit(bin) { best = peak }
   }
 
   if best is some(peak) { :seen(peak) } else if is_covered { :missing } else { :unmeasured }
@@ -85,10 +85,12 @@ fn Probe.window(self, bin: Int) -> Intensity? {
   Intensity { mean: sum / F64(@window_bins), noise: variance.sqrt() / F64(@window_bins) }
 }
 
-fn Probe.is_summit(self, bin: Int, peak: Peak) -> Bool {
+fn Probe.is_summit(self, bin: Int) -> Bool {
+  level = Probe { ..self, floor: 0.0 }
+  peak = level.at(bin) else return false
   for distance in 1..=@window_bins {
-    if @at(bin - distance) is some(other) and other.strength >= peak.strength { return false }
-    if @at(bin + distance) is some(other) and other.strength > peak.strength { return false }
+    if level.at(bin - distance) is some(other) and other.strength >= peak.strength { return false }
+    if level.at(bin + distance) is some(other) and other.strength > peak.strength { return false }
   }
 
   true

@@ -56,3 +56,14 @@ test "a ring that a dip in the bounded bins could hide isn't settled without the
   expect Scope.main_rings.findings(level, -10.0, references, search)
     == forms.identify(level, references, search)
 }
+
+test "a dip in the bounded bins can't move a ring's summit across the edge of its tolerance" {
+  references = [Form { name: "V", main: 1.9, required: [each(1.49, 1.51)] }]
+  main_ring = butter.profile_of([Gaussian { q: 1.9, area: 4.0 }])
+  for step in 0..200 {
+    var whole = butter.with_dip(butter.midway_ring(1.0 + 0.01 * F64(step)), 1.3, -F64(step))
+    whole.bins[400..].copy_from(main_ring.bins[400..])
+    expect Scope.main_rings.findings(whole, -200.0, references, butter.search)
+      == forms.identify(whole, references, butter.search)
+  }
+}
