@@ -1,8 +1,8 @@
 // Makes up the scattering of cocoa butter, for tests.
 import math { tau }
 import random
-import ./geometry { Axis, Positive }
-import ./peaks { Search }
+import ./geometry { Axis, BinRange, Positive }
+import ./peaks { Peak, Search }
 import ./profile { Bin, Intensity, Profile }
 
 pub const axis = Axis { q_min: 1.0, q_max: 2.0, bins: 500 }
@@ -38,6 +38,11 @@ pub fn midway_ring(area: F64) -> Profile {
 pub fn with_dip(take profile: Profile, q: F64, mean: F64) -> Profile {
   profile.bins[axis.bin_of(q)].intensity = Intensity { mean, noise: 0.1 }
   profile
+}
+
+pub fn peak(q: F64, strength: F64, noise: F64 = 0.1) -> Peak {
+  bin = Int(axis.bin_of(q))
+  Peak { q, top: BinRange { start: bin - 2, end: bin + 3 }, strength, noise }
 }
 
 pub fn mask_bin(edit profile: Profile, q: F64) {

@@ -16,8 +16,12 @@ pub type Verdict =
   | unmeasured  // No required ring is missing, but one couldn't be looked for.
 
 // Named forms that can't be separated, by their positions in the references. Any or all of them may
-// be in the sample.
-pub data Group { forms: List<Int>, strength: F64, noise: F64 }
+// be in the sample. `rings` has their main rings, and one that they share just once.
+pub data Group { forms: List<Int>, rings: List<Peak> }
+
+pub fn Group.strength(self) -> F64 { @rings.sum(ring => ring.strength) }
+
+pub fn Group.noise(self) -> F64 { @rings.sum(ring => ring.noise * ring.noise).sqrt() }
 
 // There's a verdict for each form in the references.
 pub data Findings { verdicts: List<Verdict>, groups: List<Group> }
@@ -29,6 +33,8 @@ pub fn identify(profile: Profile, forms: [Form], search: Search) -> Findings {
   }
 
   claim is_grouped(result.groups, forms, result.verdicts, search)
+  claim every group in result.groups { has_its_main_rings(group, result.verdicts) }
+  claim counts_no_ring_twice(result.groups)
 
   verdicts = forms.map(form => judge(profile, form, search))
   Findings { groups: group_forms(forms, verdicts, search), verdicts }
@@ -73,10 +79,45 @@ spec fn splits_no_pair(
   }
 }
 
+// Each of the group's rings is a member's main one, and no member's is left out.
+spec fn has_its_main_rings(group: Group, verdicts: [Verdict]) -> Bool {
+  (every ring in group.rings {
+    any a in group.forms {
+      verdicts.get(a) is some(:named(main)) and identical(main, ring)
+    }
+  })
+    and every a in group.forms {
+      verdicts.get(a) is some(:named(main)) and any ring in group.rings { share_a_bin(ring, main) }
+    }
+}
+
+// No bin is under the top of two rings, whether they're in one group or in two.
+spec fn counts_no_ring_twice(groups: [Group]) -> Bool {
+  every i, group in groups {
+    are_apart(group.rings) and every j in 0..i {
+      every ring in group.rings {
+        every other in groups[j].rings { not share_a_bin(ring, other) }
+      }
+    }
+  }
+}
+
+spec fn are_apart(rings: [Peak]) -> Bool {
+  every i, ring in rings {
+    every j in 0..i { not share_a_bin(ring, rings[j]) }
+  }
+}
+
+spec fn share_a_bin(a: Peak, b: Peak) -> Bool {
+  max(a.top.start, b.top.start) < min(a.top.end, b.top.end)
+}
+
 fn group_forms(forms: [Form], verdicts: [Verdict], search: Search) -> List<Group> {
   require verdicts.size == forms.size
 
   claim is_grouped(result, forms, verdicts, search)
+  claim every group in result { has_its_main_rings(group, verdicts) }
+  claim counts_no_ring_twice(result)
 
   labels = label_groups(forms, verdicts, search)
   var groups = List<Group>()
@@ -94,6 +135,8 @@ fn group_forms(forms: [Form], verdicts: [Verdict], search: Search) -> List<Group
     }
 
     invariant are_disjoint(groups) and splits_no_pair(groups, forms, verdicts, search)
+    invariant every group in groups { has_its_main_rings(group, verdicts) }
+    invariant counts_no_ring_twice(groups)
 
     members = members_of(label, labels, verdicts)
     if not members.is_empty() { groups.push(measure(members, verdicts)) }
@@ -103,7 +146,7 @@ fn group_forms(forms: [Form], verdicts: [Verdict], search: Search) -> List<Group
 }
 
 pub fn Findings.share(self, group: Group) -> F64 {
-  group.strength / @groups.sum(other => other.strength)
+  group.strength() / @groups.sum(other => other.strength())
 }
 
 pub fn judge(profile: Profile, form: Form, search: Search) -> Verdict {
@@ -137,10 +180,12 @@ fn are_inseparable(a: Form, b: Form, search: Search) -> Bool {
   a.scatters_near(b.main, resolution(search)) or b.scatters_near(a.main, resolution(search))
 }
 
+fn are_one_ring(a: Peak, b: Peak) -> Bool { a.top.start < b.top.end and b.top.start < a.top.end }
+
 fn are_joined(forms: [Form], verdicts: [Verdict], search: Search, a: Size, b: Size) -> Bool {
-  verdicts[a] is :named(_)
-    and verdicts[b] is :named(_)
-    and are_inseparable(forms[a], forms[b], search)
+  verdicts[a] is :named(first)
+    and verdicts[b] is :named(second)
+    and (are_one_ring(first, second) or are_inseparable(forms[a], forms[b], search))
 }
 
 // Gives two named forms the same label if a chain of inseparable named forms joins them.
@@ -201,13 +246,24 @@ fn members_of(label: Int, labels: [Int], verdicts: [Verdict]) -> List<Int> {
 // A peak that's the main ring of several forms counts once.
 fn measure(take members: List<Int>, verdicts: [Verdict]) -> Group {
   claim result.forms == old members
+  claim has_its_main_rings(result, verdicts) and are_apart(result.rings)
 
   var rings = List<Peak>()
-  for member in members {
+  for done, member in members {
+    invariant are_apart(rings)
+    invariant every ring in rings {
+      any a in members {
+        verdicts.get(a) is some(:named(main)) and identical(main, ring)
+      }
+    }
+
+    invariant every a in members[..done] {
+      verdicts.get(a) is some(:named(main)) and any ring in rings { share_a_bin(ring, main) }
+    }
+
     :named(peak) = verdicts[member] else panic("only named forms are grouped")
-    if not rings.any(ring => ring.q == peak.q) { rings.push(peak) }
+    if not rings.any(ring => are_one_ring(ring, peak)) { rings.push(peak) }
   }
 
-  strength = rings.sum(ring => ring.strength)
-  Group { forms: members, strength, noise: rings.sum(ring => ring.noise * ring.noise).sqrt() }
+  Group { forms: members, rings }
 }

@@ -55,7 +55,7 @@ test "separate forms share the strength by their main rings" {
 
 test "forms with the same main ring are reported together, and it counts once" {
   rings = rings_of("III", 4.0)
-  expect findings_in(rings).groups is [group] and group.strength.is_near(4.0, 0.15)
+  expect findings_in(rings).groups is [group] and group.strength().is_near(4.0, 0.15)
 }
 
 test "a ring that's midway between two probes counts once, whatever floor each form finds" {
@@ -68,9 +68,22 @@ test "a ring that's midway between two probes counts once, whatever floor each f
     area = 1.0 + 0.01 * F64(step)
     profile = butter.with_dip(butter.midway_ring(area), 1.5 - offset - 0.246, -F64(step))
     expect identify(profile, forms, search).groups is [group]
-      and group.strength.is_near(area, 0.05 * area)
+      and group.strength().is_near(area, 0.05 * area)
   }
 }
+
+// The groups' strengths, if one form finds a peak at 1.501 and another finds one at `q`.
+fn strengths_with_peak_at(q: F64, reference: F64) -> List<F64> {
+  forms = [Form { name: "A", main: 1.49 }, Form { name: "B", main: reference }]
+  verdicts = [Verdict.named(butter.peak(1.501, 1.0)), :named(butter.peak(q, 2.0))]
+  group_forms(forms, verdicts, butter.search).map(group => group.strength())
+}
+
+// A peak's top is five bins of 0.002.
+expect strengths_with_peak_at(1.509, reference: 1.51) == [1.0]
+expect strengths_with_peak_at(1.511, reference: 1.51) == [3.0]
+expect strengths_with_peak_at(1.509, reference: 1.53) == [1.0]
+expect strengths_with_peak_at(1.511, reference: 1.53) == [1.0, 2.0]
 
 test "an optional ring needn't be seen, but joins its form to one whose main ring it overlaps" {
   forms = [Form { name: "A", main: 1.2, optional: [1.61] }, Form { name: "B", main: 1.6 }]
@@ -124,7 +137,7 @@ test "groups match a plain model" (sketches: Sketches, is_dark: [Bool; 6]) {
   groups = identify(profile_of(rings), forms, butter.search).groups
   expect groups.map(group => group.forms) == expected
   for group in groups {
-    expect group.strength.is_near(F64(Set.of(group.forms.map(i => sketches[i].main)).size), 0.05)
+    expect group.strength().is_near(F64(Set.of(group.forms.map(i => sketches[i].main)).size), 0.05)
   }
 }
 

@@ -24,7 +24,8 @@ pub fn Search.suits(self, axis: Axis) -> Bool {
 }
 
 // `strength` is the ring's area, in counts per second times 1/Å, and `noise` is its standard error.
-pub data Peak { q: F64, strength: F64, noise: F64 }
+// `top` is the probe's middle window.
+pub data Peak { q: F64, top: BinRange, strength: F64, noise: F64 } where top.start < top.end
 
 pub type Sighting =
   | seen(Peak)
@@ -145,7 +146,9 @@ fn ring_area_within(span: F64, ring_width: F64) -> F64 {
 fn Probe.q(self, bin: Int) -> F64 { window_center(@profile.axis, @window_bins, bin) }
 
 fn Probe.at(self, bin: Int) -> Peak? {
-  Peak { q: @q(bin), strength: try @strength(bin), noise: try @noise(bin) }
+  start = window_start(@window_bins, bin)
+  top = BinRange { start, end: start + @window_bins }
+  Peak { q: @q(bin), top, strength: try @strength(bin), noise: try @noise(bin) }
 }
 
 fn Probe.strength(self, bin: Int) -> F64? { @strength_above(@floor, bin) }

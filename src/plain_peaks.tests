@@ -1,4 +1,5 @@
 // The plain way to find a ring, which tries every bin. peaks.stet explains the method.
+import ./geometry { BinRange }
 import ./peaks { Peak, Search, Sighting }
 import ./profile { Intensity, Profile }
 
@@ -70,7 +71,8 @@ fn Probe.at(self, bin: Int) -> Peak? {
   outer = (below.mean + above.mean) / 2.0
   rise = middle.mean - outer - @halo_bulge * (outer - @floor)
   noise = middle.noise.hypot((1.0 + @halo_bulge) * below.noise.hypot(above.noise) / 2.0)
-  Peak { q: @q(bin), strength: rise / @unit_rise, noise: noise / @unit_rise }
+  top = BinRange { start: @window_start(bin), end: @window_start(bin) + @window_bins }
+  Peak { q: @q(bin), top, strength: rise / @unit_rise, noise: noise / @unit_rise }
 }
 
 fn Probe.window(self, bin: Int) -> Intensity? {

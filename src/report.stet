@@ -39,7 +39,7 @@ pub fn timeline_csv(entries: [Entry], forms: [Form]) -> Text {
     }
 
     for group in entry.findings.groups {
-      numbers = [entry.findings.share(group), group.strength, group.noise].map(n => cell(n))
+      numbers = [entry.findings.share(group), group.strength(), group.noise()].map(n => cell(n))
       out.write_row(copy when + ["present", group_name(group, forms)] + numbers)
     }
 

@@ -1,3 +1,4 @@
+import ./butter { peak }
 import ./forms { Findings }
 import ./tables { Frame }
 
@@ -14,8 +15,8 @@ const cooling: List<Entry> = [
     findings: Findings {
       verdicts: [],
       groups: [
-        Group { forms: [0, 1], strength: 6.0, noise: 0.5 },
-        Group { forms: [2], strength: 2.0, noise: 0.1 },
+        Group { forms: [0, 1], rings: [peak(1.48, 4.0, 0.3), peak(1.5, 2.0, 0.4)] },
+        Group { forms: [2], rings: [peak(1.37, 2.0, 0.1)] },
       ],
     },
     events: [:appeared, :appeared, none],

@@ -1,6 +1,6 @@
-import ./peaks { Peak }
+import ./butter
 
-const named = Verdict.named(Peak { q: 1.5, strength: 1.0, noise: 0.1 })
+const named = Verdict.named(butter.peak(1.5, 1.0))
 
 // The events of one form, with a dot for an image that has none.
 fn history(verdicts: [Verdict]) -> Text {
