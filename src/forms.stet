@@ -33,6 +33,7 @@ pub fn identify(profile: Profile, forms: [Form], search: Search) -> Findings {
   }
 
   claim is_grouped(result.groups, forms, result.verdicts, search)
+  claim every group in result.groups { is_indivisible(group, forms, result.verdicts, search) }
   claim every group in result.groups { has_its_main_rings(group, result.verdicts) }
   claim counts_no_ring_twice(result.groups)
 
@@ -53,7 +54,7 @@ spec fn is_grouped(groups: [Group], forms: [Form], verdicts: [Verdict], search: 
       (verdicts[a] is :named(_)) == any group in groups { group.forms.has(a) }
     }
     and are_disjoint(groups)
-    and splits_no_pair(groups, forms, verdicts, search)
+    and every group in groups { splits_no_pair(group.forms, forms, verdicts, search) }
 }
 
 spec fn are_disjoint(groups: [Group]) -> Bool {
@@ -64,18 +65,45 @@ spec fn are_disjoint(groups: [Group]) -> Bool {
   }
 }
 
+// Whether `some_forms` has both or neither of each two named forms that overlap.
 spec fn splits_no_pair(
-  groups: [Group],
+  some_forms: [Int],
   forms: [Form],
   verdicts: [Verdict],
   search: Search,
 ) -> Bool {
-  every group in groups {
-    every a in 0..forms.size {
-      every b in 0..a {
-        if are_joined(forms, verdicts, search, a, b) { group.forms.has(a) == group.forms.has(b) }
+  every a in 0..forms.size {
+    every b in 0..a {
+      if overlap(forms, verdicts, search, a, b) { some_forms.has(a) == some_forms.has(b) }
+    }
+  }
+}
+
+// Any way of splitting the group would part two forms that overlap.
+spec fn is_indivisible(group: Group, forms: [Form], verdicts: [Verdict], search: Search) -> Bool {
+  every side: List<Int> {
+    if splits_no_pair(side, forms, verdicts, search) {
+      every a in group.forms {
+        every b in group.forms { side.has(a) == side.has(b) }
       }
     }
+  }
+}
+
+spec fn overlap(forms: [Form], verdicts: [Verdict], search: Search, a: Int, b: Int) -> Bool {
+  require 0 <= a < forms.size, 0 <= b < forms.size
+
+  verdicts.get(a) is some(:named(first))
+    and verdicts.get(b) is some(:named(second))
+    and (share_a_bin(first, second)
+      or overlaps_main_ring(forms[a], forms[b], search)
+      or overlaps_main_ring(forms[b], forms[a], search))
+}
+
+spec fn overlaps_main_ring(form: Form, other: Form, search: Search) -> Bool {
+  any q in [form.main] + form.required + form.optional {
+    distance = (q - other.main).abs()
+    distance <= 1.5 * search.ring_width or distance <= 2.0 * search.tolerance()
   }
 }
 
@@ -116,6 +144,7 @@ fn group_forms(forms: [Form], verdicts: [Verdict], search: Search) -> List<Group
   require verdicts.size == forms.size
 
   claim is_grouped(result, forms, verdicts, search)
+  claim every group in result { is_indivisible(group, forms, verdicts, search) }
   claim every group in result { has_its_main_rings(group, verdicts) }
   claim counts_no_ring_twice(result)
 
@@ -134,7 +163,9 @@ fn group_forms(forms: [Form], verdicts: [Verdict], search: Search) -> List<Group
       }
     }
 
-    invariant are_disjoint(groups) and splits_no_pair(groups, forms, verdicts, search)
+    invariant are_disjoint(groups)
+    invariant every group in groups { splits_no_pair(group.forms, forms, verdicts, search) }
+    invariant every group in groups { is_indivisible(group, forms, verdicts, search) }
     invariant every group in groups { has_its_main_rings(group, verdicts) }
     invariant counts_no_ring_twice(groups)
 
@@ -183,6 +214,10 @@ fn are_inseparable(a: Form, b: Form, search: Search) -> Bool {
 fn are_one_ring(a: Peak, b: Peak) -> Bool { a.top.start < b.top.end and b.top.start < a.top.end }
 
 fn are_joined(forms: [Form], verdicts: [Verdict], search: Search, a: Size, b: Size) -> Bool {
+  require a < forms.size, b < forms.size
+
+  claim result == overlap(forms, verdicts, search, a, b)
+
   verdicts[a] is :named(first)
     and verdicts[b] is :named(second)
     and (are_one_ring(first, second) or are_inseparable(forms[a], forms[b], search))
@@ -196,22 +231,24 @@ fn label_groups(forms: [Form], verdicts: [Verdict], search: Search) -> List<Int>
   claim every label in result { 0 <= label < forms.size }
   claim every a in 0..forms.size {
     every b in 0..a {
-      if are_joined(forms, verdicts, search, a, b) { result[a] == result[b] }
+      if overlap(forms, verdicts, search, a, b) { result[a] == result[b] }
     }
   }
+
+  claim joins_no_others(result, forms, verdicts, search)
 
   var labels = List.filled_by(forms.size, index => Int(index))
   for a in 0..forms.size {
     for b in 0..a {
-      invariant labels.size == forms.size
+      invariant labels.size == forms.size and joins_no_others(labels, forms, verdicts, search)
       invariant every i in 0..a {
         every j in 0..i {
-          if are_joined(forms, verdicts, search, i, j) { labels[i] == labels[j] }
+          if overlap(forms, verdicts, search, i, j) { labels[i] == labels[j] }
         }
       }
 
       invariant every j in 0..b {
-        if are_joined(forms, verdicts, search, a, j) { labels[a] == labels[j] }
+        if overlap(forms, verdicts, search, a, j) { labels[a] == labels[j] }
       }
 
       if are_joined(forms, verdicts, search, a, b) { merge(edit labels, a, b) }
@@ -219,6 +256,18 @@ fn label_groups(forms: [Form], verdicts: [Verdict], search: Search) -> List<Int>
   }
 
   labels
+}
+
+spec fn joins_no_others(labels: [Int], forms: [Form], verdicts: [Verdict], search: Search) -> Bool {
+  every side: List<Int> {
+    if splits_no_pair(side, forms, verdicts, search) {
+      every a in 0..labels.size {
+        every b in 0..labels.size {
+          if labels[a] == labels[b] { side.has(a) == side.has(b) }
+        }
+      }
+    }
+  }
 }
 
 // Keeping the lower label lists the groups in the order of the references.
