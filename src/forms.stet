@@ -32,6 +32,10 @@ pub fn identify(profile: Profile, forms: [Form], search: Search) -> Findings {
     (result.verdicts[index] is :named(_)) == has_required_rings(profile, form, search)
   }
 
+  claim every index, form in forms {
+    identical(result.verdicts[index], judge(profile, form, search))
+  }
+
   claim is_grouped(result.groups, forms, result.verdicts, search)
   claim every group in result.groups { is_indivisible(group, forms, result.verdicts, search) }
   claim every group in result.groups { has_its_main_rings(group, result.verdicts) }
@@ -182,6 +186,13 @@ pub fn Findings.share(self, group: Group) -> F64 {
 
 pub fn judge(profile: Profile, form: Form, search: Search) -> Verdict {
   claim (result is :named(_)) == has_required_rings(profile, form, search)
+  claim if result is :named(peak) {
+    identical(peaks.find_ring(profile, search, form.main), :seen(peak))
+  }
+
+  claim (result is :absent)
+    == (peaks.find_ring(profile, search, form.main) is :missing
+      or any q in form.required { peaks.find_ring(profile, search, q) is :missing })
 
   main = peaks.find_ring(profile, search, form.main)
   if main is :missing { return :absent }

@@ -41,6 +41,14 @@ pub fn Axis.bin_width(self) -> F64 { (@q_max - @q_min) / F64(@bins) }
 
 pub fn Axis.center(self, bin: Int) -> F64 { @q_min + (F64(bin) + 0.5) * @bin_width() }
 
+pub proof fn Axis.centers_rise(self, low: Int, high: Int) {
+  require -@bins <= low <= high <= 2 * @bins
+
+  claim -1e15 <= @center(low) <= @center(high) <= 1e15
+
+  prove 0.0 <= @bin_width() <= 2e9
+}
+
 // The bins from `start` up to `end`, which is left out.
 pub data BinRange { start: Int, end: Int }
 
@@ -57,6 +65,10 @@ pub fn Axis.bins_within(self, reach: F64, offset: fn(Int) -> F64) -> BinRange {
 }
 
 fn Axis.first_bin_where(self, is_reached: fn(Int) -> Bool) -> Int {
+  claim 0 <= result <= @bins
+  claim result == 0 or not is_reached(result - 1)
+  claim result == @bins or is_reached(result)
+
   var low = 0, high: Int = @bins
   while low < high {
     middle = (low + high) / 2

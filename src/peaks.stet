@@ -3,6 +3,8 @@
 // A probe lays three windows side by side, each half a ring wide, and measures how far the middle
 // one rises above the other two. That needs no fitted baseline, and is narrow enough to tell apart
 // the close rings of form V.
+part proofs/peaks
+
 import json { Json }
 import ./geometry { Axis, BinRange, Positive }
 import ./profile { Intensity, Profile }
@@ -38,12 +40,37 @@ pub fn find_ring(profile: Profile, search: Search, q: F64) -> Sighting {
   claim if result is :seen(peak) { peak.strength > search.signal_to_noise * peak.noise }
   claim if result is :seen(peak) { (peak.q - q).abs() <= search.tolerance() }
 
+  // A ring is seen exactly if some bin of the axis has one, and it's the strongest.
+  claim if result is :seen(peak) {
+    any bin in 0..profile.axis.bins {
+      Probe(profile, search, q).has_best_ring(search, q, bin, peak, profile.axis.bins)
+    }
+  } else {
+    every bin in 0..profile.axis.bins { Probe(profile, search, q).ring_at(search, q, bin) is none }
+  }
+
+  claim if result is not :seen(_) {
+    (result is :missing) == Probe(profile, search, q).covers(search, q)
+  }
+
   probe = Probe(profile, search, q)
   tolerance = search.tolerance()
   var is_covered = profile.axis.q_min <= q < profile.axis.q_max
   var best: Peak? = none
   bins = tried_bins(profile.axis, search, q)
+  spec var best_bin = 0
   for bin in bins.start..bins.end {
+    invariant if best is some(peak) {
+      0 <= best_bin < bin and probe.has_best_ring(search, q, best_bin, peak, bin)
+    } else {
+      every done in 0..bin { probe.ring_at(search, q, done) is none }
+    }
+
+    invariant is_covered
+      == (profile.axis.q_min <= q < profile.axis.q_max and every done in 0..bin {
+        if probe.is_near(search, q, done) { probe.can_judge(done) }
+      })
+
     if not ((probe.q(bin) - q).abs() <= tolerance) { continue }
 
     // A summit can only be told from a slope if the probes on both sides of it have an answer.
@@ -55,10 +82,57 @@ pub fn find_ring(profile: Profile, search: Search, q: F64) -> Sighting {
 
     if not (peak.strength > search.signal_to_noise * peak.noise) { continue }
     if best is some(other) and other.strength >= peak.strength { continue }
-    if probe.is_summit(bin) { best = peak }
+    if probe.is_summit(bin) {
+      best = peak
+      spec best_bin = bin
+    }
   }
 
   if best is some(peak) { :seen(peak) } else if is_covered { :missing } else { :unmeasured }
+}
+
+// A ring is a summit that's within the tolerance of q, and stands above the noise.
+spec fn Probe.ring_at(self, search: Search, q: F64, bin: Int) -> Peak? {
+  if not (0 <= bin < @profile.axis.bins) { return none }
+  peak = try @at(bin)
+  is_ring = @is_near(search, q, bin)
+    and @can_judge(bin)
+    and @is_summit(bin)
+    and peak.strength > search.signal_to_noise * peak.noise
+
+  if is_ring { peak } else { none }
+}
+
+// Of the rings at the bins before `end`, this is the strongest, or the first of those that tie.
+spec fn Probe.has_best_ring(self, search: Search, q: F64, bin: Int, peak: Peak, end: Int) -> Bool {
+  @ring_at(search, q, bin) is some(ring) and identical(ring, peak) and every rival in 0..end {
+    if @ring_at(search, q, rival) is some(other) {
+      other.strength < peak.strength or (other.strength == peak.strength and rival >= bin)
+    }
+  }
+}
+
+// Whether a ring could be judged everywhere within the tolerance of q.
+spec fn Probe.covers(self, search: Search, q: F64) -> Bool {
+  @profile.axis.q_min <= q < @profile.axis.q_max and every bin in 0..@profile.axis.bins {
+    if @is_near(search, q, bin) { @can_judge(bin) }
+  }
+}
+
+spec fn Probe.is_near(self, search: Search, q: F64, bin: Int) -> Bool {
+  0 <= bin < @profile.axis.bins and (@q(bin) - q).abs() <= search.tolerance()
+}
+
+// It takes the three windows, and one more bin on each side.
+spec fn Probe.can_judge(self, bin: Int) -> Bool {
+  start = bin - @window_bins / 2
+  is_measured(@profile, start - @window_bins - 1, start + 2 * @window_bins + 1)
+}
+
+spec fn is_measured(profile: Profile, start: Int, end: Int) -> Bool {
+  every bin in start..end {
+    profile.bins.get(bin) is some(found) and found.intensity is not none
+  }
 }
 
 // The bins that `find_ring` may read. A range can run past the ends of the axis.
@@ -82,11 +156,30 @@ pub fn reach(axis: Axis, search: Search, q: F64) -> Reach {
 
 // The bins at which a probe is within the tolerance of q.
 fn tried_bins(axis: Axis, search: Search, q: F64) -> BinRange {
+  claim 0 <= result.start <= axis.bins and 0 <= result.end <= axis.bins
+  claim every bin in 0..axis.bins {
+    if (window_center(axis, search.window_bins(axis), bin) - q).abs() <= search.tolerance() {
+      result.start <= bin < result.end
+    }
+  }
+
   width = search.window_bins(axis)
+  prove every high in 0..axis.bins {
+    every low in 0..high {
+      if not q.is_nan() {
+        window_center(axis, width, low) - q <= window_center(axis, width, high) - q
+      }
+    }
+  } by {
+    offsets_rise(axis, width, q, low, high)
+  }
+
   axis.bins_within(search.tolerance(), bin => window_center(axis, width, bin) - q)
 }
 
 fn Search.window_bins(self, axis: Axis) -> Size {
+  claim 1 <= result <= axis.bins
+
   (@ring_width / 2.0 / axis.bin_width()).round().to_int(1, axis.bins)
     else panic("a ring is wider than a bin, and narrower than the axis")
 }
@@ -180,6 +273,9 @@ fn Probe.window_noise(self, bin: Int) -> F64? {
 }
 
 fn Probe.window_sum(self, bin: Int, term: fn(Intensity) -> F64) -> F64? {
+  claim (result is not none)
+    == is_measured(@profile, bin - @window_bins / 2, bin - @window_bins / 2 + @window_bins)
+
   start = window_start(@window_bins, bin)
   var sum = 0.0
   for index in start..start + @window_bins {
@@ -194,6 +290,14 @@ fn Probe.window_sum(self, bin: Int, term: fn(Intensity) -> F64) -> F64? {
 // The floor lowers them all alike, but its rounding could break a tie either way. It's left out, so
 // that a ring has the same summit for every form and in every scope.
 fn Probe.is_summit(self, bin: Int) -> Bool {
+  claim result
+    == (@strength_above(0.0, bin) is some(own)
+      and every near in bin - @window_bins..=bin + @window_bins {
+        if @strength_above(0.0, near) is some(other) {
+          not (other > own or (other == own and near < bin))
+        }
+      })
+
   height = @strength_above(0.0, bin) else return false
   for distance in 1..=@window_bins {
     if @strength_above(0.0, bin - distance) is some(other) and other >= height { return false }
