@@ -1,10 +1,21 @@
 // Corrects pixels for exposure, background and the detector's tilt.
+part proofs/correction
+
+import ./geometry { Positive }
 
 // The reciprocals of the two exposures, in 1/s.
 pub data Scales { sample: F32, background: F32 }
 
+pub fn Scales.new(exposure: Positive, background_exposure: Positive?) -> Scales {
+  background = background_exposure.map(seconds => F32(1.0 / seconds)) else 0.0
+  Scales { sample: F32(1.0 / exposure), background }
+}
+
 pub inline fn intensity(count: F32, background: F32, weight: F32, scales: Scales) -> F32 {
-  claim is_accurate(result, count, background, weight, scales)
+  claim is_accurate(result, count, background, weight, scales) by {
+    cases count >= 0.0
+    cases background >= 0.0
+  }
 
   (count * scales.sample - background * scales.background) * weight
 }
@@ -15,15 +26,38 @@ spec fn is_accurate(found: F32, count: F32, background: F32, weight: F32, scales
   background_rate = F64(background) * F64(scales.background)
   error = (F64(found) - (rate - background_rate) * F64(weight)).abs()
   not is_realistic(count, background, weight, scales)
-    or error <= 1e-6 * (rate + background_rate) * F64(weight) + 1e-30
+    or error <= 1e-6 * (rate.abs() + background_rate.abs()) * F64(weight) + 1e-30
 }
 
 spec fn is_realistic(count: F32, background: F32, weight: F32, scales: Scales) -> Bool {
-  0.0 <= count <= 1e10
-    and 0.0 <= background <= 1e10
+  count.abs() <= 1e20
+    and background.abs() <= 1e20
     and 1e-3 <= weight <= 1e6
     and 0.0 <= scales.sample <= 1e9
     and 0.0 <= scales.background <= 1e9
+}
+
+// For counts that aren't negative, the bound also covers rounding all five numbers to F32.
+pub proof fn matches_the_plain_version(
+  count: F64,
+  background: F64,
+  weight: F64,
+  exposure: Positive,
+  background_exposure: Positive,
+) {
+  require 0.0 <= count <= 1e20, 0.0 <= background <= 1e20, 1e-3 <= weight <= 1e6
+
+  spec rate = count / exposure
+  spec background_rate = background / background_exposure
+  spec found =
+    intensity(F32(count), F32(background), F32(weight), Scales(exposure, background_exposure))
+  claim (F64(found) - (rate - background_rate) * weight).abs()
+    <= 1e-6 * (rate + background_rate) * weight + 1e-20
+
+  spec alone = intensity(F32(count), 0.0, F32(weight), Scales(exposure, none))
+  claim (F64(alone) - rate * weight).abs() <= 1e-6 * rate * weight + 1e-20
+
+  rounds_little(count, background, weight, exposure, background_exposure)
 }
 
 // A count of photons is its own variance. One in a float image may be negative, if a dark image was

@@ -12,8 +12,10 @@ test "corrected intensities match the plain version" (pixels: List<(u32, u32)>, 
   var rng = random.new(seed)
   (exposure, background_exposure) = ((3.0 * rng.normal()).exp(), (3.0 * rng.normal()).exp())
   weights = pixels.map(_ => rng.normal().exp())
-  scales = Scales { sample: F32(1.0 / exposure), background: F32(1.0 / background_exposure) }
-  for i, (count, background_count) in pixels {
+  scales = Scales(exposure, background_exposure)
+  (sign, background_sign) = (each(1, -1), each(1, -1))
+  for i, pixel in pixels {
+    (count, background_count) = (sign * pixel.0, background_sign * pixel.1)
     sample = Reading { count: F64(count), exposure }
     background = Reading { count: F64(background_count), exposure: background_exposure }
     expected = plain.corrected(sample, background, weights[i])

@@ -105,7 +105,7 @@ pub data Detector {
 // An image is refused if any pixel in range is too bright, so only those that can't be are safe to
 // leave unchecked.
 pub fn Detector.could_miss_overflow(self, exposure: Positive, kind: PixelType) -> Bool {
-  scales = @scales(exposure)
+  scales = Scales(exposure, @background_exposure)
   @sections.any(section => {
     section.unchecked is some(worst) and worst.can_overflow(kind.count_limit(), scales)
   })
@@ -113,7 +113,7 @@ pub fn Detector.could_miss_overflow(self, exposure: Positive, kind: PixelType) -
 
 // No bounded bin can have a mean below this.
 pub fn Detector.lowest_bounded_mean(self, exposure: Positive, kind: PixelType) -> F64 {
-  scales = @scales(exposure)
+  scales = Scales(exposure, @background_exposure)
   var lowest = F32(0)
   for section in @sections {
     worst = section.bounded else continue
@@ -131,7 +131,7 @@ pub fn Detector.gather<E>(
   kind: PixelType,
   read: fn(Size, edit [u8]) fails E,
 ) -> Profile {
-  scales = @scales(exposure)
+  scales = Scales(exposure, @background_exposure)
   var tallies = List.filled(@view.axis.bins, Tally {})
   var slots = List.filled(tally.slots_size, flag_byte)
   for section in @sections {
@@ -149,11 +149,6 @@ pub fn Detector.gather<E>(
 
   bins = List.filled_by(tallies.size, bin => bin_of(tallies[bin], @details[bin]))
   Profile { axis: @view.axis, bins }
-}
-
-fn Detector.scales(self, exposure: Positive) -> Scales {
-  background = @background_exposure.map(seconds => F32(1.0 / seconds)) else 0.0
-  Scales { sample: F32(1.0 / exposure), background }
 }
 
 // The noise is the larger of what counting photons predicts and what the pixels' scatter shows. The
