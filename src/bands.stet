@@ -22,13 +22,14 @@ pub data Row {
   slots: [u16; lanes] = [spare_slot; lanes],
 }
 
-// Says that the band's next rows belong to a bin.
-pub data Run { bin: u16, rows: u16 }
+// Says that a band's rows from `start` up to `end` belong to a bin.
+pub data Run { bin: u16, start: u16, end: u16 }
 
-// A pixel that's left over from its bin's rows, with too few others to be worth another.
-pub data Stray { weight: F32, background: F32, slot: u16, bin: u16 }
+// Where a pixel's count will be, and all else that's needed to add it to its bin.
+pub data Place { weight: F32, background: F32, slot: u16, bin: u16 }
 
-pub data Band { spans: List<Span>, runs: List<Run>, rows: List<Row>, strays: List<Stray> }
+// A stray is left over from its bin's rows, with too few others to be worth another.
+pub data Band { spans: List<Span>, runs: List<Run>, rows: List<Row>, strays: List<Place> }
 
 // What's known of the image's pixels from `start` on.
 pub data Stretch { start: Size, map: PixelMap, backgrounds: List<F32> }
@@ -70,38 +71,26 @@ fn Stretch.cut(self) -> List<List<Span>> {
 data Vacancies { next: u32, end: u32 }
 
 fn Stretch.sort(self, spans: [Span], bin_count: Size) -> Band {
-  var sizes = List.filled(bin_count, u32(0))
-  for span in spans {
-    for bin in @map.bins[span.start - @start..][..span.size] {
-      if bin != no_bin { sizes[bin] += 1 }
-    }
-  }
-
   var runs = List<Run>(), vacancies = List<Vacancies>(), end: u32 = 0, stray_count = 0
-  for bin, size in sizes {
-    row_count = (size + lanes / 2) / lanes
-    if row_count > 0 { runs.push(Run { bin: u16(bin), rows: u16(row_count) }) }
-    vacancies.push(Vacancies { next: end, end: end + row_count * lanes })
-    end += row_count * lanes
+  for bin, size in @bin_sizes(spans, bin_count) {
+    (start, row_count) = (end, (size + lanes / 2) / lanes)
+    end += row_count
+    if row_count > 0 {
+      runs.push(Run { bin: u16(bin), start: u16(start), end: u16(end) })
+    }
+
+    vacancies.push(Vacancies { next: start * lanes, end: end * lanes })
     stray_count += size - min(size, row_count * lanes)
   }
 
-  var rows = List.filled(end / lanes, Row {}), strays = List<Stray>(), slot: u16 = 0
+  var rows = List.filled(end, Row {}), strays = List<Place>(), slot: u16 = 0
   strays.reserve(stray_count)
   for span in spans {
     first = span.start - @start
     for pixel in first..first + span.size {
       (bin, weight, background) = (@map.bins[pixel], @map.weights[pixel], @backgrounds[pixel])
       if bin != no_bin {
-        edit vacant = vacancies[bin]
-        if vacant.next == vacant.end {
-          strays.push(Stray { weight, background, slot, bin })
-        } else {
-          edit row = rows[vacant.next / lanes]
-          lane = vacant.next % lanes
-          (row.weights[lane], row.backgrounds[lane], row.slots[lane]) = (weight, background, slot)
-          vacant.next += 1
-        }
+        put(Place { weight, background, slot, bin }, edit vacancies, edit rows, edit strays)
       }
 
       slot += 1
@@ -109,4 +98,31 @@ fn Stretch.sort(self, spans: [Span], bin_count: Size) -> Band {
   }
 
   Band { spans, runs, rows, strays }
+}
+
+fn Stretch.bin_sizes(self, spans: [Span], bin_count: Size) -> List<u32> {
+  var sizes = List.filled(bin_count, u32(0))
+  for span in spans {
+    for bin in @map.bins[span.start - @start..][..span.size] {
+      if bin != no_bin { sizes[bin] += 1 }
+    }
+  }
+
+  sizes
+}
+
+inline fn put(
+  place: Place,
+  edit vacancies: [Vacancies],
+  edit rows: [Row],
+  edit strays: List<Place>,
+) {
+  edit vacant = vacancies[place.bin]
+  if vacant.next == vacant.end { return strays.push(place) }
+  rows[vacant.next / lanes].put(vacant.next % lanes, place)
+  vacant.next += 1
+}
+
+inline fn Row.put(edit self, lane: Size, place: Place) {
+  (@weights[lane], @backgrounds[lane], @slots[lane]) = (place.weight, place.background, place.slot)
 }

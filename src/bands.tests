@@ -21,15 +21,16 @@ fn check_places(bins: [u16], bin_count: Size) {
   expect placed == bins
 }
 
-fn places_of(band: Band) -> List<Stray> {
-  bins = band.runs.flat_map(run => List.filled(run.rows, run.bin))
+fn places_of(band: Band) -> List<Place> {
+  bins = band.runs.flat_map(run => List.filled(run.end - run.start, run.bin))
   expect bins.size == band.rows.size
+  expect band.runs.all(run => bins[run.start..run.end].all(bin => bin == run.bin))
   var places = copy band.strays
   for index, row in band.rows {
     for lane, slot in row.slots {
       if slot == spare_slot { continue }
       (weight, background) = (row.weights[lane], row.backgrounds[lane])
-      places.push(Stray { weight, background, slot, bin: bins[index] })
+      places.push(Place { weight, background, slot, bin: bins[index] })
     }
   }
 

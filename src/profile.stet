@@ -154,18 +154,18 @@ pub fn Detector.gather<E>(
 // The noise is the larger of what counting photons predicts and what the pixels' scatter shows. The
 // first holds where photons are few. The second keeps one hot pixel from passing for a ring.
 fn bin_of(totals: Tally, detail: Detail) -> Bin {
-  [sum, variance, sum_of_squares, count] = totals.sums
-  if count == 0.0 { return Bin { pixels: 0, intensity: none } }
+  Tally { intensity: sum, variance, squares, pixels } = totals
+  if pixels == 0 { return Bin { pixels: 0, intensity: none } }
   if not (sum.is_finite() and variance.is_finite()) { fail Overflow {} }
 
+  count = F64(pixels)
   mean = sum / count
-  scatter = if count > 1.0 { (sum_of_squares - sum * mean) / (count - 1.0) } else { 0.0 }
+  scatter = if count > 1.0 { (squares - sum * mean) / (count - 1.0) } else { 0.0 }
   noise = if detail is :full {
     (max(variance / count, scatter) / count).sqrt()
   } else {
     F64.infinity()
   }
 
-  pixels = count.to_int() else panic("it's a count of pixels")
   Bin { pixels, intensity: Intensity { mean, noise } }
 }

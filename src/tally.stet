@@ -1,18 +1,20 @@
 // The hot loops, which correct a band's pixels and add them to their bins.
 import cpu/simd
 import cpu/simd512
-import ./bands { Band, Row, Stray, lanes, slot_count, spare_slot }
+import ./bands { Band, Row, Place, lanes, slot_count, spare_slot }
 import ./correction { Scales }
 import ./pixel_type { PixelType }
 
-// The sums of a bin's intensities, variances and squared intensities, and its count of pixels.
-// They're one vector, so that adding to them takes one load, one addition and one store.
-pub data Tally { sums: [F64; 4] = [0.0; 4] }
+// The sums of some pixels' intensities, variances and squared intensities, and their count.
+pub data Tally { intensity: F64 = 0.0, variance: F64 = 0.0, squares: F64 = 0.0, pixels: Int = 0 }
 
-inline fn Tally.plus(self, terms: [F64; 4]) -> Tally {
-  var sums = @sums
-  for k in 0..4 { sums[k] += terms[k] }
-  Tally { sums }
+inline fn Tally.plus(self, other: Tally) -> Tally {
+  Tally {
+    intensity: @intensity + other.intensity,
+    variance: @variance + other.variance,
+    squares: @squares + other.squares,
+    pixels: @pixels + other.pixels,
+  }
 }
 
 // How much of a bin is worked out, from least to most.
@@ -66,9 +68,8 @@ inline fn add_runs(
 ) {
   require slots.size == slots_size
 
-  var next_row: Size = 0
   for run in band.runs {
-    rows = band.rows[next_row..next_row + run.rows]
+    rows = band.rows[run.start..run.end]
     sums = if details[run.bin] is :full {
       sum_rows(rows, slots, kind, scales, has_noise: true)
     } else {
@@ -76,7 +77,6 @@ inline fn add_runs(
     }
 
     tallies[run.bin] = tallies[run.bin].plus(sums)
-    next_row += run.rows
   }
 }
 
@@ -89,11 +89,11 @@ inline fn sum_rows(
   kind: PixelType,
   scales: Scales,
   has_noise: Bool,
-) -> [F64; 4] {
-  require slots.size == slots_size
+) -> Tally {
+  require slots.size == slots_size, rows.size <= u16.max_value()
 
   var sums = [0.0; lanes], variances = [0.0; lanes], squares = [0.0; lanes]
-  var pixels = [F32(0); lanes]  // A band has few enough for an F32 to count exactly.
+  var pixels = [u32(0); lanes]
   for index, row in rows {
     rows.prefetch(index + rows_ahead)
     var bits = [u32(0); lanes], intensity = [F32(0); lanes], variance = [F32(0); lanes]
@@ -104,7 +104,7 @@ inline fn sum_rows(
       spread = correction.variance(count, row.backgrounds[k], row.weights[k], scales)
       intensity[k] = if is_flagged { 0.0 } else { corrected }
       variance[k] = if is_flagged { 0.0 } else { spread }
-      pixels[k] = if is_flagged { pixels[k] } else { pixels[k] + 1.0 }
+      pixels[k] = if is_flagged { pixels[k] } else { pixels[k] +% 1 }
     }
 
     for k in 0..lanes {
@@ -114,14 +114,15 @@ inline fn sum_rows(
     }
   }
 
-  if not has_noise { return [total(sums), 0.0, 0.0, total(widened(pixels))] }
-  [total(sums), total(variances), total(squares), total(widened(pixels))]
-}
-
-inline fn widened(values: [F32; lanes]) -> [F64; lanes] {
-  var wide = [0.0; lanes]
-  for k in 0..lanes { wide[k] = F64(values[k]) }
-  wide
+  var counted: u32 = 0
+  for k in 0..lanes { counted +%= pixels[k] }
+  if not has_noise { return Tally { intensity: total(sums), pixels: counted } }
+  Tally {
+    intensity: total(sums),
+    variance: total(variances),
+    squares: total(squares),
+    pixels: counted,
+  }
 }
 
 inline fn total(values: [F64; lanes]) -> F64 {
@@ -132,7 +133,7 @@ inline fn total(values: [F64; lanes]) -> F64 {
 }
 
 simd fn add_strays(
-  strays: [Stray],
+  strays: [Place],
   slots: [u8],
   kind: PixelType,
   scales: Scales,
@@ -160,7 +161,7 @@ simd fn add_strays(
 spec fn tallied(
   start: Tally,
   bin: Int,
-  strays: [Stray],
+  strays: [Place],
   slots: [u8],
   kind: PixelType,
   scales: Scales,
@@ -174,8 +175,8 @@ spec fn tallied(
   before.plus(terms_of(stray, kind.count(bits), scales))
 }
 
-inline fn terms_of(stray: Stray, count: F32, scales: Scales) -> [F64; 4] {
+inline fn terms_of(stray: Place, count: F32, scales: Scales) -> Tally {
   intensity = F64(correction.intensity(count, stray.background, stray.weight, scales))
   variance = F64(correction.variance(count, stray.background, stray.weight, scales))
-  [intensity, variance, intensity * intensity, 1.0]
+  Tally { intensity, variance, squares: intensity * intensity, pixels: 1 }
 }
