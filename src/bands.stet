@@ -31,6 +31,28 @@ pub data Place { weight: F32, background: F32, slot: u16, bin: u16 }
 // A stray is left over from its bin's rows, with too few others to be worth another.
 pub data Band { spans: List<Span>, runs: List<Run>, rows: List<Row>, strays: List<Place> }
 
+// All that the band holds for a bin, in its rows and among its strays.
+pub spec fn Band.places(self, bin: u16) -> [Place] {
+  @runs.flat_map(run => if run.bin == bin { places_in(@rows_of(run), bin) } else { [] })
+    + @strays.filter(place => place.bin == bin)
+}
+
+pub spec fn Band.rows_of(self, run: Run) -> [Row] {
+  if run.start <= run.end <= @rows.size { @rows[run.start..run.end] } else { [] }
+}
+
+pub spec fn places_in(rows: [Row], bin: u16) -> [Place] {
+  rows.flat_map(row => row.places(bin, lanes))
+}
+
+// The places in the row's first lanes, without the padding.
+pub spec fn Row.places(self, bin: u16, lane_count: Int) -> [Place] {
+  if not (0 < lane_count <= lanes) { return [] }
+  lane = lane_count - 1
+  place = Place { weight: @weights[lane], background: @backgrounds[lane], slot: @slots[lane], bin }
+  @places(bin, lane) + if place.slot == spare_slot { [] } else { [place] }
+}
+
 // What's known of the image's pixels from `start` on.
 pub data Stretch { start: Size, map: PixelMap, backgrounds: List<F32> }
 

@@ -34,6 +34,25 @@ pub inline fn PixelType.count(self, bits: u32) -> F32 {
   }
 }
 
+// The count of one of the pixels in `bytes`, or none if it's flagged or isn't there.
+pub spec fn PixelType.count_at(self, bytes: [u8], pixel: Int) -> F32? {
+  opaque
+
+  if not (0 <= pixel and (pixel + 1) * @size() <= bytes.size) { return none }
+  bits = if self is :uint16 {
+    u32(Int(bytes[2 * pixel]) + 0x100 * bytes[2 * pixel + 1])
+  } else {
+    u32(
+      Int(bytes[4 * pixel])
+        + 0x100 * bytes[4 * pixel + 1]
+        + 0x1_0000 * bytes[4 * pixel + 2]
+        + 0x100_0000 * bytes[4 * pixel + 3]
+    )
+  }
+
+  if @is_flagged(bits) { none } else { @count(bits) }
+}
+
 pub fn PixelType.lowest_count(self) -> F32 {
   if self is :float32 { -F32.max_value() } else { 0.0 }
 }

@@ -1,4 +1,6 @@
 // The hot loops, which correct a band's pixels and add them to their bins.
+part plain_tally, proofs/tally
+
 import cpu/simd
 import cpu/simd512
 import ./bands { Band, Row, Place, lanes, slot_count, spare_slot }
@@ -31,6 +33,11 @@ pub const slots_size = 4 * slot_count
 inline fn bits_in(slots: [u8], kind: PixelType, slot: u16) -> u32 {
   require slots.size == slots_size
 
+  claim identical(
+    kind.count_at(slots, slot),
+    if kind.is_flagged(result) { none } else { some(kind.count(result)) },
+  )
+
   slots.load_le32(kind.size() * Int(slot))
 }
 
@@ -44,6 +51,23 @@ pub simd fn add_band(
 ) {
   require slots.size == slots_size, kind.is_flagged(bits_in(slots, kind, spare_slot))
 
+  // Each pixel that isn't flagged is counted once in its own bin, and in no other.
+  spec exposed = Exposed { slots, kind, scales }
+  claim every bin: u16 {
+    if bin < tallies.size {
+      tallies[bin].pixels == (old tallies)[bin].pixels + exposed.unflagged(band.places(bin))
+    }
+  }
+
+  claim every bin in 0..tallies.size {
+    with_runs = exposed.with_runs((old tallies)[bin].sums(), bin, band, details, band.runs.size)
+    identical(
+      tallies[bin].sums(),
+      exposed.with_strays(with_runs, bin, band.strays, band.strays.size),
+    )
+  }
+
+  spec before = tallies
   simd.enable_gathers()
   simd512.enable()
 
@@ -56,6 +80,13 @@ pub simd fn add_band(
   }
 
   add_strays(band.strays, slots, kind, scales, edit tallies)
+  prove every bin: u16 {
+    if bin < tallies.size {
+      tallies[bin].pixels == before[bin].pixels + exposed.unflagged(band.places(bin))
+    }
+  } by {
+    band_counts_its_places(exposed, before[bin].sums(), bin, band, details)
+  }
 }
 
 inline fn add_runs(
@@ -68,7 +99,22 @@ inline fn add_runs(
 ) {
   require slots.size == slots_size
 
-  for run in band.runs {
+  spec exposed = Exposed { slots, kind, scales }
+  claim every bin in 0..tallies.size {
+    identical(
+      tallies[bin].sums(),
+      exposed.with_runs((old tallies)[bin].sums(), bin, band, details, band.runs.size),
+    )
+  }
+
+  for done, run in band.runs {
+    invariant every bin in 0..tallies.size {
+      identical(
+        tallies[bin].sums(),
+        exposed.with_runs((old tallies)[bin].sums(), bin, band, details, done),
+      )
+    }
+
     rows = band.rows[run.start..run.end]
     sums = if details[run.bin] is :full {
       sum_rows(rows, slots, kind, scales, has_noise: true)
@@ -92,9 +138,19 @@ inline fn sum_rows(
 ) -> Tally {
   require slots.size == slots_size, rows.size <= u16.max_value()
 
+  spec exposed = Exposed { slots, kind, scales }
+  claim identical(result.sums(), exposed.rows_total(rows, has_noise))
+
   var sums = [0.0; lanes], variances = [0.0; lanes], squares = [0.0; lanes]
   var pixels = [u32(0); lanes]
   for index, row in rows {
+    invariant every k in 0..lanes {
+      identical(
+        Sums { intensity: sums[k], variance: variances[k], squares: squares[k], pixels: pixels[k] },
+        exposed.lane_total(rows, k, index),
+      )
+    }
+
     rows.prefetch(index + rows_ahead)
     var bits = [u32(0); lanes], intensity = [F32(0); lanes], variance = [F32(0); lanes]
     for k in 0..lanes { bits[k] = bits_in(slots, kind, row.slots[k]) }
@@ -115,7 +171,13 @@ inline fn sum_rows(
   }
 
   var counted: u32 = 0
-  for k in 0..lanes { counted +%= pixels[k] }
+  for k in 0..lanes {
+    invariant counted == exposed.in_lanes(rows, k, rows.size) and counted <= k * 65_535
+
+    counted +%= pixels[k]
+  }
+
+  proof lanes_make_the_total(exposed, rows, has_noise)
   if not has_noise { return Tally { intensity: total(sums), pixels: counted } }
   Tally {
     intensity: total(sums),
@@ -126,6 +188,11 @@ inline fn sum_rows(
 }
 
 inline fn total(values: [F64; lanes]) -> F64 {
+  claim identical(
+    result,
+    (quarter(values, 0) + quarter(values, 2)) + (quarter(values, 1) + quarter(values, 3)),
+  )
+
   var eight = [0.0; 8], four = [0.0; 4]
   for k in 0..8 { eight[k] = values[k] + values[k + 8] }
   for k in 0..4 { four[k] = eight[k] + eight[k + 4] }
@@ -142,10 +209,11 @@ simd fn add_strays(
   require slots.size == slots_size
 
   // Each pixel that isn't flagged is added once to its own bin, and to no other.
+  spec exposed = Exposed { slots, kind, scales }
   claim every bin in 0..tallies.size {
     identical(
-      tallies[bin],
-      tallied((old tallies)[bin], bin, strays, slots, kind, scales, strays.size),
+      tallies[bin].sums(),
+      exposed.with_strays((old tallies)[bin].sums(), bin, strays, strays.size),
     )
   }
 
@@ -155,24 +223,6 @@ simd fn add_strays(
       tallies[stray.bin] = tallies[stray.bin].plus(terms_of(stray, kind.count(bits), scales))
     }
   }
-}
-
-// A bin's tally after the first `done` strays.
-spec fn tallied(
-  start: Tally,
-  bin: Int,
-  strays: [Place],
-  slots: [u8],
-  kind: PixelType,
-  scales: Scales,
-  done: Int,
-) -> Tally {
-  if not (0 < done <= strays.size and slots.size == slots_size) { return start }
-  stray = strays[done - 1]
-  bits = bits_in(slots, kind, stray.slot)
-  before = tallied(start, bin, strays, slots, kind, scales, done - 1)
-  if stray.bin != bin or kind.is_flagged(bits) { return before }
-  before.plus(terms_of(stray, kind.count(bits), scales))
 }
 
 inline fn terms_of(stray: Place, count: F32, scales: Scales) -> Tally {
