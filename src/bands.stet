@@ -1,5 +1,7 @@
 // Sorts a stretch of the detector's pixels by bin, once for a whole series. A bin's pixels can then
 // be corrected and added up a vector at a time, with the sums in registers.
+part plain_bands, proofs/bands
+
 import ./geometry { PixelMap, no_bin }
 
 // While a band is gathered, its counts are in this many slots, which fit in a core's own cache.
@@ -29,36 +31,40 @@ pub data Run { bin: u16, start: u16, end: u16 }
 pub data Place { weight: F32, background: F32, slot: u16, bin: u16 }
 
 // A stray is left over from its bin's rows, with too few others to be worth another.
-pub data Band { spans: List<Span>, runs: List<Run>, rows: List<Row>, strays: List<Place> }
-
-// All that the band holds for a bin, in its rows and among its strays.
-pub spec fn Band.places(self, bin: u16) -> [Place] {
-  @runs.flat_map(run => if run.bin == bin { places_in(@rows_of(run), bin) } else { [] })
-    + @strays.filter(place => place.bin == bin)
+pub type Band {
+  pub readonly spans: List<Span>,
+  pub readonly runs: List<Run>,
+  pub readonly rows: List<Row>,
+  pub readonly strays: List<Place>,
 }
-
-pub spec fn Band.rows_of(self, run: Run) -> [Row] {
-  if run.start <= run.end <= @rows.size { @rows[run.start..run.end] } else { [] }
-}
-
-pub spec fn places_in(rows: [Row], bin: u16) -> [Place] {
-  rows.flat_map(row => row.places(bin, lanes))
-}
-
-// The places in the row's first lanes, without the padding.
-pub spec fn Row.places(self, bin: u16, lane_count: Int) -> [Place] {
-  if not (0 < lane_count <= lanes) { return [] }
-  lane = lane_count - 1
-  place = Place { weight: @weights[lane], background: @backgrounds[lane], slot: @slots[lane], bin }
-  @places(bin, lane) + if place.slot == spare_slot { [] } else { [place] }
-}
+  // No place has a slot that the spans don't fill, and that could hold an earlier band's pixel.
+  claim every bin: u16 {
+    every place in @places(bin) { place.slot < slot_pixels(@spans).size }
+  }
 
 // What's known of the image's pixels from `start` on.
 pub data Stretch { start: Size, map: PixelMap, backgrounds: List<F32> }
 
 // Gives each pixel that has a bin one place, in a row or as a stray.
 pub fn Stretch.bands(self, bin_count: Size) -> List<Band> {
-  @cut().map(spans => @sort(spans, bin_count))
+  claim every bin: u16 {
+    identical(result.flat_map(band => band.pixels(bin)), @pixels(bin))
+  }
+
+  cuts = @cut()
+  var bands = List<Band>()
+  for done, spans in cuts {
+    invariant every bin: u16 {
+      identical(
+        bands.flat_map(band => band.pixels(bin)),
+        @pixels_among(cut_pixels(cuts[..done]), bin),
+      )
+    }
+
+    bands.push(@sort(spans, bin_count))
+  }
+
+  bands
 }
 
 // Reading past this many unwanted pixels takes about as long as the system call for a new span.
@@ -66,8 +72,19 @@ const max_gap = 1024
 
 // Returns each band's spans.
 fn Stretch.cut(self) -> List<List<Span>> {
+  claim every bin: u16 {
+    identical(@pixels_among(cut_pixels(result), bin), @pixels(bin))
+  }
+
   var bands = List<List<Span>>(), room = 0, end = 0
   for pixel, bin in @map.bins {
+    invariant 0 <= end <= pixel and every passed in end..pixel { @map.bins[passed] == no_bin }
+    invariant @is_covered_to(pixel, cut_pixels(bands))
+    invariant if bands.last() is some(band) and band.last() is some(span) {
+      span.start + span.size == @start + end
+    }
+
+    proof @covers_one_more(end, pixel, cut_pixels(bands))
     if bin == no_bin { continue }
     gap = pixel - end
     end = pixel + 1
@@ -76,50 +93,95 @@ fn Stretch.cut(self) -> List<List<Span>> {
       room = max_pixels
     }
 
+    spec before = bands
     edit spans = bands[bands.size - 1]
     if gap <= max_gap and gap < room and not spans.is_empty() {
       spans[spans.size - 1].size += gap + 1
       room -= gap + 1
+      proof longer_span(before[before.size - 1], spans, gap + 1)
+      proof longer_band(before, bands, range_list(@start + pixel - gap, @start + end))
     } else {
       spans.push(Span { start: @start + pixel, size: 1 })
       room -= 1
+      proof longer_band(before, bands, range_list(@start + pixel, @start + end))
     }
   }
 
   bands
 }
 
-// The lanes of a band's rows that one bin has yet to fill, counted from the first row.
-data Vacancies { next: u32, end: u32 }
+// A bin's lanes, counted from the band's first row. Those from `next` on have yet to be filled.
+data Vacancies { start: ProofOnly<u32>, next: u32, end: u32 }
 
 fn Stretch.sort(self, spans: [Span], bin_count: Size) -> Band {
+  claim every bin: u16 {
+    identical(result.pixels(bin), @pixels_among(slot_pixels(spans), bin))
+  }
+
+  sizes = @bin_sizes(spans, bin_count)
+  var layout = lay_out(sizes)
+  var rows = List.filled(layout.row_count, Row {}), strays = List<Place>(), slot: u16 = 0
+  strays.reserve(layout.stray_count)
+  spec planned = layout.vacancies
+  spec var filled: [Int] = []
+  proof starts_empty(self, planned, rows)
+  for done, span in spans {
+    invariant filled == slot_pixels(spans[..done]) and slot == filled.size
+    invariant @is_sorted_into(filled, planned, layout.vacancies, rows, strays)
+
+    first = span.start - @start
+    for pixel in first..first + span.size {
+      invariant filled == slot_pixels(spans[..done]) + range_list(span.start, @start + pixel)
+      invariant slot == filled.size
+      invariant @is_sorted_into(filled, planned, layout.vacancies, rows, strays)
+
+      (bin, weight, background) = (@map.bins[pixel], @map.weights[pixel], @backgrounds[pixel])
+      proof @places_one_more(filled, @start + pixel, Place { weight, background, slot, bin })
+      if bin != no_bin {
+        put(Place { weight, background, slot, bin }, edit layout.vacancies, edit rows, edit strays)
+      }
+
+      slot += 1
+      spec filled += [@start + pixel]
+    }
+  }
+
+  proof holds_its_places(self, filled, planned, layout.vacancies, layout.runs, rows, strays)
+  prove every bin: u16 {
+    identical(pixels_at(@places(filled, bin), filled), @pixels_among(filled, bin))
+      and every place in @places(filled, bin) { place.slot < filled.size }
+  } by {
+    @places_are_its_pixels(filled, filled.size, bin)
+  }
+
+  Band { spans, runs: layout.runs, rows, strays }
+}
+
+data Layout { runs: List<Run>, vacancies: List<Vacancies>, row_count: u32, stray_count: Int }
+
+// Gives each bin the number of rows that's nearest to its size.
+fn lay_out(sizes: [u32]) -> Layout {
+  require sizes.size <= no_bin
+
+  claim are_apart(result.vacancies, result.row_count) and are_runs_of(result.runs, result.vacancies)
+  claim every vacant in result.vacancies { vacant.next == vacant.start }
+
   var runs = List<Run>(), vacancies = List<Vacancies>(), end: u32 = 0, stray_count = 0
-  for bin, size in @bin_sizes(spans, bin_count) {
+  for bin, size in sizes {
+    invariant vacancies.size == bin and are_apart(vacancies, end) and are_runs_of(runs, vacancies)
+
     (start, row_count) = (end, (size + lanes / 2) / lanes)
     end += row_count
     if row_count > 0 {
       runs.push(Run { bin: u16(bin), start: u16(start), end: u16(end) })
     }
 
-    vacancies.push(Vacancies { next: start * lanes, end: end * lanes })
+    next = start * lanes
+    vacancies.push(Vacancies { start: proof_only(next), next, end: end * lanes })
     stray_count += size - min(size, row_count * lanes)
   }
 
-  var rows = List.filled(end, Row {}), strays = List<Place>(), slot: u16 = 0
-  strays.reserve(stray_count)
-  for span in spans {
-    first = span.start - @start
-    for pixel in first..first + span.size {
-      (bin, weight, background) = (@map.bins[pixel], @map.weights[pixel], @backgrounds[pixel])
-      if bin != no_bin {
-        put(Place { weight, background, slot, bin }, edit vacancies, edit rows, edit strays)
-      }
-
-      slot += 1
-    }
-  }
-
-  Band { spans, runs, rows, strays }
+  Layout { runs, vacancies, row_count: end, stray_count }
 }
 
 fn Stretch.bin_sizes(self, spans: [Span], bin_count: Size) -> List<u32> {
@@ -139,12 +201,29 @@ inline fn put(
   edit rows: [Row],
   edit strays: List<Place>,
 ) {
-  edit vacant = vacancies[place.bin]
+  require place.slot != spare_slot
+  proved require is_filling(vacancies, rows, strays)
+
+  claim is_filling(vacancies, rows, strays) and have_the_same_lanes(vacancies, old vacancies)
+  claim every bin: u16 {
+    before = held(old vacancies, old rows, old strays, bin)
+    identical(
+      held(vacancies, rows, strays, bin),
+      if bin == place.bin { before + [place] } else { before },
+    )
+  }
+
+  vacant = vacancies[place.bin]
   if vacant.next == vacant.end { return strays.push(place) }
   rows[vacant.next / lanes].put(vacant.next % lanes, place)
-  vacant.next += 1
+  vacancies[place.bin].next += 1
+  proof fills_a_vacancy(place, old vacancies, old rows, vacancies, rows, strays)
 }
 
 inline fn Row.put(edit self, lane: Size, place: Place) {
+  require lane < lanes
+
+  claim has_one_more(old self, self, lane, place)
+
   (@weights[lane], @backgrounds[lane], @slots[lane]) = (place.weight, place.background, place.slot)
 }

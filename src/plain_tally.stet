@@ -79,7 +79,9 @@ pub spec fn Exposed.with_runs(
   run = band.runs[done - 1]
   before = @with_runs(start, bin, band, details, done - 1)
   if run.bin != bin { return before }
-  before.plus(@rows_total(band.rows_of(run), details.get(bin) is some(:full)))
+  before.plus(
+    @rows_total(bands.between(band.rows, run.start, run.end), details.get(bin) is some(:full))
+  )
 }
 
 // A bin's sums after the first `done` strays.

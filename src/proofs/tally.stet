@@ -36,23 +36,15 @@ proof fn runs_count_their_places(
 ) {
   require 0 <= done <= band.runs.size, exposed.count_in(spare_slot) is none
 
-  spec places = band.runs[..done].flat_map(run => if run.bin == bin {
-    bands.places_in(band.rows_of(run), bin)
-  } else {
-    []
-  })
-
+  spec places = bands.places_in_runs(band.runs[..done], band.rows, bin)
   claim exposed.with_runs(start, bin, band, details, done).pixels
     == start.pixels + exposed.unflagged(places)
 
   if done > 0 {
     runs_count_their_places(exposed, start, bin, band, details, done - 1)
-    rows_count_their_places(
-      exposed,
-      band.rows_of(band.runs[done - 1]),
-      bin,
-      details.get(bin) is some(:full),
-    )
+    run = band.runs[done - 1]
+    rows = bands.between(band.rows, run.start, run.end)
+    rows_count_their_places(exposed, rows, bin, details.get(bin) is some(:full))
   }
 }
 
