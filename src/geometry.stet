@@ -105,19 +105,42 @@ pub fn map_pixels(
 ) -> PixelMap {
   require width > 0
 
+  // A pixel's bin and weight depend on where it is, and not on how the image is cut up.
+  claim result.bins.size == size
+  claim every i in 0..size {
+    is_mapped(result.bins[i], result.weights[i], axis, geometry.ray(width, start + i))
+  }
+
   var bins = List.filled(size, u16(0)), weights = List.filled(size, F32(0)), done: Size = 0
   while done < size {
+    invariant every i in 0..done {
+      is_mapped(bins[i], weights[i], axis, geometry.ray(width, start + i))
+    }
+
     (row, column) = ((start + done) / width, (start + done) % width)
     end = min(done + width - column, size)
     map_row(geometry, axis, row, column, edit bins[done..end], edit weights[done..end])
+    prove every i in done..end {
+      (start + i) / width == row and (start + i) % width == column + (i - done)
+    }
+
     done = end
   }
 
   PixelMap { bins, weights }
 }
 
-// This works in F64, so that rounding almost never decides which side of a bin's edge a pixel is
-// on.
+spec fn is_mapped(bin: u16, weight: F32, axis: Axis, ray: Ray) -> Bool {
+  bin == axis.bin_of(ray.q) and identical(weight, ray.weight)
+}
+
+// The ray to one of an image's pixels, which are counted row by row.
+pub spec fn Geometry.ray(self, width: Int, pixel: Int) -> Ray {
+  require width > 0
+
+  Plane(self).ray(F64(pixel % width), F64(pixel / width))
+}
+
 simd fn map_row(
   geometry: Geometry,
   axis: Axis,
@@ -128,30 +151,62 @@ simd fn map_row(
 ) {
   require weights.size == bins.size
 
+  claim every i in 0..bins.size {
+    is_mapped(bins[i], weights[i], axis, Plane(geometry).ray(F64(first_column + i), F64(row)))
+  }
+
+  plane = Plane(geometry)
+  for i in 0..bins.size {
+    ray = plane.ray(F64(first_column + i), F64(row))
+    bins[i] = axis.bin_of(ray.q)
+    weights[i] = ray.weight
+  }
+}
+
+// The part of a geometry's arithmetic that its pixels share. Lengths are in units of its distance.
+data Plane {
+  beam_x: F64,
+  beam_y: F64,
+  pitch: F64,
+  tilt_cos: F64,
+  tilt_sin: F64,
+  direction_cos: F64,
+  direction_sin: F64,
+  foreshortening: F64,
+  wavenumber: F64,
+}
+
+inline fn Plane.new(geometry: Geometry) -> Plane {
   tilt = geometry.tilt_degrees.to_radians()
   direction = geometry.tilt_direction_degrees.to_radians()
-  (tilt_cos, tilt_sin) = (tilt.cos(), tilt.sin())
-  (direction_cos, direction_sin) = (direction.cos(), direction.sin())
-  wavenumber = tau / geometry.wavelength_angstrom
-  foreshortening = 1.0 / tilt_cos
-
-  // Lengths are in units of the detector's distance.
-  pitch = geometry.pixel_size_mm / geometry.distance_mm
-  y = (F64(row) + 0.5 - geometry.beam_y_pixels) * pitch
-
-  for i in 0..bins.size {
-    x = (F64(first_column + i) + 0.5 - geometry.beam_x_pixels) * pitch
-    up_slope = x * direction_cos + y * direction_sin
-    along_hinge = y * direction_cos - x * direction_sin
-    across_hinge = up_slope * tilt_cos
-    depth = 1.0 + up_slope * tilt_sin
-    radius_squared = across_hinge * across_hinge + along_hinge * along_hinge
-    path = (radius_squared + depth * depth).sqrt()
-
-    // The chord between the directions of the beam and the scattered ray is 2 sin(θ), so the loop
-    // needs no trigonometry.
-    chord = (radius_squared + (path - depth) * (path - depth)).sqrt() / path
-    bins[i] = axis.bin_of(wavenumber * chord)
-    weights[i] = F32(path * path * path * foreshortening)
+  Plane {
+    beam_x: geometry.beam_x_pixels,
+    beam_y: geometry.beam_y_pixels,
+    pitch: geometry.pixel_size_mm / geometry.distance_mm,
+    tilt_cos: tilt.cos(),
+    tilt_sin: tilt.sin(),
+    direction_cos: direction.cos(),
+    direction_sin: direction.sin(),
+    foreshortening: 1.0 / tilt.cos(),
+    wavenumber: tau / geometry.wavelength_angstrom,
   }
+}
+
+pub data Ray { q: F64, weight: F32 }
+
+// This works in F64, so that rounding almost never decides which side of a bin's edge a pixel is
+// on.
+inline fn Plane.ray(self, column: F64, row: F64) -> Ray {
+  (x, y) = ((column + 0.5 - @beam_x) * @pitch, (row + 0.5 - @beam_y) * @pitch)
+  up_slope = x * @direction_cos + y * @direction_sin
+  along_hinge = y * @direction_cos - x * @direction_sin
+  across_hinge = up_slope * @tilt_cos
+  depth = 1.0 + up_slope * @tilt_sin
+  radius_squared = across_hinge * across_hinge + along_hinge * along_hinge
+  path = (radius_squared + depth * depth).sqrt()
+
+  // The chord between the directions of the beam and the scattered ray is 2 sin(θ), so this needs
+  // no trigonometry.
+  chord = (radius_squared + (path - depth) * (path - depth)).sqrt() / path
+  Ray { q: @wavenumber * chord, weight: F32(path * path * path * @foreshortening) }
 }
