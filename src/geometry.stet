@@ -135,8 +135,8 @@ spec fn is_mapped(bin: u16, weight: F32, axis: Axis, ray: Ray) -> Bool {
 }
 
 // The ray to one of an image's pixels, which are counted row by row.
-pub spec fn Geometry.ray(self, width: Int, pixel: Int) -> Ray {
-  require width > 0
+pub spec fn Geometry.ray(self, width: Size, pixel: Int) -> Ray {
+  require width > 0, 0 <= pixel <= Int.max_value()
 
   Plane(self).ray(F64(pixel % width), F64(pixel / width))
 }

@@ -3,7 +3,8 @@
 // Unlike plain.tests, it rounds each pixel to an F32 just as the program does, so only the order of
 // their F64 sums sets the two apart.
 import ./geometry { no_bin }
-import ./profile { Bin, Intensity, Overflow, View }
+import ./profile { Bin, Intensity, Overflow }
+import ./sections { View }
 
 pub fn bins(
   view: View,

@@ -6,7 +6,8 @@ import ./bands
 import ./forms { Form }
 import ./geometry { Axis, Geometry, Positive }
 import ./peaks { Search }
-import ./profile { Detector, Overflow, Profile, View }
+import ./profile { Detector, Overflow, Profile }
+import ./sections { View }
 import ./tables { Frame }
 import ./tally { Detail }
 import ./tiff

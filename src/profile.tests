@@ -1,4 +1,5 @@
 import random
+import ./geometry { Geometry }
 import ./in_order
 import ./plain { Reading }
 

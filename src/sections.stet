@@ -1,0 +1,155 @@
+// Decides which pixels are gathered, and into which bins, for one part of the detector at a time.
+part proofs/sections
+
+import ./bands { Band, Pixel, Stretch }
+import ./correction { Scales }
+import ./geometry { Axis, Geometry, no_bin }
+import ./tally { Detail }
+
+// Where an image's pixels fall in a profile.
+pub data View { geometry: Geometry, axis: Axis, width: Size, height: Size } where width > 0
+
+// A part of the detector. Each is worked out by itself, so that all the cores can share the job.
+pub type Section {
+  pub readonly source: ProofOnly<Source>,
+  pub readonly bands: List<Band>,
+  pub readonly unchecked: Extremes?,  // Of the pixels whose variance isn't worked out.
+  pub readonly bounded: Extremes?,
+}
+  // The bands have each unmasked pixel of a bin that's read, once and in that bin, and no others.
+  claim every bin: u16 {
+    expected = if @source.reads(bin) { @source.pixels(bin) } else { [] }
+    identical(@bands.flat_map(band => band.pixels(bin)), expected)
+  }
+
+// What a section was made from. The mask and the background are those of its own pixels.
+pub spec data Source {
+  view: View,
+  details: List<Detail>,
+  start: Int,
+  mask: List<F32>,
+  backgrounds: List<F32>,
+}
+
+pub spec fn Source.end(self) -> Int { @start + @mask.size }
+
+pub spec fn Source.reads(self, bin: u16) -> Bool { @details.get(bin) is some(:mean | :full) }
+
+pub spec fn Source.pixels(self, bin: u16) -> [Pixel] {
+  range_list(@start, @end()).flat_map(index => @pixel_if_in(index, bin))
+}
+
+pub spec fn Source.pixel_if_in(self, index: Int, bin: u16) -> [Pixel] {
+  opaque
+
+  if not (0 <= index <= Int.max_value()) { return [] }
+  ray = @view.geometry.ray(@view.width, index)
+  mask = @mask.get(index - @start) else return []
+  background = @backgrounds.get(index - @start) else return []
+  if mask != 0.0 or background.is_nan() { return [] }
+  if bin == no_bin or @view.axis.bin_of(ray.q) != bin { return [] }
+  [Pixel { index, weight: ray.weight, background }]
+}
+
+// Sorts `size` pixels from `start` on. It leaves out each that isn't 0 in the mask, or is flagged
+// in the background. The two are read in turn, so that they can share a buffer.
+pub fn View.section<E>(
+  self,
+  details: [Detail],
+  start: Size,
+  size: Size,
+  read_mask: fn(edit [F32]) fails E,
+  read_background: fn(edit [F32]) fails E,
+) -> Section {
+  require details.size == @axis.bins
+
+  claim if succeeds {
+    last fill_mask(mask, _) returned _
+      and last fill_background(backgrounds, _) returned _
+      and identical(result.source, Source { view: self, details, start, mask, backgrounds })
+  }
+
+  claim if succeeds { result.source.is_part_of(self, details, start, start + size) }
+
+  var map = geometry.map_pixels(@geometry, @axis, @width, start, size)
+  var values = List.filled(size, F32(0))
+  fill_mask(edit values, read_mask)
+  mask_where(values, edit map.bins[..], value => value != 0.0)
+  spec mask = values
+
+  fill_background(edit values, read_background)
+  mask_where(values, edit map.bins[..], count => count.is_nan())
+  spec source = Source { view: self, details, start, mask, backgrounds: values }
+
+  var stretch = Stretch { start, map, backgrounds: values }
+  prove has_the_pixels_of(stretch, source)
+  spec unmasked = stretch
+
+  unchecked = extremes_of(stretch, details.map(detail => detail is not :full))
+  bounded = extremes_of(stretch, details.map(detail => detail is :bounded))
+  leave_out(details.map(detail => detail is :skipped | :bounded), edit stretch.map.bins[..])
+  prove every bin: u16 {
+    identical(stretch.pixels(bin), if source.reads(bin) { source.pixels(bin) } else { [] })
+  } by {
+    keeps_the_bins_it_reads(source, unmasked, stretch, bin, size)
+  }
+
+  Section { source: proof_only(source), bands: stretch.bands(@axis.bins), unchecked, bounded }
+}
+
+pub spec fn Source.is_part_of(self, view: View, details: [Detail], start: Int, end: Int) -> Bool {
+  identical(@view, view) and @details == details and @start == start and @end() == end
+}
+
+// A claim can only name what a callback gave by way of a function that calls it.
+fn fill_mask<E>(edit values: [F32], read: fn(edit [F32]) fails E) { read(edit values) }
+
+fn fill_background<E>(edit values: [F32], read: fn(edit [F32]) fails E) { read(edit values) }
+
+simd fn mask_where(values: [F32], edit bins: [u16], is_masked: fn(F32) -> Bool) {
+  require bins.size == values.size
+
+  claim every i, value in values {
+    bins[i] == if is_masked(value) { no_bin } else { (old bins)[i] }
+  }
+
+  for i in 0..values.size {
+    bins[i] = if is_masked(values[i]) { no_bin } else { bins[i] }
+  }
+}
+
+fn leave_out(is_unread: [Bool], edit bins: [u16]) {
+  claim every i, bin in old bins {
+    bins[i] == if is_unread.get(bin) == true { no_bin } else { bin }
+  }
+
+  if not is_unread.has(true) { return }
+  for edit bin in bins {
+    if bin != no_bin and is_unread[bin] { bin = no_bin }
+  }
+}
+
+// The largest of each among some pixels, ignoring signs.
+pub data Extremes { weight: F32, background: F32 }
+
+// Returns none if the chosen bins have no pixels here.
+fn extremes_of(stretch: Stretch, is_chosen: [Bool]) -> Extremes? {
+  if not is_chosen.has(true) { return none }
+  (weights, backgrounds) = (stretch.map.weights[..], stretch.backgrounds[..])
+  var weight = F32(0), background = F32(0), has_any = false
+  for pixel, bin in stretch.map.bins {
+    if bin == no_bin or not is_chosen[bin] { continue }
+    has_any = true
+    if weights[pixel] > weight { weight = weights[pixel] }
+    if backgrounds[pixel].abs() > background { background = backgrounds[pixel].abs() }
+  }
+
+  if has_any { Extremes { weight, background } } else { none }
+}
+
+// Rounding keeps numbers in order, so if the worst case fits an F32 then every other does.
+pub fn Extremes.can_overflow(self, max_count: F32, scales: Scales) -> Bool {
+  intensity = correction.intensity(max_count, -@background, @weight, scales)
+  variance = correction.variance(max_count, @background, @weight, scales)
+  not (intensity.is_finite() and variance.is_finite())
+}
