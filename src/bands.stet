@@ -38,9 +38,8 @@ pub type Band {
   pub readonly strays: List<Place>,
 }
   // No place has a slot that the spans don't fill, and that could hold an earlier band's pixel.
-  claim every bin: u16 {
-    every place in @places(bin) { place.slot < slot_pixels(@spans).size }
-  }
+  claim uses_only(@rows, @strays, slot_pixels(@spans).size)
+  claim slot_pixels(@spans).size <= spare_slot
 
 // What's known of the image's pixels from `start` on.
 pub data Stretch { start: Size, map: PixelMap, backgrounds: List<F32> }
@@ -126,13 +125,15 @@ fn Stretch.sort(self, spans: [Span], bin_count: Size) -> Band {
   spec var filled: [Int] = []
   proof starts_empty(self, planned, rows)
   for done, span in spans {
-    invariant filled == slot_pixels(spans[..done]) and slot == filled.size
+    invariant filled == slot_pixels(spans[..done])
+      and slot == filled.size
+      and uses_only(rows, strays, slot)
     invariant @is_sorted_into(filled, planned, layout.vacancies, rows, strays)
 
     first = span.start - @start
     for pixel in first..first + span.size {
       invariant filled == slot_pixels(spans[..done]) + range_list(span.start, @start + pixel)
-      invariant slot == filled.size
+      invariant slot == filled.size and uses_only(rows, strays, slot)
       invariant @is_sorted_into(filled, planned, layout.vacancies, rows, strays)
 
       (bin, weight, background) = (@map.bins[pixel], @map.weights[pixel], @backgrounds[pixel])
@@ -149,7 +150,6 @@ fn Stretch.sort(self, spans: [Span], bin_count: Size) -> Band {
   proof holds_its_places(self, filled, planned, layout.vacancies, layout.runs, rows, strays)
   prove every bin: u16 {
     identical(pixels_at(@places(filled, bin), filled), @pixels_among(filled, bin))
-      and every place in @places(filled, bin) { place.slot < filled.size }
   } by {
     @places_are_its_pixels(filled, filled.size, bin)
   }
@@ -204,6 +204,7 @@ inline fn put(
   require place.slot != spare_slot
   proved require is_filling(vacancies, rows, strays)
 
+  claim if uses_only(old rows, old strays, place.slot) { uses_only(rows, strays, place.slot + 1) }
   claim is_filling(vacancies, rows, strays) and have_the_same_lanes(vacancies, old vacancies)
   claim every bin: u16 {
     before = held(old vacancies, old rows, old strays, bin)

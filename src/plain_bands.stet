@@ -59,3 +59,10 @@ pub spec fn Row.places(self, bin: u16, lane_count: Int) -> [Place] {
   place = Place { weight: @weights[lane], background: @backgrounds[lane], slot: @slots[lane], bin }
   @places(bin, lane) + if place.slot == spare_slot { [] } else { [place] }
 }
+
+// Whether each place is in one of the first `filled` slots.
+pub spec fn uses_only(rows: [Row], strays: [Place], filled: Int) -> Bool {
+  (every stray in strays { stray.slot < filled }) and every row in rows {
+    every lane in 0..lanes { row.slots[lane] < filled or row.slots[lane] == spare_slot }
+  }
+}

@@ -66,6 +66,15 @@ spec fn Exposed.rows_total(self, rows: [Row], has_noise: Bool) -> Sums {
   if has_noise { even.plus(odd) } else { Sums { ..even.plus(odd), variance: 0.0, squares: 0.0 } }
 }
 
+pub spec fn Exposed.with_band(self, start: Sums, bin: Int, band: Band, details: [Detail]) -> Sums {
+  @with_strays(
+    @with_runs(start, bin, band, details, band.runs.size),
+    bin,
+    band.strays,
+    band.strays.size,
+  )
+}
+
 // A bin's sums after the band's first `done` runs.
 pub spec fn Exposed.with_runs(
   self,

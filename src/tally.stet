@@ -52,22 +52,19 @@ pub simd fn add_band(
   require slots.size == slots_size, kind.is_flagged(bits_in(slots, kind, spare_slot))
 
   // Each pixel that isn't flagged is counted once in its own bin, and in no other.
-  spec exposed = Exposed { slots, kind, scales }
+  spec filled = bands.slot_pixels(band.spans).size
+  spec exposed = Exposed { slots: slots[..filled * kind.size()], kind, scales }
   claim every bin: u16 {
     if bin < tallies.size {
       tallies[bin].pixels == (old tallies)[bin].pixels + exposed.unflagged(band.places(bin))
     }
   }
 
+  // Whatever is left in the slots past the band's own makes no difference.
   claim every bin in 0..tallies.size {
-    with_runs = exposed.with_runs((old tallies)[bin].sums(), bin, band, details, band.runs.size)
-    identical(
-      tallies[bin].sums(),
-      exposed.with_strays(with_runs, bin, band.strays, band.strays.size),
-    )
+    identical(tallies[bin].sums(), exposed.with_band((old tallies)[bin].sums(), bin, band, details))
   }
 
-  spec before = tallies
   simd.enable_gathers()
   simd512.enable()
 
@@ -80,12 +77,10 @@ pub simd fn add_band(
   }
 
   add_strays(band.strays, slots, kind, scales, edit tallies)
-  prove every bin: u16 {
-    if bin < tallies.size {
-      tallies[bin].pixels == before[bin].pixels + exposed.unflagged(band.places(bin))
-    }
-  } by {
-    band_counts_its_places(exposed, before[bin].sums(), bin, band, details)
+  proof {
+    whole = Exposed { slots, kind, scales }
+    ignores_stale_slots(whole, exposed, band, details)
+    counts_its_places(exposed, band, details)
   }
 }
 

@@ -85,7 +85,6 @@ proof fn Stretch.places_are_its_pixels(self, indexes: [Int], done: Int, bin: u16
 
   spec places = @places(indexes[..done], bin)
   claim identical(pixels_at(places, indexes), @pixels_among(indexes[..done], bin))
-  claim every place in places { place.slot < done }
 
   if done > 0 { @places_are_its_pixels(indexes, done - 1, bin) }
 }

@@ -1,20 +1,99 @@
 part of tally
 
-proof fn band_counts_its_places(
-  exposed: Exposed,
+proof fn ignores_stale_slots(whole: Exposed, own: Exposed, band: Band, details: [Detail]) {
+  spec filled = bands.slot_pixels(band.spans).size
+
+  require whole.slots.size == slots_size, whole.count_in(spare_slot) is none
+  require identical(own, Exposed { ..whole, slots: whole.slots[..filled * whole.kind.size()] })
+
+  claim own.count_in(spare_slot) is none
+  claim every start: Sums {
+    every bin: Int {
+      identical(
+        whole.with_band(start, bin, band, details),
+        own.with_band(start, bin, band, details),
+      )
+    }
+  }
+
+  prove are_alike(whole, own, filled)
+  prove every start: Sums {
+    every bin: Int {
+      identical(
+        whole.with_band(start, bin, band, details),
+        own.with_band(start, bin, band, details),
+      )
+    }
+  } by {
+    runs_are_alike(whole, own, start, bin, band, details, band.runs.size)
+    with_runs = own.with_runs(start, bin, band, details, band.runs.size)
+    strays_are_alike(whole, own, with_runs, bin, band, band.strays.size)
+  }
+}
+
+spec fn are_alike(a: Exposed, b: Exposed, filled: Int) -> Bool {
+  identical(a.scales, b.scales) and every slot: u16 {
+    if slot < filled or slot == spare_slot { identical(a.count_in(slot), b.count_in(slot)) }
+  }
+}
+
+proof fn strays_are_alike(a: Exposed, b: Exposed, start: Sums, bin: Int, band: Band, done: Int) {
+  require are_alike(a, b, bands.slot_pixels(band.spans).size)
+
+  claim identical(
+    a.with_strays(start, bin, band.strays, done),
+    b.with_strays(start, bin, band.strays, done),
+  )
+
+  if done > 0 { strays_are_alike(a, b, start, bin, band, done - 1) }
+}
+
+proof fn runs_are_alike(
+  a: Exposed,
+  b: Exposed,
   start: Sums,
-  bin: u16,
+  bin: Int,
   band: Band,
   details: [Detail],
+  done: Int,
 ) {
+  require are_alike(a, b, bands.slot_pixels(band.spans).size), done <= band.runs.size
+
+  claim identical(
+    a.with_runs(start, bin, band, details, done),
+    b.with_runs(start, bin, band, details, done),
+  )
+
+  if done > 0 {
+    runs_are_alike(a, b, start, bin, band, details, done - 1)
+    rows = bands.between(band.rows, band.runs[done - 1].start, band.runs[done - 1].end)
+    lanes_are_alike(a, b, bands.slot_pixels(band.spans).size, rows, rows.size)
+  }
+}
+
+proof fn lanes_are_alike(a: Exposed, b: Exposed, filled: Int, rows: [Row], done: Int) {
+  require are_alike(a, b, filled), bands.uses_only(rows, [], filled)
+
+  claim every lane in 0..lanes {
+    identical(a.lane_total(rows, lane, done), b.lane_total(rows, lane, done))
+  }
+
+  if done > 0 { lanes_are_alike(a, b, filled, rows, done - 1) }
+}
+
+pub proof fn counts_its_places(exposed: Exposed, band: Band, details: [Detail]) {
   require exposed.count_in(spare_slot) is none
 
-  spec with_runs = exposed.with_runs(start, bin, band, details, band.runs.size)
-  claim exposed.with_strays(with_runs, bin, band.strays, band.strays.size).pixels
-    == start.pixels + exposed.unflagged(band.places(bin))
-
-  runs_count_their_places(exposed, start, bin, band, details, band.runs.size)
-  strays_count_once(exposed, with_runs, bin, band.strays, band.strays.size)
+  claim every start: Sums {
+    every bin: u16 {
+      exposed.with_band(start, bin, band, details).pixels
+        == start.pixels + exposed.unflagged(band.places(bin))
+    }
+  } by {
+    runs_count_their_places(exposed, start, bin, band, details, band.runs.size)
+    with_runs = exposed.with_runs(start, bin, band, details, band.runs.size)
+    strays_count_once(exposed, with_runs, bin, band.strays, band.strays.size)
+  }
 }
 
 proof fn strays_count_once(exposed: Exposed, start: Sums, bin: u16, strays: [Place], done: Int) {
