@@ -7,7 +7,7 @@ import ./forms { Form }
 import ./geometry { Axis, Geometry, Positive }
 import ./peaks { Search }
 import ./profile { Detector, Overflow, Profile }
-import ./sections { View }
+import ./sections { Section, View }
 import ./tables { Frame }
 import ./tally { Detail }
 import ./tiff
@@ -57,20 +57,51 @@ pub fn Instrument.detector(self, take details: List<Detail>) -> Detector {
   mask_image = @mask.map(path => Image.open_for(view, path))
   background_image = @background.map(exposure => Image.open_for(view, exposure.image))
 
+  sections = read_sections(view, details, mask_image, background_image)
+  Detector(view, details, sections, @background?.seconds)
+}
+
+fn read_sections(view: View, details: [Detail], mask: Image?, background: Image?) -> List<Section> {
+  claim if succeeds {
+    profile.cover(result, view, details, view.width * view.height)
+  }
+
   pixels = view.width * view.height
   starts = List.filled_by(pixels.ceil_div(section_pixels), index => index * section_pixels)
   sections = cores.map(starts, start => {
-    size = min(section_pixels, pixels - start)
-    view.section(
-      details,
-      start,
-      size,
-      (edit mask) => read_or_zero(mask_image, start, edit mask),
-      (edit counts) => read_or_zero(background_image, start, edit counts),
-    )
+    read_section(view, details, start, min(section_pixels, pixels - start), mask, background)
   })
 
-  Detector { view, details, sections, background_exposure: @background?.seconds }
+  prove sections.size == (pixels + section_pixels - 1) / section_pixels
+  prove every index, section in sections {
+    section.source.is_part_of(
+      view,
+      details,
+      starts[index],
+      min(starts[index] + section_pixels, pixels),
+    )
+  }
+
+  sections
+}
+
+fn read_section(
+  view: View,
+  details: [Detail],
+  start: Size,
+  size: Size,
+  mask: Image?,
+  background: Image?,
+) -> Section {
+  claim if succeeds { result.source.is_part_of(view, details, start, start + size) }
+
+  view.section(
+    details,
+    start,
+    size,
+    (edit values) => read_or_zero(mask, start, edit values),
+    (edit counts) => read_or_zero(background, start, edit counts),
+  )
 }
 
 fn Instrument.view(self) -> View {

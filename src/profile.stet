@@ -1,9 +1,12 @@
 // Gathers an image's corrected pixels into a profile of intensity against scattering angle.
+part plain_profile, proofs/profile
+
+import ./bands { Band, Place, Span }
 import ./correction { Scales }
 import ./geometry { Axis, Positive }
 import ./pixel_type { PixelType, flag_byte }
-import ./sections { Section, View }
-import ./tally { Detail, Tally }
+import ./sections { Section, Source, View }
+import ./tally { Detail, Exposed, Sums, Tally }
 
 // Counts per second, with one standard error. That's infinite if only the mean was worked out.
 pub data Intensity { mean: F64, noise: F64 }
@@ -17,11 +20,24 @@ pub data Profile { axis: Axis, bins: List<Bin> }
 pub data Overflow {}
 
 // What all the images of a series share.
-pub data Detector {
-  view: View,
-  details: List<Detail>,
+pub type Detector {
+  pub readonly view: View,
+  pub readonly details: List<Detail>,
   sections: List<Section>,
   background_exposure: Positive?,
+}
+  // The sections cover the image, with no gap and no overlap.
+  claim cover(@sections, @view, @details, @view.width * @view.height)
+
+pub fn Detector.new(
+  view: View,
+  take details: List<Detail>,
+  take parts: List<Section>,
+  background_exposure: Positive?,
+) -> Detector {
+  proved require cover(parts, view, details, view.width * view.height)
+
+  Detector { view, details, sections: parts, background_exposure }
 }
 
 // An image is refused if any pixel in range is too bright, so only those that can't be are safe to
@@ -53,29 +69,120 @@ pub fn Detector.gather<E>(
   kind: PixelType,
   read: fn(Size, edit [u8]) fails E,
 ) -> Profile {
+  // Every unmasked pixel in range is counted once, in its own bin, unless it's flagged.
+  claim every image: List<u8> {
+    if succeeds and was_read_from(image, kind) {
+      every bin: u16 {
+        if bin < @view.axis.bins {
+          expected = if @source().reads(bin) {
+            unflagged(@source().pixels(bin), image, kind)
+          } else {
+            0
+          }
+
+          result.bins.get(bin)?.pixels == expected
+        }
+      }
+    }
+  }
+
+  // A bin's intensity is the mean of those pixels', as they're corrected for these exposures.
+  claim every image: List<u8> {
+    if succeeds and was_read_from(image, kind) {
+      picture = Picture { bytes: image, kind, scales: Scales(exposure, @background_exposure) }
+      every index, bin in result.bins {
+        is_mean_of(bin, picture.sums(bands_in(@sections), @details, index))
+      }
+    }
+  }
+
   scales = Scales(exposure, @background_exposure)
   var tallies = List.filled(@view.axis.bins, Tally {})
   var slots = List.filled(tally.slots_size, flag_byte)
-  for section in @sections {
-    for band in section.bands {
-      var filled: Size = 0
-      for span in band.spans {
-        end = filled + span.size * kind.size()
-        read(span.start, edit slots[filled..end])
-        filled = end
+  spec var added: [Band] = []
+  for sections_done, section in @sections {
+    invariant identical(added, bands_in(@sections[..sections_done]))
+    invariant every bytes: List<u8> {
+      if was_read_from(bytes, kind) {
+        Picture { bytes, kind, scales }.is_tallied(added, @details, tallies)
+      }
+    }
+
+    for bands_done, band in section.bands {
+      invariant identical(added, bands_in(@sections[..sections_done]) + section.bands[..bands_done])
+      invariant every bytes: List<u8> {
+        if was_read_from(bytes, kind) {
+          Picture { bytes, kind, scales }.is_tallied(added, @details, tallies)
+        }
       }
 
+      spec before = tallies
+      fill_slots(band.spans, kind, edit slots, read)
       tally.add_band(band, slots, kind, scales, @details, edit tallies)
+      prove every bytes: List<u8> {
+        if was_read_from(bytes, kind) {
+          Picture { bytes, kind, scales }.is_tallied(added + [band], @details, tallies)
+        }
+      } by {
+        Picture { bytes, kind, scales }.tallies_one_more(added, band, @details, before, tallies)
+      }
+
+      spec added += [band]
     }
+  }
+
+  prove every bin: u16 {
+    identical(pixels_in(added, bin), if @source().reads(bin) { @source().pixels(bin) } else { [] })
+  } by {
+    have_all_the_pixels(@sections, @view, @details, @view.width * @view.height, bin)
   }
 
   bins = List.filled_by(tallies.size, bin => bin_of(tallies[bin], @details[bin]))
   Profile { axis: @view.axis, bins }
 }
 
+fn fill_slots<E>(
+  spans: [Span],
+  kind: PixelType,
+  edit slots: [u8],
+  read: fn(Size, edit [u8]) fails E,
+) {
+  claim every image: List<u8> {
+    if succeeds and was_read_from(image, kind) {
+      are_inside(spans, image, kind)
+        and bytes_of(spans, image, kind).is_prefix_of(slots)
+        and bytes_of(spans, image, kind).size == bands.slot_pixels(spans).size * kind.size()
+    }
+  }
+
+  var filled: Size = 0
+  for done, span in spans {
+    invariant filled == bands.slot_pixels(spans[..done]).size * kind.size() and filled <= slots.size
+    invariant every image: List<u8> {
+      if was_read_from(image, kind) {
+        are_inside(spans[..done], image, kind)
+          and slots[..filled] == bytes_of(spans[..done], image, kind)
+      }
+    }
+
+    end = filled + span.size * kind.size()
+    read_pixels(span.start, edit slots[filled..end], read)
+    filled = end
+  }
+}
+
+// A claim can only name what a callback gave by way of a function that calls it.
+fn read_pixels<E>(start: Size, edit bytes: [u8], read: fn(Size, edit [u8]) fails E) {
+  read(start, edit bytes)
+}
+
 // The noise is the larger of what counting photons predicts and what the pixels' scatter shows. The
 // first holds where photons are few. The second keeps one hot pixel from passing for a ring.
 fn bin_of(totals: Tally, detail: Detail) -> Bin {
+  claim fails
+    == (totals.pixels != 0 and not (totals.intensity.is_finite() and totals.variance.is_finite()))
+  claim if succeeds { is_mean_of(result, totals.sums()) }
+
   Tally { intensity: sum, variance, squares, pixels } = totals
   if pixels == 0 { return Bin { pixels: 0, intensity: none } }
   if not (sum.is_finite() and variance.is_finite()) { fail Overflow {} }

@@ -40,7 +40,7 @@ fn detector_of(
     )
   })
 
-  Detector { view, details, sections, background_exposure: 7.0 }
+  Detector(view, details, sections, 7.0)
 }
 
 fn Detector.bins(self, image: [F32], exposure: Positive, kind: PixelType = :float32) -> List<Bin> {

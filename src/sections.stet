@@ -98,7 +98,11 @@ pub fn View.section<E>(
 }
 
 pub spec fn Source.is_part_of(self, view: View, details: [Detail], start: Int, end: Int) -> Bool {
-  identical(@view, view) and @details == details and @start == start and @end() == end
+  identical(@view, view)
+    and @details == details
+    and @start == start
+    and @end() == end
+    and @backgrounds.size == @mask.size
 }
 
 // A claim can only name what a callback gave by way of a function that calls it.
