@@ -1,0 +1,89 @@
+import random
+import system { FakeDisk }
+import ./butter { Gaussian }
+import ./geometry { Axis, Geometry }
+import ./inputs { BadInput, Setup }
+import ./pixel_type { PixelType }
+import ./plain
+import ./tally { Detail }
+import ./tiff_writer { Style }
+
+with Fs, Disk, FileInfo, FileControl = FakeDisk.new()
+
+// Its pixels go from a q of 1.05 to 1.95.
+const strip = Geometry {
+  wavelength_angstrom: 1.0,
+  distance_mm: 200.0,
+  pixel_size_mm: 0.1,
+  beam_x_pixels: -340.0,
+  beam_y_pixels: 0.0,
+}
+
+const width = 300
+const pixel_qs = List.filled_by(width * 4, pixel => plain.q(strip, pixel % width, pixel / width))
+
+fn write_image(name: Str, counts: [F64], kind: PixelType) {
+  stored = counts.map(count => {
+    if kind is :float32 { Int(F32(count).bits()) } else { count.to_int_clamped(0, 0xffff) }
+  })
+
+  Fs.files[name] = tiff_writer.write(width, stored, Style { pixel_type: kind })
+}
+
+fn any_counts(edit rng: random.Rng, parts: [Gaussian]) -> List<F64> {
+  pixel_qs.map(q => 20.0 + butter.intensity(parts, q) + 4.0 * rng.normal())
+}
+
+// The findings, or none if the image is refused.
+fn from_whole_profile(instrument: Instrument, exposure: Exposure, references: [Form]) -> Findings? {
+  detector = instrument.detector(List.filled(instrument.setup.profile.bins, Detail.full))
+  gathered = inputs.read_profile(detector, exposure) catch BadInput(_) { return none }
+  whole = gathered else panic("no bin is skipped")
+  forms.identify(whole.profile, references, instrument.setup.search)
+}
+
+test "an image gives the findings or the refusal that its whole profile would" (seed: u32) {
+  var rng = random.new(seed)
+  references = List.filled_by(rng.between(1, 2), _ => Form {
+    name: "",
+    main: 1.4 + 0.2 * rng.float(),
+    required: List.filled_by(rng.below(2), _ => 1.35 + 0.3 * rng.float()),
+  })
+
+  // On the narrow axis, no bin may be far enough from the rings to be skipped.
+  axis = if rng.chance(0.5) {
+    Axis { q_min: 1.3, q_max: 1.7, bins: 70 }
+  } else {
+    Axis { q_min: 1.1, q_max: 1.9, bins: 140 }
+  }
+
+  rings = references.flat_map(form => [form.main] + form.required)
+  var counts = any_counts(edit rng, rings.map(q => Gaussian { q, area: 2.0 * rng.normal().exp() }))
+
+  // In a float image, this pixel's variance may overflow, or its intensity too, or neither.
+  if rng.chance(0.5) {
+    counts[rng.below(counts.size)] = rng.normal() * 10.0.powi(rng.between(30, 37))
+  }
+
+  write_image("image.tif", counts, each(PixelType.uint16, PixelType.float32))
+  excess = Gaussian { q: 1.1 + 0.8 * rng.float(), area: 300.0 * rng.float() }
+  write_image("empty.tif", any_counts(edit rng, [excess]), :int32)
+  write_image("mask.tif", pixel_qs.map(_ => F64(Int(rng.chance(0.1)))), :uint32)
+
+  exposure = Exposure { image: "image.tif", seconds: 0.001 }
+  instrument = Instrument {
+    setup: Setup { geometry: strip, profile: axis, search: butter.search },
+    first_image: exposure.image,
+    mask: "mask.tif",
+    background: Exposure { ..exposure, image: "empty.tif" },
+  }
+
+  if from_whole_profile(instrument, exposure, references) is some(expected) {
+    expect identify(instrument, [exposure], references) == [expected]
+  } else {
+    expect identify(instrument, [exposure], references) fails BadInput {
+      file: "image.tif",
+      reason: "has a pixel that's too bright to correct",
+    }
+  }
+}
