@@ -30,6 +30,10 @@ SPEC.md is a brief, so these were decided without the owner.
 - A pixel's center decides its bin. A bin has its lower edge and not its upper one. There can be up to
   65,535 bins.
 - A bin's noise is the larger of its counting noise and what its pixels' scatter shows.
+- A ring has to stand above the noise by more than off-center pixels could lift it: about the
+  profile's slope, times twice the furthest that a nearby bin's unmasked pixels are from its center on
+  average. That's negligible unless the detector is narrow. Pixels that only the image flags still
+  count toward that average.
 - Two rings overlap if they're within 1.5 ring widths, or twice the tolerance if that's more.
 - A form that's named in the first image "appeared" there. An image in which a form is unmeasured
   doesn't change whether it's held to be present.

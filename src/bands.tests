@@ -5,7 +5,7 @@ import random
 fn check_places(bins: [u16], bin_count: Size) {
   weights = List.filled_by(bins.size, pixel => F32(pixel))
   backgrounds = weights.map(weight => -weight)
-  stretch = Stretch { start: 1000, map: PixelMap { bins, weights }, backgrounds }
+  stretch = Stretch { start: 1000, map: PixelMap { bins, weights, offsets: [] }, backgrounds }
   var placed = List.filled(bins.size, no_bin)
   for band in stretch.bands(bin_count) {
     pixel_in = band.spans.flat_map(span => List.filled_by(span.size, i => span.start - 1000 + i))

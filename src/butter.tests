@@ -25,7 +25,7 @@ pub fn profile_of(parts: [Gaussian], noise: F64 = 0.1) -> Profile {
     Bin { pixels: 100, intensity: Intensity { mean: intensity(parts, axis.center(index)), noise } }
   })
 
-  Profile { axis, bins }
+  Profile { axis, bins, offsets: List.filled(axis.bins, 0.0) }
 }
 
 // A ring at 1.5, on the edge between two bins. Only rounding sets the probes beside it apart.
@@ -55,7 +55,7 @@ pub fn any_search(edit rng: random.Rng) -> Search {
   Search { ring_width, ring_tolerance, halo_width: ring_width * (2.0 + 10.0 * rng.float().powi(2)) }
 }
 
-// It has noise, dips from too much background, and sometimes an empty bin.
+// It has noise, dips from too much background, and sometimes lopsided bins or an empty one.
 pub fn any_profile(edit rng: random.Rng, rings: [F64]) -> Profile {
   var parts = rings.map(q => Gaussian { q, area: 0.05 * (2.0 * rng.normal()).exp() })
   parts.push(Gaussian { ..halo, area: 30.0 * rng.float() })
@@ -63,6 +63,10 @@ pub fn any_profile(edit rng: random.Rng, rings: [F64]) -> Profile {
   var profile = profile_of(parts)
   for edit bin in profile.bins {
     if edit bin.intensity is some(measured) { measured.mean += 0.1 * rng.normal() }
+  }
+
+  if rng.chance(0.3) {
+    profile.offsets = List.filled_by(axis.bins, _ => rng.float() - 0.5)
   }
 
   if rng.chance(0.5) { mask_bin(edit profile, 1.0 + rng.float()) }

@@ -86,6 +86,12 @@ pub inline fn Axis.bin_of(self, q: F64) -> u16 {
   if (@q_min <= q) & (q < @q_max) { u16(bin) } else { no_bin }
 }
 
+// How far q is from the center of its bin, in bins.
+inline fn Axis.offset_of(self, q: F64) -> F32 {
+  position = (q - @q_min) / @bin_width()
+  F32(position - position.floor() - 0.5)
+}
+
 // What's known of each pixel before any image is read, row by row.
 pub data PixelMap {
   bins: List<u16>,
@@ -93,6 +99,8 @@ pub data PixelMap {
   // Makes up for a pixel's distance and slant. It's the solid angle of a pixel that faces the
   // sample at the beam's center, divided by this one's.
   weights: List<F32>,
+
+  offsets: List<F32>,  // From the center of its bin, in bins.
 } where bins.size == weights.size
 
 // Maps `size` pixels from `start` on, in an image whose rows have `width` each.
@@ -112,6 +120,7 @@ pub fn map_pixels(
   }
 
   var bins = List.filled(size, u16(0)), weights = List.filled(size, F32(0)), done: Size = 0
+  var offsets = List.filled(size, F32(0))
   while done < size {
     invariant every i in 0..done {
       is_mapped(bins[i], weights[i], axis, geometry.ray(width, start + i))
@@ -119,7 +128,15 @@ pub fn map_pixels(
 
     (row, column) = ((start + done) / width, (start + done) % width)
     end = min(done + width - column, size)
-    map_row(geometry, axis, row, column, edit bins[done..end], edit weights[done..end])
+    map_row(
+      geometry,
+      axis,
+      row,
+      column,
+      edit bins[done..end],
+      edit weights[done..end],
+      edit offsets[done..end],
+    )
     prove every i in done..end {
       (start + i) / width == row and (start + i) % width == column + (i - done)
     }
@@ -127,7 +144,7 @@ pub fn map_pixels(
     done = end
   }
 
-  PixelMap { bins, weights }
+  PixelMap { bins, weights, offsets }
 }
 
 spec fn is_mapped(bin: u16, weight: F32, axis: Axis, ray: Ray) -> Bool {
@@ -148,8 +165,9 @@ simd fn map_row(
   first_column: Size,
   edit bins: [u16],
   edit weights: [F32],
+  edit offsets: [F32],
 ) {
-  require weights.size == bins.size
+  require weights.size == bins.size, offsets.size == bins.size
 
   claim every i in 0..bins.size {
     is_mapped(bins[i], weights[i], axis, Plane(geometry).ray(F64(first_column + i), F64(row)))
@@ -160,6 +178,7 @@ simd fn map_row(
     ray = plane.ray(F64(first_column + i), F64(row))
     bins[i] = axis.bin_of(ray.q)
     weights[i] = ray.weight
+    offsets[i] = axis.offset_of(ray.q)
   }
 }
 

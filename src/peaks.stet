@@ -80,9 +80,11 @@ pub fn find_ring(profile: Profile, search: Search, q: F64) -> Sighting {
       continue
     }
 
-    if not (peak.strength > search.signal_to_noise * peak.noise) { continue }
+    threshold = search.signal_to_noise * peak.noise
+    if not (peak.strength > threshold) { continue }
     if best is some(other) and other.strength >= peak.strength { continue }
-    if probe.is_summit(bin) {
+    if not probe.is_summit(bin) { continue }
+    if probe.sampling_error(bin) is some(error) and peak.strength > threshold + error {
       best = peak
       spec best_bin = bin
     }
@@ -99,6 +101,8 @@ spec fn Probe.ring_at(self, search: Search, q: F64, bin: Int) -> Peak? {
     and @can_judge(bin)
     and @is_summit(bin)
     and peak.strength > search.signal_to_noise * peak.noise
+    and @sampling_error(bin) is some(error)
+    and peak.strength > search.signal_to_noise * peak.noise + error
 
   if is_ring { peak } else { none }
 }
@@ -259,6 +263,30 @@ fn Probe.noise(self, bin: Int) -> F64? {
   middle = try @window_noise(bin)
   above = try @window_noise(bin + @window_bins)
   middle.hypot((1.0 + @halo_bulge) * below.hypot(above) / 2.0) / @unit_rise
+}
+
+// On a narrow detector, a bin's pixels may all be to one side of it, so that a smooth slope looks
+// bumpy. No exposure averages that out. This is the most strength that it can give the halo.
+fn Probe.sampling_error(self, bin: Int) -> F64? {
+  below = try @window_mean(bin - @window_bins)
+  above = try @window_mean(bin + @window_bins)
+  start = window_start(@window_bins, bin - @window_bins)
+  offset = largest_size(@profile.offsets[start..start + 3 * @window_bins])
+
+  // The outer windows may be a bin closer than they seem, and the slope changes across them.
+  width = F64(@window_bins)
+  bulge = @halo_bulge * ((below + above) / 2.0 - @floor)
+  steepest = (above - below).abs() / (2.0 * width - 1.0) + 3.0 * bulge / width
+  2.0 * offset * steepest / @unit_rise
+}
+
+fn largest_size(offsets: [F64]) -> F64 {
+  var largest = 0.0
+  for offset in offsets {
+    if offset.abs() > largest { largest = offset.abs() }
+  }
+
+  largest
 }
 
 // Each bin has the same weight. If it went by their pixels, a mask could make a slope look curved.

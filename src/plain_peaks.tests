@@ -17,6 +17,8 @@ pub fn find_ring(profile: Profile, search: Search, q: F64) -> Sighting {
     }
 
     if not (peak.strength > search.signal_to_noise * peak.noise) { continue }
+    error = probe.sampling_error(bin) else continue
+    if not (peak.strength > search.signal_to_noise * peak.noise + error) { continue }
     if best is some(other) and other.strength >= peak.strength { continue }
     if probe.is_summit(bin) { best = peak }
   }
@@ -73,6 +75,14 @@ fn Probe.at(self, bin: Int) -> Peak? {
   noise = middle.noise.hypot((1.0 + @halo_bulge) * below.noise.hypot(above.noise) / 2.0)
   top = BinRange { start: @window_start(bin), end: @window_start(bin) + @window_bins }
   Peak { q: @q(bin), top, strength: rise / @unit_rise, noise: noise / @unit_rise }
+}
+
+fn Probe.sampling_error(self, bin: Int) -> F64? {
+  (below, above) = (try @window(bin - @window_bins), try @window(bin + @window_bins))
+  offsets = @profile.offsets[@window_start(bin) - @window_bins..][..3 * @window_bins]
+  slope = (above.mean - below.mean).abs() / F64(2 * @window_bins - 1)
+  bend = 3.0 * @halo_bulge * ((below.mean + above.mean) / 2.0 - @floor) / F64(@window_bins)
+  2.0 * (try offsets.map(offset => offset.abs()).max()) * (slope + bend) / @unit_rise
 }
 
 fn Probe.window(self, bin: Int) -> Intensity? {

@@ -14,7 +14,8 @@ pub data Intensity { mean: F64, noise: F64 }
 // A bin that has no pixels, or wasn't gathered, has no intensity.
 pub data Bin { pixels: Int, intensity: Intensity? }
 
-pub data Profile { axis: Axis, bins: List<Bin> }
+// An offset says how far a bin's pixels are from its center on average, in bins.
+pub data Profile { axis: Axis, bins: List<Bin>, offsets: List<F64> }
 
 // A corrected pixel or its variance is too large for an F32.
 pub data Overflow {}
@@ -24,6 +25,7 @@ pub type Detector {
   pub readonly view: View,
   pub readonly details: List<Detail>,
   sections: List<Section>,
+  offsets: List<F64>,
   background_exposure: Positive?,
 }
   // The sections cover the image, with no gap and no overlap.
@@ -37,7 +39,8 @@ pub fn Detector.new(
 ) -> Detector {
   proved require cover(parts, view, details, view.width * view.height)
 
-  Detector { view, details, sections: parts, background_exposure }
+  offsets = sections.mean_offsets(parts, view.axis.bins)
+  Detector { view, details, sections: parts, offsets, background_exposure }
 }
 
 // An image is refused if any pixel in range is too bright, so only those that can't be are safe to
@@ -138,7 +141,7 @@ pub fn Detector.gather<E>(
   }
 
   bins = List.filled_by(tallies.size, bin => bin_of(tallies[bin], @details[bin]))
-  Profile { axis: @view.axis, bins }
+  Profile { axis: @view.axis, bins, offsets: @offsets }
 }
 
 fn fill_slots<E>(

@@ -95,6 +95,18 @@ fn any_pixel(edit rng: random.Rng) -> Pixel {
 
 fn as_read(count: u16?) -> F32 { count.map(n => F32(n)) else F32.nan() }
 
+fn plain_offset(view: View, pixels: [Pixel], bin: Int) -> F64 {
+  var qs = List<F64>()
+  for index, pixel in pixels {
+    if pixel.is_masked or pixel.background is none { continue }
+    q = plain.q(view.geometry, index % view.width, index / view.width)
+    if plain.bin(view.axis, q) == bin { qs.push(q) }
+  }
+
+  if qs.is_empty() { return 0.0 }
+  (qs.sum() / F64(qs.size) - view.axis.center(bin)) / view.axis.bin_width()
+}
+
 test "each bin has exactly its unmasked pixels, however the image is cut up" (seed: u32) {
   var rng = random.new(seed)
   (width, height) = (rng.between(1, 40), rng.between(1, 20))
@@ -114,13 +126,13 @@ test "each bin has exactly its unmasked pixels, however the image is cut up" (se
   backgrounds = pixels.map(pixel => as_read(pixel.background))
   counts = pixels.map(pixel => as_read(pixel.count))
   view = View { geometry: placement, axis, width, height }
-  bins = detector_of(
-    view,
-    mask,
-    backgrounds,
-    rng.between(1, 800),
-    List.filled(axis.bins, Detail.full),
-  ).bins(counts, 0.3, each(PixelType.all))
+  details = List.filled(axis.bins, Detail.full)
+  detector = detector_of(view, mask, backgrounds, rng.between(1, 800), details)
+  for bin, offset in detector.offsets {
+    expect offset.is_near(plain_offset(view, pixels, bin), 1e-5)
+  }
+
+  bins = detector.bins(counts, 0.3, each(PixelType.all))
   expect in_order.agree(bins, in_order.bins(view, mask, backgrounds, 7.0, counts, 0.3))
 
   var expected = List.filled(axis.bins, List<F64>()), tolerances = List.filled(axis.bins, 0.0)

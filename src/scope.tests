@@ -18,6 +18,10 @@ fn with_only(details: [Detail], take whole: Profile) -> Profile {
     }
   }
 
+  for index, detail in details {
+    if detail is not :full { whole.offsets[index] = 0.0 }
+  }
+
   whole
 }
 

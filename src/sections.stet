@@ -3,7 +3,7 @@ part proofs/sections
 
 import ./bands { Band, Pixel, Stretch }
 import ./correction { Scales }
-import ./geometry { Axis, Geometry, no_bin }
+import ./geometry { Axis, Geometry, PixelMap, no_bin }
 import ./tally { Detail }
 
 // Where an image's pixels fall in a profile.
@@ -15,6 +15,7 @@ pub type Section {
   pub readonly bands: List<Band>,
   pub readonly unchecked: Extremes?,  // Of the pixels whose variance isn't worked out.
   pub readonly bounded: Extremes?,
+  offsets: List<OffsetSum>,
 }
   // The bands have each unmasked pixel of a bin that's read, once and in that bin, and no others.
   claim every bin: u16 {
@@ -94,7 +95,14 @@ pub fn View.section<E>(
     keeps_the_bins_it_reads(source, unmasked, stretch, bin, size)
   }
 
-  Section { source: proof_only(source), bands: stretch.bands(@axis.bins), unchecked, bounded }
+  offsets = sum_offsets(stretch.map, details)
+  Section {
+    source: proof_only(source),
+    bands: stretch.bands(@axis.bins),
+    unchecked,
+    bounded,
+    offsets,
+  }
 }
 
 pub spec fn Source.is_part_of(self, view: View, details: [Detail], start: Int, end: Int) -> Bool {
@@ -131,6 +139,38 @@ fn leave_out(is_unread: [Bool], edit bins: [u16]) {
   for edit bin in bins {
     if bin != no_bin and is_unread[bin] { bin = no_bin }
   }
+}
+
+data OffsetSum { bin: u16, pixels: u32 = 0, sum: F32 = 0.0 }
+
+// Only lists the bins that are worked out in full, and have pixels here.
+fn sum_offsets(map: PixelMap, details: [Detail]) -> List<OffsetSum> {
+  var sums = List.filled_by(details.size, bin => OffsetSum { bin: u16(bin) })
+  for pixel, bin in map.bins {
+    if bin == no_bin { continue }
+    sums[bin].pixels += 1
+    sums[bin].sum += map.offsets[pixel]
+  }
+
+  sums.filter(part => part.pixels > 0 and details[part.bin] is :full)
+}
+
+// For each bin that's worked out in full, how far its unmasked pixels are from its center on
+// average.
+pub fn mean_offsets(parts: [Section], bin_count: Size) -> List<F64> {
+  var sums = List.filled(bin_count, 0.0), pixels = List.filled(bin_count, 0)
+  for section in parts {
+    for part in section.offsets {
+      sums[part.bin] += F64(part.sum)
+      pixels[part.bin] += part.pixels
+    }
+  }
+
+  List.filled_by(bin_count, bin => if pixels[bin] == 0 {
+    0.0
+  } else {
+    sums[bin] / F64(pixels[bin])
+  })
 }
 
 // The largest of each among some pixels, ignoring signs.

@@ -1,7 +1,7 @@
 import random
 import system { FakeDisk }
 import ./butter { Gaussian }
-import ./geometry { Axis, Geometry }
+import ./geometry { Axis, Geometry, Positive }
 import ./inputs { BadInput, Setup }
 import ./pixel_type { PixelType }
 import ./plain
@@ -86,4 +86,61 @@ test "an image gives the findings or the refusal that its whole profile would" (
       reason: "has a pixel that's too bright to correct",
     }
   }
+}
+
+// What each pixel counts on average.
+fn mean_counts(parts: [Gaussian], placement: Geometry, rows: Size, seconds: F64) -> List<F64> {
+  List.filled_by(width * rows, pixel => {
+    (column, row) = (pixel % width, pixel / width)
+    rate = butter.intensity(parts, plain.q(placement, column, row))
+    rate * seconds / plain.weight(placement, column, row)
+  })
+}
+
+// Looks for a ring everywhere, and returns where it saw one.
+fn rings_in(counts: [F64], placement: Geometry, bins: Size, seconds: Positive) -> List<F64> {
+  write_image("image.tif", counts, :float32)
+  exposure = Exposure { image: "image.tif", seconds }
+  axis = Axis { q_min: 1.1, q_max: 1.9, bins }
+  setup = Setup { geometry: placement, profile: axis, search: butter.search }
+  instrument = Instrument { setup, first_image: exposure.image, mask: none, background: none }
+  references = List.filled_by(38, index => Form { name: "", main: 1.13 + 0.02 * F64(index) })
+  groups = identify(instrument, [exposure], references)[0].groups
+  groups.flat_map(group => group.rings.map(ring => ring.q))
+}
+
+test "bins that are about a pixel wide make no ring of the melt, and still show a real one" {
+  melt = Gaussian { q: 1.53, area: 200.0, width: 0.25 }
+  expect rings_in(mean_counts([melt], strip, 6, 1e6), strip, 250, 1e6) == []
+
+  ring = Gaussian { q: 1.41, area: 1.0 }
+  expect rings_in(mean_counts([melt, ring], strip, 6, 1e6), strip, 250, 1e6) is [q]
+    and q.is_near(ring.q, 0.005)
+}
+
+test "melted butter has no rings, however long the exposure" (seed: u32) {
+  var rng = random.new(seed)
+  placement = Geometry {
+    ..strip,
+    beam_y_pixels: -200.0 * rng.float().powi(3),
+    tilt_degrees: 20.0 * rng.float(),
+    tilt_direction_degrees: 360.0 * rng.float(),
+  }
+
+  melt = List.filled_by(rng.between(1, 2), _ => {
+    Gaussian { q: 1.2 + 0.5 * rng.float(), area: 100.0, width: 0.25 + 0.3 * rng.float().powi(3) }
+  })
+
+  seconds = 10.0.powi(rng.between(0, 9))
+  var counts = mean_counts(melt, placement, rng.between(1, 8), seconds)
+  dead_column = rng.below(width)
+  for pixel, edit count in counts {
+    count = if pixel % width == dead_column {
+      F64.nan()
+    } else {
+      count + count.sqrt() * rng.normal()
+    }
+  }
+
+  expect rings_in(counts, placement, rng.between(125, 400), seconds) == []
 }
