@@ -46,24 +46,41 @@ pub fn Detector.new(
 // An image is refused if any pixel in range is too bright, so only those that can't be are safe to
 // leave unchecked.
 pub fn Detector.could_miss_overflow(self, exposure: Positive, kind: PixelType) -> Bool {
-  scales = Scales(exposure, @background_exposure)
-  @sections.any(section => {
-    section.unchecked is some(worst) and worst.can_overflow(kind.count_limit(), scales)
-  })
+  claim if not result {
+    every section in @sections {
+      every detail: Detail {
+        detail is :full
+          or section.source.stays_in_range(detail, kind, @scales(exposure), -F32.infinity())
+      }
+    }
+  }
+
+  scales = @scales(exposure)
+  @sections.any(section => section.could_miss_overflow(kind, scales))
 }
 
-// No bounded bin can have a mean below this.
-pub fn Detector.lowest_bounded_mean(self, exposure: Positive, kind: PixelType) -> F64 {
-  scales = Scales(exposure, @background_exposure)
+// No pixel of a bounded bin can have an intensity below this, and so nor can their mean.
+pub fn Detector.lowest_bounded_mean(self, exposure: Positive, kind: PixelType) -> F32 {
+  claim if not @could_miss_overflow(exposure, kind) {
+    every section in @sections {
+      section.source.stays_in_range(:bounded, kind, @scales(exposure), result)
+    }
+  }
+
+  scales = @scales(exposure)
   var lowest = F32(0)
-  for section in @sections {
-    worst = section.bounded else continue
-    lowest =
-      min(lowest, correction.intensity(kind.lowest_count(), worst.background, worst.weight, scales))
+  for done, section in @sections {
+    invariant lowest <= 0.0
+      and every earlier in @sections[..done] { not (earlier.lowest_bounded(kind, scales) < lowest) }
+
+    bound = section.lowest_bounded(kind, scales)
+    if bound < lowest { lowest = bound }
   }
 
   lowest
 }
+
+fn Detector.scales(self, exposure: Positive) -> Scales { Scales(exposure, @background_exposure) }
 
 // `read` fills a buffer with the image's pixels, from the given one on.
 pub fn Detector.gather<E>(
@@ -99,7 +116,7 @@ pub fn Detector.gather<E>(
     }
   }
 
-  scales = Scales(exposure, @background_exposure)
+  scales = @scales(exposure)
   var tallies = List.filled(@view.axis.bins, Tally {})
   var slots = List.filled(tally.slots_size, flag_byte)
   spec var added: [Band] = []

@@ -4,6 +4,7 @@ part proofs/sections
 import ./bands { Band, Pixel, Stretch }
 import ./correction { Scales }
 import ./geometry { Axis, Geometry, PixelMap, no_bin }
+import ./pixel_type { PixelType }
 import ./tally { Detail }
 
 // Where an image's pixels fall in a profile.
@@ -13,8 +14,8 @@ pub data View { geometry: Geometry, axis: Axis, width: Size, height: Size } wher
 pub type Section {
   pub readonly source: ProofOnly<Source>,
   pub readonly bands: List<Band>,
-  pub readonly unchecked: Extremes?,  // Of the pixels whose variance isn't worked out.
-  pub readonly bounded: Extremes?,
+  unchecked: Extremes?,  // Of the pixels whose variance isn't worked out.
+  bounded: Extremes?,
   offsets: List<OffsetSum>,
 }
   // The bands have each unmasked pixel of a bin that's read, once and in that bin, and no others.
@@ -22,6 +23,9 @@ pub type Section {
     expected = if @source.reads(bin) { @source.pixels(bin) } else { [] }
     identical(@bands.flat_map(band => band.pixels(bin)), expected)
   }
+
+  claim every detail: Detail { detail is :full or @source.is_bounded_by(detail, @unchecked) }
+  claim @source.is_bounded_by(:bounded, @bounded)
 
 // What a section was made from. The mask and the background are those of its own pixels.
 pub spec data Source {
@@ -174,14 +178,46 @@ pub fn mean_offsets(parts: [Section], bin_count: Size) -> List<F64> {
 }
 
 // The largest of each among some pixels, ignoring signs.
-pub data Extremes { weight: F32, background: F32 }
+data Extremes { weight: F32, background: F32 }
+
+spec fn Source.is_bounded_by(self, detail: Detail, extremes: Extremes?) -> Bool {
+  every index in @start..@end() {
+    every bin: u16 {
+      every pixel in @pixel_if_in(index, bin) {
+        if @details.get(bin) == detail { bounds(extremes, pixel.weight, pixel.background) }
+      }
+    }
+  }
+}
+
+spec fn bounds(extremes: Extremes?, weight: F32, background: F32) -> Bool {
+  extremes is some(worst)
+    and not (weight > worst.weight or background.abs() > worst.background)
+    and worst.weight >= 0.0
+    and worst.background >= 0.0
+}
 
 // Returns none if the chosen bins have no pixels here.
 fn extremes_of(stretch: Stretch, is_chosen: [Bool]) -> Extremes? {
+  claim every pixel, bin in stretch.map.bins {
+    if bin != no_bin and is_chosen.get(bin) == true and pixel < stretch.backgrounds.size {
+      bounds(result, stretch.map.weights[pixel], stretch.backgrounds[pixel])
+    }
+  }
+
   if not is_chosen.has(true) { return none }
   (weights, backgrounds) = (stretch.map.weights[..], stretch.backgrounds[..])
   var weight = F32(0), background = F32(0), has_any = false
   for pixel, bin in stretch.map.bins {
+    invariant weight >= 0.0 and background >= 0.0
+    invariant every done in 0..pixel {
+      if stretch.map.bins[done] != no_bin
+          and is_chosen.get(stretch.map.bins[done]) == true
+          and done < backgrounds.size {
+        has_any and not (weights[done] > weight or backgrounds[done].abs() > background)
+      }
+    }
+
     if bin == no_bin or not is_chosen[bin] { continue }
     has_any = true
     if weights[pixel] > weight { weight = weights[pixel] }
@@ -192,8 +228,72 @@ fn extremes_of(stretch: Stretch, is_chosen: [Bool]) -> Extremes? {
 }
 
 // Rounding keeps numbers in order, so if the worst case fits an F32 then every other does.
-pub fn Extremes.can_overflow(self, max_count: F32, scales: Scales) -> Bool {
-  intensity = correction.intensity(max_count, -@background, @weight, scales)
-  variance = correction.variance(max_count, @background, @weight, scales)
-  not (intensity.is_finite() and variance.is_finite())
+fn Extremes.can_overflow(self, kind: PixelType, scales: Scales) -> Bool {
+  highest = correction.intensity(kind.count_limit(), -@background, @weight, scales)
+  variance = correction.variance(kind.count_limit(), @background, @weight, scales)
+  not (@lowest_intensity(kind, scales).is_finite() and highest.is_finite() and variance.is_finite())
+}
+
+fn Extremes.lowest_intensity(self, kind: PixelType, scales: Scales) -> F32 {
+  correction.intensity(kind.lowest_count(), @background, @weight, scales)
+}
+
+pub fn Section.could_miss_overflow(self, kind: PixelType, scales: Scales) -> Bool {
+  require scales.sample >= 0.0, scales.background >= 0.0
+
+  claim every detail: Detail {
+    if not result and detail is not :full {
+      @source.stays_in_range(detail, kind, scales, -F32.infinity())
+    }
+  } by {
+    bound_the_pixels(@source, detail, @unchecked, kind, scales, -F32.infinity())
+  }
+
+  claim if not result {
+    @source.stays_in_range(:bounded, kind, scales, @lowest_bounded(kind, scales))
+  } by {
+    bound_the_pixels(@source, :bounded, @bounded, kind, scales, @lowest_bounded(kind, scales))
+  }
+
+  claim result or @lowest_bounded(kind, scales).is_finite()
+
+  [@unchecked, @bounded].any(
+    extremes => extremes is some(worst) and worst.can_overflow(kind, scales)
+  )
+}
+
+pub fn Section.lowest_bounded(self, kind: PixelType, scales: Scales) -> F32 {
+  if @bounded is some(worst) { worst.lowest_intensity(kind, scales) } else { 0.0 }
+}
+
+// The prover can't follow a cosine, so it doesn't know that no weight is negative.
+pub spec fn Source.stays_in_range(
+  self,
+  detail: Detail,
+  kind: PixelType,
+  scales: Scales,
+  lowest: F32,
+) -> Bool {
+  every index in @start..@end() {
+    every bin: u16 {
+      every pixel in @pixel_if_in(index, bin) {
+        if @details.get(bin) == detail and pixel.weight >= 0.0 {
+          stays_in_range(pixel, kind, scales, lowest)
+        }
+      }
+    }
+  }
+}
+
+// Whether, whatever the pixel counts, it doesn't overflow and its intensity is `lowest` or more.
+spec fn stays_in_range(pixel: Pixel, kind: PixelType, scales: Scales, lowest: F32) -> Bool {
+  opaque
+
+  every bits: u32 {
+    if not kind.is_flagged(bits) {
+      intensity = correction.intensity(kind.count(bits), pixel.background, pixel.weight, scales)
+      variance = correction.variance(kind.count(bits), pixel.background, pixel.weight, scales)
+      intensity.is_finite() and variance.is_finite() and intensity >= lowest
+    }
+  }
 }
