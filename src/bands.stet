@@ -1,6 +1,6 @@
 // Sorts a stretch of the detector's pixels by bin, once for a whole series. A bin's pixels can then
 // be corrected and added up a vector at a time, with the sums in registers.
-part plain_bands, proofs/bands
+part specs/bands, proofs/bands
 
 import ./geometry { PixelMap, no_bin }
 

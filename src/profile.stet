@@ -1,5 +1,5 @@
 // Gathers an image's corrected pixels into a profile of intensity against scattering angle.
-part plain_profile, proofs/profile
+part specs/profile, proofs/profile
 
 import ./bands { Band, Place, Span }
 import ./correction { Scales }

@@ -1,5 +1,5 @@
 // The hot loops, which correct a band's pixels and add them to their bins.
-part plain_tally, proofs/tally
+part specs/tally, proofs/tally
 
 import cpu/simd
 import cpu/simd512
