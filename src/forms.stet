@@ -33,7 +33,7 @@ pub fn identify(profile: Profile, forms: [Form], search: Search) -> Findings {
   }
 
   claim every index, form in forms {
-    identical(result.verdicts[index], judge(profile, form, search))
+    identical(result.verdicts[index], verdict_on(profile, form, search))
   }
 
   claim is_grouped(result.groups, forms, result.verdicts, search)
@@ -46,8 +46,16 @@ pub fn identify(profile: Profile, forms: [Form], search: Search) -> Findings {
 }
 
 spec fn has_required_rings(profile: Profile, form: Form, search: Search) -> Bool {
-  peaks.find_ring(profile, search, form.main) is :seen(_)
-    and every q in form.required { peaks.find_ring(profile, search, q) is :seen(_) }
+  peaks.sighting(profile, search, form.main) is :seen(_)
+    and every q in form.required { peaks.sighting(profile, search, q) is :seen(_) }
+}
+
+pub spec fn verdict_on(profile: Profile, form: Form, search: Search) -> Verdict {
+  main = peaks.sighting(profile, search, form.main)
+  if main is :seen(peak) and has_required_rings(profile, form, search) { return :named(peak) }
+  lacks_a_ring = main is :missing
+    or any q in form.required { peaks.sighting(profile, search, q) is :missing }
+  if lacks_a_ring { :absent } else { :unmeasured }
 }
 
 // A form is in a group exactly if it's named, it's never in two, and its group has each named form
@@ -186,13 +194,7 @@ pub fn Findings.share(self, group: Group) -> F64 {
 
 pub fn judge(profile: Profile, form: Form, search: Search) -> Verdict {
   claim (result is :named(_)) == has_required_rings(profile, form, search)
-  claim if result is :named(peak) {
-    identical(peaks.find_ring(profile, search, form.main), :seen(peak))
-  }
-
-  claim (result is :absent)
-    == (peaks.find_ring(profile, search, form.main) is :missing
-      or any q in form.required { peaks.find_ring(profile, search, q) is :missing })
+  claim identical(result, verdict_on(profile, form, search))
 
   main = peaks.find_ring(profile, search, form.main)
   if main is :missing { return :absent }

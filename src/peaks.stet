@@ -3,7 +3,7 @@
 // A probe lays three windows side by side, each half a ring wide, and measures how far the middle
 // one rises above the other two. That needs no fitted baseline, and is narrow enough to tell apart
 // the close rings of form V.
-part proofs/peaks
+part specs/peaks, proofs/peaks
 
 import json { Json }
 import ./geometry { Axis, BinRange, Positive }
@@ -23,6 +23,7 @@ pub fn Search.tolerance(self) -> F64 { @ring_tolerance else (@ring_width / 2.0) 
 pub fn Search.suits(self, axis: Axis) -> Bool {
   3.0 * axis.bin_width() <= @ring_width <= axis.q_max - axis.q_min
     and axis.bin_width() <= @tolerance()
+    and Windows(self, axis).can_show_a_ring()
 }
 
 // `strength` is the ring's area, in counts per second times 1/Å, and `noise` is its standard error.
@@ -40,32 +41,15 @@ pub fn find_ring(profile: Profile, search: Search, q: F64) -> Sighting {
   claim if result is :seen(peak) { peak.strength > search.signal_to_noise * peak.noise }
   claim if result is :seen(peak) { (peak.q - q).abs() <= search.tolerance() }
 
-  // A ring is seen exactly if some bin of the axis has one, and it's the strongest.
-  claim if result is :seen(peak) {
-    any bin in 0..profile.axis.bins {
-      Probe(profile, search, q).has_best_ring(search, q, bin, peak, profile.axis.bins)
-    }
-  } else {
-    every bin in 0..profile.axis.bins { Probe(profile, search, q).ring_at(search, q, bin) is none }
-  }
-
-  claim if result is not :seen(_) {
-    (result is :missing) == Probe(profile, search, q).covers(search, q)
-  }
+  claim identical(result, sighting(profile, search, q))
 
   probe = Probe(profile, search, q)
   tolerance = search.tolerance()
   var is_covered = profile.axis.q_min <= q < profile.axis.q_max
   var best: Peak? = none
   bins = tried_bins(profile.axis, search, q)
-  spec var best_bin = 0
   for bin in bins.start..bins.end {
-    invariant if best is some(peak) {
-      0 <= best_bin < bin and probe.has_best_ring(search, q, best_bin, peak, bin)
-    } else {
-      every done in 0..bin { probe.ring_at(search, q, done) is none }
-    }
-
+    invariant identical(best, probe.best_ring(search, q, bin))
     invariant is_covered
       == (profile.axis.q_min <= q < profile.axis.q_max and every done in 0..bin {
         if probe.is_near(search, q, done) { probe.can_judge(done) }
@@ -86,57 +70,14 @@ pub fn find_ring(profile: Profile, search: Search, q: F64) -> Sighting {
     if not probe.is_summit(bin) { continue }
     if probe.sampling_error(bin) is some(error) and peak.strength > threshold + error {
       best = peak
-      spec best_bin = bin
     }
+  }
+
+  prove every end in bins.end..=profile.axis.bins {
+    identical(best, probe.best_ring(search, q, end))
   }
 
   if best is some(peak) { :seen(peak) } else if is_covered { :missing } else { :unmeasured }
-}
-
-// A ring is a summit that's within the tolerance of q, and stands above the noise.
-spec fn Probe.ring_at(self, search: Search, q: F64, bin: Int) -> Peak? {
-  if not (0 <= bin < @profile.axis.bins) { return none }
-  peak = try @at(bin)
-  is_ring = @is_near(search, q, bin)
-    and @can_judge(bin)
-    and @is_summit(bin)
-    and peak.strength > search.signal_to_noise * peak.noise
-    and @sampling_error(bin) is some(error)
-    and peak.strength > search.signal_to_noise * peak.noise + error
-
-  if is_ring { peak } else { none }
-}
-
-// Of the rings at the bins before `end`, this is the strongest, or the first of those that tie.
-spec fn Probe.has_best_ring(self, search: Search, q: F64, bin: Int, peak: Peak, end: Int) -> Bool {
-  @ring_at(search, q, bin) is some(ring) and identical(ring, peak) and every rival in 0..end {
-    if @ring_at(search, q, rival) is some(other) {
-      other.strength < peak.strength or (other.strength == peak.strength and rival >= bin)
-    }
-  }
-}
-
-// Whether a ring could be judged everywhere within the tolerance of q.
-spec fn Probe.covers(self, search: Search, q: F64) -> Bool {
-  @profile.axis.q_min <= q < @profile.axis.q_max and every bin in 0..@profile.axis.bins {
-    if @is_near(search, q, bin) { @can_judge(bin) }
-  }
-}
-
-spec fn Probe.is_near(self, search: Search, q: F64, bin: Int) -> Bool {
-  0 <= bin < @profile.axis.bins and (@q(bin) - q).abs() <= search.tolerance()
-}
-
-// It takes the three windows, and one more bin on each side.
-spec fn Probe.can_judge(self, bin: Int) -> Bool {
-  start = bin - @window_bins / 2
-  is_measured(@profile, start - @window_bins - 1, start + 2 * @window_bins + 1)
-}
-
-spec fn is_measured(profile: Profile, start: Int, end: Int) -> Bool {
-  every bin in start..end {
-    profile.bins.get(bin) is some(found) and found.intensity is not none
-  }
 }
 
 // The bins that `find_ring` may read. A range can run past the ends of the axis.
@@ -181,11 +122,13 @@ fn tried_bins(axis: Axis, search: Search, q: F64) -> BinRange {
   axis.bins_within(search.tolerance(), bin => window_center(axis, width, bin) - q)
 }
 
-fn Search.window_bins(self, axis: Axis) -> Size {
-  claim 1 <= result <= axis.bins
+type WindowBins = Int where 1 <= it <= geometry.no_bin
 
-  (@ring_width / 2.0 / axis.bin_width()).round().to_int(1, axis.bins)
-    else panic("a ring is wider than a bin, and narrower than the axis")
+// A search that suits the axis reaches neither limit.
+fn Search.window_bins(self, axis: Axis) -> WindowBins {
+  claim result <= axis.bins
+
+  (@ring_width / 2.0 / axis.bin_width()).round().to_int_clamped(1, axis.bins)
 }
 
 fn window_start(window_bins: Size, bin: Int) -> Int { bin - window_bins / 2 }
@@ -195,22 +138,20 @@ fn window_center(axis: Axis, window_bins: Size, bin: Int) -> F64 {
   (axis.center(start) + axis.center(start + window_bins - 1)) / 2.0
 }
 
-type Probe {
-  profile: read Profile,
-  window_bins: Size,
+data Windows {
+  bins: WindowBins,
 
   // The most by which the halo can lift the middle window, as a fraction of the outer two's height
   // above the floor.
   halo_bulge: F64,
-  floor: F64,
 
   // The rise that a Gaussian ring of area 1 makes.
   unit_rise: F64,
 }
 
-fn Probe.new(profile: Profile, search: Search, q: F64) -> Probe {
-  window_bins = search.window_bins(profile.axis)
-  window = F64(window_bins) * profile.axis.bin_width()
+fn Windows.new(search: Search, axis: Axis) -> Windows {
+  bins = search.window_bins(axis)
+  window = F64(bins) * axis.bin_width()
 
   // A Gaussian of width w falls by 16^((x/w)²) at x from its top, and is less concave anywhere
   // else. So no sum of Gaussians that are at least as wide as the halo bulges more than this.
@@ -219,17 +160,39 @@ fn Probe.new(profile: Profile, search: Search, q: F64) -> Probe {
   middle = ring_area_within(window, search.ring_width)
   outer = (ring_area_within(3.0 * window, search.ring_width) - middle) / 2.0
   unit_rise = (middle - outer * (1.0 + halo_bulge)) / window
-  floor = floor_near(profile, q, search.halo_width)
-  Probe { profile, window_bins, halo_bulge, floor, unit_rise }
+  Windows { bins, halo_bulge, unit_rise }
+}
+
+// The other limits on a search see to this, but the prover can't follow `pow` and `erf`.
+fn Windows.can_show_a_ring(self) -> Bool {
+  0.0 <= @halo_bulge <= 1.0 and 0.0 < @unit_rise < F64.infinity()
+}
+
+type Probe { profile: read Profile, windows: Windows, floor: F64 }
+
+fn Probe.new(profile: Profile, search: Search, q: F64) -> Probe {
+  claim never panics
+  claim terminates
+
+  floor = floor_in(profile, profile.axis.bins_near(q, search.halo_width))
+  Probe { profile, windows: Windows(search, profile.axis), floor }
 }
 
 // This is 0, unless too much background was subtracted. That leaves a dip, whose rim would pass for
 // a ring if the halo weren't measured from the bottom of it.
-fn floor_near(profile: Profile, q: F64, halo_width: F64) -> F64 {
+fn floor_in(profile: Profile, bins: BinRange) -> F64 {
+  require 0 <= bins.start, bins.end <= profile.bins.size
+
+  claim is_floor(result, profile, bins.start, bins.end)
+
   var floor = 0.0
-  bins = profile.axis.bins_near(q, halo_width)
-  for bin in profile.bins[bins.start..bins.end] {
-    if bin.intensity is some(intensity) and intensity.mean < floor { floor = intensity.mean }
+  for bin in bins.start..bins.end {
+    invariant is_floor(floor, profile, bins.start, bin)
+
+    prove identical(profile.mean(bin), profile.bins[bin].intensity?.mean)
+    if profile.bins[bin].intensity is some(intensity) and intensity.mean < floor {
+      floor = intensity.mean
+    }
   }
 
   floor
@@ -240,44 +203,54 @@ fn ring_area_within(span: F64, ring_width: F64) -> F64 {
   (2.0.ln().sqrt() * span / ring_width).erf()
 }
 
-fn Probe.q(self, bin: Int) -> F64 { window_center(@profile.axis, @window_bins, bin) }
+fn Probe.q(self, bin: Int) -> F64 { window_center(@profile.axis, @windows.bins, bin) }
 
 fn Probe.at(self, bin: Int) -> Peak? {
-  start = window_start(@window_bins, bin)
-  top = BinRange { start, end: start + @window_bins }
+  require 0 <= bin < @profile.axis.bins
+
+  claim identical(result, @peak_at(bin))
+
+  start = window_start(@windows.bins, bin)
+  top = BinRange { start, end: start + @windows.bins }
   Peak { q: @q(bin), top, strength: try @strength(bin), noise: try @noise(bin) }
 }
 
 fn Probe.strength(self, bin: Int) -> F64? { @strength_above(@floor, bin) }
 
 fn Probe.strength_above(self, floor: F64, bin: Int) -> F64? {
-  below = try @window_mean(bin - @window_bins)
+  claim identical(result, @strength_at(floor, bin))
+
+  below = try @window_mean(bin - @windows.bins)
   middle = try @window_mean(bin)
-  above = try @window_mean(bin + @window_bins)
+  above = try @window_mean(bin + @windows.bins)
   outer = (below + above) / 2.0
-  (middle - outer - @halo_bulge * (outer - floor)) / @unit_rise
+  (middle - outer - @windows.halo_bulge * (outer - floor)) / @windows.unit_rise
 }
 
 fn Probe.noise(self, bin: Int) -> F64? {
-  below = try @window_noise(bin - @window_bins)
+  claim identical(result, @noise_at(bin))
+
+  below = try @window_noise(bin - @windows.bins)
   middle = try @window_noise(bin)
-  above = try @window_noise(bin + @window_bins)
-  middle.hypot((1.0 + @halo_bulge) * below.hypot(above) / 2.0) / @unit_rise
+  above = try @window_noise(bin + @windows.bins)
+  middle.hypot((1.0 + @windows.halo_bulge) * below.hypot(above) / 2.0) / @windows.unit_rise
 }
 
 // On a narrow detector, a bin's pixels may all be to one side of it, so that a smooth slope looks
 // bumpy. No exposure averages that out. This is the most strength that it can give the halo.
 fn Probe.sampling_error(self, bin: Int) -> F64? {
-  below = try @window_mean(bin - @window_bins)
-  above = try @window_mean(bin + @window_bins)
-  start = window_start(@window_bins, bin - @window_bins)
-  offset = largest_size(@profile.offsets[start..start + 3 * @window_bins])
+  claim identical(result, @sampling_error_at(bin))
+
+  below = try @window_mean(bin - @windows.bins)
+  above = try @window_mean(bin + @windows.bins)
+  start = window_start(@windows.bins, bin - @windows.bins)
+  offset = largest_size(@profile.offsets[start..start + 3 * @windows.bins])
 
   // The outer windows may be a bin closer than they seem, and the slope changes across them.
-  width = F64(@window_bins)
-  bulge = @halo_bulge * ((below + above) / 2.0 - @floor)
+  width = F64(@windows.bins)
+  bulge = @windows.halo_bulge * ((below + above) / 2.0).abs()
   steepest = (above - below).abs() / (2.0 * width - 1.0) + 3.0 * bulge / width
-  2.0 * offset * steepest / @unit_rise
+  2.0 * offset * steepest / @windows.unit_rise
 }
 
 fn largest_size(offsets: [F64]) -> F64 {
@@ -291,23 +264,30 @@ fn largest_size(offsets: [F64]) -> F64 {
 
 // Each bin has the same weight. If it went by their pixels, a mask could make a slope look curved.
 fn Probe.window_mean(self, bin: Int) -> F64? {
-  sum = try @window_sum(bin, intensity => intensity.mean)
-  sum / F64(@window_bins)
+  sum = try @window_sum(bin, :mean)
+  sum / F64(@windows.bins)
 }
 
 fn Probe.window_noise(self, bin: Int) -> F64? {
-  variance = try @window_sum(bin, intensity => intensity.noise * intensity.noise)
-  variance.sqrt() / F64(@window_bins)
+  variance = try @window_sum(bin, :variance)
+  variance.sqrt() / F64(@windows.bins)
 }
 
-fn Probe.window_sum(self, bin: Int, term: fn(Intensity) -> F64) -> F64? {
-  claim (result is not none)
-    == is_measured(@profile, bin - @window_bins / 2, bin - @window_bins / 2 + @window_bins)
+type Term = mean | variance
 
-  start = window_start(@window_bins, bin)
+inline fn Term.of(self, intensity: Intensity) -> F64 {
+  if self is :mean { intensity.mean } else { intensity.noise * intensity.noise }
+}
+
+inline fn Probe.window_sum(self, bin: Int, term: Term) -> F64? {
+  claim identical(result, sum_of(term, @profile, @start_of(bin), @windows.bins))
+
+  start = window_start(@windows.bins, bin)
   var sum = 0.0
-  for index in start..start + @window_bins {
-    sum += term(try (try @profile.bins.get(index)).intensity)
+  for index in start..start + @windows.bins {
+    invariant identical(some(sum), sum_of(term, @profile, start, index - start))
+
+    sum += term.of(try (try @profile.bins.get(index)).intensity)
   }
 
   sum
@@ -318,16 +298,10 @@ fn Probe.window_sum(self, bin: Int, term: fn(Intensity) -> F64) -> F64? {
 // The floor lowers them all alike, but its rounding could break a tie either way. It's left out, so
 // that a ring has the same summit for every form and in every scope.
 fn Probe.is_summit(self, bin: Int) -> Bool {
-  claim result
-    == (@strength_above(0.0, bin) is some(own)
-      and every near in bin - @window_bins..=bin + @window_bins {
-        if @strength_above(0.0, near) is some(other) {
-          not (other > own or (other == own and near < bin))
-        }
-      })
+  claim result == @has_summit_at(bin)
 
   height = @strength_above(0.0, bin) else return false
-  for distance in 1..=@window_bins {
+  for distance in 1..=@windows.bins {
     if @strength_above(0.0, bin - distance) is some(other) and other >= height { return false }
     if @strength_above(0.0, bin + distance) is some(other) and other > height { return false }
   }

@@ -81,7 +81,7 @@ fn Probe.sampling_error(self, bin: Int) -> F64? {
   (below, above) = (try @window(bin - @window_bins), try @window(bin + @window_bins))
   offsets = @profile.offsets[@window_start(bin) - @window_bins..][..3 * @window_bins]
   slope = (above.mean - below.mean).abs() / F64(2 * @window_bins - 1)
-  bend = 3.0 * @halo_bulge * ((below.mean + above.mean) / 2.0 - @floor) / F64(@window_bins)
+  bend = 3.0 * @halo_bulge * ((below.mean + above.mean) / 2.0).abs() / F64(@window_bins)
   2.0 * (try offsets.map(offset => offset.abs()).max()) * (slope + bend) / @unit_rise
 }
 

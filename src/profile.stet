@@ -16,6 +16,7 @@ pub data Bin { pixels: Int, intensity: Intensity? }
 
 // An offset says how far a bin's pixels are from its center on average, in bins.
 pub data Profile { axis: Axis, bins: List<Bin>, offsets: List<F64> }
+  where bins.size == axis.bins and offsets.size == axis.bins
 
 // A corrected pixel or its variance is too large for an F32.
 pub data Overflow {}

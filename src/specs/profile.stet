@@ -58,3 +58,7 @@ spec fn bytes_of(spans: [Span], image: [u8], kind: PixelType) -> [u8] {
 spec fn are_inside(spans: [Span], image: [u8], kind: PixelType) -> Bool {
   every span in spans { (span.start + span.size) * kind.size() <= image.size }
 }
+
+pub spec fn Profile.mean(self, bin: Int) -> F64? { (try @bins.get(bin)).intensity?.mean }
+
+pub spec fn Profile.noise(self, bin: Int) -> F64? { (try @bins.get(bin)).intensity?.noise }

@@ -1,0 +1,128 @@
+// What `find_ring` is claimed to answer. This tries every bin of the axis.
+part of peaks
+
+pub spec fn sighting(profile: Profile, search: Search, q: F64) -> Sighting {
+  opaque
+
+  probe = Probe(profile, search, q)
+  if probe.best_ring(search, q, profile.axis.bins) is some(peak) { return :seen(peak) }
+  if probe.covers(search, q) { :missing } else { :unmeasured }
+}
+
+// Of the rings at the bins before `end`, the strongest, or the first of those that tie.
+spec fn Probe.best_ring(self, search: Search, q: F64, end: Int) -> Peak? {
+  claim (result is none) == every bin in 0..end { @ring_at(search, q, bin) is none }
+  claim if result is some(peak) {
+    peak.strength > search.signal_to_noise * peak.noise and (peak.q - q).abs() <= search.tolerance()
+  }
+
+  if end <= 0 { return none }
+  best = @best_ring(search, q, end - 1)
+  ring = @ring_at(search, q, end - 1) else return best
+  if best is some(other) and other.strength >= ring.strength { best } else { ring }
+}
+
+// A ring is a summit that's within the tolerance of q, and stands above the noise.
+spec fn Probe.ring_at(self, search: Search, q: F64, bin: Int) -> Peak? {
+  if not (@is_near(search, q, bin) and @can_judge(bin) and @has_summit_at(bin)) { return none }
+  peak = try @peak_at(bin)
+  threshold = search.signal_to_noise * peak.noise
+  error = try @sampling_error_at(bin)
+  if peak.strength > threshold and peak.strength > threshold + error { peak } else { none }
+}
+
+// Whether a ring could be judged everywhere within the tolerance of q.
+spec fn Probe.covers(self, search: Search, q: F64) -> Bool {
+  @profile.axis.q_min <= q < @profile.axis.q_max and every bin in 0..@profile.axis.bins {
+    if @is_near(search, q, bin) { @can_judge(bin) }
+  }
+}
+
+spec fn Probe.is_near(self, search: Search, q: F64, bin: Int) -> Bool {
+  0 <= bin < @profile.axis.bins and (@q(bin) - q).abs() <= search.tolerance()
+}
+
+spec fn Probe.can_judge(self, bin: Int) -> Bool {
+  @can_measure(bin - 1) and @can_measure(bin) and @can_measure(bin + 1)
+}
+
+spec fn Probe.can_measure(self, bin: Int) -> Bool {
+  opaque
+
+  is_measured(@profile, @start_of(bin) - @windows.bins, 3 * @windows.bins)
+}
+
+spec fn is_measured(profile: Profile, start: Int, count: Int) -> Bool {
+  every bin in start..start + count { profile.mean(bin) is not none }
+}
+
+spec fn Probe.has_summit_at(self, bin: Int) -> Bool {
+  opaque
+
+  @strength_at(0.0, bin) is some(own) and every near in bin - @windows.bins..=bin + @windows.bins {
+    if @strength_at(0.0, near) is some(other) { not (other > own or (other == own and near < bin)) }
+  }
+}
+
+spec fn Probe.peak_at(self, bin: Int) -> Peak? {
+  require 0 <= bin < @profile.axis.bins
+
+  top = BinRange { start: @start_of(bin), end: @start_of(bin) + @windows.bins }
+  Peak { q: @q(bin), top, strength: try @strength_at(@floor, bin), noise: try @noise_at(bin) }
+}
+
+spec fn Probe.strength_at(self, floor: F64, bin: Int) -> F64? {
+  opaque
+
+  claim (result is not none) == @can_measure(bin)
+
+  outer = (try @mean_at(bin - @windows.bins) + try @mean_at(bin + @windows.bins)) / 2.0
+  (try @mean_at(bin) - outer - @windows.halo_bulge * (outer - floor)) / @windows.unit_rise
+}
+
+spec fn Probe.noise_at(self, bin: Int) -> F64? {
+  opaque
+
+  claim (result is not none) == @can_measure(bin)
+
+  outer = (try @error_at(bin - @windows.bins)).hypot(try @error_at(bin + @windows.bins))
+  (try @error_at(bin)).hypot((1.0 + @windows.halo_bulge) * outer / 2.0) / @windows.unit_rise
+}
+
+spec fn Probe.sampling_error_at(self, bin: Int) -> F64? {
+  opaque
+
+  (below, above) = (try @mean_at(bin - @windows.bins), try @mean_at(bin + @windows.bins))
+  offsets =
+    try @profile.offsets.slice(@start_of(bin) - @windows.bins, @start_of(bin) + 2 * @windows.bins)
+  slope = (above - below).abs() / (2.0 * F64(@windows.bins) - 1.0)
+  bend = 3.0 * (@windows.halo_bulge * ((below + above) / 2.0).abs()) / F64(@windows.bins)
+  2.0 * largest_size(offsets) * (slope + bend) / @windows.unit_rise
+}
+
+spec fn Probe.start_of(self, bin: Int) -> Int { bin - @windows.bins / 2 }
+
+spec fn Probe.mean_at(self, bin: Int) -> F64? {
+  (try sum_of(:mean, @profile, @start_of(bin), @windows.bins)) / F64(@windows.bins)
+}
+
+spec fn Probe.error_at(self, bin: Int) -> F64? {
+  (try sum_of(:variance, @profile, @start_of(bin), @windows.bins)).sqrt() / F64(@windows.bins)
+}
+
+spec fn sum_of(term: Term, profile: Profile, start: Int, count: Int) -> F64? {
+  claim (result is not none) == is_measured(profile, start, count)
+
+  if count <= 0 { return 0.0 }
+  (mean, noise) = (try profile.mean(start + count - 1), try profile.noise(start + count - 1))
+  before = try sum_of(term, profile, start, count - 1)
+  before + if term is :mean { mean } else { noise * noise }
+}
+
+// Whether it's the lowest of 0 and the means of these bins.
+spec fn is_floor(floor: F64, profile: Profile, start: Int, end: Int) -> Bool {
+  is_a_dip = floor < 0.0 and any bin in start..end { identical(profile.mean(bin), some(floor)) }
+  (is_a_dip or identical(floor, 0.0)) and every bin in start..end {
+    if profile.mean(bin) is some(mean) { not (mean < floor) }
+  }
+}
