@@ -88,6 +88,9 @@ pub data Reach {
 }
 
 pub fn reach(axis: Axis, search: Search, q: F64) -> Reach {
+  claim never panics
+  claim terminates
+
   width = search.window_bins(axis)
   tried = tried_bins(axis, search, q)
   start = window_start(width, tried.start) - width
@@ -97,6 +100,29 @@ pub fn reach(axis: Axis, search: Search, q: F64) -> Reach {
     means: BinRange { start: start - width, end: end + width },
     noises: BinRange { start, end },
   }
+}
+
+// No bin that's out of reach matters, and a lower floor can only hide a ring.
+pub proof fn depends_only_on_its_reach(high: Profile, low: Profile, search: Search, q: F64) {
+  spec within = reach(high.axis, search, q)
+
+  require search.suits(high.axis), agree(high, low, within), dips_no_lower(high, low, within.floor)
+
+  claim if sighting(high, search, q) is not :seen(_) or dips_no_lower(low, high, within.floor) {
+    identical(sighting(high, search, q), sighting(low, search, q))
+  }
+
+  (upper, lower) = (Probe(high, search, q), Probe(low, search, q))
+  floors_are_in_order(high, low, within.floor, upper.floor, lower.floor)
+  prove every bin in 0..high.axis.bins { judge_alike(upper, lower, search, q, bin) } by {
+    if upper.is_near(search, q, bin) {
+      probes_stay_in_reach(upper, lower, search, q, bin)
+      probes_judge_alike(upper, lower, search, q, bin)
+    }
+  }
+
+  best_rings_agree(upper, lower, search, q, high.axis.bins)
+  prove upper.covers(search, q) == lower.covers(search, q)
 }
 
 // The bins at which a probe is within the tolerance of q.

@@ -1,8 +1,10 @@
 // Decides how much of a profile has to be worked out to identify its forms. No scope changes an
 // answer: an image that one can't settle is taken again with the next.
+part specs/scope, proofs/scope
+
 import ./forms { Findings, Form }
 import ./geometry { Axis, BinRange }
-import ./peaks { Search }
+import ./peaks { Reach, Search }
 import ./profile { Intensity, Profile }
 import ./tally { Detail }
 
@@ -13,22 +15,53 @@ pub type Scope =
 
 // Returns a detail for each bin.
 pub fn Scope.details(self, axis: Axis, references: [Form], search: Search) -> List<Detail> {
+  claim suffice(result, axis, references, search)
+
   if self is :everything { return List.filled(axis.bins, Detail.full) }
   var details = List.filled(axis.bins, Detail.skipped)
-  for form in references {
-    for index, q in [form.main] + form.required {
-      reach = peaks.reach(axis, search, q)
-      needs_floor = index == 0 or self is :all_rings
-      raise(edit details, reach.floor, if needs_floor { :mean } else { :bounded })
-      raise(edit details, reach.means, :mean)
-      raise(edit details, reach.noises, :full)
+  floor: Detail = if self is :all_rings { :mean } else { :bounded }
+  for done, form in references {
+    invariant suffice(details, axis, references[..done], search)
+
+    spec before = details
+    raise_for_form(edit details, axis, form, search, floor)
+    prove every earlier in references[..done] { suffice_for(details, axis, earlier, search) } by {
+      more_detail_suffices(before, details, axis, earlier, search)
     }
   }
 
   details
 }
 
+// `floor` is the detail under each ring but the main one.
+fn raise_for_form(edit details: [Detail], axis: Axis, form: Form, search: Search, floor: Detail) {
+  require floor is not :skipped
+
+  claim has_no_less(details, old details) and suffice_for(details, axis, form, search)
+
+  raise_for_ring(edit details, peaks.reach(axis, search, form.main), :mean)
+  for done, q in form.required {
+    invariant has_no_less(details, old details)
+    invariant span(details, peaks.reach(axis, search, form.main), :mean)
+    invariant every earlier in form.required[..done] {
+      span(details, peaks.reach(axis, search, earlier), :bounded)
+    }
+
+    raise_for_ring(edit details, peaks.reach(axis, search, q), floor)
+  }
+}
+
+fn raise_for_ring(edit details: [Detail], reach: Reach, floor: Detail) {
+  claim has_no_less(details, old details) and span(details, reach, floor)
+
+  raise(edit details, reach.floor, floor)
+  raise(edit details, reach.means, :mean)
+  raise(edit details, reach.noises, :full)
+}
+
 fn raise(edit details: [Detail], bins: BinRange, detail: Detail) {
+  claim has_no_less(details, old details) and are_at_least(details, bins, detail)
+
   for bin in max(bins.start, 0)..min(bins.end, details.size) {
     if Int(details[bin]) < Int(detail) { details[bin] = detail }
   }
@@ -45,18 +78,51 @@ pub fn settle(
   references: [Form],
   search: Search,
 ) -> Findings? {
-  at_best = forms.identify(profile, references, search)
-  if lowest >= 0.0 { return at_best }
-  for bin, detail in details {
-    if detail is :bounded {
-      profile.bins[bin].intensity = Intensity { mean: lowest, noise: F64.infinity() }
+  require search.suits(profile.axis)
+
+  claim if result is some(findings) {
+    identical(findings, forms.identify(old profile, references, search))
+  }
+
+  claim if lowest >= 0.0 { result is not none }
+  claim every whole: Profile {
+    if result is some(findings)
+        and stands_for(old profile, whole, details, lowest)
+        and suffice(details, whole.axis, references, search) {
+      every index, form in references {
+        identical(findings.verdicts.get(index), some(forms.verdict_on(whole, form, search)))
+      }
     }
   }
 
+  spec gathered = profile
+  at_best = forms.identify(profile, references, search)
+  if lowest >= 0.0 {
+    proof verdicts_are_between(gathered, gathered, details, lowest, references, search)
+    return at_best
+  }
+
+  sink(edit profile, details, lowest)
   for index, verdict in at_best.verdicts {
+    invariant every form in references[..index] { is_settled(gathered, profile, form, search) }
+
     if verdict is :absent { continue }
     if forms.judge(profile, references[index], search) != verdict { return none }
   }
 
+  proof verdicts_are_between(gathered, profile, details, lowest, references, search)
   at_best
+}
+
+// Gives each bounded bin the lowest mean that it could have.
+fn sink(edit profile: Profile, details: [Detail], lowest: F64) {
+  claim is_sunk(profile, old profile, details, lowest)
+
+  for bin, detail in details {
+    invariant is_sunk(profile, old profile, details[..bin], lowest)
+
+    if detail is :bounded {
+      profile.bins[bin].intensity = Intensity { mean: lowest, noise: F64.infinity() }
+    }
+  }
 }

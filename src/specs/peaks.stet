@@ -24,6 +24,8 @@ spec fn Probe.best_ring(self, search: Search, q: F64, end: Int) -> Peak? {
 
 // A ring is a summit that's within the tolerance of q, and stands above the noise.
 spec fn Probe.ring_at(self, search: Search, q: F64, bin: Int) -> Peak? {
+  opaque
+
   if not (@is_near(search, q, bin) and @can_judge(bin) and @has_summit_at(bin)) { return none }
   peak = try @peak_at(bin)
   threshold = search.signal_to_noise * peak.noise
@@ -124,5 +126,21 @@ spec fn is_floor(floor: F64, profile: Profile, start: Int, end: Int) -> Bool {
   is_a_dip = floor < 0.0 and any bin in start..end { identical(profile.mean(bin), some(floor)) }
   (is_a_dip or identical(floor, 0.0)) and every bin in start..end {
     if profile.mean(bin) is some(mean) { not (mean < floor) }
+  }
+}
+
+// Whether two profiles have the same means, noises and offsets, as far as each is in reach.
+pub spec fn agree(a: Profile, b: Profile, within: Reach) -> Bool {
+  identical(a.axis, b.axis)
+    and (every bin in within.means.start..within.means.end { identical(a.mean(bin), b.mean(bin)) })
+    and every bin in within.noises.start..within.noises.end {
+      identical(a.noise(bin), b.noise(bin)) and identical(a.offsets.get(bin), b.offsets.get(bin))
+    }
+}
+
+// Whether each dip below 0 that `a` has in these bins is matched by one at least as deep in `b`.
+pub spec fn dips_no_lower(a: Profile, b: Profile, bins: BinRange) -> Bool {
+  every bin in bins.start..bins.end {
+    if a.mean(bin) is some(mean) and mean < 0.0 { b.mean(bin) is some(other) and other <= mean }
   }
 }

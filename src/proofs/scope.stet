@@ -1,0 +1,130 @@
+part of scope
+
+spec fn has_no_less(details: [Detail], before: [Detail]) -> Bool {
+  details.size == before.size and every bin, detail in details { Int(detail) >= Int(before[bin]) }
+}
+
+proof fn more_detail_suffices(
+  before: [Detail],
+  details: [Detail],
+  axis: Axis,
+  form: Form,
+  search: Search,
+) {
+  require has_no_less(details, before), suffice_for(before, axis, form, search)
+
+  claim suffice_for(details, axis, form, search)
+}
+
+spec fn is_sunk(sunk: Profile, part: Profile, details: [Detail], lowest: F64) -> Bool {
+  identical(sunk.axis, part.axis)
+    and identical(sunk.offsets, part.offsets)
+    and every bin in 0..part.axis.bins {
+      if details.get(bin) == :bounded {
+        identical(sunk.mean(bin), some(lowest))
+      } else {
+        identical(sunk.bins[bin], part.bins[bin])
+      }
+    }
+}
+
+// Whether no profile that `part` stands for has a lower floor anywhere.
+spec fn is_worst_case(worst: Profile, part: Profile, details: [Detail], lowest: F64) -> Bool {
+  is_sunk(worst, part, details, lowest) or (lowest >= 0.0 and identical(worst, part))
+}
+
+spec fn is_settled(best: Profile, worst: Profile, form: Form, search: Search) -> Bool {
+  at_best = forms.verdict_on(best, form, search)
+  at_best is :absent or forms.verdict_on(worst, form, search) == at_best
+}
+
+proof fn verdicts_are_between(
+  part: Profile,
+  worst: Profile,
+  details: [Detail],
+  lowest: F64,
+  references: [Form],
+  search: Search,
+) {
+  require search.suits(part.axis), is_worst_case(worst, part, details, lowest)
+  require every form in references { is_settled(part, worst, form, search) }
+
+  claim every whole: Profile {
+    every form in references {
+      if stands_for(part, whole, details, lowest)
+          and suffice_for(details, whole.axis, form, search) {
+        identical(forms.verdict_on(part, form, search), forms.verdict_on(whole, form, search))
+      }
+    }
+  } by {
+    verdict_is_between(part, whole, worst, details, lowest, form, search)
+  }
+}
+
+proof fn verdict_is_between(
+  part: Profile,
+  whole: Profile,
+  worst: Profile,
+  details: [Detail],
+  lowest: F64,
+  form: Form,
+  search: Search,
+) {
+  require search.suits(part.axis), suffice_for(details, whole.axis, form, search)
+  require stands_for(part, whole, details, lowest), is_worst_case(worst, part, details, lowest)
+  require is_settled(part, worst, form, search)
+
+  claim identical(forms.verdict_on(part, form, search), forms.verdict_on(whole, form, search))
+
+  sighting_is_between(part, whole, worst, details, lowest, search, form.main)
+  prove every q in form.required { is_between(part, whole, worst, search, q) } by {
+    sighting_is_between(part, whole, worst, details, lowest, search, q)
+  }
+}
+
+// Going down from one profile to the next can only hide a ring.
+spec fn is_between(part: Profile, whole: Profile, worst: Profile, search: Search, q: F64) -> Bool {
+  (at_best, truly) = (peaks.sighting(part, search, q), peaks.sighting(whole, search, q))
+  (at_best is :seen(_) or identical(at_best, truly))
+    and (truly is :seen(_) or identical(truly, peaks.sighting(worst, search, q)))
+}
+
+proof fn sighting_is_between(
+  part: Profile,
+  whole: Profile,
+  worst: Profile,
+  details: [Detail],
+  lowest: F64,
+  search: Search,
+  q: F64,
+) {
+  spec reach = peaks.reach(whole.axis, search, q)
+
+  require search.suits(part.axis), span(details, reach, :bounded)
+  require stands_for(part, whole, details, lowest), is_worst_case(worst, part, details, lowest)
+
+  claim is_between(part, whole, worst, search, q)
+  claim if span(details, reach, :mean) {
+    identical(peaks.sighting(part, search, q), peaks.sighting(whole, search, q))
+  }
+
+  profiles_are_in_order(part, whole, worst, details, lowest, reach)
+  peaks.depends_only_on_its_reach(part, whole, search, q)
+  peaks.depends_only_on_its_reach(whole, worst, search, q)
+}
+
+proof fn profiles_are_in_order(
+  part: Profile,
+  whole: Profile,
+  worst: Profile,
+  details: [Detail],
+  lowest: F64,
+  reach: Reach,
+) {
+  require stands_for(part, whole, details, lowest), is_worst_case(worst, part, details, lowest)
+  require span(details, reach, :bounded)
+
+  claim peaks.agree(part, whole, reach) and peaks.dips_no_lower(part, whole, reach.floor)
+  claim peaks.agree(whole, worst, reach) and peaks.dips_no_lower(whole, worst, reach.floor)
+  claim if span(details, reach, :mean) { peaks.dips_no_lower(whole, part, reach.floor) }
+}
