@@ -38,6 +38,10 @@ Options is cli.Cli {
 
 ProfileOptions is cli.Cli { exposure as "--exposure SECONDS" }
 
+// Nothing is printed until the whole run has succeeded, apart from the command line's help.
+claim before io.write_stdout(_) { run returned _ and not io.write_stdout called }
+claim never uses Stdout except [io.write_stdout, cli.read, cli.report]
+
 fn main() -> u8 {
   options = cli.read<Options>("cocoa-rings") catch e { return cli.report(e) }
   io.write_stdout(run(options)) catch e {
@@ -54,6 +58,9 @@ fn main() -> u8 {
 
 // Returns the whole output, so that a run that fails prints none of it.
 fn run(options: Options) -> Text {
+  // No image that was refused is passed over.
+  claim if succeeds { inputs.read_profile never failed }
+
   setup = inputs.read_setup(options.setup.path())
   match options.command {
     :timeline(folder, timeline_options) =>

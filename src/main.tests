@@ -227,6 +227,21 @@ test "one bad image is named, and no part of the timeline is printed" with scena
   })
 }
 
+test "a damaged mask or background is named, and no timeline is printed" with scenarios {
+  name = each("mask.tif", "empty.tif")
+  with_cooling_run(() => {
+    command = "{timeline_command} --mask mask.tif"
+    zeros = List.filled(strip_width * strip_height, 0)
+    write_image("mask.tif", zeros)
+    expect run_command(command).exit_code == 0
+    write_file(name, tiff_writer.write(strip_width, zeros)[..5000])
+    expect run_command(command) == refusal("{name}: is cut short")
+    write_file(name, tiff_writer.write(strip_height, zeros))
+    expect run_command(command)
+      == refusal("{name}: is 4 by 400 pixels, but the first image is 400 by 4")
+  })
+}
+
 test "an overflow far from any ring is refused" with scenarios {
   with_cooling_run(() => {
     var pixels = List.filled(strip_width * strip_height, 0)

@@ -9,6 +9,10 @@ pub fn identify(
   exposures: [Exposure],
   references: [Form],
 ) -> List<Findings> {
+  claim if succeeds {
+    result.size == exposures.size and inputs.read_profile never failed
+  }
+
   (axis, search) = (instrument.setup.profile, instrument.setup.search)
   var findings = List<Findings?>.filled(exposures.size, none)
   var unsettled = List.filled_by(exposures.size, index => index)

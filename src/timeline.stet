@@ -10,10 +10,30 @@ pub data Entry { frame: Frame, findings: Findings, events: List<Event?> }
 pub fn follow(frames: [Frame], findings: [Findings]) -> List<Entry> {
   require findings.size == frames.size
 
+  claim result.size == frames.size
+  claim every index, entry in result {
+    is_entry(entry, frames[index], findings[..index], findings[index])
+  }
+
   var entries = List<Entry>(), present = Set<Int>()
   for index, frame in frames {
+    invariant entries.size == index and every done, entry in entries {
+      is_entry(entry, frames[done], findings[..done], findings[done])
+    }
+
+    invariant every form: Int { present.has(form) == is_present(findings[..index], form) }
+
     var events = List<Event?>()
     for form, verdict in findings[index].verdicts {
+      invariant events.size == form and every done, found in events {
+        found == change_in(findings[..index], done, findings[index].verdicts[done])
+      }
+
+      invariant every other: Int {
+        present.has(other)
+          == is_present(findings[..if other < form { index + 1 } else { index }], other)
+      }
+
       change = event(present.has(form), verdict)
       if change == :appeared { present.add(form) }
       if change == :disappeared { present.swap_remove(form) }
@@ -24,6 +44,31 @@ pub fn follow(frames: [Frame], findings: [Findings]) -> List<Entry> {
   }
 
   entries
+}
+
+spec fn is_entry(entry: Entry, frame: Frame, earlier: [Findings], findings: Findings) -> Bool {
+  identical(entry.frame, frame)
+    and identical(entry.findings, findings)
+    and entry.events.size == findings.verdicts.size
+    and every form, verdict in findings.verdicts {
+      entry.events[form] == change_in(earlier, form, verdict)
+    }
+}
+
+spec fn change_in(earlier: [Findings], form: Int, verdict: Verdict) -> Event? {
+  if verdict is :named(_) and not is_present(earlier, form) { return :appeared }
+  if verdict is :absent and is_present(earlier, form) { return :disappeared }
+  if verdict is :unmeasured { :unmeasured } else { none }
+}
+
+// Whether the form was named in the last of these images that measured it.
+spec fn is_present(findings: [Findings], form: Int) -> Bool {
+  last = findings.last() else return false
+  match last.verdicts.get(form) {
+    some(:named(_)) => true
+    some(:absent) => false
+    some(:unmeasured) | none => is_present(findings[..findings.size - 1], form)
+  }
 }
 
 // An image in which a form can't be measured says nothing about whether it's still there.
