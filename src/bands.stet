@@ -77,7 +77,6 @@ fn Stretch.cut(self) -> List<List<Span>> {
 
   var bands = List<List<Span>>(), room = 0, end = 0
   for pixel, bin in @map.bins {
-    invariant 0 <= end <= pixel and every passed in end..pixel { @map.bins[passed] == no_bin }
     invariant @is_covered_to(pixel, cut_pixels(bands))
     invariant if bands.last() is some(band) and band.last() is some(span) {
       span.start + span.size == @start + end
@@ -128,16 +127,13 @@ fn Stretch.sort(self, spans: [Span], bin_count: Size) -> Band {
     invariant filled == slot_pixels(spans[..done])
       and slot == filled.size
       and uses_only(rows, strays, slot)
-    invariant @is_sorted_into(filled, planned, layout.vacancies, rows, strays)
 
     first = span.start - @start
     for pixel in first..first + span.size {
       invariant filled == slot_pixels(spans[..done]) + range_list(span.start, @start + pixel)
-      invariant slot == filled.size and uses_only(rows, strays, slot)
       invariant @is_sorted_into(filled, planned, layout.vacancies, rows, strays)
 
       (bin, weight, background) = (@map.bins[pixel], @map.weights[pixel], @backgrounds[pixel])
-      proof @places_one_more(filled, @start + pixel, Place { weight, background, slot, bin })
       if bin != no_bin {
         put(Place { weight, background, slot, bin }, edit layout.vacancies, edit rows, edit strays)
       }
@@ -168,8 +164,6 @@ fn lay_out(sizes: [u32]) -> Layout {
 
   var runs = List<Run>(), vacancies = List<Vacancies>(), end: u32 = 0, stray_count = 0
   for bin, size in sizes {
-    invariant vacancies.size == bin and are_apart(vacancies, end) and are_runs_of(runs, vacancies)
-
     (start, row_count) = (end, (size + lanes / 2) / lanes)
     end += row_count
     if row_count > 0 {

@@ -175,9 +175,6 @@ fn group_forms(forms: [Form], verdicts: [Verdict], search: Search) -> List<Group
       }
     }
 
-    invariant are_disjoint(groups)
-    invariant every group in groups { splits_no_pair(group.forms, forms, verdicts, search) }
-    invariant every group in groups { is_indivisible(group, forms, verdicts, search) }
     invariant every group in groups { has_its_main_rings(group, verdicts) }
     invariant counts_no_ring_twice(groups)
 
@@ -260,10 +257,6 @@ fn label_groups(forms: [Form], verdicts: [Verdict], search: Search) -> List<Int>
         }
       }
 
-      invariant every j in 0..b {
-        if overlap(forms, verdicts, search, a, j) { labels[a] == labels[j] }
-      }
-
       if are_joined(forms, verdicts, search, a, b) { merge(edit labels, a, b) }
     }
   }
@@ -311,18 +304,7 @@ fn measure(take members: List<Int>, verdicts: [Verdict]) -> Group {
   claim has_its_main_rings(result, verdicts) and are_apart(result.rings)
 
   var rings = List<Peak>()
-  for done, member in members {
-    invariant are_apart(rings)
-    invariant every ring in rings {
-      any a in members {
-        verdicts.get(a) is some(:named(main)) and identical(main, ring)
-      }
-    }
-
-    invariant every a in members[..done] {
-      verdicts.get(a) is some(:named(main)) and any ring in rings { share_a_bin(ring, main) }
-    }
-
+  for member in members {
     :named(peak) = verdicts[member] else panic("only named forms are grouped")
     if not rings.any(ring => are_one_ring(ring, peak)) { rings.push(peak) }
   }

@@ -137,9 +137,6 @@ pub fn map_pixels(
       edit weights[done..end],
       edit offsets[done..end],
     )
-    prove every i in done..end {
-      (start + i) / width == row and (start + i) % width == column + (i - done)
-    }
 
     done = end
   }

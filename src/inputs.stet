@@ -72,7 +72,6 @@ fn read_sections(view: View, details: [Detail], mask: Image?, background: Image?
     read_section(view, details, start, min(section_pixels, pixels - start), mask, background)
   })
 
-  prove sections.size == (pixels + section_pixels - 1) / section_pixels
   prove every index, section in sections {
     section.source.is_part_of(
       view,

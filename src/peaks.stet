@@ -115,10 +115,7 @@ pub proof fn depends_only_on_its_reach(high: Profile, low: Profile, search: Sear
   (upper, lower) = (Probe(high, search, q), Probe(low, search, q))
   floors_are_in_order(high, low, within.floor, upper.floor, lower.floor)
   prove every bin in 0..high.axis.bins { judge_alike(upper, lower, search, q, bin) } by {
-    if upper.is_near(search, q, bin) {
-      probes_stay_in_reach(upper, lower, search, q, bin)
-      probes_judge_alike(upper, lower, search, q, bin)
-    }
+    if upper.is_near(search, q, bin) { probes_judge_alike(upper, lower, search, q, bin) }
   }
 
   best_rings_agree(upper, lower, search, q, high.axis.bins)
@@ -213,9 +210,6 @@ fn floor_in(profile: Profile, bins: BinRange) -> F64 {
 
   var floor = 0.0
   for bin in bins.start..bins.end {
-    invariant is_floor(floor, profile, bins.start, bin)
-
-    prove identical(profile.mean(bin), profile.bins[bin].intensity?.mean)
     if profile.bins[bin].intensity is some(intensity) and intensity.mean < floor {
       floor = intensity.mean
     }
@@ -311,8 +305,6 @@ inline fn Probe.window_sum(self, bin: Int, term: Term) -> F64? {
   start = window_start(@windows.bins, bin)
   var sum = 0.0
   for index in start..start + @windows.bins {
-    invariant identical(some(sum), sum_of(term, @profile, start, index - start))
-
     sum += term.of(try (try @profile.bins.get(index)).intensity)
   }
 

@@ -122,7 +122,6 @@ pub fn Detector.gather<E>(
   var slots = List.filled(tally.slots_size, flag_byte)
   spec var added: [Band] = []
   for sections_done, section in @sections {
-    invariant identical(added, bands_in(@sections[..sections_done]))
     invariant every bytes: List<u8> {
       if was_read_from(bytes, kind) {
         Picture { bytes, kind, scales }.is_tallied(added, @details, tallies)
@@ -131,11 +130,6 @@ pub fn Detector.gather<E>(
 
     for bands_done, band in section.bands {
       invariant identical(added, bands_in(@sections[..sections_done]) + section.bands[..bands_done])
-      invariant every bytes: List<u8> {
-        if was_read_from(bytes, kind) {
-          Picture { bytes, kind, scales }.is_tallied(added, @details, tallies)
-        }
-      }
 
       spec before = tallies
       fill_slots(band.spans, kind, edit slots, read)

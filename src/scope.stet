@@ -20,15 +20,7 @@ pub fn Scope.details(self, axis: Axis, references: [Form], search: Search) -> Li
   if self is :everything { return List.filled(axis.bins, Detail.full) }
   var details = List.filled(axis.bins, Detail.skipped)
   floor: Detail = if self is :all_rings { :mean } else { :bounded }
-  for done, form in references {
-    invariant suffice(details, axis, references[..done], search)
-
-    spec before = details
-    raise_for_form(edit details, axis, form, search, floor)
-    prove every earlier in references[..done] { suffice_for(details, axis, earlier, search) } by {
-      more_detail_suffices(before, details, axis, earlier, search)
-    }
-  }
+  for form in references { raise_for_form(edit details, axis, form, search, floor) }
 
   details
 }
@@ -40,13 +32,7 @@ fn raise_for_form(edit details: [Detail], axis: Axis, form: Form, search: Search
   claim has_no_less(details, old details) and suffice_for(details, axis, form, search)
 
   raise_for_ring(edit details, peaks.reach(axis, search, form.main), :mean)
-  for done, q in form.required {
-    invariant has_no_less(details, old details)
-    invariant span(details, peaks.reach(axis, search, form.main), :mean)
-    invariant every earlier in form.required[..done] {
-      span(details, peaks.reach(axis, search, earlier), :bounded)
-    }
-
+  for q in form.required {
     raise_for_ring(edit details, peaks.reach(axis, search, q), floor)
   }
 }
@@ -119,8 +105,6 @@ fn sink(edit profile: Profile, details: [Detail], lowest: F64) {
   claim is_sunk(profile, old profile, details, lowest)
 
   for bin, detail in details {
-    invariant is_sunk(profile, old profile, details[..bin], lowest)
-
     if detail is :bounded {
       profile.bins[bin].intensity = Intensity { mean: lowest, noise: F64.infinity() }
     }

@@ -210,13 +210,6 @@ fn extremes_of(stretch: Stretch, is_chosen: [Bool]) -> Extremes? {
   var weight = F32(0), background = F32(0), has_any = false
   for pixel, bin in stretch.map.bins {
     invariant weight >= 0.0 and background >= 0.0
-    invariant every done in 0..pixel {
-      if stretch.map.bins[done] != no_bin
-          and is_chosen.get(stretch.map.bins[done]) == true
-          and done < backgrounds.size {
-        has_any and not (weights[done] > weight or backgrounds[done].abs() > background)
-      }
-    }
 
     if bin == no_bin or not is_chosen[bin] { continue }
     has_any = true

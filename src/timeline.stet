@@ -21,8 +21,6 @@ pub fn follow(frames: [Frame], findings: [Findings]) -> List<Entry> {
       is_entry(entry, frames[done], findings[..done], findings[done])
     }
 
-    invariant every form: Int { present.has(form) == is_present(findings[..index], form) }
-
     var events = List<Event?>()
     for form, verdict in findings[index].verdicts {
       invariant events.size == form and every done, found in events {

@@ -37,9 +37,6 @@ proof fn longer_span(before: [Span], after: [Span], more: Int) {
 
   spec end = before[last].start + before[last].size
   claim slot_pixels(after) == slot_pixels(before) + range_list(end, end + more)
-
-  range_list_join(before[last].start, end, end + more)
-  prove before == before[..last] + [before[last]] and after == before[..last] + [after[last]]
 }
 
 proof fn longer_band(before: [List<Span>], after: [List<Span>], more: [Int]) {
@@ -49,8 +46,6 @@ proof fn longer_band(before: [List<Span>], after: [List<Span>], more: [Int]) {
   require slot_pixels(after[last]) == slot_pixels(before[last]) + more
 
   claim cut_pixels(after) == cut_pixels(before) + more
-
-  prove before == before[..last] + [before[last]] and after == before[..last] + [after[last]]
 }
 
 // Sorting a band
@@ -62,22 +57,6 @@ spec fn Stretch.places(self, indexes: [Int], bin: u16) -> [Place] {
   before = @places(indexes[..indexes.size - 1], bin)
   [pixel] = @pixel_if_in(index, bin) else return before
   before + [Place { weight: pixel.weight, background: pixel.background, slot, bin }]
-}
-
-proof fn Stretch.places_one_more(self, indexes: [Int], index: Int, place: Place) {
-  spec at = index - @start
-
-  require 0 <= at < @map.bins.size, at < @backgrounds.size, place.slot == indexes.size
-  require place.bin == @map.bins[at], identical(place.weight, @map.weights[at])
-  require identical(place.background, @backgrounds[at])
-
-  claim every bin: u16 {
-    before = @places(indexes, bin)
-    identical(
-      @places(indexes + [index], bin),
-      if bin == place.bin and bin != no_bin { before + [place] } else { before },
-    )
-  }
 }
 
 proof fn Stretch.places_are_its_pixels(self, indexes: [Int], done: Int, bin: u16) {
@@ -180,10 +159,7 @@ proof fn padding_has_no_places(rows: [Row], bin: u16) {
 
   claim places_in(rows, bin).size == 0
 
-  if rows.last() is some(row) {
-    padding_has_no_places(rows[..rows.size - 1], bin)
-    prove every count in 0..=lanes { row.places(bin, count).size == 0 }
-  }
+  if rows.last() is some(row) { padding_has_no_places(rows[..rows.size - 1], bin) }
 }
 
 proof fn holds_its_places(
@@ -202,11 +178,6 @@ proof fn holds_its_places(
     identical(
       places_in_runs(runs, rows, bin) + strays.filter(place => place.bin == bin),
       stretch.places(indexes, bin),
-    )
-  } by {
-    prove identical(
-      places_in_runs(runs, rows, bin) + strays.filter(place => place.bin == bin),
-      held(vacancies, rows, strays, bin),
     )
   }
 }
@@ -285,13 +256,4 @@ proof fn fills_a_vacancy(
 
   rows_gain_a_place(before, after, vacant, place)
   prove strays.filter(stray => stray.bin == place.bin).size == 0
-  prove every bin, other in had {
-    if bin != place.bin {
-      other.end <= index * lanes or (index + 1) * lanes <= other.start
-    }
-  }
-
-  prove every bin, other in had {
-    if bin != place.bin { identical(other.rows(after), other.rows(before)) }
-  }
 }

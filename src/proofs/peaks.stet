@@ -23,7 +23,6 @@ proof fn midpoints_rise(a: F64, b: F64, c: F64, d: F64, q: F64) {
 
   claim (a + b) / 2.0 - q <= (c + d) / 2.0 - q
 
-  prove a + b <= c + b <= c + d
   prove -2e15 <= (a + b) / 2.0 <= (c + d) / 2.0 <= 2e15
 }
 
@@ -58,17 +57,6 @@ proof fn floors_are_in_order(high: Profile, low: Profile, bins: BinRange, upper:
   claim if dips_no_lower(low, high, bins) { identical(upper, lower) }
 }
 
-proof fn probes_stay_in_reach(a: Probe, b: Probe, search: Search, q: F64, bin: Int) {
-  spec axis = a.profile.axis
-
-  require identical(a.windows, b.windows), a.windows.bins == search.window_bins(axis)
-  require agree(a.profile, b.profile, reach(axis, search, q)), a.is_near(search, q, bin)
-
-  claim agree_near(a, b, bin)
-
-  prove tried_bins(axis, search, q).start <= bin < tried_bins(axis, search, q).end
-}
-
 proof fn best_rings_agree(upper: Probe, lower: Probe, search: Search, q: F64, end: Int) {
   require every bin in 0..end { judge_alike(upper, lower, search, q, bin) }
 
@@ -77,12 +65,7 @@ proof fn best_rings_agree(upper: Probe, lower: Probe, search: Search, q: F64, en
     identical(best, lower.best_ring(search, q, end))
   }
 
-  if end > 0 {
-    best_rings_agree(upper, lower, search, q, end - 1)
-    prove judge_alike(upper, lower, search, q, end - 1)
-    unfold upper.best_ring(search, q, end)
-    unfold lower.best_ring(search, q, end)
-  }
+  if end > 0 { best_rings_agree(upper, lower, search, q, end - 1) }
 }
 
 proof fn probes_judge_alike(upper: Probe, lower: Probe, search: Search, q: F64, bin: Int) {
@@ -144,8 +127,6 @@ proof fn summits_agree(a: Probe, b: Probe, bin: Int) {
   prove every near in bin - a.windows.bins..=bin + a.windows.bins {
     identical(a.strength_at(0.0, near), b.strength_at(0.0, near))
   }
-
-  prove every near in bin - 1..=bin + 1 { a.can_measure(near) == b.can_measure(near) }
 }
 
 proof fn sampling_errors_agree(a: Probe, b: Probe, bin: Int) {
@@ -154,8 +135,6 @@ proof fn sampling_errors_agree(a: Probe, b: Probe, bin: Int) {
   claim identical(a.sampling_error_at(bin), b.sampling_error_at(bin))
 
   means_agree(a, b, bin)
-  (start, end) = (a.start_of(bin) - a.windows.bins, a.start_of(bin) + 2 * a.windows.bins)
-  prove identical(a.profile.offsets.slice(start, end), b.profile.offsets.slice(start, end))
 }
 
 proof fn strengths_follow_the_floor(upper: Probe, lower: Probe, bin: Int) {

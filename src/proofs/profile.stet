@@ -61,41 +61,6 @@ proof fn slots_have_their_pixels(spans: [Span], image: [u8], kind: PixelType) {
   if spans.last() is some(span) {
     earlier = spans[..spans.size - 1]
     slots_have_their_pixels(earlier, image, kind)
-    prove spans == earlier + [span]
-    span_fills_the_next_slots(
-      bytes_of(earlier, image, kind),
-      bands.slot_pixels(earlier),
-      span,
-      image,
-      kind,
-    )
-  }
-}
-
-proof fn span_fills_the_next_slots(
-  slots: [u8],
-  indexes: [Int],
-  span: Span,
-  image: [u8],
-  kind: PixelType,
-) {
-  spec end = span.start + span.size
-
-  require have_the_counts_of(slots, indexes, image, kind), end * kind.size() <= image.size
-
-  spec longer = slots + image[span.start * kind.size()..end * kind.size()]
-  claim have_the_counts_of(longer, indexes + range_list(span.start, end), image, kind)
-
-  prove every slot in 0..indexes.size {
-    identical(kind.count_at(longer, slot), kind.count_at(slots, slot))
-  } by {
-    cases kind is :uint16
-  }
-
-  prove every slot in indexes.size..indexes.size + span.size {
-    identical(kind.count_at(longer, slot), kind.count_at(image, span.start + slot - indexes.size))
-  } by {
-    cases kind is :uint16
   }
 }
 
@@ -112,11 +77,6 @@ proof fn places_count_as_their_pixels(
 
   if places.last() is some(place) {
     places_count_as_their_pixels(exposed, image, indexes, places[..places.size - 1])
-    prove identical(places, places[..places.size - 1] + [place])
-    prove identical(
-      exposed.count_in(place.slot),
-      exposed.kind.count_at(image, indexes.get(place.slot) else -1),
-    )
   }
 }
 
@@ -133,7 +93,6 @@ proof fn have_all_the_pixels(parts: [Section], view: View, details: [Detail], en
   if parts.last() is some(section) {
     earlier = parts[..parts.size - 1]
     have_all_the_pixels(earlier, view, details, section.source.start, bin)
-    prove identical(parts, earlier + [section])
     sources_join(joined(earlier, view, details), section.source, whole, bin)
   }
 }
@@ -163,8 +122,5 @@ proof fn sources_agree(a: Source, b: Source, start: Int, end: Int, bin: u16) {
     range_list(start, end).flat_map(index => b.pixel_if_in(index, bin)),
   )
 
-  if start < end {
-    sources_agree(a, b, start, end - 1, bin)
-    prove range_list(start, end) == range_list(start, end - 1) + [end - 1]
-  }
+  if start < end { sources_agree(a, b, start, end - 1, bin) }
 }

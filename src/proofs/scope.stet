@@ -4,18 +4,6 @@ spec fn has_no_less(details: [Detail], before: [Detail]) -> Bool {
   details.size == before.size and every bin, detail in details { Int(detail) >= Int(before[bin]) }
 }
 
-proof fn more_detail_suffices(
-  before: [Detail],
-  details: [Detail],
-  axis: Axis,
-  form: Form,
-  search: Search,
-) {
-  require has_no_less(details, before), suffice_for(before, axis, form, search)
-
-  claim suffice_for(details, axis, form, search)
-}
-
 spec fn is_sunk(sunk: Profile, part: Profile, details: [Detail], lowest: F64) -> Bool {
   identical(sunk.axis, part.axis)
     and identical(sunk.offsets, part.offsets)
@@ -110,6 +98,8 @@ proof fn sighting_is_between(
 
   profiles_are_in_order(part, whole, worst, details, lowest, reach)
   peaks.depends_only_on_its_reach(part, whole, search, q)
+
+  // The same argument leads on down to the worst case.
   peaks.depends_only_on_its_reach(whole, worst, search, q)
 }
 

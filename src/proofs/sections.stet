@@ -52,7 +52,6 @@ proof fn intensity_is_between(
   spec rate = count * scales.sample - pixel.background * scales.background
   claim least * worst.weight <= rate * pixel.weight <= most * worst.weight
 
-  prove least.is_finite() and most.is_finite()
   product_is_between(low, count, high, scales.sample, scales.sample)
   product_is_between(
     -worst.background,
@@ -84,6 +83,8 @@ proof fn variance_is_below(count: F32, limit: F32, pixel: Pixel, worst: Extremes
   claim correction.variance(count, pixel.background, pixel.weight, scales).is_finite()
 
   term_rises(count, limit, scales.sample, pixel.weight, worst.weight)
+
+  // The background's term goes the same way.
   term_rises(pixel.background, worst.background, scales.background, pixel.weight, worst.weight)
   sum_rises(
     term(count, scales.sample, pixel.weight),
@@ -160,10 +161,6 @@ proof fn Extremes.are_the_worst_case(self, pixel: Pixel, kind: PixelType, scales
         and intensity >= @lowest_intensity(kind, scales)
     }
   } by {
-    prove -kind.count_limit() <= kind.lowest_count() <= kind.count(bits) <= kind.count_limit() by {
-      cases kind
-    }
-
     intensity_is_between(
       kind.lowest_count(),
       kind.count(bits),

@@ -16,7 +16,6 @@ proof fn ignores_stale_slots(whole: Exposed, own: Exposed, band: Band, details: 
     }
   }
 
-  prove are_alike(whole, own, filled)
   prove every start: Sums {
     every bin: Int {
       identical(
@@ -133,13 +132,10 @@ proof fn rows_count_their_places(exposed: Exposed, rows: [Row], bin: u16, has_no
   claim exposed.rows_total(rows, has_noise).pixels == exposed.unflagged(bands.places_in(rows, bin))
 
   lanes_count_their_places(exposed, rows, bin, rows.size)
-  lanes_make_the_total(exposed, rows, has_noise)
 }
 
 proof fn lanes_make_the_total(exposed: Exposed, rows: [Row], has_noise: Bool) {
   claim exposed.rows_total(rows, has_noise).pixels == exposed.in_lanes(rows, lanes, rows.size)
-
-  unfold exposed.in_lanes(rows, lanes, rows.size) 17
 }
 
 spec fn quarter(values: [F64; lanes], first: Int) -> F64 {
@@ -162,8 +158,6 @@ proof fn lanes_count_their_places(exposed: Exposed, rows: [Row], bin: u16, done:
   if done > 0 {
     lanes_count_their_places(exposed, rows, bin, done - 1)
     row_counts_its_places(exposed, rows, bin, lanes, done - 1)
-  } else {
-    prove every count in 0..=lanes { exposed.in_lanes(rows, count, 0) == 0 }
   }
 }
 
