@@ -176,16 +176,20 @@ test "a bin with less detail has the same mean, or one that's above the bound" (
 
   whole = detector_of(view, mask, backgrounds, 200, List.filled(axis.bins, Detail.full))
   part = detector_of(view, mask, backgrounds, 200, details)
+  expect not part.could_miss_overflow(1000.0, :int32)  // Or no timeline would be fast.
   found = part.bins(counts, 1000.0, kind)
   lowest = part.lowest_bounded_mean(1000.0, kind)
   for index, bin in whole.bins(counts, 1000.0, kind) {
     match details[index] {
-      :full => expect found[index] == bin
+      :full => expect found[index] == bin and part.offsets[index] == whole.offsets[index]
       :mean => expect found[index] == Bin {
         pixels: bin.pixels,
         intensity: bin.intensity.map(exact => Intensity { ..exact, noise: F64.infinity() }),
       }
-      :bounded => if bin.intensity is some(intensity) { expect intensity.mean >= lowest }
+      :bounded => {
+        expect found[index].intensity is none
+        if bin.intensity is some(intensity) { expect intensity.mean >= lowest }
+      }
       :skipped => expect found[index].intensity is none
     }
   }
@@ -204,6 +208,6 @@ test "an integer pixel isn't safe to leave out if its weight could make it overf
   axis = Axis { q_min: 0.0, q_max: 20.0, bins: 1 }
   view = View { geometry: placement, axis, width: 1, height: 1 }
   expect detector_of(view, [0.0], [0.0], 1, [:full]).bins([1e6], 1.0, :int32) fails Overflow {}
-  part = detector_of(view, [0.0], [0.0], 1, [each(Detail.skipped, Detail.bounded)])
+  part = detector_of(view, [0.0], [0.0], 1, [each(Detail.skipped, Detail.bounded, Detail.mean)])
   expect part.could_miss_overflow(1.0, :int32) and not part.could_miss_overflow(1e9, :int32)
 }
