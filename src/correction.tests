@@ -5,7 +5,9 @@ test "one pixel, worked by hand" {
   // 100 counts in 2 s, less 40 in 4 s, on a pixel with a third of the solid angle.
   scales = Scales { sample: 0.5, background: 0.25 }
   expect intensity(100.0, 40.0, 3.0, scales) == 120.0
-  expect variance(100.0, 40.0, 3.0, scales) == 247.5
+
+  // A negative count, in the sample or the background, is as noisy as a positive one.
+  expect variance(each(100.0, -100.0), each(40.0, -40.0), 3.0, scales) == 247.5
 }
 
 test "corrected intensities match the plain version" (pixels: List<(u32, u32)>, seed: u32) {

@@ -294,6 +294,25 @@ test "a float image, whose every bin is gathered, gives the same timeline" with 
   })
 }
 
+test "a float image's own dip below 0 hides a required ring, far from any main one" with scenarios {
+  with_cooling_run(() => {
+    // The exposure is so long that no float could overflow, so bins are left out at first.
+    write_series("dark.tif,0,2000")
+    (depth, expected) = each((0.0, "0 present V"), (1e9, "0 none "))
+    var pixels = photograph(holder + form_v, 2000.0)
+    for pixel, edit count in pixels {
+      is_in_dip = plain.q(strip, pixel % strip_width, pixel / strip_width).is_near(1.8, 0.01)
+      count = F32(F64(count) - if is_in_dip { depth } else { 0.0 }).bits()
+    }
+
+    write_file("run/dark.tif", tiff_writer.write(strip_width, pixels, Style {
+      pixel_type: :float32,
+    }))
+
+    expect story(timeline_rows()).last() == expected
+  })
+}
+
 test "too much background hides a required ring, even far from any main one" with scenarios {
   with_cooling_run(() => {
     write_series("3.tif,0,5")
