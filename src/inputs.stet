@@ -52,8 +52,12 @@ pub data Instrument { setup: Setup, first_image: Path, mask: Path?, background: 
 // A larger section has more pixels in each bin, but takes more memory to sort.
 const section_pixels = 2 * bands.max_pixels
 
-pub fn Instrument.detector(self, take details: List<Detail>) -> Detector {
-  view = @view()
+pub fn Instrument.detector(
+  self,
+  take details: List<Detail>,
+  needs_offsets: Bool = true,
+) -> Detector {
+  view = View { ..@view(), needs_offsets }
   mask_image = @mask.map(path => Image.open_for(view, path))
   background_image = @background.map(exposure => Image.open_for(view, exposure.image))
 

@@ -68,7 +68,8 @@ fn run(options: Options) -> Text {
     :profile(image, profile_options) => {
       exposure = Exposure { image: image.path(), seconds: profile_options.exposure }
       details = List.filled(setup.profile.bins, Detail.full)
-      detector = instrument_of(options, setup, exposure.image).detector(details)
+      detector =
+        instrument_of(options, setup, exposure.image).detector(details, needs_offsets: false)
       gathered = inputs.read_profile(detector, exposure) else panic("no bin is skipped")
       report.profile_csv(gathered.profile, setup.geometry)
     }

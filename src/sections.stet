@@ -8,7 +8,13 @@ import ./pixel_type { PixelType }
 import ./tally { Detail }
 
 // Where an image's pixels fall in a profile.
-pub data View { geometry: Geometry, axis: Axis, width: Size, height: Size } where width > 0
+pub data View {
+  geometry: Geometry,
+  axis: Axis,
+  width: Size,
+  height: Size,
+  needs_offsets: Bool = true,  // Only a search for rings reads them, so they can be left as 0.
+} where width > 0
 
 // A part of the detector. Each is worked out by itself, so that all the cores can share the job.
 pub type Section {
@@ -70,7 +76,7 @@ pub fn View.section<E>(
     keeps_the_bins_it_reads(source, unmasked, stretch, bin, size)
   }
 
-  offsets = sum_offsets(stretch.map, details)
+  offsets = if @needs_offsets { sum_offsets(stretch.map, details) } else { List<OffsetSum>() }
   Section {
     source: proof_only(source),
     bands: stretch.bands(@axis.bins),
@@ -133,11 +139,7 @@ pub fn mean_offsets(parts: [Section], bin_count: Size) -> List<F64> {
     }
   }
 
-  List.filled_by(bin_count, bin => if pixels[bin] == 0 {
-    0.0
-  } else {
-    sums[bin] / F64(pixels[bin])
-  })
+  List.filled_by(bin_count, bin => sums[bin] / F64(max(pixels[bin], 1)))
 }
 
 // The largest of each among some pixels, ignoring signs.

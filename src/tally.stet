@@ -3,7 +3,7 @@ part specs/tally, proofs/tally
 
 import cpu/simd
 import cpu/simd512
-import ./bands { Band, Row, Place, lanes, slot_count, spare_slot }
+import ./bands { Band, Place, Row, lanes, slot_count, spare_slot }
 import ./correction { Scales }
 import ./pixel_type { PixelType }
 
