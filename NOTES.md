@@ -11,6 +11,8 @@ SPEC.md is a brief, so these were decided without the owner.
 - **What tolerance?** One part in a million of a pixel's corrected sample and background together.
 - **Does a timeline have to work out bins that can't affect it?** It's taken not to. It leaves them
   out for speed, under rule 7. The `profile` command works out every bin.
+- **On a narrow detector, is it worse to miss a faint ring or to see one in the melt?** The second is
+  taken to be, under rule 5. So a ring has to rise more than off-center pixels could lift the halo.
 
 ## Rules that must always hold
 1. Every unmasked pixel in range enters exactly one profile bin, and no other pixel enters any.
@@ -30,11 +32,11 @@ SPEC.md is a brief, so these were decided without the owner.
 - A pixel's center decides its bin. A bin has its lower edge and not its upper one. There can be up to
   65,535 bins.
 - A bin's noise is the larger of its counting noise and what its pixels' scatter shows.
-- A ring has to stand above the noise by more than off-center pixels could lift it: about the
-  profile's slope, times twice the furthest that a nearby bin's unmasked pixels are from its center on
-  average. That's negligible unless the detector is narrow. Pixels that only the image flags still
-  count toward that average.
-- Two rings overlap if they're within 1.5 ring widths, or twice the tolerance if that's more.
+- The allowance for off-center pixels is about the profile's slope, times twice the furthest that a
+  nearby bin's unmasked pixels are from its center on average. It's negligible unless the detector is
+  narrow. Pixels that only the image flags still count toward that average.
+- Two rings overlap if they're within 1.5 ring widths, or twice the tolerance if that's more. Two
+  main rings also overlap, and count once, if the middle windows in which they're found share a bin.
 - A form that's named in the first image "appeared" there. An image in which a form is unmeasured
   doesn't change whether it's held to be present.
 - A form that isn't named joins no group, so anything that it adds to another's main ring counts as
@@ -43,4 +45,5 @@ SPEC.md is a brief, so these were decided without the owner.
   group, and `none` for an image with no named form.
 - A series' times may repeat but not go back. Its images are inside its folder, and no link may lead out.
 - The images, the mask and the background all have the same size, and a TIFF file holds just one image.
+- If several images are bad, any one of them may be the one that's named.
 - The exit code is 1 for a bad input or lost output, and 2 for a bad command line.

@@ -63,7 +63,8 @@ in 1/Å, and a width is the full width at half height.
 - **Unmeasured** means that a required ring is out of range, or by a bin with no pixels. The form may
   or may not be there. If every form is unmeasured, check the geometry, or use fewer bins.
 - A weak ring within two widths of a strong one can be missed, and too large a `ring_width` lets a
-  form match another's rings.
+  form match another's rings. On a detector that's only a few pixels across, a ring can also be
+  missed if it rises less than the slope under it does in one bin.
 
 ## Speed
 The timeline of an hour's run, which is 3,600 int32 images of 1475 by 1679 pixels, takes about 1.7
@@ -79,28 +80,57 @@ Float images usually take about twice as long, because any of their pixels could
 correct, and so all have to be read.
 
 ## What's proved
-- An angle in range gets a bin, and one out of range gets none.
-- The few pixels that are left over from a bin's vectors are each added once to the bin that they're
-  given, and to no other, unless they're flagged. For the rest, that's only tested.
-- The formula that the vector loop uses for a corrected intensity is within a millionth of the plain
-  one in F64, measured against the corrected sample and background together. That's for counts from 0
-  to 10¹⁰ and solid-angle weights from 10⁻³ to 10⁶, as they are after rounding to F32.
-- A ring is only seen if its measured strength is above `signal_to_noise` times its measured noise,
-  within the tolerance of its reference. A form is named exactly when all its required rings are seen.
-- Each named form is in exactly one group, and no other form is in any. Two named forms that are
-  judged to overlap are in the same group.
-- No file can make the TIFF reader panic.
+The numbers are those of the rules in NOTES.md. The claims are beside the code, with most of their
+definitions in src/specs and their lemmas in src/proofs. They're about runs that don't panic.
+
+**Pixels (1).** Every unmasked pixel in range is counted once in its own bin, unless it's flagged, and
+no other pixel is counted. That covers cutting the image into sections and bands, the mask, the sort,
+filling the slots and the vector loop. A bin that a timeline leaves out gets no pixels.
+- The proof starts from the pixels as they're read. Reading them from a file, and decoding the mask
+  and the background, are only tested. So are the formulas for a pixel's angle and weight, which bin an
+  angle in range gets, and which values are flags.
+
+**Intensities (4).** A bin's mean is the F64 sum of those pixels' corrected intensities, divided by
+their count. Each is corrected with its own count, background and weight, and is within a millionth of
+the plain formula in F64, measured against the sizes of the corrected sample and background together.
+- The bound is for counts from −10²⁰ to 10²⁰ and solid-angle weights from 10⁻³ to 10⁶. It includes
+  rounding those and the exposures to F32, except with a negative count, where that's only tested.
+- The rounding of the sum, and a bin's noise, are only tested.
+
+**Rings (2).** A ring is seen exactly when some place within the tolerance of its reference has pixels
+all around it, is a summit, and has a strength above `signal_to_noise` times its noise, plus the
+allowance for off-center pixels in NOTES.md. The strongest such place is taken. A form is named exactly
+when all its required rings are seen. It appears and disappears as its verdicts change, passing over
+the images that didn't measure it.
+- Where a probe is centered, which bins set its floor, and that its strength is the ring's area, are
+  only tested.
+
+**Groups (3).** Each named form is in exactly one group, and no other form is in any. Two are in the
+same group exactly when a chain of overlapping named forms joins them. A group counts its members' main
+rings and no others, and no bin is under the top of two rings that are counted, in one group or two.
+- The top is half a `ring_width` wide. A ring that's much wider, and has two summits, can count as two.
+
+**The bins that a timeline leaves out (7).** A pixel that isn't checked for overflow can't overflow,
+whatever it counts, given that its weight isn't negative. Each form's verdict and main ring are those
+that the whole profile would give, given that the bins which were worked out match the whole profile's,
+and that no bounded bin's mean is below the bound. Each of its pixels is proved not to be.
+- Those givens are only tested, and so is the loop in src/series.stet that joins these steps.
+
+**Refusals (6).** The output is printed at once, and only if the whole run has succeeded, which it can't
+if an image was refused. No file can make the TIFF reader panic.
+- That a bad input is noticed and named is only tested.
 
 ## What's only tested
-- Each pixel's angle, bin and weight, the mask, sorting the pixels by bin, the vector loop that adds
-  them up, and each bin's count and mean are compared with plain versions (src/plain.tests and
-  src/in_order.tests) on generated detectors. test/large.py compares the built program with another,
-  at full size.
-- That the bins which a timeline leaves out don't change it, or hide a pixel that's too bright.
-- Measuring a ring's strength and noise, which is also compared with src/plain_peaks.tests, and that
-  the melt's halo, noise and hot pixels aren't rings.
-- Judging which rings overlap, keeping other forms apart, and counting a shared ring once.
-- Reading the files, and the timeline's events and layout.
+- The parts that are listed above. Pixels, bins and rings are compared with plain versions
+  (src/plain.tests, src/in_order.tests and src/plain_peaks.tests) on generated inputs, and timelines
+  with whole profiles. test/large.py compares the built program with another, at full size.
+- **The melt (5).** Its halo, noise and hot pixels aren't rings. That's tried on generated melts and
+  narrow detectors, with exposures of up to 10⁹ s.
+- Reading the tables and the setup, and the output's numbers and layout.
 
-All the test images are simulated. None came from a real detector. Outside the TIFF reader, indexes
-and sizes that aren't proved are checked at run time.
+All the test images are simulated. None came from a real detector.
+
+## What's checked at run time
+- Outside the TIFF reader, the indexes and sizes that aren't proved.
+- For each band, that the slot which pads its vectors is still flagged.
+- As the setup is read, that a ring would give a probe a positive strength.
