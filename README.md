@@ -93,8 +93,9 @@ filling the slots and the vector loop. A bin that a timeline leaves out gets no 
 **Intensities (4).** A bin's mean is the F64 sum of those pixels' corrected intensities, divided by
 their count. Each is corrected with its own count, background and weight, and is within a millionth of
 the plain formula in F64, measured against the sizes of the corrected sample and background together.
-- The bound is for counts from −10²⁰ to 10²⁰ and solid-angle weights from 10⁻³ to 10⁶. It includes
-  rounding those and the exposures to F32, except with a negative count, where that's only tested.
+- The bound is for counts from −10²⁰ to 10²⁰ and solid-angle weights from 10⁻³ to 10⁶, and allows 10⁻²⁰
+  more for underflow. It includes rounding those and the exposures to F32, except with a negative count,
+  where that's only tested.
 - The rounding of the sum, and a bin's noise, are only tested.
 
 **Rings (2).** A ring is seen exactly when some place within the tolerance of its reference has pixels
