@@ -118,6 +118,22 @@ test "bins that are about a pixel wide make no ring of the melt, and still show 
     and q.is_near(ring.q, 0.005)
 }
 
+// Flags each row of 195 but the middle seven. All of them together would fill each bin evenly.
+fn rings_in_middle_rows(parts: [Gaussian]) -> List<F64> {
+  placement = Geometry { ..strip, beam_y_pixels: 97.5 }
+  var counts = mean_counts(parts, placement, 195, 1e6)
+  counts[..94 * width].fill(F64.nan())
+  counts[101 * width..].fill(F64.nan())
+  rings_in(counts, placement, 240, 1e6)
+}
+
+test "an image that flags all but a few rows makes no ring of the melt, and shows a real one" {
+  expect rings_in_middle_rows([butter.halo]) == []
+
+  ring = Gaussian { q: 1.41, area: 1.0 }
+  expect rings_in_middle_rows([butter.halo, ring]) is [q] and q.is_near(ring.q, 0.005)
+}
+
 test "melted butter has no rings, however long the exposure" (seed: u32) {
   var rng = random.new(seed)
   placement = Geometry {
