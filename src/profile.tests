@@ -43,13 +43,15 @@ fn detector_of(
   Detector(view, details, sections, 7.0)
 }
 
-fn Detector.bins(self, image: [F32], exposure: Positive, kind: PixelType = :float32) -> List<Bin> {
+fn Detector.profile(self, image: [F32], exposure: Positive, kind: PixelType) -> Profile {
   stored = image.flat_map(count => copy bits_of(count, kind).le_bytes()[..kind.size()])
-  gathered = @gather(exposure, kind, (start, edit bytes) => {
+  @gather(exposure, kind, (start, edit bytes) => {
     bytes.copy_from(stored[start * kind.size()..][..bytes.size])
   })
+}
 
-  gathered.bins
+fn Detector.bins(self, image: [F32], exposure: Positive, kind: PixelType = :float32) -> List<Bin> {
+  @profile(image, exposure, kind).bins
 }
 
 fn bits_of(count: F32, kind: PixelType) -> u32 {
@@ -107,8 +109,7 @@ fn plain_offset(view: View, pixels: [Pixel], bin: Int) -> F64 {
   (qs.sum() / F64(qs.size) - view.axis.center(bin)) / view.axis.bin_width()
 }
 
-test "each bin has exactly its unmasked pixels, however the image is cut up" (seed: u32) {
-  var rng = random.new(seed)
+fn any_view(edit rng: random.Rng) -> View {
   (width, height) = (rng.between(1, 40), rng.between(1, 20))
   placement = Geometry {
     wavelength_angstrom: 1.0,
@@ -121,11 +122,17 @@ test "each bin has exactly its unmasked pixels, however the image is cut up" (se
   }
 
   axis = Axis { q_min: 0.3, q_max: 1.5, bins: rng.between(1, 30) }
+  View { geometry: placement, axis, width, height }
+}
+
+test "each bin has exactly its unmasked pixels, however the image is cut up" (seed: u32) {
+  var rng = random.new(seed)
+  view = any_view(edit rng)
+  View { geometry: placement, axis, width, height, .. } = view
   pixels = List.filled_by(width * height, _ => any_pixel(edit rng))
   mask = pixels.map(pixel => F32(Int(pixel.is_masked)))
   backgrounds = pixels.map(pixel => as_read(pixel.background))
   counts = pixels.map(pixel => as_read(pixel.count))
-  view = View { geometry: placement, axis, width, height }
   details = List.filled(axis.bins, Detail.full)
   detector = detector_of(view, mask, backgrounds, rng.between(1, 800), details)
   for bin, offset in detector.offsets {
@@ -152,6 +159,26 @@ test "each bin has exactly its unmasked pixels, however the image is cut up" (se
     expect (bin.intensity is none) == (bin.pixels == 0)
     intensity = bin.intensity else continue
     expect (intensity.mean * F64(bin.pixels)).is_near(expected[index].sum(), tolerances[index])
+  }
+}
+
+test "the pixels that a bin counts are no further off its center than it says" (seed: u32) {
+  var rng = random.new(seed)
+  (view, flagged_share) = (any_view(edit rng), rng.float().powi(2))
+  var pixels = List.filled_by(view.width * view.height, _ => any_pixel(edit rng))
+  for edit pixel in pixels {
+    if rng.chance(flagged_share) { pixel.count = none }
+  }
+
+  mask = pixels.map(pixel => F32(Int(pixel.is_masked)))
+  backgrounds = pixels.map(pixel => as_read(pixel.background))
+  details = List.filled(view.axis.bins, Detail.full)
+  detector = detector_of(view, mask, backgrounds, rng.between(1, 800), details)
+  gathered = detector.profile(pixels.map(pixel => as_read(pixel.count)), 1.0, each(PixelType.all))
+  counted =
+    pixels.map(pixel => Pixel { ..pixel, is_masked: pixel.is_masked or pixel.count is none })
+  for bin, offset in gathered.offsets {
+    expect plain_offset(view, counted, bin).abs() <= offset.abs() + 1e-5 and offset.abs() <= 0.5
   }
 }
 
