@@ -33,8 +33,9 @@ SPEC.md is a brief, so these were decided without the owner.
   65,535 bins.
 - A bin's noise is the larger of its counting noise and what its pixels' scatter shows.
 - The allowance for off-center pixels is about the profile's slope, times twice the furthest that a
-  nearby bin's unmasked pixels are from its center on average. It's negligible unless the detector is
-  narrow. Pixels that only the image flags still count toward that average.
+  nearby bin's counted pixels could be from its center on average. Pixels that only the image flags are
+  taken to have been at the bin's edge. It's negligible unless the detector is narrow, or the image
+  flags much of a bin.
 - Two rings overlap if they're within 1.5 ring widths, or twice the tolerance if that's more. Two
   main rings also overlap, and count once, if the middle windows in which they're found share a bin.
 - A form that's named in the first image "appeared" there. An image in which a form is unmeasured

@@ -64,7 +64,8 @@ in 1/Å, and a width is the full width at half height.
   or may not be there. If every form is unmeasured, check the geometry, or use fewer bins.
 - A weak ring within two widths of a strong one can be missed, and too large a `ring_width` lets a
   form match another's rings. On a detector that's only a few pixels across, a ring can also be
-  missed if it rises less than the slope under it does in one bin.
+  missed if it rises less than the slope under it does in one bin. So can one in an image that flags
+  much of the detector, unless `--mask` leaves those pixels out too.
 
 ## Speed
 The timeline of an hour's run, which is 3,600 int32 images of 1475 by 1679 pixels, takes about 1.7

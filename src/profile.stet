@@ -5,7 +5,7 @@ import ./bands { Band, Place, Span }
 import ./correction { Scales }
 import ./geometry { Axis, Positive }
 import ./pixel_type { PixelType, flag_byte }
-import ./sections { Section, Source, View }
+import ./sections { Centroid, Section, Source, View }
 import ./tally { Detail, Exposed, Sums, Tally }
 
 // Counts per second, with one standard error. That's infinite if only the mean was worked out.
@@ -14,7 +14,7 @@ pub data Intensity { mean: F64, noise: F64 }
 // A bin that has no pixels, or wasn't gathered, has no intensity.
 pub data Bin { pixels: Int, intensity: Intensity? }
 
-// An offset says how far a bin's pixels are from its center on average, in bins.
+// An offset says how far a bin's counted pixels could be from its center on average, in bins.
 pub data Profile { axis: Axis, bins: List<Bin>, offsets: List<F64> }
   where bins.size == axis.bins and offsets.size == axis.bins
 
@@ -26,7 +26,7 @@ pub type Detector {
   pub readonly view: View,
   pub readonly details: List<Detail>,
   sections: List<Section>,
-  offsets: List<F64>,
+  centroids: List<Centroid>,
   background_exposure: Positive?,
 }
   // The sections cover the image, with no gap and no overlap.
@@ -40,8 +40,8 @@ pub fn Detector.new(
 ) -> Detector {
   proved require cover(parts, view, details, view.width * view.height)
 
-  offsets = sections.mean_offsets(parts, view.axis.bins)
-  Detector { view, details, sections: parts, offsets, background_exposure }
+  centroids = sections.centroids(parts, view.axis.bins)
+  Detector { view, details, sections: parts, centroids, background_exposure }
 }
 
 // An image is refused if any pixel in range is too bright, so only those that can't be are safe to
@@ -153,7 +153,8 @@ pub fn Detector.gather<E>(
   }
 
   bins = List.filled_by(tallies.size, bin => bin_of(tallies[bin], @details[bin]))
-  Profile { axis: @view.axis, bins, offsets: @offsets }
+  offsets = List.filled_by(bins.size, bin => @centroids[bin].furthest_offset(bins[bin].pixels))
+  Profile { axis: @view.axis, bins, offsets }
 }
 
 fn fill_slots<E>(

@@ -135,8 +135,8 @@ test "each bin has exactly its unmasked pixels, however the image is cut up" (se
   counts = pixels.map(pixel => as_read(pixel.count))
   details = List.filled(axis.bins, Detail.full)
   detector = detector_of(view, mask, backgrounds, rng.between(1, 800), details)
-  for bin, offset in detector.offsets {
-    expect offset.is_near(plain_offset(view, pixels, bin), 1e-5)
+  for bin, centroid in detector.centroids {
+    expect centroid.offset.is_near(plain_offset(view, pixels, bin), 1e-5)
   }
 
   bins = detector.bins(counts, 0.3, each(PixelType.all))
@@ -182,6 +182,11 @@ test "the pixels that a bin counts are no further off its center than it says" (
   }
 }
 
+test "flagged pixels move a bin's offset only as far as they could" {
+  centroid = Centroid { pixels: 10, offset: -0.125 }
+  expect [10, 8, 2].map(counted => centroid.furthest_offset(counted)) == [0.125, 0.28125, 0.5]
+}
+
 test "a bin with less detail has the same mean, or one that's above the bound" (seed: u32) {
   var rng = random.new(seed)
   placement = Geometry {
@@ -204,11 +209,12 @@ test "a bin with less detail has the same mean, or one that's above the bound" (
   whole = detector_of(view, mask, backgrounds, 200, List.filled(axis.bins, Detail.full))
   part = detector_of(view, mask, backgrounds, 200, details)
   expect not part.could_miss_overflow(1000.0, :int32)  // Or no timeline would be fast.
-  found = part.bins(counts, 1000.0, kind)
+  Profile { bins: found, offsets, .. } = part.profile(counts, 1000.0, kind)
+  expected = whole.profile(counts, 1000.0, kind)
   lowest = part.lowest_bounded_mean(1000.0, kind)
-  for index, bin in whole.bins(counts, 1000.0, kind) {
+  for index, bin in expected.bins {
     match details[index] {
-      :full => expect found[index] == bin and part.offsets[index] == whole.offsets[index]
+      :full => expect found[index] == bin and offsets[index] == expected.offsets[index]
       :mean => expect found[index] == Bin {
         pixels: bin.pixels,
         intensity: bin.intensity.map(exact => Intensity { ..exact, noise: F64.infinity() }),

@@ -128,9 +128,19 @@ fn sum_offsets(map: PixelMap, details: [Detail]) -> List<OffsetSum> {
   sums.filter(part => part.pixels > 0 and details[part.bin] is :full)
 }
 
-// For each bin that's worked out in full, how far its unmasked pixels are from its center on
-// average.
-pub fn mean_offsets(parts: [Section], bin_count: Size) -> List<F64> {
+// How far a bin's unmasked pixels are from its center on average, in bins.
+pub data Centroid { pixels: Int, offset: F64 }
+
+// The furthest that the average could be, if an image flags all but `counted` of the pixels. Each
+// that's flagged may have been at the bin's edge. Finding out would slow the hot loop.
+pub fn Centroid.furthest_offset(self, counted: Int) -> F64 {
+  flagged = @pixels - counted
+  if flagged <= 0 or counted == 0 { return @offset.abs() }
+  min((F64(@pixels) * @offset.abs() + 0.5 * F64(flagged)) / F64(counted), 0.5)
+}
+
+// A bin that isn't worked out in full is given no pixels.
+pub fn centroids(parts: [Section], bin_count: Size) -> List<Centroid> {
   var sums = List.filled(bin_count, 0.0), pixels = List.filled(bin_count, 0)
   for section in parts {
     for part in section.offsets {
@@ -139,7 +149,9 @@ pub fn mean_offsets(parts: [Section], bin_count: Size) -> List<F64> {
     }
   }
 
-  List.filled_by(bin_count, bin => sums[bin] / F64(max(pixels[bin], 1)))
+  List.filled_by(bin_count, bin => {
+    Centroid { pixels: pixels[bin], offset: sums[bin] / F64(max(pixels[bin], 1)) }
+  })
 }
 
 // The largest of each among some pixels, ignoring signs.
