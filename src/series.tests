@@ -134,6 +134,12 @@ test "an image that flags all but a few rows makes no ring of the melt, and show
   expect rings_in_middle_rows([butter.halo, ring]) is [q] and q.is_near(ring.q, 0.005)
 }
 
+test "a hot pixel that has a bin to itself isn't a ring" {
+  var counts = mean_counts([butter.halo], strip, 1, 1.0)
+  counts[150] += 5000.0
+  expect rings_in(counts, strip, 250, 1.0) == []
+}
+
 test "melted butter has no rings, however long the exposure" (seed: u32) {
   var rng = random.new(seed)
   placement = Geometry {
