@@ -166,3 +166,18 @@ test "melted butter has no rings, however long the exposure" (seed: u32) {
 
   expect rings_in(counts, placement, rng.between(125, 400), seconds) == []
 }
+
+test "no one faulty pixel makes a ring of the melt, however few share its bin" (seed: u32) {
+  var rng = random.new(seed)
+  placement = Geometry { ..strip, beam_y_pixels: -200.0 * rng.float() }
+  seconds = 10.0.powi(rng.between(0, 6))
+  var counts = mean_counts([butter.halo], placement, each(1, 2, 3), seconds)
+  flagged_share = 0.1 * rng.float().powi(2)
+  for edit count in counts {
+    count = if rng.chance(flagged_share) { F64.nan() } else { count + count.sqrt() * rng.normal() }
+  }
+
+  // It may be dead, weak or hot.
+  counts[rng.below(counts.size)] *= if rng.chance(0.2) { 0.0 } else { (3.0 * rng.normal()).exp() }
+  expect rings_in(counts, placement, rng.between(125, 280), seconds) == []
+}
