@@ -12,7 +12,9 @@ SPEC.md is a brief, so these were decided without the owner.
 - **Does a timeline have to work out bins that can't affect it?** It's taken not to. It leaves them
   out for speed, under rule 7. The `profile` command works out every bin.
 - **On a narrow detector, is it worse to miss a faint ring or to see one in the melt?** The second is
-  taken to be, under rule 5. So a ring has to rise more than off-center pixels could lift the halo.
+  taken to be, under rule 5. So a ring has to rise more than off-center pixels could lift the halo. And it's
+  unmeasured by a bin with only one pixel, which could be hot. On a detector with one row, a ring then
+  has to be at least six pixels wide.
 
 ## Rules that must always hold
 1. Every unmasked pixel in range enters exactly one profile bin, and no other pixel enters any.

@@ -60,8 +60,8 @@ in 1/Å, and a width is the full width at half height.
   is of all the strengths in that image, and isn't a share by mass.
 - **II/III** means any or all of those forms. One's main ring overlaps a ring of the other, so they
   have one strength between them.
-- **Unmeasured** means that a required ring is out of range, or by a bin with no pixels. The form may
-  or may not be there. If every form is unmeasured, check the geometry, or use fewer bins.
+- **Unmeasured** means that a required ring is out of range, or by a bin with fewer than two pixels.
+  The form may or may not be there. If every form is unmeasured, check the geometry, or use fewer bins.
 - A weak ring within two widths of a strong one can be missed, and too large a `ring_width` lets a
   form match another's rings. On a detector that's only a few pixels across, a ring can also be
   missed if it rises less than the slope under it does in one bin. So can one in an image that flags
@@ -99,8 +99,8 @@ the plain formula in F64, measured against the sizes of the corrected sample and
   where that's only tested.
 - The rounding of the sum, and a bin's noise, are only tested.
 
-**Rings (2).** A ring is seen exactly when some place within the tolerance of its reference has pixels
-all around it, is a summit, and has a strength above `signal_to_noise` times its noise, plus the
+**Rings (2).** A ring is seen exactly when some place within the tolerance of its reference has enough
+pixels all around it, is a summit, and has a strength above `signal_to_noise` times its noise, plus the
 allowance for off-center pixels in NOTES.md. The strongest such place is taken. A form is named exactly
 when all its required rings are seen. It appears and disappears as its verdicts change, passing over
 the images that didn't measure it.

@@ -55,7 +55,8 @@ pub fn any_search(edit rng: random.Rng) -> Search {
   Search { ring_width, ring_tolerance, halo_width: ring_width * (2.0 + 10.0 * rng.float().powi(2)) }
 }
 
-// It has noise, dips from too much background, and sometimes lopsided bins or an empty one.
+// It has noise, dips from too much background, and sometimes lopsided bins, an empty one or one
+// with a lone pixel.
 pub fn any_profile(edit rng: random.Rng, rings: [F64]) -> Profile {
   var parts = rings.map(q => Gaussian { q, area: 0.05 * (2.0 * rng.normal()).exp() })
   parts.push(Gaussian { ..halo, area: 30.0 * rng.float() })
@@ -69,6 +70,7 @@ pub fn any_profile(edit rng: random.Rng, rings: [F64]) -> Profile {
     profile.offsets = List.filled_by(axis.bins, _ => rng.float() - 0.5)
   }
 
+  if rng.chance(0.5) { profile.bins[rng.below(axis.bins)].pixels = 1 }
   if rng.chance(0.5) { mask_bin(edit profile, 1.0 + rng.float()) }
   profile
 }

@@ -7,7 +7,7 @@ part specs/peaks, proofs/peaks
 
 import json { Json }
 import ./geometry { Axis, BinRange, Positive }
-import ./profile { Intensity, Profile }
+import ./profile { Bin, Profile }
 
 // Widths are in 1/Å, and are measured at half height.
 pub data Search is Json {
@@ -33,7 +33,7 @@ pub data Peak { q: F64, top: BinRange, strength: F64, noise: F64 } where top.sta
 pub type Sighting =
   | seen(Peak)
   | missing
-  | unmeasured  // Part of where the ring could be is out of range, or has no pixels.
+  | unmeasured  // Part of where the ring could be is out of range, or has too few pixels.
 
 pub fn find_ring(profile: Profile, search: Search, q: F64) -> Sighting {
   require search.suits(profile.axis)
@@ -295,8 +295,12 @@ fn Probe.window_noise(self, bin: Int) -> F64? {
 
 type Term = mean | variance
 
-inline fn Term.of(self, intensity: Intensity) -> F64 {
-  if self is :mean { intensity.mean } else { intensity.noise * intensity.noise }
+// Only the scatter of a bin's pixels shows that one is hot or dead, so a lone pixel's variance
+// isn't known.
+inline fn Term.of(self, bin: Bin) -> F64? {
+  intensity = try bin.intensity
+  if self is :mean { return intensity.mean }
+  if bin.pixels < 2 { none } else { intensity.noise * intensity.noise }
 }
 
 inline fn Probe.window_sum(self, bin: Int, term: Term) -> F64? {
@@ -304,9 +308,7 @@ inline fn Probe.window_sum(self, bin: Int, term: Term) -> F64? {
 
   start = window_start(@windows.bins, bin)
   var sum = 0.0
-  for index in start..start + @windows.bins {
-    sum += term.of(try (try @profile.bins.get(index)).intensity)
-  }
+  for index in start..start + @windows.bins { sum += try term.of(try @profile.bins.get(index)) }
 
   sum
 }

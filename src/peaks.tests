@@ -58,6 +58,15 @@ test "a ring that's out of range or behind the mask is unmeasured, and not missi
   expect find(profile, each(0.1, 0.995, 1.02, 1.48, 1.5, 1.52, 1.99, 2.0, 9.0)) == :unmeasured
 }
 
+test "a ring is unmeasured by a bin with one pixel, and seen by one with two" {
+  var profile = profile_of([halo, Gaussian { q: 1.501, area: 4.0 }])
+  bin = butter.axis.bin_of(each(1.491, 1.501, 1.511))
+  profile.bins[bin].pixels = 1
+  expect find(profile, 1.501) == :unmeasured
+  profile.bins[bin].pixels = 2
+  expect find(profile, 1.501) is :seen(_)
+}
+
 test "a ring is found exactly as the plain search finds it" (seed: u32) {
   var rng = random.new(seed)
   rings = List.filled_by(8, _ => 0.95 + 0.001 * F64(rng.below(1100)))

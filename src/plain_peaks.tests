@@ -16,6 +16,13 @@ pub fn find_ring(profile: Profile, search: Search, q: F64) -> Sighting {
       continue
     }
 
+    if profile.bins[peak.top.start - probe.window_bins..peak.top.end + probe.window_bins].any(
+      near => near.pixels == 1
+    ) {
+      is_covered = false
+      continue
+    }
+
     if not (peak.strength > search.signal_to_noise * peak.noise) { continue }
     error = probe.sampling_error(bin) else continue
     if not (peak.strength > search.signal_to_noise * peak.noise + error) { continue }

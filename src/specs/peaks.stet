@@ -45,17 +45,22 @@ spec fn Probe.is_near(self, search: Search, q: F64, bin: Int) -> Bool {
 }
 
 spec fn Probe.can_judge(self, bin: Int) -> Bool {
-  @can_measure(bin - 1) and @can_measure(bin) and @can_measure(bin + 1)
+  @can_measure(:mean, bin - 1)
+    and @can_measure(:mean, bin)
+    and @can_measure(:mean, bin + 1)
+    and @can_measure(:variance, bin)
 }
 
-spec fn Probe.can_measure(self, bin: Int) -> Bool {
+spec fn Probe.can_measure(self, term: Term, bin: Int) -> Bool {
   opaque
 
-  is_measured(@profile, @start_of(bin) - @windows.bins, 3 * @windows.bins)
+  is_measured(term, @profile, @start_of(bin) - @windows.bins, 3 * @windows.bins)
 }
 
-spec fn is_measured(profile: Profile, start: Int, count: Int) -> Bool {
-  every bin in start..start + count { profile.mean(bin) is not none }
+spec fn is_measured(term: Term, profile: Profile, start: Int, count: Int) -> Bool {
+  every bin in start..start + count {
+    if term is :mean { profile.mean(bin) is not none } else { profile.noise(bin) is not none }
+  }
 }
 
 spec fn Probe.has_summit_at(self, bin: Int) -> Bool {
@@ -76,7 +81,7 @@ spec fn Probe.peak_at(self, bin: Int) -> Peak? {
 spec fn Probe.strength_at(self, floor: F64, bin: Int) -> F64? {
   opaque
 
-  claim (result is not none) == @can_measure(bin)
+  claim (result is not none) == @can_measure(:mean, bin)
 
   outer = (try @mean_at(bin - @windows.bins) + try @mean_at(bin + @windows.bins)) / 2.0
   (try @mean_at(bin) - outer - @windows.halo_bulge * (outer - floor)) / @windows.unit_rise
@@ -85,7 +90,7 @@ spec fn Probe.strength_at(self, floor: F64, bin: Int) -> F64? {
 spec fn Probe.noise_at(self, bin: Int) -> F64? {
   opaque
 
-  claim (result is not none) == @can_measure(bin)
+  claim (result is not none) == @can_measure(:variance, bin)
 
   outer = (try @error_at(bin - @windows.bins)).hypot(try @error_at(bin + @windows.bins))
   (try @error_at(bin)).hypot((1.0 + @windows.halo_bulge) * outer / 2.0) / @windows.unit_rise
@@ -113,12 +118,13 @@ spec fn Probe.error_at(self, bin: Int) -> F64? {
 }
 
 spec fn sum_of(term: Term, profile: Profile, start: Int, count: Int) -> F64? {
-  claim (result is not none) == is_measured(profile, start, count)
+  claim (result is not none) == is_measured(term, profile, start, count)
 
   if count <= 0 { return 0.0 }
-  (mean, noise) = (try profile.mean(start + count - 1), try profile.noise(start + count - 1))
   before = try sum_of(term, profile, start, count - 1)
-  before + if term is :mean { mean } else { noise * noise }
+  if term is :mean { return before + try profile.mean(start + count - 1) }
+  noise = try profile.noise(start + count - 1)
+  before + noise * noise
 }
 
 // Whether it's the lowest of 0 and the means of these bins.

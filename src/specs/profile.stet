@@ -61,4 +61,8 @@ spec fn are_inside(spans: [Span], image: [u8], kind: PixelType) -> Bool {
 
 pub spec fn Profile.mean(self, bin: Int) -> F64? { (try @bins.get(bin)).intensity?.mean }
 
-pub spec fn Profile.noise(self, bin: Int) -> F64? { (try @bins.get(bin)).intensity?.noise }
+// A ring's noise can only come from bins with at least two pixels.
+pub spec fn Profile.noise(self, bin: Int) -> F64? {
+  found = try @bins.get(bin)
+  if found.pixels >= 2 { found.intensity?.noise } else { none }
+}
