@@ -85,6 +85,8 @@ test problem_with_tag {
   278, 1           => :damaged
   257, 0xffff_ffff => :truncated
   273, 1000        => :truncated
+  273, 6           => :damaged
+  273, 9           => :damaged
   305, 1           => none
 }
 
