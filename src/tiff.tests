@@ -112,3 +112,26 @@ test "a damaged file is refused, or has as many pixels as it says" {
     }
   }
 }
+
+// A damaged sample format may be taken for another, so this doesn't decode the pixels.
+fn stored_bytes(file: [u8]) -> List<u8> {
+  layout = read_layout(file.size, (at, edit buffer) => read_from(file, at, edit buffer))
+  var bytes = List.filled(Int(layout.width) * layout.height * layout.pixel_type.size(), u8(0))
+  layout.read_pixels(0, edit bytes, (at, edit part) => read_from(file, at, edit part))
+  bytes
+}
+
+test "in a file with no spare bytes, no damaged byte makes other bytes pass for its pixels" {
+  style = Style { order: each(:little, :big), rows_per_strip: each(1, 2, 3) }
+  file = write(2, [1, 2, 3, 4, 5, 6], style)
+  expected = stored_bytes(file)
+  for at in 0..file.size {
+    if 8 <= at < 8 + expected.size { continue }
+    for byte in 0..256 {
+      var damaged = copy file
+      damaged[at] = u8(byte)
+      found = stored_bytes(damaged) catch _ { continue }
+      expect found == expected
+    }
+  }
+}
