@@ -48,5 +48,7 @@ SPEC.md is a brief, so these were decided without the owner.
   group, and `none` for an image with no named form.
 - A series' times may repeat but not go back. Its images are inside its folder, and no link may lead out.
 - The images, the mask and the background all have the same size, and a TIFF file holds just one image.
+- A TIFF is damaged if its pixels overlap each other, its header or its directory. It has no checksum,
+  so damage to the pixels themselves, or an offset that moves them onto spare bytes, isn't noticed.
 - If several images are bad, any one of them may be the one that's named.
 - The exit code is 1 for a bad input or lost output, and 2 for a bad command line.

@@ -42,7 +42,11 @@ table Tag           | number: u16 {
 
 const entry_size = 12
 
-type Directory { order: ByteOrder, values: Map<Tag, List<u32>> }
+// Some of the file's bytes.
+data Region { start: Int, end: Int }
+
+// `regions` are where it was read from.
+type Directory { order: ByteOrder, values: Map<Tag, List<u32>>, regions: List<Region> }
 
 pub fn read_layout<E>(file_size: Size, read: fn(Int, edit [u8]) -> Int fails E) -> Layout {
   directory = read_directory(file_size, read)
@@ -57,12 +61,30 @@ pub fn read_layout<E>(file_size: Size, read: fn(Int, edit [u8]) -> Int fails E) 
   if row_size > file_size / height { fail Problem.truncated }
 
   extents = directory.extents(width, height, kind.size(), file_size)
+  if any_overlap(directory.regions + extents.map(extent => extent.region(kind.size()))) {
+    fail Problem.damaged
+  }
+
   Layout { width, height, pixel_type: kind, order: directory.order, extents }
+}
+
+fn Extent.region(self, pixel_size: PixelSize) -> Region {
+  Region { start: @offset, end: @offset + (@end - @start) * pixel_size }
+}
+
+fn any_overlap(take regions: List<Region>) -> Bool {
+  regions.sort_by(region => region.start)
+  for index in 1..regions.size {
+    if regions[index].start < regions[index - 1].end { return true }
+  }
+
+  false
 }
 
 fn read_directory<E>(file_size: Size, read: fn(Int, edit [u8]) -> Int fails E) -> Directory {
   if file_size < 8 { fail Problem.not_tiff }
-  header = read_bytes(0, 8, file_size, read)
+  var regions = List<Region>()
+  header = read_bytes(0, 8, file_size, edit regions, read)
   order: ByteOrder = match header {
     ['I', 'I', 42, 0, ..] => :little
     ['M', 'M', 0, 42, ..] => :big
@@ -70,8 +92,8 @@ fn read_directory<E>(file_size: Size, read: fn(Int, edit [u8]) -> Int fails E) -
   }
 
   start = Int(load32(header, 4, order))
-  count = Int(load16(read_bytes(start, 2, file_size, read), 0, order))
-  entries = read_bytes(start + 2, count * entry_size + 4, file_size, read)
+  count = Int(load16(read_bytes(start, 2, file_size, edit regions, read), 0, order))
+  entries = read_bytes(start + 2, count * entry_size + 4, file_size, edit regions, read)
   if load32(entries, count * entry_size, order) != 0 { fail Problem.several_images }
 
   var values = Map<Tag, List<u32>>()
@@ -79,10 +101,10 @@ fn read_directory<E>(file_size: Size, read: fn(Int, edit [u8]) -> Int fails E) -
     entry = entries[index * entry_size..(index + 1) * entry_size]
     tag = Tag.all.first_where(known => known.number == load16(entry, 0, order)) else continue
     if values.has(tag) { fail Problem.damaged }
-    values[tag] = read_values(entry, order, file_size, read)
+    values[tag] = read_values(entry, order, file_size, edit regions, read)
   }
 
-  Directory { order, values }
+  Directory { order, values, regions }
 }
 
 // An entry has a tag, a type, a count, and then the values if they fit, or else their offset.
@@ -90,6 +112,7 @@ fn read_values<E>(
   entry: [u8],
   order: ByteOrder,
   file_size: Size,
+  edit regions: List<Region>,
   read: fn(Int, edit [u8]) -> Int fails E,
 ) -> List<u32> {
   require entry.size == entry_size
@@ -105,7 +128,7 @@ fn read_values<E>(
   bytes = if size <= 4 {
     copy entry[8..8 + size]
   } else {
-    read_bytes(load32(entry, 8, order), size, file_size, read)
+    read_bytes(load32(entry, 8, order), size, file_size, edit regions, read)
   }
 
   List.filled_by(count, i => {
@@ -117,6 +140,7 @@ fn read_bytes<E>(
   offset: Size,
   size: Size,
   file_size: Size,
+  edit regions: List<Region>,
   read: fn(Int, edit [u8]) -> Int fails E,
 ) -> List<u8> {
   claim if succeeds { result.size == size }
@@ -124,6 +148,7 @@ fn read_bytes<E>(
   if offset + size > file_size { fail Problem.truncated }
   var bytes = List.filled(size, u8(0))
   if read(offset, edit bytes) != size { fail Problem.truncated }
+  regions.push(Region { start: offset, end: offset + size })
   bytes
 }
 
