@@ -1,7 +1,22 @@
 # Notes
 
 ## Open questions
-SPEC.md is a brief, so these were decided without the owner.
+SPEC.md is a brief, so these were decided without the owner. The first five can mislead a user.
+- **Is a form absent if another's ring hides one of its own?** It's taken to be, under rule 2, so rule 3
+  is kept only for forms that are named. With the demo's files, 40% I and 60% II reads "II 100%", and 55% I
+  and 45% IV reads "I 100%". Grouping the hidden form, or calling it unmeasured, would do that to pure
+  samples too: form I would always bring II with it.
+- **Is a form absent if noise hides its ring?** It's taken to be. One stray count of 100,000 on a ring
+  of form V makes it disappear for that image. Dropping such a pixel would break rule 1, and calling
+  the form unmeasured needs a limit on the noise.
+- **Must the background be to scale?** It's taken to be, since nothing gives the sample's transmission.
+  If the holder has a sharp ring, 10% too much of it leaves a dip whose rim passes for a ring, even in
+  a blank image or the melt, which breaks rule 5. The alternative is a transmission for each image, or
+  missing real rings beside the holder's.
+- **Are all the forms' rings equally wide?** They're taken to be. One that's twice `ring_width` reads
+  as a sixth of its area, and its share is low to match. The alternative is a width for each form.
+- **What shape is the melt's halo?** Rule 5 takes it to be made of Gaussians. The top of a Lorentzian
+  under 1.2 times `halo_width` passes for a ring in a long exposure.
 - **Which image format?** Uncompressed grayscale TIFF, which most detectors' software can write.
 - **Is a pixel that the detector flagged "unmasked"?** It's taken as masked, since it holds no count.
 - **When can't two forms be separated?** When the ring that measures one's strength overlaps any
@@ -31,6 +46,7 @@ SPEC.md is a brief, so these were decided without the owner.
 - A pixel's corrected intensity is its counts per second, less the background's, scaled to the solid
   angle of a pixel that faces the sample at the beam's center. Polarization and absorption aren't
   corrected for.
+- Pixels are taken in the order that they're stored. A TIFF's orientation tag is ignored, in a mask too.
 - A pixel's center decides its bin. A bin has its lower edge and not its upper one. There can be up to
   65,535 bins.
 - A bin's noise is the larger of its counting noise and what its pixels' scatter shows.

@@ -31,6 +31,9 @@ pixels that aren't 0 in that image. To see one image's profile, as when you choo
 ## What you supply
 **Images** are uncompressed grayscale TIFF, of type uint16, uint32, int32 or float32, in photon counts.
 
+**The background** is subtracted in full. If the sample holder has sharp rings, divide
+`--background-exposure` by the sample's transmission, or what's left of them can pass for a form.
+
 **series.csv** is in the images' folder, and lists them in order. Its columns are `image`, `time_s`,
 `exposure_s` and, if you like, `temperature_c`.
 
@@ -52,20 +55,26 @@ in 1/Å, and a width is the full width at half height.
 | `search` | `ring_width` | How wide your rings are |
 | | `ring_tolerance` | How far a ring may be from its reference. Half of `ring_width` by default |
 | | `signal_to_noise` | How many standard errors a ring must stand above. 5 by default |
-| | `halo_width` | Anything at least this wide is melt, and not a ring. 0.25 by default |
+| | `halo_width` | A Gaussian at least this wide is melt, and not a ring. 0.25 by default. For a Lorentzian halo, give at most 0.8 of its width |
 
 ## Reading the timeline
 - A form's **strength** is the area of its main ring, estimated from the ring's top as if it were a
-  Gaussian of `ring_width`. A wider ring reads low, and so does one close beside another. Its **share**
-  is of all the strengths in that image, and isn't a share by mass.
+  Gaussian of `ring_width`. A ring that's twice as wide reads as a sixth of its area, and one that's
+  faint or close beside another reads low too. Its **share** is of all the strengths in that image, and
+  isn't a share by mass.
 - **II/III** means any or all of those forms. One's main ring overlaps a ring of the other, so they
   have one strength between them.
 - **Unmeasured** means that a required ring is out of range, or by a bin with fewer than two pixels.
   The form may or may not be there. If every form is unmeasured, check the geometry, or use fewer bins.
-- A weak ring within two widths of a strong one can be missed, and too large a `ring_width` lets a
-  form match another's rings. On a detector that's only a few pixels across, a ring can also be
-  missed if it rises less than the slope under it does in one bin. So can one in an image that flags
-  much of the detector, unless `--mask` leaves those pixels out too.
+- Too large a `ring_width` lets a form match another's rings.
+- **Disappeared** means that a required ring is no longer seen, and the form may still be there. A ring
+  can be missed:
+  - within two widths of a stronger one. Within one width, that needn't be much stronger, so a mixture
+    of I with II or IV often reads as just one of them.
+  - if a hot pixel or a cosmic ray is on it.
+  - if it's under about 1% of the intensity beneath it, with the demo's widths, at any exposure.
+  - if it rises less than the slope beneath it does in one bin, where the detector is only a few pixels
+    across, or the image flags much of it and `--mask` doesn't.
 
 ## Speed
 The timeline of an hour's run, which is 3,600 int32 images of 1475 by 1679 pixels, takes about 1.7
@@ -104,12 +113,13 @@ pixels all around it, is a summit, and has a strength above `signal_to_noise` ti
 allowance for off-center pixels in NOTES.md. The strongest such place is taken. A form is named exactly
 when all its required rings are seen. It appears and disappears as its verdicts change, passing over
 the images that didn't measure it.
-- Where a probe is centered, which bins set its floor, and that its strength is the ring's area, are
-  only tested.
+- Where a probe is centered, which bins set its floor, how far off center their pixels are, and that
+  its strength is the ring's area, are only tested.
 
 **Groups (3).** Each named form is in exactly one group, and no other form is in any. Two are in the
 same group exactly when a chain of overlapping named forms joins them. A group counts its members' main
 rings and no others, and no bin is under the top of two rings that are counted, in one group or two.
+- A form that's hidden by another's ring isn't named, so it isn't reported with that form.
 - The top is half a `ring_width` wide. A ring that's much wider, and has two summits, can count as two.
 
 **The bins that a timeline leaves out (7).** A pixel that isn't checked for overflow can't overflow,
@@ -126,8 +136,8 @@ if an image was refused. No file can make the TIFF reader panic.
 - The parts that are listed above. Pixels, bins and rings are compared with plain versions
   (src/plain.tests, src/in_order.tests and src/plain_peaks.tests) on generated inputs, and timelines
   with whole profiles. test/large.py compares the built program with another, at full size.
-- **The melt (5).** Its halo, noise and hot pixels aren't rings. That's tried on generated melts and
-  narrow detectors, with exposures of up to 10⁹ s.
+- **The melt (5).** Its halo, its noise and a single faulty pixel aren't rings. That's tried on
+  generated Gaussian melts, on narrow detectors and with flagged pixels, with exposures of up to 10⁹ s.
 - Reading the tables and the setup, and the output's numbers and layout.
 
 All the test images are simulated. None came from a real detector.
