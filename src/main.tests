@@ -321,3 +321,98 @@ test "too much background hides a required ring, even far from any main one" wit
     expect story(timeline_rows()) == ["0 none "]
   })
 }
+
+// Each of its 96 columns has a bin to itself, and a ring is four of them wide.
+const small = Geometry {
+  wavelength_angstrom: 0.1,
+  distance_mm: 1256.4,
+  pixel_size_mm: 0.1,
+  beam_x_pixels: -256.0,
+  beam_y_pixels: 2.0,
+}
+
+const small_width = 96
+
+// One second's counts, of these parts on top of an even level.
+fn snapshot(level: F64, parts: [Gaussian]) -> List<Int> {
+  var rng = random.new(parts.size)
+  List.filled_by(4 * small_width, pixel => {
+    (column, row) = (pixel % small_width, pixel / small_width)
+    rate = level + butter.intensity(parts, plain.q(small, column, row))
+    mean = rate / plain.weight(small, column, row)
+    (mean + mean.sqrt() * rng.normal()).round().to_int() else panic("it's a small number")
+  })
+}
+
+// Runs the timeline command on snapshots that are ten seconds apart, and returns its lines.
+fn small_timeline(
+  rings: Str,
+  images: [List<Int>],
+  background: List<Int>? = none,
+  as_csv: Bool = false,
+) -> List<Text> {
+  axis = Axis { q_min: 1.28, q_max: 1.76, bins: small_width }
+  setup = Setup { geometry: small, profile: axis, search: butter.search }
+  write_file("setup.json", json.encode(setup))
+  write_file("rings.csv", "form,d_angstrom,role\n{rings}")
+  for index, image in images {
+    write_file("run/{index}.tif", tiff_writer.write(small_width, image))
+  }
+
+  write_series(List.filled_by(images.size, index => "{index}.tif,{10 * index},1").join("\n"))
+  var command = "timeline run --setup setup.json --rings rings.csv"
+  if as_csv { command.add(" --csv") }
+  if background is some(image) {
+    write_file("empty.tif", tiff_writer.write(small_width, image))
+    command.add(" --background empty.tif --background-exposure 1")
+  }
+
+  run_command(command).stdout.lines().map(line => "{line}")
+}
+
+const rings_ii = "II,4.24,main\n"
+const bright_halo = Gaussian { ..halo, area: 1000.0 }
+
+// What a sample adds to the part of the holder's scattering that it lets through.
+fn in_holder(ring: Gaussian, transmission: F64, sample: List<Gaussian>) -> List<Int> {
+  snapshot(16_000.0 * transmission, sample + [Gaussian { ..ring, area: ring.area * transmission }])
+}
+
+test "the rim of the dip that the holder's ring leaves isn't form II" with scenarios {
+  scenarios.run(main, autostart: false, () => {
+    ring = Gaussian { q: 1.5, area: 300.0 }
+    images = [
+      in_holder(ring, 0.7, [bright_halo]),
+      in_holder(ring, 0.55, [bright_halo]),
+      in_holder(ring, 0.6, []),
+    ]
+
+    expect small_timeline(rings_ii, images, in_holder(ring, 1.0, []), as_csv: true)[1..]
+      == ["0,,0.tif,none,,,,", "10,,1.tif,none,,,,", "20,,2.tif,none,,,,"]
+  })
+}
+
+test "what's left of the holder's ring isn't form II" with scenarios {
+  scenarios.run(main, autostart: false, () => {
+    ring = Gaussian { q: 1.482, area: 400.0 }
+    images = [in_holder(ring, 1.09, [bright_halo])]
+    expect small_timeline(rings_ii, images, in_holder(ring, 1.0, []), as_csv: true)[1..]
+      == ["0,,0.tif,none,,,,"]
+  })
+}
+
+test "form II is still named beside the holder's ring" with scenarios {
+  scenarios.run(main, autostart: false, () => {
+    ring = Gaussian { q: 1.51, area: 64.0 }
+    images = [
+      in_holder(ring, 0.7, [bright_halo]),
+      in_holder(ring, 0.7, [halo, Gaussian { q: 1.482, area: 250.0 }]),
+    ]
+
+    expect small_timeline(rings_ii, images, in_holder(ring, 1.0, [])) == [
+      "time (s)  °C  forms   share                        changes",
+      "       0      -",
+      "      10      II     100.0%  ####################  II appeared",
+    ]
+  })
+}
