@@ -3,6 +3,7 @@ import system { FakeDisk }
 import ./butter { Gaussian }
 import ./geometry { Axis, Geometry, Positive }
 import ./inputs { BadInput, Setup }
+import ./peaks { Peak }
 import ./pixel_type { PixelType }
 import ./plain
 import ./tally { Detail }
@@ -97,15 +98,32 @@ fn mean_counts(parts: [Gaussian], placement: Geometry, rows: Size, seconds: F64)
   })
 }
 
-// Looks for a ring everywhere, and returns where it saw one.
-fn rings_in(counts: [F64], placement: Geometry, bins: Size, seconds: Positive) -> List<F64> {
+// Looks for a form of one ring everywhere.
+fn findings_in(
+  counts: [F64],
+  placement: Geometry,
+  bins: Size,
+  seconds: Positive,
+  background: Exposure? = none,
+) -> Findings {
   write_image("image.tif", counts, :float32)
   exposure = Exposure { image: "image.tif", seconds }
   axis = Axis { q_min: 1.1, q_max: 1.9, bins }
   setup = Setup { geometry: placement, profile: axis, search: butter.search }
-  instrument = Instrument { setup, first_image: exposure.image, mask: none, background: none }
+  instrument = Instrument { setup, first_image: exposure.image, mask: none, background }
   references = List.filled_by(38, index => Form { name: "", main: 1.13 + 0.02 * F64(index) })
-  groups = identify(instrument, [exposure], references)[0].groups
+  identify(instrument, [exposure], references)[0]
+}
+
+// Where it saw a ring.
+fn rings_in(
+  counts: [F64],
+  placement: Geometry,
+  bins: Size,
+  seconds: Positive,
+  background: Exposure? = none,
+) -> List<F64> {
+  groups = findings_in(counts, placement, bins, seconds, background).groups
   groups.flat_map(group => group.rings.map(ring => ring.q))
 }
 
@@ -180,4 +198,74 @@ test "no one faulty pixel makes a ring of the melt, however few share its bin" (
   // It may be dead, weak or hot.
   counts[rng.below(counts.size)] *= if rng.chance(0.2) { 0.0 } else { (3.0 * rng.normal()).exp() }
   expect rings_in(counts, placement, rng.between(125, 280), seconds) == []
+}
+
+fn with_counting_noise(edit rng: random.Rng, means: [F64]) -> List<F64> {
+  means.map(mean => mean + mean.sqrt() * rng.normal())
+}
+
+fn background_of(counts: [F64], seconds: Positive) -> Exposure {
+  write_image("empty.tif", counts, :float32)
+  Exposure { image: "empty.tif", seconds }
+}
+
+test "no melt or blank has a ring, with 0.5 to 1.1 times any holder's background" (seed: u32) {
+  var rng = random.new(seed)
+  (placement, rows) = (Geometry { ..strip, beam_y_pixels: -200.0 * rng.float() }, rng.between(2, 6))
+
+  // The holder's rings may be sharper than the butter's, or as wide as its halo.
+  var holder = List.filled_by(rng.below(4), _ => Gaussian {
+    q: 1.1 + 0.8 * rng.float(),
+    area: 100.0 * rng.float().powi(3),
+    width: 0.005 + 0.5 * rng.float().powi(4),
+  })
+
+  holder.push(Gaussian { q: 1.5, area: 3000.0 * rng.float().powi(2), width: 10.0 })
+
+  // It may scatter more toward some rows, and the image may flag pixels that the background counts.
+  (unevenness, flagged_share) = (rng.float().powi(4), 0.2 * rng.float().powi(3))
+  var rates = mean_counts(holder, placement, rows, 1.0)
+  for pixel, edit rate in rates { rate *= 1.0 + unevenness * F64(pixel / width) }
+
+  transmission = each(0.5, 1.1, 0.5 + 0.6 * rng.float())
+  melt = Gaussian { q: 1.2 + 0.5 * rng.float(), area: 300.0 * F64(rng.below(3)), width: 0.25 }
+  (seconds, background_seconds) = (10.0.powi(rng.between(0, 7)), 10.0.powi(rng.between(0, 7)))
+  var means = mean_counts([melt], placement, rows, seconds)
+  for pixel, edit mean in means {
+    mean = if rng.chance(flagged_share) {
+      F64.nan()
+    } else {
+      mean + transmission * rates[pixel] * seconds
+    }
+  }
+
+  empty = with_counting_noise(edit rng, rates.map(rate => rate * background_seconds))
+  background = background_of(empty, background_seconds)
+  counts = with_counting_noise(edit rng, means)
+  expect rings_in(counts, placement, rng.between(125, 280), seconds, background) == []
+}
+
+test "a strong ring by the holder's keeps its strength, and so does a faint one far from it" {
+  holder = [Gaussian { q: 1.5, area: 10.0 }, Gaussian { q: 1.5, area: 500.0, width: 10.0 }]
+  ring = each(
+    Gaussian { q: 1.5, area: 10.0 },
+    Gaussian { q: 1.475, area: 10.0 },
+    Gaussian { q: 1.8, area: 0.05 },
+  )
+
+  transmission = each(0.5, 0.8, 1.0, 1.1)
+  seen = holder.map(part => Gaussian { ..part, area: transmission * part.area }) + [ring]
+  counts = mean_counts(seen, strip, 6, 1e6)
+  empty = mean_counts(holder, strip, 6, 1e6)
+  found = ring_near(ring.q, findings_in(counts, strip, 125, 1e6, background_of(empty, 1e6)))
+
+  // With the background already taken out, there's no holder to allow for.
+  corrected = List.filled_by(counts.size, pixel => counts[pixel] - empty[pixel])
+  expect found is some(peak)
+    and ring_near(ring.q, findings_in(corrected, strip, 125, 1e6)) is some(expected)
+    and peak.strength.is_near(expected.strength, 1e-4 * ring.area)
+}
+
+fn ring_near(q: F64, findings: Findings) -> Peak? {
+  findings.groups.flat_map(group => group.rings).first_where(ring => ring.q.is_near(q, 0.01))
 }
