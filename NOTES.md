@@ -1,18 +1,14 @@
 # Notes
 
 ## Open questions
-SPEC.md is a brief, so these were decided without the owner. The first five can mislead a user.
+SPEC.md is a brief, so these were decided without the owner. The first four can mislead a user.
 - **Is a form absent if another's ring hides one of its own?** It's taken to be, under rule 2, so rule 3
-  is kept only for forms that are named. With the demo's files, 40% I and 60% II reads "II 100%", and 55% I
-  and 45% IV reads "I 100%". Grouping the hidden form, or calling it unmeasured, would do that to pure
-  samples too: form I would always bring II with it.
+  is kept only for forms that are named. With the demo's files, 40% I and 60% II reads "II 100%", and
+  55% I and 45% IV reads "I 100%". Grouping the hidden form, or calling it unmeasured, would do that to
+  pure samples too: form I would always bring II with it.
 - **Is a form absent if noise hides its ring?** It's taken to be. One stray count of 100,000 on a ring
   of form V makes it disappear for that image. Dropping such a pixel would break rule 1, and calling
   the form unmeasured needs a limit on the noise.
-- **Must the background be to scale?** It's taken to be, since nothing gives the sample's transmission.
-  If the holder has a sharp ring, 10% too much of it leaves a dip whose rim passes for a ring, even in
-  a blank image or the melt, which breaks rule 5. The alternative is a transmission for each image, or
-  missing real rings beside the holder's.
 - **Are all the forms' rings equally wide?** They're taken to be. One that's twice `ring_width` reads
   as a sixth of its area, and its share is low to match. The alternative is a width for each form.
 - **What shape is the melt's halo?** Rule 5 takes it to be made of Gaussians. The top of a Lorentzian
@@ -27,16 +23,17 @@ SPEC.md is a brief, so these were decided without the owner. The first five can 
 - **Does a timeline have to work out bins that can't affect it?** It's taken not to. It leaves them
   out for speed, under rule 7. The `profile` command works out every bin.
 - **On a narrow detector, is it worse to miss a faint ring or to see one in the melt?** The second is
-  taken to be, under rule 5. So a ring has to rise more than off-center pixels could lift the halo. And it's
-  unmeasured by a bin with only one pixel, which could be hot. On a detector with one row, a ring then
-  has to be at least six pixels wide.
+  taken to be, under rule 5. So a ring has to rise more than off-center pixels could lift the halo. And
+  it's unmeasured by a bin with only one pixel, which could be hot. On a detector with one row, a ring
+  then has to be at least six pixels wide.
 
 ## Rules that must always hold
 1. Every unmasked pixel in range enters exactly one profile bin, and no other pixel enters any.
 2. A form is named only when all its required rings stand above the noise.
 3. Forms that can't be separated are reported together, and no ring's strength is counted twice.
 4. Corrected intensities match the plain version within tolerance.
-5. Melted butter is never reported as crystals, however long the exposure.
+5. Melted butter or a blank image is never reported as crystals, however long the exposure, with
+   anywhere from 0.5 to 1.1 times the background that the exposures give.
 6. A damaged or mismatched input is refused by name, and never gives part of a timeline.
 7. A timeline, or its refusal, is the one that each image's whole profile would give.
 
@@ -54,6 +51,8 @@ SPEC.md is a brief, so these were decided without the owner. The first five can 
   nearby bin's counted pixels could be from its center on average. Pixels that only the image flags are
   taken to have been at the bin's edge. It's negligible unless the detector is narrow, or the image
   flags much of a bin.
+- A ring that's tried with 0.5 and 1.1 times the background is tried at the same place, and against the
+  same noise, as with the background in full. That background is of just the pixels that the image counts.
 - Two rings overlap if they're within 1.5 ring widths, or twice the tolerance if that's more. Two
   main rings also overlap, and count once, if the middle windows in which they're found share a bin.
 - A form that's named in the first image "appeared" there. An image in which a form is unmeasured

@@ -31,8 +31,11 @@ pixels that aren't 0 in that image. To see one image's profile, as when you choo
 ## What you supply
 **Images** are uncompressed grayscale TIFF, of type uint16, uint32, int32 or float32, in photon counts.
 
-**The background** is subtracted in full. If the sample holder has sharp rings, divide
-`--background-exposure` by the sample's transmission, or what's left of them can pass for a form.
+**The background** is subtracted in full, but an image may have anywhere from 0.5 to 1.1 times what the
+exposures give, since the sample absorbs some of the beam. So a ring is only seen if it would also stand
+above the noise with 0.5 and with 1.1 times the background subtracted. Profiles and strengths don't allow
+for that. Outside that range, the holder's rings can pass for a form. To bring a sample into it, divide
+`--background-exposure` by a rough transmission.
 
 **series.csv** is in the images' folder, and lists them in order. Its columns are `image`, `time_s`,
 `exposure_s` and, if you like, `temperature_c`.
@@ -71,8 +74,12 @@ in 1/Å, and a width is the full width at half height.
   can be missed:
   - within two widths of a stronger one. Within one width, that needn't be much stronger, so a mixture
     of I with II or IV often reads as just one of them.
+  - on a ring of the holder's, or within two widths of one. If the image has just the background that
+    the exposures give, it needs about a tenth of that ring's strength on it, and a quarter beside it.
+    With half the background, it needs about 0.6 on it.
   - if a hot pixel or a cosmic ray is on it.
-  - if it's under about 1% of the intensity beneath it, with the demo's widths, at any exposure.
+  - if it's under about 1% of the intensity beneath it, counting half of the background, with the demo's
+    widths, at any exposure.
   - if it rises less than the slope beneath it does in one bin, where the detector is only a few pixels
     across, or the image flags much of it and `--mask` doesn't.
 
@@ -106,13 +113,13 @@ the plain formula in F64, measured against the sizes of the corrected sample and
 - The bound is for counts from −10²⁰ to 10²⁰ and solid-angle weights from 10⁻³ to 10⁶, and allows 10⁻²⁰
   more for underflow. It includes rounding those and the exposures to F32, except with a negative count,
   where that's only tested.
-- The rounding of the sum, and a bin's noise, are only tested.
+- The rounding of the sum, a bin's noise and how much background it had are only tested.
 
 **Rings (2).** A ring is seen exactly when some place within the tolerance of its reference has enough
 pixels all around it, is a summit, and has a strength above `signal_to_noise` times its noise, plus the
-allowance for off-center pixels in NOTES.md. The strongest such place is taken. A form is named exactly
-when all its required rings are seen. It appears and disappears as its verdicts change, passing over
-the images that didn't measure it.
+allowance for off-center pixels in NOTES.md, and still has with 0.5 and 1.1 times the background. The
+strongest such place is taken. A form is named exactly when all its required rings are seen. It appears
+and disappears as its verdicts change, passing over the images that didn't measure it.
 - Where a probe is centered, which bins set its floor, how far off center their pixels are, and that
   its strength is the ring's area, are only tested.
 
@@ -136,8 +143,9 @@ if an image was refused. No file can make the TIFF reader panic.
 - The parts that are listed above. Pixels, bins and rings are compared with plain versions
   (src/plain.tests, src/in_order.tests and src/plain_peaks.tests) on generated inputs, and timelines
   with whole profiles. test/large.py compares the built program with another, at full size.
-- **The melt (5).** Its halo, its noise and a single faulty pixel aren't rings. That's tried on
-  generated Gaussian melts, on narrow detectors and with flagged pixels, with exposures of up to 10⁹ s.
+- **The melt (5).** Its halo, its noise, a single faulty pixel and what's left of the holder aren't
+  rings. That's tried on generated Gaussian melts and holders, on narrow detectors and with flagged
+  pixels, with exposures of up to 10⁹ s, or 10⁷ s with a holder.
 - Reading the tables and the setup, and the output's numbers and layout.
 
 All the test images are simulated. None came from a real detector.

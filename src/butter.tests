@@ -55,8 +55,8 @@ pub fn any_search(edit rng: random.Rng) -> Search {
   Search { ring_width, ring_tolerance, halo_width: ring_width * (2.0 + 10.0 * rng.float().powi(2)) }
 }
 
-// It has noise, dips from too much background, and sometimes lopsided bins, an empty one or one
-// with a lone pixel.
+// It has noise, dips from too much background, and sometimes a holder with rings of its own,
+// lopsided bins, an empty one or one with a lone pixel.
 pub fn any_profile(edit rng: random.Rng, rings: [F64]) -> Profile {
   var parts = rings.map(q => Gaussian { q, area: 0.05 * (2.0 * rng.normal()).exp() })
   parts.push(Gaussian { ..halo, area: 30.0 * rng.float() })
@@ -64,6 +64,15 @@ pub fn any_profile(edit rng: random.Rng, rings: [F64]) -> Profile {
   var profile = profile_of(parts)
   for edit bin in profile.bins {
     if edit bin.intensity is some(measured) { measured.mean += 0.1 * rng.normal() }
+  }
+
+  if rng.chance(0.5) {
+    holder = rings.map(q => Gaussian { q: q + 0.02 * rng.normal(), area: rng.float() }) + [halo]
+    for index, edit bin in profile.bins {
+      if edit bin.intensity is some(measured) {
+        measured.background = intensity(holder, axis.center(index))
+      }
+    }
   }
 
   if rng.chance(0.3) {

@@ -60,6 +60,11 @@ pub proof fn matches_the_plain_version(
   rounds_little(count, background, weight, exposure, background_exposure)
 }
 
+// How much `intensity` takes off for the background.
+pub inline fn subtracted(background: F32, weight: F32, scales: Scales) -> F32 {
+  background * (scales.background * weight)
+}
+
 // A count of photons is its own variance. One in a float image may be negative, if a dark image was
 // subtracted from it.
 pub inline fn variance(count: F32, background: F32, weight: F32, scales: Scales) -> F32 {

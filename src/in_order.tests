@@ -28,12 +28,19 @@ pub fn bins(
     sums.intensity += intensity
     sums.variance += F64(variance)
     sums.squares += intensity * intensity
+    sums.background += F64(background * background_gain)
   }
 
   totals.map(sums => sums.bin())
 }
 
-data Sums { pixels: Int = 0, intensity: F64 = 0.0, variance: F64 = 0.0, squares: F64 = 0.0 }
+data Sums {
+  pixels: Int = 0,
+  intensity: F64 = 0.0,
+  variance: F64 = 0.0,
+  squares: F64 = 0.0,
+  background: F64 = 0.0,
+}
 
 fn Sums.bin(self) -> Bin {
   if @pixels == 0 { return Bin { pixels: 0, intensity: none } }
@@ -42,7 +49,7 @@ fn Sums.bin(self) -> Bin {
   mean = @intensity / count
   scatter = if @pixels > 1 { (@squares - @intensity * mean) / (count - 1.0) } else { 0.0 }
   noise = (max(@variance / count, scatter) / count).sqrt()
-  Bin { pixels: @pixels, intensity: Intensity { mean, noise } }
+  Bin { pixels: @pixels, intensity: Intensity { mean, noise, background: @background / count } }
 }
 
 pub fn agree(found: [Bin], expected: [Bin]) -> Bool {
@@ -57,6 +64,8 @@ pub fn agree(found: [Bin], expected: [Bin]) -> Bool {
     if not (a.mean.is_near(b.mean, tolerance) and a.noise.is_near(b.noise, tolerance)) {
       return false
     }
+
+    if not a.background.is_near(b.background, 1e-12 * b.background.abs()) { return false }
   }
 
   true

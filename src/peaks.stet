@@ -68,9 +68,11 @@ pub fn find_ring(profile: Profile, search: Search, q: F64) -> Sighting {
     if not (peak.strength > threshold) { continue }
     if best is some(other) and other.strength >= peak.strength { continue }
     if not probe.is_summit(bin) { continue }
-    if probe.sampling_error(bin) is some(error) and peak.strength > threshold + error {
-      best = peak
+    if not (probe.sampling_error(bin) is some(error) and peak.strength > threshold + error) {
+      continue
     }
+
+    if probe.outdoes_the_holder(bin, threshold) { best = peak }
   }
 
   prove every end in bins.end..=profile.axis.bins {
@@ -84,7 +86,7 @@ pub fn find_ring(profile: Profile, search: Search, q: F64) -> Sighting {
 pub data Reach {
   floor: BinRange,  // It takes the lowest mean of these, if that's below 0.
   means: BinRange,
-  noises: BinRange,
+  noises: BinRange,  // It reads all that's known of these.
 }
 
 pub fn reach(axis: Axis, search: Search, q: F64) -> Reach {
@@ -191,6 +193,26 @@ fn Windows.can_show_a_ring(self) -> Bool {
   0.0 <= @halo_bulge <= 1.0 and 0.0 < @unit_rise < F64.infinity()
 }
 
+// The means of a probe's three windows.
+data Levels { below: F64, middle: F64, above: F64 }
+
+fn Windows.strength(self, levels: Levels, floor: F64) -> F64 {
+  outer = (levels.below + levels.above) / 2.0
+  (levels.middle - outer - @halo_bulge * (outer - floor)) / @unit_rise
+}
+
+// On a narrow detector, a bin's pixels may all be to one side of it, so that a smooth slope looks
+// bumpy. No exposure averages that out. This is the most strength that it can give the halo.
+fn Windows.sampling_error(self, levels: Levels, offset: F64) -> F64 {
+  Levels { below, above, .. } = levels
+
+  // The outer windows may be a bin closer than they seem, and the slope changes across them.
+  width = F64(@bins)
+  bulge = @halo_bulge * ((below + above) / 2.0).abs()
+  steepest = (above - below).abs() / (2.0 * width - 1.0) + 3.0 * bulge / width
+  2.0 * offset * steepest / @unit_rise
+}
+
 type Probe { profile: read Profile, windows: Windows, floor: F64 }
 
 fn Probe.new(profile: Profile, search: Search, q: F64) -> Probe {
@@ -240,11 +262,7 @@ fn Probe.strength(self, bin: Int) -> F64? { @strength_above(@floor, bin) }
 fn Probe.strength_above(self, floor: F64, bin: Int) -> F64? {
   claim identical(result, @strength_at(floor, bin))
 
-  below = try @window_mean(bin - @windows.bins)
-  middle = try @window_mean(bin)
-  above = try @window_mean(bin + @windows.bins)
-  outer = (below + above) / 2.0
-  (middle - outer - @windows.halo_bulge * (outer - floor)) / @windows.unit_rise
+  @windows.strength(try @levels(bin, :mean), floor)
 }
 
 fn Probe.noise(self, bin: Int) -> F64? {
@@ -256,21 +274,39 @@ fn Probe.noise(self, bin: Int) -> F64? {
   middle.hypot((1.0 + @windows.halo_bulge) * below.hypot(above) / 2.0) / @windows.unit_rise
 }
 
-// On a narrow detector, a bin's pixels may all be to one side of it, so that a smooth slope looks
-// bumpy. No exposure averages that out. This is the most strength that it can give the halo.
 fn Probe.sampling_error(self, bin: Int) -> F64? {
   claim identical(result, @sampling_error_at(bin))
 
-  below = try @window_mean(bin - @windows.bins)
-  above = try @window_mean(bin + @windows.bins)
-  start = window_start(@windows.bins, bin - @windows.bins)
-  offset = largest_size(@profile.offsets[start..start + 3 * @windows.bins])
+  levels = try @levels(bin, :mean)
+  @windows.sampling_error(levels, @largest_offset(bin))
+}
 
-  // The outer windows may be a bin closer than they seem, and the slope changes across them.
-  width = F64(@windows.bins)
-  bulge = @windows.halo_bulge * ((below + above) / 2.0).abs()
-  steepest = (above - below).abs() / (2.0 * width - 1.0) + 3.0 * bulge / width
-  2.0 * offset * steepest / @windows.unit_rise
+// The least and the most that an image may have of the background that the exposures give.
+const transmissions = [0.5, 1.1]
+
+// Whether the rise would be a ring however much of the background is really in the image. A rise
+// that passes at both ends of the range passes all through it.
+fn Probe.outdoes_the_holder(self, bin: Int, threshold: F64) -> Bool {
+  claim result == (@stands_out_with(0.5, bin, threshold) and @stands_out_with(1.1, bin, threshold))
+
+  means = @levels(bin, :mean) else return false
+  holder = @levels(bin, :background) else return false
+  offset = @largest_offset(bin)
+  transmissions.all(transmission => {
+    excess = 1.0 - transmission
+    sample = Levels {
+      below: means.below + excess * holder.below,
+      middle: means.middle + excess * holder.middle,
+      above: means.above + excess * holder.above,
+    }
+
+    @windows.strength(sample, 0.0) > threshold + @windows.sampling_error(sample, offset)
+  })
+}
+
+fn Probe.largest_offset(self, bin: Int) -> F64 {
+  start = window_start(@windows.bins, bin - @windows.bins)
+  largest_size(@profile.offsets[start..start + 3 * @windows.bins])
 }
 
 fn largest_size(offsets: [F64]) -> F64 {
@@ -282,9 +318,17 @@ fn largest_size(offsets: [F64]) -> F64 {
   largest
 }
 
+inline fn Probe.levels(self, bin: Int, term: Term) -> Levels? {
+  Levels {
+    below: try @window_mean(bin - @windows.bins, term),
+    middle: try @window_mean(bin, term),
+    above: try @window_mean(bin + @windows.bins, term),
+  }
+}
+
 // Each bin has the same weight. If it went by their pixels, a mask could make a slope look curved.
-fn Probe.window_mean(self, bin: Int) -> F64? {
-  sum = try @window_sum(bin, :mean)
+inline fn Probe.window_mean(self, bin: Int, term: Term) -> F64? {
+  sum = try @window_sum(bin, term)
   sum / F64(@windows.bins)
 }
 
@@ -293,14 +337,17 @@ fn Probe.window_noise(self, bin: Int) -> F64? {
   variance.sqrt() / F64(@windows.bins)
 }
 
-type Term = mean | variance
+type Term = mean | background | variance
 
 // Only the scatter of a bin's pixels shows that one is hot or dead, so a lone pixel's variance
 // isn't known.
 inline fn Term.of(self, bin: Bin) -> F64? {
   intensity = try bin.intensity
-  if self is :mean { return intensity.mean }
-  if bin.pixels < 2 { none } else { intensity.noise * intensity.noise }
+  match self {
+    :mean => intensity.mean
+    :background => intensity.background
+    :variance => if bin.pixels < 2 { none } else { intensity.noise * intensity.noise }
+  }
 }
 
 inline fn Probe.window_sum(self, bin: Int, term: Term) -> F64? {

@@ -6,6 +6,7 @@ import ./profile { Intensity, Profile }
 pub fn find_ring(profile: Profile, search: Search, q: F64) -> Sighting {
   probe = Probe(profile, search, q)
   tolerance = search.tolerance()
+  extremes = [0.5, 1.1].map(transmission => with_transmission(profile, transmission))
   var is_covered = profile.axis.q_min <= q < profile.axis.q_max
   var best: Peak? = none
   for bin in 0..profile.bins.size {
@@ -26,11 +27,31 @@ pub fn find_ring(profile: Profile, search: Search, q: F64) -> Sighting {
     if not (peak.strength > search.signal_to_noise * peak.noise) { continue }
     error = probe.sampling_error(bin) else continue
     if not (peak.strength > search.signal_to_noise * peak.noise + error) { continue }
+    if not extremes.all(extreme => {
+      redone = Probe { ..probe, profile: extreme, floor: 0.0 }
+      redone.at(bin) is some(rise)
+        and redone.sampling_error(bin) is some(allowance)
+        and rise.strength > search.signal_to_noise * peak.noise + allowance
+    }) {
+      continue
+    }
+
     if best is some(other) and other.strength >= peak.strength { continue }
     if probe.is_summit(bin) { best = peak }
   }
 
   if best is some(peak) { :seen(peak) } else if is_covered { :missing } else { :unmeasured }
+}
+
+// The profile that subtracting this much of the background would have given.
+fn with_transmission(take profile: Profile, transmission: F64) -> Profile {
+  for edit bin in profile.bins {
+    if edit bin.intensity is some(intensity) {
+      intensity.mean += intensity.background - transmission * intensity.background
+    }
+  }
+
+  profile
 }
 
 type Probe { profile: read Profile, window_bins: Size, halo_bulge: F64, floor: F64, unit_rise: F64 }

@@ -8,8 +8,12 @@ import ./pixel_type { PixelType, flag_byte }
 import ./sections { Centroid, Section, Source, View }
 import ./tally { Detail, Exposed, Sums, Tally }
 
-// Counts per second, with one standard error. That's infinite if only the mean was worked out.
-pub data Intensity { mean: F64, noise: F64 }
+// In counts per second. If only the mean was worked out, the noise is infinite and the rest is 0.
+pub data Intensity {
+  mean: F64,
+  noise: F64,             // One standard error.
+  background: F64 = 0.0,  // How much was subtracted from the mean.
+}
 
 // A bin that has no pixels, or wasn't gathered, has no intensity.
 pub data Bin { pixels: Int, intensity: Intensity? }
@@ -199,18 +203,17 @@ fn bin_of(totals: Tally, detail: Detail) -> Bin {
     == (totals.pixels != 0 and not (totals.intensity.is_finite() and totals.variance.is_finite()))
   claim if succeeds { is_mean_of(result, totals.sums()) }
 
-  Tally { intensity: sum, variance, squares, pixels } = totals
+  Tally { intensity: sum, variance, squares, background, pixels } = totals
   if pixels == 0 { return Bin { pixels: 0, intensity: none } }
   if not (sum.is_finite() and variance.is_finite()) { fail Overflow {} }
 
   count = F64(pixels)
   mean = sum / count
-  scatter = if count > 1.0 { (squares - sum * mean) / (count - 1.0) } else { 0.0 }
-  noise = if detail is :full {
-    (max(variance / count, scatter) / count).sqrt()
-  } else {
-    F64.infinity()
+  if detail is not :full {
+    return Bin { pixels, intensity: Intensity { mean, noise: F64.infinity() } }
   }
 
-  Bin { pixels, intensity: Intensity { mean, noise } }
+  scatter = if count > 1.0 { (squares - sum * mean) / (count - 1.0) } else { 0.0 }
+  noise = (max(variance / count, scatter) / count).sqrt()
+  Bin { pixels, intensity: Intensity { mean, noise, background: background / count } }
 }

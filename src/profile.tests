@@ -217,7 +217,10 @@ test "a bin with less detail has the same mean, or one that's above the bound" (
       :full => expect found[index] == bin and offsets[index] == expected.offsets[index]
       :mean => expect found[index] == Bin {
         pixels: bin.pixels,
-        intensity: bin.intensity.map(exact => Intensity { ..exact, noise: F64.infinity() }),
+        intensity: bin.intensity.map(exact => Intensity {
+          mean: exact.mean,
+          noise: F64.infinity(),
+        }),
       }
       :bounded => {
         expect found[index].intensity is none

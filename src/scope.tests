@@ -13,7 +13,8 @@ fn with_only(details: [Detail], take whole: Profile) -> Profile {
   for index, edit bin in whole.bins {
     match details[index] {
       :skipped | :bounded => bin = Bin { pixels: 0, intensity: none }
-      :mean => if edit bin.intensity is some(intensity) { intensity.noise = F64.infinity() }
+      :mean => bin.intensity =
+        bin.intensity.map(full => Intensity { mean: full.mean, noise: F64.infinity() })
       :full => {}
     }
   }

@@ -7,14 +7,22 @@ import ./bands { Band, Place, Row, lanes, slot_count, spare_slot }
 import ./correction { Scales }
 import ./pixel_type { PixelType }
 
-// The sums of some pixels' intensities, variances and squared intensities, and their count.
-pub data Tally { intensity: F64 = 0.0, variance: F64 = 0.0, squares: F64 = 0.0, pixels: Int = 0 }
+// The sums of some pixels' intensities, variances, squared intensities and subtracted backgrounds,
+// and their count.
+pub data Tally {
+  intensity: F64 = 0.0,
+  variance: F64 = 0.0,
+  squares: F64 = 0.0,
+  background: F64 = 0.0,
+  pixels: Int = 0,
+}
 
 inline fn Tally.plus(self, other: Tally) -> Tally {
   Tally {
     intensity: @intensity + other.intensity,
     variance: @variance + other.variance,
     squares: @squares + other.squares,
+    background: @background + other.background,
     pixels: @pixels + other.pixels,
   }
 }
@@ -137,7 +145,7 @@ inline fn sum_rows(
   claim identical(result.sums(), exposed.rows_total(rows, has_noise))
 
   var sums = [0.0; lanes], variances = [0.0; lanes], squares = [0.0; lanes]
-  var pixels = [u32(0); lanes]
+  var backgrounds = [0.0; lanes], pixels = [u32(0); lanes]
   for index, row in rows {
     invariant every k in 0..lanes {
       identical(
@@ -148,13 +156,16 @@ inline fn sum_rows(
 
     rows.prefetch(index + rows_ahead)
     var bits = [u32(0); lanes], intensity = [F32(0); lanes], variance = [F32(0); lanes]
+    var background = [F32(0); lanes]
     for k in 0..lanes { bits[k] = bits_in(slots, kind, row.slots[k]) }
     for k in 0..lanes {
       (count, is_flagged) = (kind.count(bits[k]), kind.is_flagged(bits[k]))
       corrected = correction.intensity(count, row.backgrounds[k], row.weights[k], scales)
       spread = correction.variance(count, row.backgrounds[k], row.weights[k], scales)
+      subtracted = correction.subtracted(row.backgrounds[k], row.weights[k], scales)
       intensity[k] = if is_flagged { 0.0 } else { corrected }
       variance[k] = if is_flagged { 0.0 } else { spread }
+      background[k] = if is_flagged { 0.0 } else { subtracted }
       pixels[k] = if is_flagged { pixels[k] } else { pixels[k] +% 1 }
     }
 
@@ -162,6 +173,7 @@ inline fn sum_rows(
       sums[k] += F64(intensity[k])
       variances[k] += F64(variance[k])
       squares[k] = F64(intensity[k]).mul_add(F64(intensity[k]), squares[k])
+      backgrounds[k] += F64(background[k])
     }
   }
 
@@ -178,6 +190,7 @@ inline fn sum_rows(
     intensity: total(sums),
     variance: total(variances),
     squares: total(squares),
+    background: total(backgrounds),
     pixels: counted,
   }
 }
@@ -223,5 +236,6 @@ simd fn add_strays(
 inline fn terms_of(stray: Place, count: F32, scales: Scales) -> Tally {
   intensity = F64(correction.intensity(count, stray.background, stray.weight, scales))
   variance = F64(correction.variance(count, stray.background, stray.weight, scales))
-  Tally { intensity, variance, squares: intensity * intensity, pixels: 1 }
+  background = F64(correction.subtracted(stray.background, stray.weight, scales))
+  Tally { intensity, variance, squares: intensity * intensity, background, pixels: 1 }
 }

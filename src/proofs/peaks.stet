@@ -44,7 +44,7 @@ spec fn agree_near(a: Probe, b: Probe, bin: Int) -> Bool {
       identical(a.profile.mean(near), b.profile.mean(near))
     })
     and every near in start - width..start + 2 * width {
-      identical(a.profile.noise(near), b.profile.noise(near))
+      identical(a.profile.bins.get(near), b.profile.bins.get(near))
         and identical(a.profile.offsets.get(near), b.profile.offsets.get(near))
     }
 }
@@ -77,6 +77,7 @@ proof fn probes_judge_alike(upper: Probe, lower: Probe, search: Search, q: F64, 
   noises_agree(upper, lower, bin)
   summits_agree(upper, lower, bin)
   sampling_errors_agree(upper, lower, bin)
+  holders_agree(upper, lower, bin)
   strengths_follow_the_floor(upper, lower, bin)
 }
 
@@ -106,11 +107,7 @@ proof fn noises_agree(a: Probe, b: Probe, bin: Int) {
 
 proof fn sums_agree(term: Term, a: Profile, b: Profile, start: Int, count: Int) {
   require every bin in start..start + count {
-    if term is :mean {
-      identical(a.mean(bin), b.mean(bin))
-    } else {
-      identical(a.noise(bin), b.noise(bin))
-    }
+    identical(term_at(term, a, bin), term_at(term, b, bin))
   }
 
   claim identical(sum_of(term, a, start, count), sum_of(term, b, start, count))
@@ -135,6 +132,21 @@ proof fn sampling_errors_agree(a: Probe, b: Probe, bin: Int) {
   claim identical(a.sampling_error_at(bin), b.sampling_error_at(bin))
 
   means_agree(a, b, bin)
+}
+
+proof fn holders_agree(a: Probe, b: Probe, bin: Int) {
+  require agree_near(a, b, bin)
+
+  claim every transmission: F64, threshold: F64 {
+    a.stands_out_with(transmission, bin, threshold)
+      == b.stands_out_with(transmission, bin, threshold)
+  }
+
+  means_agree(a, b, bin)
+  width = a.windows.bins
+  sums_agree(:background, a.profile, b.profile, a.start_of(bin - width), width)
+  sums_agree(:background, a.profile, b.profile, a.start_of(bin), width)
+  sums_agree(:background, a.profile, b.profile, a.start_of(bin + width), width)
 }
 
 proof fn strengths_follow_the_floor(upper: Probe, lower: Probe, bin: Int) {

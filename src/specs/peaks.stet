@@ -22,7 +22,8 @@ spec fn Probe.best_ring(self, search: Search, q: F64, end: Int) -> Peak? {
   if best is some(other) and other.strength >= ring.strength { best } else { ring }
 }
 
-// A ring is a summit that's within the tolerance of q, and stands above the noise.
+// A ring is a summit that's within the tolerance of q, and stands above the noise. It has to do
+// that with 0.5 and 1.1 times the background subtracted, too.
 spec fn Probe.ring_at(self, search: Search, q: F64, bin: Int) -> Peak? {
   opaque
 
@@ -30,7 +31,28 @@ spec fn Probe.ring_at(self, search: Search, q: F64, bin: Int) -> Peak? {
   peak = try @peak_at(bin)
   threshold = search.signal_to_noise * peak.noise
   error = try @sampling_error_at(bin)
-  if peak.strength > threshold and peak.strength > threshold + error { peak } else { none }
+  if not (peak.strength > threshold and peak.strength > threshold + error) { return none }
+  if @stands_out_with(0.5, bin, threshold) and @stands_out_with(1.1, bin, threshold) {
+    peak
+  } else {
+    none
+  }
+}
+
+spec fn Probe.stands_out_with(self, transmission: F64, bin: Int, threshold: F64) -> Bool {
+  opaque
+
+  below = @mean_with(transmission, bin - @windows.bins) else return false
+  middle = @mean_with(transmission, bin) else return false
+  above = @mean_with(transmission, bin + @windows.bins) else return false
+  error = @sampling_error_of(below, above, bin) else return false
+  @strength_of(below, middle, above, 0.0) > threshold + error
+}
+
+// A window's mean, if just this much of the background had been subtracted.
+spec fn Probe.mean_with(self, transmission: F64, bin: Int) -> F64? {
+  background = try sum_of(:background, @profile, @start_of(bin), @windows.bins)
+  (try @mean_at(bin)) + (1.0 - transmission) * (background / F64(@windows.bins))
 }
 
 // Whether a ring could be judged everywhere within the tolerance of q.
@@ -58,8 +80,14 @@ spec fn Probe.can_measure(self, term: Term, bin: Int) -> Bool {
 }
 
 spec fn is_measured(term: Term, profile: Profile, start: Int, count: Int) -> Bool {
-  every bin in start..start + count {
-    if term is :mean { profile.mean(bin) is not none } else { profile.noise(bin) is not none }
+  every bin in start..start + count { term_at(term, profile, bin) is not none }
+}
+
+spec fn term_at(term: Term, profile: Profile, bin: Int) -> F64? {
+  match term {
+    :mean => profile.mean(bin)
+    :background => profile.background(bin)
+    :variance => (try profile.noise(bin)) * (try profile.noise(bin))
   }
 }
 
@@ -83,8 +111,13 @@ spec fn Probe.strength_at(self, floor: F64, bin: Int) -> F64? {
 
   claim (result is not none) == @can_measure(:mean, bin)
 
-  outer = (try @mean_at(bin - @windows.bins) + try @mean_at(bin + @windows.bins)) / 2.0
-  (try @mean_at(bin) - outer - @windows.halo_bulge * (outer - floor)) / @windows.unit_rise
+  (below, above) = (try @mean_at(bin - @windows.bins), try @mean_at(bin + @windows.bins))
+  @strength_of(below, try @mean_at(bin), above, floor)
+}
+
+spec fn Probe.strength_of(self, below: F64, middle: F64, above: F64, floor: F64) -> F64 {
+  outer = (below + above) / 2.0
+  (middle - outer - @windows.halo_bulge * (outer - floor)) / @windows.unit_rise
 }
 
 spec fn Probe.noise_at(self, bin: Int) -> F64? {
@@ -99,7 +132,11 @@ spec fn Probe.noise_at(self, bin: Int) -> F64? {
 spec fn Probe.sampling_error_at(self, bin: Int) -> F64? {
   opaque
 
-  (below, above) = (try @mean_at(bin - @windows.bins), try @mean_at(bin + @windows.bins))
+  if not @can_measure(:mean, bin) { return none }
+  @sampling_error_of(try @mean_at(bin - @windows.bins), try @mean_at(bin + @windows.bins), bin)
+}
+
+spec fn Probe.sampling_error_of(self, below: F64, above: F64, bin: Int) -> F64? {
   offsets =
     try @profile.offsets.slice(@start_of(bin) - @windows.bins, @start_of(bin) + 2 * @windows.bins)
   slope = (above - below).abs() / (2.0 * F64(@windows.bins) - 1.0)
@@ -121,10 +158,7 @@ spec fn sum_of(term: Term, profile: Profile, start: Int, count: Int) -> F64? {
   claim (result is not none) == is_measured(term, profile, start, count)
 
   if count <= 0 { return 0.0 }
-  before = try sum_of(term, profile, start, count - 1)
-  if term is :mean { return before + try profile.mean(start + count - 1) }
-  noise = try profile.noise(start + count - 1)
-  before + noise * noise
+  (try sum_of(term, profile, start, count - 1)) + try term_at(term, profile, start + count - 1)
 }
 
 // Whether it's the lowest of 0 and the means of these bins.
@@ -135,12 +169,13 @@ spec fn is_floor(floor: F64, profile: Profile, start: Int, end: Int) -> Bool {
   }
 }
 
-// Whether two profiles have the same means, noises and offsets, as far as each is in reach.
+// Whether two profiles have the same means, whole bins and offsets, as far as each is in reach.
 pub spec fn agree(a: Profile, b: Profile, within: Reach) -> Bool {
   identical(a.axis, b.axis)
     and (every bin in within.means.start..within.means.end { identical(a.mean(bin), b.mean(bin)) })
     and every bin in within.noises.start..within.noises.end {
-      identical(a.noise(bin), b.noise(bin)) and identical(a.offsets.get(bin), b.offsets.get(bin))
+      identical(a.bins.get(bin), b.bins.get(bin))
+        and identical(a.offsets.get(bin), b.offsets.get(bin))
     }
 }
 

@@ -61,6 +61,10 @@ spec fn are_inside(spans: [Span], image: [u8], kind: PixelType) -> Bool {
 
 pub spec fn Profile.mean(self, bin: Int) -> F64? { (try @bins.get(bin)).intensity?.mean }
 
+pub spec fn Profile.background(self, bin: Int) -> F64? {
+  (try @bins.get(bin)).intensity?.background
+}
+
 // A ring's noise can only come from bins with at least two pixels.
 pub spec fn Profile.noise(self, bin: Int) -> F64? {
   found = try @bins.get(bin)
