@@ -1,6 +1,7 @@
 // These tests run the real main on a simulated machine.
 import csv
 import json
+import math { tau }
 import random
 import server/scenarios { CommandResult, run_command, write_file }
 import ./butter { Gaussian, halo }
@@ -414,5 +415,60 @@ test "form II is still named beside the holder's ring" with scenarios {
       "       0      -",
       "      10      II     100.0%  ####################  II appeared",
     ]
+  })
+}
+
+const rings_i = "I,4.19,main\nI,3.70,required\n"
+const rings_iv = "IV,4.35,main\nIV,4.15,required\nIV,3.97,optional\nIV,3.81,optional\n"
+const rings_v = "V,4.58,main\nV,3.98,required\nV,3.87,required\nV,3.75,required\nV,3.67,optional\n"
+
+// Each ring is given as its spacing, and its area beside that of a main ring.
+fn crystals(share: F64, rings: [(F64, F64)]) -> List<Gaussian> {
+  rings.map(((spacing, area)) => Gaussian { q: tau / spacing, area: 250.0 * share * area })
+}
+
+fn some_i(share: F64) -> List<Gaussian> { crystals(share, [(4.19, 1.0), (3.70, 0.5)]) }
+
+fn some_ii(share: F64) -> List<Gaussian> { crystals(share, [(4.24, 1.0)]) }
+
+fn some_iv(share: F64) -> List<Gaussian> {
+  crystals(share, [(4.35, 1.0), (4.15, 0.9), (3.97, 0.17), (3.81, 0.17)])
+}
+
+fn partly_set(rings: List<Gaussian>) -> List<Int> {
+  snapshot(8400.0, rings + [Gaussian { ..halo, area: 300.0 }])
+}
+
+test "form I is hidden while form II covers its main ring, and disappears later" with scenarios {
+  scenarios.run(main, autostart: false, () => {
+    images = [some_i(1.0), some_i(0.4) + some_ii(0.6), some_ii(1.0)].map(rings => partly_set(rings))
+    references = "{rings_i}{rings_ii}{rings_iv}"
+    expect small_timeline(references, images) == [
+      "time (s)  °C  forms   share                        changes",
+      "       0      I      100.0%  ####################  I appeared",
+      "      10      II     100.0%  ####################  I hidden, II appeared",
+      "      20      II     100.0%  ####################  I disappeared",
+    ]
+
+    expect small_timeline(references, images, as_csv: true)[3] == "10,,1.tif,hidden,I,,,"
+  })
+}
+
+test "form IV is hidden while form I covers its second ring" with scenarios {
+  scenarios.run(main, autostart: false, () => {
+    images = [partly_set(some_i(0.55) + some_iv(0.45)), partly_set(some_iv(1.0))]
+    expect small_timeline("{rings_i}{rings_ii}{rings_iv}", images) == [
+      "time (s)  °C  forms   share                        changes",
+      "       0      I      100.0%  ####################  I appeared, IV hidden",
+      "      10      IV     100.0%  ####################  I disappeared, IV appeared",
+    ]
+  })
+}
+
+test "a form isn't hidden if nothing covers its missing rings" with scenarios {
+  scenarios.run(main, autostart: false, () => {
+    image = partly_set(some_ii(1.0) + crystals(0.5, [(4.58, 1.0)]))
+    expect small_timeline("{rings_i}{rings_ii}{rings_v}", [image])[1..]
+      == ["       0      II     100.0%  ####################  II appeared"]
   })
 }
