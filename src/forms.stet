@@ -38,6 +38,12 @@ pub fn identify(profile: Profile, forms: [Form], search: Search) -> Findings {
     identical(result.verdicts[index], verdict_on(profile, form, search))
   }
 
+  claim every index, form in forms {
+    if result.verdicts[index] is :absent {
+      not is_covered(profile, form, forms, result.verdicts, search)
+    }
+  }
+
   claim is_grouped(result.groups, forms, result.verdicts, search)
   claim every group in result.groups { is_indivisible(group, forms, result.verdicts, search) }
   claim every group in result.groups { has_its_main_rings(group, result.verdicts) }

@@ -1,4 +1,5 @@
 import math { tau }
+import random
 import ./butter { Gaussian, halo, profile_of }
 
 fn form(name: Str, spacings: [F64]) -> Form {
@@ -97,6 +98,24 @@ test "a hidden ring leaves a form unmeasured, unless another of its rings is mis
   butter.mask_bin(edit profile, tau / 3.87)
   expect identify(profile, cocoa, butter.search).verdicts
     == [:absent, :absent, :absent, :absent, :unmeasured, :absent]
+}
+
+test "a form with a ring in plain sight isn't absent, wherever a stronger one's lie" (seed: u32) {
+  var rng = random.new(seed)
+  theirs = [1.2, 1.4, 1.6].map(q => q + 0.01 * rng.float())
+  strong = Form { name: "A", main: theirs[0], required: [theirs[1]], optional: [theirs[2]] }
+
+  // Any of its rings may be the clear one, and the others are up to two widths from the first
+  // form's.
+  var own = theirs.map(q => q + 0.08 * (rng.float() - 0.5))
+  own[rng.below(3)] = 1.8
+  rng.shuffle(edit own)
+  weak = Form { name: "B", main: own[0], required: copy own[1..] }
+
+  area = 0.1 + 2.0 * rng.float()
+  rings = theirs.map(q => Gaussian { q, area: 10.0 }) + own.map(q => Gaussian { q, area })
+  expect findings_in(rings, [strong, weak]).verdicts is [:named(_), verdict]
+    and verdict is not :absent
 }
 
 // With only six places for a ring, far apart, forms often share one.

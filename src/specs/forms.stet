@@ -14,6 +14,32 @@ pub spec fn verdict_on(profile: Profile, form: Form, search: Search) -> Verdict 
   if lacks_a_ring { :absent } else { :unmeasured }
 }
 
+// The form shows a ring that no named form accounts for, and they could cover each that it lacks.
+pub spec fn is_covered(
+  profile: Profile,
+  form: Form,
+  forms: [Form],
+  verdicts: [Verdict],
+  search: Search,
+) -> Bool {
+  (any q in [form.main] + form.required {
+    peaks.sighting(profile, search, q) is :seen(_)
+      and not is_by_a_named_form(q, 2.0 * search.tolerance(), forms, verdicts)
+  })
+    and every q in [form.main] + form.required {
+      if peaks.sighting(profile, search, q) is :missing {
+        is_by_a_named_form(q, 2.0 * search.ring_width, forms, verdicts)
+      }
+    }
+}
+
+spec fn is_by_a_named_form(q: F64, reach: F64, forms: [Form], verdicts: [Verdict]) -> Bool {
+  any index, form in forms {
+    verdicts.get(index) is some(:named(_))
+      and any ring in [form.main] + form.required + form.optional { (ring - q).abs() <= reach }
+  }
+}
+
 // A form is in a group exactly if it's named, it's never in two, and its group has each named form
 // that it can't be separated from.
 spec fn is_grouped(groups: [Group], forms: [Form], verdicts: [Verdict], search: Search) -> Bool {
