@@ -1,11 +1,7 @@
 # Notes
 
 ## Open questions
-SPEC.md is a brief, so these were decided without the owner. The first four can mislead a user.
-- **Is a form absent if another's ring hides one of its own?** It's taken to be, under rule 2, so rule 3
-  is kept only for forms that are named. With the demo's files, 40% I and 60% II reads "II 100%", and
-  55% I and 45% IV reads "I 100%". Grouping the hidden form, or calling it unmeasured, would do that to
-  pure samples too: form I would always bring II with it.
+SPEC.md is a brief, so these were decided without the owner. The first three can mislead a user.
 - **Is a form absent if noise hides its ring?** It's taken to be. One stray count of 100,000 on a ring
   of form V makes it disappear for that image. Dropping such a pixel would break rule 1, and calling
   the form unmeasured needs a limit on the noise.
@@ -30,12 +26,13 @@ SPEC.md is a brief, so these were decided without the owner. The first four can 
 ## Rules that must always hold
 1. Every unmasked pixel in range enters exactly one profile bin, and no other pixel enters any.
 2. A form is named only when all its required rings stand above the noise.
-3. Forms that can't be separated are reported together, and no ring's strength is counted twice.
+3. Named forms that can't be separated are reported together, and no ring's strength is counted twice.
 4. Corrected intensities match the plain version within tolerance.
 5. Melted butter or a blank image is never reported as crystals, however long the exposure, with
    anywhere from 0.5 to 1.1 times the background that the exposures give.
 6. A damaged or mismatched input is refused by name, and never gives part of a timeline.
 7. A timeline, or its refusal, is the one that each image's whole profile would give.
+8. A form never appears or disappears in an image in which it's hidden or unmeasured.
 
 ## Other rules
 - A pixel is flagged if it's negative in int32, the largest value in uint16 or uint32, or not finite in
@@ -55,12 +52,13 @@ SPEC.md is a brief, so these were decided without the owner. The first four can 
   same noise, as with the background in full. That background is of just the pixels that the image counts.
 - Two rings overlap if they're within 1.5 ring widths, or twice the tolerance if that's more. Two
   main rings also overlap, and count once, if the middle windows in which they're found share a bin.
-- A form that's named in the first image "appeared" there. An image in which a form is unmeasured
-  doesn't change whether it's held to be present.
+- A form that's named in the first image "appeared" there. An image in which a form is hidden or
+  unmeasured doesn't change whether it's held to be present.
+- A form can be hidden though one of its rings is unmeasured, wherever that ring is.
 - A form that isn't named joins no group, so anything that it adds to another's main ring counts as
   that form's strength.
-- In the CSV timeline, `status` is `appeared`, `disappeared` or `unmeasured` for a form, `present` for a
-  group, and `none` for an image with no named form.
+- In the CSV timeline, `status` is `appeared`, `disappeared`, `hidden` or `unmeasured` for a form,
+  `present` for a group, and `none` for an image with no named form.
 - A series' times may repeat but not go back. Its images are inside its folder, and no link may lead out.
 - The images, the mask and the background all have the same size, and a TIFF file holds just one image.
 - A TIFF is damaged if its pixels overlap each other, its header or its directory. It has no checksum,

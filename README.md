@@ -67,13 +67,20 @@ in 1/Å, and a width is the full width at half height.
   isn't a share by mass.
 - **II/III** means any or all of those forms. One's main ring overlaps a ring of the other, so they
   have one strength between them.
+- **Hidden** means that a form may be there, with a ring covered by a named form's. Going by the
+  references, and counting every ring of the named forms, optional ones too:
+  - one of its required rings is seen, more than twice `ring_tolerance` from all of theirs, and
+  - each of its required rings that's missing is at most two `ring_width`s from one of theirs.
+
+  It isn't named, and neither appears nor disappears there. The shares leave it out, so "II 100%, I
+  hidden" may be 40% form I. A form with one ring, such as II, can never be shown as hidden.
 - **Unmeasured** means that a required ring is out of range, or by a bin with fewer than two pixels.
   The form may or may not be there. If every form is unmeasured, check the geometry, or use fewer bins.
 - Too large a `ring_width` lets a form match another's rings.
 - **Disappeared** means that a required ring is no longer seen, and the form may still be there. A ring
   can be missed:
-  - within two widths of a stronger one. Within one width, that needn't be much stronger, so a mixture
-    of I with II or IV often reads as just one of them.
+  - within two widths of a stronger one, which needn't be much stronger within one width. The form is
+    only shown as hidden if it has another ring in the clear, and the stronger ring's form is named.
   - on a ring of the holder's, or within two widths of one. If the image has just the background that
     the exposures give, it needs about a tenth of that ring's strength on it, and a quarter beside it.
     With half the background, it needs about 0.6 on it.
@@ -115,18 +122,19 @@ the plain formula in F64, measured against the sizes of the corrected sample and
   where that's only tested.
 - The rounding of the sum, a bin's noise and how much background it had are only tested.
 
-**Rings (2).** A ring is seen exactly when some place within the tolerance of its reference has enough
+**Rings (2, 8).** A ring is seen exactly when some place within the tolerance of its reference has enough
 pixels all around it, is a summit, and has a strength above `signal_to_noise` times its noise, plus the
 allowance for off-center pixels in NOTES.md, and still has with 0.5 and 1.1 times the background. The
-strongest such place is taken. A form is named exactly when all its required rings are seen. It appears
-and disappears as its verdicts change, passing over the images that didn't measure it.
+strongest such place is taken. A form is named exactly when all its required rings are seen. It's hidden
+exactly when one is missing and the two conditions above hold. It appears and disappears as its verdicts
+change, and never in an image in which it's hidden or unmeasured.
 - Where a probe is centered, which bins set its floor, how far off center their pixels are, and that
   its strength is the ring's area, are only tested.
 
 **Groups (3).** Each named form is in exactly one group, and no other form is in any. Two are in the
 same group exactly when a chain of overlapping named forms joins them. A group counts its members' main
 rings and no others, and no bin is under the top of two rings that are counted, in one group or two.
-- A form that's hidden by another's ring isn't named, so it isn't reported with that form.
+- A hidden form isn't named, so it's in no group.
 - The top is half a `ring_width` wide. A ring that's much wider, and has two summits, can count as two.
 
 **The bins that a timeline leaves out (7).** A pixel that isn't checked for overflow can't overflow,

@@ -15,6 +15,7 @@ pub data Form {
 pub type Verdict =
   | named(Peak)  // It has the form's main ring.
   | absent
+  | hidden      // It has a ring in the clear, and a named form's could cover each that's missing.
   | unmeasured  // No required ring is missing, but one couldn't be looked for.
 
 // Named forms that can't be separated, by their positions in the references. Any or all of them may
@@ -35,7 +36,7 @@ pub fn identify(profile: Profile, forms: [Form], search: Search) -> Findings {
   }
 
   claim every index, form in forms {
-    identical(result.verdicts[index], verdict_on(profile, form, search))
+    identical(result.verdicts[index], verdict_among(profile, form, forms, result.verdicts, search))
   }
 
   claim every index, form in forms {
@@ -49,7 +50,15 @@ pub fn identify(profile: Profile, forms: [Form], search: Search) -> Findings {
   claim every group in result.groups { has_its_main_rings(group, result.verdicts) }
   claim counts_no_ring_twice(result.groups)
 
-  verdicts = forms.map(form => judge(profile, form, search))
+  alone = forms.map(form => judge(profile, form, search))
+  verdicts = List.filled_by(forms.size, index => {
+    if alone[index] is :absent and could_be_hidden(profile, forms[index], forms, alone, search) {
+      Verdict.hidden
+    } else {
+      alone[index]
+    }
+  })
+
   Findings { groups: group_forms(forms, verdicts, search), verdicts }
 }
 
@@ -90,6 +99,7 @@ pub fn Findings.share(self, group: Group) -> F64 {
   group.strength() / @groups.sum(other => other.strength())
 }
 
+// Judges a form by its own rings, so it's never hidden.
 pub fn judge(profile: Profile, form: Form, search: Search) -> Verdict {
   claim (result is :named(_)) == has_required_rings(profile, form, search)
   claim identical(result, verdict_on(profile, form, search))
@@ -106,6 +116,37 @@ fn verdict(main: Sighting, required: [Sighting]) -> Verdict {
   if main is :missing or required.any(ring => ring is :missing) { return :absent }
   if main is :seen(peak) and required.all(ring => ring is :seen(_)) { return :named(peak) }
   :unmeasured
+}
+
+// The verdicts say which of the forms are named.
+pub fn could_be_hidden(
+  profile: Profile,
+  form: Form,
+  forms: [Form],
+  verdicts: [Verdict],
+  search: Search,
+) -> Bool {
+  claim result == is_covered(profile, form, forms, verdicts, search)
+
+  rings = [form.main] + form.required
+  rings.all(q => {
+    is_near_a_named_ring(q, 2.0 * search.ring_width, forms, verdicts)
+      or peaks.find_ring(profile, search, q) is not :missing
+  })
+    and rings.any(q => {
+      not is_near_a_named_ring(q, 2.0 * search.tolerance(), forms, verdicts)
+        and peaks.find_ring(profile, search, q) is :seen(_)
+    })
+}
+
+fn is_near_a_named_ring(q: F64, reach: F64, forms: [Form], verdicts: [Verdict]) -> Bool {
+  claim result == is_by_a_named_form(q, reach, forms, verdicts)
+
+  for index, form in forms {
+    if verdicts[index] is :named(_) and form.scatters_near(q, reach) { return true }
+  }
+
+  false
 }
 
 // Rings that are closer than this change each other's strength by about a tenth or more, or could

@@ -93,7 +93,7 @@ test "an optional ring needn't be seen, but joins its form to one whose main rin
   expect names_in([a, b], forms) == ["A/B"]
 }
 
-test "a hidden ring leaves a form unmeasured, unless another of its rings is missing" {
+test "a masked ring leaves a form unmeasured, unless another of its rings is missing" {
   var profile = profile_of(rings_of("V", 3.0))
   butter.mask_bin(edit profile, tau / 3.87)
   expect identify(profile, cocoa, butter.search).verdicts
@@ -116,6 +116,42 @@ test "a form with a ring in plain sight isn't absent, wherever a stronger one's 
   rings = theirs.map(q => Gaussian { q, area: 10.0 }) + own.map(q => Gaussian { q, area })
   expect findings_in(rings, [strong, weak]).verdicts is [:named(_), verdict]
     and verdict is not :absent
+}
+
+// B's main ring isn't there and its second is, beside a form whose optional ring isn't there
+// either.
+fn verdict_beside_a(missing: F64, seen: F64) -> Verdict {
+  forms = [
+    Form { name: "B", main: missing, required: [seen] },
+    Form { name: "A", main: 1.2, optional: [1.6] },
+  ]
+
+  findings = findings_in([Gaussian { q: 1.2, area: 1.0 }, Gaussian { q: seen, area: 1.0 }], forms)
+  expect findings.groups is [group] and group.forms == [1] and findings.share(group) == 1.0
+  findings.verdicts[0]
+}
+
+// Two widths are 0.04, and twice the tolerance is 0.02.
+test verdict_beside_a {
+  1.239, 1.8  => :hidden
+  1.241, 1.8  => :absent
+  1.561, 1.8  => :hidden
+  1.559, 1.8  => :absent
+  1.23, 1.621 => :hidden
+  1.23, 1.619 => :absent
+}
+
+test "a form isn't hidden by one that isn't named, and an unmeasured ring needn't be covered" {
+  covered = Form { name: "B", main: 1.23, required: [1.8, 2.5] }
+  rings: List<Gaussian> = [Gaussian { q: 1.2, area: 1.0 }, Gaussian { q: 1.8, area: 1.0 }]
+  cover = Form { name: "A", main: 1.2 }
+  expect findings_in(rings, [covered, cover]).verdicts[0] == :hidden
+  unnamed = Form { ..cover, required: [each(1.5, 2.5)] }
+  expect findings_in(rings, [covered, unnamed]).verdicts[0] == :absent
+}
+
+test "no pure form hides another" {
+  expect not findings_in(rings_of(each(cocoa).name, 3.0)).verdicts.has(:hidden)
 }
 
 // With only six places for a ring, far apart, forms often share one.

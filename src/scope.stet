@@ -2,7 +2,7 @@
 // answer: an image that one can't settle is taken again with the next.
 part specs/scope, proofs/scope
 
-import ./forms { Findings, Form }
+import ./forms { Findings, Form, Verdict }
 import ./geometry { Axis, BinRange }
 import ./peaks { Reach, Search }
 import ./profile { Intensity, Profile }
@@ -76,7 +76,10 @@ pub fn settle(
         and stands_for(old profile, whole, details, lowest)
         and suffice(details, whole.axis, references, search) {
       every index, form in references {
-        identical(findings.verdicts.get(index), some(forms.verdict_on(whole, form, search)))
+        identical(
+          findings.verdicts.get(index),
+          some(forms.verdict_among(whole, form, references, findings.verdicts, search)),
+        )
       }
     }
   }
@@ -84,19 +87,31 @@ pub fn settle(
   spec gathered = profile
   at_best = forms.identify(profile, references, search)
   if lowest >= 0.0 {
-    proof verdicts_are_between(gathered, gathered, details, lowest, references, search)
+    proof verdicts_are_between(
+      gathered, gathered, details, lowest, references, at_best.verdicts, search,
+    )
     return at_best
   }
 
   sink(edit profile, details, lowest)
   for index, verdict in at_best.verdicts {
-    invariant every form in references[..index] { is_settled(gathered, profile, form, search) }
+    invariant every done in references[..index] {
+      is_settled(gathered, profile, done, references, at_best.verdicts, search)
+    }
 
-    if verdict is :absent { continue }
-    if forms.judge(profile, references[index], search) != verdict { return none }
+    form = references[index]
+    still_holds = match verdict {
+      :absent => true
+      :hidden => forms.could_be_hidden(profile, form, references, at_best.verdicts, search)
+      :named(_) | :unmeasured => forms.judge(profile, form, search) == verdict
+    }
+
+    if not still_holds { return none }
   }
 
-  proof verdicts_are_between(gathered, profile, details, lowest, references, search)
+  proof verdicts_are_between(
+    gathered, profile, details, lowest, references, at_best.verdicts, search,
+  )
   at_best
 }
 

@@ -62,6 +62,19 @@ test "a ring that a dip in the bounded bins could hide isn't settled without the
     == forms.identify(level, references, search)
 }
 
+test "a hidden form isn't settled if a dip in the bounded bins could take its clear ring" {
+  references = [Form { name: "II", main: 1.3 }, Form { name: "I", main: 1.32, required: [1.6] }]
+  search = butter.search
+  rings: List<Gaussian> = [Gaussian { q: 1.3, area: 4.0 }, Gaussian { q: 1.6, area: 0.03 }]
+  level = butter.profile_of(rings)
+  dipping = butter.profile_of(rings + [Gaussian { q: 1.8, area: -5.0 }])
+  expect forms.identify(level, references, search).verdicts[1] is :hidden
+  expect forms.identify(dipping, references, search).verdicts[1] is :absent
+  expect Scope.main_rings.findings(dipping, -250.0, references, search) is none
+  expect Scope.main_rings.findings(level, -10.0, references, search)
+    == forms.identify(level, references, search)
+}
+
 test "a dip in the bounded bins can't move a ring's summit across the edge of its tolerance" {
   references = [Form { name: "V", main: 1.9, required: [each(1.49, 1.51)] }]
   main_ring = butter.profile_of([Gaussian { q: 1.9, area: 4.0 }])

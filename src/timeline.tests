@@ -17,5 +17,8 @@ test history {
   [:absent, named, :absent, :absent, named] => ". appeared disappeared . appeared"
   [named, :unmeasured, named]               => "appeared unmeasured ."
   [named, :unmeasured, :absent]             => "appeared unmeasured disappeared"
+  [named, :hidden, named]                   => "appeared hidden ."
+  [named, :hidden, :hidden, :absent]        => "appeared hidden hidden disappeared"
+  [:hidden, :absent, :hidden, named]        => "hidden . hidden appeared"
   [:unmeasured, :absent]                    => "unmeasured ."
 }

@@ -21,9 +21,21 @@ spec fn is_worst_case(worst: Profile, part: Profile, details: [Detail], lowest: 
   is_sunk(worst, part, details, lowest) or (lowest >= 0.0 and identical(worst, part))
 }
 
-spec fn is_settled(best: Profile, worst: Profile, form: Form, search: Search) -> Bool {
-  at_best = forms.verdict_on(best, form, search)
-  at_best is :absent or forms.verdict_on(worst, form, search) == at_best
+spec fn is_settled(
+  best: Profile,
+  worst: Profile,
+  form: Form,
+  references: [Form],
+  verdicts: [Verdict],
+  search: Search,
+) -> Bool {
+  at_best = forms.verdict_among(best, form, references, verdicts, search)
+  at_worst = forms.verdict_on(worst, form, search)
+  match at_best {
+    :absent => true
+    :hidden => forms.is_covered(worst, form, references, verdicts, search)
+    :named(_) | :unmeasured => identical(at_worst, at_best) or at_worst == at_best
+  }
 }
 
 proof fn verdicts_are_between(
@@ -32,20 +44,24 @@ proof fn verdicts_are_between(
   details: [Detail],
   lowest: F64,
   references: [Form],
+  verdicts: [Verdict],
   search: Search,
 ) {
   require search.suits(part.axis), is_worst_case(worst, part, details, lowest)
-  require every form in references { is_settled(part, worst, form, search) }
+  require every form in references { is_settled(part, worst, form, references, verdicts, search) }
 
   claim every whole: Profile {
     every form in references {
       if stands_for(part, whole, details, lowest)
           and suffice_for(details, whole.axis, form, search) {
-        identical(forms.verdict_on(part, form, search), forms.verdict_on(whole, form, search))
+        identical(
+          forms.verdict_among(part, form, references, verdicts, search),
+          forms.verdict_among(whole, form, references, verdicts, search),
+        )
       }
     }
   } by {
-    verdict_is_between(part, whole, worst, details, lowest, form, search)
+    verdict_is_between(part, whole, worst, details, lowest, form, references, verdicts, search)
   }
 }
 
@@ -56,13 +72,18 @@ proof fn verdict_is_between(
   details: [Detail],
   lowest: F64,
   form: Form,
+  references: [Form],
+  verdicts: [Verdict],
   search: Search,
 ) {
   require search.suits(part.axis), suffice_for(details, whole.axis, form, search)
   require stands_for(part, whole, details, lowest), is_worst_case(worst, part, details, lowest)
-  require is_settled(part, worst, form, search)
+  require is_settled(part, worst, form, references, verdicts, search)
 
-  claim identical(forms.verdict_on(part, form, search), forms.verdict_on(whole, form, search))
+  claim identical(
+    forms.verdict_among(part, form, references, verdicts, search),
+    forms.verdict_among(whole, form, references, verdicts, search),
+  )
 
   sighting_is_between(part, whole, worst, details, lowest, search, form.main)
   prove every q in form.required { is_between(part, whole, worst, search, q) } by {

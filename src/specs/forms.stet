@@ -6,12 +6,29 @@ spec fn has_required_rings(profile: Profile, form: Form, search: Search) -> Bool
     and every q in form.required { peaks.sighting(profile, search, q) is :seen(_) }
 }
 
+// Going by its own rings.
 pub spec fn verdict_on(profile: Profile, form: Form, search: Search) -> Verdict {
   main = peaks.sighting(profile, search, form.main)
   if main is :seen(peak) and has_required_rings(profile, form, search) { return :named(peak) }
   lacks_a_ring = main is :missing
     or any q in form.required { peaks.sighting(profile, search, q) is :missing }
   if lacks_a_ring { :absent } else { :unmeasured }
+}
+
+// Beside the forms that these verdicts name.
+pub spec fn verdict_among(
+  profile: Profile,
+  form: Form,
+  forms: [Form],
+  verdicts: [Verdict],
+  search: Search,
+) -> Verdict {
+  alone = verdict_on(profile, form, search)
+  if alone is :absent and is_covered(profile, form, forms, verdicts, search) {
+    :hidden
+  } else {
+    alone
+  }
 }
 
 // The form shows a ring that no named form accounts for, and they could cover each that it lacks.
@@ -22,6 +39,8 @@ pub spec fn is_covered(
   verdicts: [Verdict],
   search: Search,
 ) -> Bool {
+  opaque
+
   (any q in [form.main] + form.required {
     peaks.sighting(profile, search, q) is :seen(_)
       and not is_by_a_named_form(q, 2.0 * search.tolerance(), forms, verdicts)
