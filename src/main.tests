@@ -472,3 +472,20 @@ test "a form isn't hidden if nothing covers its missing rings" with scenarios {
       == ["       0      II     100.0%  ####################  II appeared"]
   })
 }
+
+test "a cosmic ray on one of form V's rings leaves it unmeasured" with scenarios {
+  scenarios.run(main, autostart: false, () => {
+    rings = [(4.58, 1.0), (3.98, 0.33), (3.87, 0.23), (3.75, 0.23), (3.67, 0.17)]
+    clean = partly_set(crystals(0.8, rings))
+    var struck = clean
+    expect plain.q(small, 59, 1).is_near(tau / 3.98, 0.002)
+    struck[small_width + 59] += each(20_000, 100_000)
+    expect small_timeline(rings_v, [clean, struck, clean, partly_set([])]) == [
+      "time (s)  °C  forms   share                        changes",
+      "       0      V      100.0%  ####################  V appeared",
+      "      10      -                                    V unmeasured",
+      "      20      V      100.0%  ####################",
+      "      30      -                                    V disappeared",
+    ]
+  })
+}
