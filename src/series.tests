@@ -98,20 +98,23 @@ fn mean_counts(parts: [Gaussian], placement: Geometry, rows: Size, seconds: F64)
   })
 }
 
-// Looks for a form of one ring everywhere.
+const everywhere = List.filled_by(38, index => 1.13 + 0.02 * F64(index))
+
+// Looks for a form of one ring at each of the places.
 fn findings_in(
   counts: [F64],
   placement: Geometry,
   bins: Size,
   seconds: Positive,
   background: Exposure? = none,
+  places: [F64] = everywhere,
 ) -> Findings {
   write_image("image.tif", counts, :float32)
   exposure = Exposure { image: "image.tif", seconds }
   axis = Axis { q_min: 1.1, q_max: 1.9, bins }
   setup = Setup { geometry: placement, profile: axis, search: butter.search }
   instrument = Instrument { setup, first_image: exposure.image, mask: none, background }
-  references = List.filled_by(38, index => Form { name: "", main: 1.13 + 0.02 * F64(index) })
+  references = places.map(main => Form { name: "", main })
   identify(instrument, [exposure], references)[0]
 }
 
@@ -201,7 +204,18 @@ test "no one faulty pixel makes a ring of the melt, however few share its bin" (
 }
 
 fn with_counting_noise(edit rng: random.Rng, means: [F64]) -> List<F64> {
-  means.map(mean => mean + mean.sqrt() * rng.normal())
+  means.map(mean => {
+    if not (mean < 30.0) { return mean + mean.sqrt() * rng.normal() }
+
+    // Photons arrive at random, and so a few are counted one by one.
+    var photons = 0.0, waited = -(1.0 - rng.float()).ln()
+    while waited < mean {
+      photons += 1.0
+      waited -= (1.0 - rng.float()).ln()
+    }
+
+    photons
+  })
 }
 
 fn background_of(counts: [F64], seconds: Positive) -> Exposure {
@@ -268,4 +282,45 @@ test "a strong ring by the holder's keeps its strength, and so does a faint one 
 
 fn ring_near(q: F64, findings: Findings) -> Peak? {
   findings.groups.flat_map(group => group.rings).first_where(ring => ring.q.is_near(q, 0.01))
+}
+
+test "no one stray pixel makes a clear ring go missing, wherever it falls" (seed: u32) {
+  var rng = random.new(seed)
+  placement = Geometry { ..strip, beam_y_pixels: -100.0 * rng.float() }
+  (rows, bins) = (rng.between(4, 16), rng.between(125, 260))
+  seconds = 10.0.powi(rng.between(1, 7))
+  ring = Gaussian { q: 1.3 + 0.4 * rng.float(), area: 5.0 + 20.0 * rng.float() }
+  var counts =
+    with_counting_noise(edit rng, mean_counts([butter.halo, ring], placement, rows, seconds))
+  :named(peak) = findings_in(counts, placement, bins, seconds, places: [ring.q]).verdicts[0]
+    else panic("the ring is strong enough")
+
+  // A weaker ring can be drowned by a stray that's too small to swamp the noise.
+  least = if peak.strength > 30.0 * peak.noise { 1.0 } else { 100.0 }
+  (row, q) = (rng.below(rows), ring.q + 0.02 * rng.normal())
+  columns = List.filled_by(width, column => (plain.q(placement, column, row) - q).abs())
+  column = columns.find_min_by(distance => distance) else panic("there are columns")
+  counts[row * width + column] *= least * 10.0.pow(5.0 * rng.float().powi(2))
+  expect findings_in(counts, placement, bins, seconds, places: [ring.q]).verdicts[0] is not :absent
+}
+
+test "with no stray pixel, no exposure leaves a ring unmeasured, even beside another" (seed: u32) {
+  var rng = random.new(seed)
+  placement = Geometry { ..strip, beam_y_pixels: -100.0 * rng.float().powi(3) }
+  var parts = List.filled_by(rng.below(4), _ => Gaussian {
+    q: 1.2 + 0.6 * rng.float(),
+    area: 100.0 * rng.float().powi(2),
+  })
+
+  parts.push(Gaussian { ..butter.halo, area: 100.0 * F64(rng.below(2)) })
+
+  // The rings may be brighter toward some rows.
+  (seconds, unevenness) = (10.0.powi(rng.between(-5, 9)), rng.float().powi(8))
+  var means = mean_counts(parts, placement, rng.between(3, 12), seconds)
+  for pixel, edit mean in means { mean *= 1.0 + unevenness * F64(pixel / width) }
+
+  counts = with_counting_noise(edit rng, means)
+  findings =
+    findings_in(counts, placement, rng.between(125, 260), seconds, places: everywhere[4..34])
+  expect not findings.verdicts.has(:unmeasured)
 }
