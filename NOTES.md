@@ -1,10 +1,7 @@
 # Notes
 
 ## Open questions
-SPEC.md is a brief, so these were decided without the owner. The first three can mislead a user.
-- **Is a form absent if noise hides its ring?** It's taken to be. One stray count of 100,000 on a ring
-  of form V makes it disappear for that image. Dropping such a pixel would break rule 1, and calling
-  the form unmeasured needs a limit on the noise.
+SPEC.md is a brief, so these were decided without the owner. The first two can mislead a user.
 - **Are all the forms' rings equally wide?** They're taken to be. One that's twice `ring_width` reads
   as a sixth of its area, and its share is low to match. The alternative is a width for each form.
 - **What shape is the melt's halo?** Rule 5 takes it to be made of Gaussians. The top of a Lorentzian
@@ -44,6 +41,9 @@ SPEC.md is a brief, so these were decided without the owner. The first three can
 - A pixel's center decides its bin. A bin has its lower edge and not its upper one. There can be up to
   65,535 bins.
 - A bin's noise is the larger of its counting noise and what its pixels' scatter shows.
+- A bin's usual noise is its noise, but no more than the largest of its counting noise and what two other
+  scatters would give it: that of the pixels in either bin beside it, and a quarter of the difference
+  between those two bins' means. A stray swamps a ring if it does so at any place within the tolerance.
 - The allowance for off-center pixels is about the profile's slope, times twice the furthest that a
   nearby bin's counted pixels could be from its center on average. Pixels that only the image flags are
   taken to have been at the bin's edge. It's negligible unless the detector is narrow, or the image

@@ -74,8 +74,14 @@ in 1/Å, and a width is the full width at half height.
 
   It isn't named, and neither appears nor disappears there. The shares leave it out, so "II 100%, I
   hidden" may be 40% form I. A form with one ring, such as II, can never be shown as hidden.
-- **Unmeasured** means that a required ring is out of range, or by a bin with fewer than two pixels.
-  The form may or may not be there. If every form is unmeasured, check the geometry, or use fewer bins.
+- **Unmeasured** means that a required ring is out of range, is by a bin with fewer than two pixels, or
+  isn't seen where a stray pixel, such as a cosmic ray, swamps the noise. The form may or may not be
+  there, and neither appears nor disappears. If every form is unmeasured, check the geometry, or use
+  fewer bins.
+  - A stray **swamps** the noise by which a ring is judged if it makes that more than 3 times the usual.
+    That's what it would be if no bin's pixels scattered more than counting, the profile's slope or the
+    bins on either side explain. The pixel stays in its bin, so mask one that's in every image or in
+    the background.
 - Too large a `ring_width` lets a form match another's rings.
 - **Disappeared** means that a required ring is no longer seen, and the form may still be there. A ring
   can be missed:
@@ -83,15 +89,17 @@ in 1/Å, and a width is the full width at half height.
     only shown as hidden if it has another ring in the clear, and the stronger ring's form is named.
   - on a ring of the holder's, or within two widths of one. If the image has just the background that
     the exposures give, it needs about a tenth of that ring's strength on it, and a quarter beside it.
-    With half the background, it needs about 0.6 on it.
-  - if a hot pixel or a cosmic ray is on it.
+    With half the background, it needs about 0.6 on it. A ring that's sharper than `ring_width` counts
+    for more than its area.
+  - by a stray pixel that's too small to swamp the noise, if the ring is under about 25 standard errors,
+    or by two like strays in neighboring bins, which pass for an uneven ring.
   - if it's under about 1% of the intensity beneath it, counting half of the background, with the demo's
     widths, at any exposure.
   - if it rises less than the slope beneath it does in one bin, where the detector is only a few pixels
     across, or the image flags much of it and `--mask` doesn't.
 
 ## Speed
-The timeline of an hour's run, which is 3,600 int32 images of 1475 by 1679 pixels, takes about 1.7
+The timeline of an hour's run, which is 3,600 int32 images of 1475 by 1679 pixels, takes about 1.8
 seconds and 18 MB on four cores with AVX-512, from the file cache. To time it:
 
     python3 bench/cooling_run.py tmp/hour
@@ -125,9 +133,11 @@ the plain formula in F64, measured against the sizes of the corrected sample and
 **Rings (2, 8).** A ring is seen exactly when some place within the tolerance of its reference has enough
 pixels all around it, is a summit, and has a strength above `signal_to_noise` times its noise, plus the
 allowance for off-center pixels in NOTES.md, and still has with 0.5 and 1.1 times the background. The
-strongest such place is taken. A form is named exactly when all its required rings are seen. It's hidden
-exactly when one is missing and the two conditions above hold. It appears and disappears as its verdicts
-change, and never in an image in which it's hidden or unmeasured.
+strongest such place is taken. A ring that isn't seen is missing exactly when it's in range, and every
+place within the tolerance has enough pixels and at most 3 times its usual noise. A form is named
+exactly when all its required rings are seen. It's hidden exactly when one is missing and the two
+conditions above hold. It appears and disappears as its verdicts change, and never in an image in which
+it's hidden or unmeasured.
 - Where a probe is centered, which bins set its floor, how far off center their pixels are, and that
   its strength is the ring's area, are only tested.
 
@@ -154,6 +164,8 @@ if an image was refused. No file can make the TIFF reader panic.
 - **The melt (5).** Its halo, its noise, a single faulty pixel and what's left of the holder aren't
   rings. That's tried on generated Gaussian melts and holders, on narrow detectors and with flagged
   pixels, with exposures of up to 10⁹ s, or 10⁷ s with a holder.
+- **Stray pixels.** One doesn't make a clear ring go missing, and an image without one has no ring
+  unmeasured. That's tried on generated images, from a few photons to exposures of 10⁹ s.
 - Reading the tables and the setup, and the output's numbers and layout.
 
 All the test images are simulated. None came from a real detector.

@@ -56,7 +56,7 @@ pub fn any_search(edit rng: random.Rng) -> Search {
 }
 
 // It has noise, dips from too much background, and sometimes a holder with rings of its own,
-// lopsided bins, an empty one or one with a lone pixel.
+// stray pixels, lopsided bins, an empty one or one with a lone pixel.
 pub fn any_profile(edit rng: random.Rng, rings: [F64]) -> Profile {
   var parts = rings.map(q => Gaussian { q, area: 0.05 * (2.0 * rng.normal()).exp() })
   parts.push(Gaussian { ..halo, area: 30.0 * rng.float() })
@@ -72,6 +72,13 @@ pub fn any_profile(edit rng: random.Rng, rings: [F64]) -> Profile {
       if edit bin.intensity is some(measured) {
         measured.background = intensity(holder, axis.center(index))
       }
+    }
+  }
+
+  for _ in 0..rng.below(10) {
+    if edit profile.bins[rng.below(axis.bins)].intensity is some(struck) {
+      struck.noise *= (4.0 * rng.float()).exp()
+      struck.counting_noise = struck.noise * rng.float().powi(4)
     }
   }
 

@@ -49,7 +49,9 @@ fn Sums.bin(self) -> Bin {
   mean = @intensity / count
   scatter = if @pixels > 1 { (@squares - @intensity * mean) / (count - 1.0) } else { 0.0 }
   noise = (max(@variance / count, scatter) / count).sqrt()
-  Bin { pixels: @pixels, intensity: Intensity { mean, noise, background: @background / count } }
+  counting_noise = (@variance / count / count).sqrt()
+  intensity = Intensity { mean, noise, counting_noise, background: @background / count }
+  Bin { pixels: @pixels, intensity }
 }
 
 pub fn agree(found: [Bin], expected: [Bin]) -> Bool {
@@ -65,6 +67,7 @@ pub fn agree(found: [Bin], expected: [Bin]) -> Bool {
       return false
     }
 
+    if not a.counting_noise.is_near(b.counting_noise, tolerance) { return false }
     if not a.background.is_near(b.background, 1e-12 * b.background.abs()) { return false }
   }
 

@@ -200,7 +200,7 @@ test "the melt has no forms, with a long exposure or a hot pixel on form II's ri
     write_image("run/hot.tif", hot)
     write_image("run/long.tif", photograph(holder + [halo], 1e6))
     write_series("hot.tif,0,5\nlong.tif,10,1e6")
-    expect story(timeline_rows()) == ["0 none ", "10 none "]
+    expect story(timeline_rows()) == ["0 unmeasured II", "0 none ", "10 none "]
   })
 }
 

@@ -7,7 +7,7 @@ part specs/peaks, proofs/peaks
 
 import json { Json }
 import ./geometry { Axis, BinRange, Positive }
-import ./profile { Bin, Profile }
+import ./profile { Bin, Intensity, Profile }
 
 // Widths are in 1/Å, and are measured at half height.
 pub data Search is Json {
@@ -33,7 +33,7 @@ pub data Peak { q: F64, top: BinRange, strength: F64, noise: F64 } where top.sta
 pub type Sighting =
   | seen(Peak)
   | missing
-  | unmeasured  // Part of where the ring could be is out of range, or has too few pixels.
+  | unmeasured  // Part of where it could be is out of range, has too few pixels or is swamped.
 
 pub fn find_ring(profile: Profile, search: Search, q: F64) -> Sighting {
   require search.suits(profile.axis)
@@ -79,7 +79,8 @@ pub fn find_ring(profile: Profile, search: Search, q: F64) -> Sighting {
     identical(best, probe.best_ring(search, q, end))
   }
 
-  if best is some(peak) { :seen(peak) } else if is_covered { :missing } else { :unmeasured }
+  if best is some(peak) { return :seen(peak) }
+  if is_covered and not probe.is_swamped_near(search, q) { :missing } else { :unmeasured }
 }
 
 // The bins that `find_ring` may read. A range can run past the ends of the axis.
@@ -100,7 +101,7 @@ pub fn reach(axis: Axis, search: Search, q: F64) -> Reach {
   Reach {
     floor: axis.bins_near(q, search.halo_width),
     means: BinRange { start: start - width, end: end + width },
-    noises: BinRange { start, end },
+    noises: BinRange { start: start - 1, end: end + 1 },
   }
 }
 
@@ -122,6 +123,7 @@ pub proof fn depends_only_on_its_reach(high: Profile, low: Profile, search: Sear
 
   best_rings_agree(upper, lower, search, q, high.axis.bins)
   prove upper.covers(search, q) == lower.covers(search, q)
+  prove upper.meets_a_stray(search, q) == lower.meets_a_stray(search, q)
 }
 
 // The bins at which a probe is within the tolerance of q.
@@ -254,7 +256,7 @@ fn Probe.at(self, bin: Int) -> Peak? {
 
   start = window_start(@windows.bins, bin)
   top = BinRange { start, end: start + @windows.bins }
-  Peak { q: @q(bin), top, strength: try @strength(bin), noise: try @noise(bin) }
+  Peak { q: @q(bin), top, strength: try @strength(bin), noise: try @noise(bin, :variance) }
 }
 
 fn Probe.strength(self, bin: Int) -> F64? { @strength_above(@floor, bin) }
@@ -265,13 +267,50 @@ fn Probe.strength_above(self, floor: F64, bin: Int) -> F64? {
   @windows.strength(try @levels(bin, :mean), floor)
 }
 
-fn Probe.noise(self, bin: Int) -> F64? {
-  claim identical(result, @noise_at(bin))
+inline fn Probe.noise(self, bin: Int, term: Term) -> F64? {
+  claim identical(result, @noise_at(term, bin))
 
-  below = try @window_noise(bin - @windows.bins)
-  middle = try @window_noise(bin)
-  above = try @window_noise(bin + @windows.bins)
+  below = try @window_noise(bin - @windows.bins, term)
+  middle = try @window_noise(bin, term)
+  above = try @window_noise(bin + @windows.bins, term)
   middle.hypot((1.0 + @windows.halo_bulge) * below.hypot(above) / 2.0) / @windows.unit_rise
+}
+
+// A stray pixel swamps a probe if it makes the noise more than this many times the usual.
+const swamping_ratio = 3.0
+
+fn Probe.is_swamped_near(self, search: Search, q: F64) -> Bool {
+  require @windows.bins == search.window_bins(@profile.axis)
+
+  claim result == @meets_a_stray(search, q)
+
+  bins = tried_bins(@profile.axis, search, q)
+  for bin in bins.start..bins.end {
+    if (@q(bin) - q).abs() <= search.tolerance()
+        and @noise(bin, :variance) is some(noise)
+        and @noise(bin, :usual_variance) is some(usual)
+        and noise > swamping_ratio * usual {
+      return true
+    }
+  }
+
+  false
+}
+
+// The variance of a bin's mean, without any scatter that only a stray pixel explains. Counting
+// explains the scatter in a short exposure. In a long one it comes from the profile's slope or an
+// uneven ring, which show in the bins on either side, as a stray doesn't.
+fn usual_variance(before: Bin, bin: Bin, after: Bin) -> F64? {
+  (below, own, above) = (try before.intensity, try bin.intensity, try after.intensity)
+  beside = max(
+    below.noise * below.noise * F64(before.pixels),
+    above.noise * above.noise * F64(after.pixels),
+  )
+
+  // Two pixels at a bin's edges are each this far from their mean.
+  half_step = (above.mean - below.mean) / 4.0
+  expected = max(beside, half_step * half_step) / F64(bin.pixels)
+  min(own.noise * own.noise, max(own.counting_noise * own.counting_noise, expected))
 }
 
 fn Probe.sampling_error(self, bin: Int) -> F64? {
@@ -332,21 +371,23 @@ inline fn Probe.window_mean(self, bin: Int, term: Term) -> F64? {
   sum / F64(@windows.bins)
 }
 
-fn Probe.window_noise(self, bin: Int) -> F64? {
-  variance = try @window_sum(bin, :variance)
+inline fn Probe.window_noise(self, bin: Int, term: Term) -> F64? {
+  variance = try @window_sum(bin, term)
   variance.sqrt() / F64(@windows.bins)
 }
 
-type Term = mean | background | variance
+type Term = mean | background | variance | usual_variance
 
 // Only the scatter of a bin's pixels shows that one is hot or dead, so a lone pixel's variance
 // isn't known.
-inline fn Term.of(self, bin: Bin) -> F64? {
+inline fn Term.of(self, bins: [Bin], index: Int) -> F64? {
+  bin = try bins.get(index)
   intensity = try bin.intensity
   match self {
     :mean => intensity.mean
     :background => intensity.background
     :variance => if bin.pixels < 2 { none } else { intensity.noise * intensity.noise }
+    :usual_variance => usual_variance(try bins.get(index - 1), bin, try bins.get(index + 1))
   }
 }
 
@@ -355,7 +396,7 @@ inline fn Probe.window_sum(self, bin: Int, term: Term) -> F64? {
 
   start = window_start(@windows.bins, bin)
   var sum = 0.0
-  for index in start..start + @windows.bins { sum += try term.of(try @profile.bins.get(index)) }
+  for index in start..start + @windows.bins { sum += try term.of(@profile.bins, index) }
 
   sum
 }

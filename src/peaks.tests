@@ -67,6 +67,25 @@ test "a ring is unmeasured by a bin with one pixel, and seen by one with two" {
   expect find(profile, 1.501) is :seen(_)
 }
 
+// The other bins' noise is 0.1.
+fn with_stray(take profile: Profile, q: F64, noise: F64) -> Profile {
+  edit bin = profile.bins[butter.axis.bin_of(q)]
+  if edit bin.intensity is some(intensity) { intensity.noise = noise }
+  profile
+}
+
+test "a ring is unmeasured where a stray just triples the noise, and missing just below that" {
+  // A probe has the variance of about 7.5 bins, so one in its middle has to add that of 60 more.
+  expect find(with_stray(profile_of([]), 1.501, 0.77), 1.501) == :missing
+  expect find(with_stray(profile_of([]), 1.501, 0.79), 1.501) == :unmeasured
+}
+
+test "a stray doesn't matter to a ring that's far from it, or that's seen in spite of it" {
+  expect find(with_stray(profile_of([halo]), 1.56, 1e4), 1.501) == :missing
+  ring = Gaussian { q: 1.501, area: 100.0 }
+  expect find(with_stray(profile_of([ring]), 1.501, 100.0), 1.501) is :seen(_)
+}
+
 test "a ring is found exactly as the plain search finds it" (seed: u32) {
   var rng = random.new(seed)
   rings = List.filled_by(8, _ => 0.95 + 0.001 * F64(rng.below(1100)))

@@ -7,6 +7,7 @@ pub fn find_ring(profile: Profile, search: Search, q: F64) -> Sighting {
   probe = Probe(profile, search, q)
   tolerance = search.tolerance()
   extremes = [0.5, 1.1].map(transmission => with_transmission(profile, transmission))
+  calm = without_strays(profile)
   var is_covered = profile.axis.q_min <= q < profile.axis.q_max
   var best: Peak? = none
   for bin in 0..profile.bins.size {
@@ -22,6 +23,10 @@ pub fn find_ring(profile: Profile, search: Search, q: F64) -> Sighting {
     ) {
       is_covered = false
       continue
+    }
+
+    if Probe { ..probe, profile: calm }.at(bin) is some(usual) and peak.noise > 3.0 * usual.noise {
+      is_covered = false
     }
 
     if not (peak.strength > search.signal_to_noise * peak.noise) { continue }
@@ -52,6 +57,24 @@ fn with_transmission(take profile: Profile, transmission: F64) -> Profile {
   }
 
   profile
+}
+
+// Cuts each bin's noise to the most that counting, the slope or a neighbor's scatter explains.
+fn without_strays(profile: Profile) -> Profile {
+  var calm = profile
+  for index in 1..profile.bins.size - 1 {
+    [before, bin, after] = profile.bins[index - 1..index + 2] else panic("there are three")
+    (some(below), some(own), some(above)) =
+      (before.intensity, bin.intensity, after.intensity) else continue
+    scatter = max(below.noise * F64(before.pixels).sqrt(), above.noise * F64(after.pixels).sqrt())
+    explained = max(scatter, (above.mean - below.mean).abs() / 4.0) / F64(bin.pixels).sqrt()
+    calm.bins[index].intensity = Intensity {
+      ..own,
+      noise: min(own.noise, max(own.counting_noise, explained)),
+    }
+  }
+
+  calm
 }
 
 type Probe { profile: read Profile, window_bins: Size, halo_bulge: F64, floor: F64, unit_rise: F64 }

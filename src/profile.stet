@@ -11,8 +11,9 @@ import ./tally { Detail, Exposed, Sums, Tally }
 // In counts per second. If only the mean was worked out, the noise is infinite and the rest is 0.
 pub data Intensity {
   mean: F64,
-  noise: F64,             // One standard error.
-  background: F64 = 0.0,  // How much was subtracted from the mean.
+  noise: F64,                 // One standard error.
+  counting_noise: F64 = 0.0,  // What the noise would be, but for the pixels' scatter.
+  background: F64 = 0.0,      // How much was subtracted from the mean.
 }
 
 // A bin that has no pixels, or wasn't gathered, has no intensity.
@@ -215,5 +216,7 @@ fn bin_of(totals: Tally, detail: Detail) -> Bin {
 
   scatter = if count > 1.0 { (squares - sum * mean) / (count - 1.0) } else { 0.0 }
   noise = (max(variance / count, scatter) / count).sqrt()
-  Bin { pixels, intensity: Intensity { mean, noise, background: background / count } }
+  counting_noise = variance.sqrt() / count
+  intensity = Intensity { mean, noise, counting_noise, background: background / count }
+  Bin { pixels, intensity }
 }

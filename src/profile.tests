@@ -65,16 +65,17 @@ fn bins_of(counts: [F32], exposure: Positive = 1.0) -> List<Bin> {
 
 test "even pixels have the noise of their count, and an empty bin has no intensity" {
   expect bins_of([100.0, 100.0, F32.nan(), 100.0, 100.0], exposure: 2.0) == [
-    Bin { pixels: 4, intensity: Intensity { mean: 50.0, noise: 2.5 } },
+    Bin { pixels: 4, intensity: Intensity { mean: 50.0, noise: 2.5, counting_noise: 2.5 } },
     Bin { pixels: 0, intensity: none },
   ]
 }
 
 test "a hot pixel adds as much noise as intensity" {
-  expect bins_of([0.0, 4000.0, 0.0, 0.0])[0].intensity == Intensity { mean: 1000.0, noise: 1000.0 }
+  expect bins_of([0.0, 4000.0, 0.0, 0.0])[0].intensity
+    == Intensity { mean: 1000.0, noise: 1000.0, counting_noise: 250.0.sqrt() }
 }
 
-expect bins_of([9.0])[0].intensity == Intensity { mean: 9.0, noise: 3.0 }
+expect bins_of([9.0])[0].intensity == Intensity { mean: 9.0, noise: 3.0, counting_noise: 3.0 }
 expect bins_of([3e38], exposure: 0.1) fails Overflow {}
 expect bins_of(List.filled(16, F32(3e38)), exposure: 0.1) fails Overflow {}
 

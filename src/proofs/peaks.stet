@@ -29,7 +29,10 @@ proof fn midpoints_rise(a: F64, b: F64, c: F64, d: F64, q: F64) {
 spec fn judge_alike(upper: Probe, lower: Probe, search: Search, q: F64, bin: Int) -> Bool {
   (on_upper, on_lower) = (upper.ring_at(search, q, bin), lower.ring_at(search, q, bin))
   upper.is_near(search, q, bin) == lower.is_near(search, q, bin)
-    and (if upper.is_near(search, q, bin) { upper.can_judge(bin) == lower.can_judge(bin) })
+    and (if upper.is_near(search, q, bin) {
+      upper.can_judge(bin) == lower.can_judge(bin)
+        and upper.is_swamped_at(bin) == lower.is_swamped_at(bin)
+    })
     and (if on_upper is none or identical(upper.floor, lower.floor) {
       identical(on_upper, on_lower)
     })
@@ -43,7 +46,7 @@ spec fn agree_near(a: Probe, b: Probe, bin: Int) -> Bool {
     and (every near in start - 2 * width..start + 3 * width {
       identical(a.profile.mean(near), b.profile.mean(near))
     })
-    and every near in start - width..start + 2 * width {
+    and every near in start - width - 1..start + 2 * width + 1 {
       identical(a.profile.bins.get(near), b.profile.bins.get(near))
         and identical(a.profile.offsets.get(near), b.profile.offsets.get(near))
     }
@@ -74,7 +77,8 @@ proof fn probes_judge_alike(upper: Probe, lower: Probe, search: Search, q: F64, 
 
   claim judge_alike(upper, lower, search, q, bin)
 
-  noises_agree(upper, lower, bin)
+  noises_agree(:variance, upper, lower, bin)
+  noises_agree(:usual_variance, upper, lower, bin)
   summits_agree(upper, lower, bin)
   sampling_errors_agree(upper, lower, bin)
   holders_agree(upper, lower, bin)
@@ -92,16 +96,16 @@ proof fn means_agree(a: Probe, b: Probe, bin: Int) {
   }
 }
 
-proof fn noises_agree(a: Probe, b: Probe, bin: Int) {
+proof fn noises_agree(term: Term, a: Probe, b: Probe, bin: Int) {
   require agree_near(a, b, bin)
 
-  claim identical(a.noise_at(bin), b.noise_at(bin))
+  claim identical(a.noise_at(term, bin), b.noise_at(term, bin))
 
   width = a.windows.bins
   prove every near in bin - width..=bin + width {
-    identical(a.error_at(near), b.error_at(near))
+    identical(a.error_at(term, near), b.error_at(term, near))
   } by {
-    sums_agree(:variance, a.profile, b.profile, a.start_of(near), width)
+    sums_agree(term, a.profile, b.profile, a.start_of(near), width)
   }
 }
 

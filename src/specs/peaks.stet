@@ -6,7 +6,11 @@ pub spec fn sighting(profile: Profile, search: Search, q: F64) -> Sighting {
 
   probe = Probe(profile, search, q)
   if probe.best_ring(search, q, profile.axis.bins) is some(peak) { return :seen(peak) }
-  if probe.covers(search, q) { :missing } else { :unmeasured }
+  if probe.covers(search, q) and not probe.meets_a_stray(search, q) {
+    :missing
+  } else {
+    :unmeasured
+  }
 }
 
 // Of the rings at the bins before `end`, the strongest, or the first of those that tie.
@@ -62,6 +66,16 @@ spec fn Probe.covers(self, search: Search, q: F64) -> Bool {
   }
 }
 
+spec fn Probe.meets_a_stray(self, search: Search, q: F64) -> Bool {
+  any bin in 0..@profile.axis.bins { @is_near(search, q, bin) and @is_swamped_at(bin) }
+}
+
+spec fn Probe.is_swamped_at(self, bin: Int) -> Bool {
+  @noise_at(:variance, bin) is some(noise)
+    and @noise_at(:usual_variance, bin) is some(usual)
+    and noise > 3.0 * usual
+}
+
 spec fn Probe.is_near(self, search: Search, q: F64, bin: Int) -> Bool {
   0 <= bin < @profile.axis.bins and (@q(bin) - q).abs() <= search.tolerance()
 }
@@ -88,7 +102,24 @@ spec fn term_at(term: Term, profile: Profile, bin: Int) -> F64? {
     :mean => profile.mean(bin)
     :background => profile.background(bin)
     :variance => (try profile.noise(bin)) * (try profile.noise(bin))
+    :usual_variance => usual_variance_at(profile, bin)
   }
+}
+
+// The bin's variance, but no more than the largest that counting, the slope or a neighbor explains.
+spec fn usual_variance_at(profile: Profile, bin: Int) -> F64? {
+  found = try profile.bins.get(bin)
+  Intensity { noise, counting_noise, .. } = try found.intensity
+  step = ((try profile.mean(bin + 1)) - (try profile.mean(bin - 1))) / 4.0
+  neighbors = max(try pixel_variance(profile, bin - 1), try pixel_variance(profile, bin + 1))
+  explained = max(counting_noise * counting_noise, max(neighbors, step * step) / F64(found.pixels))
+  min(noise * noise, explained)
+}
+
+spec fn pixel_variance(profile: Profile, bin: Int) -> F64? {
+  found = try profile.bins.get(bin)
+  noise = try found.intensity?.noise
+  noise * noise * F64(found.pixels)
 }
 
 spec fn Probe.has_summit_at(self, bin: Int) -> Bool {
@@ -103,7 +134,12 @@ spec fn Probe.peak_at(self, bin: Int) -> Peak? {
   require 0 <= bin < @profile.axis.bins
 
   top = BinRange { start: @start_of(bin), end: @start_of(bin) + @windows.bins }
-  Peak { q: @q(bin), top, strength: try @strength_at(@floor, bin), noise: try @noise_at(bin) }
+  Peak {
+    q: @q(bin),
+    top,
+    strength: try @strength_at(@floor, bin),
+    noise: try @noise_at(:variance, bin),
+  }
 }
 
 spec fn Probe.strength_at(self, floor: F64, bin: Int) -> F64? {
@@ -120,13 +156,13 @@ spec fn Probe.strength_of(self, below: F64, middle: F64, above: F64, floor: F64)
   (middle - outer - @windows.halo_bulge * (outer - floor)) / @windows.unit_rise
 }
 
-spec fn Probe.noise_at(self, bin: Int) -> F64? {
+spec fn Probe.noise_at(self, term: Term, bin: Int) -> F64? {
   opaque
 
-  claim (result is not none) == @can_measure(:variance, bin)
+  claim (result is not none) == @can_measure(term, bin)
 
-  outer = (try @error_at(bin - @windows.bins)).hypot(try @error_at(bin + @windows.bins))
-  (try @error_at(bin)).hypot((1.0 + @windows.halo_bulge) * outer / 2.0) / @windows.unit_rise
+  outer = (try @error_at(term, bin - @windows.bins)).hypot(try @error_at(term, bin + @windows.bins))
+  (try @error_at(term, bin)).hypot((1.0 + @windows.halo_bulge) * outer / 2.0) / @windows.unit_rise
 }
 
 spec fn Probe.sampling_error_at(self, bin: Int) -> F64? {
@@ -150,8 +186,8 @@ spec fn Probe.mean_at(self, bin: Int) -> F64? {
   (try sum_of(:mean, @profile, @start_of(bin), @windows.bins)) / F64(@windows.bins)
 }
 
-spec fn Probe.error_at(self, bin: Int) -> F64? {
-  (try sum_of(:variance, @profile, @start_of(bin), @windows.bins)).sqrt() / F64(@windows.bins)
+spec fn Probe.error_at(self, term: Term, bin: Int) -> F64? {
+  (try sum_of(term, @profile, @start_of(bin), @windows.bins)).sqrt() / F64(@windows.bins)
 }
 
 spec fn sum_of(term: Term, profile: Profile, start: Int, count: Int) -> F64? {
