@@ -1,30 +1,16 @@
 # Notes
 
 ## Open questions
-SPEC.md is a brief, so these were decided without the owner. The first two can mislead a user.
-- **Are all the forms' rings equally wide?** They're taken to be. One that's twice `ring_width` reads
-  as a sixth of its area, and its share is low to match. The alternative is a width for each form.
-- **What shape is the melt's halo?** Rule 5 takes it to be made of Gaussians. The top of a Lorentzian
-  under 1.2 times `halo_width` passes for a ring in a long exposure.
-- **Which image format?** Uncompressed grayscale TIFF, which most detectors' software can write.
-- **Is a pixel that the detector flagged "unmasked"?** It's taken as masked, since it holds no count.
-- **When can't two forms be separated?** When the ring that measures one's strength overlaps any
-  ring of the other.
-- **What is a relative strength?** A form's share of the summed areas of the named forms' main
-  rings. The references give only positions, so it can't be a share by mass.
-- **What tolerance?** One part in a million of a pixel's corrected sample and background together.
-- **Does a timeline have to work out bins that can't affect it?** It's taken not to. It leaves them
-  out for speed, under rule 7. The `profile` command works out every bin.
-- **On a narrow detector, is it worse to miss a faint ring or to see one in the melt?** The second is
-  taken to be, under rule 5. So a ring has to rise more than off-center pixels could lift the halo. And
-  it's unmeasured by a bin with only one pixel, which could be hot. On a detector with one row, a ring
-  then has to be at least six pixels wide.
+- **Can a form be hidden by one that's unmeasured?** It's taken not to be, since only named forms count.
+  So if I hides IV, a cosmic ray on I's ring at 3.70 Å gives "I unmeasured, IV disappeared". The
+  alternative is to call IV unmeasured there too.
 
 ## Rules that must always hold
 1. Every unmasked pixel in range enters exactly one profile bin, and no other pixel enters any.
 2. A form is named only when all its required rings stand above the noise.
 3. Named forms that can't be separated are reported together, and no ring's strength is counted twice.
-4. Corrected intensities match the plain version within tolerance.
+4. Corrected intensities match the plain version within tolerance, which is one part in a million of a
+   pixel's corrected sample and background together.
 5. Melted butter or a blank image is never reported as crystals, however long the exposure, with
    anywhere from 0.5 to 1.1 times the background that the exposures give.
 6. A damaged or mismatched input is refused by name, and never gives part of a timeline.
@@ -32,8 +18,16 @@ SPEC.md is a brief, so these were decided without the owner. The first two can m
 8. A form never appears or disappears in an image in which it's hidden or unmeasured.
 
 ## Other rules
+- Images are uncompressed grayscale TIFF.
+- For now, all the forms' rings are taken to be `ring_width` wide. One that's twice that reads as a sixth
+  of its area, and its share is low to match.
+- Rule 5 takes the melt's halo to be made of Gaussians. The top of a Lorentzian under 1.2 times
+  `halo_width` passes for a ring in a long exposure.
+- A form's relative strength is its share of the summed areas of the named forms' main rings.
+- A timeline leaves out the bins that can't affect it, and the `profile` command works out every bin.
 - A pixel is flagged if it's negative in int32, the largest value in uint16 or uint32, or not finite in
-  float32. One that's flagged in the mask or the background is left out of every image.
+  float32. It counts as masked. One that's flagged in the mask or the background is left out of every
+  image.
 - A pixel's corrected intensity is its counts per second, less the background's, scaled to the solid
   angle of a pixel that faces the sample at the beam's center. Polarization and absorption aren't
   corrected for.
@@ -46,10 +40,14 @@ SPEC.md is a brief, so these were decided without the owner. The first two can m
   between those two bins' means. A stray swamps a ring if it does so at any place within the tolerance.
 - The allowance for off-center pixels is about the profile's slope, times twice the furthest that a
   nearby bin's counted pixels could be from its center on average. Pixels that only the image flags are
-  taken to have been at the bin's edge. It's negligible unless the detector is narrow, or the image
-  flags much of a bin.
+  taken to have been at the bin's edge. A ring has to rise by that much more, since missing a faint one
+  is better than seeing one in the melt. It matters on ordinary detectors too: on one of 300 by 300
+  pixels, 3% of form V beside form II would be named without it, and is missed with it.
+- A ring is unmeasured by a bin with only one pixel, which could be hot. So on a detector with one row, a
+  ring has to be at least six pixels wide.
 - A ring that's tried with 0.5 and 1.1 times the background is tried at the same place, and against the
   same noise, as with the background in full. That background is of just the pixels that the image counts.
+- Two forms can't be separated if one's main ring overlaps any ring of the other.
 - Two rings overlap if they're within 1.5 ring widths, or twice the tolerance if that's more. Two
   main rings also overlap, and count once, if the middle windows in which they're found share a bin.
 - A form that's named in the first image "appeared" there. An image in which a form is hidden or

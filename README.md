@@ -95,8 +95,10 @@ in 1/Å, and a width is the full width at half height.
     or by two like strays in neighboring bins, which pass for an uneven ring.
   - if it's under about 1% of the intensity beneath it, counting half of the background, with the demo's
     widths, at any exposure.
-  - if it rises less than the slope beneath it does in one bin, where the detector is only a few pixels
-    across, or the image flags much of it and `--mask` doesn't.
+  - if it rises less than the allowance for pixels that are off their bin's center. That isn't negligible
+    on an ordinary detector: on one of 300 by 300 pixels, 3% of form V beside form II would be named
+    without it, and is missed with it. It's about what the slope beneath the ring rises in one bin, where
+    the detector is only a few pixels across, or the image flags much of it and `--mask` doesn't.
 
 ## Speed
 The timeline of an hour's run, which is 3,600 int32 images of 1475 by 1679 pixels, takes about 1.8
