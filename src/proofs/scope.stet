@@ -117,25 +117,8 @@ proof fn sighting_is_between(
     identical(peaks.sighting(part, search, q), peaks.sighting(whole, search, q))
   }
 
-  profiles_are_in_order(part, whole, worst, details, lowest, reach)
   peaks.depends_only_on_its_reach(part, whole, search, q)
 
   // The same argument leads on down to the worst case.
   peaks.depends_only_on_its_reach(whole, worst, search, q)
-}
-
-proof fn profiles_are_in_order(
-  part: Profile,
-  whole: Profile,
-  worst: Profile,
-  details: [Detail],
-  lowest: F64,
-  reach: Reach,
-) {
-  require stands_for(part, whole, details, lowest), is_worst_case(worst, part, details, lowest)
-  require span(details, reach, :bounded)
-
-  claim peaks.agree(part, whole, reach) and peaks.dips_no_lower(part, whole, reach.floor)
-  claim peaks.agree(whole, worst, reach) and peaks.dips_no_lower(whole, worst, reach.floor)
-  claim if span(details, reach, :mean) { peaks.dips_no_lower(whole, part, reach.floor) }
 }

@@ -66,6 +66,8 @@ proof fn intensity_is_between(
     worst.background * scales.background,
     pixel.background * scales.background,
   )
+
+  // The upper bound goes the same way.
   difference_rises(
     count * scales.sample,
     high * scales.sample,
