@@ -1,9 +1,9 @@
 # Notes
 
 ## Open questions
-- **Can a form be hidden by one that's unmeasured?** It's taken not to be, since only named forms count.
-  So if I hides IV, a cosmic ray on I's ring at 3.70 Å gives "I unmeasured, IV disappeared". The
-  alternative is to call IV unmeasured there too.
+- **With `--fit`, what is a form that can't be told from one that can't be named?** If III's second ring
+  is masked or too faint, its main ring may pass for II's. Rule 9 forbids naming II alone, and rule 2
+  forbids "II/III". So neither is named. II is taken to be unmeasured if III is, and otherwise absent.
 
 ## Rules that must always hold
 1. Every unmasked pixel in range enters exactly one profile bin, and no other pixel enters any.
@@ -16,10 +16,14 @@
 6. A damaged or mismatched input is refused by name, and never gives part of a timeline.
 7. A timeline, or its refusal, is the one that each image's whole profile would give.
 8. A form never appears or disappears in an image in which it's hidden or unmeasured.
+9. With `--fit` and true references, no form is named on rings that other patterns in the fit account
+   for, unless it's reported together with them. That includes an unmeasured form's pattern.
+10. With `--fit`, pure V never shows VI, even if each reference area and width is a tenth off.
+11. A pattern that's given to `--ignore` is never shown, and has no part in the shares.
 
 ## Other rules
 - Images are uncompressed grayscale TIFF.
-- For now, all the forms' rings are taken to be `ring_width` wide. One that's twice that reads as a sixth
+- Without `--fit`, all the forms' rings are taken to be `ring_width` wide. One that's twice that reads as a sixth
   of its area, and its share is low to match.
 - Rule 5 takes the melt's halo to be made of Gaussians. The top of a Lorentzian under 1.2 times
   `halo_width` passes for a ring in a long exposure.
@@ -47,14 +51,15 @@
   ring has to be at least six pixels wide.
 - A ring that's tried with 0.5 and 1.1 times the background is tried at the same place, and against the
   same noise, as with the background in full. That background is of just the pixels that the image counts.
-- Two forms can't be separated if one's main ring overlaps any ring of the other.
+- Without `--fit`, two forms can't be separated if one's main ring overlaps any ring of the other.
 - Two rings overlap if they're within 1.5 ring widths, or twice the tolerance if that's more. Two
   main rings also overlap, and count once, if the middle windows in which they're found share a bin.
 - A form that's named in the first image "appeared" there. An image in which a form is hidden or
   unmeasured doesn't change whether it's held to be present.
 - A form can be hidden though one of its rings is unmeasured, wherever that ring is.
-- A form that isn't named joins no group, so anything that it adds to another's main ring counts as
-  that form's strength.
+- An unmeasured form hides no other.
+- A form that isn't named joins no group. Without `--fit`, anything that it adds to another's main ring
+  counts as that form's strength.
 - In the CSV timeline, `status` is `appeared`, `disappeared`, `hidden` or `unmeasured` for a form,
   `present` for a group, and `none` for an image with no named form.
 - A series' times may repeat but not go back. Its images are inside its folder, and no link may lead out.
@@ -63,3 +68,17 @@
   so damage to the pixels themselves, or an offset that moves them onto spare bytes, isn't noticed.
 - If several images are bad, any one of them may be the one that's named.
 - The exit code is 1 for a bad input or lost output, and 2 for a bad command line.
+
+With `--fit`:
+- Each ring needs a positive `area`. Its `width` is `ring_width` if it's blank, and must be from 3 bins to
+  half of `halo_width`.
+- An image is some amount, never negative, of each pattern, over anything as smooth as the melt and 0.5 to
+  1.1 times the background. All its rings may be off by the same amount, up to the tolerance.
+- A ring is seen if it stands above the noise once the melt, the holder and the patterns outside its group
+  are taken away. It needs no summit.
+- Forms are reported together only if the fit can't tell them apart within the noise.
+- Any two of forms I to VI, from 25:75 to 75:25, get their shares within 2 points in a good exposure.
+- A missing ring is covered within two widths of a named form's, going by the wider of the two.
+- An ignored pattern that's present covers rings, and a form that can't be told from it is hidden.
+- `--ignore` without `--fit` is a bad command line. A name that isn't in the references is a bad input.
+- An image that the patterns don't explain says so after its other changes, and still has its forms.
