@@ -2,7 +2,9 @@
 import csv
 import math { tau }
 import ./forms { Form }
-import ./geometry { Positive }
+import ./geometry { Axis, Positive }
+import ./patterns { Pattern }
+import ./peaks { Search }
 
 pub data Invalid { reason: Text }
 
@@ -24,10 +26,7 @@ pub fn parse_forms(text: Str) -> List<Form> {
   var forms = List<Form>()
   for name, rings in decode<Ring>(text).group_by(ring => ring.form) {
     mains = positions(rings, :main)
-    if mains.size != 1 {
-      fail Invalid { reason: "form {name} needs one main ring, but has {mains.size}" }
-    }
-
+    check_main_rings(name, mains.size)
     (required, optional) = (positions(rings, :required), positions(rings, :optional))
     forms.push(Form { name, main: mains[0], required, optional })
   }
@@ -35,8 +34,61 @@ pub fn parse_forms(text: Str) -> List<Form> {
   forms
 }
 
+fn check_main_rings(name: Str, count: Size) {
+  if count != 1 {
+    fail Invalid { reason: "form {name} needs one main ring, but has {count}" }
+  }
+}
+
 fn positions(rings: [Ring], role: Role) -> List<F64> {
   rings.filter(ring => ring.role == role).map(ring => tau / ring.d_angstrom)
+}
+
+type Area = F64 where 0.0 < it < F64.infinity(), "must be a positive number"
+
+// The same row, with the columns that only a fit reads.
+data ShapedRing is csv.Csv {
+  form: FormName,
+  d_angstrom: Positive,
+  role: Role,
+  area: Area,
+  width: Positive?,
+}
+
+// Returns the patterns in the order that they're first mentioned.
+pub fn parse_patterns(text: Str, axis: Axis, search: Search) -> List<Pattern> {
+  var found = List<Pattern>()
+  for name, rows in decode<ShapedRing>(text, optional_columns: ["width"])
+      .group_by(row => row.form) {
+    for row in rows {
+      if row.width is some(width) and not can_be_fitted(width, axis, search) {
+        fail Invalid {
+          reason: "form {name} has a width of {width}, but it must be from 3 bins to half of halo_width",
+        }
+      }
+    }
+
+    mains = shapes(rows, :main, search)
+    check_main_rings(name, mains.size)
+    (required, optional) = (shapes(rows, :required, search), shapes(rows, :optional, search))
+    found.push(Pattern { name, main: mains[0], required, optional })
+  }
+
+  found
+}
+
+// Rounding mustn't turn down a width that's written as just three bins.
+fn can_be_fitted(width: F64, axis: Axis, search: Search) -> Bool {
+  width / axis.bin_width() >= 3.0 - 1e-9 and 2.0 * width <= search.halo_width
+}
+
+fn shapes(rows: [ShapedRing], role: Role, search: Search) -> List<patterns.Ring> {
+  largest = rows.map(row => row.area).max() else panic("a form has the row that named it")
+  rows.filter(row => row.role == role).map(row => patterns.Ring {
+    q: tau / row.d_angstrom,
+    area: row.area / largest,
+    width: row.width else search.ring_width,
+  })
 }
 
 type FileName = Text where not it.is_empty(), "can't be empty"
