@@ -1,0 +1,47 @@
+import random
+import ./butter { Gaussian, axis }
+
+const places = List.filled_by(axis.bins, bin => axis.center(bin))
+
+fn values_of(parts: [Gaussian], qs: [F64] = places) -> List<F64> {
+  qs.map(q => butter.intensity(parts, q))
+}
+
+fn melt_for(parts: [Gaussian], noise: F64, qs: [F64] = places) -> Melt {
+  Melt(qs.map(q => Point { q, level: butter.intensity(parts, q) + noise, noise }), 0.25)
+}
+
+test "next to nothing is left of any melt, however small the noise" (seed: u32) {
+  var rng = random.new(seed)
+  parts = List.filled_by(rng.between(1, 3), _ => Gaussian {
+    q: 0.9 + 1.2 * rng.float(),
+    area: 100.0 * rng.float(),
+    width: 0.25 + 5.0 * rng.float().powi(8),
+  })
+
+  // Any stretch of the profile may be missing.
+  (gap, reach) = (1.0 + rng.float(), 0.4 * rng.float().powi(3))
+  qs = places.filter(q => not q.is_near(gap, reach))
+  melt = melt_for(parts, 10.0.powi(rng.between(-12, 2)), qs)
+  left = melt.strip(values_of(parts, qs))
+  expect 0.0 <= left.dot(left) < 9.0
+}
+
+test "most of a narrow ring is left, and less of a wide one" {
+  (width, least, most) = each((0.02, 0.6, 0.8), (0.06, 0.1, 0.2))
+  values = values_of([Gaussian { q: 1.5, area: 1.0, width }])
+  left = melt_for([butter.halo], 1.0).strip(values)
+  expect least < left.dot(left) / dot(values, values) < most
+}
+
+test "the melt is found beneath its noise" (seed: u32) {
+  var rng = random.new(seed)
+  exact = values_of([butter.halo])
+  found = melt_for([butter.halo], 1.0).beneath(exact.map(value => value + rng.normal()))
+  expect List.filled_by(exact.size, index => (found[index] - exact[index]).powi(2)).sum() < 80.0
+}
+
+test "there may be no points" {
+  melt = Melt([], 0.25)
+  expect melt.strip([]).dot(melt.strip([])) == 0.0 and melt.beneath([]) == []
+}
