@@ -20,3 +20,6 @@ pub fn Pattern.form(self) -> Form {
     optional: @optional.map(ring => ring.q),
   }
 }
+
+// The main ring comes first, and then the other required ones.
+pub fn Pattern.rings(self) -> List<Ring> { [@main] + @required + @optional }

@@ -31,7 +31,7 @@ pub type Detector {
   pub readonly view: View,
   pub readonly details: List<Detail>,
   sections: List<Section>,
-  centroids: List<Centroid>,
+  pub readonly centroids: List<Centroid>,
   background_exposure: Positive?,
 }
   // The sections cover the image, with no gap and no overlap.
@@ -86,7 +86,7 @@ pub fn Detector.lowest_bounded_mean(self, exposure: Positive, kind: PixelType) -
   lowest
 }
 
-fn Detector.scales(self, exposure: Positive) -> Scales { Scales(exposure, @background_exposure) }
+pub fn Detector.scales(self, exposure: Positive) -> Scales { Scales(exposure, @background_exposure) }
 
 // `read` fills a buffer with the image's pixels, from the given one on.
 pub fn Detector.gather<E>(

@@ -139,6 +139,13 @@ pub fn Centroid.furthest_offset(self, counted: Int) -> F64 {
   min((F64(@pixels) * @offset.abs() + 0.5 * F64(flagged)) / F64(counted), 0.5)
 }
 
+// The most that those flags could move the average.
+pub fn Centroid.largest_move(self, counted: Int) -> F64 {
+  require counted > 0
+
+  (0.5 + @offset.abs()) * min(F64(@pixels - counted) / F64(counted), 1.0)
+}
+
 // A bin that isn't worked out in full is given no pixels.
 pub fn centroids(parts: [Section], bin_count: Size) -> List<Centroid> {
   var sums = List.filled(bin_count, 0.0), pixels = List.filled(bin_count, 0)

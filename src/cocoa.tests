@@ -1,0 +1,120 @@
+// The ticket's references, and made-up profiles to fit them to.
+import random
+import ./butter { Gaussian }
+import ./correction { Scales }
+import ./geometry { Axis, Positive }
+import ./patterns { Pattern, Ring }
+import ./profile { Bin, Intensity, Profile }
+import ./readings { Reading }
+import ./sections { Centroid }
+import ./tables
+
+pub const axis = Axis { q_min: 1.0, q_max: 2.024, bins: 256 }
+
+// With the first case's unequal widths.
+pub const references = """
+  form,d_angstrom,role,area,width
+  I,4.19,main,30,0.06
+  I,3.7,required,15,0.06
+  II,4.24,main,30,0.06
+  III,4.25,main,30,0.04
+  III,3.86,required,14,0.04
+  IV,4.35,main,30,0.04
+  IV,4.15,required,27,0.04
+  IV,3.97,optional,5,0.04
+  IV,3.81,optional,5,0.04
+  V,4.58,main,30,
+  V,3.98,required,10,
+  V,3.87,required,7,
+  V,3.75,required,7,
+  V,3.67,optional,5,
+  V,5.4,optional,4,
+  VI,4.59,main,30,
+  VI,3.86,required,8,
+  VI,3.7,required,12,
+  VI,4.04,optional,3,
+  VI,5.43,optional,4,
+  """
+
+pub fn parse(text: Str) -> List<Pattern> {
+  tables.parse_patterns(text, axis, butter.search) catch e { panic("{e.reason}") }
+}
+
+pub type Widths = narrow | wide | unequal
+
+// Forms I to VI.
+pub fn Widths.patterns(self) -> List<Pattern> {
+  parse(references).map(pattern => reshaped(pattern, ring => match self {
+    :narrow => Ring { ..ring, width: 0.02 }
+    :wide => Ring { ..ring, width: 0.05 }
+    :unequal => ring
+  }))
+}
+
+pub fn reshaped(pattern: Pattern, change: fn(Ring) -> Ring) -> Pattern {
+  Pattern {
+    ..pattern,
+    main: change(pattern.main),
+    required: pattern.required.map(ring => change(ring)),
+    optional: pattern.optional.map(ring => change(ring)),
+  }
+}
+
+// `strength` is the main ring's area.
+pub fn crystals(pattern: Pattern, strength: F64, shift: F64 = 0.0) -> List<Gaussian> {
+  pattern.rings().map(ring => Gaussian {
+    q: ring.q + shift,
+    area: strength * ring.area / pattern.main.area,
+    width: ring.width,
+  })
+}
+
+// In a second, these give about the counts that the ticket's images have.
+pub const full_strength = 400.0
+pub const melt: List<Gaussian> = [
+  Gaussian { ..butter.halo, area: 600.0 },
+  Gaussian { q: 1.5, area: 1e6, width: 100.0 },
+]
+
+const pixels = 4
+
+// What an image is of. The holder is exposed alone for `background_seconds`, if it has any parts.
+pub data Scene {
+  sample: List<Gaussian>,
+  seconds: Positive = 1.0,
+  holder: List<Gaussian> = [],
+  transmission: F64 = 1.0,
+  background_seconds: Positive = 1.0,
+}
+
+pub data Shot { profile: Profile, scales: Scales }
+
+// Each bin is the mean across its width, with counting noise.
+pub fn Scene.shot(self, seed: Int = 1) -> Shot {
+  var rng = random.new(seed)
+  (exposed, background_exposed) = (@seconds * F64(pixels), @background_seconds * F64(pixels))
+  bins = List.filled_by(axis.bins, bin => {
+    holder = mean_across(bin, @holder)
+    total = mean_across(bin, @sample) + @transmission * holder
+    (variance, background_variance) = (total / exposed, holder / background_exposed)
+    background = holder + background_variance.sqrt() * rng.normal()
+    mean = total + variance.sqrt() * rng.normal() - background
+    noise = (variance + background_variance).sqrt()
+    Bin { pixels, intensity: Intensity { mean, noise, counting_noise: noise, background } }
+  })
+
+  Shot {
+    profile: Profile { axis, bins, offsets: List.filled(axis.bins, 0.0) },
+    scales: Scales(@seconds, if @holder.is_empty() { none } else { some(@background_seconds) }),
+  }
+}
+
+// By Gauss's two-point rule.
+fn mean_across(bin: Int, parts: [Gaussian]) -> F64 {
+  (q, step) = (axis.center(bin), axis.bin_width() / 12.0.sqrt())
+  (butter.intensity(parts, q - step) + butter.intensity(parts, q + step)) / 2.0
+}
+
+pub fn Shot.readings(self) -> List<Reading> {
+  readings.of(@profile, List.filled(axis.bins, Centroid { pixels, offset: 0.0 }), @scales)
+}

@@ -1,0 +1,135 @@
+// Explains a profile as some amount of each pattern, over the melt and the holder.
+import math { pi }
+import ./amounts { Problem }
+import ./geometry { Axis }
+import ./melt { Curve, Melt }
+import ./patterns { Pattern, Ring }
+import ./peaks { Search }
+import ./readings { Reading }
+
+// The least and the most that an image may have of the background that the exposures give.
+const least_transmission = 0.5
+const most_transmission = 1.1
+
+// Every ring is `shift` above its reference. There's an amount for each pattern, and last comes the
+// holder's, which is its transmission less the least. `gain` is what they take off the chi-square.
+pub data Solution { shift: F64, amounts: List<F64>, gain: F64 }
+
+pub type Model {
+  pub readonly readings: [Reading],
+  pub readonly patterns: [Pattern],
+  pub readonly axis: Axis,
+  pub readonly melt: Melt,
+  sample: Curve,  // With the least of the background taken away.
+  holder: Curve,
+  reach: F64,             // The largest shift.
+  coarse: List<Problem>,  // At even steps from the lowest shift to the highest.
+}
+
+pub fn Model.new(readings: [Reading], patterns: [Pattern], axis: Axis, search: Search) -> Model {
+  smooth = Melt(readings.map(reading => reading.point), search.halo_width)
+  sample = readings.map(reading => reading.mean + (1.0 - least_transmission) * reading.background)
+  var model = Model {
+    readings,
+    patterns,
+    axis,
+    sample: smooth.strip(sample),
+    holder: smooth.strip(readings.map(reading => reading.background)),
+    melt: smooth,
+    reach: min(search.tolerance(), axis.q_max - axis.q_min),
+    coarse: [],
+  }
+
+  // With four steps to a ring's width, none can step over the best shift unawares.
+  narrowest = patterns.flat_map(pattern => pattern.rings()).map(ring => ring.width).min()
+  steps = (4.0 * model.reach / (narrowest else search.ring_width)).ceil().to_int(1, 1 << 20)
+    else panic("a ring is wider than a bin")
+  model.coarse = List.filled_by(2 * steps + 1, index => {
+    model.problem(model.reach * (F64(index) / F64(steps) - 1.0))
+  })
+
+  model
+}
+
+// Past this many widths from its center, a ring is under a millionth of its height.
+const ring_reach = 2.25
+
+// Adds some amount of each ring to the values, which are at the readings.
+pub fn Model.add(self, edit values: [F64], rings: [Ring], amount: F64, shift: F64) {
+  for ring in rings {
+    // A bin takes the mean across its width, which blurs the ring a little.
+    width = ring.width.hypot(@axis.bin_width() * (8.0 * 2.0.ln() / 12.0).sqrt())
+    height = amount * ring.area / width * (16.0.ln() / pi).sqrt()
+    center = ring.q + shift
+    start = @readings.partition_point(reading => reading.point.q < center - ring_reach * width)
+    for index in start..@readings.size {
+      distance = (@readings[index].point.q - center) / width
+      if distance > ring_reach { break }
+      values[index] += height * melt.bell(distance)
+    }
+  }
+}
+
+pub fn Model.drawn(self, rings: [Ring], shift: F64) -> List<F64> {
+  var values = List.filled(@readings.size, 0.0)
+  @add(edit values, rings, 1.0, shift)
+  values
+}
+
+fn Model.problem(self, shift: F64) -> Problem {
+  var curves = @patterns.map(pattern => @melt.strip(@drawn(pattern.rings(), shift)))
+  curves.push(@holder)
+  var products = List.filled(curves.size, List.filled(curves.size, 0.0))
+  for a in 0..curves.size {
+    for b in 0..=a {
+      products[a][b] = curves[a].dot(curves[b])
+      products[b][a] = products[a][b]
+    }
+  }
+
+  Problem { products, matches: curves.map(curve => curve.dot(@sample)) }
+}
+
+// The best that the patterns can do, without those that are listed.
+pub fn Model.best(self, without: [Int]) -> Solution {
+  step = 2.0 * @reach / F64(@coarse.size - 1)
+  tried = List.filled_by(@coarse.size, index => {
+    solve(@coarse[index], F64(index) * step - @reach, without)
+  })
+
+  var best = tried[0]
+  for index, solution in tried {
+    if tried.get(index - 1) is some(before) and before.gain >= solution.gain { continue }
+    if tried.get(index + 1) is some(after) and after.gain > solution.gain { continue }
+    refined = @refine(solution, step, without)
+    if refined.gain > best.gain { best = refined }
+  }
+
+  best
+}
+
+// A shift is close enough to the best once a step to either side costs less chi-square than this.
+const settled_loss = 0.2
+
+// Halves the step around a shift that's no worse than those a step to either side.
+fn Model.refine(self, take start: Solution, first_step: F64, without: [Int]) -> Solution {
+  var best = start, step = first_step
+  while step > 1e-6 * first_step {
+    step /= 2.0
+    shifts = [best.shift - step, best.shift + step].filter(shift => shift.abs() <= @reach)
+    beside = shifts.map(shift => solve(@problem(shift), shift, without))
+    is_settled = beside.all(other => other.gain.is_near(best.gain, settled_loss))
+    for other in beside {
+      if other.gain > best.gain { best = other }
+    }
+
+    if is_settled { break }
+  }
+
+  best
+}
+
+fn solve(problem: Problem, shift: F64, without: [Int]) -> Solution {
+  answer = problem.solve_up_to(most_transmission - least_transmission, without)
+  Solution { shift, amounts: answer.amounts, gain: answer.gain }
+}
