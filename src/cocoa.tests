@@ -71,6 +71,7 @@ pub fn crystals(pattern: Pattern, strength: F64, shift: F64 = 0.0) -> List<Gauss
 
 // In a second, these give about the counts that the ticket's images have.
 pub const full_strength = 400.0
+
 pub const melt: List<Gaussian> = [
   Gaussian { ..butter.halo, area: 600.0 },
   Gaussian { q: 1.5, area: 1e6, width: 100.0 },

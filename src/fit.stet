@@ -76,7 +76,7 @@ pub fn Model.drawn(self, rings: [Ring], shift: F64) -> List<F64> {
   values
 }
 
-fn Model.problem(self, shift: F64) -> Problem {
+pub fn Model.problem(self, shift: F64) -> Problem {
   var curves = @patterns.map(pattern => @melt.strip(@drawn(pattern.rings(), shift)))
   curves.push(@holder)
   var products = List.filled(curves.size, List.filled(curves.size, 0.0))
@@ -90,18 +90,27 @@ fn Model.problem(self, shift: F64) -> Problem {
   Problem { products, matches: curves.map(curve => curve.dot(@sample)) }
 }
 
-// The best that the patterns can do, without those that are listed.
-pub fn Model.best(self, without: [Int]) -> Solution {
+// The background's own noise fits best if less of it is taken away, which would leave the holder's
+// rings behind. Leaning the holder's amount up by this much undoes that, or more than undoes it.
+pub fn Model.holder_lean(self) -> F64 {
+  most_transmission
+    * @readings.sum(reading => (reading.background_noise / reading.point.noise).powi(2))
+}
+
+// `without` lists the patterns that get no amount.
+pub data Trial { without: List<Int> = [], lean: F64 = 0.0 }
+
+pub fn Model.best(self, trial: Trial) -> Solution {
   step = 2.0 * @reach / F64(@coarse.size - 1)
   tried = List.filled_by(@coarse.size, index => {
-    solve(@coarse[index], F64(index) * step - @reach, without)
+    trial.solve(@coarse[index], F64(index) * step - @reach)
   })
 
   var best = tried[0]
   for index, solution in tried {
     if tried.get(index - 1) is some(before) and before.gain >= solution.gain { continue }
     if tried.get(index + 1) is some(after) and after.gain > solution.gain { continue }
-    refined = @refine(solution, step, without)
+    refined = @refine(solution, step, trial)
     if refined.gain > best.gain { best = refined }
   }
 
@@ -112,12 +121,12 @@ pub fn Model.best(self, without: [Int]) -> Solution {
 const settled_loss = 0.2
 
 // Halves the step around a shift that's no worse than those a step to either side.
-fn Model.refine(self, take start: Solution, first_step: F64, without: [Int]) -> Solution {
+fn Model.refine(self, take start: Solution, first_step: F64, trial: Trial) -> Solution {
   var best = start, step = first_step
   while step > 1e-6 * first_step {
     step /= 2.0
     shifts = [best.shift - step, best.shift + step].filter(shift => shift.abs() <= @reach)
-    beside = shifts.map(shift => solve(@problem(shift), shift, without))
+    beside = shifts.map(shift => trial.solve(@problem(shift), shift))
     is_settled = beside.all(other => other.gain.is_near(best.gain, settled_loss))
     for other in beside {
       if other.gain > best.gain { best = other }
@@ -129,7 +138,9 @@ fn Model.refine(self, take start: Solution, first_step: F64, without: [Int]) -> 
   best
 }
 
-fn solve(problem: Problem, shift: F64, without: [Int]) -> Solution {
-  answer = problem.solve_up_to(most_transmission - least_transmission, without)
+// The problem is the one at this shift.
+pub fn Trial.solve(self, take problem: Problem, shift: F64) -> Solution {
+  problem.matches[problem.matches.size - 1] += @lean
+  answer = problem.solve_up_to(most_transmission - least_transmission, @without)
   Solution { shift, amounts: answer.amounts, gain: answer.gain }
 }

@@ -13,7 +13,7 @@ test "the fit finds any amounts, shift and transmission" (seed: u32) {
   holder: List<Gaussian> = [Gaussian { q: 1.1 + 0.8 * rng.float(), area: 100.0, width: 0.03 }]
   scene = Scene { sample, seconds: 1e4, holder, transmission, background_seconds: 1e4 }
   measured = scene.shot(seed).readings()
-  best = Model(measured, known, cocoa.axis, butter.search).best([])
+  best = Model(measured, known, cocoa.axis, butter.search).best(Trial {})
   for index, strength in strengths { expect best.amounts[index].is_near(strength, 5.0) }
   expect (least_transmission + best.amounts[known.size]).is_near(transmission, 0.02)
   expect strengths.sum() == 0.0 or best.shift.is_near(shift, 5e-4)
@@ -25,6 +25,6 @@ test "the shift and the transmission keep to their limits" {
   sample = cocoa.melt + crystals(known[4], 400.0, shift)
   holder: List<Gaussian> = [Gaussian { q: 1.9, area: 100.0 }]
   measured = Scene { sample, holder, transmission }.shot().readings()
-  best = Model(measured, known, cocoa.axis, butter.search).best([])
+  best = Model(measured, known, cocoa.axis, butter.search).best(Trial {})
   expect (best.shift, least_transmission + best.amounts[known.size]) == expected
 }

@@ -5,12 +5,7 @@ import ./geometry { Positive }
 // `area` is a fraction of the pattern's largest, and `width` is measured at half height.
 pub data Ring { q: F64, area: F64, width: Positive }
 
-pub data Pattern {
-  name: Text,
-  main: Ring,
-  required: List<Ring> = [],
-  optional: List<Ring> = [],
-}
+pub data Pattern { name: Text, main: Ring, required: List<Ring> = [], optional: List<Ring> = [] }
 
 pub fn Pattern.form(self) -> Form {
   Form {

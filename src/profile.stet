@@ -86,7 +86,9 @@ pub fn Detector.lowest_bounded_mean(self, exposure: Positive, kind: PixelType) -
   lowest
 }
 
-pub fn Detector.scales(self, exposure: Positive) -> Scales { Scales(exposure, @background_exposure) }
+pub fn Detector.scales(self, exposure: Positive) -> Scales {
+  Scales(exposure, @background_exposure)
+}
 
 // `read` fills a buffer with the image's pixels, from the given one on.
 pub fn Detector.gather<E>(
