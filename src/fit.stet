@@ -20,7 +20,8 @@ pub type Model {
   pub readonly patterns: [Pattern],
   pub readonly axis: Axis,
   pub readonly melt: Melt,
-  sample: Curve,  // With the least of the background taken away.
+  values: List<F64>,  // With the least of the background taken away.
+  sample: Curve,
   holder: Curve,
   reach: F64,             // The largest shift.
   coarse: List<Problem>,  // At even steps from the lowest shift to the highest.
@@ -28,12 +29,13 @@ pub type Model {
 
 pub fn Model.new(readings: [Reading], patterns: [Pattern], axis: Axis, search: Search) -> Model {
   smooth = Melt(readings.map(reading => reading.point), search.halo_width)
-  sample = readings.map(reading => reading.mean + (1.0 - least_transmission) * reading.background)
+  values = readings.map(reading => reading.mean + (1.0 - least_transmission) * reading.background)
   var model = Model {
     readings,
     patterns,
     axis,
-    sample: smooth.strip(sample),
+    sample: smooth.strip(values),
+    values,
     holder: smooth.strip(readings.map(reading => reading.background)),
     melt: smooth,
     reach: min(search.tolerance(), axis.q_max - axis.q_min),
@@ -74,6 +76,23 @@ pub fn Model.drawn(self, rings: [Ring], shift: F64) -> List<F64> {
   var values = List.filled(@readings.size, 0.0)
   @add(edit values, rings, 1.0, shift)
   values
+}
+
+// What the solution's holder and patterns leave, apart from those that are kept. It still has the
+// melt.
+pub fn Model.left_by(self, solution: Solution, kept: [Int]) -> List<F64> {
+  var left = @values
+  for index, reading in @readings {
+    left[index] -= solution.amounts[@patterns.size] * reading.background
+  }
+
+  for index, pattern in @patterns {
+    if not kept.has(index) {
+      @add(edit left, pattern.rings(), -solution.amounts[index], solution.shift)
+    }
+  }
+
+  left
 }
 
 pub fn Model.problem(self, shift: F64) -> Problem {

@@ -83,6 +83,37 @@ pub fn find_ring(profile: Profile, search: Search, q: F64) -> Sighting {
   if is_covered and not probe.is_swamped_near(search, q) { :missing } else { :unmeasured }
 }
 
+// Whether a ring at just this place has enough pixels all around it.
+pub fn is_in_view(profile: Profile, search: Search, q: F64) -> Bool {
+  bin = profile.axis.bin_of(q)
+  bin != geometry.no_bin and Probe(profile, search, q).has_pixels_around(bin)
+}
+
+// Whether a ring that isn't seen is missing, and not unmeasured, by the rule of `find_ring`.
+pub fn would_show(profile: Profile, search: Search, q: F64) -> Bool {
+  claim if sighting(profile, search, q) is not :seen(_) {
+    result == (sighting(profile, search, q) is :missing)
+  }
+
+  probe = Probe(profile, search, q)
+  bins = tried_bins(profile.axis, search, q)
+  for bin in bins.start..bins.end {
+    if (probe.q(bin) - q).abs() <= search.tolerance() and not probe.has_pixels_around(bin) {
+      return false
+    }
+  }
+
+  profile.axis.q_min <= q < profile.axis.q_max and not probe.is_swamped_near(search, q)
+}
+
+fn Probe.has_pixels_around(self, bin: Int) -> Bool {
+  require 0 <= bin < @profile.axis.bins
+
+  claim result == @can_judge(bin)
+
+  @strength(bin - 1) is not none and @at(bin) is not none and @strength(bin + 1) is not none
+}
+
 // The bins that `find_ring` may read. A range can run past the ends of the axis.
 pub data Reach {
   floor: BinRange,  // It takes the lowest mean of these, if that's below 0.

@@ -1,0 +1,53 @@
+import math { tau }
+import ./cocoa { Scene, Shot, Widths, crystals, melt }
+import ./profile { Bin }
+import ./butter
+
+fn traces_in(shot: Shot, known: [Pattern]) -> List<Trace> {
+  gather(shot.profile, shot.readings(), known, butter.search).traces
+}
+
+fn Trace.areas(self) -> List<F64> { ([@main] + @required).map(sight => sight.measure.area) }
+
+test "each ring has its own area, though it has no summit beside another form's" {
+  known = each(Widths.all).patterns()
+  sample = melt + crystals(known[4], 90.0, 0.004) + crystals(known[5], 300.0, 0.004)
+  traces = traces_in(Scene { sample, seconds: 1e4 }.shot(), known)
+  for (form, areas) in [(4, [90.0, 30.0, 21.0, 21.0][..]), (5, [300.0, 80.0, 120.0][..])] {
+    for place, area in areas { expect traces[form].areas()[place].is_near(area, 1.0) }
+  }
+
+  expect traces[..4].all(
+    other => other.need is none and other.areas().all(area => area.abs() < 1.0)
+  )
+}
+
+test "a ring that isn't there gets next to nothing from its own form's flanks" {
+  (known, place) = (copy Widths.wide.patterns()[4..5], each(1..4))
+  var rings = crystals(known[0], 400.0)
+  lost = rings.remove(place)
+  sight =
+    traces_in(Scene { sample: melt + rings, seconds: 100.0 }.shot(), known)[0].required[place - 1]
+
+  // It isn't quite 0, since the lopsided pattern moves the best shift.
+  expect sight.measure.area < 0.1 * lost.area
+}
+
+// Whether form II's ring is in view and would show, with an empty bin this far from it.
+fn view_with_gap(widths: Widths, distance: F64) -> (Bool, Bool) {
+  known = widths.patterns()
+  var shot = Scene { sample: melt + crystals(known[1], 400.0) }.shot()
+  shot.profile.bins[cocoa.axis.bin_of(tau / 4.24 + distance)] = Bin { pixels: 0, intensity: none }
+  sight = traces_in(shot, known[1..2])[0].main
+  (sight.is_in_view, sight.would_show)
+}
+
+// A ring needs three quarters of its own width on each side, and a bin more.
+test view_with_gap {
+  :narrow, 0.0    => (false, false)
+  :narrow, 0.028  => (true, false)
+  :narrow, 0.04   => (true, true)
+  :unequal, 0.04  => (false, false)
+  :unequal, 0.056 => (true, false)
+  :unequal, 0.07  => (true, true)
+}
