@@ -69,8 +69,7 @@ pub fn crystals(pattern: Pattern, strength: F64, shift: F64 = 0.0) -> List<Gauss
   })
 }
 
-// In a second, these give about the counts that the ticket's images have.
-pub const full_strength = 400.0
+// In a second, this and a form of strength 400 give about the counts that the ticket's images have.
 
 pub const melt: List<Gaussian> = [
   Gaussian { ..butter.halo, area: 600.0 },

@@ -5,6 +5,7 @@ import json { Json }
 import ./bands
 import ./forms { Form }
 import ./geometry { Axis, Geometry, Positive }
+import ./patterns { Pattern }
 import ./peaks { Search }
 import ./profile { Detector, Overflow, Profile }
 import ./sections { Section, View }
@@ -25,6 +26,10 @@ pub fn read_setup(path: Path) -> Setup {
 }
 
 pub fn read_forms(path: Path) -> List<Form> { read_table(path, tables.parse_forms) }
+
+pub fn read_patterns(path: Path, setup: Setup) -> List<Pattern> {
+  read_table(path, text => tables.parse_patterns(text, setup.profile, setup.search))
+}
 
 pub fn read_series(folder: Path) -> List<Frame> {
   read_table("{folder}/series.csv", tables.parse_series)

@@ -3,6 +3,7 @@ import io
 import system
 import ./geometry { Positive }
 import ./inputs { BadInput, Exposure, Instrument, Setup }
+import ./patterns { Pattern }
 import ./report
 import ./series
 import ./tally { Detail }
@@ -26,6 +27,7 @@ type Command =
 data TimelineOptions {
   rings: cli.File,  // CSV with each form's reference rings
   csv: Bool,        // print CSV instead of a table
+  fit: Bool,        // fit each form's whole pattern, which needs its rings' areas
 }
 
 data ProfileOptions {
@@ -77,11 +79,23 @@ fn run(options: Options) -> Text {
 }
 
 fn run_timeline(options: Options, setup: Setup, folder: Path, chosen: TimelineOptions) -> Text {
-  references = inputs.read_forms(chosen.rings.path())
+  rings = chosen.rings.path()
+  patterns: List<Pattern>? = if chosen.fit { inputs.read_patterns(rings, setup) } else { none }
+  references = if patterns is some(whole) {
+    whole.map(pattern => pattern.form())
+  } else {
+    inputs.read_forms(rings)
+  }
+
   frames = inputs.read_series(folder)
   exposures = frames.map(frame => inputs.exposure_of(frame, folder))
   instrument = instrument_of(options, setup, exposures[0].image)
-  findings = series.identify(instrument, exposures, references)
+  findings = if patterns is some(whole) {
+    series.fit(instrument, exposures, whole)
+  } else {
+    series.identify(instrument, exposures, references)
+  }
+
   entries = timeline.follow(frames, findings)
   if chosen.csv { return report.timeline_csv(entries, references) }
   report.timeline_table(entries, references)

@@ -5,6 +5,7 @@ import math { tau }
 import random
 import server/scenarios { CommandResult, run_command, write_file }
 import ./butter { Gaussian, halo }
+import ./cocoa { Widths }
 import ./geometry { Axis, Geometry }
 import ./plain
 import ./tiff_writer { Style }
@@ -487,5 +488,101 @@ test "a cosmic ray on one of form V's rings leaves it unmeasured" with scenarios
       "      20      V      100.0%  ####################",
       "      30      -                                    V disappeared",
     ]
+  })
+}
+
+// As in the ticket's cases for `--fit`, each of its 256 columns has a bin to itself.
+const long_strip = Geometry { ..small, distance_mm: 1570.4, beam_x_pixels: -250.0 }
+
+// One second's counts.
+fn long_snapshot(parts: [Gaussian]) -> List<Int> {
+  var rng = random.new(parts.size)
+  List.filled_by(4 * cocoa.axis.bins, pixel => {
+    (column, row) = (pixel % cocoa.axis.bins, pixel / cocoa.axis.bins)
+    rate = butter.intensity(parts, plain.q(long_strip, column, row))
+    mean = rate / plain.weight(long_strip, column, row)
+    (mean + mean.sqrt() * rng.normal()).round().to_int() else panic("it's a small number")
+  })
+}
+
+// The images are a minute apart.
+fn run_fit(references: Str, images: [List<Int>], options: Str = "--fit") -> CommandResult {
+  setup = Setup { geometry: long_strip, profile: cocoa.axis, search: butter.search }
+  write_file("setup.json", json.encode(setup))
+  write_file("rings.csv", references)
+  for index, image in images {
+    write_file("run/{index}.tif", tiff_writer.write(cocoa.axis.bins, image))
+  }
+
+  write_series(List.filled_by(images.size, index => "{index}.tif,{60 * index},1").join("\n"))
+  run_command("timeline run --setup setup.json --rings rings.csv {options}")
+}
+
+// An image of the melt, with each of these patterns at its strength.
+fn image_of(references: Str, strengths: [(Str, F64)]) -> List<Int> {
+  known = cocoa.parse(references)
+  long_snapshot(
+    cocoa.melt + strengths.flat_map(((name, strength)) => {
+      pattern = known.first_where(other => other.name == name) else panic("it's in the references")
+      cocoa.crystals(pattern, strength)
+    })
+  )
+}
+
+fn pure(name: Str) -> List<Int> { image_of(cocoa.references, [(name, 300.0)]) }
+
+test "a fit follows each form in turn, and pure III isn't II" with scenarios {
+  scenarios.run(main, autostart: false, () => {
+    melted = long_snapshot(cocoa.melt)
+    images = [melted, pure("II"), pure("III"), pure("IV"), pure("V"), melted]
+    expect run_fit(cocoa.references, images).stdout.lines() == [
+      "time (s)  °C  forms   share                        changes",
+      "       0      -",
+      "      60      II     100.0%  ####################  II appeared",
+      "     120      III    100.0%  ####################  II disappeared, III appeared",
+      "     180      IV     100.0%  ####################  III disappeared, IV appeared",
+      "     240      V      100.0%  ####################  IV disappeared, V appeared",
+      "     300      -                                    V disappeared",
+    ]
+  })
+}
+
+test "a fit tells V from VI when their rings are wide" with scenarios {
+  scenarios.run(main, autostart: false, () => {
+    wide = "{cocoa.references}\n".replace("0.06", "").replace("0.04", "").replace(",\n", ",0.05\n")
+    expect cocoa.parse(wide) == Widths.wide.patterns()
+    images = [image_of(wide, [("V", 800.0)]), image_of(wide, [("VI", 800.0)])]
+    expect run_fit(wide, images).stdout.lines()[1..] == [
+      "       0      V      100.0%  ####################  V appeared",
+      "      60      VI     100.0%  ####################  V disappeared, VI appeared",
+    ]
+  })
+}
+
+const twin = """
+  twin,4.58,main,60,
+  twin,3.98,required,20,
+  twin,3.87,required,14,
+  twin,3.75,required,14,
+  twin,3.67,optional,10,
+  twin,5.4,optional,8,
+  """
+
+test "a fit reports two forms with the same pattern together" with scenarios {
+  scenarios.run(main, autostart: false, () => {
+    expect run_fit("{cocoa.references}\n{twin}", [pure("V"), pure("IV")]).stdout.lines() == [
+      "time (s)  °C  forms    share                        changes",
+      "       0      V/twin  100.0%  ####################  V appeared, twin appeared",
+      "      60      IV      100.0%  ####################  IV appeared, V disappeared, twin disappeared",
+    ]
+  })
+}
+
+test "only a fit refuses a ring with no area" with scenarios {
+  scenarios.run(main, autostart: false, () => {
+    references = cocoa.references.replace("V,3.67,optional,5,", "V,3.67,optional,,")
+    expect run_fit(references, [pure("V")])
+      == refusal("rings.csv: area: is empty, but must be a number, on line 15")
+    expect run_fit(references, [pure("V")], options: "").exit_code == 0
   })
 }

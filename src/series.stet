@@ -1,8 +1,13 @@
 // Identifies the forms in each image of a series, on all cores.
 import cores
+import ./evidence
 import ./forms { Findings, Form }
 import ./inputs { Exposure, Instrument }
+import ./naming
+import ./patterns { Pattern }
+import ./readings
 import ./scope { Scope }
+import ./tally { Detail }
 
 pub fn identify(
   instrument: Instrument,
@@ -36,4 +41,19 @@ pub fn identify(
   }
 
   settled
+}
+
+// A fit reads every bin.
+pub fn fit(instrument: Instrument, exposures: [Exposure], patterns: [Pattern]) -> List<Findings> {
+  claim if succeeds {
+    result.size == exposures.size and inputs.read_profile never failed
+  }
+
+  search = instrument.setup.search
+  detector = instrument.detector(List.filled(instrument.setup.profile.bins, Detail.full))
+  cores.map(exposures, exposure => {
+    gathered = inputs.read_profile(detector, exposure) else panic("no bin is skipped")
+    measured = readings.of(gathered.profile, detector.centroids, detector.scales(exposure.seconds))
+    naming.decide(evidence.gather(gathered.profile, measured, patterns, search), search)
+  })
 }

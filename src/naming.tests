@@ -1,0 +1,78 @@
+import math { tau }
+import random
+import ./butter { Gaussian }
+import ./cocoa { Scene, Shot, Widths, crystals, melt }
+import ./patterns { Pattern }
+import ./profile { Bin }
+
+fn findings_in(shot: Shot, known: [Pattern]) -> Findings {
+  decide(evidence.gather(shot.profile, shot.readings(), known, butter.search), butter.search)
+}
+
+// The groups, and then each form that's neither named nor absent.
+fn summary(shot: Shot, known: [Pattern]) -> Text {
+  findings = findings_in(shot, known)
+  var parts = findings.groups.map(group => group.forms.map(form => known[form].name).join("/"))
+  for form, verdict in findings.verdicts {
+    if verdict is :hidden { parts.push("{known[form].name} hidden") }
+    if verdict is :unmeasured { parts.push("{known[form].name} unmeasured") }
+  }
+
+  parts.join(", ")
+}
+
+test "any two forms get their own shares, and no other is named" (seed: u32) {
+  var rng = random.new(seed)
+  known = each(Widths.all).patterns()
+  first = rng.below(5)
+  second = rng.between(first + 1, 5)
+  share = each(0.25, 0.75, 0.25 + 0.5 * rng.float())
+  shift = 0.02 * rng.float() - 0.01
+  sample = melt
+    + crystals(known[first], 400.0 * share, shift)
+    + crystals(known[second], 400.0 * (1.0 - share), shift)
+  shot = Scene { sample, seconds: 10.0.powi(rng.between(2, 9)) }.shot(seed)
+  expect summary(shot, known) == "{known[first].name}, {known[second].name}"
+  findings = findings_in(shot, known)
+  expect findings.share(findings.groups[0]).is_near(share, 0.02)
+}
+
+test "a pure form is never taken for another, however short the exposure" (seed: u32) {
+  var rng = random.new(seed)
+  (known, form) = (each(Widths.all).patterns(), rng.below(6))
+  sample = melt + crystals(known[form], 400.0, 0.02 * rng.float() - 0.01)
+  shot = Scene { sample, seconds: 10.0.pow(-4.0 + 10.0 * rng.float().powi(2)) }.shot(seed)
+  expect findings_in(shot, known).groups.all(group => group.forms.has(form))
+}
+
+fn masked(take shot: Shot, spacing: F64) -> Shot {
+  shot.profile.bins[cocoa.axis.bin_of(tau / spacing)] = Bin { pixels: 0, intensity: none }
+  shot
+}
+
+// Pure form number `form`, with no pixels at one spacing.
+fn summary_with_gap(widths: Widths, form: Size, spacing: F64) -> Text {
+  known = widths.patterns()
+  summary(masked(Scene { sample: melt + crystals(known[form], 400.0) }.shot(), spacing), known)
+}
+
+test summary_with_gap {
+  :unequal, 4, 5.4  => "V"
+  :unequal, 4, 3.98 => "V unmeasured"
+  :wide, 4, 4.58    => "V unmeasured"
+  :unequal, 2, 3.86 => "III unmeasured"
+  :narrow, 2, 3.86  => "III unmeasured"  // The second ring's flanks still tell it from II.
+}
+
+test "an unmeasured form's main ring isn't credited to a form that it could pass for" {
+  known = Widths.narrow.patterns()
+  var shot = Scene { sample: melt + crystals(known[2], 400.0), seconds: each(1.0, 1e6) }.shot()
+  shot.profile.bins[140..].fill(Bin { pixels: 0, intensity: none })
+  expect summary(shot, known) == "II unmeasured, III unmeasured"
+}
+
+test "an image with no pixels leaves every form unmeasured" {
+  var shot = Scene { sample: melt }.shot()
+  shot.profile.bins.fill(Bin { pixels: 0, intensity: none })
+  expect findings_in(shot, Widths.unequal.patterns()).verdicts == List.filled(6, Verdict.unmeasured)
+}
