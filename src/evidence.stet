@@ -1,18 +1,19 @@
 // Measures what a fitted image shows of each pattern's required rings.
-import ./fit { Model }
+import ./fit { Model, Solution }
 import ./geometry { BinRange, Positive }
-import ./melt { Curve }
+import ./melt { Melt }
 import ./patterns { Pattern, Ring }
 import ./peaks { Peak, Search }
 import ./profile { Profile }
 import ./readings { Reading }
-import ./separation { Cluster, Fit, Optimum }
+import ./separation { Cluster, Fit }
 
 // A ring's area, once the melt, the holder and the patterns outside its cluster are taken away.
 pub data Measure { area: F64, noise: F64 }
 
 pub data Sight {
   measure: Measure,
+  allowance: F64,    // Up to this much area could be what's left of rings whose references are off.
   is_in_view: Bool,  // It has enough pixels where the fit puts it.
   would_show: Bool,  // It has them anywhere within the tolerance, and no stray swamps it.
 }
@@ -33,76 +34,98 @@ pub fn gather(
 ) -> Evidence {
   claim result.traces.size == patterns.size
 
-  model = Model(readings, patterns, profile.axis, search)
+  exact = Model(readings, patterns, profile.axis, search)
+  model = exact.with_fair_doubt()
   fitted = Fit(model)
   clusters = fitted.clusters(search.signal_to_noise)
-  Evidence {
-    traces: List.filled_by(
-      patterns.size,
-      index => trace_of(index, fitted, clusters, profile, search),
-    ),
+  image = Image { profile, search, exact: exact.melt, fitted, clusters }
+  Evidence { traces: List.filled_by(patterns.size, index => image.trace(index)) }
+}
+
+// `exact` has none of the doubts that the fit's own melt may have.
+type Image {
+  profile: read Profile,
+  search: Search,
+  exact: read Melt,
+  fitted: read Fit,
+  clusters: [Cluster],
+}
+
+fn Image.shift(self) -> F64 { @fitted.optimums[0].solution.shift }
+
+fn Image.cluster_of(self, index: Int) -> Size? {
+  @clusters.find_where(cluster => cluster.patterns.has(index))
+}
+
+fn Image.trace(self, index: Size) -> Trace {
+  pattern = @fitted.model.patterns[index]
+  need = @cluster_of(index).map(cluster => {
+    q = pattern.main.q + @shift()
+    bin = Int(@profile.axis.bin_of(q))
+    (strength, noise) = (@clusters[cluster].strength, @clusters[cluster].noise)
+    Need { cluster, peak: Peak { q, top: BinRange { start: bin, end: bin + 1 }, strength, noise } }
+  })
+
+  required = List.filled_by(pattern.required.size, place => @sight(index, 1 + place))
+  Trace { need, main: @sight(index, 0), required }
+}
+
+// `place` is the ring's position among its pattern's.
+fn Image.sight(self, index: Size, place: Size) -> Sight {
+  ring = @fitted.model.patterns[index].rings()[place]
+  measures = @fitted.optimums.map(optimum => @measure(optimum.solution, index, place))
+  weakest = measures.min_by(found => found.area / found.noise) else panic("a fit has an optimum")
+  search = Search {
+    ..@search,
+    ring_width: ring.width,
+    ring_tolerance: Positive.of(@search.tolerance()),
+  }
+
+  Sight {
+    measure: weakest,
+    allowance: @allowance(index, ring, weakest.noise),
+    is_in_view: peaks.is_in_view(@profile, search, ring.q + @shift()),
+    would_show: peaks.would_show(@profile, search, ring.q),
   }
 }
 
-fn trace_of(
-  index: Size,
-  fitted: Fit,
-  clusters: [Cluster],
-  profile: Profile,
-  search: Search,
-) -> Trace {
-  (pattern, shift) = (fitted.model.patterns[index], fitted.optimums[0].solution.shift)
-  cluster = clusters.find_where(found => found.patterns.has(index))
-  kept: List<Int> = if cluster is some(at) { clusters[at].patterns } else { [index] }
-  measures = fitted.optimums.map(optimum => measure_rings(fitted.model, optimum, pattern, kept))
-  sights = List.filled_by(1 + pattern.required.size, place => {
-    ring = pattern.rings()[place]
-    own_search = Search {
-      ..search,
-      ring_width: ring.width,
-      ring_tolerance: Positive.of(search.tolerance()),
-    }
+// A needed form's ring has to have this much of the area that the form's strength gives it.
+const least_fraction = 0.2
 
-    Sight {
-      measure: measures
-          .map(each_lean => each_lean[place])
-          .min_by(measure => measure.area / measure.noise)
-        else panic("a fit has an optimum"),
-      is_in_view: peaks.is_in_view(profile, own_search, ring.q + shift),
-      would_show: peaks.would_show(profile, own_search, ring.q),
-    }
-  })
+// A short exposure can't show that a reference is off. So a ring that's within a width of another
+// needed pattern's has to stand this many times as high above the noise.
+const overlap_margin = 1.5
 
-  need = cluster.map(at => {
-    q = pattern.main.q + shift
-    bin = Int(profile.axis.bin_of(q))
-    top = BinRange { start: bin, end: bin + 1 }
-    Need {
-      cluster: at,
-      peak: Peak { q, top, strength: clusters[at].strength, noise: clusters[at].noise },
-    }
-  })
+fn Image.allowance(self, index: Size, ring: Ring, noise: F64) -> F64 {
+  patterns = @fitted.model.patterns
+  strength = if @cluster_of(index) is some(cluster) { @clusters[cluster].strength } else { 0.0 }
+  by_its_form = least_fraction * strength * ring.area / patterns[index].main.area
+  needed = @clusters.flat_map(cluster => cluster.patterns)
+  if not needed.any(other => other != index and patterns[other].comes_within(1.0, ring)) {
+    return by_its_form
+  }
 
-  Trace { need, main: sights[0], required: copy sights[1..] }
+  max(by_its_form, overlap_margin * @search.signal_to_noise * noise)
 }
 
-// Measures the main ring, and then each other that's required.
-fn measure_rings(model: Model, optimum: Optimum, pattern: Pattern, kept: [Int]) -> List<Measure> {
-  left = model.melt.strip(model.left_by(optimum.solution, kept))
-  List.filled_by(1 + pattern.required.size, place => {
-    var others = pattern.rings()
-    ring = Ring { ..others.remove(place), area: 1.0 }
-    shift = optimum.solution.shift
-    measure(
-      left,
-      model.melt.strip(model.drawn([ring], shift)),
-      model.melt.strip(model.drawn(others, shift)),
-    )
-  })
+fn Image.measure(self, solution: Solution, index: Size, place: Size) -> Measure {
+  (model, cluster) = (@fitted.model, @cluster_of(index))
+  kept: List<Int> = if cluster is some(at) { @clusters[at].patterns } else { [index] }
+  var others = model.patterns[index].rings()
+  ring = Ring { ..others.remove(place), area: 1.0 }
+
+  (drawn, rest) = (model.drawn([ring], solution.shift), model.drawn(others, solution.shift))
+  left = model.left_by(solution, kept)
+  found = area_of(model.melt_around(index, place), drawn, rest, left)
+
+  // A needed pattern has outweighed the doubts already, with all its rings together.
+  if cluster is none { return found }
+  Measure { ..found, noise: area_of(@exact, drawn, rest, left).noise }
 }
 
 // The pattern's other rings are fitted beside the ring, so that their flanks don't pass for it.
-fn measure(left: Curve, ring: Curve, others: Curve) -> Measure {
+fn area_of(smooth: Melt, drawn: [F64], rest: [F64], values: [F64]) -> Measure {
+  (ring, others, left) = (smooth.strip(drawn), smooth.strip(rest), smooth.strip(values))
   (own, shared) = (ring.dot(ring), ring.dot(others))
   if not (own > 0.0) { return Measure { area: 0.0, noise: F64.infinity() } }
 

@@ -15,6 +15,9 @@ const most_transmission = 1.1
 // holder's, which is its transmission less the least. `gain` is what they take off the chi-square.
 pub data Solution { shift: F64, amounts: List<F64>, gain: F64 }
 
+// What one standard error in a reference would add. `place` is the ring's position in its pattern.
+data Error { pattern: Size, place: Size, values: List<F64> }
+
 pub type Model {
   pub readonly readings: [Reading],
   pub readonly patterns: [Pattern],
@@ -23,12 +26,13 @@ pub type Model {
   values: List<F64>,  // With the least of the background taken away.
   sample: Curve,
   holder: Curve,
-  reach: F64,             // The largest shift.
-  coarse: List<Problem>,  // At even steps from the lowest shift to the highest.
+  errors: List<Error> = [],  // The melt allows for these.
+  reach: F64,                // The largest shift.
+  coarse: List<Problem>,     // At even steps from the lowest shift to the highest.
 }
 
 pub fn Model.new(readings: [Reading], patterns: [Pattern], axis: Axis, search: Search) -> Model {
-  smooth = Melt(readings.map(reading => reading.point), search.halo_width)
+  smooth = Melt(readings.map(reading => reading.point), search.halo_width, axis.bin_width())
   values = readings.map(reading => reading.mean + (1.0 - least_transmission) * reading.background)
   var model = Model {
     readings,
@@ -46,11 +50,81 @@ pub fn Model.new(readings: [Reading], patterns: [Pattern], axis: Axis, search: S
   narrowest = patterns.flat_map(pattern => pattern.rings()).map(ring => ring.width).min()
   steps = (4.0 * model.reach / (narrowest else search.ring_width)).ceil().to_int(1, 1 << 20)
     else panic("a ring is wider than a bin")
-  model.coarse = List.filled_by(2 * steps + 1, index => {
-    model.problem(model.reach * (F64(index) / F64(steps) - 1.0))
-  })
-
+  model.prepare(2 * steps + 1)
   model
+}
+
+fn Model.prepare(edit self, shifts: Size) {
+  @sample = @melt.strip(@values)
+  @holder = @melt.strip(@readings.map(reading => reading.background))
+  step = 2.0 * @reach / F64(shifts - 1)
+  @coarse = List.filled_by(shifts, index => @problem(F64(index) * step - @reach))
+}
+
+// The standard errors that a reference area or width may be given, as fractions of it.
+const doubts = [0.015, 0.05]
+
+// References are never exact, and other patterns would be brought in to make up the difference. So
+// they're doubted as much as makes the image likeliest, which for true ones is usually not at all.
+pub fn Model.with_fair_doubt(self) -> Model {
+  var solution = @best(Trial {})
+  var likeliest = self, lowest = @misfit(solution)
+  for doubt in doubts {
+    model = @doubting(solution, doubt)
+    solution = model.best(Trial {})
+    if model.misfit(solution) < lowest { (lowest, likeliest) = (model.misfit(solution), model) }
+  }
+
+  likeliest
+}
+
+// Lets each of the solution's rings be larger or smaller, and wider or narrower.
+fn Model.doubting(self, solution: Solution, doubt: F64) -> Model {
+  from self
+
+  var model = self
+  for index, pattern in @patterns {
+    if solution.amounts[index] == 0.0 { continue }
+    for place, ring in pattern.rings() {
+      area = doubt * solution.amounts[index] * ring.area
+      model.errors.push(Error {
+        pattern: index,
+        place,
+        values: @drawn([Ring { ..ring, area }], solution.shift),
+      })
+
+      // Each of these is the change that a tenth makes, so it takes ten times the area.
+      for ratio in [0.9, 1.1] {
+        reshaped = Ring { ..ring, area: 10.0 * area, width: ring.width / ratio }
+        change = [reshaped, Ring { ..ring, area: -reshaped.area }]
+        model.errors.push(Error { pattern: index, place, values: @drawn(change, solution.shift) })
+      }
+    }
+  }
+
+  for error in model.errors { model.melt.allow_for(error.values) }
+  model.prepare(@coarse.size)
+  model
+}
+
+// The melt, with the doubts about every ring but one.
+pub fn Model.melt_around(self, pattern: Size, place: Size) -> Melt {
+  if not @errors.any(error => error.pattern == pattern) { return @melt }
+  var smooth = @melt.undoubted()
+  for error in @errors {
+    if (error.pattern, error.place) != (pattern, place) { smooth.allow_for(error.values) }
+  }
+
+  smooth
+}
+
+// What it costs to bring in a pattern, in chi-square. It's about the logarithm of a clear one's.
+const cost_of_a_pattern = 5.0
+
+// The lower this is, the likelier the image.
+fn Model.misfit(self, solution: Solution) -> F64 {
+  used = solution.amounts[..@patterns.size].count(amount => amount > 0.0)
+  @sample.dot(@sample) - solution.gain + @melt.cost_of_doubts() + cost_of_a_pattern * F64(used)
 }
 
 // Past this many widths from its center, a ring is under a millionth of its height.

@@ -10,11 +10,11 @@ pub data Point { q: F64, level: F64, noise: F64 } where level > 0.0
 // At this spacing, a Gaussian between two bumps is matched to about a part in a million.
 const bumps_per_width = 4.0
 
-// How many bumps reach a point. The others are over two widths from it.
-const span = 18
+// How many bumps reach a point. The others are over 2.5 widths from it.
+const span = 22
 
-// No point is taken to be more exact than this fraction of the melt, which keeps both the bumps'
-// own error and rounding well under the noise.
+// Averaged across the halo's width, the points are never taken to be more exact than this fraction
+// of their level. Past that, a fit would be reading small errors in the shapes, and rounding.
 const least_noise = 1e-4
 
 // The bumps from `first` on, at one point, in units of its noise.
@@ -23,10 +23,14 @@ data Row { first: Size, noise: F64, bumps: [F64; span] }
 pub type Melt {
   rows: List<Row>,
   factor: List<[F64; span]>,  // The Cholesky factor, with entry (i, i - k) at [i][k].
+  doubts: List<Doubt> = [],
 }
 
+// One more row of the factor, for a shape that isn't a bump.
+data Doubt { curve: Curve, pivot: F64 }
+
 // The points are in order of q.
-pub fn Melt.new(points: [Point], halo_width: F64) -> Melt {
+pub fn Melt.new(points: [Point], halo_width: F64, bin_width: F64) -> Melt {
   var rows = points.map(point => {
     place = (point.q - points[0].q) / halo_width * bumps_per_width
     first = place.floor().to_int(0, 1 << 20) else panic("the halo is wider than a bin")
@@ -38,18 +42,31 @@ pub fn Melt.new(points: [Point], halo_width: F64) -> Melt {
     Row { first, noise: point.noise, bumps }
   })
 
-  var heights = List.filled((rows.last()?.first else 0) + span, 0.0)
-  for index, row in rows {
-    for edit height in heights[row.first..][..span] { height = max(height, points[index].level) }
-  }
-
+  heights = likely_heights(points, rows)
+  floor = least_noise * (halo_width / bin_width).sqrt()
   for edit row in rows {
     for k in 0..span { row.bumps[k] *= heights[row.first + k] }
-    row.noise = row.noise.hypot(least_noise * row.bumps.sum() / bumps_per_width)
+    row.noise = row.noise.hypot(floor * row.bumps.sum() / bumps_per_width)
     for edit bump in row.bumps { bump /= row.noise }
   }
 
   Melt { factor: factorize(rows, heights.size), rows }
+}
+
+// A melt's top may be out of view, so a bump that only reaches the points with its tail can be far
+// higher than their level.
+fn likely_heights(points: [Point], rows: [Row]) -> List<F64> {
+  count = (rows.last()?.first else 0) + span
+  var levels = List.filled(count, 0.0)
+  var tops = List.filled(count, bell(F64(span / 2) / bumps_per_width))
+  for index, row in rows {
+    for k in 0..span {
+      levels[row.first + k] = max(levels[row.first + k], points[index].level * row.bumps[k])
+      tops[row.first + k] = max(tops[row.first + k], row.bumps[k])
+    }
+  }
+
+  List.filled_by(count, bump => levels[bump] / (tops[bump] * tops[bump]))
 }
 
 // A Gaussian of height 1, this many widths from its center.
@@ -77,18 +94,20 @@ fn factorize(rows: [Row], bump_count: Size) -> List<[F64; span]> {
 }
 
 // What's left of some values once the melt has taken all that it can.
-pub type Curve { weighted: List<F64>, smooth: List<F64> }
+// `weighted` begins at point `start`, and is 0 beyond its ends.
+pub type Curve { start: Size, weighted: List<F64>, smooth: List<F64> }
 
 // There's a value for each point.
 pub fn Melt.strip(self, values: [F64]) -> Curve {
   require values.size == @rows.size
 
-  var weighted = List.filled(values.size, 0.0), smooth = List.filled(@factor.size, 0.0)
-  for index, row in @rows {
-    if values[index] == 0.0 { continue }
-    weighted[index] = values[index] / row.noise
+  end = (values.find_last_where(value => value != 0.0) else -1) + 1
+  start = values.find_where(value => value != 0.0) else end
+  weighted = List.filled_by(end - start, at => values[start + at] / @rows[start + at].noise)
+  var smooth = List.filled(@factor.size, 0.0)
+  for at, row in @rows[start..end] {
     edit reached = smooth[row.first..][..span]
-    for k in 0..span { reached[k] += weighted[index] * row.bumps[k] }
+    for k in 0..span { reached[k] += weighted[at] * row.bumps[k] }
   }
 
   for i, entries in @factor {
@@ -96,24 +115,52 @@ pub fn Melt.strip(self, values: [F64]) -> Curve {
     smooth[i] /= entries[0]
   }
 
-  Curve { weighted, smooth }
+  var curve = Curve { start, weighted, smooth }
+  for doubt in @doubts { curve.smooth.push(curve.dot(doubt.curve) / doubt.pivot) }
+  curve
 }
+
+// From now on, some amount of this shape is taken away with the melt. The amount is weighed as if
+// it had been measured as 0, give or take 1.
+pub fn Melt.allow_for(edit self, values: [F64]) {
+  curve = @strip(values)
+  @doubts.push(Doubt { pivot: (1.0 + curve.dot(curve)).sqrt(), curve })
+}
+
+pub fn Melt.undoubted(self) -> Melt { Melt { rows: @rows, factor: @factor } }
+
+// The chi-square that the shapes have to save, for the data to be likelier with them than without.
+pub fn Melt.cost_of_doubts(self) -> F64 { @doubts.sum(doubt => 2.0 * doubt.pivot.ln()) }
 
 // A curve's product with itself is its chi-square.
 pub fn Curve.dot(self, other: Curve) -> F64 {
-  dot(@weighted, other.weighted) - dot(@smooth, other.smooth)
+  start = max(@start, other.start)
+  end = min(@start + @weighted.size, other.start + other.weighted.size)
+  shared = if start < end { dot(@between(start, end), other.between(start, end)) } else { 0.0 }
+  shared - dot(@smooth, other.smooth)
 }
+
+fn Curve.between(self, start: Size, end: Size) -> [F64] { @weighted[start - @start..end - @start] }
 
 pub fn dot(a: [F64], b: [F64]) -> F64 {
   require a.size == b.size
 
-  var sum = 0.0
-  for index in 0..a.size { sum += a[index] * b[index] }
-  sum
+  // With several sums, each addition needn't wait for the last.
+  var sums = [0.0; 8]
+  whole = a.size - a.size % 8
+  for start in 0..whole by 8 {
+    (left, right) = (a[start..][..8], b[start..][..8])
+    for k in 0..8 { sums[k] += left[k] * right[k] }
+  }
+
+  for index in whole..a.size { sums[0] += a[index] * b[index] }
+  sums.sum()
 }
 
 // The melt that best matches the values, at each point.
 pub fn Melt.beneath(self, values: [F64]) -> List<F64> {
+  require @doubts.is_empty()
+
   var heights = @strip(values).smooth
   for i, entries in reverse @factor {
     heights[i] /= entries[0]

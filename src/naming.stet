@@ -1,5 +1,5 @@
 // Decides which crystal forms a fit's evidence names, and which are reported together.
-import ./evidence { Evidence, Sight, Trace }
+import ./evidence { Evidence, Measure, Sight, Trace }
 import ./forms { Findings, Group, Verdict }
 import ./peaks { Search }
 
@@ -14,7 +14,8 @@ pub fn decide(found: Evidence, search: Search) -> Findings {
 type Showing = seen | missing | unmeasured
 
 fn stands_out(sight: Sight, search: Search) -> Bool {
-  sight.is_in_view and sight.measure.area > search.signal_to_noise * sight.measure.noise
+  Measure { area, noise } = sight.measure
+  sight.is_in_view and area > search.signal_to_noise * noise and area > sight.allowance
 }
 
 // A main ring isn't seen if the other patterns could take its form's place.

@@ -76,3 +76,55 @@ test "an image with no pixels leaves every form unmeasured" {
   shot.profile.bins.fill(Bin { pixels: 0, intensity: none })
   expect findings_in(shot, Widths.unequal.patterns()).verdicts == List.filled(6, Verdict.unmeasured)
 }
+
+// The crystals, if each of their references' areas and widths is up to a tenth off. Half the time,
+// all are a whole tenth off.
+fn a_tenth_off(
+  edit rng: random.Rng,
+  pattern: Pattern,
+  strength: F64,
+  shift: F64 = 0.0,
+) -> List<Gaussian> {
+  is_extreme = rng.chance(0.5)
+  var rings = crystals(pattern, strength, shift)
+  for edit ring in rings {
+    errors = List.filled_by(2, _ => if is_extreme { F64(rng.below(2)) } else { rng.float() })
+    ring.area /= 0.9 + 0.2 * errors[0]
+    ring.width /= 0.9 + 0.2 * errors[1]
+  }
+
+  rings
+}
+
+test "pure V never shows VI, with each area and width up to a tenth off" (seed: u32) {
+  var rng = random.new(seed)
+  known = each(Widths.all).patterns()
+  seconds = 10.0.pow(-2.0 + 10.0 * rng.float().powi(2))
+  shift = 0.02 * rng.float() - 0.01
+  shot = Scene { sample: melt + a_tenth_off(edit rng, known[4], 400.0, shift), seconds }.shot(seed)
+  expect findings_in(shot, known).verdicts[5] is :absent
+  expect seconds < 1.0 or summary(shot, known) == "V"
+}
+
+test "the errors that make wide V most like VI don't show it" {
+  known = Widths.wide.patterns()
+  var rings = crystals(known[4], 400.0)
+  errors = [(0.9, 0.9), (1.1, 0.9), (1.1, 1.1), (0.9, 0.9), (1.1, 1.1), (0.9, 0.9)]
+  for index, edit ring in rings {
+    ring.area /= errors[index].0
+    ring.width /= errors[index].1
+  }
+
+  expect summary(Scene { sample: melt + rings, seconds: each(0.3, 1.0, 4.0, 1e6) }.shot(), known)
+    == "V"
+}
+
+test "bloom is still seen with references that are a tenth off" (seed: u32) {
+  var rng = random.new(seed)
+  (widths, share) = each((Widths.narrow, 0.25), (Widths.wide, 0.5))
+  known = widths.patterns()
+  sample = melt
+    + a_tenth_off(edit rng, known[4], 400.0 * (1.0 - share))
+    + a_tenth_off(edit rng, known[5], 400.0 * share)
+  expect summary(Scene { sample, seconds: 100.0 }.shot(seed), known) == "V, VI"
+}

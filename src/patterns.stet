@@ -1,9 +1,8 @@
 // The whole pattern of Gaussian rings that a crystal scatters, as `--fit` reads it.
 import ./forms { Form }
-import ./geometry { Positive }
 
 // `area` is a fraction of the pattern's largest, and `width` is measured at half height.
-pub data Ring { q: F64, area: F64, width: Positive }
+pub data Ring { q: F64, area: F64, width: F64 }
 
 pub data Pattern { name: Text, main: Ring, required: List<Ring> = [], optional: List<Ring> = [] }
 
@@ -18,3 +17,8 @@ pub fn Pattern.form(self) -> Form {
 
 // The main ring comes first, and then the other required ones.
 pub fn Pattern.rings(self) -> List<Ring> { [@main] + @required + @optional }
+
+// Whether any of its rings is within this many widths of that one, going by the wider of the two.
+pub fn Pattern.comes_within(self, widths: F64, ring: Ring) -> Bool {
+  @rings().any(own => own.q.is_near(ring.q, widths * max(own.width, ring.width)))
+}
