@@ -12,6 +12,7 @@ import ./separation { Cluster, Fit }
 pub data Measure { area: F64, noise: F64 }
 
 pub data Sight {
+  ring: Ring,
   measure: Measure,
   allowance: F64,    // Up to this much area could be what's left of rings whose references are off.
   is_in_view: Bool,  // It has enough pixels where the fit puts it.
@@ -82,6 +83,7 @@ fn Image.sight(self, index: Size, place: Size) -> Sight {
   }
 
   Sight {
+    ring,
     measure: weakest,
     allowance: @allowance(index, ring, weakest.noise),
     is_in_view: peaks.is_in_view(@profile, search, ring.q + @shift()),

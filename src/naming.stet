@@ -1,12 +1,21 @@
 // Decides which crystal forms a fit's evidence names, and which are reported together.
 import ./evidence { Evidence, Measure, Sight, Trace }
 import ./forms { Findings, Group, Verdict }
+import ./patterns { Pattern, Ring }
 import ./peaks { Search }
 
-pub fn decide(found: Evidence, search: Search) -> Findings {
+pub fn decide(found: Evidence, patterns: [Pattern], search: Search) -> Findings {
+  require found.traces.size == patterns.size
+
   traces = found.traces[..]
   showings = traces.map(trace => showing(trace, search))
-  verdicts = List.filled_by(traces.size, index => judge(index, traces, showings))
+  alone = List.filled_by(traces.size, index => judge(index, traces, showings))
+  verdicts = List.filled_by(traces.size, index => {
+    is_hidden =
+      showings[index] is :missing and could_be_hidden(traces[index], patterns, alone, search)
+    if is_hidden { Verdict.hidden } else { alone[index] }
+  })
+
   Findings { groups: group_forms(traces, verdicts), verdicts }
 }
 
@@ -19,9 +28,12 @@ fn stands_out(sight: Sight, search: Search) -> Bool {
 }
 
 // A main ring isn't seen if the other patterns could take its form's place.
-fn ring_showings(trace: Trace, search: Search) -> List<Showing> {
-  main = showing_of(trace.main, trace.need is not none and stands_out(trace.main, search))
-  [main] + trace.required.map(sight => showing_of(sight, stands_out(sight, search)))
+fn main_showing(trace: Trace, search: Search) -> Showing {
+  showing_of(trace.main, trace.need is not none and stands_out(trace.main, search))
+}
+
+fn ring_showing(sight: Sight, search: Search) -> Showing {
+  showing_of(sight, stands_out(sight, search))
 }
 
 fn showing_of(sight: Sight, is_seen: Bool) -> Showing {
@@ -29,8 +41,13 @@ fn showing_of(sight: Sight, is_seen: Bool) -> Showing {
 }
 
 fn showing(trace: Trace, search: Search) -> Showing {
-  rings = ring_showings(trace, search)
-  if rings.has(:missing) { :missing } else if rings.has(:unmeasured) { :unmeasured } else { :seen }
+  (main, others) = (main_showing(trace, search), trace.required[..])
+  if main is :missing or others.any(sight => ring_showing(sight, search) is :missing) {
+    return :missing
+  }
+
+  if main is :seen and others.all(sight => ring_showing(sight, search) is :seen) { return :seen }
+  :unmeasured
 }
 
 fn are_together(a: Trace, b: Trace) -> Bool {
@@ -50,6 +67,38 @@ fn judge(index: Size, traces: [Trace], showings: [Showing]) -> Verdict {
   }
 
   verdict
+}
+
+// The verdicts say which of the patterns are present.
+fn could_be_hidden(trace: Trace, patterns: [Pattern], verdicts: [Verdict], search: Search) -> Bool {
+  main = main_showing(trace, search)
+  (main is not :missing or is_covered(trace.main.ring, patterns, verdicts))
+    and trace.required.all(
+      sight => ring_showing(sight, search) is not :missing
+        or is_covered(sight.ring, patterns, verdicts)
+    )
+    and ((main is :seen and is_clear(trace.main.ring, patterns, verdicts, search))
+      or trace.required.any(
+        sight => ring_showing(sight, search) is :seen
+          and is_clear(sight.ring, patterns, verdicts, search)
+      ))
+}
+
+fn is_covered(ring: Ring, patterns: [Pattern], verdicts: [Verdict]) -> Bool {
+  for index, pattern in patterns {
+    if verdicts[index] is :named(_) and pattern.comes_within(2.0, ring) { return true }
+  }
+
+  false
+}
+
+fn is_clear(ring: Ring, patterns: [Pattern], verdicts: [Verdict], search: Search) -> Bool {
+  for index, pattern in patterns {
+    is_near = pattern.rings().any(own => own.q.is_near(ring.q, 2.0 * search.tolerance()))
+    if verdicts[index] is :named(_) and is_near { return false }
+  }
+
+  true
 }
 
 // The groups are in the order of their first forms, and each has its cluster's one strength.

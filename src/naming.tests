@@ -2,11 +2,11 @@ import math { tau }
 import random
 import ./butter { Gaussian }
 import ./cocoa { Scene, Shot, Widths, crystals, melt }
-import ./patterns { Pattern }
+import ./patterns { Pattern, Ring }
 import ./profile { Bin }
 
 fn findings_in(shot: Shot, known: [Pattern]) -> Findings {
-  decide(evidence.gather(shot.profile, shot.readings(), known, butter.search), butter.search)
+  decide(evidence.gather(shot.profile, shot.readings(), known, butter.search), known, butter.search)
 }
 
 // The groups, and then each form that's neither named nor absent.
@@ -127,4 +127,41 @@ test "bloom is still seen with references that are a tenth off" (seed: u32) {
     + a_tenth_off(edit rng, known[4], 400.0 * (1.0 - share))
     + a_tenth_off(edit rng, known[5], 400.0 * share)
   expect summary(Scene { sample, seconds: 100.0 }.shot(seed), known) == "V, VI"
+}
+
+// B's main ring isn't there and its second is, beside a form with a narrow ring and a wide one.
+fn verdict_beside_a(missing: F64, width: F64, seen: F64) -> Verdict {
+  narrow = Ring { q: 1.2, area: 1.0, width: 0.02 }
+  known = [
+    Pattern {
+      name: "B",
+      main: Ring { q: missing, area: 1.0, width },
+      required: [Ring { ..narrow, q: seen }],
+    },
+    Pattern { name: "A", main: narrow, optional: [Ring { q: 1.6, area: 1.0, width: 0.05 }] },
+  ]
+
+  sample = melt + crystals(known[1], 400.0) + [Gaussian { q: seen, area: 20.0 }]
+  findings = findings_in(Scene { sample }.shot(), known)
+  expect findings.groups is [group] and group.forms == [1]
+  findings.verdicts[0]
+}
+
+// A ring is covered within two of the wider ring's widths, and clear beyond twice the tolerance.
+test verdict_beside_a {
+  1.239, 0.02, 1.9  => :hidden
+  1.241, 0.02, 1.9  => :absent
+  1.279, 0.04, 1.9  => :hidden
+  1.281, 0.04, 1.9  => :absent
+  1.699, 0.02, 1.9  => :hidden
+  1.701, 0.02, 1.9  => :absent
+  1.63, 0.02, 1.179 => :hidden
+  1.63, 0.02, 1.181 => :absent
+}
+
+test "a faint form is hidden where another covers its ring, unless that one is unmeasured" {
+  known = Widths.narrow.patterns()
+  shot = Scene { sample: melt + crystals(known[2], 400.0) + crystals(known[4], 20.0) }.shot()
+  expect summary(shot, known) == "III, V hidden"
+  expect summary(masked(shot, 4.25), known) == "II unmeasured, III unmeasured"
 }

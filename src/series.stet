@@ -54,6 +54,6 @@ pub fn fit(instrument: Instrument, exposures: [Exposure], patterns: [Pattern]) -
   cores.map(exposures, exposure => {
     gathered = inputs.read_profile(detector, exposure) else panic("no bin is skipped")
     measured = readings.of(gathered.profile, detector.centroids, detector.scales(exposure.seconds))
-    naming.decide(evidence.gather(gathered.profile, measured, patterns, search), search)
+    naming.decide(evidence.gather(gathered.profile, measured, patterns, search), patterns, search)
   })
 }
