@@ -36,6 +36,18 @@ pub const references = """
   VI,5.43,optional,4,
   """
 
+pub const sugar = """
+  sugar,4.71,main,30,
+  sugar,4.52,optional,24,
+  sugar,4.35,optional,5,
+  sugar,4.26,optional,7,
+  sugar,4.03,optional,6,
+  sugar,3.95,optional,4,
+  sugar,3.78,optional,6,
+  sugar,3.59,optional,30,
+  sugar,3.53,optional,12,
+  """
+
 pub fn parse(text: Str) -> List<Pattern> {
   tables.parse_patterns(text, axis, butter.search) catch e { panic("{e.reason}") }
 }

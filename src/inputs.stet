@@ -27,8 +27,8 @@ pub fn read_setup(path: Path) -> Setup {
 
 pub fn read_forms(path: Path) -> List<Form> { read_table(path, tables.parse_forms) }
 
-pub fn read_patterns(path: Path, setup: Setup) -> List<Pattern> {
-  read_table(path, text => tables.parse_patterns(text, setup.profile, setup.search))
+pub fn read_patterns(path: Path, setup: Setup, ignored: [Text]) -> List<Pattern> {
+  read_table(path, text => tables.parse_patterns(text, setup.profile, setup.search, ignored))
 }
 
 pub fn read_series(folder: Path) -> List<Frame> {

@@ -25,10 +25,11 @@ type Command =
   | profile(image: cli.File, ProfileOptions)     // print one image's profile, as CSV
 
 data TimelineOptions {
-  rings: cli.File,  // CSV with each form's reference rings
-  csv: Bool,        // print CSV instead of a table
-  fit: Bool,        // fit each form's whole pattern, which needs its rings' areas
-}
+  rings: cli.File,     // CSV with each form's reference rings
+  csv: Bool,           // print CSV instead of a table
+  fit: Bool,           // fit each form's whole pattern, which needs its rings' areas
+  ignore: List<Text>,  // fit this pattern, such as sugar's, but never show it
+} where fit or ignore.is_empty(), "--ignore needs --fit"
 
 data ProfileOptions {
   exposure: Positive,  // how long the image was exposed
@@ -38,6 +39,7 @@ Options is cli.Cli {
   background_exposure as "--background-exposure SECONDS", command as "COMMAND"
 }
 
+TimelineOptions is cli.Cli { ignore as "--ignore NAME" }
 ProfileOptions is cli.Cli { exposure as "--exposure SECONDS" }
 
 // Nothing is printed until the whole run has succeeded, apart from the command line's help.
@@ -80,7 +82,12 @@ fn run(options: Options) -> Text {
 
 fn run_timeline(options: Options, setup: Setup, folder: Path, chosen: TimelineOptions) -> Text {
   rings = chosen.rings.path()
-  patterns: List<Pattern>? = if chosen.fit { inputs.read_patterns(rings, setup) } else { none }
+  patterns: List<Pattern>? = if chosen.fit {
+    inputs.read_patterns(rings, setup, chosen.ignore)
+  } else {
+    none
+  }
+
   references = if patterns is some(whole) {
     whole.map(pattern => pattern.form())
   } else {

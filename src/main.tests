@@ -586,3 +586,63 @@ test "only a fit refuses a ring with no area" with scenarios {
     expect run_fit(references, [pure("V")], options: "").exit_code == 0
   })
 }
+
+test "with V ignored, bloom shows once there's some VI" with scenarios {
+  scenarios.run(main, autostart: false, () => {
+    a_tenth_off = cocoa.references
+      .replace("V,3.98,required,10,", "V,3.98,required,9,0.022")
+      .replace("V,3.75,required,7,", "V,3.75,required,6.3,")
+      .replace("V,3.67,optional,5,", "V,3.67,optional,5.5,0.022")
+    images = [
+      pure("V"),
+      image_of(a_tenth_off, [("V", 350.0)]),
+      image_of(cocoa.references, [("V", 280.0), ("VI", 120.0)]),
+      image_of(cocoa.references, [("V", 120.0), ("VI", 280.0)]),
+    ]
+
+    expect run_fit(cocoa.references, images, "--fit --ignore V").stdout.lines()[1..] == [
+      "       0      -",
+      "      60      -",
+      "     120      VI     100.0%  ####################  VI appeared",
+      "     180      VI     100.0%  ####################",
+    ]
+  })
+}
+
+const with_sugar = "{cocoa.references}\n{cocoa.sugar}"
+
+test "sugar that's ignored isn't form II, and doesn't hide it" with scenarios {
+  scenarios.run(main, autostart: false, () => {
+    images = [
+      image_of(with_sugar, [("sugar", 300.0)]),
+      image_of(with_sugar, [("sugar", 300.0), ("II", 200.0)]),
+      image_of(with_sugar, [("sugar", 300.0), ("V", 200.0)]),
+    ]
+
+    expect run_fit(with_sugar, images, "--fit --ignore sugar").stdout.lines()[1..] == [
+      "       0      -",
+      "      60      II     100.0%  ####################  II appeared",
+      "     120      V      100.0%  ####################  II disappeared, V appeared",
+    ]
+
+    expect run_fit(with_sugar, images[1..], "--fit --ignore sugar --ignore II --csv").stdout
+        .lines()[1..3]
+      == ["0,,0.tif,none,,,,", "60,,1.tif,appeared,V,,,"]
+  })
+}
+
+test "a form that can't be told from an ignored pattern is hidden" with scenarios {
+  scenarios.run(main, autostart: false, () => {
+    result = run_fit("{cocoa.references}\n{twin}", [pure("V")], "--fit --ignore twin --csv")
+    expect result.stdout.lines()[1..] == ["0,,0.tif,hidden,V,,,", "0,,0.tif,none,,,,"]
+  })
+}
+
+test "--ignore needs --fit, and a name that's in the references" with scenarios {
+  scenarios.run(main, autostart: false, () => {
+    expect run_fit(with_sugar, [pure("V")], "--fit --ignore sugar --ignore suger")
+      == refusal("rings.csv: has no form named suger, which was given to --ignore")
+    result = run_fit(with_sugar, [pure("V")], "--ignore sugar")
+    expect result.exit_code == 2 and result.stderr.contains("--ignore needs --fit")
+  })
+}

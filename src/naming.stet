@@ -9,11 +9,22 @@ pub fn decide(found: Evidence, patterns: [Pattern], search: Search) -> Findings 
 
   traces = found.traces[..]
   showings = traces.map(trace => showing(trace, search))
+
+  // Until the last step, an ignored pattern is named like any other, so that it covers rings.
   alone = List.filled_by(traces.size, index => judge(index, traces, showings))
   verdicts = List.filled_by(traces.size, index => {
-    is_hidden =
-      showings[index] is :missing and could_be_hidden(traces[index], patterns, alone, search)
-    if is_hidden { Verdict.hidden } else { alone[index] }
+    trace = traces[index]
+    if patterns[index].is_ignored { return Verdict.absent }
+    if showings[index] is :unmeasured { return :unmeasured }
+    if main_showing(trace, search) is :seen and is_like_an_ignored_one(trace, traces, patterns) {
+      return :hidden
+    }
+
+    if showings[index] is :missing and could_be_hidden(trace, patterns, alone, search) {
+      return :hidden
+    }
+
+    alone[index]
   })
 
   Findings { groups: group_forms(traces, verdicts), verdicts }
@@ -67,6 +78,14 @@ fn judge(index: Size, traces: [Trace], showings: [Showing]) -> Verdict {
   }
 
   verdict
+}
+
+fn is_like_an_ignored_one(trace: Trace, traces: [Trace], patterns: [Pattern]) -> Bool {
+  for index, other in traces {
+    if patterns[index].is_ignored and are_together(other, trace) { return true }
+  }
+
+  false
 }
 
 // The verdicts say which of the patterns are present.

@@ -165,3 +165,26 @@ test "a faint form is hidden where another covers its ring, unless that one is u
   expect summary(shot, known) == "III, V hidden"
   expect summary(masked(shot, 4.25), known) == "II unmeasured, III unmeasured"
 }
+
+test "an ignored pattern covers rings only where it's present" {
+  var known = Widths.narrow.patterns()
+  known[2].is_ignored = true
+  faint_v = melt + crystals(known[4], 20.0)
+  expect summary(Scene { sample: faint_v + crystals(known[2], 400.0) }.shot(), known) == "V hidden"
+
+  lacking = faint_v.filter(ring => ring.q != tau / 3.87)
+  expect summary(Scene { sample: lacking }.shot(), known) == ""
+}
+
+test "an ignored pattern has no part in the shares, however strong it is" {
+  var known = cocoa.parse("{cocoa.references}\n{cocoa.sugar}")
+  known[6].is_ignored = true
+  sample = melt
+    + crystals(known[1], 100.0)
+    + crystals(known[4], 300.0)
+    + crystals(known[6], each(100.0, 4000.0))
+  shot = Scene { sample, seconds: 100.0 }.shot()
+  expect summary(shot, known) == "II, V"
+  findings = findings_in(shot, known)
+  expect findings.share(findings.groups[0]).is_near(0.25, 0.02)
+}

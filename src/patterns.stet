@@ -4,7 +4,13 @@ import ./forms { Form }
 // `area` is a fraction of the pattern's largest, and `width` is measured at half height.
 pub data Ring { q: F64, area: F64, width: F64 }
 
-pub data Pattern { name: Text, main: Ring, required: List<Ring> = [], optional: List<Ring> = [] }
+pub data Pattern {
+  name: Text,
+  main: Ring,
+  required: List<Ring> = [],
+  optional: List<Ring> = [],
+  is_ignored: Bool = false,  // It's fitted like any other, but is never shown.
+}
 
 pub fn Pattern.form(self) -> Form {
   Form {

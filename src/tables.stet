@@ -56,7 +56,12 @@ data ShapedRing is csv.Csv {
 }
 
 // Returns the patterns in the order that they're first mentioned.
-pub fn parse_patterns(text: Str, axis: Axis, search: Search) -> List<Pattern> {
+pub fn parse_patterns(
+  text: Str,
+  axis: Axis,
+  search: Search,
+  ignored: [Text] = [],
+) -> List<Pattern> {
   var found = List<Pattern>()
   for name, rows in decode<ShapedRing>(text, optional_columns: ["width"])
       .group_by(row => row.form) {
@@ -71,7 +76,13 @@ pub fn parse_patterns(text: Str, axis: Axis, search: Search) -> List<Pattern> {
     mains = shapes(rows, :main, search)
     check_main_rings(name, mains.size)
     (required, optional) = (shapes(rows, :required, search), shapes(rows, :optional, search))
-    found.push(Pattern { name, main: mains[0], required, optional })
+    found.push(Pattern { name, main: mains[0], required, optional, is_ignored: ignored.has(name) })
+  }
+
+  for name in ignored {
+    if not found.any(pattern => pattern.name == name) {
+      fail Invalid { reason: "has no form named {name}, which was given to --ignore" }
+    }
   }
 
   found
