@@ -7,6 +7,7 @@ import ./peaks { Peak, Search }
 import ./profile { Profile }
 import ./readings { Reading }
 import ./separation { Cluster, Fit }
+import ./unexplained
 
 // A ring's area, once the melt, the holder and the patterns outside its cluster are taken away.
 pub data Measure { area: F64, noise: F64 }
@@ -25,7 +26,7 @@ pub data Need { cluster: Int, peak: Peak }
 pub data Trace { need: Need?, main: Sight, required: List<Sight> }
 
 // There's a trace for each pattern.
-pub data Evidence { traces: List<Trace> }
+pub data Evidence { traces: List<Trace>, is_unexplained: Bool }
 
 pub fn gather(
   profile: Profile,
@@ -35,19 +36,22 @@ pub fn gather(
 ) -> Evidence {
   claim result.traces.size == patterns.size
 
-  exact = Model(readings, patterns, profile.axis, search)
+  blunt = unexplained.blunted(readings, profile.axis, search)
+  var mended = Model(blunt, patterns, profile.axis, search)
+  is_unexplained = unexplained.mend(edit mended, search)
+  exact = if is_unexplained { mended } else { Model(readings, patterns, profile.axis, search) }
   model = exact.with_fair_doubt()
   fitted = Fit(model)
   clusters = fitted.clusters(search.signal_to_noise)
-  image = Image { profile, search, exact: exact.melt, fitted, clusters }
-  Evidence { traces: List.filled_by(patterns.size, index => image.trace(index)) }
+  image = Image { profile, search, exact, fitted, clusters }
+  Evidence { traces: List.filled_by(patterns.size, index => image.trace(index)), is_unexplained }
 }
 
-// `exact` has none of the doubts that the fit's own melt may have.
+// `exact` has none of the doubts about the references that the fit's own model may have.
 type Image {
   profile: read Profile,
   search: Search,
-  exact: read Melt,
+  exact: read Model,
   fitted: read Fit,
   clusters: [Cluster],
 }
@@ -114,15 +118,14 @@ fn Image.measure(self, solution: Solution, index: Size, place: Size) -> Measure 
   (model, cluster) = (@fitted.model, @cluster_of(index))
   kept: List<Int> = if cluster is some(at) { @clusters[at].patterns } else { [index] }
   var others = model.patterns[index].rings()
-  ring = Ring { ..others.remove(place), area: 1.0 }
-
-  (drawn, rest) = (model.drawn([ring], solution.shift), model.drawn(others, solution.shift))
+  (ring, shift) = (others.remove(place), solution.shift)
+  (drawn, rest) = (model.drawn([Ring { ..ring, area: 1.0 }], shift), model.drawn(others, shift))
   left = model.left_by(solution, kept)
-  found = area_of(model.melt_around(index, place), drawn, rest, left)
+  found = area_of(model.melt_around(ring, shift), drawn, rest, left)
 
   // A needed pattern has outweighed the doubts already, with all its rings together.
   if cluster is none { return found }
-  Measure { ..found, noise: area_of(@exact, drawn, rest, left).noise }
+  Measure { ..found, noise: area_of(@exact.melt_around(ring, shift), drawn, rest, left).noise }
 }
 
 // The pattern's other rings are fitted beside the ring, so that their flanks don't pass for it.

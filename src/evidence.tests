@@ -3,7 +3,7 @@ import ./cocoa { Scene, Shot, Widths, crystals, melt }
 import ./profile { Bin }
 import ./butter
 
-fn traces_in(shot: Shot, known: [Pattern]) -> List<Trace> {
+fn traces_of(shot: Shot, known: [Pattern]) -> List<Trace> {
   gather(shot.profile, shot.readings(), known, butter.search).traces
 }
 
@@ -12,7 +12,7 @@ fn Trace.areas(self) -> List<F64> { ([@main] + @required).map(sight => sight.mea
 test "each ring has its own area, though it has no summit beside another form's" {
   known = each(Widths.all).patterns()
   sample = melt + crystals(known[4], 90.0, 0.004) + crystals(known[5], 300.0, 0.004)
-  traces = traces_in(Scene { sample, seconds: 1e4 }.shot(), known)
+  traces = traces_of(Scene { sample, seconds: 1e4 }.shot(), known)
   for (form, areas) in [(4, [90.0, 30.0, 21.0, 21.0][..]), (5, [300.0, 80.0, 120.0][..])] {
     for place, area in areas { expect traces[form].areas()[place].is_near(area, 1.0) }
   }
@@ -27,7 +27,7 @@ test "a ring that isn't there gets next to nothing from its own form's flanks" {
   var rings = crystals(known[0], 400.0)
   lost = rings.remove(place)
   sight =
-    traces_in(Scene { sample: melt + rings, seconds: 100.0 }.shot(), known)[0].required[place - 1]
+    traces_of(Scene { sample: melt + rings, seconds: 100.0 }.shot(), known)[0].required[place - 1]
 
   // It isn't quite 0, since the lopsided pattern moves the best shift.
   expect sight.measure.area < 0.1 * lost.area
@@ -38,7 +38,7 @@ fn view_with_gap(widths: Widths, distance: F64) -> (Bool, Bool) {
   known = widths.patterns()
   var shot = Scene { sample: melt + crystals(known[1], 400.0) }.shot()
   shot.profile.bins[cocoa.axis.bin_of(tau / 4.24 + distance)] = Bin { pixels: 0, intensity: none }
-  sight = traces_in(shot, known[1..2])[0].main
+  sight = traces_of(shot, known[1..2])[0].main
   (sight.is_in_view, sight.would_show)
 }
 

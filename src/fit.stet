@@ -15,8 +15,8 @@ const most_transmission = 1.1
 // holder's, which is its transmission less the least. `gain` is what they take off the chi-square.
 pub data Solution { shift: F64, amounts: List<F64>, gain: F64 }
 
-// What one standard error in a reference would add. `place` is the ring's position in its pattern.
-data Error { pattern: Size, place: Size, values: List<F64> }
+// A shape that may be added to a ring, or that is a whole ring which the references lack.
+data Error { ring: Ring, is_unlisted: Bool = false, values: List<F64> }
 
 pub type Model {
   pub readonly readings: [Reading],
@@ -24,7 +24,7 @@ pub type Model {
   pub readonly axis: Axis,
   pub readonly melt: Melt,
   values: List<F64>,  // With the least of the background taken away.
-  sample: Curve,
+  pub readonly sample: Curve,
   holder: Curve,
   errors: List<Error> = [],  // The melt allows for these.
   reach: F64,                // The largest shift.
@@ -64,6 +64,9 @@ fn Model.prepare(edit self, shifts: Size) {
 // The standard errors that a reference area or width may be given, as fractions of it.
 const doubts = [0.015, 0.05]
 
+// Doubts that came to more than this fraction could cancel a ring that isn't there at all.
+const largest_error = 0.4
+
 // References are never exact, and other patterns would be brought in to make up the difference. So
 // they're doubted as much as makes the image likeliest, which for true ones is usually not at all.
 pub fn Model.with_fair_doubt(self) -> Model {
@@ -72,10 +75,18 @@ pub fn Model.with_fair_doubt(self) -> Model {
   for doubt in doubts {
     model = @doubting(solution, doubt)
     solution = model.best(Trial {})
+    errors = model.melt.amounts_of_doubts(model.left_by(solution, []))
+    if errors.any(error => doubt * error.abs() > largest_error) { continue }
     if model.misfit(solution) < lowest { (lowest, likeliest) = (model.misfit(solution), model) }
   }
 
   likeliest
+}
+
+pub fn Model.with_most_doubt(self, solution: Solution) -> Model {
+  from self
+
+  @doubting(solution, doubts[doubts.size - 1])
 }
 
 // Lets each of the solution's rings be larger or smaller, and wider or narrower.
@@ -85,36 +96,44 @@ fn Model.doubting(self, solution: Solution, doubt: F64) -> Model {
   var model = self
   for index, pattern in @patterns {
     if solution.amounts[index] == 0.0 { continue }
-    for place, ring in pattern.rings() {
+    for ring in pattern.rings() {
       area = doubt * solution.amounts[index] * ring.area
-      model.errors.push(Error {
-        pattern: index,
-        place,
-        values: @drawn([Ring { ..ring, area }], solution.shift),
-      })
+      model.allow_for(Error { ring, values: @drawn([Ring { ..ring, area }], solution.shift) })
 
       // Each of these is the change that a tenth makes, so it takes ten times the area.
       for ratio in [0.9, 1.1] {
         reshaped = Ring { ..ring, area: 10.0 * area, width: ring.width / ratio }
         change = [reshaped, Ring { ..ring, area: -reshaped.area }]
-        model.errors.push(Error { pattern: index, place, values: @drawn(change, solution.shift) })
+        model.allow_for(Error { ring, values: @drawn(change, solution.shift) })
       }
     }
   }
 
-  for error in model.errors { model.melt.allow_for(error.values) }
   model.prepare(@coarse.size)
   model
 }
 
-// The melt, with the doubts about every ring but one.
-pub fn Model.melt_around(self, pattern: Size, place: Size) -> Melt {
-  if not @errors.any(error => error.pattern == pattern) { return @melt }
-  var smooth = @melt.undoubted()
-  for error in @errors {
-    if (error.pattern, error.place) != (pattern, place) { smooth.allow_for(error.values) }
-  }
+// Lets the image have more or less of this ring, by up to about its area. It isn't shifted.
+pub fn Model.add_unlisted(edit self, ring: Ring) {
+  @allow_for(Error { ring, is_unlisted: true, values: @drawn([ring], 0.0) })
+  @prepare(@coarse.size)
+}
 
+fn Model.allow_for(edit self, take error: Error) {
+  @melt.allow_for(error.values)
+  @errors.push(error)
+}
+
+// The melt, with every error but those that could stand in for this ring.
+pub fn Model.melt_around(self, ring: Ring, shift: F64) -> Melt {
+  kept = @errors.filter(error => {
+    is_over_it = error.ring.q.is_near(ring.q + shift, ring.width / 2.0)
+    not if error.is_unlisted { is_over_it } else { error.ring == ring }
+  })
+
+  if kept.size == @errors.size { return @melt }
+  var smooth = @melt.undoubted()
+  for error in kept { smooth.allow_for(error.values) }
   smooth
 }
 
@@ -131,7 +150,7 @@ fn Model.misfit(self, solution: Solution) -> F64 {
 const ring_reach = 2.25
 
 // Adds some amount of each ring to the values, which are at the readings.
-pub fn Model.add(self, edit values: [F64], rings: [Ring], amount: F64, shift: F64) {
+fn Model.add(self, edit values: [F64], rings: [Ring], amount: F64, shift: F64) {
   for ring in rings {
     // A bin takes the mean across its width, which blurs the ring a little.
     width = ring.width.hypot(@axis.bin_width() * (8.0 * 2.0.ln() / 12.0).sqrt())
@@ -169,9 +188,13 @@ pub fn Model.left_by(self, solution: Solution, kept: [Int]) -> List<F64> {
   left
 }
 
+// Each pattern's at this shift, and then the holder's.
+pub fn Model.curves(self, shift: F64) -> List<Curve> {
+  @patterns.map(pattern => @melt.strip(@drawn(pattern.rings(), shift))) + [@holder]
+}
+
 pub fn Model.problem(self, shift: F64) -> Problem {
-  var curves = @patterns.map(pattern => @melt.strip(@drawn(pattern.rings(), shift)))
-  curves.push(@holder)
+  curves = @curves(shift)
   var products = List.filled(curves.size, List.filled(curves.size, 0.0))
   for a in 0..curves.size {
     for b in 0..=a {

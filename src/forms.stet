@@ -27,7 +27,11 @@ pub fn Group.strength(self) -> F64 { @rings.sum(ring => ring.strength) }
 pub fn Group.noise(self) -> F64 { @rings.sum(ring => ring.noise * ring.noise).sqrt() }
 
 // There's a verdict for each form in the references.
-pub data Findings { verdicts: List<Verdict>, groups: List<Group> }
+pub data Findings {
+  verdicts: List<Verdict>,
+  groups: List<Group>,
+  is_unexplained: Bool = false,  // Only a fit can tell that the patterns don't explain an image.
+}
 
 pub fn identify(profile: Profile, forms: [Form], search: Search) -> Findings {
   claim result.verdicts.size == forms.size

@@ -646,3 +646,22 @@ test "--ignore needs --fit, and a name that's in the references" with scenarios 
     expect result.exit_code == 2 and result.stderr.contains("--ignore needs --fit")
   })
 }
+
+test "a fit explains the holder's ring, but not an unlisted one" with scenarios {
+  scenarios.run(main, autostart: false, () => {
+    empty = [Gaussian { q: 1.5, area: 60.0 }, cocoa.melt[1]]
+    images = [(0.6, 0.0), (1.1, 0.0), (1.0, 120.0)].map(((transmission, unlisted)) => {
+      seen = empty.map(part => Gaussian { ..part, area: transmission * part.area })
+      long_snapshot(seen + [bright_halo, Gaussian { q: 1.85, area: unlisted }])
+    })
+
+    write_file("empty.tif", tiff_writer.write(cocoa.axis.bins, long_snapshot(empty)))
+    options = "--fit --csv --background empty.tif --background-exposure 1"
+    expect run_fit(cocoa.references, images, options).stdout.lines()[1..] == [
+      "0,,0.tif,none,,,,",
+      "60,,1.tif,none,,,,",
+      "120,,2.tif,unexplained,,,,",
+      "120,,2.tif,none,,,,",
+    ]
+  })
+}

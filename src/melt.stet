@@ -157,15 +157,15 @@ pub fn dot(a: [F64], b: [F64]) -> F64 {
   sums.sum()
 }
 
-// The melt that best matches the values, at each point.
-pub fn Melt.beneath(self, values: [F64]) -> List<F64> {
-  require @doubts.is_empty()
-
-  var heights = @strip(values).smooth
-  for i, entries in reverse @factor {
-    heights[i] /= entries[0]
-    for k in 1..=min(i, span - 1) { heights[i - k] -= entries[k] * heights[i] }
+// The amount of each shape that best matches the values.
+pub fn Melt.amounts_of_doubts(self, values: [F64]) -> List<F64> {
+  var amounts = copy @strip(values).smooth[@factor.size..]
+  for index, doubt in reverse @doubts {
+    amounts[index] /= doubt.pivot
+    for earlier, entry in doubt.curve.smooth[@factor.size..] {
+      amounts[earlier] -= entry * amounts[index]
+    }
   }
 
-  @rows.map(row => row.noise * dot(row.bumps, heights[row.first..][..span]))
+  amounts
 }

@@ -51,22 +51,24 @@ test "most of a narrow ring is left, and less of a wide one" {
   expect least < left.dot(left) * noise * noise / dot(values, values) < most
 }
 
-test "the melt is found beneath its noise" (seed: u32) {
+test "what's left of a melt is its noise" (seed: u32) {
   var rng = random.new(seed)
-  exact = values_of([butter.halo])
-  found = melt_for([butter.halo], 1.0).beneath(exact.map(value => value + rng.normal()))
-  expect List.filled_by(exact.size, index => (found[index] - exact[index]).powi(2)).sum() < 80.0
+  noise = 3.0
+  values = values_of([butter.halo]).map(value => value + noise * rng.normal())
+  left = melt_for([butter.halo], noise).strip(values)
+  expect (left.dot(left) / F64(values.size)).is_near(1.0, 0.4)
 }
 
 test "there may be no points" {
   melt = Melt([], 0.25, 0.002)
-  expect melt.strip([]).dot(melt.strip([])) == 0.0 and melt.beneath([]) == []
+  expect melt.strip([]).dot(melt.strip([])) == 0.0
 }
 
 test "a shape that's allowed for costs only the square of its amount" {
   ring = values_of([Gaussian { q: 1.5, area: 10.0 }])
   var melt = melt_for([butter.halo], 1.0)
   melt.allow_for(ring)
+  expect melt.amounts_of_doubts(ring) is [amount] and amount.is_near(1.0, 0.01)
   left = melt.strip(ring.map(value => 2.0 * value))
   expect left.dot(left).is_near(4.0, 0.01)
 }

@@ -27,7 +27,7 @@ pub fn decide(found: Evidence, patterns: [Pattern], search: Search) -> Findings 
     alone[index]
   })
 
-  Findings { groups: group_forms(traces, verdicts), verdicts }
+  Findings { groups: group_forms(traces, verdicts), verdicts, is_unexplained: found.is_unexplained }
 }
 
 // What an image shows of one ring, or of all that a pattern requires.

@@ -18,6 +18,7 @@ fn summary(shot: Shot, known: [Pattern]) -> Text {
     if verdict is :unmeasured { parts.push("{known[form].name} unmeasured") }
   }
 
+  if findings.is_unexplained { parts.push("unexplained") }
   parts.join(", ")
 }
 
@@ -187,4 +188,51 @@ test "an ignored pattern has no part in the shares, however strong it is" {
   expect summary(shot, known) == "II, V"
   findings = findings_in(shot, known)
   expect findings.share(findings.groups[0]).is_near(0.25, 0.02)
+}
+
+test "a form that lacks any one of its required rings isn't named, however long the exposure" {
+  (known, form) = (each(Widths.all).patterns(), each(0, 2, 3, 4, 5))
+  var rings = crystals(known[form], 400.0)
+  rings.remove(each(0..1 + known[form].required.size))
+  shot = Scene { sample: melt + rings, seconds: each(1.0, 1e6) }.shot()
+  expect findings_in(shot, known).verdicts[form] is not :named(_)
+}
+
+test "a strong unlisted ring is unexplained, and changes no form" (seed: u32) {
+  var rng = random.new(seed)
+  known = each(Widths.all).patterns()
+  (strength, expected) = each((0.0, "unexplained"), (300.0, "V, unexplained"))
+
+  // It's clear of the listed rings, which it could be taken for.
+  q = if rng.chance(0.5) { 1.22 + 0.06 * rng.float() } else { 1.8 + 0.15 * rng.float() }
+  unlisted = Gaussian { q, area: 400.0 * 10.0.pow(rng.float()), width: 0.012 + 0.04 * rng.float() }
+  sample = melt + crystals(known[4], strength) + [unlisted]
+  shot = Scene { sample, seconds: 10.0.powi(rng.between(0, 6)) }.shot(seed)
+  expect summary(shot, known) == expected
+}
+
+test "V's main ring alone is unexplained, and isn't V or VI" {
+  known = Widths.unequal.patterns()
+  scene = Scene { sample: melt + [Gaussian { q: 1.37, area: 400.0 }], seconds: each(1.0, 1e6) }
+  expect summary(scene.shot(), known) == "unexplained"
+}
+
+test "references that are a tenth off explain any mixture" (seed: u32) {
+  var rng = random.new(seed)
+  known = each(Widths.all).patterns() + [cocoa.parse("{cocoa.references}\n{cocoa.sugar}")[6]]
+  var sample = melt
+  for _ in 0..rng.between(1, 3) {
+    sample += a_tenth_off(edit rng, known[rng.below(7)], 4000.0 * rng.float().powi(3))
+  }
+
+  shot = Scene { sample, seconds: 10.0.powi(rng.between(-1, 9)) }.shot(seed)
+  expect not findings_in(shot, known).is_unexplained
+}
+
+test "a form that lacks an optional ring is still named" {
+  known = each(Widths.all).patterns()
+  var rings = crystals(known[4], 400.0)
+  rings.remove(each(4, 5))
+  findings = findings_in(Scene { sample: melt + rings, seconds: each(1.0, 1e6) }.shot(), known)
+  expect findings.groups is [group] and group.forms == [4]
 }

@@ -38,6 +38,7 @@ pub fn timeline_csv(entries: [Entry], forms: [Form]) -> Text {
       }
     }
 
+    if entry.findings.is_unexplained { out.write_row(copy when + ["unexplained", "", "", "", ""]) }
     for group in entry.findings.groups {
       numbers = [entry.findings.share(group), group.strength(), group.noise()].map(n => cell(n))
       out.write_row(copy when + ["present", group_name(group, forms)] + numbers)
@@ -79,6 +80,7 @@ fn describe_events(entry: Entry, forms: [Form]) -> Text {
     if event is some(change) { phrases.push("{forms[form].name} {change.name}") }
   }
 
+  if entry.findings.is_unexplained { phrases.push("unexplained rings") }
   phrases.join(", ")
 }
 

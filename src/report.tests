@@ -43,3 +43,11 @@ test "the timeline as a table" {
     "                V       25.0%  #####",
   ]
 }
+
+test "an unexplained image says so after its other events" {
+  var entry = cooling[0]
+  entry.findings.is_unexplained = true
+  expect timeline_table([entry], known).ends_with("V unmeasured, unexplained rings\n")
+  expect timeline_csv([entry], known).lines()[1..]
+    == [`0,,"a,1.tif",unmeasured,V,,,`, `0,,"a,1.tif",unexplained,,,,`, `0,,"a,1.tif",none,,,,`]
+}
