@@ -15,7 +15,7 @@ pub data Measure { area: F64, noise: F64 }
 pub data Sight {
   ring: Ring,
   measure: Measure,
-  allowance: F64,    // Up to this much area could be what's left of rings whose references are off.
+  allowance: F64,  // Up to this much area could be left by the melt, or by references that are off.
   is_in_view: Bool,  // It has enough pixels where the fit puts it.
   would_show: Bool,  // It has them anywhere within the tolerance, and no stray swamps it.
 }
@@ -103,20 +103,40 @@ const least_fraction = 0.2
 const overlap_margin = 1.5
 
 fn Image.allowance(self, index: Size, ring: Ring, noise: F64) -> F64 {
-  patterns = @fitted.model.patterns
-  strength = if @cluster_of(index) is some(cluster) { @clusters[cluster].strength } else { 0.0 }
-  by_its_form = least_fraction * strength * ring.area / patterns[index].main.area
-  needed = @clusters.flat_map(cluster => cluster.patterns)
-  if not needed.any(other => other != index and patterns[other].comes_within(1.0, ring)) {
-    return by_its_form
+  (model, cluster) = (@fitted.model, @cluster_of(index).map(at => @clusters[at]))
+  main = model.patterns[index].main
+  by_its_form = least_fraction * (cluster?.strength else 0.0) * ring.area / main.area
+  by_the_melt = if ring == main { @bulge_of_melt(ring) } else { 0.0 }
+  needed = @clusters.flat_map(other => other.patterns)
+  if not needed.any(other => other != index and model.patterns[other].comes_within(1.0, ring)) {
+    return max(by_its_form, by_the_melt)
   }
 
-  max(by_its_form, overlap_margin * @search.signal_to_noise * noise)
+  // Once the references are known to be off, the margin applies to the form's whole strength too.
+  whole = if ring == main and model.has_doubts() { cluster?.noise else 0.0 } else { 0.0 }
+  by_overlap = overlap_margin * @search.signal_to_noise * max(noise, whole)
+  max(by_overlap, max(by_its_form, by_the_melt))
+}
+
+// The top of a Lorentzian halo is sharper than the bumps can make. This is the most area that it
+// gives a ring, with room to spare, if it's 1.2 times `halo_width`.
+fn Image.bulge_of_melt(self, ring: Ring) -> F64 {
+  model = @fitted.model
+  smooth = model.left_by(@fitted.optimums[0].solution, [])
+  var top = 0.0
+  for index in 1..smooth.size {
+    // Taking the lower of two readings keeps a stray pixel from setting it.
+    if model.readings[index].point.q.is_near(ring.q, @search.halo_width) {
+      top = max(top, min(smooth[index - 1], smooth[index]))
+    }
+  }
+
+  top * ring.width * (0.01 + 0.5 * (ring.width / @search.halo_width).powi(2))
 }
 
 fn Image.measure(self, solution: Solution, index: Size, place: Size) -> Measure {
   (model, cluster) = (@fitted.model, @cluster_of(index))
-  kept: List<Int> = if cluster is some(at) { @clusters[at].patterns } else { [index] }
+  kept: List<Int> = if cluster is some(own) { @clusters[own].patterns } else { [index] }
   var others = model.patterns[index].rings()
   (ring, shift) = (others.remove(place), solution.shift)
   (drawn, rest) = (model.drawn([Ring { ..ring, area: 1.0 }], shift), model.drawn(others, shift))
@@ -124,8 +144,12 @@ fn Image.measure(self, solution: Solution, index: Size, place: Size) -> Measure 
   found = area_of(model.melt_around(ring, shift), drawn, rest, left)
 
   // A needed pattern has outweighed the doubts already, with all its rings together.
-  if cluster is none { return found }
-  Measure { ..found, noise: area_of(@exact.melt_around(ring, shift), drawn, rest, left).noise }
+  at = cluster else return found
+  noise = area_of(@exact.melt_around(ring, shift), drawn, rest, left).noise
+
+  // The strength is what's reported of a main ring, so it has to pass too.
+  area = if place == 0 { min(found.area, @clusters[at].strength) } else { found.area }
+  Measure { area, noise }
 }
 
 // The pattern's other rings are fitted beside the ring, so that their flanks don't pass for it.

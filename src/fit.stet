@@ -26,9 +26,10 @@ pub type Model {
   values: List<F64>,  // With the least of the background taken away.
   pub readonly sample: Curve,
   holder: Curve,
-  errors: List<Error> = [],  // The melt allows for these.
-  reach: F64,                // The largest shift.
-  coarse: List<Problem>,     // At even steps from the lowest shift to the highest.
+  errors: List<Error> = [],    // The melt allows for these.
+  reach: F64,                  // The largest shift.
+  doubted_shift: F64? = none,  // Where the doubted rings are.
+  coarse: List<Problem>,       // At even steps from the lowest shift to the highest.
 }
 
 pub fn Model.new(readings: [Reading], patterns: [Pattern], axis: Axis, search: Search) -> Model {
@@ -83,6 +84,8 @@ pub fn Model.with_fair_doubt(self) -> Model {
   likeliest
 }
 
+pub fn Model.has_doubts(self) -> Bool { @doubted_shift is not none }
+
 pub fn Model.with_most_doubt(self, solution: Solution) -> Model {
   from self
 
@@ -94,6 +97,7 @@ fn Model.doubting(self, solution: Solution, doubt: F64) -> Model {
   from self
 
   var model = self
+  model.doubted_shift = solution.shift
   for index, pattern in @patterns {
     if solution.amounts[index] == 0.0 { continue }
     for ring in pattern.rings() {
@@ -222,7 +226,13 @@ pub fn Model.best(self, trial: Trial) -> Solution {
     trial.solve(@coarse[index], F64(index) * step - @reach)
   })
 
+  // The doubts could make the rings by themselves, so in a long exposure the patterns only gain
+  // anything very near their shift. The even steps would miss that.
   var best = tried[0]
+  if @doubted_shift is some(shift) {
+    best = @refine(trial.solve(@problem(shift), shift), step, trial)
+  }
+
   for index, solution in tried {
     if tried.get(index - 1) is some(before) and before.gain >= solution.gain { continue }
     if tried.get(index + 1) is some(after) and after.gain > solution.gain { continue }

@@ -10,8 +10,9 @@ fn findings_in(shot: Shot, known: [Pattern]) -> Findings {
 }
 
 // The groups, and then each form that's neither named nor absent.
-fn summary(shot: Shot, known: [Pattern]) -> Text {
-  findings = findings_in(shot, known)
+fn summary(shot: Shot, known: [Pattern]) -> Text { describe(findings_in(shot, known), known) }
+
+fn describe(findings: Findings, known: [Pattern]) -> Text {
   var parts = findings.groups.map(group => group.forms.map(form => known[form].name).join("/"))
   for form, verdict in findings.verdicts {
     if verdict is :hidden { parts.push("{known[form].name} hidden") }
@@ -33,8 +34,8 @@ test "any two forms get their own shares, and no other is named" (seed: u32) {
     + crystals(known[first], 400.0 * share, shift)
     + crystals(known[second], 400.0 * (1.0 - share), shift)
   shot = Scene { sample, seconds: 10.0.powi(rng.between(2, 9)) }.shot(seed)
-  expect summary(shot, known) == "{known[first].name}, {known[second].name}"
   findings = findings_in(shot, known)
+  expect describe(findings, known) == "{known[first].name}, {known[second].name}"
   expect findings.share(findings.groups[0]).is_near(share, 0.02)
 }
 
@@ -103,8 +104,9 @@ test "pure V never shows VI, with each area and width up to a tenth off" (seed: 
   seconds = 10.0.pow(-2.0 + 10.0 * rng.float().powi(2))
   shift = 0.02 * rng.float() - 0.01
   shot = Scene { sample: melt + a_tenth_off(edit rng, known[4], 400.0, shift), seconds }.shot(seed)
-  expect findings_in(shot, known).verdicts[5] is :absent
-  expect seconds < 1.0 or summary(shot, known) == "V"
+  findings = findings_in(shot, known)
+  expect findings.verdicts[5] is :absent
+  expect seconds < 1.0 or describe(findings, known) == "V"
 }
 
 test "the errors that make wide V most like VI don't show it" {

@@ -1,8 +1,10 @@
 import random
 import system { FakeDisk }
 import ./butter { Gaussian }
+import ./cocoa { Widths }
 import ./geometry { Axis, Geometry, Positive }
 import ./inputs { BadInput, Setup }
+import ./patterns { Ring }
 import ./peaks { Peak }
 import ./pixel_type { PixelType }
 import ./plain
@@ -109,13 +111,54 @@ fn findings_in(
   background: Exposure? = none,
   places: [F64] = everywhere,
 ) -> Findings {
+  (instrument, exposure) = set_up(counts, placement, bins, seconds, background)
+  references = places.map(main => Form { name: "", main })
+  identify(instrument, [exposure], references)[0]
+}
+
+fn set_up(
+  counts: [F64],
+  placement: Geometry,
+  bins: Size,
+  seconds: Positive,
+  background: Exposure?,
+) -> (Instrument, Exposure) {
   write_image("image.tif", counts, :float32)
   exposure = Exposure { image: "image.tif", seconds }
   axis = Axis { q_min: 1.1, q_max: 1.9, bins }
   setup = Setup { geometry: placement, profile: axis, search: butter.search }
-  instrument = Instrument { setup, first_image: exposure.image, mask: none, background }
-  references = places.map(main => Form { name: "", main })
-  identify(instrument, [exposure], references)[0]
+  (Instrument { setup, first_image: exposure.image, mask: none, background }, exposure)
+}
+
+fn fit_of(
+  patterns: [Pattern],
+  counts: [F64],
+  placement: Geometry,
+  bins: Size,
+  seconds: Positive,
+  background: Exposure? = none,
+) -> Findings {
+  (instrument, exposure) = set_up(counts, placement, bins, seconds, background)
+  fit(instrument, [exposure], patterns)[0]
+}
+
+// Whether a fit names no form and leaves nothing unexplained. A form with one ring is the easiest
+// to name falsely, so it looks for a few of those, of any width.
+fn is_featureless(
+  edit rng: random.Rng,
+  counts: [F64],
+  placement: Geometry,
+  bins: Size,
+  seconds: Positive,
+  background: Exposure? = none,
+) -> Bool {
+  patterns = List.filled_by(rng.between(1, 6), _ => Pattern {
+    name: "",
+    main: Ring { q: 1.1 + 0.8 * rng.float(), area: 1.0, width: 0.02 + 0.105 * rng.float().powi(3) },
+  })
+
+  findings = fit_of(patterns, counts, placement, bins, seconds, background)
+  findings.groups.is_empty() and not findings.is_unexplained
 }
 
 // Where it saw a ring.
@@ -185,7 +228,9 @@ test "melted butter has no rings, however long the exposure" (seed: u32) {
     }
   }
 
-  expect rings_in(counts, placement, rng.between(125, 400), seconds) == []
+  bins = rng.between(125, 400)
+  expect rings_in(counts, placement, bins, seconds) == []
+  expect is_featureless(edit rng, counts, placement, bins, seconds)
 }
 
 test "no one faulty pixel makes a ring of the melt, however few share its bin" (seed: u32) {
@@ -200,7 +245,9 @@ test "no one faulty pixel makes a ring of the melt, however few share its bin" (
 
   // It may be dead, weak or hot.
   counts[rng.below(counts.size)] *= if rng.chance(0.2) { 0.0 } else { (3.0 * rng.normal()).exp() }
-  expect rings_in(counts, placement, rng.between(125, 280), seconds) == []
+  bins = rng.between(125, 280)
+  expect rings_in(counts, placement, bins, seconds) == []
+  expect is_featureless(edit rng, counts, placement, bins, seconds)
 }
 
 fn with_counting_noise(edit rng: random.Rng, means: [F64]) -> List<F64> {
@@ -256,7 +303,9 @@ test "no melt or blank has a ring, with 0.5 to 1.1 times any holder's background
   empty = with_counting_noise(edit rng, rates.map(rate => rate * background_seconds))
   background = background_of(empty, background_seconds)
   counts = with_counting_noise(edit rng, means)
-  expect rings_in(counts, placement, rng.between(125, 280), seconds, background) == []
+  bins = rng.between(125, 280)
+  expect rings_in(counts, placement, bins, seconds, background) == []
+  expect is_featureless(edit rng, counts, placement, bins, seconds, background)
 }
 
 test "a strong ring by the holder's keeps its strength, and so does a faint one far from it" {
@@ -323,4 +372,72 @@ test "with no stray pixel, no exposure leaves a ring unmeasured, even beside ano
   findings =
     findings_in(counts, placement, rng.between(125, 260), seconds, places: everywhere[4..34])
   expect not findings.verdicts.has(:unmeasured)
+}
+
+test "a fit makes no ring of the melt in an image that flags all but a few rows" (seed: u32) {
+  var rng = random.new(seed)
+  placement = Geometry { ..strip, beam_y_pixels: 20.5 }
+  var counts = mean_counts([butter.halo], placement, 41, 1e6)
+  counts[..rng.between(0, 20) * width].fill(F64.nan())
+  counts[rng.between(22, 41) * width..].fill(F64.nan())
+  expect is_featureless(edit rng, counts, placement, rng.between(125, 280), 1e6)
+}
+
+test "a fit makes no ring of a Lorentzian halo that's 1.25 times halo_width" (seed: u32) {
+  check_lorentzian_halo(seed)
+}
+
+test "a Lorentzian halo's top isn't a ring, and nor is its flank" {
+  check_lorentzian_halo(each(0, 7))
+}
+
+fn check_lorentzian_halo(seed: Int) {
+  var rng = random.new(seed)
+  (center, seconds) = (1.2 + 0.5 * rng.float(), 10.0.powi(rng.between(0, 9)))
+  means = pixel_qs.map(q => 300.0 * seconds / (1.0 + (2.0 * (q - center) / 0.3125).powi(2)))
+  var counts = with_counting_noise(edit rng, means)
+  for pixel, edit count in counts { count /= plain.weight(strip, pixel % width, pixel / width) }
+  expect is_featureless(edit rng, counts, strip, rng.between(125, 280), seconds)
+}
+
+fn any_placement(edit rng: random.Rng) -> Geometry {
+  Geometry { ..strip, beam_y_pixels: -100.0 * rng.float().powi(3), tilt_degrees: 5.0 * rng.float() }
+}
+
+test "a fit gets two forms' shares right, wherever the pixels fall in their bins" (seed: u32) {
+  check_shares(each(Widths.all), seed)
+}
+
+// The doubted references only gain anything in a narrow range of shifts, between two even steps.
+test "a fit finds the shift of forms I and III in a long exposure" { check_shares(:narrow, 40) }
+
+fn check_shares(widths: Widths, seed: Int) {
+  var rng = random.new(seed)
+  (known, placement) = (widths.patterns(), any_placement(edit rng))
+  first = rng.below(5)
+  second = rng.between(first + 1, 5)
+  (share, shift) = (0.25 + 0.5 * rng.float(), 0.02 * rng.float() - 0.01)
+  parts = cocoa.crystals(known[first], 30.0 * share, shift)
+    + cocoa.crystals(known[second], 30.0 * (1.0 - share), shift)
+    + [butter.halo]
+  seconds = 10.0.powi(rng.between(4, 8))
+  counts = with_counting_noise(edit rng, mean_counts(parts, placement, rng.between(3, 8), seconds))
+  findings = fit_of(known, counts, placement, rng.between(125, 260), seconds)
+  expect findings.groups.map(group => group.forms) == [[first], [second]]
+  expect findings.share(findings.groups[0]).is_near(share, 0.02) and not findings.is_unexplained
+}
+
+test "no one stray pixel makes a fitted form absent, or credits it to another" (seed: u32) {
+  var rng = random.new(seed)
+  (known, form, placement) = (each(Widths.all).patterns(), rng.below(6), any_placement(edit rng))
+  (rows, seconds) = (rng.between(4, 8), 10.0.powi(rng.between(2, 7)))
+  parts = cocoa.crystals(known[form], 30.0) + [butter.halo]
+  var counts = with_counting_noise(edit rng, mean_counts(parts, placement, rows, seconds))
+  (row, q) = (rng.below(rows), parts[rng.below(parts.size)].q + 0.01 * rng.normal())
+  columns = List.filled_by(width, column => (plain.q(placement, column, row) - q).abs())
+  column = columns.find_min_by(distance => distance) else panic("there are columns")
+  counts[row * width + column] *= 10.0.pow(8.0 * rng.float().powi(2))
+  findings = fit_of(known, counts, placement, rng.between(125, 260), seconds)
+  expect findings.verdicts[form] is not :absent and not findings.is_unexplained
+  expect findings.groups.all(group => group.forms.has(form))
 }
