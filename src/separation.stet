@@ -44,6 +44,10 @@ fn Fit.cost_above(self, least: F64, patterns: [Int]) -> F64? {
 pub data Cluster { patterns: List<Int>, strength: F64, noise: F64 }
 
 pub fn Fit.clusters(self, signal_to_noise: F64) -> List<Cluster> {
+  claim every cluster in result {
+    @cost_above(signal_to_noise * signal_to_noise, cluster.patterns) is not none
+  }
+
   least = signal_to_noise * signal_to_noise
   var clusters = List<Cluster>(), doubtful = List<Int>()
   for pattern in 0..@model.patterns.size {
