@@ -1,4 +1,7 @@
-"""Writes a made-up cooling run to the folder that's named, for setup.json and rings.csv."""
+"""Writes a made-up cooling run to the folder that's named, for setup.json and rings.csv.
+
+With --bloom, it writes weeks of storage instead, in which form V turns to form VI.
+"""
 import array
 import math
 import pathlib
@@ -15,6 +18,7 @@ RINGS = {
     "II": [(4.24, 30)],
     "IV": [(4.35, 30), (4.15, 27), (3.97, 5), (3.81, 5)],
     "V": [(4.58, 30), (3.98, 10), (3.87, 7), (3.75, 7), (3.67, 5), (5.40, 4)],
+    "VI": [(4.59, 30), (3.86, 8), (3.70, 12), (4.04, 3), (5.43, 4)],
 }
 
 # The time, temperature and exposure of each image, and how much of the butter is in each form.
@@ -27,6 +31,15 @@ RUN = [
     (900, 22, 1, {"IV": 0.48, "V": 0.12}),
     (1500, 24, 0.5, {"IV": 0.21, "V": 0.49}),
     (2400, 24, 0.5, {"V": 0.8}),
+]
+
+WEEK = 7 * 24 * 3600
+BLOOM = [
+    (0, 28, 2, {"V": 0.8}),
+    (1 * WEEK, 28, 2, {"V": 0.76, "VI": 0.04}),
+    (2 * WEEK, 28, 2, {"V": 0.568, "VI": 0.232}),
+    (3 * WEEK, 28, 2, {"V": 0.24, "VI": 0.56}),
+    (4 * WEEK, 28, 2, {"VI": 0.8}),
 ]
 
 
@@ -80,20 +93,20 @@ def photograph(path, views, rate_at, exposure):
     write_tiff(path, WIDTH, HEIGHT, [count(*pixel) if pixel else -1 for pixel in views])
 
 
-def main(folder):
+def main(folder, run=RUN):
     random.seed(1)
     folder.mkdir(parents=True, exist_ok=True)
     views = [view(column, row) for row in range(HEIGHT) for column in range(WIDTH)]
     photograph(folder / "empty.tif", views, holder, BACKGROUND_EXPOSURE)
     with open(folder / "series.csv", "w") as series:
         series.write("image,time_s,exposure_s,temperature_c\n")
-        for time, temperature, exposure, amounts in RUN:
+        for time, temperature, exposure, amounts in run:
             name = f"{time:04}.tif"
             photograph(folder / name, views, lambda q: holder(q) + butter(q, amounts), exposure)
             series.write(f"{name},{time},{exposure},{temperature}\n")
 
 
 if __name__ == "__main__":
-    if len(sys.argv) != 2:
-        sys.exit("usage: simulate.py FOLDER")
-    main(pathlib.Path(sys.argv[1]))
+    if len(sys.argv) < 2 or sys.argv[2:] not in ([], ["--bloom"]):
+        sys.exit("usage: simulate.py FOLDER [--bloom]")
+    main(pathlib.Path(sys.argv[1]), BLOOM if sys.argv[2:] else RUN)

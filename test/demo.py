@@ -11,26 +11,32 @@ sys.dont_write_bytecode = True
 sys.path.insert(0, str(DEMO))
 import simulate
 
+
+def check(folder, run, tolerance, *options):
+    output = subprocess.check_output(
+        [os.environ["PROGRAM"], "timeline", folder, "--csv", "--setup", DEMO / "setup.json",
+         "--rings", DEMO / "rings.csv", "--background", f"{folder}/empty.tif",
+         "--background-exposure", str(simulate.BACKGROUND_EXPOSURE), *options], text=True)
+    rows = list(csv.DictReader(output.splitlines()))
+
+    def rows_at(time, status):
+        return {row["forms"]: row for row in rows
+                if row["time_s"] == str(time) and row["status"] == status}
+
+    before = set()
+    for time, _, _, amounts in run:
+        now = set(amounts)
+        assert set(rows_at(time, "present")) == now, output
+        assert set(rows_at(time, "appeared")) == now - before, output
+        assert set(rows_at(time, "disappeared")) == before - now, output
+        assert not rows_at(time, "unmeasured") and not rows_at(time, "unexplained"), output
+        for form, row in rows_at(time, "present").items():
+            assert abs(float(row["share"]) - amounts[form] / sum(amounts.values())) < tolerance, row
+        before = now
+
+
 simulate.main(pathlib.Path("run"))
-output = subprocess.check_output(
-    [os.environ["PROGRAM"], "timeline", "run", "--csv", "--setup", DEMO / "setup.json",
-     "--rings", DEMO / "rings.csv", "--background", "run/empty.tif",
-     "--background-exposure", str(simulate.BACKGROUND_EXPOSURE)], text=True)
-rows = list(csv.DictReader(output.splitlines()))
-
-
-def rows_at(time, status):
-    return {row["forms"]: row for row in rows
-            if row["time_s"] == str(time) and row["status"] == status}
-
-
-before = set()
-for time, _, _, amounts in simulate.RUN:
-    now = set(amounts)
-    assert set(rows_at(time, "present")) == now, output
-    assert set(rows_at(time, "appeared")) == now - before, output
-    assert set(rows_at(time, "disappeared")) == before - now, output
-    assert not rows_at(time, "unmeasured"), output
-    for form, row in rows_at(time, "present").items():
-        assert abs(float(row["share"]) - amounts[form] / sum(amounts.values())) < 0.03, row
-    before = now
+check("run", simulate.RUN, 0.03)
+check("run", simulate.RUN, 0.02, "--fit")
+simulate.main(pathlib.Path("bloom"), simulate.BLOOM)
+check("bloom", simulate.BLOOM, 0.02, "--fit")

@@ -62,3 +62,10 @@ pathlib.Path("series.csv").write_text(
     "image,time_s,exposure_s\n" + "".join(f"flat.tif,{time},3\n" for time in range(40)))
 timeline = run("timeline", ".", "--csv", "--rings", DEMO / "rings.csv")
 assert [(int(row["time_s"]), row["status"]) for row in timeline] == [(t, "none") for t in range(40)]
+
+# A fit reads every bin. With no tilt, even counts make a smooth profile, which the melt explains.
+setup = pathlib.Path("setup.json")
+setup.write_text(setup.read_text().replace('"tilt_degrees": 20', '"tilt_degrees": 0'))
+pathlib.Path("series.csv").write_text("image,time_s,exposure_s\nflat.tif,0,3\nflat.tif,1,3\n")
+timeline = run("timeline", ".", "--csv", "--rings", DEMO / "rings.csv", "--fit")
+assert [row["status"] for row in timeline] == ["none", "none"], timeline
