@@ -4,6 +4,9 @@
 - **With `--fit`, what is a form that can't be told from one that can't be named?** If III's second ring
   is masked or too faint, its main ring may pass for II's. Rule 9 forbids naming II alone, and rule 2
   forbids "II/III". So neither is named. II is taken to be unmeasured if III is, and otherwise absent.
+- **How late may bloom be with wide rings?** If they're 0.05 wide, V with references a tenth off can look
+  just like 40% of VI. Rule 10 is taken to come first, so with such references VI is named from 30 to 50%.
+  With true ones, or rings 0.02 wide, it's named much sooner.
 
 ## Rules that must always hold
 1. Every unmasked pixel in range enters exactly one profile bin, and no other pixel enters any.
@@ -28,7 +31,7 @@
 - Rule 5 takes the melt's halo to be made of Gaussians. The top of a Lorentzian under 1.2 times
   `halo_width` passes for a ring in a long exposure.
 - A form's relative strength is its share of the summed areas of the named forms' main rings.
-- A timeline leaves out the bins that can't affect it, and the `profile` command works out every bin.
+- A timeline leaves out the bins that can't affect it. `--fit` and the `profile` command work out every bin.
 - A pixel is flagged if it's negative in int32, the largest value in uint16 or uint32, or not finite in
   float32. It counts as masked. One that's flagged in the mask or the background is left out of every
   image.
@@ -42,17 +45,17 @@
 - A bin's usual noise is its noise, but no more than the largest of its counting noise and what two other
   scatters would give it: that of the pixels in either bin beside it, and a quarter of the difference
   between those two bins' means. A stray swamps a ring if it does so at any place within the tolerance.
-- The allowance for off-center pixels is about the profile's slope, times twice the furthest that a
+- Without `--fit`, the allowance for off-center pixels is about the profile's slope, times twice the furthest that a
   nearby bin's counted pixels could be from its center on average. Pixels that only the image flags are
   taken to have been at the bin's edge. A ring has to rise by that much more, since missing a faint one
   is better than seeing one in the melt. It matters on ordinary detectors too: on one of 300 by 300
   pixels, 3% of form V beside form II would be named without it, and is missed with it.
 - A ring is unmeasured by a bin with only one pixel, which could be hot. So on a detector with one row, a
   ring has to be at least six pixels wide.
-- A ring that's tried with 0.5 and 1.1 times the background is tried at the same place, and against the
+- Without `--fit`, a ring that's tried with 0.5 and 1.1 times the background is tried at the same place, and against the
   same noise, as with the background in full. That background is of just the pixels that the image counts.
 - Without `--fit`, two forms can't be separated if one's main ring overlaps any ring of the other.
-- Two rings overlap if they're within 1.5 ring widths, or twice the tolerance if that's more. Two
+- Without `--fit`, two rings overlap if they're within 1.5 ring widths, or twice the tolerance if that's more. Two
   main rings also overlap, and count once, if the middle windows in which they're found share a bin.
 - A form that's named in the first image "appeared" there. An image in which a form is hidden or
   unmeasured doesn't change whether it's held to be present.
@@ -61,7 +64,7 @@
 - A form that isn't named joins no group. Without `--fit`, anything that it adds to another's main ring
   counts as that form's strength.
 - In the CSV timeline, `status` is `appeared`, `disappeared`, `hidden` or `unmeasured` for a form,
-  `present` for a group, and `none` for an image with no named form.
+  `present` for a group, `none` for an image with no named form, and with `--fit`, `unexplained`.
 - A series' times may repeat but not go back. Its images are inside its folder, and no link may lead out.
 - The images, the mask and the background all have the same size, and a TIFF file holds just one image.
 - A TIFF is damaged if its pixels overlap each other, its header or its directory. It has no checksum,
@@ -70,15 +73,16 @@
 - The exit code is 1 for a bad input or lost output, and 2 for a bad command line.
 
 With `--fit`:
-- Each ring needs a positive `area`. Its `width` is `ring_width` if it's blank, and must be from 3 bins to
-  half of `halo_width`.
-- An image is some amount, never negative, of each pattern, over anything as smooth as the melt and 0.5 to
-  1.1 times the background. All its rings may be off by the same amount, up to the tolerance.
-- A ring is seen if it stands above the noise once the melt, the holder and the patterns outside its group
-  are taken away. It needs no summit.
-- Forms are reported together only if the fit can't tell them apart within the noise.
-- Any two of forms I to VI, from 25:75 to 75:25, get their shares within 2 points in a good exposure.
-- A missing ring is covered within two widths of a named form's, going by the wider of the two.
-- An ignored pattern that's present covers rings, and a form that can't be told from it is hidden.
-- `--ignore` without `--fit` is a bad command line. A name that isn't in the references is a bad input.
-- An image that the patterns don't explain says so after its other changes, and still has its forms.
+- Any two of forms I to VI, from 25:75 to 75:25, get their shares within 2 points, given true references
+  and a good exposure.
+- Rule 5 outranks seeing every ring that's above the noise, so a main ring also has to clear the melt's
+  bulge, as README.md says.
+- The shift is at most the profile's whole range, whatever the tolerance.
+- A bin with one pixel is left out. The others count as being where their unmasked pixels are on average,
+  and a ring is taken to be blurred across the bin's width.
+- A bin's noise also has a photon for each image, what flagged pixels could do on its slope, and a floor.
+  Averaged across `halo_width`, that's a ten-thousandth of the intensity nearby.
+- A form that isn't named stays in the fit, so what it explains is credited to no other.
+- A group's strength is the sum of its forms' fitted main rings.
+- A listed ring that the image lacks, even an optional one, counts as "unexplained rings" too.
+- `--ignore` without `--fit` is a bad command line.

@@ -28,6 +28,29 @@ pixels that aren't 0 in that image. To see one image's profile, as when you choo
 
     tmp/cocoa-rings profile tmp/run/2400.tif --exposure 0.5 --setup demo/setup.json
 
+## Fitting whole patterns
+`--fit` explains each image as some amount of each form's whole pattern. Use it for bloom, for rings of
+different widths, and for chocolate. Here V turns to VI over four weeks:
+
+    python3 demo/simulate.py tmp/bloom --bloom
+    tmp/cocoa-rings timeline tmp/bloom --fit --setup demo/setup.json --rings demo/rings.csv \
+      --background tmp/bloom/empty.tif --background-exposure 20
+
+```
+time (s)  °C  forms   share                        changes
+       0  28  V      100.0%  ####################  V appeared
+  604800  28  V       95.0%  ###################   VI appeared
+              VI       5.0%  #
+ 1209600  28  V       70.9%  ##############
+              VI      29.1%  ######
+ 1814400  28  V       30.0%  ######
+              VI      70.0%  ##############
+ 2419200  28  VI     100.0%  ####################  V disappeared
+```
+
+For chocolate, add sugar's rings to the references and pass `--ignore sugar`, which may be repeated with
+other names. That pattern is fitted like any other, but is never shown and has no part in the shares.
+
 ## What you supply
 **Images** are uncompressed grayscale TIFF, of type uint16, uint32, int32 or float32, in photon counts.
 
@@ -43,6 +66,8 @@ for that. Outside that range, the holder's rings can pass for a form. To bring a
 **The reference rings** have the columns `form`, `d_angstrom` and `role`. Each form has one `main`
 ring, which is required and gives its strength. Its others are `required` or `optional`.
 demo/rings.csv has commonly quoted spacings for forms I to VI. Check them against your own standards.
+Only `--fit` reads two more columns. `area` is the ring's area, on any scale within its form. `width` is
+optional, is `ring_width` where it's blank, and must be from 3 bins to half of `halo_width`.
 
 **The setup** is JSON, as in demo/setup.json. Positions and widths are in q = 4π sin(θ) / λ = 2π / d,
 in 1/Å, and a width is the full width at half height.
@@ -61,6 +86,7 @@ in 1/Å, and a width is the full width at half height.
 | | `halo_width` | A Gaussian at least this wide is melt, and not a ring. 0.25 by default. For a Lorentzian halo, give at most 0.8 of its width |
 
 ## Reading the timeline
+This is without `--fit`. The next section says what that changes.
 - A form's **strength** is the area of its main ring, estimated from the ring's top as if it were a
   Gaussian of `ring_width`. A ring that's twice as wide reads as a sixth of its area, and one that's
   faint or close beside another reads low too. Its **share** is of all the strengths in that image, and
@@ -100,6 +126,47 @@ in 1/Å, and a width is the full width at half height.
     without it, and is missed with it. It's about what the slope beneath the ring rises in one bin, where
     the detector is only a few pixels across, or the image flags much of it and `--mask` doesn't.
 
+## Reading a fit
+The amounts are never negative. They're fitted together with anything as smooth as the melt, 0.5 to 1.1
+times the background, and one shift in q for all the rings, of up to `ring_tolerance`.
+- A ring is **seen** if it stands above the noise once the melt, the holder and the patterns outside its
+  group are taken away. It needs no summit. A main ring isn't seen if the other patterns could take its
+  form's place, or if it's under 1% of the melt's top, plus half of (`width` / `halo_width`)². That's 1.3%
+  for a width of 0.02 and 4% for 0.06, and keeps the top of a Lorentzian halo from passing for a ring.
+- A **strength** is still the main ring's area. Its **noise** goes by how much worse the fit is without
+  the form, so it allows for overlap, and for the allowance below where that applies. It doesn't cover a
+  holder's ring of the very same place and width, which can move a one-ring form's strength by up to 0.6
+  of its own.
+- **V/twin** means forms that the fit can't tell apart within the noise, and they have one strength. If
+  one of them doesn't show all its required rings, none is named.
+- **Hidden** and **unmeasured** keep their rules, going by each ring's own width, or for a covered ring by
+  the wider of the two. An ignored pattern covers rings where it would have been named, and a form that
+  can't be told from it is hidden. A stray pixel's bin counts for little, so a ring is often still seen.
+- **Unexplained rings** means that one more Gaussian ring, or less of a listed one, would improve the fit
+  by over **10 standard errors**, even with every area and width given the 5% below. For this, no bin is
+  taken to be more exact than about 0.5%, with the demo's bins. In the CSV, it's a row with status
+  `unexplained`. Up to nine such rings are fitted too, and the forms are then reported as usual, with that
+  least noise. An unlisted ring that overlaps a listed one can still pass for it, or cost its form its name.
+
+**The allowance for inexact references.** Each area and width is given a standard error of up to **5%**,
+which counts as noise. It's 0, 1.5% or 5%, whichever makes the image likeliest, so true references cost
+little. A short exposure can't show that they're off, so there are two margins as well. A ring within a
+width of another fitted form's needs 1.5 times `signal_to_noise`, and a ring needs a fifth of the area
+that its form's strength gives it.
+
+This is what references gave when every area and width was a whole tenth off. In a good exposure here, a
+main ring of width 0.02 was at least 350 standard errors, as in the demo.
+
+| | Rings 0.02 wide | Rings 0.04 to 0.06 wide |
+|-|-|-|
+| VI in pure V | None | None in 28,000 images |
+| The largest false form, in a good exposure | None | 9% of IV, beside II or III |
+| The largest false form, in a weaker one | 31% of II, beside III | 45% of II, beside III |
+| The share at which real VI beside V is named, in a good exposure | About 10% | 30 to 50% |
+
+With wide rings those errors can look just like 40% of VI, so noise could still carry a rare weak image
+over the limit. They also give an occasional false "hidden".
+
 ## Speed
 The timeline of an hour's run, which is 3,600 int32 images of 1475 by 1679 pixels, takes about 1.8
 seconds and 18 MB on four cores with AVX-512, from the file cache. To time it:
@@ -112,6 +179,9 @@ The pixels are sorted by bin once for a series (src/bands.stet), and each bin is
 at a time (src/tally.stet). A timeline works out only the bins that can affect it (src/scope.stet).
 Float images usually take about twice as long, because any of their pixels could be too bright to
 correct, and so all have to be read.
+
+With `--fit`, every bin is worked out, and that run takes about 27 seconds and 42 MB. Ignoring sugar makes
+it 35 seconds. Unexplained rings take longer: with V left out of the references, it's 52 seconds.
 
 ## What's proved
 The numbers are those of the rules in NOTES.md. The claims are beside the code, with most of their
@@ -132,7 +202,7 @@ the plain formula in F64, measured against the sizes of the corrected sample and
   where that's only tested.
 - The rounding of the sum, a bin's noise and how much background it had are only tested.
 
-**Rings (2, 8).** A ring is seen exactly when some place within the tolerance of its reference has enough
+**Rings (2, 8).** Without `--fit`, a ring is seen exactly when some place within the tolerance of its reference has enough
 pixels all around it, is a summit, and has a strength above `signal_to_noise` times its noise, plus the
 allowance for off-center pixels in NOTES.md, and still has with 0.5 and 1.1 times the background. The
 strongest such place is taken. A ring that isn't seen is missing exactly when it's in range, and every
@@ -143,11 +213,21 @@ it's hidden or unmeasured.
 - Where a probe is centered, which bins set its floor, how far off center their pixels are, and that
   its strength is the ring's area, are only tested.
 
-**Groups (3).** Each named form is in exactly one group, and no other form is in any. Two are in the
+**Groups (3).** Without `--fit`, each named form is in exactly one group, and no other form is in any. Two are in the
 same group exactly when a chain of overlapping named forms joins them. A group counts its members' main
 rings and no others, and no bin is under the top of two rings that are counted, in one group or two.
 - A hidden form isn't named, so it's in no group.
 - The top is half a `ring_width` wide. A ring that's much wider, and has two summits, can count as two.
+
+**A fit's verdicts (2, 3, 8, 9, 11).** These start from the fit's measurements: each ring's area, noise
+and allowance, and which patterns can't be told apart. A form is named exactly when it, and each pattern
+that it can't be told from, shows all its required rings above the noise and isn't ignored. Two named
+forms are in one group exactly when they can't be told apart, and a group has one strength. An ignored
+pattern has no verdict but absent, and is in no group. Hidden follows the rules above. No amount that the
+solver returns is negative, and patterns only count as needed if its best fit without them is worse by
+more than the noise.
+- The measurements themselves are only tested, and so is that the solver's fit is the best. So rule 9
+  as a whole is only tested.
 
 **The bins that a timeline leaves out (7).** A pixel that isn't checked for overflow can't overflow,
 whatever it counts, given that its weight isn't negative. Each form's verdict and main ring are those
@@ -168,6 +248,10 @@ if an image was refused. No file can make the TIFF reader panic.
   pixels, with exposures of up to 10⁹ s, or 10⁷ s with a holder.
 - **Stray pixels.** One doesn't make a clear ring go missing, and an image without one has no ring
   unmeasured. That's tried on generated images, from a few photons to exposures of 10⁹ s.
+- **The fit (5, 9, 10).** Generated mixtures of any two forms get their shares within 2 points, with rings
+  0.02 wide, 0.05 wide or unequal. Pure V a tenth off shows no VI, and no mixture a tenth off is
+  unexplained. The melts above, and Lorentzian ones, have no form and nothing unexplained. A stray pixel or
+  a masked ring doesn't hand a form to another, and a strong unlisted ring in the clear changes no form.
 - Reading the tables and the setup, and the output's numbers and layout.
 
 All the test images are simulated. None came from a real detector.
