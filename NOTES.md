@@ -6,7 +6,8 @@
   forbids "II/III". So neither is named. II is taken to be unmeasured if III is, and otherwise absent.
 - **How late may bloom be with wide rings?** If they're 0.05 wide, V with references a tenth off can look
   just like 40% of VI. Rule 10 is taken to come first, so with such references VI is named from 30 to 50%.
-  With true ones, or rings 0.02 wide, it's named much sooner.
+  With true ones, or rings 0.02 wide, it's named much sooner. Noise could still break rule 10 in a rare
+  weak image, and ruling that out would cost the 25:75 mixtures their names.
 
 ## Rules that must always hold
 1. Every unmasked pixel in range enters exactly one profile bin, and no other pixel enters any.

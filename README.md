@@ -155,7 +155,7 @@ width of another fitted form's needs 1.5 times `signal_to_noise`, and a ring nee
 that its form's strength gives it.
 
 This is what references gave when every area and width was a whole tenth off. In a good exposure here, a
-main ring of width 0.02 was at least 350 standard errors, as in the demo.
+main ring of width 0.02 was at least 350 standard errors. The demo's are over that.
 
 | | Rings 0.02 wide | Rings 0.04 to 0.06 wide |
 |-|-|-|
@@ -224,8 +224,7 @@ and allowance, and which patterns can't be told apart. A form is named exactly w
 that it can't be told from, shows all its required rings above the noise and isn't ignored. Two named
 forms are in one group exactly when they can't be told apart, and a group has one strength. An ignored
 pattern has no verdict but absent, and is in no group. Hidden follows the rules above. No amount that the
-solver returns is negative, and patterns only count as needed if its best fit without them is worse by
-more than the noise.
+solver returns is negative.
 - The measurements themselves are only tested, and so is that the solver's fit is the best. So rule 9
   as a whole is only tested.
 
