@@ -122,7 +122,7 @@ fn Image.allowance(self, index: Size, ring: Ring, noise: F64) -> F64 {
 // gives a ring, with room to spare, if it's 1.2 times `halo_width`.
 fn Image.bulge_of_melt(self, ring: Ring) -> F64 {
   model = @fitted.model
-  smooth = model.left_by(@fitted.optimums[0].solution, [])
+  smooth = model.melt_under(@fitted.optimums[0].solution)
   var top = 0.0
   for index in 1..smooth.size {
     // Taking the lower of two readings keeps a stray pixel from setting it.

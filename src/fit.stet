@@ -192,6 +192,16 @@ pub fn Model.left_by(self, solution: Solution, kept: [Int]) -> List<F64> {
   left
 }
 
+// What's left once the errors are taken away too, which is the melt and the noise.
+pub fn Model.melt_under(self, solution: Solution) -> List<F64> {
+  var left = @left_by(solution, [])
+  for index, amount in @melt.amounts_of_doubts(left) {
+    for at, edit value in left { value -= amount * @errors[index].values[at] }
+  }
+
+  left
+}
+
 // Each pattern's at this shift, and then the holder's.
 pub fn Model.curves(self, shift: F64) -> List<Curve> {
   @patterns.map(pattern => @melt.strip(@drawn(pattern.rings(), shift))) + [@holder]

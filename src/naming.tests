@@ -213,6 +213,12 @@ test "a strong unlisted ring is unexplained, and changes no form" (seed: u32) {
   expect summary(shot, known) == expected
 }
 
+test "a very strong unlisted ring doesn't count as melt that V has to stand clear of" {
+  known = Widths.wide.patterns()
+  sample = melt + crystals(known[4], 300.0) + [Gaussian { q: 1.25, area: 4000.0, width: 0.015 }]
+  expect summary(Scene { sample }.shot(), known) == "V, unexplained"
+}
+
 test "V's main ring alone is unexplained, and isn't V or VI" {
   known = Widths.unequal.patterns()
   scene = Scene { sample: melt + [Gaussian { q: 1.37, area: 400.0 }], seconds: each(1.0, 1e6) }
