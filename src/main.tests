@@ -665,3 +665,100 @@ test "a fit explains the holder's ring, but not an unlisted one" with scenarios 
     ]
   })
 }
+
+// Where each pattern's rings really are, in the order of the references.
+table true_spacings(name: Str) -> List<F64> {
+  "I"   => [4.19, 3.695]
+  "II"  => [4.243]
+  "III" => [4.246, 3.864]
+  "IV"  => [4.346, 4.154, 3.967, 3.805]
+  "V"   => [4.584, 3.976, 3.866, 3.746, 3.674, 5.396]
+  "VI"  => [4.586, 3.864, 3.696, 4.04, 5.43]
+  else  => [4.714, 4.516, 4.354, 4.256, 4.034, 3.946, 3.784, 3.586, 3.534]  // Sugar.
+}
+
+// The melt and these patterns, whose references only have their spacings to two decimals.
+fn unrounded(references: Str, names: [Str], shift: F64 = 0.0) -> List<Gaussian> {
+  var parts = cocoa.melt
+  for pattern in cocoa.parse(references).filter(known => names.has(known.name)) {
+    for index, ring in cocoa.crystals(pattern, 340.0) {
+      parts.push(Gaussian { ..ring, q: tau / true_spacings(pattern.name)[index] + shift })
+    }
+  }
+
+  parts
+}
+
+const narrow = cocoa.references.replace("0.06", "").replace("0.04", "")
+
+// The timeline's rows, for an image of each list of patterns.
+fn rounded_rows(
+  references: Str,
+  samples: [List<Str>],
+  options: Str = "--fit",
+  shift: F64 = 0.0,
+) -> List<Text> {
+  images = samples.map(names => long_snapshot(unrounded(references, names, shift)))
+  run_fit(references, images, options).stdout.lines()[1..].map(line => "{line}")
+}
+
+test "rounded spacings don't show bloom in pure V, or make III into II" with scenarios {
+  scenarios.run(main, autostart: false, () => {
+    expect rounded_rows(narrow, [["V"], ["VI"]]) == [
+      "       0      V      100.0%  ####################  V appeared",
+      "      60      VI     100.0%  ####################  V disappeared, VI appeared",
+    ]
+
+    expect rounded_rows(narrow, [["III"], ["II"]]) == [
+      "       0      III    100.0%  ####################  III appeared",
+      "      60      II     100.0%  ####################  II appeared, III disappeared",
+    ]
+  })
+}
+
+test "with rounded spacings and unequal widths, a fit follows each form in turn" with scenarios {
+  scenarios.run(main, autostart: false, () => {
+    expect rounded_rows(cocoa.references, [[], ["I"], ["II"], ["III"], ["IV"], ["V"], []]) == [
+      "       0      -",
+      "      60      I      100.0%  ####################  I appeared",
+      "     120      II     100.0%  ####################  I disappeared, II appeared",
+      "     180      III    100.0%  ####################  II disappeared, III appeared",
+      "     240      IV     100.0%  ####################  III disappeared, IV appeared",
+      "     300      V      100.0%  ####################  IV disappeared, V appeared",
+      "     360      -                                    V disappeared",
+    ]
+  })
+}
+
+test "spacings may be rounded on top of a common shift" with scenarios {
+  scenarios.run(main, autostart: false, () => {
+    expect rounded_rows(narrow, [["IV"], ["V"]], shift: 0.006) == [
+      "       0      IV     100.0%  ####################  IV appeared",
+      "      60      V      100.0%  ####################  IV disappeared, V appeared",
+    ]
+  })
+}
+
+test "an ignored pattern with rounded spacings shows no form" with scenarios {
+  scenarios.run(main, autostart: false, () => {
+    expect rounded_rows(
+      "{narrow}\n{cocoa.sugar}",
+      [["sugar"], ["sugar", "V"]],
+      "--fit --ignore sugar",
+    ) == ["       0      -", "      60      V      100.0%  ####################  V appeared"]
+
+    expect rounded_rows(narrow, [["V"], ["VI"]], "--fit --ignore V")
+      == ["       0      -", "      60      VI     100.0%  ####################  VI appeared"]
+  })
+}
+
+test "rounded spacings aren't unexplained, but an unlisted ring beside them is" with scenarios {
+  scenarios.run(main, autostart: false, () => {
+    v = unrounded(narrow, ["V"])
+    images = [long_snapshot(v), long_snapshot(v + [Gaussian { q: 1.85, area: 300.0 }])]
+    expect run_fit(narrow, images).stdout.lines()[1..] == [
+      "       0      V      100.0%  ####################  V appeared",
+      "      60      V      100.0%  ####################  unexplained rings",
+    ]
+  })
+}
