@@ -227,7 +227,7 @@ test "V's main ring alone is unexplained, and isn't V or VI" {
 
 test "references that are a tenth off explain any mixture" (seed: u32) {
   var rng = random.new(seed)
-  known = each(Widths.all).patterns() + [cocoa.parse("{cocoa.references}\n{cocoa.sugar}")[6]]
+  known = each(Widths.all).with_sugar()
   var sample = melt
   for _ in 0..rng.between(1, 3) {
     sample += a_tenth_off(edit rng, known[rng.below(7)], 4000.0 * rng.float().powi(3))
@@ -243,4 +243,86 @@ test "a form that lacks an optional ring is still named" {
   rings.remove(each(4, 5))
   findings = findings_in(Scene { sample: melt + rings, seconds: each(1.0, 1e6) }.shot(), known)
   expect findings.groups is [group] and group.forms == [4]
+}
+
+// The pattern as it really is, if each spacing is off by this many ångströms.
+fn respaced(pattern: Pattern, errors: [F64]) -> Pattern {
+  rings = pattern.rings()
+  cocoa.reshaped(pattern, ring => {
+    place = rings.find(ring) else panic("it's one of the pattern's")
+    Ring { ..ring, q: tau / (tau / ring.q + errors[place]) }
+  })
+}
+
+// Each spacing is up to 0.005 Å off. Half the time, all are that far off, one way or the other.
+fn unrounded(edit rng: random.Rng, pattern: Pattern) -> Pattern {
+  is_extreme = rng.chance(0.5)
+  places = pattern.rings().map(_ => if is_extreme { F64(rng.below(2)) } else { rng.float() })
+  respaced(pattern, places.map(place => 0.01 * place - 0.005))
+}
+
+// Half the time, it's at one end of the tolerance, so that rounding takes some rings past that.
+fn any_shift(edit rng: random.Rng) -> F64 {
+  0.02 * (if rng.chance(0.5) { F64(rng.below(2)) } else { rng.float() }) - 0.01
+}
+
+fn Widths.with_sugar(self) -> List<Pattern> {
+  @patterns() + [cocoa.parse("{cocoa.references}\n{cocoa.sugar}")[6]]
+}
+
+test "with rounded spacings, a pure form is named alone, or shows nothing if ignored" (seed: u32) {
+  var rng = random.new(seed)
+  var known = each(Widths.all).with_sugar()
+  (form, is_ignored) = (rng.below(7), rng.chance(0.3))
+  known[form].is_ignored = is_ignored
+  real = unrounded(edit rng, known[form])
+  sample = melt + crystals(real, 400.0 * 10.0.pow(rng.float()), any_shift(edit rng))
+  shot = Scene { sample, seconds: 10.0.pow(9.0 * rng.float().powi(2)) }.shot(seed)
+  findings = findings_in(shot, known)
+  expect findings.groups.flat_map(group => group.forms) == if is_ignored { [] } else { [form] }
+  expect not findings.is_unexplained
+}
+
+test "with rounded spacings and narrow rings, any two forms get their own shares" (seed: u32) {
+  var rng = random.new(seed)
+  known = Widths.narrow.patterns()
+  first = rng.below(5)
+  second = rng.between(first + 1, 5)
+  (share, shift) = (each(0.25, 0.75, 0.25 + 0.5 * rng.float()), any_shift(edit rng))
+  sample = melt
+    + crystals(unrounded(edit rng, known[first]), 400.0 * share, shift)
+    + crystals(unrounded(edit rng, known[second]), 400.0 * (1.0 - share), shift)
+  shot = Scene { sample, seconds: 10.0.pow(9.0 * rng.float().powi(2)) }.shot(seed)
+  findings = findings_in(shot, known)
+  expect describe(findings, known) == "{known[first].name}, {known[second].name}"
+  expect findings.share(findings.groups[0]).is_near(share, 0.03)
+}
+
+test "pure V never shows VI, with rounded spacings and sizes a tenth off" (seed: u32) {
+  var rng = random.new(seed)
+  known = each(Widths.all).patterns()
+  seconds = 10.0.pow(-2.0 + 10.0 * rng.float().powi(2))
+  (real, shift) = (unrounded(edit rng, known[4]), any_shift(edit rng))
+  shot = Scene { sample: melt + a_tenth_off(edit rng, real, 400.0, shift), seconds }.shot(seed)
+  findings = findings_in(shot, known)
+  expect findings.verdicts[5] is :absent
+  expect seconds < 1.0 or findings.groups.map(group => group.forms) == [[4]]
+}
+
+test "references that are rounded and a tenth off explain all but an unlisted ring" (seed: u32) {
+  var rng = random.new(seed)
+  (known, shift) = (each(Widths.all).with_sugar(), any_shift(edit rng))
+  var sample = melt
+  for _ in 0..rng.between(1, 3) {
+    real = unrounded(edit rng, known[rng.below(7)])
+    sample += a_tenth_off(edit rng, real, 4000.0 * rng.float().powi(3), shift)
+  }
+
+  has_unlisted = rng.chance(0.25)
+  if has_unlisted {
+    sample.push(Gaussian { q: 1.85 + 0.1 * rng.float(), area: 400.0 })
+  }
+
+  shot = Scene { sample, seconds: 10.0.powi(rng.between(-1, 9)) }.shot(seed)
+  expect findings_in(shot, known).is_unexplained == has_unlisted
 }
