@@ -1,13 +1,7 @@
 # Notes
 
 ## Open questions
-- **With `--fit`, what is a form that can't be told from one that can't be named?** If III's second ring
-  is masked or too faint, its main ring may pass for II's. Rule 9 forbids naming II alone, and rule 2
-  forbids "II/III". So neither is named. II is taken to be unmeasured if III is, and otherwise absent.
-- **How late may bloom be with wide rings?** If they're 0.05 wide, V with references a tenth off can look
-  just like 40% of VI. Rule 10 is taken to come first, so with such references VI is named from 30 to 50%.
-  With true ones, or rings 0.02 wide, it's named much sooner. Noise could still break rule 10 in a rare
-  weak image, and ruling that out would cost the 25:75 mixtures their names.
+None.
 
 ## Rules that must always hold
 1. Every unmasked pixel in range enters exactly one profile bin, and no other pixel enters any.
@@ -22,8 +16,11 @@
 8. A form never appears or disappears in an image in which it's hidden or unmeasured.
 9. With `--fit` and true references, no form is named on rings that other patterns in the fit account
    for, unless it's reported together with them. That includes an unmeasured form's pattern.
-10. With `--fit`, pure V never shows VI, even if each reference area and width is a tenth off.
+10. With `--fit`, pure V never shows VI, even if each reference spacing is 0.005 Å off, and each area and
+    width is a tenth off.
 11. A pattern that's given to `--ignore` is never shown, and has no part in the shares.
+12. With `--fit` and a good exposure, rounding the spacings to 0.01 Å never makes a pure form or an ignored
+    pattern read as another form.
 
 ## Other rules
 - Images are uncompressed grayscale TIFF.
@@ -75,7 +72,12 @@
 
 With `--fit`:
 - Any two of forms I to VI, from 25:75 to 75:25, get their shares within 2 points, given true references
-  and a good exposure.
+  and a good exposure. With rounded spacings and rings 0.02 wide, it's 3 points.
+- Rounded spacings never give "unexplained rings", even if areas and widths are a tenth off too.
+- Rule 10 outranks naming bloom early, so with wide rings it may be late. Noise can still break that rule
+  in a rare weak image, since ruling it out would cost true 25:75 mixtures their names.
+- A form that can't be told from one that can't be named isn't named either, as with II when III's second
+  ring is masked or too faint. It's unmeasured if the other is, and otherwise absent.
 - Rule 5 outranks seeing every ring that's above the noise, so a main ring also has to clear the melt's
   bulge, as README.md says.
 - The shift is at most the profile's whole range, whatever the tolerance.

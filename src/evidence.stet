@@ -7,7 +7,7 @@ import ./peaks { Peak, Search }
 import ./profile { Profile }
 import ./readings { Reading }
 import ./separation { Cluster, Fit }
-import ./unexplained
+import ./unexplained { Mending }
 
 // A ring's area, once the melt, the holder and the patterns outside its cluster are taken away.
 pub data Measure { area: F64, noise: F64 }
@@ -38,9 +38,12 @@ pub fn gather(
 
   blunt = unexplained.blunted(readings, profile.axis, search)
   var mended = Model(blunt, patterns, profile.axis, search)
-  is_unexplained = unexplained.mend(edit mended, search)
+  Mending { is_unexplained, solution } = unexplained.mend(edit mended, search)
   exact = if is_unexplained { mended } else { Model(readings, patterns, profile.axis, search) }
-  model = exact.with_fair_doubt()
+
+  // The blunted readings give the start. In a long exposure, the exact ones could match a rounded
+  // main ring to the wrong form.
+  model = exact.with_fair_doubt(solution)
   fitted = Fit(model)
   clusters = fitted.clusters(search.signal_to_noise)
   image = Image { profile, search, exact, fitted, clusters }
@@ -112,8 +115,8 @@ fn Image.allowance(self, index: Size, ring: Ring, noise: F64) -> F64 {
     return max(by_its_form, by_the_melt)
   }
 
-  // Once the references are known to be off, the margin applies to the form's whole strength too.
-  whole = if ring == main and model.has_doubts() { cluster?.noise else 0.0 } else { 0.0 }
+  // Once areas and widths are known to be off, the margin applies to the form's whole strength too.
+  whole = if ring == main and model.doubt.size_error > 0.0 { cluster?.noise else 0.0 } else { 0.0 }
   by_overlap = overlap_margin * @search.signal_to_noise * max(noise, whole)
   max(by_overlap, max(by_its_form, by_the_melt))
 }

@@ -1,6 +1,7 @@
 // Explains a profile as some amount of each pattern, over the melt and the holder.
 import math { pi }
 import ./amounts { Problem }
+import ./doubts { Doubt }
 import ./geometry { Axis }
 import ./melt { Curve, Melt }
 import ./patterns { Pattern, Ring }
@@ -23,6 +24,7 @@ pub type Model {
   pub readonly patterns: [Pattern],
   pub readonly axis: Axis,
   pub readonly melt: Melt,
+  pub readonly doubt: Doubt = Doubt {},
   values: List<F64>,  // With the least of the background taken away.
   pub readonly sample: Curve,
   holder: Curve,
@@ -62,53 +64,61 @@ fn Model.prepare(edit self, shifts: Size) {
   @coarse = List.filled_by(shifts, index => @problem(F64(index) * step - @reach))
 }
 
-// The standard errors that a reference area or width may be given, as fractions of it.
-const doubts = [0.015, 0.05]
+const most_doubt = Doubt { size_error: 0.05, is_rounded: true }
+
+// The doubts that references may be given, each with a cost in chi-square. Wide rings can hide
+// their rounding behind their areas and widths, so the last one has to fit clearly better.
+const fair_doubts = [
+  (Doubt { is_rounded: true }, 0.0),
+  (Doubt { size_error: 0.015, is_rounded: true }, 0.0),
+  (most_doubt, 0.0),
+  (Doubt { ..most_doubt, is_rounded: false }, 4.0),
+]
 
 // Doubts that came to more than this fraction could cancel a ring that isn't there at all.
 const largest_error = 0.4
 
 // References are never exact, and other patterns would be brought in to make up the difference. So
 // they're doubted as much as makes the image likeliest, which for true ones is usually not at all.
-pub fn Model.with_fair_doubt(self) -> Model {
-  var solution = @best(Trial {})
-  var likeliest = self, lowest = @misfit(solution)
-  for doubt in doubts {
-    model = @doubting(solution, doubt)
+// The doubts are placed and sized by `start`.
+pub fn Model.with_fair_doubt(self, start: Solution) -> Model {
+  from self
+
+  var likeliest = self, lowest = @misfit(@best(Trial {}))
+  for (doubt, cost) in fair_doubts {
+    model = @doubting(start, doubt)
     solution = model.best(Trial {})
     errors = model.melt.amounts_of_doubts(model.left_by(solution, []))
-    if errors.any(error => doubt * error.abs() > largest_error) { continue }
-    if model.misfit(solution) < lowest { (lowest, likeliest) = (model.misfit(solution), model) }
+    if errors.any(error => doubt.size_error * error.abs() > largest_error) { continue }
+    misfit = model.misfit(solution) + cost
+    if misfit < lowest { (lowest, likeliest) = (misfit, model) }
   }
 
   likeliest
 }
 
-pub fn Model.has_doubts(self) -> Bool { @doubted_shift is not none }
-
 pub fn Model.with_most_doubt(self, solution: Solution) -> Model {
   from self
 
-  @doubting(solution, doubts[doubts.size - 1])
+  @doubting(solution, most_doubt)
 }
 
-// Lets each of the solution's rings be larger or smaller, and wider or narrower.
-fn Model.doubting(self, solution: Solution, doubt: F64) -> Model {
+// A change with less chi-square than this is lost in the noise, and would only slow the fit.
+const least_change = 0.1
+
+// Lets each of the solution's rings be off in the ways that the doubt allows.
+fn Model.doubting(self, solution: Solution, doubt: Doubt) -> Model {
   from self
 
   var model = self
-  model.doubted_shift = solution.shift
+  (model.doubt, model.doubted_shift) = (doubt, solution.shift)
   for index, pattern in @patterns {
     if solution.amounts[index] == 0.0 { continue }
     for ring in pattern.rings() {
-      area = doubt * solution.amounts[index] * ring.area
-      model.allow_for(Error { ring, values: @drawn([Ring { ..ring, area }], solution.shift) })
-
-      // Each of these is the change that a tenth makes, so it takes ten times the area.
-      for ratio in [0.9, 1.1] {
-        reshaped = Ring { ..ring, area: 10.0 * area, width: ring.width / ratio }
-        change = [reshaped, Ring { ..ring, area: -reshaped.area }]
-        model.allow_for(Error { ring, values: @drawn(change, solution.shift) })
+      for change in doubt.changes(Ring { ..ring, area: solution.amounts[index] * ring.area }) {
+        values = @drawn(change, solution.shift)
+        curve = @melt.strip(values)
+        if curve.dot(curve) > least_change { model.allow_for(Error { ring, values }) }
       }
     }
   }
@@ -141,13 +151,22 @@ pub fn Model.melt_around(self, ring: Ring, shift: F64) -> Melt {
   smooth
 }
 
-// What it costs to bring in a pattern, in chi-square. It's about the logarithm of a clear one's.
-const cost_of_a_pattern = 5.0
+// What it costs to bring in a pattern, in chi-square. It's nearly what one needs to be named by
+// default, so a doubt that can do without a pattern is usually preferred to the pattern.
+const cost_of_a_pattern = 22.0
 
 // The lower this is, the likelier the image.
 fn Model.misfit(self, solution: Solution) -> F64 {
-  used = solution.amounts[..@patterns.size].count(amount => amount > 0.0)
-  @sample.dot(@sample) - solution.gain + @melt.cost_of_doubts() + cost_of_a_pattern * F64(used)
+  var costs = @melt.cost_of_doubts()
+
+  // A pattern that gains less than it costs could be left out instead.
+  problem = @problem(solution.shift)
+  for index in 0..@patterns.size {
+    rest = Trial { without: [index] }.solve(copy problem, solution.shift)
+    costs += min(cost_of_a_pattern, solution.gain - rest.gain)
+  }
+
+  @sample.dot(@sample) - solution.gain + costs
 }
 
 // Past this many widths from its center, a ring is under a millionth of its height.

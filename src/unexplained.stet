@@ -2,7 +2,7 @@
 // image lacks. Either would drag the melt with it, and other patterns would be fitted to the
 // ripples.
 import ./amounts { Problem }
-import ./fit { Model, Trial }
+import ./fit { Model, Solution, Trial }
 import ./geometry { Axis }
 import ./melt { Curve, Point }
 import ./patterns { Ring }
@@ -23,23 +23,36 @@ pub fn blunted(readings: [Reading], axis: Axis, search: Search) -> List<Reading>
 // Sugar has this many rings. Each takes time to find, and some misfits aren't rings at all.
 const most_unlisted = 9
 
-// Adds each unexplained ring to the model, and returns whether there was one.
-pub fn mend(edit model: Model, search: Search) -> Bool {
-  for found in 0..most_unlisted {
-    ring = worst_misfit(model, search) else return found > 0
-    model.add_unlisted(ring)
+// `solution` is the last that was found for the mended model, which is a start for other fits.
+pub data Mending { is_unexplained: Bool, solution: Solution }
+
+// Adds each unexplained ring to the model.
+pub fn mend(edit model: Model, search: Search) -> Mending {
+  var solution = model.best(Trial {}), is_unexplained = false
+
+  // Rounding can mislead a solution that has no doubts, so a misfit has to show at a second look.
+  if worst_misfit(model, edit solution, search) is none {
+    return Mending { is_unexplained, solution }
   }
 
-  true
+  for _ in 0..most_unlisted {
+    ring = worst_misfit(model, edit solution, search) else break
+    model.add_unlisted(ring)
+    (solution, is_unexplained) = (model.best(Trial {}), true)
+  }
+
+  Mending { is_unexplained, solution }
 }
 
 // A ring is unexplained if it stands this many standard errors out, with the references doubted.
 const limit = 10.0
 
-fn worst_misfit(model: Model, search: Search) -> Ring? {
-  first = model.best(Trial {})
-  doubting = model.with_most_doubt(first)
-  audition = Audition(doubting, doubting.best(Trial {}).shift)
+// The references are doubted around the solution, which then becomes the best one with those
+// doubts.
+fn worst_misfit(model: Model, edit solution: Solution, search: Search) -> Ring? {
+  doubting = model.with_most_doubt(solution)
+  solution = doubting.best(Trial {})
+  audition = Audition(doubting, solution.shift)
 
   // The amount is weighed against the area, so that's more than any ring could have.
   area = search.halo_width * (model.readings.map(reading => reading.point.level).max() else 0.0)
