@@ -326,3 +326,69 @@ test "references that are rounded and a tenth off explain all but an unlisted ri
   shot = Scene { sample, seconds: 10.0.powi(rng.between(-1, 9)) }.shot(seed)
   expect findings_in(shot, known).is_unexplained == has_unlisted
 }
+
+// Each ring's spacing is off by the first number, and its area and width are divided by the others.
+fn off_by(
+  pattern: Pattern,
+  strength: F64,
+  shift: F64,
+  errors: [(F64, F64, F64)],
+) -> List<Gaussian> {
+  var rings = crystals(respaced(pattern, errors.map(error => error.0)), strength, shift)
+  for index, edit ring in rings {
+    ring.area /= errors[index].1
+    ring.width /= errors[index].2
+  }
+
+  rings
+}
+
+test "form II gets its share beside I or III, whichever way each ring is rounded" {
+  (known, other) = (Widths.narrow.patterns(), each(0, 2))
+  errors = [each(-0.005, 0.005), each(-0.005, 0.005), each(-0.005, 0.005)]
+  sample = melt
+    + crystals(respaced(known[1], errors[..1]), 100.0, 0.01)
+    + crystals(respaced(known[other], errors[1..]), 300.0, 0.01)
+  findings = findings_in(Scene { sample, seconds: each(1.0, 1e5) }.shot(), known)
+  expect findings.groups.map(group => group.forms[0]) == [1, other].sorted()
+  expect findings.share(findings.groups[if other == 0 { 1 } else { 0 }]).is_near(0.25, 0.03)
+}
+
+test "form I isn't II, though only II's main ring can be shifted to where I's has been rounded" {
+  known = Widths.narrow.patterns()
+  rings = off_by(known[0], 400.0, -0.01, [(0.005, 1.1, 0.9), (-0.005, 0.9, 1.1)])
+  expect summary(Scene { sample: melt + rings, seconds: 1e4 }.shot(), known) == "I"
+}
+
+test "strong V is explained with its main ring rounded one way, and all its others the other" {
+  (known, way) = (Widths.narrow.patterns(), each(-0.005, 0.005))
+  others = [(0.9, 1.1), (0.9, 0.9), (1.1, 1.1), (0.9, 1.1), (1.1, 1.1)]
+  errors = [(way, 0.9, each(0.9, 1.1))] + others.map(((area, width)) => (-way, area, width))
+  sample = melt + off_by(known[4], 4000.0, each(0.0, 0.01), errors)
+  expect summary(Scene { sample, seconds: 1e5 }.shot(), known) == "V"
+}
+
+test "the errors that make wide, rounded V most like VI don't show it" {
+  known = Widths.wide.patterns()
+  errors = [
+    (0.005, 0.9, 0.9),
+    (-0.005, 1.1, 0.9),
+    (-0.005, 1.1, 1.1),
+    (-0.005, 0.9, 0.9),
+    (0.005, 0.9, 1.1),
+    (0.005, 0.9, 0.9),
+  ]
+
+  // Errors that are only part of the way to their limits can pass for true references and some VI.
+  milder = [
+    (-0.002, 1.04, 0.98),
+    (-0.001, 1.03, 0.97),
+    (0.001, 0.9, 1.06),
+    (0.002, 0.99, 0.93),
+    (0.002, 1.07, 1.05),
+    (0.001, 0.96, 0.91),
+  ]
+
+  sample = melt + off_by(known[4], 400.0, -0.0075, each(errors, milder))
+  expect summary(Scene { sample, seconds: each(0.3, 1.0, 10.0, 1e6) }.shot(), known) == "V"
+}
