@@ -110,7 +110,9 @@ pub fn Melt.strip(self, values: [F64]) -> Curve {
     for k in 0..span { reached[k] += weighted[at] * row.bumps[k] }
   }
 
-  for i, entries in @factor {
+  // The bumps below the curve's start stay at 0.
+  for i in (@rows.get(start)?.first else 0)..@factor.size {
+    entries = @factor[i]
     for k in 1..=min(i, span - 1) { smooth[i] -= entries[k] * smooth[i - k] }
     smooth[i] /= entries[0]
   }
