@@ -124,12 +124,18 @@ test "the errors that make wide V most like VI don't show it" {
 
 test "bloom is still seen with references that are a tenth off" (seed: u32) {
   var rng = random.new(seed)
-  (widths, share) = each((Widths.narrow, 0.25), (Widths.wide, 0.5))
+  (widths, share) = each((Widths.narrow, 0.25), (Widths.wide, 0.5), (Widths.wide, 0.6))
   known = widths.patterns()
   sample = melt
     + a_tenth_off(edit rng, known[4], 400.0 * (1.0 - share))
     + a_tenth_off(edit rng, known[5], 400.0 * share)
-  expect summary(Scene { sample, seconds: 100.0 }.shot(seed), known) == "V, VI"
+  findings = findings_in(Scene { sample, seconds: 100.0 }.shot(seed), known)
+  expect widths is :wide or describe(findings, known) == "V, VI"
+
+  // With wide rings, either half could be the other's errors and rounding.
+  named = findings.groups.map(group => group.forms)
+  expect named == [[4], [5]] or named == [[5]] or (named == [[4]] and share == 0.5)
+  expect not findings.is_unexplained
 }
 
 // B's main ring isn't there and its second is, beside a form with a narrow ring and a wide one.
@@ -391,4 +397,11 @@ test "the errors that make wide, rounded V most like VI don't show it" {
 
   sample = melt + off_by(known[4], 400.0, -0.0075, each(errors, milder))
   expect summary(Scene { sample, seconds: each(0.3, 1.0, 10.0, 1e6) }.shot(), known) == "V"
+}
+
+test "equal parts of wide V and VI are both named, with sizes that are a tenth off in turn" {
+  known = Widths.wide.patterns()
+  errors = List.filled_by(6, place => (0.0, [0.9, 1.1][place % 2], [0.9, 1.1][place / 3]))
+  sample = melt + off_by(known[4], 200.0, 0.0, errors) + off_by(known[5], 200.0, 0.0, errors)
+  expect summary(Scene { sample, seconds: 100.0 }.shot(), known) == "V, VI"
 }
