@@ -12,10 +12,10 @@ sys.path.insert(0, str(DEMO))
 import simulate
 
 
-def check(folder, run, tolerance, *options):
+def check(folder, run, tolerance, *options, rings=DEMO / "rings.csv"):
     output = subprocess.check_output(
         [os.environ["PROGRAM"], "timeline", folder, "--csv", "--setup", DEMO / "setup.json",
-         "--rings", DEMO / "rings.csv", "--background", f"{folder}/empty.tif",
+         "--rings", rings, "--background", f"{folder}/empty.tif",
          "--background-exposure", str(simulate.BACKGROUND_EXPOSURE), *options], text=True)
     rows = list(csv.DictReader(output.splitlines()))
 
@@ -40,3 +40,12 @@ check("run", simulate.RUN, 0.03)
 check("run", simulate.RUN, 0.02, "--fit")
 simulate.main(pathlib.Path("bloom"), simulate.BLOOM)
 check("bloom", simulate.BLOOM, 0.02, "--fit")
+
+# These references are as far from the images' spacings as rounding could put them.
+header, *references = csv.reader((DEMO / "rings.csv").read_text().splitlines())
+for index, reference in enumerate(references):
+    reference[1] = f"{float(reference[1]) + 0.005 * (-1) ** index:.3f}"
+rounded = pathlib.Path("rounded.csv")
+rounded.write_text("".join(",".join(row) + "\n" for row in [header, *references]))
+check("run", simulate.RUN, 0.03, "--fit", rings=rounded)
+check("bloom", simulate.BLOOM, 0.03, "--fit", rings=rounded)
