@@ -1,7 +1,10 @@
 # Notes
 
 ## Open questions
-None.
+- **How rare must false bloom be with the widest rings?** With rings 0.06 wide, V whose references are rounded
+  and up to a tenth off can give the same image, within the noise, as true references and 25% of VI. Rule 10
+  forbids naming VI there, and the promise on true 25:75 mixtures asks for it. That's taken to be the rare
+  weak image that README.md warns of, and happened once in 12,000 at that width.
 
 ## Rules that must always hold
 1. Every unmasked pixel in range enters exactly one profile bin, and no other pixel enters any.

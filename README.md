@@ -128,7 +128,8 @@ This is without `--fit`. The next section says what that changes.
 
 ## Reading a fit
 The amounts are never negative. They're fitted together with anything as smooth as the melt, 0.5 to 1.1
-times the background, and one shift in q for all the rings, of up to `ring_tolerance`.
+times the background, and one shift in q for all the rings, of up to `ring_tolerance`. On top of that,
+each spacing may be 0.005 Å off, so two decimals will do.
 - A ring is **seen** if it stands above the noise once the melt, the holder and the patterns outside its
   group are taken away. It needs no summit. A main ring isn't seen if the other patterns could take its
   form's place, or if it's under 1% of the melt's top, plus half of (`width` / `halo_width`)². That's 1.3%
@@ -143,29 +144,46 @@ times the background, and one shift in q for all the rings, of up to `ring_toler
   the wider of the two. An ignored pattern covers rings where it would have been named, and a form that
   can't be told from it is hidden. A stray pixel's bin counts for little, so a ring is often still seen.
 - **Unexplained rings** means that one more Gaussian ring, or less of a listed one, would improve the fit
-  by over **10 standard errors**, even with every area and width given the 5% below. For this, no bin is
+  by over **10 standard errors**, even with the whole of the allowance below. For this, no bin is
   taken to be more exact than about 0.5%, with the demo's bins. In the CSV, it's a row with status
   `unexplained`. Up to nine such rings are fitted too, and the forms are then reported as usual, with that
   least noise. An unlisted ring that overlaps a listed one can still pass for it, or cost its form its name.
+  With wide rings, a listed ring that's lacking can go unnoticed too.
 
-**The allowance for inexact references.** Each area and width is given a standard error of up to **5%**,
-which counts as noise. It's 0, 1.5% or 5%, whichever makes the image likeliest, so true references cost
-little. A short exposure can't show that they're off, so there are two margins as well. A ring within a
-width of another fitted form's needs 1.5 times `signal_to_noise`, and a ring needs a fifth of the area
-that its form's strength gives it.
+**The allowance for inexact references.** Each spacing is given a standard error of **0.0025 Å**, and each
+area and width one of up to **5%**. Those count as noise. An image gets only as much as makes it likeliest,
+so true references cost little: the spacings' error or none, and 0, 1.5% or 5%. A short exposure can't show
+that references are off, so there are two margins as well. A ring within a width of another fitted form's
+needs 1.5 times `signal_to_noise`, and a ring needs a fifth of the area that its form's strength gives it.
 
-This is what references gave when every area and width was a whole tenth off. In a good exposure here, a
-main ring of width 0.02 was at least 350 standard errors. The demo's are over that.
+This is what simulated images gave, with every spacing up to 0.005 Å off, and most often the whole of that.
+In a good exposure here, a main ring of width 0.02 was at least 350 standard errors. The demo's are over
+that. A long one had 100 times the counts.
 
-| | Rings 0.02 wide | Rings 0.04 to 0.06 wide |
+| With true areas and widths | Rings 0.02 wide | Rings up to 0.06 wide |
 |-|-|-|
-| VI in pure V | None | None in 28,000 images |
-| The largest false form, in a good exposure | None | 9% of IV, beside II or III |
-| The largest false form, in a weaker one | 31% of II, beside III | 45% of II, beside III |
-| The share at which real VI beside V is named, in a good exposure | About 10% | 30 to 50% |
+| A false form beside a pure or ignored one | None | None |
+| Two forms' shares, from 25:75 to 75:25, in a good exposure | Within 3 points | Within 9 points |
+| The same, in a long one | Within 1 point | Within 6 points, or 4 at width 0.05 |
+| How often such a mixture lost a name, in a good exposure | Never | 5% at width 0.05, and 19% at 0.06 |
+| The same, in a long one | Never | 0.2% at width 0.06 |
+
+| With areas and widths up to a tenth off too | Rings 0.02 wide | Rings up to 0.06 wide |
+|-|-|-|
+| VI in pure V | None | 24%, in one of 28,500 images |
+| The largest false form | 20% of II, beside III | 23% of II, beside I |
+| The share at which real VI beside V is named, in a good exposure | 10 to 30% | 30 to 70%, at width 0.05 |
+| Unexplained rings | None | None |
 
 With wide rings those errors can look just like 40% of VI, so noise could still carry a rare weak image
-over the limit. They also give an occasional false "hidden".
+over the limit. The one above had rings 0.06 wide, and fitted as well as true references and real bloom
+would. For the same reason, V can lose its name beside as much VI. There's also an occasional false
+"hidden". Beside an ignored pattern, even a small false form would read as 100%.
+
+**A spacing that's further off** is at first absorbed too. At 0.0075 Å no false form was named, and at
+0.01 Å only up to 8% of V, beside wide VI. At 0.02 Å, up to one pure image in nine had a false form, which
+could be false bloom or take the whole share. Only a third of all the images had "unexplained rings" if the
+rings were 0.02 wide, and one in 25 if they were 0.05 wide. So don't rely on that to find a wrong spacing.
 
 ## Speed
 The timeline of an hour's run, which is 3,600 int32 images of 1475 by 1679 pixels, takes about 1.8
@@ -180,8 +198,9 @@ at a time (src/tally.stet). A timeline works out only the bins that can affect i
 Float images usually take about twice as long, because any of their pixels could be too bright to
 correct, and so all have to be read.
 
-With `--fit`, every bin is worked out, and that run takes about 27 seconds and 42 MB. Ignoring sugar makes
-it 35 seconds. Unexplained rings take longer: with V left out of the references, it's 52 seconds.
+With `--fit`, every bin is worked out, and that run takes about 33 seconds and 45 MB. With rounded spacings
+and sugar ignored, it's 43 seconds. Unexplained rings take longer: with V left out of the references, it's
+75 seconds.
 
 ## What's proved
 The numbers are those of the rules in NOTES.md. The claims are beside the code, with most of their
@@ -226,7 +245,7 @@ forms are in one group exactly when they can't be told apart, and a group has on
 pattern has no verdict but absent, and is in no group. Hidden follows the rules above. No amount that the
 solver returns is negative.
 - The measurements themselves are only tested, and so is that the solver's fit is the best. So rule 9
-  as a whole is only tested.
+  as a whole is only tested, as are rules 10 and 12.
 
 **The bins that a timeline leaves out (7).** A pixel that isn't checked for overflow can't overflow,
 whatever it counts, given that its weight isn't negative. Each form's verdict and main ring are those
@@ -251,6 +270,9 @@ if an image was refused. No file can make the TIFF reader panic.
   0.02 wide, 0.05 wide or unequal. Pure V a tenth off shows no VI, and no mixture a tenth off is
   unexplained. The melts above, and Lorentzian ones, have no form and nothing unexplained. A stray pixel or
   a masked ring doesn't hand a form to another, and a strong unlisted ring in the clear changes no form.
+- **Rounded spacings (10, 12).** With each up to 0.005 Å off, a generated pure form is named alone, an
+  ignored one shows no form, and two forms with rings 0.02 wide get their shares within 3 points. With areas
+  and widths a tenth off too, pure V shows no VI, and only an unlisted ring is unexplained.
 - Reading the tables and the setup, and the output's numbers and layout.
 
 All the test images are simulated. None came from a real detector.
