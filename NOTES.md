@@ -1,10 +1,10 @@
 # Notes
 
 ## Open questions
-- **How rare must false bloom be with the widest rings?** With rings 0.06 wide, V whose references are rounded
-  and up to a tenth off can give the same image, within the noise, as true references and 25% of VI. Rule 10
-  forbids naming VI there, and the promise on true 25:75 mixtures asks for it. That's taken to be the rare
-  weak image that README.md warns of, and happened once in 12,000 at that width.
+- **Where does a form disappear if a gap that isn't bridged begins with it hidden or unmeasured?** The ticket
+  for `--bridge` says at the gap's first image, which rule 8 forbids. Rule 8 is kept, so it disappears at the
+  gap's first image in which it's absent, as it does without the option. If there's no such image, it doesn't
+  disappear, and so by rule 14 it doesn't appear again.
 
 ## Rules that must always hold
 1. Every unmasked pixel in range enters exactly one profile bin, and no other pixel enters any.
@@ -24,6 +24,8 @@
 11. A pattern that's given to `--ignore` is never shown, and has no part in the shares.
 12. With `--fit` and a good exposure, rounding the spacings to 0.01 Å never makes a pure form or an ignored
     pattern read as another form.
+13. `--bridge` changes only "appeared" and "disappeared". All else that's reported of each image stays the same.
+14. Each form appears and disappears by turns, and first appears in the first image that names it.
 
 ## Other rules
 - Images are uncompressed grayscale TIFF.
@@ -60,6 +62,9 @@
   main rings also overlap, and count once, if the middle windows in which they're found share a bin.
 - A form that's named in the first image "appeared" there. An image in which a form is hidden or
   unmeasured doesn't change whether it's held to be present.
+- With `--bridge N`, a form that's named again after a gap of N images or fewer neither disappears nor
+  appears again. Every image that doesn't name it counts toward the gap, even one in which it's hidden or
+  unmeasured. A gap that runs to the end of the series is never bridged.
 - A form can be hidden though one of its rings is unmeasured, wherever that ring is.
 - An unmeasured form hides no other.
 - A form that isn't named joins no group. Without `--fit`, anything that it adds to another's main ring
@@ -78,7 +83,10 @@ With `--fit`:
   and a good exposure. With rounded spacings and rings 0.02 wide, it's 3 points.
 - Rounded spacings never give "unexplained rings", even if areas and widths are a tenth off too.
 - Rule 10 outranks naming bloom early, so with wide rings it may be late. Noise can still break that rule
-  in a rare weak image, since ruling it out would cost true 25:75 mixtures their names.
+  in a rare weak image, since ruling it out would cost true 25:75 mixtures their names. The owner accepts
+  that as it stands, which is about once in 12,000 images with rings 0.06 wide.
+- Equal parts of V and VI, with rings 0.05 wide and areas and widths a tenth off, are both named in at least
+  97 of 100 long exposures.
 - A form that can't be told from one that can't be named isn't named either, as with II when III's second
   ring is masked or too faint. It's unmeasured if the other is, and otherwise absent.
 - Rule 5 outranks seeing every ring that's above the noise, so a main ring also has to clear the melt's
