@@ -273,6 +273,8 @@ if an image was refused. No file can make the TIFF reader panic.
 - **Rounded spacings (10, 12).** With each up to 0.005 Å off, a generated pure form is named alone, an
   ignored one shows no form, and two forms with rings 0.02 wide get their shares within 3 points. With areas
   and widths a tenth off too, pure V shows no VI, and only an unlisted ring is unexplained.
+- **Wide bloom.** Equal parts of V and VI, with rings 0.05 wide and areas and widths a tenth off, are both
+  named in at least 97 of 100 long exposures.
 - Reading the tables and the setup, and the output's numbers and layout.
 
 All the test images are simulated. None came from a real detector.

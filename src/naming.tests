@@ -138,6 +138,19 @@ test "bloom is still seen with references that are a tenth off" (seed: u32) {
   expect not findings.is_unexplained
 }
 
+// About one such image in 200 loses a name. The seeds are fixed, so that this can't fail by chance.
+test "equal parts of wide V and VI, a tenth off, are both named in 97 of 100 long exposures" {
+  set_time_limit(120s)
+  known = Widths.wide.patterns()
+  summaries = List.filled_by(100, seed => {
+    var rng = random.new(seed)
+    sample = melt + a_tenth_off(edit rng, known[4], 200.0) + a_tenth_off(edit rng, known[5], 200.0)
+    summary(Scene { sample, seconds: 100.0 }.shot(seed), known)
+  })
+
+  expect summaries.count(named => named == "V, VI") >= 97
+}
+
 // B's main ring isn't there and its second is, beside a form with a narrow ring and a wide one.
 fn verdict_beside_a(missing: F64, width: F64, seen: F64) -> Verdict {
   narrow = Ring { q: 1.2, area: 1.0, width: 0.02 }
