@@ -7,13 +7,18 @@ pub type Event = appeared | disappeared | hidden | unmeasured
 // `events` has a place for each form in the references.
 pub data Entry { frame: Frame, findings: Findings, events: List<Event?> }
 
-pub fn follow(frames: [Frame], findings: [Findings]) -> List<Entry> {
+// What the timeline holds of a form, between one image and the next.
+type Standing =
+  | gone
+  | present
+  | bridged  // It's present, and will be named again soon enough not to disappear before that.
+
+// A form doesn't disappear if it's named again after a gap of `bridge` images or fewer.
+pub fn follow(frames: [Frame], findings: [Findings], bridge: Int = 0) -> List<Entry> {
   require findings.size == frames.size
 
   claim result.size == frames.size
-  claim every index, entry in result {
-    is_entry(entry, frames[index], findings[..index], findings[index])
-  }
+  claim every index, entry in result { is_entry(entry, frames[index], findings, index, bridge) }
 
   // No form appears or disappears in an image in which it's hidden or unmeasured.
   claim every entry in result {
@@ -24,26 +29,16 @@ pub fn follow(frames: [Frame], findings: [Findings]) -> List<Entry> {
     }
   }
 
-  var entries = List<Entry>(), present = Set<Int>()
+  var entries = List<Entry>(), standings = Map<Int, Standing>()
   for index, frame in frames {
-    invariant entries.size == index and every done, entry in entries {
-      is_entry(entry, frames[done], findings[..done], findings[done])
-    }
-
     var events = List<Event?>()
     for form, verdict in findings[index].verdicts {
-      invariant events.size == form and every done, found in events {
-        found == change_in(findings[..index], done, findings[index].verdicts[done])
+      change = event(standings.get(form) else :gone, verdict)
+      if change == :disappeared { standings[form] = :gone }
+      if verdict is :named(_) {
+        standings[form] = standing_before(findings[index + 1..], form, bridge)
       }
 
-      invariant every other: Int {
-        present.has(other)
-          == is_present(findings[..if other < form { index + 1 } else { index }], other)
-      }
-
-      change = event(present.has(form), verdict)
-      if change == :appeared { present.add(form) }
-      if change == :disappeared { present.swap_remove(form) }
       events.push(change)
     }
 
@@ -53,38 +48,64 @@ pub fn follow(frames: [Frame], findings: [Findings]) -> List<Entry> {
   entries
 }
 
-spec fn is_entry(entry: Entry, frame: Frame, earlier: [Findings], findings: Findings) -> Bool {
-  identical(entry.frame, frame)
-    and identical(entry.findings, findings)
-    and entry.events.size == findings.verdicts.size
-    and every form, verdict in findings.verdicts {
-      entry.events[form] == change_in(earlier, form, verdict)
-    }
-}
-
-spec fn change_in(earlier: [Findings], form: Int, verdict: Verdict) -> Event? {
-  if verdict is :named(_) and not is_present(earlier, form) { return :appeared }
-  if verdict is :absent and is_present(earlier, form) { return :disappeared }
-  if verdict is :hidden { return :hidden }
-  if verdict is :unmeasured { :unmeasured } else { none }
-}
-
-// Whether the form was named in the last of these images in which it was named or absent.
-spec fn is_present(findings: [Findings], form: Int) -> Bool {
-  last = findings.last() else return false
-  match last.verdicts.get(form) {
-    some(:named(_)) => true
-    some(:absent) => false
-    some(:hidden | :unmeasured) | none => is_present(findings[..findings.size - 1], form)
-  }
+// The standing of a form that has just been named. `later` has the rest of the series.
+fn standing_before(later: [Findings], form: Int, bridge: Int) -> Standing {
+  gap = later.find_where(findings => findings.verdicts.get(form) is some(:named(_)))
+  if gap is some(images) and images <= bridge { :bridged } else { :present }
 }
 
 // An image in which a form is hidden or unmeasured says nothing about whether it's still there.
-table event(was_present: Bool, verdict: Verdict) -> Event? {
-  false | :named(_)   => :appeared
-  true  | :named(_)   => none
-  true  | :absent     => :disappeared
-  false | :absent     => none
-  _     | :hidden     => :hidden
-  _     | :unmeasured => :unmeasured
+table event(standing: Standing, verdict: Verdict) -> Event? {
+  :gone                | :named(_)   => :appeared
+  :present or :bridged | :named(_)   => none
+  :present             | :absent     => :disappeared
+  :gone or :bridged    | :absent     => none
+  _                    | :hidden     => :hidden
+  _                    | :unmeasured => :unmeasured
+}
+
+spec fn is_entry(entry: Entry, frame: Frame, series: [Findings], at: Int, bridge: Int) -> Bool {
+  0 <= at < series.size
+    and identical(entry.frame, frame)
+    and identical(entry.findings, series[at])
+    and entry.events.size == series[at].verdicts.size
+    and every form, found in entry.events { found == change_in(series, at, form, bridge) }
+}
+
+spec fn change_in(series: [Findings], at: Int, form: Int, bridge: Int) -> Event? {
+  was_present = is_present(series, at - 1, form, bridge)
+  if is_named(series, at, form) and not was_present { return :appeared }
+  if is_missed(series, at, form, bridge) and was_present { return :disappeared }
+  if verdict_in(series, at, form) is some(:hidden) { return :hidden }
+  if verdict_in(series, at, form) is some(:unmeasured) { :unmeasured } else { none }
+}
+
+// Whether the form was named in the last image, up to this one, in which it was named or missed.
+spec fn is_present(series: [Findings], at: Int, form: Int, bridge: Int) -> Bool {
+  if at < 0 or is_missed(series, at, form, bridge) { return false }
+  is_named(series, at, form) or is_present(series, at - 1, form, bridge)
+}
+
+// Whether the form is absent from this image, and isn't in a gap that's bridged.
+spec fn is_missed(series: [Findings], at: Int, form: Int, bridge: Int) -> Bool {
+  verdict_in(series, at, form) is some(:absent) and not is_bridged(series, at, form, bridge)
+}
+
+// Whether the form is named before this image and after it, with at most `bridge` images between.
+spec fn is_bridged(series: [Findings], at: Int, form: Int, bridge: Int) -> Bool {
+  any before in 0..at {
+    any after in at + 1..series.size {
+      is_named(series, before, form)
+        and is_named(series, after, form)
+        and after - before - 1 <= bridge
+    }
+  }
+}
+
+spec fn is_named(series: [Findings], at: Int, form: Int) -> Bool {
+  verdict_in(series, at, form) is some(:named(_))
+}
+
+spec fn verdict_in(series: [Findings], at: Int, form: Int) -> Verdict? {
+  (try series.get(at)).verdicts.get(form)
 }
