@@ -28,6 +28,32 @@ pixels that aren't 0 in that image. To see one image's profile, as when you choo
 
     tmp/cocoa-rings profile tmp/run/2400.tif --exposure 0.5 --setup demo/setup.json
 
+## Bridging short gaps
+A form that grows slowly through the noise comes and goes in the timeline. With `--bridge N`, where N is a
+whole number from 1 up, it doesn't disappear for a gap of N images or fewer. That works for the table and the
+CSV, with or without `--fit`. With `--bridge 1`:
+
+```
+time (s)  °C  forms   share                        changes
+       0      -
+      10      V      100.0%  ####################  V appeared
+      20      -
+      30      V      100.0%  ####################
+      40      -                                    V disappeared
+      50      -
+      60      V      100.0%  ####################  V appeared
+```
+
+A form's **gap** is the images that don't name it, from straight after one that does until it's named again
+or the series ends. Their times don't matter. Each form goes by itself, and one in a group such as II/III
+counts as named.
+- If the form is named again after a gap of N images or fewer, it neither disappears nor appears again. It
+  still isn't listed in the gap, and has no share there. Only "appeared" and "disappeared" ever change.
+- With a longer gap, it disappears at the gap's first image, and appears where it's next named.
+- If the gap runs to the end of the series, however short it is, the form disappears at its first image.
+- Images in which the form is hidden or unmeasured count toward the gap, but it never disappears in one. It
+  does so in the gap's first other image, and if there's none, it neither disappears nor appears again.
+
 ## Fitting whole patterns
 `--fit` explains each image as some amount of each form's whole pattern. Use it for bloom, for rings of
 different widths, and for chocolate. Here V turns to VI over four weeks:
@@ -109,8 +135,8 @@ This is without `--fit`. The next section says what that changes.
     bins on either side explain. The pixel stays in its bin, so mask one that's in every image or in
     the background.
 - Too large a `ring_width` lets a form match another's rings.
-- **Disappeared** means that a required ring is no longer seen, and the form may still be there. A ring
-  can be missed:
+- **Disappeared** means that a required ring is no longer seen, and the form may still be there.
+  `--bridge` leaves it out for a short gap. A ring can be missed:
   - within two widths of a stronger one, which needn't be much stronger within one width. The form is
     only shown as hidden if it has another ring in the clear, and the stronger ring's form is named.
   - on a ring of the holder's, or within two widths of one. If the image has just the background that

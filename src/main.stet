@@ -1,3 +1,4 @@
+import big
 import cli
 import io
 import system
@@ -29,7 +30,10 @@ data TimelineOptions {
   csv: Bool,           // print CSV instead of a table
   fit: Bool,           // fit each form's whole pattern, which needs its rings' areas
   ignore: List<Text>,  // fit this pattern, such as sugar's, but never show it
+  bridge: Images?,     // don't let a form disappear for a gap of up to N images
 } where fit or ignore.is_empty(), "--ignore needs --fit"
+
+type Images = big.Integer where it.sign() > 0, "must be 1 or more"
 
 data ProfileOptions {
   exposure: Positive,  // how long the image was exposed
@@ -39,7 +43,7 @@ Options is cli.Cli {
   background_exposure as "--background-exposure SECONDS", command as "COMMAND"
 }
 
-TimelineOptions is cli.Cli { ignore as "--ignore NAME" }
+TimelineOptions is cli.Cli { ignore as "--ignore NAME", bridge as "--bridge N" }
 ProfileOptions is cli.Cli { exposure as "--exposure SECONDS" }
 
 // Nothing is printed until the whole run has succeeded, apart from the command line's help.
@@ -103,9 +107,15 @@ fn run_timeline(options: Options, setup: Setup, folder: Path, chosen: TimelineOp
     series.identify(instrument, exposures, references)
   }
 
-  entries = timeline.follow(frames, findings)
+  entries = timeline.follow(frames, findings, bridge_of(chosen))
   if chosen.csv { return report.timeline_csv(entries, references) }
   report.timeline_table(entries, references)
+}
+
+// No gap is too long for an Int, so any larger N bridges just what the largest Int does.
+fn bridge_of(chosen: TimelineOptions) -> Int {
+  images = chosen.bridge else return 0
+  images.to_int() else Int.max_value()
 }
 
 fn instrument_of(options: Options, setup: Setup, first_image: Path) -> Instrument {

@@ -352,6 +352,7 @@ fn small_timeline(
   images: [List<Int>],
   background: List<Int>? = none,
   as_csv: Bool = false,
+  bridge: Str? = none,
 ) -> List<Text> {
   axis = Axis { q_min: 1.28, q_max: 1.76, bins: small_width }
   setup = Setup { geometry: small, profile: axis, search: butter.search }
@@ -364,6 +365,7 @@ fn small_timeline(
   write_series(List.filled_by(images.size, index => "{index}.tif,{10 * index},1").join("\n"))
   var command = "timeline run --setup setup.json --rings rings.csv"
   if as_csv { command.add(" --csv") }
+  if bridge is some(gap) { command.add(" --bridge {gap}") }
   if background is some(image) {
     write_file("empty.tif", tiff_writer.write(small_width, image))
     command.add(" --background empty.tif --background-exposure 1")
@@ -760,5 +762,118 @@ test "rounded spacings aren't unexplained, but an unlisted ring beside them is" 
       "       0      V      100.0%  ####################  V appeared",
       "      60      V      100.0%  ####################  unexplained rings",
     ]
+  })
+}
+
+// Spacings and areas, as `crystals` takes them.
+table rings_of(name: Str) -> List<(F64, F64)> {
+  "II"  => [(4.24, 1.0)]
+  "III" => [(4.25, 1.0), (3.86, 0.47)]
+  "V"   => [(4.58, 1.0), (3.98, 0.33), (3.87, 0.23), (3.75, 0.23), (3.67, 0.17)]
+  else  => []  // The melt.
+}
+
+// The timeline's rows, for an image of each form that's listed.
+fn bridged_rows(samples: Str, bridge: Str, as_csv: Bool = false) -> List<Text> {
+  images = samples.words().map(name => partly_set(crystals(1.0, rings_of(name))))
+  references = "{rings_ii}III,4.25,main\nIII,3.86,required\n{rings_v}"
+  copy small_timeline(references, images, as_csv: as_csv, bridge: bridge)[1..]
+}
+
+test "a gap is bridged if it's no longer than --bridge" with scenarios {
+  scenarios.run(main, autostart: false, () => {
+    flickering = "melt V melt V melt melt V V"
+    expect bridged_rows(flickering, "2") == [
+      "       0      -",
+      "      10      V      100.0%  ####################  V appeared",
+      "      20      -",
+      "      30      V      100.0%  ####################",
+      "      40      -",
+      "      50      -",
+      "      60      V      100.0%  ####################",
+      "      70      V      100.0%  ####################",
+    ]
+
+    expect bridged_rows(flickering, "1") == [
+      "       0      -",
+      "      10      V      100.0%  ####################  V appeared",
+      "      20      -",
+      "      30      V      100.0%  ####################",
+      "      40      -                                    V disappeared",
+      "      50      -",
+      "      60      V      100.0%  ####################  V appeared",
+      "      70      V      100.0%  ####################",
+    ]
+  })
+}
+
+test "a gap is counted in images, and one at the end is never bridged" with scenarios {
+  scenarios.run(main, autostart: false, () => {
+    _ = bridged_rows("V melt", "1")  // This writes the images.
+    write_series("0.tif,0,1\n1.tif,3600,1\n0.tif,86400,1\n1.tif,86401,1\n1.tif,86402,1")
+    command = "timeline run --setup setup.json --rings rings.csv"
+    expect run_command("{command} --bridge {each("1", "100", "9".repeat(30))}").stdout.lines()[1..]
+      == [
+        "       0      V      100.0%  ####################  V appeared",
+        "    3600      -",
+        "   86400      V      100.0%  ####################",
+        "   86401      -                                    V disappeared",
+        "   86402      -",
+      ]
+  })
+}
+
+test "each form is bridged by itself, and one in a group counts as named" with scenarios {
+  scenarios.run(main, autostart: false, () => {
+    expect bridged_rows("II V II II V V", "1") == [
+      "       0      II     100.0%  ####################  II appeared",
+      "      10      V      100.0%  ####################  V appeared",
+      "      20      II     100.0%  ####################  V disappeared",
+      "      30      II     100.0%  ####################",
+      "      40      V      100.0%  ####################  II disappeared, V appeared",
+      "      50      V      100.0%  ####################",
+    ]
+
+    expect bridged_rows("III II III melt melt II", "1") == [
+      "       0      II/III  100.0%  ####################  II appeared, III appeared",
+      "      10      II      100.0%  ####################",
+      "      20      II/III  100.0%  ####################",
+      "      30      -                                     II disappeared, III disappeared",
+      "      40      -",
+      "      50      II      100.0%  ####################  II appeared",
+    ]
+  })
+}
+
+test "bridging takes only the gap's two changes out of the CSV" with scenarios {
+  scenarios.run(main, autostart: false, () => {
+    bridged = bridged_rows("V II melt V", "2", as_csv: true)
+    whole = run_command("timeline run --setup setup.json --rings rings.csv --csv").stdout
+    dropped = ["10,,1.tif,disappeared,V,,,", "30,,3.tif,appeared,V,,,"]
+    expect dropped.all(row => whole.lines().has(row))
+    expect bridged.join("\n") == whole.lines()[1..].filter(row => not dropped.has(row)).join("\n")
+  })
+}
+
+test "a fit is bridged too, and still says what's unexplained in a gap" with scenarios {
+  scenarios.run(main, autostart: false, () => {
+    other = long_snapshot(cocoa.melt + [Gaussian { q: 1.85, area: 300.0 }])
+    (v, vi) = (image_of(narrow, [("V", 300.0)]), image_of(narrow, [("VI", 300.0)]))
+    images = [v, other, v, vi, long_snapshot(cocoa.melt), vi]
+    expect run_fit(narrow, images, "--fit --bridge 1").stdout.lines()[1..] == [
+      "       0      V      100.0%  ####################  V appeared",
+      "      60      -                                    unexplained rings",
+      "     120      V      100.0%  ####################",
+      "     180      VI     100.0%  ####################  V disappeared, VI appeared",
+      "     240      -",
+      "     300      VI     100.0%  ####################",
+    ]
+  })
+}
+
+test "--bridge needs a whole number, 1 or more" with scenarios {
+  scenarios.run(main, autostart: false, () => {
+    result = run_fit(narrow, [pure("V")], "--bridge {each("0", "1.5", "-1", "two", "")}")
+    expect result.exit_code == 2 and result.stdout == "" and result.stderr.contains("--bridge")
   })
 }
