@@ -1,4 +1,6 @@
 // Follows which forms appear and disappear over a series.
+part specs/timeline, proofs/timeline
+
 import ./forms { Findings, Verdict }
 import ./tables { Frame }
 
@@ -31,8 +33,28 @@ pub fn follow(frames: [Frame], findings: [Findings], bridge: Int = 0) -> List<En
 
   var entries = List<Entry>(), standings = Map<Int, Standing>()
   for index, frame in frames {
+    invariant entries.size == index
+      and every done, entry in entries { is_entry(entry, frames[done], findings, done, bridge) }
+
+    invariant every form: Int {
+      (standings.get(form) else :gone) == standing_after(findings, index - 1, form, bridge)
+    }
+
     var events = List<Event?>()
     for form, verdict in findings[index].verdicts {
+      invariant events.size == form
+        and every done, found in events { found == change_in(findings, index, done, bridge) }
+
+      invariant every other: Int {
+        (standings.get(other) else :gone) == standing_after(
+          findings,
+          if 0 <= other < form { index } else { index - 1 },
+          other,
+          bridge,
+        )
+      }
+
+      proof bridged_is_present(findings, index - 1, form, bridge)
       change = event(standings.get(form) else :gone, verdict)
       if change == :disappeared { standings[form] = :gone }
       if verdict is :named(_) {
@@ -62,50 +84,4 @@ table event(standing: Standing, verdict: Verdict) -> Event? {
   :gone or :bridged    | :absent     => none
   _                    | :hidden     => :hidden
   _                    | :unmeasured => :unmeasured
-}
-
-spec fn is_entry(entry: Entry, frame: Frame, series: [Findings], at: Int, bridge: Int) -> Bool {
-  0 <= at < series.size
-    and identical(entry.frame, frame)
-    and identical(entry.findings, series[at])
-    and entry.events.size == series[at].verdicts.size
-    and every form, found in entry.events { found == change_in(series, at, form, bridge) }
-}
-
-spec fn change_in(series: [Findings], at: Int, form: Int, bridge: Int) -> Event? {
-  was_present = is_present(series, at - 1, form, bridge)
-  if is_named(series, at, form) and not was_present { return :appeared }
-  if is_missed(series, at, form, bridge) and was_present { return :disappeared }
-  if verdict_in(series, at, form) is some(:hidden) { return :hidden }
-  if verdict_in(series, at, form) is some(:unmeasured) { :unmeasured } else { none }
-}
-
-// Whether the form was named in the last image, up to this one, in which it was named or missed.
-spec fn is_present(series: [Findings], at: Int, form: Int, bridge: Int) -> Bool {
-  if at < 0 or is_missed(series, at, form, bridge) { return false }
-  is_named(series, at, form) or is_present(series, at - 1, form, bridge)
-}
-
-// Whether the form is absent from this image, and isn't in a gap that's bridged.
-spec fn is_missed(series: [Findings], at: Int, form: Int, bridge: Int) -> Bool {
-  verdict_in(series, at, form) is some(:absent) and not is_bridged(series, at, form, bridge)
-}
-
-// Whether the form is named before this image and after it, with at most `bridge` images between.
-spec fn is_bridged(series: [Findings], at: Int, form: Int, bridge: Int) -> Bool {
-  any before in 0..at {
-    any after in at + 1..series.size {
-      is_named(series, before, form)
-        and is_named(series, after, form)
-        and after - before - 1 <= bridge
-    }
-  }
-}
-
-spec fn is_named(series: [Findings], at: Int, form: Int) -> Bool {
-  verdict_in(series, at, form) is some(:named(_))
-}
-
-spec fn verdict_in(series: [Findings], at: Int, form: Int) -> Verdict? {
-  (try series.get(at)).verdicts.get(form)
 }
