@@ -136,7 +136,7 @@ This is without `--fit`. The next section says what that changes.
     the background.
 - Too large a `ring_width` lets a form match another's rings.
 - **Disappeared** means that a required ring is no longer seen, and the form may still be there.
-  `--bridge` leaves it out for a short gap. A ring can be missed:
+  `--bridge` leaves that word out for a short gap. A ring can be missed:
   - within two widths of a stronger one, which needn't be much stronger within one width. The form is
     only shown as hidden if it has another ring in the clear, and the stronger ring's form is named.
   - on a ring of the holder's, or within two widths of one. If the image has just the background that
@@ -247,14 +247,13 @@ the plain formula in F64, measured against the sizes of the corrected sample and
   where that's only tested.
 - The rounding of the sum, a bin's noise and how much background it had are only tested.
 
-**Rings (2, 8).** Without `--fit`, a ring is seen exactly when some place within the tolerance of its reference has enough
+**Rings (2).** Without `--fit`, a ring is seen exactly when some place within the tolerance of its reference has enough
 pixels all around it, is a summit, and has a strength above `signal_to_noise` times its noise, plus the
 allowance for off-center pixels in NOTES.md, and still has with 0.5 and 1.1 times the background. The
 strongest such place is taken. A ring that isn't seen is missing exactly when it's in range, and every
 place within the tolerance has enough pixels and at most 3 times its usual noise. A form is named
 exactly when all its required rings are seen. It's hidden exactly when one is missing and the two
-conditions above hold. It appears and disappears as its verdicts change, and never in an image in which
-it's hidden or unmeasured.
+conditions above hold.
 - Where a probe is centered, which bins set its floor, how far off center their pixels are, and that
   its strength is the ring's area, are only tested.
 
@@ -264,7 +263,7 @@ rings and no others, and no bin is under the top of two rings that are counted, 
 - A hidden form isn't named, so it's in no group.
 - The top is half a `ring_width` wide. A ring that's much wider, and has two summits, can count as two.
 
-**A fit's verdicts (2, 3, 8, 9, 11).** These start from the fit's measurements: each ring's area, noise
+**A fit's verdicts (2, 3, 9, 11).** These start from the fit's measurements: each ring's area, noise
 and allowance, and which patterns can't be told apart. A form is named exactly when it, and each pattern
 that it can't be told from, shows all its required rings above the noise and isn't ignored. Two named
 forms are in one group exactly when they can't be told apart, and a group has one strength. An ignored
@@ -272,6 +271,13 @@ pattern has no verdict but absent, and is in no group. Hidden follows the rules 
 solver returns is negative.
 - The measurements themselves are only tested, and so is that the solver's fit is the best. So rule 9
   as a whole is only tested, as are rules 10 and 12.
+
+**Appearing and disappearing (8, 13, 14).** These start from each image's verdicts, with or without `--fit`.
+A form appears and disappears as its verdicts change, except across a gap that's bridged, and never in an
+image in which it's hidden or unmeasured. A gap is bridged exactly when the form is named again after N
+images or fewer. Each form appears and disappears by turns, and first appears in the first image that names
+it. A bridge can take "appeared" and "disappeared" out of a timeline, and changes nothing else in it.
+- Reading N from the command line, and printing the timeline, are only tested.
 
 **The bins that a timeline leaves out (7).** A pixel that isn't checked for overflow can't overflow,
 whatever it counts, given that its weight isn't negative. Each form's verdict and main ring are those

@@ -31,6 +31,18 @@ pub fn follow(frames: [Frame], findings: [Findings], bridge: Int = 0) -> List<En
     }
   }
 
+  claim changes_by_turns(result) by {
+    prove every at in 0..result.size {
+      every form: Int {
+        last_appeared(result, at, form) == is_present(findings, at - 1, form, bridge)
+      }
+    } by {
+      turns_follow_presence(result, frames, findings, at, bridge)
+    }
+  }
+
+  claim appears_at_onset(result, findings)
+
   var entries = List<Entry>(), standings = Map<Int, Standing>()
   for index, frame in frames {
     invariant entries.size == index
@@ -68,6 +80,25 @@ pub fn follow(frames: [Frame], findings: [Findings], bridge: Int = 0) -> List<En
   }
 
   entries
+}
+
+// A bridge can take "appeared" and "disappeared" out of a timeline, and changes nothing else.
+pub proof fn bridge_changes_nothing_else(frames: [Frame], findings: [Findings], bridge: Int) {
+  require findings.size == frames.size
+
+  claim every at in 0..frames.size {
+    differ_only_in_changes(follow(frames, findings, bridge)[at], follow(frames, findings)[at])
+  }
+
+  prove every at in 0..frames.size {
+    every form: Int {
+      change_in(findings, at, form, bridge) == change_in(findings, at, form, 0)
+        or (change_in(findings, at, form, bridge) is none
+          and change_in(findings, at, form, 0) is some(:appeared | :disappeared))
+    }
+  } by {
+    bridge_only_prolongs(findings, at - 1, bridge)
+  }
 }
 
 // The standing of a form that has just been named. `later` has the rest of the series.

@@ -24,6 +24,10 @@ spec fn standing_after(series: [Findings], at: Int, form: Int, bridge: Int) -> S
 
 // Whether the form was named in the last image, up to this one, in which it was named or missed.
 spec fn is_present(series: [Findings], at: Int, form: Int, bridge: Int) -> Bool {
+  claim if result {
+    any earlier in 0..=at { is_named(series, earlier, form) }
+  }
+
   if at < 0 or is_missed(series, at, form, bridge) { return false }
   is_named(series, at, form) or is_present(series, at - 1, form, bridge)
 }
@@ -50,4 +54,47 @@ spec fn is_named(series: [Findings], at: Int, form: Int) -> Bool {
 
 spec fn verdict_in(series: [Findings], at: Int, form: Int) -> Verdict? {
   (try series.get(at)).verdicts.get(form)
+}
+
+// Whether the last of the form's changes in the first `count` entries is that it appeared.
+spec fn last_appeared(entries: [Entry], count: Int, form: Int) -> Bool {
+  entry = entries.get(count - 1) else return false
+  match entry.events.get(form) {
+    some(some(:appeared)) => true
+    some(some(:disappeared)) => false
+    else => last_appeared(entries, count - 1, form)
+  }
+}
+
+spec fn changes_by_turns(entries: [Entry]) -> Bool {
+  every at, entry in entries {
+    every form, change in entry.events {
+      (change != :appeared or not last_appeared(entries, at, form))
+        and (change != :disappeared or last_appeared(entries, at, form))
+    }
+  }
+}
+
+// A form only appears in an image that names it, and does in the first.
+spec fn appears_at_onset(entries: [Entry], series: [Findings]) -> Bool {
+  every at, entry in entries {
+    every form, change in entry.events {
+      if change == :appeared {
+        is_named(series, at, form)
+      } else {
+        not is_named(series, at, form) or any earlier in 0..at { is_named(series, earlier, form) }
+      }
+    }
+  }
+}
+
+// Whether all that these report is the same, apart from what appeared and disappeared.
+spec fn differ_only_in_changes(a: Entry, b: Entry) -> Bool {
+  identical(a.frame, b.frame)
+    and identical(a.findings, b.findings)
+    and a.events.size == b.events.size
+    and every form, change in a.events {
+      change == b.events[form]
+        or (change is none and b.events[form] is some(:appeared | :disappeared))
+    }
 }
