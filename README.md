@@ -232,62 +232,81 @@ and sugar ignored, it's 43 seconds. Unexplained rings take longer: with V left o
 The numbers are those of the rules in NOTES.md. The claims are beside the code, with most of their
 definitions in src/specs and their lemmas in src/proofs. They're about runs that don't panic.
 
+Each step below is proved by itself, and takes the step before it on trust. Joining them up for a series
+(src/series.stet), working out the shares and printing are only tested. So is **the size of the noise**, on
+which every "above the noise" depends. Nothing proves that a named form is really in the sample, or that an
+absent one isn't.
+
 **Pixels (1).** Every unmasked pixel in range is counted once in its own bin, unless it's flagged, and
-no other pixel is counted. That covers cutting the image into sections and bands, the mask, the sort,
-filling the slots and the vector loop. A bin that a timeline leaves out gets no pixels.
+no other pixel is counted. That covers the mask, the sorting of the pixels and the vector loop. A bin that
+a timeline leaves out gets no pixels.
 - The proof starts from the pixels as they're read. Reading them from a file, and decoding the mask
   and the background, are only tested. So are the formulas for a pixel's angle and weight, which bin an
   angle in range gets, and which values are flags.
 
 **Intensities (4).** A bin's mean is the F64 sum of those pixels' corrected intensities, divided by
-their count. Each is corrected with its own count, background and weight, and is within a millionth of
-the plain formula in F64, measured against the sizes of the corrected sample and background together.
+their count. Each is corrected with its own count, background and weight. It differs from the plain formula
+in F64 by at most a millionth of the corrected sample and background together.
 - The bound is for counts from −10²⁰ to 10²⁰ and solid-angle weights from 10⁻³ to 10⁶, and allows 10⁻²⁰
   more for underflow. It includes rounding those and the exposures to F32, except with a negative count,
   where that's only tested.
-- The rounding of the sum, a bin's noise and how much background it had are only tested.
+- The rounding of the sum, and how much background a bin had, are only tested.
 
-**Rings (2).** Without `--fit`, a ring is seen exactly when some place within the tolerance of its reference has enough
-pixels all around it, is a summit, and has a strength above `signal_to_noise` times its noise, plus the
-allowance for off-center pixels in NOTES.md, and still has with 0.5 and 1.1 times the background. The
-strongest such place is taken. A ring that isn't seen is missing exactly when it's in range, and every
-place within the tolerance has enough pixels and at most 3 times its usual noise. A form is named
-exactly when all its required rings are seen. It's hidden exactly when one is missing and the two
-conditions above hold.
-- Where a probe is centered, which bins set its floor, how far off center their pixels are, and that
-  its strength is the ring's area, are only tested.
+**Rings, without `--fit` (2).** A form is named exactly when all its required rings are seen. It's hidden
+exactly when one is missing and the two conditions in "Reading the timeline" hold.
 
-**Groups (3).** Without `--fit`, each named form is in exactly one group, and no other form is in any. Two are in the
-same group exactly when a chain of overlapping named forms joins them. A group counts its members' main
-rings and no others, and no bin is under the top of two rings that are counted, in one group or two.
-- A hidden form isn't named, so it's in no group.
-- The top is half a `ring_width` wide. A ring that's much wider, and has two summits, can count as two.
+A ring is seen exactly when some place within the tolerance of its reference passes all of these. The
+strongest such place is taken.
+1. It has enough pixels all around it, and is a summit.
+2. Its strength is above `signal_to_noise` times its noise, plus the allowance for off-center pixels.
+3. That's still so with 0.5 and with 1.1 times the background.
 
-**A fit's verdicts (2, 3, 9, 11).** These start from the fit's measurements: each ring's area, noise
-and allowance, and which patterns can't be told apart. A form is named exactly when it, and each pattern
-that it can't be told from, shows all its required rings above the noise and isn't ignored. Two named
-forms are in one group exactly when they can't be told apart, and a group has one strength. An ignored
-pattern has no verdict but absent, and is in no group. Hidden follows the rules above. No amount that the
-solver returns is negative.
-- The measurements themselves are only tested, and so is that the solver's fit is the best. So rule 9
-  as a whole is only tested, as are rules 10 and 12.
+A ring that isn't seen is missing exactly when it's in range, and every place within the tolerance has
+enough pixels and at most 3 times its usual noise. Otherwise it's unmeasured.
+- That a strength is the ring's area is only tested. So are the q of each place, which bins set the floor
+  beneath it, and how far off center their pixels are.
+
+**Groups, without `--fit` (3).** Each named form is in exactly one group, and no other form is in any. Two
+are in the same group exactly when a chain of overlapping named forms joins them. A group counts its members'
+main rings and no others, and no two rings that are counted have a bin in common at their tops.
+- Only named forms are grouped. One that's hidden, unmeasured or absent can lend its rings, and its strength,
+  to another that's then reported alone. So 60% of I with 20% of V reads "I 75%, VI 25%, V hidden".
+- A ring's top is half a `ring_width` wide. A ring that's much wider, and has two summits, can count as two.
+
+**Verdicts with `--fit` (parts of 2, 3 and 11).** These start from what the fit measured.
+- A form is named exactly when it isn't ignored and all its required rings are seen, and the same is true of
+  each pattern that it can't be told from. A ring that's seen is above the noise, but one that's above the
+  noise may still fail the other tests in "Reading a fit".
+- Each named form is in one group. Two share a group exactly when they can't be told apart, and a group has
+  one strength.
+- An ignored pattern is never named, hidden or unmeasured, and is in no group. Another is hidden just as
+  "Reading a fit" says.
+- No fitted amount is negative.
+
+All that the fit measures is only tested: each ring's area, what it has to clear, which patterns can't be
+told apart, and that the fit is the best one. So rules 9, 10 and 12 are only tested, as is that no ring's
+strength is counted twice. So is whether a form is unmeasured or absent, when it goes unnamed only because
+one that it can't be told from does.
 
 **Appearing and disappearing (8, 13, 14).** These start from each image's verdicts, with or without `--fit`.
-A form appears and disappears as its verdicts change, except across a gap that's bridged, and never in an
-image in which it's hidden or unmeasured. A gap is bridged exactly when the form is named again after N
-images or fewer. Each form appears and disappears by turns, and first appears in the first image that names
-it. A bridge can take "appeared" and "disappeared" out of a timeline, and changes nothing else in it.
-- Reading N from the command line, and printing the timeline, are only tested.
+- A form appears where it's named and wasn't present. It disappears where it's absent and was present, unless
+  that gap is bridged. It does neither in an image in which it's hidden or unmeasured.
+- A gap is bridged exactly when the form is named again after N images or fewer. A bridge can take "appeared"
+  and "disappeared" out of a timeline, and changes nothing else in it.
+- Each form appears and disappears by turns, and first appears in the first image that names it.
 
-**The bins that a timeline leaves out (7).** A pixel that isn't checked for overflow can't overflow,
-whatever it counts, given that its weight isn't negative. Each form's verdict and main ring are those
-that the whole profile would give, given that the bins which were worked out match the whole profile's,
-and that no bounded bin's mean is below the bound. Each of its pixels is proved not to be.
-- Those givens are only tested, and so is the loop in src/series.stet that joins these steps.
+Reading N from the command line is only tested.
 
-**Refusals (6).** The output is printed at once, and only if the whole run has succeeded, which it can't
-if an image was refused. No file can make the TIFF reader panic.
-- That a bad input is noticed and named is only tested.
+**The bins that a timeline leaves out (part of 7).** Without `--fit`, a timeline skips some bins, and for
+others only finds how low they could be. Each form's verdict and main ring are still those that the whole
+profile would give. No pixel that it leaves unchecked could be too bright to correct.
+- That rests on three things that are only tested: the bins that are worked out match the whole profile's,
+  no bin is lower than it was taken to be, and no pixel's weight is negative.
+
+**Refusals (part of 6).** The output is printed in one piece, and only if the whole run has succeeded. A run
+can't succeed once reading an image's pixels into a profile has failed. No file can make the TIFF reader panic.
+- That a bad input is noticed and named is only tested. So is that a bad mask, background, table or image's
+  name stops the run.
 
 ## What's only tested
 - The parts that are listed above. Pixels, bins and rings are compared with plain versions
