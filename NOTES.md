@@ -1,10 +1,7 @@
 # Notes
 
 ## Open questions
-- **Where does a form disappear if a gap that isn't bridged begins with it hidden or unmeasured?** The ticket
-  for `--bridge` says at the gap's first image, which rule 8 forbids. Rule 8 is kept, so it disappears at the
-  gap's first image in which it's absent, as it does without the option. If there's no such image, it doesn't
-  disappear, and so by rule 14 it doesn't appear again.
+None.
 
 ## Rules that must always hold
 1. Every unmasked pixel in range enters exactly one profile bin, and no other pixel enters any.
@@ -64,7 +61,8 @@
   unmeasured doesn't change whether it's held to be present.
 - With `--bridge N`, a form that's named again after a gap of N images or fewer neither disappears nor
   appears again. Every image that doesn't name it counts toward the gap, even one in which it's hidden or
-  unmeasured. A gap that runs to the end of the series is never bridged.
+  unmeasured. A gap that runs to the end of the series is never bridged. In a gap that isn't bridged, the
+  form disappears at the first image in which it's absent, if there is one.
 - A form can be hidden though one of its rings is unmeasured, wherever that ring is.
 - An unmeasured form hides no other.
 - A form that isn't named joins no group. Without `--fit`, anything that it adds to another's main ring
