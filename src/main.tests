@@ -877,3 +877,26 @@ test "--bridge needs a whole number, 1 or more" with scenarios {
     expect result.exit_code == 2 and result.stdout == "" and result.stderr.contains("--bridge")
   })
 }
+
+const with_background = "--background empty.tif --background-exposure 1"
+
+// Sets these columns of the second row, where 62 and 63 are at a q of 1.25.
+fn struck(take image: List<Int>, columns: [Int], count: Int) -> List<Int> {
+  for column in columns { image[cocoa.axis.bins + column] = count }
+  image
+}
+
+test "a hot pixel in the background, far from any ring, removes no form" with scenarios {
+  scenarios.run(main, autostart: false, () => {
+    empty = struck(long_snapshot([cocoa.melt[1]]), [63], 1_000_000_000)
+    write_file("empty.tif", tiff_writer.write(cocoa.axis.bins, empty))
+    images =
+      ["melt", "II", "V"].map(name => long_snapshot(cocoa.melt + crystals(1.0, rings_of(name))))
+    references = "form,d_angstrom,role\n{rings_ii}{rings_v}"
+    expect run_fit(references, images, with_background).stdout.lines()[1..] == [
+      "       0      -",
+      "      60      II     100.0%  ####################  II appeared",
+      "     120      V      100.0%  ####################  II disappeared, V appeared",
+    ]
+  })
+}

@@ -3,6 +3,8 @@
 import csv
 import os
 import pathlib
+import shutil
+import struct
 import subprocess
 import sys
 
@@ -35,6 +37,14 @@ def check(folder, run, tolerance, *options, rings=DEMO / "rings.csv"):
         before = now
 
 
+def strike(path, columns, count):
+    """Sets some pixels of row 127. Columns 255 and 256 are at q = 1.252, far from every ring."""
+    with open(path, "r+b") as image:
+        for column in columns:
+            image.seek(8 + 4 * (127 * simulate.WIDTH + column))
+            image.write(struct.pack("=i", count))
+
+
 simulate.main(pathlib.Path("run"))
 check("run", simulate.RUN, 0.03)
 check("run", simulate.RUN, 0.02, "--fit")
@@ -49,3 +59,8 @@ rounded = pathlib.Path("rounded.csv")
 rounded.write_text("".join(",".join(row) + "\n" for row in [header, *references]))
 check("run", simulate.RUN, 0.03, "--fit", rings=rounded)
 check("bloom", simulate.BLOOM, 0.03, "--fit", rings=rounded)
+
+shutil.copytree("run", "hot")
+for count in 100_000_000, 1_000_000_000:
+    strike("hot/empty.tif", [255], count)
+    check("hot", simulate.RUN, 0.03)
