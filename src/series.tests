@@ -1,3 +1,4 @@
+import io
 import random
 import system { FakeDisk }
 import ./butter { Gaussian }
@@ -440,4 +441,69 @@ test "no one stray pixel makes a fitted form absent, or credits it to another" (
   findings = fit_of(known, counts, placement, rng.between(125, 260), seconds)
   expect findings.verdicts[form] is not :absent and not findings.is_unexplained
   expect findings.groups.all(group => group.forms.has(form))
+}
+
+// Picks one or two pixels that are over four widths from every listed ring. Two are most often side
+// by side, in one bin or in neighboring ones.
+fn any_far_pixels(
+  edit rng: random.Rng,
+  known: [Pattern],
+  placement: Geometry,
+  rows: Size,
+) -> List<Int> {
+  far = List.filled_by(width * rows, pixel => Int(pixel)).filter(pixel => {
+    q = plain.q(placement, pixel % width, pixel / width)
+    1.1 < q < 1.9
+      and not known.any(pattern => pattern.comes_within(4.0, Ring { ..pattern.main, q }))
+  })
+
+  first = far[rng.below(far.size)]
+  second = [first, first + 1, first + width, far[rng.below(far.size)]][rng.below(4)]
+  if far.has(second) { [first, second] } else { [first] }
+}
+
+// Compares an image of one or two forms with the same one, where it or its background has strays.
+fn check_far_strays(
+  seed: Int,
+  findings_of: fn(Instrument, Exposure, [Pattern]) -> Findings fails BadInput | io.Error,
+) {
+  var rng = random.new(seed), known = Widths.narrow.patterns()
+  rng.shuffle(edit known)
+  known.truncate(rng.between(2, 6))
+  (placement, rows, bins) = (any_placement(edit rng), rng.between(2, 8), rng.between(125, 260))
+  (seconds, background_seconds) = (10.0.powi(rng.between(1, 6)), 10.0.powi(rng.between(1, 6)))
+  holder = Gaussian { q: 1.5, area: 1000.0 * rng.float(), width: 10.0 }
+  parts = [butter.halo, Gaussian { ..holder, area: holder.area * (0.5 + 0.6 * rng.float()) }]
+    + cocoa.crystals(known[0], 30.0)
+    + cocoa.crystals(known[1], 10.0 * F64(rng.below(3)))
+  var images = [
+    with_counting_noise(edit rng, mean_counts(parts, placement, rows, seconds)),
+    with_counting_noise(edit rng, mean_counts([holder], placement, rows, background_seconds)),
+  ]
+
+  (instrument, exposure) =
+    set_up(images[0], placement, bins, seconds, background_of(images[1], background_seconds))
+  clean = findings_of(instrument, exposure, known)
+
+  count = each(1.0, -1.0) * 10.0.pow(3.0 + 12.0 * rng.float())
+  edit struck = images[each(0, 1)]
+  for pixel in any_far_pixels(edit rng, known, placement, rows) { struck[pixel] = count }
+  write_image("image.tif", images[0], :float32)
+  write_image("empty.tif", images[1], :float32)
+  found = findings_of(instrument, exposure, known)
+
+  expect found.groups.map(group => group.forms) == clean.groups.map(group => group.forms)
+  for index, group in clean.groups {
+    expect found.share(found.groups[index]).is_near(clean.share(group), 0.01)
+  }
+
+  for form, verdict in clean.verdicts {
+    expect verdict is :named(_) or found.verdicts[form] == verdict
+  }
+}
+
+test "one or two strays that are far from every ring change no form or share" (seed: u32) {
+  check_far_strays(seed, (instrument, exposure, known) => {
+    identify(instrument, [exposure], known.map(pattern => pattern.form()))[0]
+  })
 }
