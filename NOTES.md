@@ -23,6 +23,7 @@ None.
     pattern read as another form.
 13. `--bridge` changes only "appeared" and "disappeared". All else that's reported of each image stays the same.
 14. Each form appears and disappears by turns, and first appears in the first image that names it.
+15. One or two hot pixels, over four widths from every listed ring, never cost a clear form its name.
 
 ## Other rules
 - Images are uncompressed grayscale TIFF.
@@ -50,6 +51,8 @@ None.
   taken to have been at the bin's edge. A ring has to rise by that much more, since missing a faint one
   is better than seeing one in the melt. It matters on ordinary detectors too: on one of 300 by 300
   pixels, 3% of form V beside form II would be named without it, and is missed with it.
+- Without `--fit`, the melt is measured from the bottom of any dip below 0 within `halo_width` of the ring. A
+  dip is only as deep as three bins in a row all go.
 - A ring is unmeasured by a bin with only one pixel, which could be hot. So on a detector with one row, a
   ring has to be at least six pixels wide.
 - Without `--fit`, a ring that's tried with 0.5 and 1.1 times the background is tried at the same place, and against the

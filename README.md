@@ -133,7 +133,7 @@ This is without `--fit`. The next section says what that changes.
   - A stray **swamps** the noise by which a ring is judged if it makes that more than 3 times the usual.
     That's what it would be if no bin's pixels scattered more than counting, the profile's slope or the
     bins on either side explain. The pixel stays in its bin, so mask one that's in every image or in
-    the background.
+    the background. One or two that are over four widths from every listed ring change nothing.
 - Too large a `ring_width` lets a form match another's rings.
 - **Disappeared** means that a required ring is no longer seen, and the form may still be there.
   `--bridge` leaves that word out for a short gap. A ring can be missed:
@@ -316,7 +316,8 @@ can't succeed once reading an image's pixels into a profile has failed. No file 
   rings. That's tried on generated Gaussian melts and holders, on narrow detectors and with flagged
   pixels, with exposures of up to 10⁹ s, or 10⁷ s with a holder.
 - **Stray pixels.** One doesn't make a clear ring go missing, and an image without one has no ring
-  unmeasured. That's tried on generated images, from a few photons to exposures of 10⁹ s.
+  unmeasured. That's tried on generated images, from a few photons to exposures of 10⁹ s. One or two that
+  are far from every ring, in the image or the background, change no form and move no share by a point.
 - **The fit (5, 9, 10).** Generated mixtures of any two forms get their shares within 2 points, with rings
   0.02 wide, 0.05 wide or unequal. Pure V a tenth off shows no VI, and no mixture a tenth off is
   unexplained. The melts above, and Lorentzian ones, have no form and nothing unexplained. A stray pixel or

@@ -35,8 +35,12 @@ pub fn midway_ring(area: F64) -> Profile {
   profile
 }
 
+// The dip is three bins wide, from q up.
 pub fn with_dip(take profile: Profile, q: F64, mean: F64) -> Profile {
-  profile.bins[axis.bin_of(q)].intensity = Intensity { mean, noise: 0.1 }
+  for edit bin in profile.bins[axis.bin_of(q)..][..3] {
+    bin.intensity = Intensity { mean, noise: 0.1 }
+  }
+
   profile
 }
 

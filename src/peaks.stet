@@ -116,7 +116,7 @@ fn Probe.has_pixels_around(self, bin: Int) -> Bool {
 
 // The bins that `find_ring` may read. A range can run past the ends of the axis.
 pub data Reach {
-  floor: BinRange,  // It takes the lowest mean of these, if that's below 0.
+  floor: BinRange,  // It looks among these for a dip below 0.
   means: BinRange,
   noises: BinRange,  // It reads all that's known of these.
 }
@@ -258,16 +258,19 @@ fn Probe.new(profile: Profile, search: Search, q: F64) -> Probe {
 
 // This is 0, unless too much background was subtracted. That leaves a dip, whose rim would pass for
 // a ring if the halo weren't measured from the bottom of it.
+//
+// A dip is only as deep as three bins in a row all go, so one or two stray pixels can't make one.
 fn floor_in(profile: Profile, bins: BinRange) -> F64 {
   require 0 <= bins.start, bins.end <= profile.bins.size
 
   claim is_floor(result, profile, bins.start, bins.end)
 
   var floor = 0.0
-  for bin in bins.start..bins.end {
-    if profile.bins[bin].intensity is some(intensity) and intensity.mean < floor {
-      floor = intensity.mean
-    }
+  for bin in bins.start..bins.end - 2 {
+    first = profile.bins[bin].intensity?.mean else continue
+    second = profile.bins[bin + 1].intensity?.mean else continue
+    third = profile.bins[bin + 2].intensity?.mean else continue
+    if first < floor and second < floor and third < floor { floor = max(first, max(second, third)) }
   }
 
   floor

@@ -97,10 +97,15 @@ fn Probe.new(profile: Profile, search: Search, q: F64) -> Probe {
 
 fn floor_near(profile: Profile, q: F64, reach: F64) -> F64 {
   var floor = 0.0
+  var means = List<F64>()  // Of the bins in a row up to this one.
   for index, bin in profile.bins {
     if profile.axis.center(index).is_near(q, reach) and bin.intensity is some(intensity) {
-      floor = min(floor, intensity.mean)
+      means.push(intensity.mean)
+    } else {
+      means.clear()
     }
+
+    if means.size >= 3 { floor = min(floor, means.last_items(3).sorted()[2]) }
   }
 
   floor

@@ -197,12 +197,27 @@ spec fn sum_of(term: Term, profile: Profile, start: Int, count: Int) -> F64? {
   (try sum_of(term, profile, start, count - 1)) + try term_at(term, profile, start + count - 1)
 }
 
-// Whether it's the lowest of 0 and the means of these bins.
+// Whether it's the lowest level that three of these bins in a row all get down to, or else 0.
 spec fn is_floor(floor: F64, profile: Profile, start: Int, end: Int) -> Bool {
-  is_a_dip = floor < 0.0 and any bin in start..end { identical(profile.mean(bin), some(floor)) }
-  (is_a_dip or identical(floor, 0.0)) and every bin in start..end {
-    if profile.mean(bin) is some(mean) { not (mean < floor) }
+  is_a_dip = floor < 0.0 and any bin in start..end - 2 {
+    is_down_to(floor, profile, bin)
+      and is_down_to(floor, profile, bin + 1)
+      and is_down_to(floor, profile, bin + 2)
   }
+
+  (is_a_dip or identical(floor, 0.0)) and every bin in start..end - 2 {
+    not (is_below(floor, profile, bin)
+      and is_below(floor, profile, bin + 1)
+      and is_below(floor, profile, bin + 2))
+  }
+}
+
+spec fn is_down_to(level: F64, profile: Profile, bin: Int) -> Bool {
+  profile.mean(bin) is some(mean) and mean <= level
+}
+
+spec fn is_below(level: F64, profile: Profile, bin: Int) -> Bool {
+  profile.mean(bin) is some(mean) and mean < level
 }
 
 // Whether two profiles have the same means, whole bins and offsets, as far as each is in reach.
