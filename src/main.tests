@@ -900,3 +900,14 @@ test "a hot pixel in the background, far from any ring, removes no form" with sc
     ]
   })
 }
+
+test "two hot pixels in neighboring bins, far from any ring, remove no fitted form" with scenarios {
+  scenarios.run(main, autostart: false, () => {
+    images = [pure("V"), struck(pure("V"), [62, 63], 100_000_000), pure("V")]
+    expect run_fit(narrow, images).stdout.lines()[1..] == [
+      "       0      V      100.0%  ####################  V appeared",
+      "      60      V      100.0%  ####################",
+      "     120      V      100.0%  ####################",
+    ]
+  })
+}

@@ -64,3 +64,8 @@ shutil.copytree("run", "hot")
 for count in 100_000_000, 1_000_000_000:
     strike("hot/empty.tif", [255], count)
     check("hot", simulate.RUN, 0.03)
+
+FAINT = [(time, 24, 0.1, {"V": 0.1}) for time in range(3)]
+simulate.main(pathlib.Path("faint"), FAINT)
+strike("faint/0001.tif", [255, 256], 1_000_000)
+check("faint", FAINT, 0.02, "--fit")
