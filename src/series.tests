@@ -493,6 +493,7 @@ fn check_far_strays(
   found = findings_of(instrument, exposure, known)
 
   expect found.groups.map(group => group.forms) == clean.groups.map(group => group.forms)
+  expect found.is_unexplained == clean.is_unexplained
   for index, group in clean.groups {
     expect found.share(found.groups[index]).is_near(clean.share(group), 0.01)
   }
@@ -506,4 +507,8 @@ test "one or two strays that are far from every ring change no form or share" (s
   check_far_strays(seed, (instrument, exposure, known) => {
     identify(instrument, [exposure], known.map(pattern => pattern.form()))[0]
   })
+}
+
+test "one or two strays that are far from every ring change no fitted form or share" (seed: u32) {
+  check_far_strays(seed, (instrument, exposure, known) => fit(instrument, [exposure], known)[0])
 }
