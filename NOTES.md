@@ -93,10 +93,12 @@ With `--fit`:
 - Rule 5 outranks seeing every ring that's above the noise, so a main ring also has to clear the melt's
   bulge, as README.md says.
 - The shift is at most the profile's whole range, whatever the tolerance.
-- A bin with one pixel is left out. The others count as being where their unmasked pixels are on average,
+- A bin with one pixel is left out. So is one with two, if it's a sharper spike than a ring's top or is
+  within two bins of an end. The others count as being where their unmasked pixels are on average,
   and a ring is taken to be blurred across the bin's width.
 - A bin's noise also has a photon for each image, what flagged pixels could do on its slope, and a floor.
   Averaged across `halo_width`, that's a ten-thousandth of the intensity nearby.
+- That intensity, and the melt's top, are only as high as three bins in a row all go.
 - A form that isn't named stays in the fit, so what it explains is credited to no other.
 - A group's strength is the sum of its forms' fitted main rings.
 - A listed ring that the image lacks, even an optional one, counts as "unexplained rings" too.

@@ -169,6 +169,7 @@ each spacing may be 0.005 Å off, so two decimals will do.
 - **Hidden** and **unmeasured** keep their rules, going by each ring's own width, or for a covered ring by
   the wider of the two. An ignored pattern covers rings where it would have been named, and a form that
   can't be told from it is hidden. A stray pixel's bin counts for little, so a ring is often still seen.
+  One or two that are over four widths from every listed ring change nothing.
 - **Unexplained rings** means that one more Gaussian ring, or less of a listed one, would improve the fit
   by over **10 standard errors**, even with the whole of the allowance below. For this, no bin is
   taken to be more exact than about 0.5%, with the demo's bins. In the CSV, it's a row with status
@@ -317,7 +318,8 @@ can't succeed once reading an image's pixels into a profile has failed. No file 
   pixels, with exposures of up to 10⁹ s, or 10⁷ s with a holder.
 - **Stray pixels.** One doesn't make a clear ring go missing, and an image without one has no ring
   unmeasured. That's tried on generated images, from a few photons to exposures of 10⁹ s. One or two that
-  are far from every ring, in the image or the background, change no form and move no share by a point.
+  are far from every ring, in the image or the background, change no form and move no share by a point,
+  with or without `--fit`.
 - **The fit (5, 9, 10).** Generated mixtures of any two forms get their shares within 2 points, with rings
   0.02 wide, 0.05 wide or unequal. Pure V a tenth off shows no VI, and no mixture a tenth off is
   unexplained. The melts above, and Lorentzian ones, have no form and nothing unexplained. A stray pixel or

@@ -7,6 +7,7 @@ import ./peaks { Peak, Search }
 import ./profile { Profile }
 import ./readings { Reading }
 import ./separation { Cluster, Fit }
+import ./strays
 import ./unexplained { Mending }
 
 // A ring's area, once the melt, the holder and the patterns outside its cluster are taken away.
@@ -125,13 +126,9 @@ fn Image.allowance(self, index: Size, ring: Ring, noise: F64) -> F64 {
 // gives a ring, with room to spare, if it's 1.2 times `halo_width`.
 fn Image.bulge_of_melt(self, ring: Ring) -> F64 {
   model = @fitted.model
-  smooth = model.melt_under(@fitted.optimums[0].solution)
   var top = 0.0
-  for index in 1..smooth.size {
-    // Taking the lower of two readings keeps a stray pixel from setting it.
-    if model.readings[index].point.q.is_near(ring.q, @search.halo_width) {
-      top = max(top, min(smooth[index - 1], smooth[index]))
-    }
+  for index, level in strays.sustained(model.melt_under(@fitted.optimums[0].solution)) {
+    if model.readings[index].point.q.is_near(ring.q, @search.halo_width) { top = max(top, level) }
   }
 
   top * ring.width * (0.01 + 0.5 * (ring.width / @search.halo_width).powi(2))

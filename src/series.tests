@@ -510,5 +510,13 @@ test "one or two strays that are far from every ring change no form or share" (s
 }
 
 test "one or two strays that are far from every ring change no fitted form or share" (seed: u32) {
-  check_far_strays(seed, (instrument, exposure, known) => fit(instrument, [exposure], known)[0])
+  check_far_strays(seed, fitted)
+}
+
+test "two hot pixels that are all of a bin's aren't an unexplained ring, and cost no name" {
+  check_far_strays(each(63, 228), fitted)
+}
+
+fn fitted(instrument: Instrument, exposure: Exposure, known: [Pattern]) -> Findings {
+  fit(instrument, [exposure], known)[0]
 }
