@@ -911,3 +911,36 @@ test "two hot pixels in neighboring bins, far from any ring, remove no fitted fo
     ]
   })
 }
+
+test "an image with no beam, or a tenth of it, changes no form, but a blank does" with scenarios {
+  scenarios.run(main, autostart: false, () => {
+    ring = Gaussian { q: 1.5, area: 160.0 }
+    v = in_holder(ring, 1.0, crystals(1.0, rings_of("V")))
+    images = [v, in_holder(ring, 0.0, []), in_holder(ring, 0.1, []), v, in_holder(ring, 0.5, [])]
+    expect small_timeline("{rings_ii}{rings_v}", images, in_holder(ring, 1.0, []))[1..] == [
+      "       0      V      100.0%  ####################  V appeared",
+      "      10      -                                    II unmeasured, V unmeasured",
+      "      20      -                                    II unmeasured, V unmeasured",
+      "      30      V      100.0%  ####################",
+      "      40      -                                    V disappeared",
+    ]
+  })
+}
+
+test "a fitted form doesn't disappear in an image with no counts, but in the melt after it"
+    with scenarios {
+  scenarios.run(main, autostart: false, () => {
+    references = narrow.lines().filter(line => line.cut(',').0 is "form" | "II" | "V").join("\n")
+    (v, dark) = (pure("V"), long_snapshot([]))
+    images = [v, dark, dark, v, dark, long_snapshot(cocoa.melt), v]
+    expect run_fit(references, images, "--fit --bridge 1").stdout.lines()[1..] == [
+      "       0      V      100.0%  ####################  V appeared",
+      "      60      -                                    II unmeasured, V unmeasured",
+      "     120      -                                    II unmeasured, V unmeasured",
+      "     180      V      100.0%  ####################",
+      "     240      -                                    II unmeasured, V unmeasured",
+      "     300      -                                    V disappeared",
+      "     360      V      100.0%  ####################  V appeared",
+    ]
+  })
+}
