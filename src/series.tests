@@ -504,9 +504,11 @@ fn check_far_strays(
 }
 
 test "one or two strays that are far from every ring change no form or share" (seed: u32) {
-  check_far_strays(seed, (instrument, exposure, known) => {
-    identify(instrument, [exposure], known.map(pattern => pattern.form()))[0]
-  })
+  check_far_strays(seed, identified)
+}
+
+fn identified(instrument: Instrument, exposure: Exposure, known: [Pattern]) -> Findings {
+  identify(instrument, [exposure], known.map(pattern => pattern.form()))[0]
 }
 
 test "one or two strays that are far from every ring change no fitted form or share" (seed: u32) {
@@ -519,4 +521,55 @@ test "two hot pixels that are all of a bin's aren't an unexplained ring, and cos
 
 fn fitted(instrument: Instrument, exposure: Exposure, known: [Pattern]) -> Findings {
   fit(instrument, [exposure], known)[0]
+}
+
+// The counts in range, of the pixels that the image doesn't flag.
+fn counts_in_range(counts: [F64], image: [F64]) -> F64 {
+  var total = 0.0
+  for pixel, q in pixel_qs {
+    if 1.1 <= q < 1.9 and not image[pixel].is_nan() { total += counts[pixel] }
+  }
+
+  total
+}
+
+// It may be nearly all at one end of the range, where a timeline needn't read it.
+fn any_scattering(edit rng: random.Rng) -> List<F64> {
+  parts = [
+    Gaussian { q: 1.5, area: 1e3, width: 10.0 },
+    Gaussian { q: 1.1, area: 1e4 * rng.float().powi(4), width: 0.1 },
+    Gaussian { q: 1.1 + 0.8 * rng.float(), area: 10.0 * rng.float() },
+  ]
+
+  mean_counts(parts, strip, 4, 1.0)
+}
+
+test "an image is as if all flagged just when it has under a quarter of the background" (
+  seed: u32,
+) {
+  var rng = random.new(seed)
+  known = [Pattern { name: "", main: Ring { q: 1.6 + 0.2 * rng.float(), area: 1.0, width: 0.02 } }]
+  (seconds, background_seconds) = (10.0.powi(rng.between(0, 4)), 10.0.powi(rng.between(1, 4)))
+  rates = any_scattering(edit rng)
+  var empty = rates.map(rate => rate * background_seconds)
+  var counts = if rng.chance(0.5) { copy rates } else { any_scattering(edit rng) }
+  counts[..rng.below(3) * width].fill(F64.nan())
+
+  fraction = each(0.0, 0.24 * rng.float(), 0.24, 0.26, 0.26 + rng.float())
+  scale = fraction * seconds * counts_in_range(rates, counts) / counts_in_range(counts, counts)
+  for edit count in counts { count *= scale }
+
+  // Hot pixels are no part of what the background gives, however many there are.
+  for place in 0..rng.below(4) {
+    first = rng.below(4) * width + 10 + 80 * place + rng.below(40)
+    empty[first..][..rng.between(1, 2)].fill(1e12)
+  }
+
+  has_background = rng.chance(0.8)
+  background = if has_background { some(background_of(empty, background_seconds)) } else { none }
+  (instrument, exposure) = set_up(counts, strip, rng.between(125, 260), seconds, background)
+  is_dark = fraction == 0.0 or (has_background and fraction < 0.25)
+  for found in [identified(instrument, exposure, known), fitted(instrument, exposure, known)] {
+    expect (found == Findings { verdicts: [:unmeasured], groups: [] }) == is_dark
+  }
 }
