@@ -1,7 +1,9 @@
 # Notes
 
 ## Open questions
-None.
+- **Should a stray pixel keep an image from being dark?** By the ticket's words it has counts, so one cosmic ray
+  can, if there's no background or it's over a quarter of the background's counts. Forms may then disappear
+  there. A hot pixel that's in the background too doesn't do that.
 
 ## Rules that must always hold
 1. Every unmasked pixel in range enters exactly one profile bin, and no other pixel enters any.
@@ -24,6 +26,7 @@ None.
 13. `--bridge` changes only "appeared" and "disappeared". All else that's reported of each image stays the same.
 14. Each form appears and disappears by turns, and first appears in the first image that names it.
 15. One or two hot pixels, over four widths from every listed ring, never cost a clear form its name.
+16. In a dark image, no form is named, appears or disappears.
 
 ## Other rules
 - Images are uncompressed grayscale TIFF.
@@ -33,6 +36,10 @@ None.
   `halo_width` passes for a ring in a long exposure.
 - A form's relative strength is its share of the summed areas of the named forms' main rings.
 - A timeline leaves out the bins that can't affect it. `--fit` and the `profile` command work out every bin.
+- Darkness goes by the counts before they're corrected. Where the image flags part of a bin, the background gives
+  that much less of the bin's counts. A bin whose counts add up to less than 0 adds nothing toward the quarter.
+- A bin is taken to have a hot pixel, and has no part in darkness, if the background counts 25 more there than
+  twice what three bins in a row all reach.
 - A pixel is flagged if it's negative in int32, the largest value in uint16 or uint32, or not finite in
   float32. It counts as masked. One that's flagged in the mask or the background is left out of every
   image.

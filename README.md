@@ -134,6 +134,10 @@ This is without `--fit`. The next section says what that changes.
     That's what it would be if no bin's pixels scattered more than counting, the profile's slope or the
     bins on either side explain. The pixel stays in its bin, so mask one that's in every image or in
     the background. One or two that are over four widths from every listed ring change nothing.
+- An image is **dark** if it has no counts in range, or under **a quarter** of those that the background gives
+  for its exposure, as when the beam is lost. With or without `--fit`, every form is unmeasured there and nothing
+  is unexplained, just as if all its pixels were flagged. The background's hot pixels don't count toward that,
+  and a blank with half the background isn't dark.
 - Too large a `ring_width` lets a form match another's rings.
 - **Disappeared** means that a required ring is no longer seen, and the form may still be there.
   `--bridge` leaves that word out for a short gap. A ring can be missed:
@@ -223,7 +227,7 @@ seconds and 18 MB on four cores with AVX-512, from the file cache. To time it:
 The pixels are sorted by bin once for a series (src/bands.stet), and each bin is added up 16 pixels
 at a time (src/tally.stet). A timeline works out only the bins that can affect it (src/scope.stet).
 Float images usually take about twice as long, because any of their pixels could be too bright to
-correct, and so all have to be read.
+correct, and so all have to be read. So does an image that could be dark, going by the bins near its rings.
 
 With `--fit`, every bin is worked out, and that run takes about 33 seconds and 45 MB. With rounded spacings
 and sugar ignored, it's 43 seconds. Unexplained rings take longer: with V left out of the references, it's
@@ -251,7 +255,7 @@ in F64 by at most a millionth of the corrected sample and background together.
 - The bound is for counts from −10²⁰ to 10²⁰ and solid-angle weights from 10⁻³ to 10⁶, and allows 10⁻²⁰
   more for underflow. It includes rounding those and the exposures to F32, except with a negative count,
   where that's only tested.
-- The rounding of the sum, and how much background a bin had, are only tested.
+- The rounding of the sum, how much background a bin had and its uncorrected counts are only tested.
 
 **Rings, without `--fit` (2).** A form is named exactly when all its required rings are seen. It's hidden
 exactly when one is missing and the two conditions in "Reading the timeline" hold.
@@ -316,10 +320,12 @@ can't succeed once reading an image's pixels into a profile has failed. No file 
 - **The melt (5).** Its halo, its noise, a single faulty pixel and what's left of the holder aren't
   rings. That's tried on generated Gaussian melts and holders, on narrow detectors and with flagged
   pixels, with exposures of up to 10⁹ s, or 10⁷ s with a holder.
-- **Stray pixels.** One doesn't make a clear ring go missing, and an image without one has no ring
+- **Stray pixels (15).** One doesn't make a clear ring go missing, and an image without one has no ring
   unmeasured. That's tried on generated images, from a few photons to exposures of 10⁹ s. One or two that
   are far from every ring, in the image or the background, change no form and move no share by a point,
   with or without `--fit`.
+- **Dark images (16, and part of 7).** A generated image has its form unmeasured just when a plain sum of its
+  pixels says that it's dark, with or without `--fit`. That it then neither appears nor disappears is proved.
 - **The fit (5, 9, 10).** Generated mixtures of any two forms get their shares within 2 points, with rings
   0.02 wide, 0.05 wide or unequal. Pure V a tenth off shows no VI, and no mixture a tenth off is
   unexplained. The melts above, and Lorentzian ones, have no form and nothing unexplained. A stray pixel or

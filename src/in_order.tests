@@ -25,6 +25,7 @@ pub fn bins(
     variance = count.abs() * gain * gain + background.abs() * background_gain * background_gain
     edit sums = totals[bin]
     sums.pixels += 1
+    sums.counts += F64(count)
     sums.intensity += intensity
     sums.variance += F64(variance)
     sums.squares += intensity * intensity
@@ -36,6 +37,7 @@ pub fn bins(
 
 data Sums {
   pixels: Int = 0,
+  counts: F64 = 0.0,
   intensity: F64 = 0.0,
   variance: F64 = 0.0,
   squares: F64 = 0.0,
@@ -51,7 +53,7 @@ fn Sums.bin(self) -> Bin {
   noise = (max(@variance / count, scatter) / count).sqrt()
   counting_noise = (@variance / count / count).sqrt()
   intensity = Intensity { mean, noise, counting_noise, background: @background / count }
-  Bin { pixels: @pixels, intensity }
+  Bin { pixels: @pixels, intensity, counts: @counts }
 }
 
 pub fn agree(found: [Bin], expected: [Bin]) -> Bool {
@@ -62,6 +64,7 @@ pub fn agree(found: [Bin], expected: [Bin]) -> Bool {
       continue
     }
 
+    if not bin.counts.is_near(expected[index].counts, 1e-12 * bin.counts.abs()) { return false }
     tolerance = 1e-12 * (b.mean.abs() + b.noise)
     if not (a.mean.is_near(b.mean, tolerance) and a.noise.is_near(b.noise, tolerance)) {
       return false

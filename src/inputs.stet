@@ -60,9 +60,9 @@ const section_pixels = 2 * bands.max_pixels
 pub fn Instrument.detector(
   self,
   take details: List<Detail>,
-  needs_offsets: Bool = true,
+  needs_totals: Bool = true,
 ) -> Detector {
-  view = View { ..@view(), needs_offsets }
+  view = View { ..@view(), needs_totals }
   mask_image = @mask.map(path => Image.open_for(view, path))
   background_image = @background.map(exposure => Image.open_for(view, exposure.image))
 

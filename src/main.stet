@@ -77,7 +77,7 @@ fn run(options: Options) -> Text {
       exposure = Exposure { image: image.path(), seconds: profile_options.exposure }
       details = List.filled(setup.profile.bins, Detail.full)
       detector =
-        instrument_of(options, setup, exposure.image).detector(details, needs_offsets: false)
+        instrument_of(options, setup, exposure.image).detector(details, needs_totals: false)
       gathered = inputs.read_profile(detector, exposure) else panic("no bin is skipped")
       report.profile_csv(gathered.profile, setup.geometry)
     }

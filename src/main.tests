@@ -317,6 +317,8 @@ test "a float image's own dip below 0 hides a required ring, far from any main o
 
 test "too much background hides a required ring, even far from any main one" with scenarios {
   with_cooling_run(() => {
+    glow = Gaussian { q: 1.5, area: 8000.0, width: 10.0 }  // This keeps the image from being dark.
+    write_image("run/3.tif", photograph(holder + form_v + [glow], 5.0))
     write_series("3.tif,0,5")
     expect story(timeline_rows()) == ["0 appeared V", "0 present V"]
     write_image("empty.tif", photograph(holder + [Gaussian { q: 1.8, area: 2000.0 }], 4000.0))
@@ -942,5 +944,20 @@ test "a fitted form doesn't disappear in an image with no counts, but in the mel
       "     300      -                                    V disappeared",
       "     360      V      100.0%  ####################  V appeared",
     ]
+  })
+}
+
+test "a negative pixel doesn't make an image dark, and the profile of a dark one is as ever"
+    with scenarios {
+  with_cooling_run(() => {
+    var pixels = photograph(holder + form_v, 5.0).map(count => Int(F32(count).bits()))
+    pixels[20] = F32(-1e12).bits()
+    write_file("run/3.tif", tiff_writer.write(strip_width, pixels, Style { pixel_type: :float32 }))
+    write_series("3.tif,0,5")
+    expect story(timeline_rows()) == ["0 appeared V", "0 present V"]
+
+    write_file("setup.json", two_pixel_setup)
+    write_file("sample.tif", tiff_writer.write(2, [0, 0]))
+    expect run_command(profile_command).stdout.lines()[1] == "1,9.128558,1,0,0"
   })
 }

@@ -16,8 +16,9 @@ pub data Intensity {
   background: F64 = 0.0,      // How much was subtracted from the mean.
 }
 
-// A bin that has no pixels, or wasn't gathered, has no intensity.
-pub data Bin { pixels: Int, intensity: Intensity? }
+// A bin that has no pixels, or wasn't gathered, has no intensity. `counts` is the sum of its pixels
+// before they're corrected.
+pub data Bin { pixels: Int, intensity: Intensity?, counts: F64 = 0.0 }
 
 // An offset says how far a bin's counted pixels could be from its center on average, in bins.
 pub data Profile { axis: Axis, bins: List<Bin>, offsets: List<F64> }
@@ -32,7 +33,8 @@ pub type Detector {
   pub readonly details: List<Detail>,
   sections: List<Section>,
   pub readonly centroids: List<Centroid>,
-  background_exposure: Positive?,
+  pub readonly background_counts: List<F64>,  // For each bin, in all its unmasked pixels.
+  pub readonly background_exposure: Positive?,
 }
   // The sections cover the image, with no gap and no overlap.
   claim cover(@sections, @view, @details, @view.width * @view.height)
@@ -46,7 +48,8 @@ pub fn Detector.new(
   proved require cover(parts, view, details, view.width * view.height)
 
   centroids = sections.centroids(parts, view.axis.bins)
-  Detector { view, details, sections: parts, centroids, background_exposure }
+  background_counts = sections.background_counts(parts, view.axis.bins)
+  Detector { view, details, sections: parts, centroids, background_counts, background_exposure }
 }
 
 // An image is refused if any pixel in range is too bright, so only those that can't be are safe to
@@ -206,19 +209,19 @@ fn bin_of(totals: Tally, detail: Detail) -> Bin {
     == (totals.pixels != 0 and not (totals.intensity.is_finite() and totals.variance.is_finite()))
   claim if succeeds { is_mean_of(result, totals.sums()) }
 
-  Tally { intensity: sum, variance, squares, background, pixels } = totals
+  Tally { intensity: sum, variance, squares, background, counts, pixels } = totals
   if pixels == 0 { return Bin { pixels: 0, intensity: none } }
   if not (sum.is_finite() and variance.is_finite()) { fail Overflow {} }
 
   count = F64(pixels)
   mean = sum / count
   if detail is not :full {
-    return Bin { pixels, intensity: Intensity { mean, noise: F64.infinity() } }
+    return Bin { pixels, intensity: Intensity { mean, noise: F64.infinity() }, counts }
   }
 
   scatter = if count > 1.0 { (squares - sum * mean) / (count - 1.0) } else { 0.0 }
   noise = (max(variance / count, scatter) / count).sqrt()
   counting_noise = variance.sqrt() / count
   intensity = Intensity { mean, noise, counting_noise, background: background / count }
-  Bin { pixels, intensity }
+  Bin { pixels, intensity, counts }
 }

@@ -65,7 +65,11 @@ fn bins_of(counts: [F32], exposure: Positive = 1.0) -> List<Bin> {
 
 test "even pixels have the noise of their count, and an empty bin has no intensity" {
   expect bins_of([100.0, 100.0, F32.nan(), 100.0, 100.0], exposure: 2.0) == [
-    Bin { pixels: 4, intensity: Intensity { mean: 50.0, noise: 2.5, counting_noise: 2.5 } },
+    Bin {
+      pixels: 4,
+      intensity: Intensity { mean: 50.0, noise: 2.5, counting_noise: 2.5 },
+      counts: 400.0,
+    },
     Bin { pixels: 0, intensity: none },
   ]
 }
@@ -217,7 +221,7 @@ test "a bin with less detail has the same mean, or one that's above the bound" (
     match details[index] {
       :full => expect found[index] == bin and offsets[index] == expected.offsets[index]
       :mean => expect found[index] == Bin {
-        pixels: bin.pixels,
+        ..bin,
         intensity: bin.intensity.map(exact => Intensity {
           mean: exact.mean,
           noise: F64.infinity(),

@@ -13,7 +13,7 @@ pub data View {
   axis: Axis,
   width: Size,
   height: Size,
-  needs_offsets: Bool = true,  // Only a search for rings reads them, so they can be left as 0.
+  needs_totals: Bool = true,  // Only a timeline reads the bins' centroids and background counts.
 } where width > 0
 
 // A part of the detector. Each is worked out by itself, so that all the cores can share the job.
@@ -22,7 +22,7 @@ pub type Section {
   pub readonly bands: List<Band>,
   unchecked: Extremes?,  // Of the pixels whose variance isn't worked out.
   bounded: Extremes?,
-  offsets: List<OffsetSum>,
+  totals: List<Total>,
 }
   // The bands have each unmasked pixel of a bin that's read, once and in that bin, and no others.
   claim every bin: u16 {
@@ -69,6 +69,7 @@ pub fn View.section<E>(
 
   unchecked = extremes_of(stretch, details.map(detail => detail is not :full))
   bounded = extremes_of(stretch, details.map(detail => detail is :bounded))
+  totals = if @needs_totals { totals_of(stretch, @axis.bins) } else { List<Total>() }
   leave_out(details.map(detail => detail is :skipped | :bounded), edit stretch.map.bins[..])
   prove every bin: u16 {
     identical(stretch.pixels(bin), if source.reads(bin) { source.pixels(bin) } else { [] })
@@ -76,13 +77,12 @@ pub fn View.section<E>(
     keeps_the_bins_it_reads(source, unmasked, stretch, bin, size)
   }
 
-  offsets = if @needs_offsets { sum_offsets(stretch.map, details) } else { List<OffsetSum>() }
   Section {
     source: proof_only(source),
     bands: stretch.bands(@axis.bins),
     unchecked,
     bounded,
-    offsets,
+    totals,
   }
 }
 
@@ -114,18 +114,21 @@ fn leave_out(is_unread: [Bool], edit bins: [u16]) {
   }
 }
 
-data OffsetSum { bin: u16, pixels: u32 = 0, sum: F32 = 0.0 }
+// Sums over a bin's unmasked pixels, whether or not the bin is read.
+data Total { bin: u16, pixels: u32 = 0, offset: F32 = 0.0, background: F64 = 0.0 }
 
-// Only lists the bins that are worked out in full, and have pixels here.
-fn sum_offsets(map: PixelMap, details: [Detail]) -> List<OffsetSum> {
-  var sums = List.filled_by(details.size, bin => OffsetSum { bin: u16(bin) })
-  for pixel, bin in map.bins {
+// Only lists the bins that have pixels here.
+fn totals_of(stretch: Stretch, bin_count: Size) -> List<Total> {
+  var totals = List.filled_by(bin_count, bin => Total { bin: u16(bin) })
+  for pixel, bin in stretch.map.bins {
     if bin == no_bin { continue }
-    sums[bin].pixels += 1
-    sums[bin].sum += map.offsets[pixel]
+    edit total = totals[bin]
+    total.pixels += 1
+    total.offset += stretch.map.offsets[pixel]
+    total.background += F64(stretch.backgrounds[pixel])
   }
 
-  sums.filter(part => part.pixels > 0 and details[part.bin] is :full)
+  totals.filter(total => total.pixels > 0)
 }
 
 // How far a bin's unmasked pixels are from its center on average, in bins.
@@ -146,12 +149,11 @@ pub fn Centroid.largest_move(self, counted: Int) -> F64 {
   (0.5 + @offset.abs()) * min(F64(@pixels - counted) / F64(counted), 1.0)
 }
 
-// A bin that isn't worked out in full is given no pixels.
 pub fn centroids(parts: [Section], bin_count: Size) -> List<Centroid> {
   var sums = List.filled(bin_count, 0.0), pixels = List.filled(bin_count, 0)
   for section in parts {
-    for part in section.offsets {
-      sums[part.bin] += F64(part.sum)
+    for part in section.totals {
+      sums[part.bin] += F64(part.offset)
       pixels[part.bin] += part.pixels
     }
   }
@@ -159,6 +161,15 @@ pub fn centroids(parts: [Section], bin_count: Size) -> List<Centroid> {
   List.filled_by(bin_count, bin => {
     Centroid { pixels: pixels[bin], offset: sums[bin] / F64(max(pixels[bin], 1)) }
   })
+}
+
+pub fn background_counts(parts: [Section], bin_count: Size) -> List<F64> {
+  var counts = List.filled(bin_count, 0.0)
+  for section in parts {
+    for part in section.totals { counts[part.bin] += part.background }
+  }
+
+  counts
 }
 
 // The largest of each among some pixels, ignoring signs.

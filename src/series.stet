@@ -1,5 +1,6 @@
 // Identifies the forms in each image of a series, on all cores.
 import cores
+import ./darkness { Beam }
 import ./evidence
 import ./forms { Findings, Form }
 import ./inputs { Exposure, Instrument }
@@ -24,11 +25,11 @@ pub fn identify(
   for attempt in Scope.all {
     if unsettled.is_empty() { break }
     detector = instrument.detector(attempt.details(axis, references, search))
+    beam = Beam(detector)
     found = cores.map(unsettled, index => {
       gathered = try inputs.read_profile(detector, exposures[index])
-      scope.settle(
-        gathered.profile, detector.details, gathered.lowest_bounded_mean, references, search,
-      )
+      profile = try beam.screen(gathered.profile, exposures[index].seconds)
+      scope.settle(profile, detector.details, gathered.lowest_bounded_mean, references, search)
     })
 
     for at, finding in take found { findings[unsettled[at]] = finding }
@@ -51,9 +52,11 @@ pub fn fit(instrument: Instrument, exposures: [Exposure], patterns: [Pattern]) -
 
   search = instrument.setup.search
   detector = instrument.detector(List.filled(instrument.setup.profile.bins, Detail.full))
+  beam = Beam(detector)
   cores.map(exposures, exposure => {
     gathered = inputs.read_profile(detector, exposure) else panic("no bin is skipped")
-    measured = readings.of(gathered.profile, detector.centroids, detector.scales(exposure.seconds))
-    naming.decide(evidence.gather(gathered.profile, measured, patterns, search), patterns, search)
+    profile = beam.screen(gathered.profile, exposure.seconds) else panic("every bin is read")
+    measured = readings.of(profile, detector.centroids, detector.scales(exposure.seconds))
+    naming.decide(evidence.gather(profile, measured, patterns, search), patterns, search)
   })
 }

@@ -34,8 +34,9 @@ fn write_image(name: Str, counts: [F64], kind: PixelType) {
   Fs.files[name] = tiff_writer.write(width, stored, Style { pixel_type: kind })
 }
 
+// With this level in both, most images aren't dark beside a background that has far more.
 fn any_counts(edit rng: random.Rng, parts: [Gaussian]) -> List<F64> {
-  pixel_qs.map(q => 20.0 + butter.intensity(parts, q) + 4.0 * rng.normal())
+  pixel_qs.map(q => 100.0 + butter.intensity(parts, q) + 4.0 * rng.normal())
 }
 
 // The findings, or none if the image is refused.
@@ -43,7 +44,8 @@ fn from_whole_profile(instrument: Instrument, exposure: Exposure, references: [F
   detector = instrument.detector(List.filled(instrument.setup.profile.bins, Detail.full))
   gathered = inputs.read_profile(detector, exposure) catch BadInput(_) { return none }
   whole = gathered else panic("no bin is skipped")
-  forms.identify(whole.profile, references, instrument.setup.search)
+  screened = Beam(detector).screen(whole.profile, exposure.seconds) else panic("every bin is read")
+  forms.identify(screened, references, instrument.setup.search)
 }
 
 test "an image gives the findings or the refusal that its whole profile would" (seed: u32) {

@@ -7,13 +7,14 @@ import ./bands { Band, Place, Row, lanes, slot_count, spare_slot }
 import ./correction { Scales }
 import ./pixel_type { PixelType }
 
-// The sums of some pixels' intensities, variances, squared intensities and subtracted backgrounds,
-// and their count.
+// The sums of some pixels' intensities, variances, squared intensities, subtracted backgrounds and
+// uncorrected counts, and how many pixels there are.
 pub data Tally {
   intensity: F64 = 0.0,
   variance: F64 = 0.0,
   squares: F64 = 0.0,
   background: F64 = 0.0,
+  counts: F64 = 0.0,
   pixels: Int = 0,
 }
 
@@ -23,6 +24,7 @@ inline fn Tally.plus(self, other: Tally) -> Tally {
     variance: @variance + other.variance,
     squares: @squares + other.squares,
     background: @background + other.background,
+    counts: @counts + other.counts,
     pixels: @pixels + other.pixels,
   }
 }
@@ -146,6 +148,7 @@ inline fn sum_rows(
 
   var sums = [0.0; lanes], variances = [0.0; lanes], squares = [0.0; lanes]
   var backgrounds = [0.0; lanes], pixels = [u32(0); lanes]
+  var counts = [F32(0); lanes]  // These needn't be exact, and F64s would slow the loop.
   for index, row in rows {
     invariant every k in 0..lanes {
       identical(
@@ -166,6 +169,7 @@ inline fn sum_rows(
       intensity[k] = if is_flagged { 0.0 } else { corrected }
       variance[k] = if is_flagged { 0.0 } else { spread }
       background[k] = if is_flagged { 0.0 } else { subtracted }
+      counts[k] += if is_flagged { 0.0 } else { count }
       pixels[k] = if is_flagged { pixels[k] } else { pixels[k] +% 1 }
     }
 
@@ -185,12 +189,16 @@ inline fn sum_rows(
   }
 
   proof lanes_make_the_total(exposed, rows, has_noise)
-  if not has_noise { return Tally { intensity: total(sums), pixels: counted } }
+  if not has_noise {
+    return Tally { intensity: total(sums), counts: F64(counts.sum()), pixels: counted }
+  }
+
   Tally {
     intensity: total(sums),
     variance: total(variances),
     squares: total(squares),
     background: total(backgrounds),
+    counts: F64(counts.sum()),
     pixels: counted,
   }
 }
@@ -237,5 +245,12 @@ inline fn terms_of(stray: Place, count: F32, scales: Scales) -> Tally {
   intensity = F64(correction.intensity(count, stray.background, stray.weight, scales))
   variance = F64(correction.variance(count, stray.background, stray.weight, scales))
   background = F64(correction.subtracted(stray.background, stray.weight, scales))
-  Tally { intensity, variance, squares: intensity * intensity, background, pixels: 1 }
+  Tally {
+    intensity,
+    variance,
+    squares: intensity * intensity,
+    background,
+    counts: F64(count),
+    pixels: 1,
+  }
 }
