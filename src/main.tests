@@ -961,3 +961,65 @@ test "a negative pixel doesn't make an image dark, and the profile of a dark one
     expect run_command(profile_command).stdout.lines()[1] == "1,9.128558,1,0,0"
   })
 }
+
+// Each ring is its spacing, area and width. The image has about the counts of the ticket's cases.
+fn bright_image(rings: [(F64, F64, F64)]) -> List<Int> {
+  parts =
+    rings.map(((spacing, area, width)) => Gaussian { q: tau / spacing, area: 500.0 * area, width })
+  long_snapshot(parts + cocoa.melt + [Gaussian { ..halo, area: 1e4 }])
+}
+
+test "pure V in chocolate shows no bloom, though its errors and sugar's add up to some"
+    with scenarios {
+  scenarios.run(main, autostart: false, () => {
+    sugar = [
+      (4.71, 32.7),
+      (4.52, 24.0),
+      (4.35, 5.45),
+      (4.26, 7.63),
+      (4.03, 6.0),
+      (3.95, 4.0),
+      (3.78, 5.46),
+      (3.586, 32.7),
+      (3.53, 13.08),
+    ].map(((spacing, area)) => (spacing, area, 0.02))
+    v = [
+      (4.58, 30.0, 0.02),
+      (3.98, 9.1, 0.02),
+      (3.87, 7.0, 0.02),
+      (3.75, 6.37, 0.02),
+      (3.674, 5.45, 0.0218),
+      (5.4, 3.64, 0.02),
+    ]
+
+    vi = [
+      (4.59, 30.0, 0.02),
+      (3.86, 8.0, 0.02),
+      (3.7, 12.0, 0.02),
+      (4.04, 3.0, 0.02),
+      (5.43, 4.0, 0.02),
+    ]
+    images = [bright_image(sugar + v), bright_image(sugar + vi)]
+    expect run_fit("{narrow}\n{cocoa.sugar}", images, "--fit --ignore sugar").stdout.lines()[1..]
+      == [
+        "       0      V      100.0%  ####################  V appeared",
+        "      60      VI     100.0%  ####################  V disappeared, VI appeared",
+      ]
+  })
+}
+
+test "pure V with wide rings shows no bloom, though its errors add up to some" with scenarios {
+  scenarios.run(main, autostart: false, () => {
+    v = bright_image([
+      (4.58, 27.3, 0.05),
+      (3.98, 9.1, 0.05),
+      (3.866, 7.0, 0.0455),
+      (3.746, 7.0, 0.05),
+      (3.67, 5.45, 0.05),
+      (5.404, 4.0, 0.0545),
+    ])
+
+    expect run_fit("{narrow}\n".replace(",\n", ",0.05\n"), [v]).stdout.lines()[1..]
+      == ["       0      V      100.0%  ####################  V appeared"]
+  })
+}
