@@ -2,6 +2,7 @@ import math { tau }
 import random
 import ./butter { Gaussian }
 import ./cocoa { Scene, Shot, Widths, crystals, melt }
+import ./lookalikes
 import ./patterns { Pattern, Ring }
 import ./profile { Bin }
 
@@ -417,4 +418,29 @@ test "equal parts of wide V and VI are both named, with sizes that are a tenth o
   errors = List.filled_by(6, place => (0.0, [0.9, 1.1][place % 2], [0.9, 1.1][place / 3]))
   sample = melt + off_by(known[4], 200.0, 0.0, errors) + off_by(known[5], 200.0, 0.0, errors)
   expect summary(Scene { sample, seconds: 100.0 }.shot(), known) == "V, VI"
+}
+
+// Errors that are drawn at random almost never add up to another form, so these are searched for.
+test "the pure V that's most like some bloom shows none, with or without sugar" (seed: u32) {
+  check_lookalike_of_bloom(seed)
+}
+
+fn check_lookalike_of_bloom(seed: Int) {
+  var rng = random.new(seed)
+  ring_width = [0.012, 0.02, 0.02, 0.035, 0.05, 0.06][rng.below(6)]
+  var known = Widths.narrow.with_sugar().map(pattern => {
+    cocoa.reshaped(pattern, ring => Ring { ..ring, width: ring_width })
+  })
+
+  known[6].is_ignored = true
+  (share, shift) = (12.0 * ring_width * rng.float(), any_shift(edit rng))
+  sugar = if rng.chance(0.5) { [] } else { crystals(known[6], 600.0 * rng.float(), shift) }
+  bloom =
+    crystals(known[4], 400.0 * (1.0 - share), shift) + crystals(known[5], 400.0 * share, shift)
+  v = crystals(known[4], 400.0 * (0.9 + 0.2 * rng.float()), shift)
+  pure = lookalikes.most_like(sugar + bloom, sugar + v, reach: min(0.5 + rng.float(), 1.0))
+  shot =
+    Scene { sample: melt + pure, seconds: 10.0.pow(-1.0 + 7.0 * rng.float().powi(2)) }.shot(seed)
+  findings = findings_in(shot, known)
+  expect findings.verdicts[5] is :absent and not findings.is_unexplained
 }
