@@ -4,6 +4,8 @@
 - **Should a stray pixel keep an image from being dark?** By the ticket's words it has counts, so one cosmic ray
   can, if there's no background or it's over a quarter of the background's counts. Forms may then disappear
   there. A hot pixel that's in the background too doesn't do that.
+- **Should other names get the rule for bloom?** The ticket gives it for V and VI alone, so it goes by those two
+  names in the references. For every pair of forms, it would cost a little II beside III its name.
 
 ## Rules that must always hold
 1. Every unmasked pixel in range enters exactly one profile bin, and no other pixel enters any.
@@ -18,8 +20,8 @@
 8. A form never appears or disappears in an image in which it's hidden or unmeasured.
 9. With `--fit` and true references, no form is named on rings that other patterns in the fit account
    for, unless it's reported together with them. That includes an unmeasured form's pattern.
-10. With `--fit`, pure V never shows VI, even if each reference spacing is 0.005 Å off, and each area and
-    width is a tenth off.
+10. With `--fit`, VI isn't named in an image that could be V without it, with each spacing up to 0.005 Å off,
+    and each area and width up to a tenth off, in an ignored pattern too. So only rare noise gives VI in pure V.
 11. A pattern that's given to `--ignore` is never shown, and has no part in the shares.
 12. With `--fit` and a good exposure, rounding the spacings to 0.01 Å never makes a pure form or an ignored
     pattern read as another form.
@@ -88,11 +90,16 @@
 
 With `--fit`:
 - Any two of forms I to VI, from 25:75 to 75:25, get their shares within 2 points, given true references
-  and a good exposure. With rounded spacings and rings 0.02 wide, it's 3 points.
+  and a good exposure. With rounded spacings and rings 0.02 wide, it's 3 points. For V with VI, that's only
+  where rule 10 lets VI be named.
 - Rounded spacings never give "unexplained rings", even if areas and widths are a tenth off too.
-- Rule 10 outranks naming bloom early, so with wide rings it may be late. Noise can still break that rule
-  in a rare weak image, since ruling it out would cost true 25:75 mixtures their names. The owner accepts
-  that as it stands, which is about once in 12,000 images with rings 0.06 wide.
+- Rule 10 outranks naming bloom early. Noise can still break that rule in a rare weak image. The owner accepts
+  that as it stands, which is up to about once in 12,000 images with rings 0.06 wide.
+- An image could be V without VI if that fits within `signal_to_noise` standard errors of the best fit with VI.
+  Both fits have the other forms that the image needs, with the same errors. A tenth may be of either the true
+  area or width, or the reference's.
+- Where rule 10 keeps VI from being named, its main ring counts as missing, and a form that can't be told from
+  it isn't named either. What it explains isn't added to V's strength.
 - Equal parts of V and VI, with rings 0.05 wide and areas and widths a tenth off, are both named in at least
   97 of 100 long exposures.
 - A form that can't be told from one that can't be named isn't named either, as with II when III's second

@@ -187,9 +187,14 @@ so true references cost little: the spacings' error or none, and 0, 1.5% or 5%. 
 that references are off, so there are two margins as well. A ring within a width of another fitted form's
 needs 1.5 times `signal_to_noise`, and a ring needs a fifth of the area that its form's strength gives it.
 
+**Bloom.** VI isn't named if the image could be V without it, with each spacing up to **0.005 Å** off, and each
+area and width up to **a tenth** off, in an ignored pattern too. That goes by the names `V` and `VI`, so call them
+that in the references. Real bloom then reads as V alone until there's enough of it. The last table below has
+the shares.
+
 This is what simulated images gave, with every spacing up to 0.005 Å off, and most often the whole of that.
 In a good exposure here, a main ring of width 0.02 was at least 350 standard errors. The demo's are over
-that. A long one had 100 times the counts.
+that. A long one had 100 times the counts. The figures for mixtures leave out V with too little VI to name.
 
 | With true areas and widths | Rings 0.02 wide | Rings up to 0.06 wide |
 |-|-|-|
@@ -201,15 +206,22 @@ that. A long one had 100 times the counts.
 
 | With areas and widths up to a tenth off too | Rings 0.02 wide | Rings up to 0.06 wide |
 |-|-|-|
-| VI in pure V | None | 24%, in one of 28,500 images |
+| VI in pure V, with the errors that are most like it | None | None, in 20,000 images of all widths |
 | The largest false form | 20% of II, beside III | 23% of II, beside I |
-| The share at which real VI beside V is named, in a good exposure | 10 to 30% | 30 to 70%, at width 0.05 |
 | Unexplained rings | None | None |
 
 With wide rings those errors can look just like 40% of VI, so noise could still carry a rare weak image
-over the limit. The one above had rings 0.06 wide, and fitted as well as true references and real bloom
-would. For the same reason, V can lose its name beside as much VI. There's also an occasional false
+over the limit. For the same reason, V can lose its name beside as much VI. There's also an occasional false
 "hidden". Beside an ignored pattern, even a small false form would read as 100%.
+
+| The share of VI from which at least 97 in 100 images name it | Rings 0.02 wide | Rings 0.05 wide |
+|-|-|-|
+| With true references, in a good exposure | 10% | 45% |
+| The same, in a long one | 5% | 30% |
+| Beside sugar that's as strong as the butter, in a good exposure | 20% | 90% |
+| The same, in a long one | 10% | 70% |
+| With spacings, areas and widths all off, in a good or long exposure | 30% | 60% |
+| The same, beside that sugar | 40% | 90% |
 
 **A spacing that's further off** is at first absorbed too. At 0.0075 Å no false form was named, and at
 0.01 Å only up to 8% of V, beside wide VI. At 0.02 Å, up to one pure image in nine had a false form, which
@@ -327,12 +339,14 @@ can't succeed once reading an image's pixels into a profile has failed. No file 
 - **Dark images (16, and part of 7).** A generated image has its form unmeasured just when a plain sum of its
   pixels says that it's dark, with or without `--fit`. That it then neither appears nor disappears is proved.
 - **The fit (5, 9, 10).** Generated mixtures of any two forms get their shares within 2 points, with rings
-  0.02 wide, 0.05 wide or unequal. Pure V a tenth off shows no VI, and no mixture a tenth off is
+  0.02 wide, 0.05 wide or unequal, unless wide V has under 35% of VI. Pure V a tenth off shows no VI, and no mixture a tenth off is
   unexplained. The melts above, and Lorentzian ones, have no form and nothing unexplained. A stray pixel or
   a masked ring doesn't hand a form to another, and a strong unlisted ring in the clear changes no form.
 - **Rounded spacings (10, 12).** With each up to 0.005 Å off, a generated pure form is named alone, an
   ignored one shows no form, and two forms with rings 0.02 wide get their shares within 3 points. With areas
   and widths a tenth off too, pure V shows no VI, and only an unlisted ring is unexplained.
+- **False bloom (10).** A plain search finds the errors in V and sugar that are most like some share of VI, and
+  that image doesn't name VI.
 - **Wide bloom.** Equal parts of V and VI, with rings 0.05 wide and areas and widths a tenth off, are both
   named in at least 97 of 100 long exposures.
 - Reading the tables and the setup, and the output's numbers and layout.

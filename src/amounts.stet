@@ -1,7 +1,29 @@
-// Least squares for a few unknowns that can't be negative, by Lawson and Hanson's method.
+// Least squares for a few unknowns that can't be negative, or have other limits, by Lawson and
+// Hanson's method.
+import ./melt { Curve }
 
 // `products` has each curve's product with each other, and `matches` its product with the data.
 pub data Problem { products: List<List<F64>>, matches: List<F64> }
+
+pub fn Problem.of(curves: [Curve], sample: Curve) -> Problem {
+  var products = List.filled(curves.size, List.filled(curves.size, 0.0))
+  for a in 0..curves.size {
+    for b in 0..=a {
+      products[a][b] = curves[a].dot(curves[b])
+      products[b][a] = products[a][b]
+    }
+  }
+
+  Problem { products, matches: curves.map(curve => curve.dot(sample)) }
+}
+
+// Each amount also costs this fraction of its curve's own chi-square, which keeps the amounts
+// small.
+pub fn Problem.damped(self, fraction: F64) -> Problem {
+  var damped = self
+  for curve, edit row in damped.products { row[curve] *= 1.0 + fraction }
+  damped
+}
 
 // `gain` is how much the amounts take off the chi-square.
 pub data Answer { amounts: List<F64>, gain: F64 }
@@ -51,6 +73,55 @@ pub fn Problem.solve_up_to(self, limit: F64, without: [Int]) -> Answer {
   Answer { gain: @gain(held.amounts), amounts: held.amounts }
 }
 
+pub data Limits { low: F64, high: F64 }
+
+pub fn Limits.less(self, value: F64) -> Limits { Limits { low: @low - value, high: @high - value } }
+
+fn Limits.toward(self, move: F64) -> F64 {
+  if move < 0.0 { @low } else { @high }
+}
+
+// The best amounts within their limits, of either sign. It starts from 0, which they have to allow.
+pub fn Problem.solve_within(self, limits: [Limits]) -> Answer {
+  var best = Answer { amounts: List.filled(@matches.size, 0.0), gain: 0.0 }
+  loop {
+    free = List<Size>.filled_by(limits.size, curve => curve).filter(curve => {
+      (pull, amount) = (@pull(best.amounts, curve), best.amounts[curve])
+      is_held = (amount <= limits[curve].low and pull <= 0.0)
+        or (amount >= limits[curve].high and pull >= 0.0)
+      @products[curve][curve] > 0.0 and not is_held
+    })
+
+    amounts = @descend(best.amounts, free, limits)
+    gain = @gain(amounts)
+    if not (gain > best.gain + least_gain) { return best }
+    best = Answer { amounts, gain }
+  }
+}
+
+// Moves the free amounts toward their best, and holds each one that reaches a limit on the way.
+fn Problem.descend(
+  self,
+  take amounts: List<F64>,
+  take free: List<Size>,
+  limits: [Limits],
+) -> List<F64> {
+  loop {
+    pulls = List.filled_by(amounts.size, curve => @pull(amounts, curve))
+    moves = @unconstrained(free, pulls) else return amounts
+    var step = 1.0, reached: Size? = none
+    for curve in free {
+      room = ((limits[curve].toward(moves[curve]) - amounts[curve]) / moves[curve]).abs()
+      if room < step { (step, reached) = (room, curve) }
+    }
+
+    for curve in free { amounts[curve] += step * moves[curve] }
+    held = reached else return amounts
+    amounts[held] = limits[held].toward(moves[held])
+    free.retain(curve => curve != held)
+  }
+}
+
 // The curve's product with what the amounts leave of the data.
 fn Problem.pull(self, amounts: [F64], curve: Size) -> F64 {
   var pull = @matches[curve]
@@ -80,6 +151,8 @@ fn Problem.most_promising(self, amounts: [F64], passed_over: [Int]) -> Size? {
 
 // Brings in one more curve, and drops each that this would make negative.
 fn Problem.with_curve(self, start: [F64], curve: Size) -> Answer? {
+  require start.size == @matches.size
+
   claim if result is some(answer) {
     answer.amounts.size == start.size and every amount in answer.amounts { amount >= 0.0 }
   }
@@ -88,7 +161,7 @@ fn Problem.with_curve(self, start: [F64], curve: Size) -> Answer? {
   var used = List<Size>.filled_by(start.size, index => index).filter(index => start[index] > 0.0)
   used.push(curve)
   loop {
-    goal = try @unconstrained(used, start.size)
+    goal = try @unconstrained(used, @matches)
     if goal.all(amount => amount >= 0.0) { return Answer { gain: @gain(goal), amounts: goal } }
 
     // Moves toward the goal until an amount reaches 0.
@@ -101,10 +174,10 @@ fn Problem.with_curve(self, start: [F64], curve: Size) -> Answer? {
 }
 
 // The best amounts of these curves, of either sign, by Gaussian elimination.
-fn Problem.unconstrained(self, used: [Size], count: Size) -> List<F64>? {
-  claim if result is some(amounts) { amounts.size == count }
+fn Problem.unconstrained(self, used: [Size], matches: [F64]) -> List<F64>? {
+  claim if result is some(amounts) { amounts.size == matches.size }
 
-  var rows = used.map(curve => used.map(other => @products[curve][other]) + [@matches[curve]])
+  var rows = used.map(curve => used.map(other => @products[curve][other]) + [matches[curve]])
   for pivot, curve in used {
     if not (rows[pivot][pivot] > least_novelty * @products[curve][curve].abs()) { return none }
     for row in 0..used.size {
@@ -114,7 +187,7 @@ fn Problem.unconstrained(self, used: [Size], count: Size) -> List<F64>? {
     }
   }
 
-  var amounts = List.filled(count, 0.0)
+  var amounts = List.filled(matches.size, 0.0)
   for row, curve in used { amounts[curve] = rows[row][used.size] / rows[row][row] }
   amounts
 }

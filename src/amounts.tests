@@ -38,3 +38,20 @@ test "no other amounts do better, even with curves that are alike or empty" (see
     expect (curve == last and amount == limit) or pull < 0.02
   }
 }
+
+test "no other amounts within their limits do better" (seed: u32) {
+  var rng = random.new(seed)
+  size = rng.between(1, 12)
+  var curves = List.filled_by(rng.between(1, 10), _ => List.filled_by(size, _ => rng.normal()))
+  scale = each(0.0, 1.0, -3.0)
+  curves.push(curves[0].map(value => scale * value))
+  limits = curves.map(_ => Limits { low: -F64(rng.below(3)), high: F64(rng.below(3)) })
+  problem = problem_of(curves, List.filled_by(size, _ => 3.0 * rng.normal())).damped(1e-8)
+  amounts = problem.solve_within(limits).amounts
+  for curve, amount in amounts {
+    Limits { low, high } = limits[curve]
+    pull = problem.pull(amounts, curve)
+    expect low - 1e-9 <= amount <= high + 1e-9
+    expect (amount == low or pull > -0.02) and (amount == high or pull < 0.02)
+  }
+}

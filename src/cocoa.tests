@@ -63,6 +63,11 @@ pub fn Widths.patterns(self) -> List<Pattern> {
   }))
 }
 
+// Whether a long exposure of this share of a form, with a later one, could be V with its errors.
+pub fn could_pass_for_v(widths: Widths, form: Int, share: F64) -> Bool {
+  widths is :wide and form == 4 and share > 0.65
+}
+
 pub fn reshaped(pattern: Pattern, change: fn(Ring) -> Ring) -> Pattern {
   Pattern {
     ..pattern,

@@ -28,7 +28,7 @@ fn reshaping(ring: Ring, ratio: F64) -> List<Ring> {
 }
 
 // A spacing that's given to two decimals is up to this far off, in ångströms.
-const rounding = 0.005
+pub const rounding = 0.005
 
 // How much of a ring to add at each of five spacings, which are `rounding` apart around its own.
 // Each row adds up to 0, so no move changes a ring's area.

@@ -1,6 +1,7 @@
 // Measures what a fitted image shows of each pattern's required rings.
 import ./fit { Model, Solution }
 import ./geometry { BinRange, Positive }
+import ./leeway
 import ./melt { Melt }
 import ./patterns { Pattern, Ring }
 import ./peaks { Peak, Search }
@@ -19,6 +20,11 @@ pub data Sight {
   allowance: F64,  // Up to this much area could be left by the melt, or by references that are off.
   is_in_view: Bool,  // It has enough pixels where the fit puts it.
   would_show: Bool,  // It has them anywhere within the tolerance, and no stray swamps it.
+}
+
+pub fn Sight.stands_out(self, search: Search) -> Bool {
+  Measure { area, noise } = @measure
+  @is_in_view and area > search.signal_to_noise * noise and area > @allowance
 }
 
 // A pattern's place among those that the image needs. `peak` has its whole cluster's strength.
@@ -76,7 +82,31 @@ fn Image.trace(self, index: Size) -> Trace {
   })
 
   required = List.filled_by(pattern.required.size, place => @sight(index, 1 + place))
-  Trace { need, main: @sight(index, 0), required }
+  var main = @sight(index, 0)
+
+  // This takes long to find out, and only matters if the form would be named.
+  if need is some(own)
+      and ([main] + required).all(sight => sight.stands_out(@search))
+      and @could_be_false_bloom(index, @clusters[own.cluster]) {
+    main.allowance = main.measure.area
+  }
+
+  Trace { need, main, required }
+}
+
+// Whether this is form VI, and the image could be form V without it, given references that are off.
+// Bloom rejects a batch, and a lab's errors are the same in every run, so none is too unlikely.
+fn Image.could_be_false_bloom(self, index: Size, cluster: Cluster) -> Bool {
+  if @exact.patterns[index].name != "VI" { return false }
+  v = @exact.patterns.find_where(pattern => pattern.name == "V") else return false
+
+  // Neither fit brings in a form that the image doesn't need, and VI's twins go out with it.
+  known = List<Int>.filled_by(@exact.patterns.size, other => other).filter(other => other != v)
+  unneeded =
+    known.filter(other => @cluster_of(other) is none and not @exact.patterns[other].is_ignored)
+  with_bloom = leeway.least_misfit(@exact, unneeded)
+  pure = leeway.least_misfit(@exact, unneeded + known.filter(other => cluster.patterns.has(other)))
+  pure - with_bloom <= @search.signal_to_noise * @search.signal_to_noise
 }
 
 // `place` is the ring's position among its pattern's.

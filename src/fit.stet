@@ -11,6 +11,7 @@ import ./readings { Reading }
 // The least and the most that an image may have of the background that the exposures give.
 const least_transmission = 0.5
 const most_transmission = 1.1
+pub const most_holder = most_transmission - least_transmission
 
 // Every ring is `shift` above its reference. There's an amount for each pattern, and last comes the
 // holder's, which is its transmission less the least. `gain` is what they take off the chi-square.
@@ -27,9 +28,9 @@ pub type Model {
   pub readonly doubt: Doubt = Doubt {},
   values: List<F64>,  // With the least of the background taken away.
   pub readonly sample: Curve,
-  holder: Curve,
+  pub readonly holder: Curve,
   errors: List<Error> = [],    // The melt allows for these.
-  reach: F64,                  // The largest shift.
+  pub readonly reach: F64,     // The largest shift.
   doubted_shift: F64? = none,  // Where the doubted rings are.
   coarse: List<Problem>,       // At even steps from the lowest shift to the highest.
 }
@@ -172,11 +173,13 @@ fn Model.misfit(self, solution: Solution) -> F64 {
 // Past this many widths from its center, a ring is under a millionth of its height.
 const ring_reach = 2.25
 
+// A bin takes the mean across its width, which blurs a ring as a Gaussian of this width would.
+pub fn Model.blur(self) -> F64 { @axis.bin_width() * (8.0 * 2.0.ln() / 12.0).sqrt() }
+
 // Adds some amount of each ring to the values, which are at the readings.
 fn Model.add(self, edit values: [F64], rings: [Ring], amount: F64, shift: F64) {
   for ring in rings {
-    // A bin takes the mean across its width, which blurs the ring a little.
-    width = ring.width.hypot(@axis.bin_width() * (8.0 * 2.0.ln() / 12.0).sqrt())
+    width = ring.width.hypot(@blur())
     height = amount * ring.area / width * (16.0.ln() / pi).sqrt()
     center = ring.q + shift
     start = @readings.partition_point(reading => reading.point.q < center - ring_reach * width)
@@ -194,14 +197,19 @@ pub fn Model.drawn(self, rings: [Ring], shift: F64) -> List<F64> {
   values
 }
 
-// What the solution's holder and patterns leave, apart from those that are kept. It still has the
-// melt.
-pub fn Model.left_by(self, solution: Solution, kept: [Int]) -> List<F64> {
+pub fn Model.less_holder(self, solution: Solution) -> List<F64> {
   var left = @values
   for index, reading in @readings {
     left[index] -= solution.amounts[@patterns.size] * reading.background
   }
 
+  left
+}
+
+// What the solution's holder and patterns leave, apart from those that are kept. It still has the
+// melt.
+pub fn Model.left_by(self, solution: Solution, kept: [Int]) -> List<F64> {
+  var left = @less_holder(solution)
   for index, pattern in @patterns {
     if not kept.has(index) {
       @add(edit left, pattern.rings(), -solution.amounts[index], solution.shift)
@@ -226,18 +234,7 @@ pub fn Model.curves(self, shift: F64) -> List<Curve> {
   @patterns.map(pattern => @melt.strip(@drawn(pattern.rings(), shift))) + [@holder]
 }
 
-pub fn Model.problem(self, shift: F64) -> Problem {
-  curves = @curves(shift)
-  var products = List.filled(curves.size, List.filled(curves.size, 0.0))
-  for a in 0..curves.size {
-    for b in 0..=a {
-      products[a][b] = curves[a].dot(curves[b])
-      products[b][a] = products[a][b]
-    }
-  }
-
-  Problem { products, matches: curves.map(curve => curve.dot(@sample)) }
-}
+pub fn Model.problem(self, shift: F64) -> Problem { Problem.of(@curves(shift), @sample) }
 
 // The background's own noise fits best if less of it is taken away, which would leave the holder's
 // rings behind. Leaning the holder's amount up by this much undoes that, or more than undoes it.
@@ -296,6 +293,6 @@ fn Model.refine(self, take start: Solution, first_step: F64, trial: Trial) -> So
 // The problem is the one at this shift.
 pub fn Trial.solve(self, take problem: Problem, shift: F64) -> Solution {
   problem.matches[problem.matches.size - 1] += @lean
-  answer = problem.solve_up_to(most_transmission - least_transmission, @without)
+  answer = problem.solve_up_to(most_holder, @without)
   Solution { shift, amounts: answer.amounts, gain: answer.gain }
 }

@@ -1,7 +1,7 @@
 // Decides which crystal forms a fit's evidence names, and which are reported together.
 part specs/naming
 
-import ./evidence { Evidence, Measure, Sight, Trace }
+import ./evidence { Evidence, Sight, Trace }
 import ./forms { Findings, Group, Verdict }
 import ./patterns { Pattern, Ring }
 import ./peaks { Search }
@@ -75,18 +75,13 @@ pub fn decide(found: Evidence, patterns: [Pattern], search: Search) -> Findings 
 // What an image shows of one ring, or of all that a pattern requires.
 type Showing = seen | missing | unmeasured
 
-fn stands_out(sight: Sight, search: Search) -> Bool {
-  Measure { area, noise } = sight.measure
-  sight.is_in_view and area > search.signal_to_noise * noise and area > sight.allowance
-}
-
 // A main ring isn't seen if the other patterns could take its form's place.
 fn main_showing(trace: Trace, search: Search) -> Showing {
-  showing_of(trace.main, trace.need is not none and stands_out(trace.main, search))
+  showing_of(trace.main, trace.need is not none and trace.main.stands_out(search))
 }
 
 fn ring_showing(sight: Sight, search: Search) -> Showing {
-  showing_of(sight, stands_out(sight, search))
+  showing_of(sight, sight.stands_out(search))
 }
 
 fn showing_of(sight: Sight, is_seen: Bool) -> Showing {

@@ -26,7 +26,8 @@ fn describe(findings: Findings, known: [Pattern]) -> Text {
 
 test "any two forms get their own shares, and no other is named" (seed: u32) {
   var rng = random.new(seed)
-  known = each(Widths.all).patterns()
+  widths = each(Widths.all)
+  known = widths.patterns()
   first = rng.below(5)
   second = rng.between(first + 1, 5)
   share = each(0.25, 0.75, 0.25 + 0.5 * rng.float())
@@ -36,6 +37,7 @@ test "any two forms get their own shares, and no other is named" (seed: u32) {
     + crystals(known[second], 400.0 * (1.0 - share), shift)
   shot = Scene { sample, seconds: 10.0.powi(rng.between(2, 9)) }.shot(seed)
   findings = findings_in(shot, known)
+  if cocoa.could_pass_for_v(widths, first, share) and describe(findings, known) == "V" { return }
   expect describe(findings, known) == "{known[first].name}, {known[second].name}"
   expect findings.share(findings.groups[0]).is_near(share, 0.02)
 }
@@ -422,10 +424,6 @@ test "equal parts of wide V and VI are both named, with sizes that are a tenth o
 
 // Errors that are drawn at random almost never add up to another form, so these are searched for.
 test "the pure V that's most like some bloom shows none, with or without sugar" (seed: u32) {
-  check_lookalike_of_bloom(seed)
-}
-
-fn check_lookalike_of_bloom(seed: Int) {
   var rng = random.new(seed)
   ring_width = [0.012, 0.02, 0.02, 0.035, 0.05, 0.06][rng.below(6)]
   var known = Widths.narrow.with_sugar().map(pattern => {
@@ -439,8 +437,52 @@ fn check_lookalike_of_bloom(seed: Int) {
     crystals(known[4], 400.0 * (1.0 - share), shift) + crystals(known[5], 400.0 * share, shift)
   v = crystals(known[4], 400.0 * (0.9 + 0.2 * rng.float()), shift)
   pure = lookalikes.most_like(sugar + bloom, sugar + v, reach: min(0.5 + rng.float(), 1.0))
-  shot =
-    Scene { sample: melt + pure, seconds: 10.0.pow(-1.0 + 7.0 * rng.float().powi(2)) }.shot(seed)
-  findings = findings_in(shot, known)
-  expect findings.verdicts[5] is :absent and not findings.is_unexplained
+  seconds = 10.0.pow(-1.0 + 7.0 * rng.float().powi(2))
+  findings = findings_in(Scene { sample: melt + pure, seconds }.shot(seed), known)
+  expect findings.verdicts[5] is not :named(_) and not findings.is_unexplained
+
+  // Sugar can hide wide V or VI.
+  if seconds >= 1.0 and (sugar.is_empty() or ring_width < 0.05) {
+    expect findings.groups.map(group => group.forms) == [[4]] and findings.verdicts[5] is :absent
+  }
+}
+
+// With true references. In a second, the main rings have about the counts of a good exposure.
+fn summary_of_bloom(widths: Widths, sugar: F64, seconds: F64, share: F64) -> Text {
+  var known = widths.with_sugar()
+  known[6].is_ignored = true
+  sample = melt
+    + crystals(known[4], 400.0 * (1.0 - share))
+    + crystals(known[5], 400.0 * share)
+    + crystals(known[6], sugar)
+  summary(Scene { sample, seconds }.shot(), known)
+}
+
+test "bloom is named from the shares that README.md gives, and not where V could look the same" {
+  (widths, sugar, seconds, too_little, enough) = each(
+    (Widths.narrow, 0.0, 1.0, 0.02, 0.1),
+    (Widths.narrow, 400.0, 1.0, 0.05, 0.2),
+    (Widths.narrow, 400.0, 100.0, 0.02, 0.1),
+    (Widths.wide, 0.0, 1.0, 0.25, 0.45),
+    (Widths.wide, 0.0, 100.0, 0.2, 0.3),
+  )
+
+  expect summary_of_bloom(widths, sugar, seconds, too_little) == "V"
+  expect summary_of_bloom(widths, sugar, seconds, enough) == "V, VI"
+}
+
+test "bloom that has a twin is still named, and bloom with a masked ring is unmeasured" {
+  var known = Widths.narrow.patterns()
+  shot = Scene { sample: melt + crystals(known[4], 200.0) + crystals(known[5], 200.0) }.shot()
+  expect summary(masked(shot, 3.86), known) == "V unmeasured, VI unmeasured"
+  known.push(Pattern { ..known[5], name: "twin" })
+  expect summary(shot, known) == "V, VI/twin"
+}
+
+test "only bloom has to outdo every error, so a little II beside III or V beside VI is named" {
+  (widths, minor, major) = each((Widths.narrow, 1, 2), (Widths.wide, 4, 5))
+  known = widths.patterns()
+  sample = melt + crystals(known[minor], 40.0) + crystals(known[major], 360.0)
+  expect summary(Scene { sample, seconds: 100.0 }.shot(), known)
+    == "{known[minor].name}, {known[major].name}"
 }
