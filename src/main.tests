@@ -7,6 +7,7 @@ import server/scenarios { CommandResult, run_command, write_file }
 import ./butter { Gaussian, halo }
 import ./cocoa { Widths }
 import ./geometry { Axis, Geometry }
+import ./peaks { Search }
 import ./plain
 import ./tiff_writer { Style }
 
@@ -497,25 +498,30 @@ test "a cosmic ray on one of form V's rings leaves it unmeasured" with scenarios
 
 // As in the ticket's cases for `--fit`, each of its 256 columns has a bin to itself.
 const long_strip = Geometry { ..small, distance_mm: 1570.4, beam_x_pixels: -250.0 }
+const long_setup = Setup { geometry: long_strip, profile: cocoa.axis, search: butter.search }
 
 // One second's counts.
-fn long_snapshot(parts: [Gaussian]) -> List<Int> {
+fn long_snapshot(parts: [Gaussian], setup: Setup = long_setup) -> List<Int> {
   var rng = random.new(parts.size)
-  List.filled_by(4 * cocoa.axis.bins, pixel => {
-    (column, row) = (pixel % cocoa.axis.bins, pixel / cocoa.axis.bins)
-    rate = butter.intensity(parts, plain.q(long_strip, column, row))
-    mean = rate / plain.weight(long_strip, column, row)
+  List.filled_by(4 * setup.profile.bins, pixel => {
+    (column, row) = (pixel % setup.profile.bins, pixel / setup.profile.bins)
+    rate = butter.intensity(parts, plain.q(setup.geometry, column, row))
+    mean = rate / plain.weight(setup.geometry, column, row)
     (mean + mean.sqrt() * rng.normal()).round().to_int() else panic("it's a small number")
   })
 }
 
 // The images are a minute apart.
-fn run_fit(references: Str, images: [List<Int>], options: Str = "--fit") -> CommandResult {
-  setup = Setup { geometry: long_strip, profile: cocoa.axis, search: butter.search }
+fn run_fit(
+  references: Str,
+  images: [List<Int>],
+  options: Str = "--fit",
+  setup: Setup = long_setup,
+) -> CommandResult {
   write_file("setup.json", json.encode(setup))
   write_file("rings.csv", references)
   for index, image in images {
-    write_file("run/{index}.tif", tiff_writer.write(cocoa.axis.bins, image))
+    write_file("run/{index}.tif", tiff_writer.write(setup.profile.bins, image))
   }
 
   write_series(List.filled_by(images.size, index => "{index}.tif,{60 * index},1").join("\n"))
@@ -1021,5 +1027,43 @@ test "pure V with wide rings shows no bloom, though its errors add up to some" w
 
     expect run_fit("{narrow}\n".replace(",\n", ",0.05\n"), [v]).stdout.lines()[1..]
       == ["       0      V      100.0%  ####################  V appeared"]
+  })
+}
+
+// The timeline's rows, for an image of each form with these spacings. A bin is 0.001 wide.
+fn sharp_rows(ring_width: Positive, samples: [(Size, List<F64>)]) -> List<Text> {
+  setup = Setup {
+    geometry: Geometry { ..small, distance_mm: 6283.0, beam_x_pixels: -1130.0 },
+    profile: Axis { q_min: 1.13, q_max: 1.75, bins: 620 },
+    search: Search { ..butter.search, ring_width },
+  }
+
+  images = samples.map(((form, spacings)) => {
+    var rings = cocoa.crystals(cocoa.parse(narrow)[form], 50.0)
+    for index, edit ring in rings { (ring.q, ring.width) = (tau / spacings[index], ring_width) }
+    long_snapshot(
+      rings + [Gaussian { ..halo, area: 200.0 }, Gaussian { ..cocoa.melt[1], area: 5e4 }],
+      setup,
+    )
+  })
+
+  run_fit(narrow, images, setup: setup).stdout.lines()[1..].map(line => "{line}")
+}
+
+test "rounded spacings lose no form whose rings are sharp, and leave nothing unexplained"
+    with scenarios {
+  scenarios.run(main, autostart: false, () => {
+    (v, vi) = ([4.584, 3.984, 3.866, 3.754, 3.666, 5.4], [4.586, 3.856, 3.704, 4.04, 5.43])
+    expect sharp_rows(each(0.0035, 0.004), [(4, copy v[..]), (5, copy vi[..])]) == [
+      "       0      V      100.0%  ####################  V appeared",
+      "      60      VI     100.0%  ####################  V disappeared, VI appeared",
+    ]
+  })
+}
+
+test "sharp III with a rounded spacing isn't II" with scenarios {
+  scenarios.run(main, autostart: false, () => {
+    expect sharp_rows(0.0031, [(2, [4.246, 3.86])])
+      == ["       0      III    100.0%  ####################  III appeared"]
   })
 }
