@@ -48,6 +48,14 @@ pub const sugar = """
   sugar,3.53,optional,12,
   """
 
+// Made up, for the short spacings that rounding moves the most.
+pub const outer_sugar = """
+  sugar,2.88,optional,9,
+  sugar,2.8,optional,5,
+  sugar,2.49,optional,4,
+  sugar,2.35,optional,12,
+  """
+
 pub fn parse(text: Str) -> List<Pattern> {
   tables.parse_patterns(text, axis, butter.search) catch e { panic("{e.reason}") }
 }
@@ -102,6 +110,7 @@ pub data Scene {
   holder: List<Gaussian> = [],
   transmission: F64 = 1.0,
   background_seconds: Positive = 1.0,
+  axis: Axis = axis,
 }
 
 pub data Shot { profile: Profile, scales: Scales }
@@ -110,9 +119,9 @@ pub data Shot { profile: Profile, scales: Scales }
 pub fn Scene.shot(self, seed: Int = 1) -> Shot {
   var rng = random.new(seed)
   (exposed, background_exposed) = (@seconds * F64(pixels), @background_seconds * F64(pixels))
-  bins = List.filled_by(axis.bins, bin => {
-    holder = mean_across(bin, @holder)
-    total = mean_across(bin, @sample) + @transmission * holder
+  bins = List.filled_by(@axis.bins, bin => {
+    holder = @mean_across(bin, @holder)
+    total = @mean_across(bin, @sample) + @transmission * holder
     (variance, background_variance) = (total / exposed, holder / background_exposed)
     background = holder + background_variance.sqrt() * rng.normal()
     mean = total + variance.sqrt() * rng.normal() - background
@@ -121,17 +130,17 @@ pub fn Scene.shot(self, seed: Int = 1) -> Shot {
   })
 
   Shot {
-    profile: Profile { axis, bins, offsets: List.filled(axis.bins, 0.0) },
+    profile: Profile { axis: @axis, bins, offsets: List.filled(@axis.bins, 0.0) },
     scales: Scales(@seconds, if @holder.is_empty() { none } else { some(@background_seconds) }),
   }
 }
 
 // By Gauss's two-point rule.
-fn mean_across(bin: Int, parts: [Gaussian]) -> F64 {
-  (q, step) = (axis.center(bin), axis.bin_width() / 12.0.sqrt())
+fn Scene.mean_across(self, bin: Int, parts: [Gaussian]) -> F64 {
+  (q, step) = (@axis.center(bin), @axis.bin_width() / 12.0.sqrt())
   (butter.intensity(parts, q - step) + butter.intensity(parts, q + step)) / 2.0
 }
 
 pub fn Shot.readings(self) -> List<Reading> {
-  readings.of(@profile, List.filled(axis.bins, Centroid { pixels, offset: 0.0 }), @scales)
+  readings.of(@profile, List.filled(@profile.axis.bins, Centroid { pixels, offset: 0.0 }), @scales)
 }

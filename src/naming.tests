@@ -2,12 +2,13 @@ import math { tau }
 import random
 import ./butter { Gaussian }
 import ./cocoa { Scene, Shot, Widths, crystals, melt }
+import ./geometry { Axis }
 import ./lookalikes
 import ./patterns { Pattern, Ring }
 import ./profile { Bin }
 
-fn findings_in(shot: Shot, known: [Pattern]) -> Findings {
-  decide(evidence.gather(shot.profile, shot.readings(), known, butter.search), known, butter.search)
+fn findings_in(shot: Shot, known: [Pattern], search: Search = butter.search) -> Findings {
+  decide(evidence.gather(shot.profile, shot.readings(), known, search), known, search)
 }
 
 // The groups, and then each form that's neither named nor absent.
@@ -485,4 +486,66 @@ test "only bloom has to outdo every error, so a little II beside III or V beside
   sample = melt + crystals(known[minor], 40.0) + crystals(known[major], 360.0)
   expect summary(Scene { sample, seconds: 100.0 }.shot(), known)
     == "{known[minor].name}, {known[major].name}"
+}
+
+// The forms and sugar, with rings of one width that span a few bins.
+data Sharp { known: List<Pattern>, axis: Axis, search: Search }
+
+// Rounding moves a ring by up to a few of its widths.
+fn any_sharp(edit rng: random.Rng) -> Sharp {
+  has_outer_rings = rng.chance(0.3)
+  (q_max, least_width) = if has_outer_rings { (2.8, 0.004) } else { (1.85, 0.001) }
+  ring_width = least_width * (0.02 / least_width).pow(rng.float())
+  sugar = if has_outer_rings { "{cocoa.sugar}\n{cocoa.outer_sugar}" } else { cocoa.sugar }
+  bins = ((q_max - 1.1) / ring_width * (3.0 + rng.float())).ceil().to_int_clamped(1, 9999)
+  Sharp {
+    known: cocoa.parse("{cocoa.references}\n{sugar}").map(pattern => {
+      cocoa.reshaped(pattern, ring => Ring { ..ring, width: ring_width })
+    }),
+    axis: Axis { q_min: 1.1, q_max, bins },
+    search: Search { ..butter.search, ring_width },
+  }
+}
+
+fn Sharp.any_shift(self, edit rng: random.Rng) -> F64 {
+  any_shift(edit rng) * @search.ring_width / 0.02
+}
+
+fn Sharp.findings(self, edit rng: random.Rng, rings: List<Gaussian>) -> Findings {
+  seconds = 10.0.pow(9.0 * rng.float().powi(2))
+  shot = Scene { sample: melt + rings, seconds, axis: @axis }.shot(rng.below(1000))
+  findings_in(shot, @known, @search)
+}
+
+test "with rounded spacings, a pure form is named alone, however sharp its rings" (seed: u32) {
+  var rng = random.new(seed), sharp = any_sharp(edit rng)
+  (form, shift) = (rng.below(6), sharp.any_shift(edit rng))
+  sharp.known[6].is_ignored = true
+  var rings = crystals(unrounded(edit rng, sharp.known[form]), 400.0, shift)
+  if rng.chance(0.3) {
+    rings += crystals(unrounded(edit rng, sharp.known[6]), 400.0, shift)
+  }
+
+  findings = sharp.findings(edit rng, rings)
+  expect findings.groups.map(group => group.forms) == [[form]] and not findings.is_unexplained
+}
+
+test "sharp references that are rounded and a tenth off explain all but an unlisted ring" (
+  seed: u32,
+) {
+  var rng = random.new(seed), rings = List<Gaussian>()
+  sharp = any_sharp(edit rng)
+  (shift, has_unlisted) = (sharp.any_shift(edit rng), rng.chance(0.25))
+  var forms = List<Size>.filled_by(7, form => form)
+  rng.shuffle(edit forms)
+  for form in forms[..rng.between(1, 3)] {
+    real = unrounded(edit rng, sharp.known[form])
+    rings += a_tenth_off(edit rng, real, 4000.0 * rng.float().powi(3), shift)
+  }
+
+  if has_unlisted {
+    rings.push(Gaussian { q: 1.25, area: 400.0, width: sharp.search.ring_width })
+  }
+
+  expect sharp.findings(edit rng, rings).is_unexplained == has_unlisted
 }
