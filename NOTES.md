@@ -24,7 +24,7 @@
     and each area and width up to a tenth off, in an ignored pattern too. So only rare noise gives VI in pure V.
 11. A pattern that's given to `--ignore` is never shown, and has no part in the shares.
 12. With `--fit` and a good exposure, rounding the spacings to 0.01 Å never makes a pure form or an ignored
-    pattern read as another form.
+    pattern read as another form, however sharp the rings are.
 13. `--bridge` changes only "appeared" and "disappeared". All else that's reported of each image stays the same.
 14. Each form appears and disappears by turns, and first appears in the first image that names it.
 15. One or two hot pixels, over four widths from every listed ring, never cost a clear form its name.
@@ -106,6 +106,8 @@ With `--fit`:
   ring is masked or too faint. It's unmeasured if the other is, and otherwise absent.
 - Rule 5 outranks seeing every ring that's above the noise, so a main ring also has to clear the melt's
   bulge, as README.md says.
+- Sharp rings stay at their references unless moving them is better by 5 standard errors. One that isn't seen
+  is unmeasured if it lacks pixels anywhere within the tolerance plus its rounding.
 - The shift is at most the profile's whole range, whatever the tolerance.
 - A bin with one pixel is left out. So is one with two, if it's a sharper spike than a ring's top or is
   within two bins of an end. The others count as being where their unmasked pixels are on average,

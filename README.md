@@ -159,7 +159,7 @@ This is without `--fit`. The next section says what that changes.
 ## Reading a fit
 The amounts are never negative. They're fitted together with anything as smooth as the melt, 0.5 to 1.1
 times the background, and one shift in q for all the rings, of up to `ring_tolerance`. On top of that,
-each spacing may be 0.005 Å off, so two decimals will do.
+each spacing may be 0.005 Å off, so two decimals will do, however sharp the rings are.
 - A ring is **seen** if it stands above the noise once the melt, the holder and the patterns outside its
   group are taken away. It needs no summit. A main ring isn't seen if the other patterns could take its
   form's place, or if it's under 1% of the melt's top, plus half of (`width` / `halo_width`)². That's 1.3%
@@ -186,6 +186,9 @@ area and width one of up to **5%**. Those count as noise. An image gets only as 
 so true references cost little: the spacings' error or none, and 0, 1.5% or 5%. A short exposure can't show
 that references are off, so there are two margins as well. A ring within a width of another fitted form's
 needs 1.5 times `signal_to_noise`, and a ring needs a fifth of the area that its form's strength gives it.
+
+A ring is **sharp** if 0.005 Å is over a fifth of its width, as it is at 3.7 Å for a width under 0.011, and at
+2.35 Å under 0.028. Such a ring is first moved to where the image has it, within that much of its reference.
 
 **Bloom.** VI isn't named if the image could be V without it, with each spacing up to **0.005 Å** off, and each
 area and width up to **a tenth** off, in an ignored pattern too. That goes by the names `V` and `VI`, so call them
@@ -344,7 +347,8 @@ can't succeed once reading an image's pixels into a profile has failed. No file 
   a masked ring doesn't hand a form to another, and a strong unlisted ring in the clear changes no form.
 - **Rounded spacings (10, 12).** With each up to 0.005 Å off, a generated pure form is named alone, an
   ignored one shows no form, and two forms with rings 0.02 wide get their shares within 3 points. With areas
-  and widths a tenth off too, pure V shows no VI, and only an unlisted ring is unexplained.
+  and widths a tenth off too, pure V shows no VI, and only an unlisted ring is unexplained. A pure form's name,
+  and what's unexplained, are also tried with rings from 0.001 to 0.02 wide, and spacings down to 2.35 Å.
 - **False bloom (10).** A plain search finds the errors in V and sugar that are most like some share of VI, and
   that image doesn't name VI.
 - **Wide bloom.** Equal parts of V and VI, with rings 0.05 wide and areas and widths a tenth off, are both

@@ -64,7 +64,7 @@ pub type Widths = narrow | wide | unequal
 
 // Forms I to VI.
 pub fn Widths.patterns(self) -> List<Pattern> {
-  parse(references).map(pattern => reshaped(pattern, ring => match self {
+  parse(references).map(pattern => pattern.with_rings(ring => match self {
     :narrow => Ring { ..ring, width: 0.02 }
     :wide => Ring { ..ring, width: 0.05 }
     :unequal => ring
@@ -74,15 +74,6 @@ pub fn Widths.patterns(self) -> List<Pattern> {
 // Whether a long exposure of this share of a form, with a later one, could be V with its errors.
 pub fn could_pass_for_v(widths: Widths, form: Int, share: F64) -> Bool {
   widths is :wide and form == 4 and share > 0.65
-}
-
-pub fn reshaped(pattern: Pattern, change: fn(Ring) -> Ring) -> Pattern {
-  Pattern {
-    ..pattern,
-    main: change(pattern.main),
-    required: pattern.required.map(ring => change(ring)),
-    optional: pattern.optional.map(ring => change(ring)),
-  }
 }
 
 // `strength` is the main ring's area.

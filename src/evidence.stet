@@ -1,10 +1,12 @@
 // Measures what a fitted image shows of each pattern's required rings.
+import ./doubts
 import ./fit { Model, Solution }
 import ./geometry { BinRange, Positive }
 import ./leeway
 import ./melt { Melt }
 import ./patterns { Pattern, Ring }
 import ./peaks { Peak, Search }
+import ./placing
 import ./profile { Profile }
 import ./readings { Reading }
 import ./separation { Cluster, Fit }
@@ -44,16 +46,19 @@ pub fn gather(
   claim result.traces.size == patterns.size
 
   blunt = unexplained.blunted(readings, profile.axis, search)
-  var mended = Model(blunt, patterns, profile.axis, search)
+  as_listed = Model(blunt, patterns, profile.axis, search)
+  placed = placing.placed(as_listed)
+  shapes: [Pattern] = if placed is some(moved) { moved } else { patterns }
+  var mended = if placed is none { as_listed } else { as_listed.with_patterns(shapes) }
   Mending { is_unexplained, solution } = unexplained.mend(edit mended, search)
-  exact = if is_unexplained { mended } else { Model(readings, patterns, profile.axis, search) }
+  exact = if is_unexplained { mended } else { Model(readings, shapes, profile.axis, search) }
 
   // The blunted readings give the start. In a long exposure, the exact ones could match a rounded
   // main ring to the wrong form.
-  model = exact.with_fair_doubt(solution)
+  model = exact.with_fair_doubt(solution, is_rounded: placed is not none)
   fitted = Fit(model)
   clusters = fitted.clusters(search.signal_to_noise)
-  image = Image { profile, search, exact, fitted, clusters }
+  image = Image { profile, search, references: patterns, exact, fitted, clusters }
   Evidence { traces: List.filled_by(patterns.size, index => image.trace(index)), is_unexplained }
 }
 
@@ -61,6 +66,7 @@ pub fn gather(
 type Image {
   profile: read Profile,
   search: Search,
+  references: [Pattern],  // The models have the sharp rings where they were placed.
   exact: read Model,
   fitted: read Fit,
   clusters: [Cluster],
@@ -104,28 +110,36 @@ fn Image.could_be_false_bloom(self, index: Size, cluster: Cluster) -> Bool {
   known = List<Int>.filled_by(@exact.patterns.size, other => other).filter(other => other != v)
   unneeded =
     known.filter(other => @cluster_of(other) is none and not @exact.patterns[other].is_ignored)
-  with_bloom = leeway.least_misfit(@exact, unneeded)
-  pure = leeway.least_misfit(@exact, unneeded + known.filter(other => cluster.patterns.has(other)))
+  with_bloom = leeway.least_misfit(@exact, @references, unneeded)
+  pure = leeway.least_misfit(
+    @exact,
+    @references,
+    unneeded + known.filter(other => cluster.patterns.has(other)),
+  )
   pure - with_bloom <= @search.signal_to_noise * @search.signal_to_noise
 }
 
 // `place` is the ring's position among its pattern's.
 fn Image.sight(self, index: Size, place: Size) -> Sight {
   ring = @fitted.model.patterns[index].rings()[place]
+  reference = @references[index].rings()[place]
   measures = @fitted.optimums.map(optimum => @measure(optimum.solution, index, place))
   weakest = measures.min_by(found => found.area / found.noise) else panic("a fit has an optimum")
+
+  // A sharp ring may be well beyond the tolerance, and still only be rounded.
+  slack = if doubts.is_sharp(reference) { doubts.rounding_in_q(reference) } else { 0.0 }
   search = Search {
     ..@search,
     ring_width: ring.width,
-    ring_tolerance: Positive.of(@search.tolerance()),
+    ring_tolerance: Positive.of(@search.tolerance() + slack),
   }
 
   Sight {
-    ring,
+    ring: reference,
     measure: weakest,
     allowance: @allowance(index, ring, weakest.noise),
     is_in_view: peaks.is_in_view(@profile, search, ring.q + @shift()),
-    would_show: peaks.would_show(@profile, search, ring.q),
+    would_show: peaks.would_show(@profile, search, reference.q),
   }
 }
 

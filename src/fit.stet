@@ -29,15 +29,18 @@ pub type Model {
   values: List<F64>,  // With the least of the background taken away.
   pub readonly sample: Curve,
   pub readonly holder: Curve,
-  errors: List<Error> = [],    // The melt allows for these.
-  pub readonly reach: F64,     // The largest shift.
-  doubted_shift: F64? = none,  // Where the doubted rings are.
-  coarse: List<Problem>,       // At even steps from the lowest shift to the highest.
+  errors: List<Error> = [],        // The melt allows for these.
+  pub readonly reach: F64,         // The largest shift.
+  doubted_shift: F64? = none,      // Where the doubted rings are.
+  pub readonly shifts: List<F64>,  // At even steps from the lowest to the highest.
+  coarse: List<Problem>,           // At each of those.
 }
 
 pub fn Model.new(readings: [Reading], patterns: [Pattern], axis: Axis, search: Search) -> Model {
   smooth = Melt(readings.map(reading => reading.point), search.halo_width, axis.bin_width())
   values = readings.map(reading => reading.mean + (1.0 - least_transmission) * reading.background)
+  reach = min(search.tolerance(), axis.q_max - axis.q_min)
+  narrowest = patterns.flat_map(pattern => pattern.rings()).map(ring => ring.width).min()
   var model = Model {
     readings,
     patterns,
@@ -46,23 +49,33 @@ pub fn Model.new(readings: [Reading], patterns: [Pattern], axis: Axis, search: S
     values,
     holder: smooth.strip(readings.map(reading => reading.background)),
     melt: smooth,
-    reach: min(search.tolerance(), axis.q_max - axis.q_min),
+    reach,
+    shifts: even_steps(reach, narrowest else search.ring_width),
     coarse: [],
   }
 
-  // With four steps to a ring's width, none can step over the best shift unawares.
-  narrowest = patterns.flat_map(pattern => pattern.rings()).map(ring => ring.width).min()
-  steps = (4.0 * model.reach / (narrowest else search.ring_width)).ceil().to_int(1, 1 << 20)
-    else panic("a ring is wider than a bin")
-  model.prepare(2 * steps + 1)
+  model.prepare()
   model
 }
 
-fn Model.prepare(edit self, shifts: Size) {
+// The same image, with the rings in other places.
+pub fn Model.with_patterns(self, patterns: [Pattern]) -> Model {
+  var model = Model { ..self, patterns }
+  model.prepare()
+  model
+}
+
+// From -reach to reach. With four steps to a ring's width, none can step over the ring unawares.
+pub fn even_steps(reach: F64, width: F64) -> List<F64> {
+  steps = (4.0 * reach / width).ceil().to_int(1, 1 << 20) else panic("a ring is wider than a bin")
+  step = reach / F64(steps)
+  List.filled_by(2 * steps + 1, index => F64(index) * step - reach)
+}
+
+fn Model.prepare(edit self) {
   @sample = @melt.strip(@values)
   @holder = @melt.strip(@readings.map(reading => reading.background))
-  step = 2.0 * @reach / F64(shifts - 1)
-  @coarse = List.filled_by(shifts, index => @problem(F64(index) * step - @reach))
+  @coarse = @shifts.map(shift => @problem(shift))
 }
 
 const most_doubt = Doubt { size_error: 0.05, is_rounded: true }
@@ -81,12 +94,14 @@ const largest_error = 0.4
 
 // References are never exact, and other patterns would be brought in to make up the difference. So
 // they're doubted as much as makes the image likeliest, which for true ones is usually not at all.
-// The doubts are placed and sized by `start`.
-pub fn Model.with_fair_doubt(self, start: Solution) -> Model {
+// The doubts are placed and sized by `start`. `is_rounded` says that the spacings are known to be
+// off.
+pub fn Model.with_fair_doubt(self, start: Solution, is_rounded: Bool) -> Model {
   from self
 
-  var likeliest = self, lowest = @misfit(@best(Trial {}))
+  var likeliest = self, lowest = if is_rounded { F64.infinity() } else { @misfit(@best(Trial {})) }
   for (doubt, cost) in fair_doubts {
+    if is_rounded and not doubt.is_rounded { continue }
     model = @doubting(start, doubt)
     solution = model.best(Trial {})
     errors = model.melt.amounts_of_doubts(model.left_by(solution, []))
@@ -124,14 +139,14 @@ fn Model.doubting(self, solution: Solution, doubt: Doubt) -> Model {
     }
   }
 
-  model.prepare(@coarse.size)
+  model.prepare()
   model
 }
 
 // Lets the image have more or less of this ring, by up to about its area. It isn't shifted.
 pub fn Model.add_unlisted(edit self, ring: Ring) {
   @allow_for(Error { ring, is_unlisted: true, values: @drawn([ring], 0.0) })
-  @prepare(@coarse.size)
+  @prepare()
 }
 
 fn Model.allow_for(edit self, take error: Error) {
@@ -248,9 +263,7 @@ pub data Trial { without: List<Int> = [], lean: F64 = 0.0 }
 
 pub fn Model.best(self, trial: Trial) -> Solution {
   step = 2.0 * @reach / F64(@coarse.size - 1)
-  tried = List.filled_by(@coarse.size, index => {
-    trial.solve(@coarse[index], F64(index) * step - @reach)
-  })
+  tried = List.filled_by(@coarse.size, index => trial.solve(@coarse[index], @shifts[index]))
 
   // The doubts could make the rings by themselves, so in a long exposure the patterns only gain
   // anything very near their shift. The even steps would miss that.

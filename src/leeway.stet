@@ -26,7 +26,7 @@ data Guess { solution: Solution, rings: List<List<Ring>> }
 const settled_gain = 0.05
 
 // The lowest chi-square with no amount of the patterns that are listed in `without`.
-pub fn least_misfit(model: Model, without: [Int]) -> F64 {
+pub fn least_misfit(model: Model, references: [Pattern], without: [Int]) -> F64 {
   start = model.best(Trial { without })
   var guess = Guess { solution: start, rings: model.patterns.map(pattern => pattern.rings()) }
   var left = guess.left(model), damping = 1e-6
@@ -35,7 +35,8 @@ pub fn least_misfit(model: Model, without: [Int]) -> F64 {
   loop {
     unknowns = guess.unknowns(without)
     problem = Problem.of(unknowns.map(unknown => guess.slope(model, unknown)), left)
-    limits = unknowns.map(unknown => limits_of(model, unknown).less(guess.value(unknown)))
+    limits =
+      unknowns.map(unknown => limits_of(model, references, unknown).less(guess.value(unknown)))
     loop {
       step = problem.damped(damping).solve_within(limits)
       if not (step.gain > settled_gain) { return left.dot(left) }
@@ -67,22 +68,22 @@ fn Guess.unknowns(self, without: [Int]) -> List<Unknown> {
   unknowns
 }
 
-fn limits_of(model: Model, unknown: Unknown) -> Limits {
+fn limits_of(model: Model, references: [Pattern], unknown: Unknown) -> Limits {
   match unknown {
     :shift => Limits { low: -model.reach, high: model.reach }
     :holder => Limits { low: 0.0, high: fit.most_holder }
     :amount(_) => Limits { low: 0.0, high: F64.infinity() }
     :spacing(pattern, ring) => {
-      spacing = tau / model.patterns[pattern].rings()[ring].q
+      spacing = tau / references[pattern].rings()[ring].q
       Limits { low: spacing - doubts.rounding, high: spacing + doubts.rounding }
     }
     :area(pattern, ring) => {
-      area = model.patterns[pattern].rings()[ring].area
+      area = references[pattern].rings()[ring].area
       Limits { low: area * least_ratio, high: area / least_ratio }
     }
     :width(pattern, ring) => {
       // If a bin's pixels all have one q, its ring lacks the blur that the model adds.
-      width = model.patterns[pattern].rings()[ring].width
+      width = references[pattern].rings()[ring].width
       Limits {
         low: ((width * least_ratio).powi(2) - model.blur().powi(2)).sqrt(),
         high: width / least_ratio,

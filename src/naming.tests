@@ -271,7 +271,7 @@ test "a form that lacks an optional ring is still named" {
 // The pattern as it really is, if each spacing is off by this many ångströms.
 fn respaced(pattern: Pattern, errors: [F64]) -> Pattern {
   rings = pattern.rings()
-  cocoa.reshaped(pattern, ring => {
+  pattern.with_rings(ring => {
     place = rings.find(ring) else panic("it's one of the pattern's")
     Ring { ..ring, q: tau / (tau / ring.q + errors[place]) }
   })
@@ -428,7 +428,7 @@ test "the pure V that's most like some bloom shows none, with or without sugar" 
   var rng = random.new(seed)
   ring_width = [0.012, 0.02, 0.02, 0.035, 0.05, 0.06][rng.below(6)]
   var known = Widths.narrow.with_sugar().map(pattern => {
-    cocoa.reshaped(pattern, ring => Ring { ..ring, width: ring_width })
+    pattern.with_rings(ring => Ring { ..ring, width: ring_width })
   })
 
   known[6].is_ignored = true
@@ -500,7 +500,7 @@ fn any_sharp(edit rng: random.Rng) -> Sharp {
   bins = ((q_max - 1.1) / ring_width * (3.0 + rng.float())).ceil().to_int_clamped(1, 9999)
   Sharp {
     known: cocoa.parse("{cocoa.references}\n{sugar}").map(pattern => {
-      cocoa.reshaped(pattern, ring => Ring { ..ring, width: ring_width })
+      pattern.with_rings(ring => Ring { ..ring, width: ring_width })
     }),
     axis: Axis { q_min: 1.1, q_max, bins },
     search: Search { ..butter.search, ring_width },
@@ -548,4 +548,32 @@ test "sharp references that are rounded and a tenth off explain all but an unlis
   }
 
   expect sharp.findings(edit rng, rings).is_unexplained == has_unlisted
+}
+
+// A pure form with rings 0.003 wide and these errors in its spacings, and no pixels from `gap` on.
+fn sharp_summary(form: Size, errors: [F64], gap: F64, gap_width: F64) -> Text {
+  search = Search { ..butter.search, ring_width: 0.003 }
+  axis = Axis { q_min: 1.1, q_max: 1.8, bins: 1400 }
+  known = Widths.narrow.patterns()
+    .map(pattern => pattern.with_rings(ring => Ring { ..ring, width: 0.003 }))
+  var shot = Scene { sample: melt + crystals(respaced(known[form], errors), 400.0), axis }.shot()
+  shot.profile.bins[axis.bin_of(gap)..axis.bin_of(gap + gap_width)].fill(Bin {
+    pixels: 0,
+    intensity: none,
+  })
+
+  describe(findings_in(shot, known, search), known)
+}
+
+test "a sharp, rounded form with a masked ring is unmeasured, and isn't taken for another" {
+  expect sharp_summary(2, [-0.005, 0.0], 1.6, 0.1) == "II unmeasured, III unmeasured"
+  expect sharp_summary(0, [0.005, -0.005], 1.7, 0.004) == "I unmeasured"
+}
+
+test "the melt has no sharp form, though each ring may be looked for in several places" (
+  seed: u32,
+) {
+  var rng = random.new(seed)
+  sharp = any_sharp(edit rng)
+  expect describe(sharp.findings(edit rng, []), sharp.known) == ""
 }

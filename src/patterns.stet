@@ -24,6 +24,15 @@ pub fn Pattern.form(self) -> Form {
 // The main ring comes first, and then the other required ones.
 pub fn Pattern.rings(self) -> List<Ring> { [@main] + @required + @optional }
 
+pub fn Pattern.with_rings(self, change: fn(Ring) -> Ring) -> Pattern {
+  Pattern {
+    ..self,
+    main: change(@main),
+    required: @required.map(ring => change(ring)),
+    optional: @optional.map(ring => change(ring)),
+  }
+}
+
 // Whether any of its rings is within this many widths of that one, going by the wider of the two.
 pub fn Pattern.comes_within(self, widths: F64, ring: Ring) -> Bool {
   @rings().any(own => own.q.is_near(ring.q, widths * max(own.width, ring.width)))
