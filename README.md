@@ -219,12 +219,12 @@ over the limit. For the same reason, V can lose its name beside as much VI. Ther
 
 | The share of VI from which at least 97 in 100 images name it | Rings 0.02 wide | Rings 0.05 wide |
 |-|-|-|
-| With true references, in a good exposure | 10% | 45% |
+| With true references, in a good exposure | 10% | 50% |
 | The same, in a long one | 5% | 30% |
 | Beside sugar that's as strong as the butter, in a good exposure | 20% | 90% |
-| The same, in a long one | 10% | 70% |
+| The same, in a long one | 10% | 80% |
 | With spacings, areas and widths all off, in a good or long exposure | 30% | 60% |
-| The same, beside that sugar | 40% | 90% |
+| The same, beside that sugar | 50% | 90% |
 
 **A spacing that's further off** is at first absorbed too. At 0.0075 Å no false form was named, and at
 0.01 Å only up to 8% of V, beside wide VI. At 0.02 Å, up to one pure image in nine had a false form, which
@@ -350,7 +350,7 @@ can't succeed once reading an image's pixels into a profile has failed. No file 
   and widths a tenth off too, pure V shows no VI, and only an unlisted ring is unexplained. A pure form's name,
   and what's unexplained, are also tried with rings from 0.001 to 0.02 wide, and spacings down to 2.35 Å.
 - **False bloom (10).** A plain search finds the errors in V and sugar that are most like some share of VI, and
-  that image doesn't name VI.
+  that image doesn't name VI. Nor does one of V beside another form.
 - **Wide bloom.** Equal parts of V and VI, with rings 0.05 wide and areas and widths a tenth off, are both
   named in at least 97 of 100 long exposures.
 - Reading the tables and the setup, and the output's numbers and layout.

@@ -106,16 +106,15 @@ fn Image.could_be_false_bloom(self, index: Size, cluster: Cluster) -> Bool {
   if @exact.patterns[index].name != "VI" { return false }
   v = @exact.patterns.find_where(pattern => pattern.name == "V") else return false
 
-  // Neither fit brings in a form that the image doesn't need, and VI's twins go out with it.
-  known = List<Int>.filled_by(@exact.patterns.size, other => other).filter(other => other != v)
-  unneeded =
-    known.filter(other => @cluster_of(other) is none and not @exact.patterns[other].is_ignored)
-  with_bloom = leeway.least_misfit(@exact, @references, unneeded)
-  pure = leeway.least_misfit(
-    @exact,
-    @references,
-    unneeded + known.filter(other => cluster.patterns.has(other)),
-  )
+  // A twin of VI's would just take its place. Every other form stays, since one that's too faint to
+  // name could be what makes V look like bloom.
+  main = @exact.patterns[index].main
+  without = cluster.patterns.filter(other => {
+    other != v and @exact.patterns[other].main.q.is_near(main.q, main.width)
+  })
+
+  with_bloom = leeway.least_misfit(@exact, @references, [])
+  pure = leeway.least_misfit(@exact, @references, without)
   pure - with_bloom <= @search.signal_to_noise * @search.signal_to_noise
 }
 

@@ -464,7 +464,7 @@ test "bloom is named from the shares that README.md gives, and not where V could
     (Widths.narrow, 0.0, 1.0, 0.02, 0.1),
     (Widths.narrow, 400.0, 1.0, 0.05, 0.2),
     (Widths.narrow, 400.0, 100.0, 0.02, 0.1),
-    (Widths.wide, 0.0, 1.0, 0.25, 0.45),
+    (Widths.wide, 0.0, 1.0, 0.25, 0.5),
     (Widths.wide, 0.0, 100.0, 0.2, 0.3),
   )
 

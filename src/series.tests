@@ -5,6 +5,7 @@ import ./butter { Gaussian }
 import ./cocoa { Widths }
 import ./geometry { Axis, Geometry, Positive }
 import ./inputs { BadInput, Setup }
+import ./lookalikes
 import ./patterns { Ring }
 import ./peaks { Peak }
 import ./pixel_type { PixelType }
@@ -576,4 +577,32 @@ test "an image is as if all flagged just when it has under a quarter of the back
   for found in [identified(instrument, exposure, known), fitted(instrument, exposure, known)] {
     expect (found == Findings { verdicts: [:unmeasured], groups: [] }) == is_dark
   }
+}
+
+test "the V that's most like bloom shows none, wherever its pixels fall, even beside another form" (
+  seed: u32,
+) {
+  check_lookalike_of_bloom(seed)
+}
+
+test "a form that's too faint to name, or to tell from another, doesn't help V pass for bloom" {
+  check_lookalike_of_bloom(each(1236, 2221, 3825, 9224))
+}
+
+fn check_lookalike_of_bloom(seed: Int) {
+  var rng = random.new(seed)
+  known = [Widths.narrow, Widths.wide][rng.below(2)].patterns()
+  placement = any_placement(edit rng)
+  share = 10.0 * known[4].main.width * rng.float()
+  other = cocoa.crystals(
+    known[rng.below(4)],
+    if rng.chance(0.3) { 30.0 * rng.float().powi(3) } else { 0.0 },
+  )
+  bloom = cocoa.crystals(known[4], 30.0 * (1.0 - share)) + cocoa.crystals(known[5], 30.0 * share)
+  v = lookalikes.most_like(bloom, cocoa.crystals(known[4], 30.0 * (0.9 + 0.2 * rng.float())))
+  seconds = 10.0.powi(rng.between(1, 8))
+  means = mean_counts(v + [butter.halo] + other, placement, rng.between(2, 8), seconds)
+  counts = with_counting_noise(edit rng, means)
+  findings = fit_of(known, counts, placement, rng.between(125, 280), seconds)
+  expect findings.verdicts[5] is not :named(_)
 }
