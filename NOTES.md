@@ -40,8 +40,8 @@
 - A timeline leaves out the bins that can't affect it. `--fit` and the `profile` command work out every bin.
 - Darkness goes by the counts before they're corrected. Where the image flags part of a bin, the background gives
   that much less of the bin's counts. A bin whose counts add up to less than 0 adds nothing toward the quarter.
-- A bin is taken to have a hot pixel, and has no part in darkness, if the background counts 25 more there than
-  twice what three bins in a row all reach.
+- For darkness, a bin has a hot pixel if the background counts 25 more there than twice what three bins in a row
+  all reach. It's then taken to be at the level that those reach, in the background and in the image.
 - A pixel is flagged if it's negative in int32, the largest value in uint16 or uint32, or not finite in
   float32. It counts as masked. One that's flagged in the mask or the background is left out of every
   image.

@@ -336,7 +336,7 @@ can't succeed once reading an image's pixels into a profile has failed. No file 
   rings. That's tried on generated Gaussian melts and holders, on narrow detectors and with flagged
   pixels, with exposures of up to 10⁹ s, or 10⁷ s with a holder.
 - **Stray pixels (15).** One doesn't make a clear ring go missing, and an image without one has no ring
-  unmeasured. That's tried on generated images, from a few photons to exposures of 10⁹ s. One or two that
+  unmeasured, unless it's dark. That's tried on generated images, from a few photons to exposures of 10⁹ s. One or two that
   are far from every ring, in the image or the background, change no form and move no share by a point,
   with or without `--fit`.
 - **Dark images (16, and part of 7).** A generated image has its form unmeasured just when a plain sum of its

@@ -357,7 +357,9 @@ test "no one stray pixel makes a clear ring go missing, wherever it falls" (seed
   expect findings_in(counts, placement, bins, seconds, places: [ring.q]).verdicts[0] is not :absent
 }
 
-test "with no stray pixel, no exposure leaves a ring unmeasured, even beside another" (seed: u32) {
+test "with no stray pixel, only a dark image leaves a ring unmeasured, even beside another" (
+  seed: u32,
+) {
   var rng = random.new(seed)
   placement = Geometry { ..strip, beam_y_pixels: -100.0 * rng.float().powi(3) }
   var parts = List.filled_by(rng.below(4), _ => Gaussian {
@@ -375,7 +377,8 @@ test "with no stray pixel, no exposure leaves a ring unmeasured, even beside ano
   counts = with_counting_noise(edit rng, means)
   findings =
     findings_in(counts, placement, rng.between(125, 260), seconds, places: everywhere[4..34])
-  expect not findings.verdicts.has(:unmeasured)
+  is_dark = counts_in_range(counts, counts, placement) == 0.0
+  expect findings.verdicts.all(verdict => (verdict is :unmeasured) == is_dark)
 }
 
 test "a fit makes no ring of the melt in an image that flags all but a few rows" (seed: u32) {
@@ -529,10 +532,11 @@ fn fitted(instrument: Instrument, exposure: Exposure, known: [Pattern]) -> Findi
 }
 
 // The counts in range, of the pixels that the image doesn't flag.
-fn counts_in_range(counts: [F64], image: [F64]) -> F64 {
+fn counts_in_range(counts: [F64], image: [F64], placement: Geometry = strip) -> F64 {
   var total = 0.0
-  for pixel, q in pixel_qs {
-    if 1.1 <= q < 1.9 and not image[pixel].is_nan() { total += counts[pixel] }
+  for pixel, count in counts {
+    q = plain.q(placement, pixel % width, pixel / width)
+    if 1.1 <= q < 1.9 and not image[pixel].is_nan() { total += count }
   }
 
   total
@@ -552,6 +556,27 @@ fn any_scattering(edit rng: random.Rng) -> List<F64> {
 test "an image is as if all flagged just when it has under a quarter of the background" (
   seed: u32,
 ) {
+  check_darkness(seed)
+}
+
+test "a hot pixel in the background doesn't cost an image the counts in that bin" {
+  var empty = List.filled(pixel_qs.size, 1000.0)
+  counts =
+    mean_counts([Gaussian { q: plain.q(strip, 50, 0), area: 1.0, width: 0.05 }], strip, 4, 1.0)
+  scale = 0.26 * counts_in_range(empty, counts) / counts_in_range(counts, counts)
+  empty[50] = 1e9
+  found = findings_in(
+    counts.map(count => scale * count),
+    strip,
+    125,
+    1.0,
+    background_of(empty, 1.0),
+    [1.7],
+  )
+  expect found.verdicts == [:absent]
+}
+
+fn check_darkness(seed: Int) {
   var rng = random.new(seed)
   known = [Pattern { name: "", main: Ring { q: 1.6 + 0.2 * rng.float(), area: 1.0, width: 0.02 } }]
   (seconds, background_seconds) = (10.0.powi(rng.between(0, 4)), 10.0.powi(rng.between(1, 4)))
@@ -564,13 +589,18 @@ test "an image is as if all flagged just when it has under a quarter of the back
   scale = fraction * seconds * counts_in_range(rates, counts) / counts_in_range(counts, counts)
   for edit count in counts { count *= scale }
 
-  // Hot pixels are no part of what the background gives, however many there are.
+  // Hot pixels are no part of what the background gives, however many there are, and the image may
+  // have them too. These are far from the ring, which one could swamp.
+  has_background = rng.chance(0.8)
+  is_in_both = has_background and rng.chance(0.5)
   for place in 0..rng.below(4) {
-    first = rng.below(4) * width + 10 + 80 * place + rng.below(40)
-    empty[first..][..rng.between(1, 2)].fill(1e12)
+    first = (2 + rng.below(2)) * width + 15 + 45 * place + rng.below(30)
+    for pixel in first..first + rng.between(1, 2) {
+      empty[pixel] = 1e12
+      if is_in_both { counts[pixel] = 1e12 }
+    }
   }
 
-  has_background = rng.chance(0.8)
   background = if has_background { some(background_of(empty, background_seconds)) } else { none }
   (instrument, exposure) = set_up(counts, strip, rng.between(125, 260), seconds, background)
   is_dark = fraction == 0.0 or (has_background and fraction < 0.25)
