@@ -96,8 +96,8 @@ With `--fit`:
 - Rule 10 outranks naming bloom early. Noise can still break that rule in a rare weak image. The owner accepts
   that as it stands, which is up to about once in 12,000 images with rings 0.06 wide.
 - An image could be V without VI if that fits within `signal_to_noise` standard errors of the best fit with VI.
-  Both fits may have any of the other forms, with the same errors. A tenth may be of either the true
-  area or width, or the reference's.
+  Both fits may have any of the other forms, with the same errors. A tenth may be of either the true area or
+  width, or the reference's.
 - Where rule 10 keeps VI from being named, its main ring counts as missing, and a form that can't be told from
   it isn't named either. What it explains isn't added to V's strength.
 - Equal parts of V and VI, with rings 0.05 wide and areas and widths a tenth off, are both named in at least

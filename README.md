@@ -192,8 +192,8 @@ A ring is **sharp** if 0.005 Å is over a fifth of its width, as it is at 3.7 Å
 
 **Bloom.** VI isn't named if the image could be V without it, with each spacing up to **0.005 Å** off, and each
 area and width up to **a tenth** off, in an ignored pattern too. That goes by the names `V` and `VI`, so call them
-that in the references. Real bloom then reads as V alone until there's enough of it. The last table below has
-the shares.
+that in the references. Real bloom then reads as V alone until there's enough of it. The last table in this
+section has the shares.
 
 This is what simulated images gave, with every spacing up to 0.005 Å off, and most often the whole of that.
 In a good exposure here, a main ring of width 0.02 was at least 350 standard errors. The demo's are over
@@ -242,11 +242,12 @@ seconds and 18 MB on four cores with AVX-512, from the file cache. To time it:
 The pixels are sorted by bin once for a series (src/bands.stet), and each bin is added up 16 pixels
 at a time (src/tally.stet). A timeline works out only the bins that can affect it (src/scope.stet).
 Float images usually take about twice as long, because any of their pixels could be too bright to
-correct, and so all have to be read. So does an image that could be dark, going by the bins near its rings.
+correct, and so all have to be read. An image is also read whole if the bins near its rings have too few counts
+to show that it isn't dark.
 
 With `--fit`, every bin is worked out, and that run takes about 33 seconds and 45 MB. With rounded spacings
 and sugar ignored, it's 43 seconds. Unexplained rings take longer: with V left out of the references, it's
-75 seconds.
+75 seconds. An image that shows VI, or whose rings are sharp, can take half as long again.
 
 ## What's proved
 The numbers are those of the rules in NOTES.md. The claims are beside the code, with most of their
@@ -304,9 +305,9 @@ main rings and no others, and no two rings that are counted have a bin in common
 - No fitted amount is negative.
 
 All that the fit measures is only tested: each ring's area, what it has to clear, which patterns can't be
-told apart, and that the fit is the best one. So rules 9, 10 and 12 are only tested, as is that no ring's
-strength is counted twice. So is whether a form is unmeasured or absent, when it goes unnamed only because
-one that it can't be told from does.
+told apart, where a sharp ring is, whether VI could be V, and that the fit is the best one. So rules 9, 10
+and 12 are only tested, as is that no ring's strength is counted twice. So is whether a form is unmeasured or
+absent, when it goes unnamed only because one that it can't be told from does.
 
 **Appearing and disappearing (8, 13, 14).** These start from each image's verdicts, with or without `--fit`.
 - A form appears where it's named and wasn't present. It disappears where it's absent and was present, unless
@@ -322,6 +323,7 @@ others only finds how low they could be. Each form's verdict and main ring are s
 profile would give. No pixel that it leaves unchecked could be too bright to correct.
 - That rests on three things that are only tested: the bins that are worked out match the whole profile's,
   no bin is lower than it was taken to be, and no pixel's weight is negative.
+- That the bins which are read never pass a dark image for a lit one is only tested.
 
 **Refusals (part of 6).** The output is printed in one piece, and only if the whole run has succeeded. A run
 can't succeed once reading an image's pixels into a profile has failed. No file can make the TIFF reader panic.
@@ -336,15 +338,16 @@ can't succeed once reading an image's pixels into a profile has failed. No file 
   rings. That's tried on generated Gaussian melts and holders, on narrow detectors and with flagged
   pixels, with exposures of up to 10⁹ s, or 10⁷ s with a holder.
 - **Stray pixels (15).** One doesn't make a clear ring go missing, and an image without one has no ring
-  unmeasured, unless it's dark. That's tried on generated images, from a few photons to exposures of 10⁹ s. One or two that
-  are far from every ring, in the image or the background, change no form and move no share by a point,
-  with or without `--fit`.
+  unmeasured, unless it's dark. That's tried on generated images, from a few photons to exposures of 10⁹ s.
+  One or two that are far from every ring, in the image or the background, change no form and move no share
+  by a point, with or without `--fit`.
 - **Dark images (16, and part of 7).** A generated image has its form unmeasured just when a plain sum of its
   pixels says that it's dark, with or without `--fit`. That it then neither appears nor disappears is proved.
 - **The fit (5, 9, 10).** Generated mixtures of any two forms get their shares within 2 points, with rings
-  0.02 wide, 0.05 wide or unequal, unless wide V has under 35% of VI. Pure V a tenth off shows no VI, and no mixture a tenth off is
-  unexplained. The melts above, and Lorentzian ones, have no form and nothing unexplained. A stray pixel or
-  a masked ring doesn't hand a form to another, and a strong unlisted ring in the clear changes no form.
+  0.02 wide, 0.05 wide or unequal, unless wide V has under 35% of VI. Pure V a tenth off shows no VI, and no
+  mixture a tenth off is unexplained. The melts above, and Lorentzian ones, have no form and nothing
+  unexplained. A stray pixel or a masked ring doesn't hand a form to another, and a strong unlisted ring in
+  the clear changes no form.
 - **Rounded spacings (10, 12).** With each up to 0.005 Å off, a generated pure form is named alone, an
   ignored one shows no form, and two forms with rings 0.02 wide get their shares within 3 points. With areas
   and widths a tenth off too, pure V shows no VI, and only an unlisted ring is unexplained. A pure form's name,

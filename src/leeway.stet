@@ -25,7 +25,8 @@ data Guess { solution: Solution, rings: List<List<Ring>> }
 // A step that gains less chi-square than this ends the search.
 const settled_gain = 0.05
 
-// The lowest chi-square with no amount of the patterns that are listed in `without`.
+// The lowest chi-square with no amount of the patterns that are listed in `without`. The limits go
+// by the references, since the model's sharp rings may have been moved already.
 pub fn least_misfit(model: Model, references: [Pattern], without: [Int]) -> F64 {
   start = model.best(Trial { without })
   var guess = Guess { solution: start, rings: model.patterns.map(pattern => pattern.rings()) }
