@@ -231,6 +231,18 @@ over the limit. For the same reason, V can lose its name beside as much VI. Ther
 could be false bloom or take the whole share. Only a third of all the images had "unexplained rings" if the
 rings were 0.02 wide, and one in 25 if they were 0.05 wide. So don't rely on that to find a wrong spacing.
 
+## Known limits
+- A stray count can keep an image with no beam from being dark, as when there's no background.
+- With `--fit` and a wide tolerance, a form whose second ring is flagged or out of range is often absent, and
+  not unmeasured.
+- With `--fit`, wide V beside sugar can be lost with no warning, if the references are a little off.
+- With `--fit`, rings with Lorentzian tails can give 2% of a false form. A long list of references is slow on
+  unlisted rings.
+- Without `--fit`, V can be lost with no warning if its rings are arcs, 0.05 wide, under a spot, or near the edge
+  of the tolerance.
+- A `ring_width` of exactly 3 bins can be refused.
+- The top of a Lorentzian halo that's under 1.2 times `halo_width` passes for a ring in a long exposure.
+
 ## Speed
 The timeline of an hour's run, which is 3,600 int32 images of 1475 by 1679 pixels, takes about 1.8
 seconds and 18 MB on four cores with AVX-512, from the file cache. To time it:
@@ -245,7 +257,7 @@ Float images usually take about twice as long, because any of their pixels could
 correct, and so all have to be read. An image is also read whole if the bins near its rings have too few counts
 to show that it isn't dark.
 
-With `--fit`, every bin is worked out, and that run takes about 33 seconds and 45 MB. With rounded spacings
+The `profile` command works out every bin. So does `--fit`, with which that run takes about 33 seconds and 45 MB. With rounded spacings
 and sugar ignored, it's 43 seconds. Unexplained rings take longer: with V left out of the references, it's
 75 seconds. An image that shows VI, or whose rings are sharp, can take half as long again.
 
@@ -341,7 +353,7 @@ can't succeed once reading an image's pixels into a profile has failed. No file 
   unmeasured, unless it's dark. That's tried on generated images, from a few photons to exposures of 10⁹ s.
   One or two that are far from every ring, in the image or the background, change no form and move no share
   by a point, with or without `--fit`.
-- **Dark images (16, and part of 7).** A generated image has its form unmeasured just when a plain sum of its
+- **Dark images (parts of 7 and 8).** A generated image has its form unmeasured just when a plain sum of its
   pixels says that it's dark, with or without `--fit`. That it then neither appears nor disappears is proved.
 - **The fit (5, 9, 10).** Generated mixtures of any two forms get their shares within 2 points, with rings
   0.02 wide, 0.05 wide or unequal, unless wide V has under 35% of VI. Pure V a tenth off shows no VI, and no
