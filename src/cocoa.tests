@@ -1,4 +1,4 @@
-// The ticket's references, and made-up profiles to fit them to.
+// Reference rings for forms I to VI and for sugar, and made-up profiles to fit them to.
 import random
 import ./butter { Gaussian }
 import ./correction { Scales }
@@ -11,7 +11,8 @@ import ./tables
 
 pub const axis = Axis { q_min: 1.0, q_max: 2.024, bins: 256 }
 
-// With the first case's unequal widths.
+// The forms' rings are those of demo/rings.csv. Forms I to IV are less ordered, and so have wider
+// ones.
 pub const references = """
   form,d_angstrom,role,area,width
   I,4.19,main,30,0.06
@@ -62,6 +63,48 @@ pub fn parse(text: Str) -> List<Pattern> {
 
 pub type Widths = narrow | wide | unequal
 
+pub const forms: List<Text> = ["I", "II", "III", "IV", "V", "VI"]
+pub const forms_and_sugar: List<Text> = forms + ["sugar"]
+
+// The references of just these patterns, as a file. Narrow rings, and sugar's, have a blank width.
+pub fn Widths.csv(self, names: [Text] = forms) -> Text {
+  var text = "form,d_angstrom,role,area,width\n"
+  for row in "{references}\n{sugar}".lines() {
+    name = row.cut(',').0
+    if not names.has(name) { continue }
+    (start, some(own_width)) = row.cut_last(',') else panic("a row has a width")
+    width = if self is :unequal or name == "sugar" {
+      own_width
+    } else if self is :wide {
+      "0.05"
+    } else {
+      ""
+    }
+
+    text.add("{start},{width}\n")
+  }
+
+  text
+}
+
+// Patterns that a test can look up by name.
+pub data References { patterns: List<Pattern> }
+
+pub fn References.of(csv: Str) -> References { References { patterns: parse(csv) } }
+
+pub fn Widths.references(self, names: [Text] = forms) -> References { References.of(@csv(names)) }
+
+pub fn References.position(self, name: Str) -> Size {
+  @patterns.find_where(pattern => pattern.name == name) else panic("{name} isn't in the references")
+}
+
+pub fn References.named(self, name: Str) -> Pattern { @patterns[@position(name)] }
+
+// `strength` is the main ring's area.
+pub fn References.crystals(self, name: Str, strength: F64, shift: F64 = 0.0) -> List<Gaussian> {
+  crystals(@named(name), strength, shift)
+}
+
 // Forms I to VI.
 pub fn Widths.patterns(self) -> List<Pattern> {
   parse(references).map(pattern => pattern.with_rings(ring => match self {
@@ -85,8 +128,7 @@ pub fn crystals(pattern: Pattern, strength: F64, shift: F64 = 0.0) -> List<Gauss
   })
 }
 
-// In a second, this and a form of strength 400 give about the counts that the ticket's images have.
-
+// With this and a form of strength 400, a second is what README.md calls a good exposure.
 pub const melt: List<Gaussian> = [
   Gaussian { ..butter.halo, area: 600.0 },
   Gaussian { q: 1.5, area: 1e6, width: 100.0 },

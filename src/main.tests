@@ -3,7 +3,7 @@ import csv
 import math { tau }
 import server/scenarios { CommandResult, run_command, write_file }
 import ./butter { Gaussian, halo }
-import ./cocoa { Widths }
+import ./cocoa { References, Widths }
 import ./commands/rigs {
   Rig, long_rig, refusal, short_rig, timeline_rows, with_background, write_series,
 }
@@ -295,7 +295,6 @@ test "too much background hides a required ring, even far from any main one" wit
   })
 }
 
-const rings_ii = "II,4.24,main\n"
 const bright_halo = Gaussian { ..halo, area: 1000.0 }
 
 // What a sample adds to the part of the holder's scattering that it lets through.
@@ -315,7 +314,7 @@ test "the rim of the dip that the holder's ring leaves isn't form II" with scena
       in_holder(ring, 0.6, []),
     ]
 
-    short_rig.write_run("form,d_angstrom,role\n{rings_ii}", images)
+    short_rig.write_run(Widths.narrow.csv(["II"]), images)
     short_rig.write_image("empty.tif", in_holder(ring, 1.0, []))
     expect timeline_rows("--csv {with_background}")
       == ["0,,0.tif,none,,,,", "10,,1.tif,none,,,,", "20,,2.tif,none,,,,"]
@@ -326,7 +325,7 @@ test "what's left of the holder's ring isn't form II" with scenarios {
   with_program(() => {
     ring = Gaussian { q: 1.482, area: 400.0 }
     images = [in_holder(ring, 1.09, [bright_halo])]
-    short_rig.write_run("form,d_angstrom,role\n{rings_ii}", images)
+    short_rig.write_run(Widths.narrow.csv(["II"]), images)
     short_rig.write_image("empty.tif", in_holder(ring, 1.0, []))
     expect timeline_rows("--csv {with_background}") == ["0,,0.tif,none,,,,"]
   })
@@ -340,7 +339,7 @@ test "form II is still named beside the holder's ring" with scenarios {
       in_holder(ring, 0.7, [halo, Gaussian { q: 1.482, area: 250.0 }]),
     ]
 
-    short_rig.write_run("form,d_angstrom,role\n{rings_ii}", images)
+    short_rig.write_run(Widths.narrow.csv(["II"]), images)
     short_rig.write_image("empty.tif", in_holder(ring, 1.0, []))
     expect rigs.run_timeline(with_background).stdout.lines() == [
       "time (s)  °C  forms   share                        changes",
@@ -350,21 +349,9 @@ test "form II is still named beside the holder's ring" with scenarios {
   })
 }
 
-const rings_i = "I,4.19,main\nI,3.70,required\n"
-const rings_iv = "IV,4.35,main\nIV,4.15,required\nIV,3.97,optional\nIV,3.81,optional\n"
-const rings_v = "V,4.58,main\nV,3.98,required\nV,3.87,required\nV,3.75,required\nV,3.67,optional\n"
-
-// Each ring is given as its spacing, and its area beside that of a main ring.
-fn crystals(share: F64, rings: [(F64, F64)]) -> List<Gaussian> {
-  rings.map(((spacing, area)) => Gaussian { q: tau / spacing, area: 250.0 * share * area })
-}
-
-fn some_i(share: F64) -> List<Gaussian> { crystals(share, [(4.19, 1.0), (3.70, 0.5)]) }
-
-fn some_ii(share: F64) -> List<Gaussian> { crystals(share, [(4.24, 1.0)]) }
-
-fn some_iv(share: F64) -> List<Gaussian> {
-  crystals(share, [(4.35, 1.0), (4.15, 0.9), (3.97, 0.17), (3.81, 0.17)])
+// The narrow rings of a sample that has this share of the form.
+fn rings_of(name: Str, share: F64 = 1.0) -> List<Gaussian> {
+  Widths.narrow.references().crystals(name, 250.0 * share)
 }
 
 fn partly_set(rings: List<Gaussian>) -> List<Int> {
@@ -373,9 +360,10 @@ fn partly_set(rings: List<Gaussian>) -> List<Int> {
 
 test "form I is hidden while form II covers its main ring, and disappears later" with scenarios {
   with_program(() => {
-    images = [some_i(1.0), some_i(0.4) + some_ii(0.6), some_ii(1.0)].map(rings => partly_set(rings))
-    references = "{rings_i}{rings_ii}{rings_iv}"
-    short_rig.write_run("form,d_angstrom,role\n{references}", images)
+    images = [rings_of("I"), rings_of("I", 0.4) + rings_of("II", 0.6), rings_of("II")].map(
+      rings => partly_set(rings)
+    )
+    short_rig.write_run(Widths.narrow.csv(["I", "II", "IV"]), images)
     expect rigs.run_timeline().stdout.lines() == [
       "time (s)  °C  forms   share                        changes",
       "       0      I      100.0%  ####################  I appeared",
@@ -389,8 +377,8 @@ test "form I is hidden while form II covers its main ring, and disappears later"
 
 test "form IV is hidden while form I covers its second ring" with scenarios {
   with_program(() => {
-    images = [partly_set(some_i(0.55) + some_iv(0.45)), partly_set(some_iv(1.0))]
-    short_rig.write_run("form,d_angstrom,role\n{rings_i}{rings_ii}{rings_iv}", images)
+    images = [partly_set(rings_of("I", 0.55) + rings_of("IV", 0.45)), partly_set(rings_of("IV"))]
+    short_rig.write_run(Widths.narrow.csv(["I", "II", "IV"]), images)
     expect rigs.run_timeline().stdout.lines() == [
       "time (s)  °C  forms   share                        changes",
       "       0      I      100.0%  ####################  I appeared, IV hidden",
@@ -401,20 +389,19 @@ test "form IV is hidden while form I covers its second ring" with scenarios {
 
 test "a form isn't hidden if nothing covers its missing rings" with scenarios {
   with_program(() => {
-    image = partly_set(some_ii(1.0) + crystals(0.5, [(4.58, 1.0)]))
-    short_rig.write_run("form,d_angstrom,role\n{rings_i}{rings_ii}{rings_v}", [image])
+    image = partly_set(rings_of("II") + rings_of("V", 0.5)[..1])
+    short_rig.write_run(Widths.narrow.csv(["I", "II", "V"]), [image])
     expect timeline_rows() == ["       0      II     100.0%  ####################  II appeared"]
   })
 }
 
 test "a cosmic ray on one of form V's rings leaves it unmeasured" with scenarios {
   with_program(() => {
-    rings = [(4.58, 1.0), (3.98, 0.33), (3.87, 0.23), (3.75, 0.23), (3.67, 0.17)]
-    clean = partly_set(crystals(0.8, rings))
+    clean = partly_set(rings_of("V", 0.8))
     var struck = clean
     expect short_rig.q(short_rig.width + 59).is_near(tau / 3.98, 0.002)
     struck[short_rig.width + 59] += each(20_000, 100_000)
-    short_rig.write_run("form,d_angstrom,role\n{rings_v}", [clean, struck, clean, partly_set([])])
+    short_rig.write_run(Widths.narrow.csv(["V"]), [clean, struck, clean, partly_set([])])
     expect rigs.run_timeline().stdout.lines() == [
       "time (s)  °C  forms   share                        changes",
       "       0      V      100.0%  ####################  V appeared",
@@ -425,24 +412,23 @@ test "a cosmic ray on one of form V's rings leaves it unmeasured" with scenarios
   })
 }
 
+const narrow = Widths.narrow.csv()
+const unequal = Widths.unequal.csv()
+
 // An image of the melt, with each of these patterns at its strength.
 fn image_of(references: Str, strengths: [(Str, F64)]) -> List<Int> {
-  known = cocoa.parse(references)
-  long_rig.photograph(
-    cocoa.melt + strengths.flat_map(((name, strength)) => {
-      pattern = known.first_where(other => other.name == name) else panic("it's in the references")
-      cocoa.crystals(pattern, strength)
-    })
-  )
+  known = References.of(references)
+  crystals = strengths.flat_map(((name, strength)) => known.crystals(name, strength))
+  long_rig.photograph(cocoa.melt + crystals)
 }
 
-fn pure(name: Str) -> List<Int> { image_of(cocoa.references, [(name, 300.0)]) }
+fn pure(name: Str) -> List<Int> { image_of(unequal, [(name, 300.0)]) }
 
 test "a fit follows each form in turn, and pure III isn't II" with scenarios {
   with_program(() => {
     melted = long_rig.photograph(cocoa.melt)
     images = [melted, pure("II"), pure("III"), pure("IV"), pure("V"), melted]
-    long_rig.write_run(cocoa.references, images)
+    long_rig.write_run(unequal, images)
     expect rigs.run_timeline("--fit").stdout.lines() == [
       "time (s)  °C  forms   share                        changes",
       "       0      -",
@@ -457,8 +443,7 @@ test "a fit follows each form in turn, and pure III isn't II" with scenarios {
 
 test "a fit tells V from VI when their rings are wide" with scenarios {
   with_program(() => {
-    wide = "{cocoa.references}\n".replace("0.06", "").replace("0.04", "").replace(",\n", ",0.05\n")
-    expect cocoa.parse(wide) == Widths.wide.patterns()
+    wide = Widths.wide.csv()
     images = [image_of(wide, [("V", 800.0)]), image_of(wide, [("VI", 800.0)])]
     long_rig.write_run(wide, images)
     expect timeline_rows("--fit") == [
@@ -468,18 +453,20 @@ test "a fit tells V from VI when their rings are wide" with scenarios {
   })
 }
 
-const twin = """
-  twin,4.58,main,60,
-  twin,3.98,required,20,
-  twin,3.87,required,14,
-  twin,3.75,required,14,
-  twin,3.67,optional,10,
-  twin,5.4,optional,8,
-  """
+// The references with a twin of form V, whose areas are on another scale.
+fn with_twin() -> Text {
+  var references = unequal
+  for row in Widths.unequal.csv(["V"]).lines()[1..] {
+    [_, spacing, role, area, width] = row.split(',').list() else panic("a row has five cells")
+    references.add("twin,{spacing},{role},{area}0,{width}\n")
+  }
+
+  references
+}
 
 test "a fit reports two forms with the same pattern together" with scenarios {
   with_program(() => {
-    long_rig.write_run("{cocoa.references}\n{twin}", [pure("V"), pure("IV")])
+    long_rig.write_run(with_twin(), [pure("V"), pure("IV")])
     expect rigs.run_timeline("--fit").stdout.lines() == [
       "time (s)  °C  forms    share                        changes",
       "       0      V/twin  100.0%  ####################  V appeared, twin appeared",
@@ -490,7 +477,7 @@ test "a fit reports two forms with the same pattern together" with scenarios {
 
 test "only a fit refuses a ring with no area" with scenarios {
   with_program(() => {
-    references = cocoa.references.replace("V,3.67,optional,5,", "V,3.67,optional,,")
+    references = unequal.replace("V,3.67,optional,5,", "V,3.67,optional,,")
     long_rig.write_run(references, [pure("V")])
     expect rigs.run_timeline("--fit")
       == refusal("rings.csv: area: is empty, but must be a number, on line 15")
@@ -500,18 +487,18 @@ test "only a fit refuses a ring with no area" with scenarios {
 
 test "with V ignored, bloom shows once there's some VI" with scenarios {
   with_program(() => {
-    a_tenth_off = cocoa.references
+    a_tenth_off = unequal
       .replace("V,3.98,required,10,", "V,3.98,required,9,0.022")
       .replace("V,3.75,required,7,", "V,3.75,required,6.3,")
       .replace("V,3.67,optional,5,", "V,3.67,optional,5.5,0.022")
     images = [
       pure("V"),
       image_of(a_tenth_off, [("V", 350.0)]),
-      image_of(cocoa.references, [("V", 280.0), ("VI", 120.0)]),
-      image_of(cocoa.references, [("V", 120.0), ("VI", 280.0)]),
+      image_of(unequal, [("V", 280.0), ("VI", 120.0)]),
+      image_of(unequal, [("V", 120.0), ("VI", 280.0)]),
     ]
 
-    long_rig.write_run(cocoa.references, images)
+    long_rig.write_run(unequal, images)
     expect timeline_rows("--fit --ignore V") == [
       "       0      -",
       "      10      -",
@@ -521,7 +508,7 @@ test "with V ignored, bloom shows once there's some VI" with scenarios {
   })
 }
 
-const with_sugar = "{cocoa.references}\n{cocoa.sugar}"
+const with_sugar = Widths.unequal.csv(cocoa.forms_and_sugar)
 
 test "sugar that's ignored isn't form II, and doesn't hide it" with scenarios {
   with_program(() => {
@@ -546,7 +533,7 @@ test "sugar that's ignored isn't form II, and doesn't hide it" with scenarios {
 
 test "a form that can't be told from an ignored pattern is hidden" with scenarios {
   with_program(() => {
-    long_rig.write_run("{cocoa.references}\n{twin}", [pure("V")])
+    long_rig.write_run(with_twin(), [pure("V")])
     result = rigs.run_timeline("--fit --ignore twin --csv")
     expect result.stdout.lines()[1..] == ["0,,0.tif,hidden,V,,,", "0,,0.tif,none,,,,"]
   })
@@ -571,7 +558,7 @@ test "a fit explains the holder's ring, but not an unlisted one" with scenarios 
     })
 
     long_rig.write_image("empty.tif", long_rig.photograph(empty))
-    long_rig.write_run(cocoa.references, images)
+    long_rig.write_run(unequal, images)
     expect timeline_rows("--fit --csv {with_background}") == [
       "0,,0.tif,none,,,,",
       "10,,1.tif,none,,,,",
@@ -593,7 +580,7 @@ table true_spacings(name: Str) -> List<F64> {
 }
 
 // The melt and these patterns, whose references only have their spacings to two decimals.
-fn unrounded(references: Str, names: [Str], shift: F64 = 0.0) -> List<Gaussian> {
+fn with_true_spacings(references: Str, names: [Str], shift: F64 = 0.0) -> List<Gaussian> {
   var parts = cocoa.melt
   for pattern in cocoa.parse(references).filter(known => names.has(known.name)) {
     for index, ring in cocoa.crystals(pattern, 340.0) {
@@ -604,8 +591,6 @@ fn unrounded(references: Str, names: [Str], shift: F64 = 0.0) -> List<Gaussian> 
   parts
 }
 
-const narrow = cocoa.references.replace("0.06", "").replace("0.04", "")
-
 // The timeline's rows, for an image of each list of patterns.
 fn rounded_rows(
   references: Str,
@@ -613,7 +598,7 @@ fn rounded_rows(
   options: Str = "--fit",
   shift: F64 = 0.0,
 ) -> List<Text> {
-  images = samples.map(names => long_rig.photograph(unrounded(references, names, shift)))
+  images = samples.map(names => long_rig.photograph(with_true_spacings(references, names, shift)))
   long_rig.write_run(references, images)
   timeline_rows(options)
 }
@@ -634,7 +619,7 @@ test "rounded spacings don't show bloom in pure V, or make III into II" with sce
 
 test "with rounded spacings and unequal widths, a fit follows each form in turn" with scenarios {
   with_program(() => {
-    expect rounded_rows(cocoa.references, [[], ["I"], ["II"], ["III"], ["IV"], ["V"], []]) == [
+    expect rounded_rows(unequal, [[], ["I"], ["II"], ["III"], ["IV"], ["V"], []]) == [
       "       0      -",
       "      10      I      100.0%  ####################  I appeared",
       "      20      II     100.0%  ####################  I disappeared, II appeared",
@@ -658,7 +643,7 @@ test "spacings may be rounded on top of a common shift" with scenarios {
 test "an ignored pattern with rounded spacings shows no form" with scenarios {
   with_program(() => {
     expect rounded_rows(
-      "{narrow}\n{cocoa.sugar}",
+      Widths.narrow.csv(cocoa.forms_and_sugar),
       [["sugar"], ["sugar", "V"]],
       "--fit --ignore sugar",
     ) == ["       0      -", "      10      V      100.0%  ####################  V appeared"]
@@ -670,7 +655,7 @@ test "an ignored pattern with rounded spacings shows no form" with scenarios {
 
 test "rounded spacings aren't unexplained, but an unlisted ring beside them is" with scenarios {
   with_program(() => {
-    v = unrounded(narrow, ["V"])
+    v = with_true_spacings(narrow, ["V"])
     images = [long_rig.photograph(v), long_rig.photograph(v + [Gaussian { q: 1.85, area: 300.0 }])]
     long_rig.write_run(narrow, images)
     expect timeline_rows("--fit") == [
@@ -680,21 +665,10 @@ test "rounded spacings aren't unexplained, but an unlisted ring beside them is" 
   })
 }
 
-// Spacings and areas, as `crystals` takes them.
-table rings_of(name: Str) -> List<(F64, F64)> {
-  "II"  => [(4.24, 1.0)]
-  "III" => [(4.25, 1.0), (3.86, 0.47)]
-  "V"   => [(4.58, 1.0), (3.98, 0.33), (3.87, 0.23), (3.75, 0.23), (3.67, 0.17)]
-  else  => []  // The melt.
-}
-
 // Writes a run with an image of each form that's listed.
 fn write_forms(samples: Str) {
-  images = samples.words().map(name => partly_set(crystals(1.0, rings_of(name))))
-  short_rig.write_run(
-    "form,d_angstrom,role\n{rings_ii}III,4.25,main\nIII,3.86,required\n{rings_v}",
-    images,
-  )
+  images = samples.words().map(name => partly_set(if name == "melt" { [] } else { rings_of(name) }))
+  short_rig.write_run(Widths.narrow.csv(["II", "III", "V"]), images)
 }
 
 test "a gap is bridged if it's no longer than --bridge" with scenarios {
@@ -807,10 +781,9 @@ test "a hot pixel in the background, far from any ring, removes no form" with sc
   with_program(() => {
     empty = struck(long_rig.photograph([cocoa.melt[1]]), [63], 1_000_000_000)
     long_rig.write_image("empty.tif", empty)
-    images = ["melt", "II", "V"].map(
-      name => long_rig.photograph(cocoa.melt + crystals(1.0, rings_of(name)))
-    )
-    references = "form,d_angstrom,role\n{rings_ii}{rings_v}"
+    images =
+      [[], rings_of("II"), rings_of("V")].map(rings => long_rig.photograph(cocoa.melt + rings))
+    references = Widths.narrow.csv(["II", "V"])
     long_rig.write_run(references, images)
     expect timeline_rows(with_background) == [
       "       0      -",
@@ -835,9 +808,9 @@ test "two hot pixels in neighboring bins, far from any ring, remove no fitted fo
 test "an image with no beam, or a tenth of it, changes no form, but a blank does" with scenarios {
   with_program(() => {
     ring = Gaussian { q: 1.5, area: 160.0 }
-    v = in_holder(ring, 1.0, crystals(1.0, rings_of("V")))
+    v = in_holder(ring, 1.0, rings_of("V"))
     images = [v, in_holder(ring, 0.0, []), in_holder(ring, 0.1, []), v, in_holder(ring, 0.5, [])]
-    short_rig.write_run("form,d_angstrom,role\n{rings_ii}{rings_v}", images)
+    short_rig.write_run(Widths.narrow.csv(["II", "V"]), images)
     short_rig.write_image("empty.tif", in_holder(ring, 1.0, []))
     expect timeline_rows(with_background) == [
       "       0      V      100.0%  ####################  V appeared",
@@ -852,7 +825,7 @@ test "an image with no beam, or a tenth of it, changes no form, but a blank does
 test "a fitted form doesn't disappear in an image with no counts, but in the melt after it"
     with scenarios {
   with_program(() => {
-    references = narrow.lines().filter(line => line.cut(',').0 is "form" | "II" | "V").join("\n")
+    references = Widths.narrow.csv(["II", "V"])
     (v, dark) = (pure("V"), long_rig.photograph([]))
     images = [v, dark, dark, v, dark, long_rig.photograph(cocoa.melt), v]
     long_rig.write_run(references, images)
@@ -883,11 +856,14 @@ test "a negative pixel doesn't make an image dark, and the profile of a dark one
   })
 }
 
-// Each ring is its spacing, area and width. The image has about the counts of the ticket's cases.
-fn bright_image(rings: [(F64, F64, F64)]) -> List<Int> {
-  parts =
-    rings.map(((spacing, area, width)) => Gaussian { q: tau / spacing, area: 500.0 * area, width })
-  long_rig.photograph(parts + cocoa.melt + [Gaussian { ..halo, area: 1e4 }])
+// Each ring is given as its spacing, its area on the references' scale, and its width.
+fn bright_rings(rings: [(F64, F64, F64)]) -> List<Gaussian> {
+  rings.map(((spacing, area, width)) => Gaussian { q: tau / spacing, area: 500.0 * area, width })
+}
+
+// It has enough counts to show errors of a few percent in the references.
+fn bright_image(rings: List<Gaussian>) -> List<Int> {
+  long_rig.photograph(rings + cocoa.melt + [Gaussian { ..halo, area: 1e4 }])
 }
 
 test "pure V in chocolate shows no bloom, though its errors and sugar's add up to some"
@@ -913,15 +889,9 @@ test "pure V in chocolate shows no bloom, though its errors and sugar's add up t
       (5.4, 3.64, 0.02),
     ]
 
-    vi = [
-      (4.59, 30.0, 0.02),
-      (3.86, 8.0, 0.02),
-      (3.7, 12.0, 0.02),
-      (4.04, 3.0, 0.02),
-      (5.43, 4.0, 0.02),
-    ]
-    images = [bright_image(sugar + v), bright_image(sugar + vi)]
-    long_rig.write_run("{narrow}\n{cocoa.sugar}", images)
+    vi = Widths.narrow.references().crystals("VI", 15_000.0)
+    images = [bright_rings(v), vi].map(rings => bright_image(bright_rings(sugar) + rings))
+    long_rig.write_run(Widths.narrow.csv(cocoa.forms_and_sugar), images)
     expect timeline_rows("--fit --ignore sugar") == [
       "       0      V      100.0%  ####################  V appeared",
       "      10      VI     100.0%  ####################  V disappeared, VI appeared",
@@ -931,7 +901,7 @@ test "pure V in chocolate shows no bloom, though its errors and sugar's add up t
 
 test "pure V with wide rings shows no bloom, though its errors add up to some" with scenarios {
   with_program(() => {
-    v = bright_image([
+    v = bright_rings([
       (4.58, 27.3, 0.05),
       (3.98, 9.1, 0.05),
       (3.866, 7.0, 0.0455),
@@ -940,18 +910,18 @@ test "pure V with wide rings shows no bloom, though its errors add up to some" w
       (5.404, 4.0, 0.0545),
     ])
 
-    long_rig.write_run("{narrow}\n".replace(",\n", ",0.05\n"), [v])
+    long_rig.write_run(Widths.wide.csv(), [bright_image(v)])
     expect timeline_rows("--fit")
       == ["       0      V      100.0%  ####################  V appeared"]
   })
 }
 
 // The timeline's rows, for an image of each form with these spacings. A bin is 0.001 wide.
-fn sharp_rows(ring_width: Positive, samples: [(Size, List<F64>)]) -> List<Text> {
+fn sharp_rows(ring_width: Positive, samples: [(Str, List<F64>)]) -> List<Text> {
   axis = Axis { q_min: 1.13, q_max: 1.75, bins: 620 }
   rig = rigs.one_bin_per_column(axis, 6283.0, -1130.0, ring_width)
   images = samples.map(((form, spacings)) => {
-    var rings = cocoa.crystals(cocoa.parse(narrow)[form], 50.0)
+    var rings = Widths.narrow.references().crystals(form, 50.0)
     for index, edit ring in rings { (ring.q, ring.width) = (tau / spacings[index], ring_width) }
     rig.photograph(
       rings + [Gaussian { ..halo, area: 200.0 }, Gaussian { ..cocoa.melt[1], area: 5e4 }]
@@ -966,7 +936,7 @@ test "rounded spacings lose no form whose rings are sharp, and leave nothing une
     with scenarios {
   with_program(() => {
     (v, vi) = ([4.584, 3.984, 3.866, 3.754, 3.666, 5.4], [4.586, 3.856, 3.704, 4.04, 5.43])
-    expect sharp_rows(each(0.0035, 0.004), [(4, copy v[..]), (5, copy vi[..])]) == [
+    expect sharp_rows(each(0.0035, 0.004), [("V", copy v[..]), ("VI", copy vi[..])]) == [
       "       0      V      100.0%  ####################  V appeared",
       "      10      VI     100.0%  ####################  V disappeared, VI appeared",
     ]
@@ -975,7 +945,7 @@ test "rounded spacings lose no form whose rings are sharp, and leave nothing une
 
 test "sharp III with a rounded spacing isn't II" with scenarios {
   with_program(() => {
-    expect sharp_rows(0.0031, [(2, [4.246, 3.86])])
+    expect sharp_rows(0.0031, [("III", [4.246, 3.86])])
       == ["       0      III    100.0%  ####################  III appeared"]
   })
 }
