@@ -2,7 +2,7 @@
 // command and the options that both commands share. The timeline's are in commands/.
 import server/scenarios { run_command, write_file }
 import ./commands/rigs { refusal }
-import ./tiff_writer
+import ./tiff_writer { Style }
 
 // Runs the scene on a machine that has the program, and no files yet.
 pub fn with_program(scene: fn()) { scenarios.run(main, autostart: false, scene) }
@@ -47,6 +47,31 @@ test "a mask and a background are applied" with scenarios {
     options = "--mask mask.tif --background empty.tif --background-exposure 4"
     expect run_command("{profile_command} {options}").stdout.lines()[1..]
       == ["1,9.128558,1,6,6", "3,27.623478,0,,", "5,46.892345,0,,"]
+  })
+}
+
+// The middle pixel is on the beam, and the corners are out of range.
+const nine_pixel_setup = `
+  {
+    "geometry": {
+      "wavelength_angstrom": 1, "distance_mm": 100, "pixel_size_mm": 75,
+      "beam_x_pixels": 1.5, "beam_y_pixels": 1.5
+    },
+    "profile": {"q_min": 0, "q_max": 4.5, "bins": 3},
+    "search": {"ring_width": 4.5, "halo_width": 9}
+  }
+  `
+
+test "a bin has the mean of its pixels that are in range and 0 in the mask" with scenarios {
+  with_program(() => {
+    style = Style { pixel_type: :uint16 }
+    write_file("setup.json", nine_pixel_setup)
+    write_file("sample.tif", tiff_writer.write(3, [9, 24, 9, 120, 100, 120, 9, 24, 9], style))
+    write_file("mask.tif", tiff_writer.write(3, [0, 0, 0, 1, 0, 7, 0, 0, 0], style))
+    write_file("empty.tif", tiff_writer.write(3, [0, 32, 0, 0, 0, 0, 0, 32, 0], style))
+    options = "--mask mask.tif --background empty.tif --background-exposure 4"
+    expect run_command("{profile_command} {options}").stdout.lines()[1..]
+      == ["0.75,6.8432465,1,50,5", "2.25,20.62878,0,,", "3.75,34.724922,2,7.8125,3.90625"]
   })
 }
 

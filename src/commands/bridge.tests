@@ -77,6 +77,23 @@ test "each form is bridged by itself, and one in a group counts as named" with s
   })
 }
 
+test "a form's hidden images count toward its gap, but it never disappears in one" with scenarios {
+  with_program(() => {
+    (i, ii) = (partly_set(rings_of("I")), partly_set(rings_of("II")))
+    both = partly_set(rings_of("I", 0.4) + rings_of("II", 0.6))
+    short_rig.write_run(Widths.narrow.csv(["I", "II"]), [i, both, both, i, both, ii, i])
+    expect timeline_rows("--bridge 1") == [
+      "       0      I      100.0%  ####################  I appeared",
+      "      10      II     100.0%  ####################  I hidden, II appeared",
+      "      20      II     100.0%  ####################  I hidden",
+      "      30      I      100.0%  ####################",
+      "      40      II     100.0%  ####################  I hidden",
+      "      50      II     100.0%  ####################  I disappeared",
+      "      60      I      100.0%  ####################  I appeared, II disappeared",
+    ]
+  })
+}
+
 test "bridging takes only the gap's two changes out of the CSV" with scenarios {
   with_program(() => {
     write_forms("V II melt V")

@@ -85,6 +85,19 @@ test "an image with no beam, or a tenth of it, changes no form, but a blank does
   })
 }
 
+test "an image with just a quarter of the background's counts isn't dark" with scenarios {
+  with_program(() => {
+    pixels = short_rig.width * short_rig.height
+    short_rig.write_run(
+      Widths.narrow.csv(["II"]),
+      [24, 25].map(count => List.filled(pixels, count)),
+    )
+    short_rig.write_image("empty.tif", List.filled(pixels, 100))
+    expect timeline_rows("--csv {with_background}")
+      == ["0,,0.tif,unmeasured,II,,,", "0,,0.tif,none,,,,", "10,,1.tif,none,,,,"]
+  })
+}
+
 test "a fitted form doesn't disappear in an image with no counts, but in the melt after it"
     with scenarios {
   with_program(() => {

@@ -12,8 +12,12 @@ import ./samples { narrow, pure, unequal }
 
 test "one bad image is named, and no part of the timeline is printed" with scenarios {
   with_cooling_run(() => {
-    write_file("run/3.tif", tiff_writer.write(tilted_rig.width, cooling_image([], 1.0))[..5000])
-    expect run_cooling() == refusal("run/3.tif: is cut short")
+    whole = tiff_writer.write(tilted_rig.width, cooling_image([], 1.0))
+    for size in [5000, whole.size - 1] {
+      write_file("run/3.tif", whole[..size])
+      expect run_cooling() == refusal("run/3.tif: is cut short")
+    }
+
     tilted_rig.write_image("run/3.tif", List.filled(tilted_rig.width, 0))
     expect run_cooling()
       == refusal("run/3.tif: is 400 by 1 pixels, but the first image is 400 by 4")
@@ -93,7 +97,9 @@ test "--ignore needs --fit, and a name that's in the references" with scenarios 
     expect run_timeline("--fit --ignore sugar --ignore suger")
       == refusal("rings.csv: has no form named suger, which was given to --ignore")
     result = run_timeline("--ignore sugar")
-    expect result.exit_code == 2 and result.stderr.contains("--ignore needs --fit")
+    expect result.exit_code == 2
+      and result.stdout == ""
+      and result.stderr.contains("--ignore needs --fit")
   })
 }
 

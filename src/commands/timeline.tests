@@ -1,5 +1,5 @@
 // The timeline without `--fit`.
-import server/scenarios
+import server/scenarios { write_file }
 import ../butter { Gaussian, halo }
 import ../cocoa { Widths }
 import ../main { with_program }
@@ -29,6 +29,38 @@ test "form II sets from the melt, and gives way to form V" with scenarios {
     expect rows[5].share is some(share) and share.is_near(0.75, 0.015)
     expect run_cooling().stdout.lines().last()
       == "      30      V      100.0%  ####################  II disappeared"
+  })
+}
+
+test "times may repeat or have fractions, and a temperature may be negative or blank"
+    with scenarios {
+  with_program(() => {
+    images = [[], rings_of("II"), rings_of("V")].map(rings => partly_set(rings))
+    short_rig.write_run(Widths.narrow.csv(["II", "V"]), images)
+    rows = "0.tif,0,1,45\n1.tif,7.5,1,-2.5\n2.tif,7.5,1,\n"
+    write_file("run/series.csv", "image,time_s,exposure_s,temperature_c\n{rows}")
+    expect run_timeline().stdout.lines() == [
+      "time (s)    °C  forms   share                        changes",
+      "       0    45  -",
+      "     7.5  -2.5  II     100.0%  ####################  II appeared",
+      "     7.5        V      100.0%  ####################  II disappeared, V appeared",
+    ]
+  })
+}
+
+test "a form with a masked ring is unmeasured only where its other rings are seen" with scenarios {
+  with_program(() => {
+    images = [rings_of("II"), rings_of("V"), []].map(rings => partly_set(rings))
+    short_rig.write_run(Widths.narrow.csv(["II", "V"]), images)
+
+    // This column has V's ring at 3.98 Å.
+    mask = List.filled_by(images[0].size, pixel => Int(pixel % short_rig.width == 59))
+    short_rig.write_image("mask.tif", mask)
+    expect timeline_rows("--mask mask.tif") == [
+      "       0      II     100.0%  ####################  II appeared",
+      "      10      -                                    II disappeared, V unmeasured",
+      "      20      -",
+    ]
   })
 }
 
