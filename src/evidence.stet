@@ -6,12 +6,9 @@ import ./leeway
 import ./melt { Melt }
 import ./patterns { Pattern, Ring }
 import ./peaks { Peak, Search }
-import ./placing
 import ./profile { Profile }
-import ./readings { Reading }
 import ./separation { Cluster, Fit }
 import ./strays
-import ./unexplained { Mending }
 
 // A ring's area, once the melt, the holder and the patterns outside its cluster are taken away.
 pub data Measure { area: F64, noise: F64 }
@@ -37,48 +34,23 @@ pub data Trace { need: Need?, main: Sight, required: List<Sight> }
 // There's a trace for each pattern.
 pub data Evidence { traces: List<Trace>, is_unexplained: Bool }
 
-pub fn gather(
-  profile: Profile,
-  readings: [Reading],
-  patterns: [Pattern],
-  search: Search,
-) -> Evidence {
-  claim result.traces.size == patterns.size
-
-  blunt = unexplained.blunted(readings, profile.axis, search)
-  as_listed = Model(blunt, patterns, profile.axis, search)
-  placed = placing.placed(as_listed)
-  shapes: [Pattern] = if placed is some(moved) { moved } else { patterns }
-  var mended = if placed is none { as_listed } else { as_listed.with_patterns(shapes) }
-  Mending { is_unexplained, solution } = unexplained.mend(edit mended, search)
-  exact = if is_unexplained { mended } else { Model(readings, shapes, profile.axis, search) }
-
-  // The blunted readings give the start. In a long exposure, the exact ones could match a rounded
-  // main ring to the wrong form.
-  model = exact.with_fair_doubt(solution, is_rounded: placed is not none)
-  fitted = Fit(model)
-  clusters = fitted.clusters(search.signal_to_noise)
-  image = Image { profile, search, references: patterns, exact, fitted, clusters }
-  Evidence { traces: List.filled_by(patterns.size, index => image.trace(index)), is_unexplained }
-}
-
-// `exact` has none of the doubts about the references that the fit's own model may have.
-type Image {
+// An image, and the fit that was made to it.
+pub data FittedImage {
   profile: read Profile,
   search: Search,
   references: [Pattern],  // The models have the sharp rings where they were placed.
-  exact: read Model,
+  undoubted: read Model,  // The fit's own model, without any doubts about the references.
   fitted: read Fit,
   clusters: [Cluster],
 }
 
-fn Image.shift(self) -> F64 { @fitted.optimums[0].solution.shift }
+fn FittedImage.shift(self) -> F64 { @fitted.optimums[0].solution.shift }
 
-fn Image.cluster_of(self, index: Int) -> Size? {
+fn FittedImage.cluster_of(self, index: Int) -> Size? {
   @clusters.find_where(cluster => cluster.patterns.has(index))
 }
 
-fn Image.trace(self, index: Size) -> Trace {
+pub fn FittedImage.trace(self, index: Size) -> Trace {
   pattern = @fitted.model.patterns[index]
   need = @cluster_of(index).map(cluster => {
     q = pattern.main.q + @shift()
@@ -102,24 +74,24 @@ fn Image.trace(self, index: Size) -> Trace {
 
 // Whether this is form VI, and the image could be form V without it, given references that are off.
 // Bloom rejects a batch, and a lab's errors are the same in every run, so none is too unlikely.
-fn Image.could_be_false_bloom(self, index: Size, cluster: Cluster) -> Bool {
-  if @exact.patterns[index].name != "VI" { return false }
-  v = @exact.patterns.find_where(pattern => pattern.name == "V") else return false
+fn FittedImage.could_be_false_bloom(self, index: Size, cluster: Cluster) -> Bool {
+  if @undoubted.patterns[index].name != "VI" { return false }
+  v = @undoubted.patterns.find_where(pattern => pattern.name == "V") else return false
 
   // A twin of VI's would just take its place. Every other form stays, since one that's too faint to
   // name could be what makes V look like bloom.
-  main = @exact.patterns[index].main
+  main = @undoubted.patterns[index].main
   without = cluster.patterns.filter(other => {
-    other != v and @exact.patterns[other].main.q.is_near(main.q, main.width)
+    other != v and @undoubted.patterns[other].main.q.is_near(main.q, main.width)
   })
 
-  with_bloom = leeway.least_misfit(@exact, @references, [])
-  pure = leeway.least_misfit(@exact, @references, without)
+  with_bloom = leeway.least_misfit(@undoubted, @references, [])
+  pure = leeway.least_misfit(@undoubted, @references, without)
   pure - with_bloom <= @search.signal_to_noise * @search.signal_to_noise
 }
 
 // `place` is the ring's position among its pattern's.
-fn Image.sight(self, index: Size, place: Size) -> Sight {
+fn FittedImage.sight(self, index: Size, place: Size) -> Sight {
   ring = @fitted.model.patterns[index].rings()[place]
   reference = @references[index].rings()[place]
   measures = @fitted.optimums.map(optimum => @measure(optimum.solution, index, place))
@@ -149,7 +121,7 @@ const least_fraction = 0.2
 // needed pattern's has to stand this many times as high above the noise.
 const overlap_margin = 1.5
 
-fn Image.allowance(self, index: Size, ring: Ring, noise: F64) -> F64 {
+fn FittedImage.allowance(self, index: Size, ring: Ring, noise: F64) -> F64 {
   (model, cluster) = (@fitted.model, @cluster_of(index).map(at => @clusters[at]))
   main = model.patterns[index].main
   by_its_form = least_fraction * (cluster?.strength else 0.0) * ring.area / main.area
@@ -167,7 +139,7 @@ fn Image.allowance(self, index: Size, ring: Ring, noise: F64) -> F64 {
 
 // The top of a Lorentzian halo is sharper than the bumps can make. This is the most area that it
 // gives a ring, with room to spare, if it's 1.2 times `halo_width`.
-fn Image.bulge_of_melt(self, ring: Ring) -> F64 {
+fn FittedImage.bulge_of_melt(self, ring: Ring) -> F64 {
   model = @fitted.model
   var top = 0.0
   for index, level in strays.sustained(model.melt_under(@fitted.optimums[0].solution)) {
@@ -177,7 +149,7 @@ fn Image.bulge_of_melt(self, ring: Ring) -> F64 {
   top * ring.width * (0.01 + 0.5 * (ring.width / @search.halo_width).powi(2))
 }
 
-fn Image.measure(self, solution: Solution, index: Size, place: Size) -> Measure {
+fn FittedImage.measure(self, solution: Solution, index: Size, place: Size) -> Measure {
   (model, cluster) = (@fitted.model, @cluster_of(index))
   kept: List<Int> = if cluster is some(own) { @clusters[own].patterns } else { [index] }
   var others = model.patterns[index].rings()
@@ -188,7 +160,7 @@ fn Image.measure(self, solution: Solution, index: Size, place: Size) -> Measure 
 
   // A needed pattern has outweighed the doubts already, with all its rings together.
   at = cluster else return found
-  noise = area_of(@exact.melt_around(ring, shift), drawn, rest, left).noise
+  noise = area_of(@undoubted.melt_around(ring, shift), drawn, rest, left).noise
 
   // The strength is what's reported of a main ring, so it has to pass too.
   area = if place == 0 { min(found.area, @clusters[at].strength) } else { found.area }

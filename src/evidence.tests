@@ -1,10 +1,11 @@
 import math { tau }
+import ./butter
 import ./cocoa { Scene, Shot, Widths, crystals, melt }
 import ./profile { Bin }
-import ./butter
+import ./whole_fit
 
 fn traces_of(shot: Shot, known: [Pattern]) -> List<Trace> {
-  gather(shot.profile, shot.readings(), known, butter.search).traces
+  whole_fit.evidence_in(shot.profile, shot.readings(), known, butter.search).traces
 }
 
 fn Trace.areas(self) -> List<F64> { ([@main] + @required).map(sight => sight.measure.area) }

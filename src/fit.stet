@@ -59,7 +59,7 @@ pub fn Model.new(readings: [Reading], patterns: [Pattern], axis: Axis, search: S
 }
 
 // The same image, with the rings in other places.
-pub fn Model.with_patterns(self, patterns: [Pattern]) -> Model {
+pub fn Model.with_patterns(take self, patterns: [Pattern]) -> Model {
   var model = Model { ..self, patterns }
   model.prepare()
   model

@@ -6,9 +6,10 @@ import ./geometry { Axis }
 import ./lookalikes
 import ./patterns { Pattern, Ring }
 import ./profile { Bin }
+import ./whole_fit
 
 fn findings_in(shot: Shot, known: [Pattern], search: Search = butter.search) -> Findings {
-  decide(evidence.gather(shot.profile, shot.readings(), known, search), known, search)
+  whole_fit.findings_in(shot.profile, shot.readings(), known, search)
 }
 
 // The groups, and then each form that's neither named nor absent.

@@ -1,14 +1,13 @@
 // Identifies the forms in each image of a series, on all cores.
 import cores
 import ./darkness { Beam }
-import ./evidence
 import ./forms { Findings, Form }
 import ./inputs { Exposure, Instrument }
-import ./naming
 import ./patterns { Pattern }
 import ./readings
 import ./scope { Scope }
 import ./tally { Detail }
+import ./whole_fit
 
 pub fn identify(
   instrument: Instrument,
@@ -57,6 +56,6 @@ pub fn fit(instrument: Instrument, exposures: [Exposure], patterns: [Pattern]) -
     gathered = inputs.read_profile(detector, exposure) else panic("no bin is skipped")
     profile = beam.screen(gathered.profile, exposure.seconds) else panic("every bin is read")
     measured = readings.of(profile, detector.centroids, detector.scales(exposure.seconds))
-    naming.decide(evidence.gather(profile, measured, patterns, search), patterns, search)
+    whole_fit.findings_in(profile, measured, patterns, search)
   })
 }
