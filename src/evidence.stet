@@ -2,7 +2,6 @@
 import ./doubts
 import ./fit { Model, Solution }
 import ./geometry { BinRange, Positive }
-import ./leeway
 import ./melt { Melt }
 import ./patterns { Pattern, Ring }
 import ./peaks { Peak, Search }
@@ -29,7 +28,12 @@ pub fn Sight.stands_out(self, search: Search) -> Bool {
 // A pattern's place among those that the image needs. `peak` has its whole cluster's strength.
 pub data Need { cluster: Int, peak: Peak }
 
-pub data Trace { need: Need?, main: Sight, required: List<Sight> }
+pub data Trace {
+  need: Need?,
+  main: Sight,
+  required: List<Sight>,
+  is_withheld: Bool = false,  // The rule on bloom says that its main ring doesn't count as seen.
+}
 
 // There's a trace for each pattern.
 pub data Evidence { traces: List<Trace>, is_unexplained: Bool }
@@ -60,34 +64,7 @@ pub fn FittedImage.trace(self, index: Size) -> Trace {
   })
 
   required = List.filled_by(pattern.required.size, place => @sight(index, 1 + place))
-  var main = @sight(index, 0)
-
-  // This takes long to find out, and only matters if the form would be named.
-  if need is some(own)
-      and ([main] + required).all(sight => sight.stands_out(@search))
-      and @could_be_false_bloom(index, @clusters[own.cluster]) {
-    main.allowance = main.measure.area
-  }
-
-  Trace { need, main, required }
-}
-
-// Whether this is form VI, and the image could be form V without it, given references that are off.
-// Bloom rejects a batch, and a lab's errors are the same in every run, so none is too unlikely.
-fn FittedImage.could_be_false_bloom(self, index: Size, cluster: Cluster) -> Bool {
-  if @undoubted.patterns[index].name != "VI" { return false }
-  v = @undoubted.patterns.find_where(pattern => pattern.name == "V") else return false
-
-  // A twin of VI's would just take its place. Every other form stays, since one that's too faint to
-  // name could be what makes V look like bloom.
-  main = @undoubted.patterns[index].main
-  without = cluster.patterns.filter(other => {
-    other != v and @undoubted.patterns[other].main.q.is_near(main.q, main.width)
-  })
-
-  with_bloom = leeway.least_misfit(@undoubted, @references, [])
-  pure = leeway.least_misfit(@undoubted, @references, without)
-  pure - with_bloom <= @search.signal_to_noise * @search.signal_to_noise
+  Trace { need, main: @sight(index, 0), required }
 }
 
 // `place` is the ring's position among its pattern's.

@@ -75,9 +75,10 @@ pub fn decide(found: Evidence, patterns: [Pattern], search: Search) -> Findings 
 // What an image shows of one ring, or of all that a pattern requires.
 type Showing = seen | missing | unmeasured
 
-// A main ring isn't seen if the other patterns could take its form's place.
+// A main ring isn't seen if the other patterns could take its form's place, or if it's withheld.
 fn main_showing(trace: Trace, search: Search) -> Showing {
-  showing_of(trace.main, trace.need is not none and trace.main.stands_out(search))
+  counts = trace.need is not none and not trace.is_withheld
+  showing_of(trace.main, counts and trace.main.stands_out(search))
 }
 
 fn ring_showing(sight: Sight, search: Search) -> Showing {

@@ -1,4 +1,5 @@
 // Runs the whole fit of one image, from its readings to its findings.
+import ./bloom
 import ./evidence { Evidence, FittedImage }
 import ./fit { Model }
 import ./forms { Findings }
@@ -50,5 +51,11 @@ pub fn evidence_in(
   fitted = Fit(doubting)
   clusters = fitted.clusters(search.signal_to_noise)
   image = FittedImage { profile, search, references, undoubted, fitted, clusters }
-  Evidence { traces: List.filled_by(references.size, index => image.trace(index)), is_unexplained }
+  traces = List.filled_by(references.size, index => {
+    var trace = image.trace(index)
+    trace.is_withheld = bloom.withholds(image, index, trace)
+    trace
+  })
+
+  Evidence { traces, is_unexplained }
 }

@@ -14,7 +14,7 @@ spec fn is_missing(sight: Sight, search: Search) -> Bool {
 }
 
 spec fn shows_main_ring(trace: Trace, search: Search) -> Bool {
-  trace.need is not none and is_seen(trace.main, search)
+  trace.need is not none and not trace.is_withheld and is_seen(trace.main, search)
 }
 
 spec fn lacks_main_ring(trace: Trace, search: Search) -> Bool {
