@@ -13,8 +13,7 @@ pub const axis = Axis { q_min: 1.0, q_max: 2.024, bins: 256 }
 
 // The forms' rings are those of demo/rings.csv. Forms I to IV are less ordered, and so have wider
 // ones.
-pub const references = """
-  form,d_angstrom,role,area,width
+const form_rows = """
   I,4.19,main,30,0.06
   I,3.7,required,15,0.06
   II,4.24,main,30,0.06
@@ -37,7 +36,7 @@ pub const references = """
   VI,5.43,optional,4,
   """
 
-pub const sugar = """
+const sugar_rows = """
   sugar,4.71,main,30,
   sugar,4.52,optional,24,
   sugar,4.35,optional,5,
@@ -50,26 +49,30 @@ pub const sugar = """
   """
 
 // Made up, for the short spacings that rounding moves the most.
-pub const outer_sugar = """
+pub const outer_sugar_rows = """
   sugar,2.88,optional,9,
   sugar,2.8,optional,5,
   sugar,2.49,optional,4,
   sugar,2.35,optional,12,
   """
 
-pub fn parse(text: Str) -> List<Pattern> {
-  tables.parse_patterns(text, axis, butter.search) catch e { panic("{e.reason}") }
-}
-
 pub type Widths = narrow | wide | unequal
 
 pub const forms: List<Text> = ["I", "II", "III", "IV", "V", "VI"]
 pub const forms_and_sugar: List<Text> = forms + ["sugar"]
 
+pub fn any_of(edit rng: random.Rng, names: [Text]) -> Text { names[rng.below(names.size)] }
+
+// They're in the order of the references.
+pub fn any_two_forms(edit rng: random.Rng) -> (Text, Text) {
+  first = rng.below(forms.size - 1)
+  (forms[first], forms[rng.between(first + 1, forms.size - 1)])
+}
+
 // The references of just these patterns, as a file. Narrow rings, and sugar's, have a blank width.
 pub fn Widths.csv(self, names: [Text] = forms) -> Text {
   var text = "form,d_angstrom,role,area,width\n"
-  for row in "{references}\n{sugar}".lines() {
+  for row in "{form_rows}\n{sugar_rows}".lines() {
     name = row.cut(',').0
     if not names.has(name) { continue }
     (start, some(own_width)) = row.cut_last(',') else panic("a row has a width")
@@ -90,7 +93,10 @@ pub fn Widths.csv(self, names: [Text] = forms) -> Text {
 // Patterns that a test can look up by name.
 pub data References { patterns: List<Pattern> }
 
-pub fn References.of(csv: Str) -> References { References { patterns: parse(csv) } }
+pub fn References.of(csv: Str) -> References {
+  patterns = tables.parse_patterns(csv, axis, butter.search) catch e { panic("{e.reason}") }
+  References { patterns }
+}
 
 pub fn Widths.references(self, names: [Text] = forms) -> References { References.of(@csv(names)) }
 
@@ -100,23 +106,31 @@ pub fn References.position(self, name: Str) -> Size {
 
 pub fn References.named(self, name: Str) -> Pattern { @patterns[@position(name)] }
 
+pub fn References.ignoring(take self, name: Str) -> References {
+  @patterns[@position(name)].is_ignored = true
+  self
+}
+
+pub fn References.with_width(self, width: F64) -> References {
+  References {
+    patterns: @patterns.map(pattern => pattern.with_rings(ring => Ring { ..ring, width })),
+  }
+}
+
+// Adds a copy of a pattern, by another name.
+pub fn References.with_twin(take self, of: Str, name: Str) -> References {
+  @patterns.push(Pattern { ..@named(of), name })
+  self
+}
+
 // `strength` is the main ring's area.
 pub fn References.crystals(self, name: Str, strength: F64, shift: F64 = 0.0) -> List<Gaussian> {
   crystals(@named(name), strength, shift)
 }
 
-// Forms I to VI.
-pub fn Widths.patterns(self) -> List<Pattern> {
-  parse(references).map(pattern => pattern.with_rings(ring => match self {
-    :narrow => Ring { ..ring, width: 0.02 }
-    :wide => Ring { ..ring, width: 0.05 }
-    :unequal => ring
-  }))
-}
-
 // Whether a long exposure of this share of a form, with a later one, could be V with its errors.
-pub fn could_pass_for_v(widths: Widths, form: Int, share: F64) -> Bool {
-  widths is :wide and form == 4 and share > 0.65
+pub fn could_pass_for_v(widths: Widths, form: Str, share: F64) -> Bool {
+  widths is :wide and form == "V" and share > 0.65
 }
 
 // `strength` is the main ring's area.

@@ -4,7 +4,7 @@ import ./cocoa { Scene, Widths, crystals }
 
 test "the fit finds any amounts, shift and transmission" (seed: u32) {
   var rng = random.new(seed)
-  known = each(Widths.all).patterns()
+  known = each(Widths.all).references().patterns
   strengths = known.map(_ => if rng.chance(0.5) { 0.0 } else { 50.0 + 300.0 * rng.float() })
   (shift, transmission) = (0.02 * rng.float() - 0.01, 0.5 + 0.6 * rng.float())
   var sample = cocoa.melt
@@ -21,10 +21,10 @@ test "the fit finds any amounts, shift and transmission" (seed: u32) {
 
 test "the shift and the transmission keep to their limits" {
   (shift, transmission, expected) = each((0.015, 1.3, (0.01, 1.1)), (-0.015, 0.2, (-0.01, 0.5)))
-  known = Widths.narrow.patterns()
-  sample = cocoa.melt + crystals(known[4], 400.0, shift)
+  known = Widths.narrow.references()
+  sample = cocoa.melt + known.crystals("V", 400.0, shift)
   holder: List<Gaussian> = [Gaussian { q: 1.9, area: 100.0 }]
   measured = Scene { sample, holder, transmission }.shot().readings()
-  best = Model(measured, known, cocoa.axis, butter.search).best(Trial {})
-  expect (best.shift, least_transmission + best.amounts[known.size]) == expected
+  best = Model(measured, known.patterns, cocoa.axis, butter.search).best(Trial {})
+  expect (best.shift, least_transmission + best.amounts[known.patterns.size]) == expected
 }

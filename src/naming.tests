@@ -1,55 +1,36 @@
 import math { tau }
 import random
 import ./butter { Gaussian }
-import ./cocoa { Scene, Shot, Widths, crystals, melt }
+import ./cocoa { References, Scene, Shot, Widths, crystals, melt }
 import ./geometry { Axis }
 import ./lookalikes
+import ./outcomes { Outcome, fitted }
 import ./patterns { Pattern, Ring }
 import ./profile { Bin }
-import ./whole_fit
-
-fn findings_in(shot: Shot, known: [Pattern], search: Search = butter.search) -> Findings {
-  whole_fit.findings_in(shot.profile, shot.readings(), known, search)
-}
-
-// The groups, and then each form that's neither named nor absent.
-fn summary(shot: Shot, known: [Pattern]) -> Text { describe(findings_in(shot, known), known) }
-
-fn describe(findings: Findings, known: [Pattern]) -> Text {
-  var parts = findings.groups.map(group => group.forms.map(form => known[form].name).join("/"))
-  for form, verdict in findings.verdicts {
-    if verdict is :hidden { parts.push("{known[form].name} hidden") }
-    if verdict is :unmeasured { parts.push("{known[form].name} unmeasured") }
-  }
-
-  if findings.is_unexplained { parts.push("unexplained") }
-  parts.join(", ")
-}
 
 test "any two forms get their own shares, and no other is named" (seed: u32) {
   var rng = random.new(seed)
   widths = each(Widths.all)
-  known = widths.patterns()
-  first = rng.below(5)
-  second = rng.between(first + 1, 5)
+  known = widths.references()
+  (first, second) = cocoa.any_two_forms(edit rng)
   share = each(0.25, 0.75, 0.25 + 0.5 * rng.float())
   shift = 0.02 * rng.float() - 0.01
   sample = melt
-    + crystals(known[first], 400.0 * share, shift)
-    + crystals(known[second], 400.0 * (1.0 - share), shift)
+    + known.crystals(first, 400.0 * share, shift)
+    + known.crystals(second, 400.0 * (1.0 - share), shift)
   shot = Scene { sample, seconds: 10.0.powi(rng.between(2, 9)) }.shot(seed)
-  findings = findings_in(shot, known)
-  if cocoa.could_pass_for_v(widths, first, share) and describe(findings, known) == "V" { return }
-  expect describe(findings, known) == "{known[first].name}, {known[second].name}"
-  expect findings.share(findings.groups[0]).is_near(share, 0.02)
+  outcome = fitted(shot, known)
+  if cocoa.could_pass_for_v(widths, first, share) and outcome.summary() == "V" { return }
+  expect outcome.summary() == "{first}, {second}"
+  expect outcome.share(first).is_near(share, 0.02)
 }
 
 test "a pure form is never taken for another, however short the exposure" (seed: u32) {
   var rng = random.new(seed)
-  (known, form) = (each(Widths.all).patterns(), rng.below(6))
-  sample = melt + crystals(known[form], 400.0, 0.02 * rng.float() - 0.01)
+  (known, form) = (each(Widths.all).references(), cocoa.any_of(edit rng, cocoa.forms))
+  sample = melt + known.crystals(form, 400.0, 0.02 * rng.float() - 0.01)
   shot = Scene { sample, seconds: 10.0.pow(-4.0 + 10.0 * rng.float().powi(2)) }.shot(seed)
-  expect findings_in(shot, known).groups.all(group => group.forms.has(form))
+  expect fitted(shot, known).credits_only(form)
 }
 
 fn masked(take shot: Shot, spacing: F64) -> Shot {
@@ -57,31 +38,33 @@ fn masked(take shot: Shot, spacing: F64) -> Shot {
   shot
 }
 
-// Pure form number `form`, with no pixels at one spacing.
-fn summary_with_gap(widths: Widths, form: Size, spacing: F64) -> Text {
-  known = widths.patterns()
-  summary(masked(Scene { sample: melt + crystals(known[form], 400.0) }.shot(), spacing), known)
+// A pure form, with no pixels at one spacing.
+fn summary_with_gap(widths: Widths, form: Str, spacing: F64) -> Text {
+  known = widths.references()
+  fitted(masked(Scene { sample: melt + known.crystals(form, 400.0) }.shot(), spacing), known)
+    .summary()
 }
 
 test summary_with_gap {
-  :unequal, 4, 5.4  => "V"
-  :unequal, 4, 3.98 => "V unmeasured"
-  :wide, 4, 4.58    => "V unmeasured"
-  :unequal, 2, 3.86 => "III unmeasured"
-  :narrow, 2, 3.86  => "III unmeasured"  // The second ring's flanks still tell it from II.
+  :unequal, "V", 5.4    => "V"
+  :unequal, "V", 3.98   => "V unmeasured"
+  :wide, "V", 4.58      => "V unmeasured"
+  :unequal, "III", 3.86 => "III unmeasured"
+  :narrow, "III", 3.86  => "III unmeasured"  // The second ring's flanks still tell it from II.
 }
 
 test "an unmeasured form's main ring isn't credited to a form that it could pass for" {
-  known = Widths.narrow.patterns()
-  var shot = Scene { sample: melt + crystals(known[2], 400.0), seconds: each(1.0, 1e6) }.shot()
+  known = Widths.narrow.references()
+  var shot = Scene { sample: melt + known.crystals("III", 400.0), seconds: each(1.0, 1e6) }.shot()
   shot.profile.bins[140..].fill(Bin { pixels: 0, intensity: none })
-  expect summary(shot, known) == "II unmeasured, III unmeasured"
+  expect fitted(shot, known).summary() == "II unmeasured, III unmeasured"
 }
 
 test "an image with no pixels leaves every form unmeasured" {
   var shot = Scene { sample: melt }.shot()
   shot.profile.bins.fill(Bin { pixels: 0, intensity: none })
-  expect findings_in(shot, Widths.unequal.patterns()).verdicts == List.filled(6, Verdict.unmeasured)
+  expect fitted(shot, Widths.unequal.references()).findings.verdicts
+    == List.filled(6, Verdict.unmeasured)
 }
 
 // The crystals, if each of their references' areas and widths is up to a tenth off. Half the time,
@@ -105,52 +88,59 @@ fn a_tenth_off(
 
 test "pure V never shows VI, with each area and width up to a tenth off" (seed: u32) {
   var rng = random.new(seed)
-  known = each(Widths.all).patterns()
+  known = each(Widths.all).references()
   seconds = 10.0.pow(-2.0 + 10.0 * rng.float().powi(2))
   shift = 0.02 * rng.float() - 0.01
-  shot = Scene { sample: melt + a_tenth_off(edit rng, known[4], 400.0, shift), seconds }.shot(seed)
-  findings = findings_in(shot, known)
-  expect findings.verdicts[5] is :absent
-  expect seconds < 1.0 or describe(findings, known) == "V"
+  shot = Scene {
+    sample: melt + a_tenth_off(edit rng, known.named("V"), 400.0, shift),
+    seconds,
+  }.shot(seed)
+
+  outcome = fitted(shot, known)
+  expect outcome.verdict("VI") is :absent
+  expect seconds < 1.0 or outcome.summary() == "V"
 }
 
 test "the errors that make wide V most like VI don't show it" {
-  known = Widths.wide.patterns()
-  var rings = crystals(known[4], 400.0)
+  known = Widths.wide.references()
+  var rings = known.crystals("V", 400.0)
   errors = [(0.9, 0.9), (1.1, 0.9), (1.1, 1.1), (0.9, 0.9), (1.1, 1.1), (0.9, 0.9)]
   for index, edit ring in rings {
     ring.area /= errors[index].0
     ring.width /= errors[index].1
   }
 
-  expect summary(Scene { sample: melt + rings, seconds: each(0.3, 1.0, 4.0, 1e6) }.shot(), known)
+  expect fitted(Scene { sample: melt + rings, seconds: each(0.3, 1.0, 4.0, 1e6) }.shot(), known)
+      .summary()
     == "V"
 }
 
 test "bloom is still seen with references that are a tenth off" (seed: u32) {
   var rng = random.new(seed)
   (widths, share) = each((Widths.narrow, 0.25), (Widths.wide, 0.5), (Widths.wide, 0.6))
-  known = widths.patterns()
+  known = widths.references()
   sample = melt
-    + a_tenth_off(edit rng, known[4], 400.0 * (1.0 - share))
-    + a_tenth_off(edit rng, known[5], 400.0 * share)
-  findings = findings_in(Scene { sample, seconds: 100.0 }.shot(seed), known)
-  expect widths is :wide or describe(findings, known) == "V, VI"
+    + a_tenth_off(edit rng, known.named("V"), 400.0 * (1.0 - share))
+    + a_tenth_off(edit rng, known.named("VI"), 400.0 * share)
+  outcome = fitted(Scene { sample, seconds: 100.0 }.shot(seed), known)
+  expect widths is :wide or outcome.summary() == "V, VI"
 
   // With wide rings, either half could be the other's errors and rounding.
-  named = findings.groups.map(group => group.forms)
-  expect named == [[4], [5]] or named == [[5]] or (named == [[4]] and share == 0.5)
-  expect not findings.is_unexplained
+  named = outcome.groups()
+  expect named == ["V", "VI"] or named == ["VI"] or (named == ["V"] and share == 0.5)
+  expect not outcome.is_unexplained()
 }
 
 // About one such image in 200 loses a name. The seeds are fixed, so that this can't fail by chance.
 test "equal parts of wide V and VI, a tenth off, are both named in 97 of 100 long exposures" {
   set_time_limit(120s)
-  known = Widths.wide.patterns()
+  known = Widths.wide.references()
   summaries = List.filled_by(100, seed => {
     var rng = random.new(seed)
-    sample = melt + a_tenth_off(edit rng, known[4], 200.0) + a_tenth_off(edit rng, known[5], 200.0)
-    summary(Scene { sample, seconds: 100.0 }.shot(seed), known)
+    sample = melt
+      + a_tenth_off(edit rng, known.named("V"), 200.0)
+      + a_tenth_off(edit rng, known.named("VI"), 200.0)
+    fitted(Scene { sample, seconds: 100.0 }.shot(seed), known).summary()
   })
 
   expect summaries.count(named => named == "V, VI") >= 97
@@ -159,7 +149,7 @@ test "equal parts of wide V and VI, a tenth off, are both named in 97 of 100 lon
 // B's main ring isn't there and its second is, beside a form with a narrow ring and a wide one.
 fn verdict_beside_a(missing: F64, width: F64, seen: F64) -> Verdict {
   narrow = Ring { q: 1.2, area: 1.0, width: 0.02 }
-  known = [
+  patterns = [
     Pattern {
       name: "B",
       main: Ring { q: missing, area: 1.0, width },
@@ -168,10 +158,11 @@ fn verdict_beside_a(missing: F64, width: F64, seen: F64) -> Verdict {
     Pattern { name: "A", main: narrow, optional: [Ring { q: 1.6, area: 1.0, width: 0.05 }] },
   ]
 
-  sample = melt + crystals(known[1], 400.0) + [Gaussian { q: seen, area: 20.0 }]
-  findings = findings_in(Scene { sample }.shot(), known)
-  expect findings.groups is [group] and group.forms == [1]
-  findings.verdicts[0]
+  known = References { patterns }
+  sample = melt + known.crystals("A", 400.0) + [Gaussian { q: seen, area: 20.0 }]
+  outcome = fitted(Scene { sample }.shot(), known)
+  expect outcome.groups() == ["A"]
+  outcome.verdict("B")
 }
 
 // A ring is covered within two of the wider ring's widths, and clear beyond twice the tolerance.
@@ -187,86 +178,89 @@ test verdict_beside_a {
 }
 
 test "a faint form is hidden where another covers its ring, unless that one is unmeasured" {
-  known = Widths.narrow.patterns()
-  shot = Scene { sample: melt + crystals(known[2], 400.0) + crystals(known[4], 20.0) }.shot()
-  expect summary(shot, known) == "III, V hidden"
-  expect summary(masked(shot, 4.25), known) == "II unmeasured, III unmeasured"
+  known = Widths.narrow.references()
+  shot = Scene { sample: melt + known.crystals("III", 400.0) + known.crystals("V", 20.0) }.shot()
+  expect fitted(shot, known).summary() == "III, V hidden"
+  expect fitted(masked(shot, 4.25), known).summary() == "II unmeasured, III unmeasured"
 }
 
 test "an ignored pattern covers rings only where it's present" {
-  var known = Widths.narrow.patterns()
-  known[2].is_ignored = true
-  faint_v = melt + crystals(known[4], 20.0)
-  expect summary(Scene { sample: faint_v + crystals(known[2], 400.0) }.shot(), known) == "V hidden"
+  known = Widths.narrow.references().ignoring("III")
+  faint_v = melt + known.crystals("V", 20.0)
+  expect fitted(Scene { sample: faint_v + known.crystals("III", 400.0) }.shot(), known).summary()
+    == "V hidden"
 
   lacking = faint_v.filter(ring => ring.q != tau / 3.87)
-  expect summary(Scene { sample: lacking }.shot(), known) == ""
+  expect fitted(Scene { sample: lacking }.shot(), known).summary() == ""
 }
 
 test "an ignored pattern has no part in the shares, however strong it is" {
-  var known = cocoa.parse("{cocoa.references}\n{cocoa.sugar}")
-  known[6].is_ignored = true
+  known = Widths.unequal.references(cocoa.forms_and_sugar).ignoring("sugar")
   sample = melt
-    + crystals(known[1], 100.0)
-    + crystals(known[4], 300.0)
-    + crystals(known[6], each(100.0, 4000.0))
+    + known.crystals("II", 100.0)
+    + known.crystals("V", 300.0)
+    + known.crystals("sugar", each(100.0, 4000.0))
   shot = Scene { sample, seconds: 100.0 }.shot()
-  expect summary(shot, known) == "II, V"
-  findings = findings_in(shot, known)
-  expect findings.share(findings.groups[0]).is_near(0.25, 0.02)
+  outcome = fitted(shot, known)
+  expect outcome.summary() == "II, V"
+  expect outcome.share("II").is_near(0.25, 0.02)
 }
 
 test "a form that lacks any one of its required rings isn't named, however long the exposure" {
-  (known, form) = (each(Widths.all).patterns(), each(0, 2, 3, 4, 5))
-  var rings = crystals(known[form], 400.0)
-  rings.remove(each(0..1 + known[form].required.size))
+  (known, form) = (each(Widths.all).references(), each("I", "III", "IV", "V", "VI"))
+  var rings = known.crystals(form, 400.0)
+  rings.remove(each(0..1 + known.named(form).required.size))
   shot = Scene { sample: melt + rings, seconds: each(1.0, 1e6) }.shot()
-  expect findings_in(shot, known).verdicts[form] is not :named(_)
+  expect fitted(shot, known).verdict(form) is not :named(_)
 }
 
 test "a strong unlisted ring is unexplained, and changes no form" (seed: u32) {
   var rng = random.new(seed)
-  known = each(Widths.all).patterns()
+  known = each(Widths.all).references()
   (strength, expected) = each((0.0, "unexplained"), (300.0, "V, unexplained"))
 
   // It's clear of the listed rings, which it could be taken for.
   q = if rng.chance(0.5) { 1.22 + 0.06 * rng.float() } else { 1.8 + 0.15 * rng.float() }
   unlisted = Gaussian { q, area: 400.0 * 10.0.pow(rng.float()), width: 0.012 + 0.04 * rng.float() }
-  sample = melt + crystals(known[4], strength) + [unlisted]
+  sample = melt + known.crystals("V", strength) + [unlisted]
   shot = Scene { sample, seconds: 10.0.powi(rng.between(0, 6)) }.shot(seed)
-  expect summary(shot, known) == expected
+  expect fitted(shot, known).summary() == expected
 }
 
 test "a very strong unlisted ring doesn't count as melt that V has to stand clear of" {
-  known = Widths.wide.patterns()
-  sample = melt + crystals(known[4], 300.0) + [Gaussian { q: 1.25, area: 4000.0, width: 0.015 }]
-  expect summary(Scene { sample }.shot(), known) == "V, unexplained"
+  known = Widths.wide.references()
+  sample = melt + known.crystals("V", 300.0) + [Gaussian { q: 1.25, area: 4000.0, width: 0.015 }]
+  expect fitted(Scene { sample }.shot(), known).summary() == "V, unexplained"
 }
 
 test "V's main ring alone is unexplained, and isn't V or VI" {
-  known = Widths.unequal.patterns()
+  known = Widths.unequal.references()
   scene = Scene { sample: melt + [Gaussian { q: 1.37, area: 400.0 }], seconds: each(1.0, 1e6) }
-  expect summary(scene.shot(), known) == "unexplained"
+  expect fitted(scene.shot(), known).summary() == "unexplained"
 }
 
 test "references that are a tenth off explain any mixture" (seed: u32) {
   var rng = random.new(seed)
-  known = each(Widths.all).with_sugar()
+  known = each(Widths.all).references(cocoa.forms_and_sugar)
   var sample = melt
   for _ in 0..rng.between(1, 3) {
-    sample += a_tenth_off(edit rng, known[rng.below(7)], 4000.0 * rng.float().powi(3))
+    sample += a_tenth_off(
+      edit rng,
+      known.named(cocoa.any_of(edit rng, cocoa.forms_and_sugar)),
+      4000.0 * rng.float().powi(3),
+    )
   }
 
   shot = Scene { sample, seconds: 10.0.powi(rng.between(-1, 9)) }.shot(seed)
-  expect not findings_in(shot, known).is_unexplained
+  expect not fitted(shot, known).is_unexplained()
 }
 
 test "a form that lacks an optional ring is still named" {
-  known = each(Widths.all).patterns()
-  var rings = crystals(known[4], 400.0)
+  known = each(Widths.all).references()
+  var rings = known.crystals("V", 400.0)
   rings.remove(each(4, 5))
-  findings = findings_in(Scene { sample: melt + rings, seconds: each(1.0, 1e6) }.shot(), known)
-  expect findings.groups is [group] and group.forms == [4]
+  outcome = fitted(Scene { sample: melt + rings, seconds: each(1.0, 1e6) }.shot(), known)
+  expect outcome.groups() == ["V"]
 }
 
 // The pattern as it really is, if each spacing is off by this many ångströms.
@@ -290,55 +284,50 @@ fn any_shift(edit rng: random.Rng) -> F64 {
   0.02 * (if rng.chance(0.5) { F64(rng.below(2)) } else { rng.float() }) - 0.01
 }
 
-fn Widths.with_sugar(self) -> List<Pattern> {
-  @patterns() + [cocoa.parse("{cocoa.references}\n{cocoa.sugar}")[6]]
-}
-
 test "with rounded spacings, a pure form is named alone, or shows nothing if ignored" (seed: u32) {
   var rng = random.new(seed)
-  var known = each(Widths.all).with_sugar()
-  (form, is_ignored) = (rng.below(7), rng.chance(0.3))
-  known[form].is_ignored = is_ignored
-  real = unrounded(edit rng, known[form])
+  var known = each(Widths.all).references(cocoa.forms_and_sugar)
+  (form, is_ignored) = (cocoa.any_of(edit rng, cocoa.forms_and_sugar), rng.chance(0.3))
+  if is_ignored { known = known.ignoring(form) }
+  real = unrounded(edit rng, known.named(form))
   sample = melt + crystals(real, 400.0 * 10.0.pow(rng.float()), any_shift(edit rng))
   shot = Scene { sample, seconds: 10.0.pow(9.0 * rng.float().powi(2)) }.shot(seed)
-  findings = findings_in(shot, known)
-  expect findings.groups.flat_map(group => group.forms) == if is_ignored { [] } else { [form] }
-  expect not findings.is_unexplained
+  outcome = fitted(shot, known)
+  expect outcome.groups() == if is_ignored { [] } else { [form] }
+  expect not outcome.is_unexplained()
 }
 
 test "with rounded spacings and narrow rings, any two forms get their own shares" (seed: u32) {
   var rng = random.new(seed)
-  known = Widths.narrow.patterns()
-  first = rng.below(5)
-  second = rng.between(first + 1, 5)
+  known = Widths.narrow.references()
+  (first, second) = cocoa.any_two_forms(edit rng)
   (share, shift) = (each(0.25, 0.75, 0.25 + 0.5 * rng.float()), any_shift(edit rng))
   sample = melt
-    + crystals(unrounded(edit rng, known[first]), 400.0 * share, shift)
-    + crystals(unrounded(edit rng, known[second]), 400.0 * (1.0 - share), shift)
+    + crystals(unrounded(edit rng, known.named(first)), 400.0 * share, shift)
+    + crystals(unrounded(edit rng, known.named(second)), 400.0 * (1.0 - share), shift)
   shot = Scene { sample, seconds: 10.0.pow(9.0 * rng.float().powi(2)) }.shot(seed)
-  findings = findings_in(shot, known)
-  expect describe(findings, known) == "{known[first].name}, {known[second].name}"
-  expect findings.share(findings.groups[0]).is_near(share, 0.03)
+  outcome = fitted(shot, known)
+  expect outcome.summary() == "{first}, {second}"
+  expect outcome.share(first).is_near(share, 0.03)
 }
 
 test "pure V never shows VI, with rounded spacings and sizes a tenth off" (seed: u32) {
   var rng = random.new(seed)
-  known = each(Widths.all).patterns()
+  known = each(Widths.all).references()
   seconds = 10.0.pow(-2.0 + 10.0 * rng.float().powi(2))
-  (real, shift) = (unrounded(edit rng, known[4]), any_shift(edit rng))
+  (real, shift) = (unrounded(edit rng, known.named("V")), any_shift(edit rng))
   shot = Scene { sample: melt + a_tenth_off(edit rng, real, 400.0, shift), seconds }.shot(seed)
-  findings = findings_in(shot, known)
-  expect findings.verdicts[5] is :absent
-  expect seconds < 1.0 or findings.groups.map(group => group.forms) == [[4]]
+  outcome = fitted(shot, known)
+  expect outcome.verdict("VI") is :absent
+  expect seconds < 1.0 or outcome.groups() == ["V"]
 }
 
 test "references that are rounded and a tenth off explain all but an unlisted ring" (seed: u32) {
   var rng = random.new(seed)
-  (known, shift) = (each(Widths.all).with_sugar(), any_shift(edit rng))
+  (known, shift) = (each(Widths.all).references(cocoa.forms_and_sugar), any_shift(edit rng))
   var sample = melt
   for _ in 0..rng.between(1, 3) {
-    real = unrounded(edit rng, known[rng.below(7)])
+    real = unrounded(edit rng, known.named(cocoa.any_of(edit rng, cocoa.forms_and_sugar)))
     sample += a_tenth_off(edit rng, real, 4000.0 * rng.float().powi(3), shift)
   }
 
@@ -348,7 +337,7 @@ test "references that are rounded and a tenth off explain all but an unlisted ri
   }
 
   shot = Scene { sample, seconds: 10.0.powi(rng.between(-1, 9)) }.shot(seed)
-  expect findings_in(shot, known).is_unexplained == has_unlisted
+  expect fitted(shot, known).is_unexplained() == has_unlisted
 }
 
 // Each ring's spacing is off by the first number, and its area and width are divided by the others.
@@ -368,32 +357,32 @@ fn off_by(
 }
 
 test "form II gets its share beside I or III, whichever way each ring is rounded" {
-  (known, other) = (Widths.narrow.patterns(), each(0, 2))
+  (known, other) = (Widths.narrow.references(), each("I", "III"))
   errors = [each(-0.005, 0.005), each(-0.005, 0.005), each(-0.005, 0.005)]
   sample = melt
-    + crystals(respaced(known[1], errors[..1]), 100.0, 0.01)
-    + crystals(respaced(known[other], errors[1..]), 300.0, 0.01)
-  findings = findings_in(Scene { sample, seconds: each(1.0, 1e5) }.shot(), known)
-  expect findings.groups.map(group => group.forms[0]) == [1, other].sorted()
-  expect findings.share(findings.groups[if other == 0 { 1 } else { 0 }]).is_near(0.25, 0.03)
+    + crystals(respaced(known.named("II"), errors[..1]), 100.0, 0.01)
+    + crystals(respaced(known.named(other), errors[1..]), 300.0, 0.01)
+  outcome = fitted(Scene { sample, seconds: each(1.0, 1e5) }.shot(), known)
+  expect outcome.groups() == ["II", other].sorted().map(name => "{name}")
+  expect outcome.share("II").is_near(0.25, 0.03)
 }
 
 test "form I isn't II, though only II's main ring can be shifted to where I's has been rounded" {
-  known = Widths.narrow.patterns()
-  rings = off_by(known[0], 400.0, -0.01, [(0.005, 1.1, 0.9), (-0.005, 0.9, 1.1)])
-  expect summary(Scene { sample: melt + rings, seconds: 1e4 }.shot(), known) == "I"
+  known = Widths.narrow.references()
+  rings = off_by(known.named("I"), 400.0, -0.01, [(0.005, 1.1, 0.9), (-0.005, 0.9, 1.1)])
+  expect fitted(Scene { sample: melt + rings, seconds: 1e4 }.shot(), known).summary() == "I"
 }
 
 test "strong V is explained with its main ring rounded one way, and all its others the other" {
-  (known, way) = (Widths.narrow.patterns(), each(-0.005, 0.005))
+  (known, way) = (Widths.narrow.references(), each(-0.005, 0.005))
   others = [(0.9, 1.1), (0.9, 0.9), (1.1, 1.1), (0.9, 1.1), (1.1, 1.1)]
   errors = [(way, 0.9, each(0.9, 1.1))] + others.map(((area, width)) => (-way, area, width))
-  sample = melt + off_by(known[4], 4000.0, each(0.0, 0.01), errors)
-  expect summary(Scene { sample, seconds: 1e5 }.shot(), known) == "V"
+  sample = melt + off_by(known.named("V"), 4000.0, each(0.0, 0.01), errors)
+  expect fitted(Scene { sample, seconds: 1e5 }.shot(), known).summary() == "V"
 }
 
 test "the errors that make wide, rounded V most like VI don't show it" {
-  known = Widths.wide.patterns()
+  known = Widths.wide.references()
   errors = [
     (0.005, 0.9, 0.9),
     (-0.005, 1.1, 0.9),
@@ -413,51 +402,48 @@ test "the errors that make wide, rounded V most like VI don't show it" {
     (0.001, 0.96, 0.91),
   ]
 
-  sample = melt + off_by(known[4], 400.0, -0.0075, each(errors, milder))
-  expect summary(Scene { sample, seconds: each(0.3, 1.0, 10.0, 1e6) }.shot(), known) == "V"
+  sample = melt + off_by(known.named("V"), 400.0, -0.0075, each(errors, milder))
+  expect fitted(Scene { sample, seconds: each(0.3, 1.0, 10.0, 1e6) }.shot(), known).summary() == "V"
 }
 
 test "equal parts of wide V and VI are both named, with sizes that are a tenth off in turn" {
-  known = Widths.wide.patterns()
+  known = Widths.wide.references()
   errors = List.filled_by(6, place => (0.0, [0.9, 1.1][place % 2], [0.9, 1.1][place / 3]))
-  sample = melt + off_by(known[4], 200.0, 0.0, errors) + off_by(known[5], 200.0, 0.0, errors)
-  expect summary(Scene { sample, seconds: 100.0 }.shot(), known) == "V, VI"
+  sample = melt
+    + off_by(known.named("V"), 200.0, 0.0, errors)
+    + off_by(known.named("VI"), 200.0, 0.0, errors)
+  expect fitted(Scene { sample, seconds: 100.0 }.shot(), known).summary() == "V, VI"
 }
 
 // Errors that are drawn at random almost never add up to another form, so these are searched for.
 test "the pure V that's most like some bloom shows none, with or without sugar" (seed: u32) {
   var rng = random.new(seed)
   ring_width = [0.012, 0.02, 0.02, 0.035, 0.05, 0.06][rng.below(6)]
-  var known = Widths.narrow.with_sugar().map(pattern => {
-    pattern.with_rings(ring => Ring { ..ring, width: ring_width })
-  })
-
-  known[6].is_ignored = true
+  known = Widths.narrow.references(cocoa.forms_and_sugar).with_width(ring_width).ignoring("sugar")
   (share, shift) = (12.0 * ring_width * rng.float(), any_shift(edit rng))
-  sugar = if rng.chance(0.5) { [] } else { crystals(known[6], 600.0 * rng.float(), shift) }
+  sugar = if rng.chance(0.5) { [] } else { known.crystals("sugar", 600.0 * rng.float(), shift) }
   bloom =
-    crystals(known[4], 400.0 * (1.0 - share), shift) + crystals(known[5], 400.0 * share, shift)
-  v = crystals(known[4], 400.0 * (0.9 + 0.2 * rng.float()), shift)
+    known.crystals("V", 400.0 * (1.0 - share), shift) + known.crystals("VI", 400.0 * share, shift)
+  v = known.crystals("V", 400.0 * (0.9 + 0.2 * rng.float()), shift)
   pure = lookalikes.most_like(sugar + bloom, sugar + v, reach: min(0.5 + rng.float(), 1.0))
   seconds = 10.0.pow(-1.0 + 7.0 * rng.float().powi(2))
-  findings = findings_in(Scene { sample: melt + pure, seconds }.shot(seed), known)
-  expect findings.verdicts[5] is not :named(_) and not findings.is_unexplained
+  outcome = fitted(Scene { sample: melt + pure, seconds }.shot(seed), known)
+  expect outcome.verdict("VI") is not :named(_) and not outcome.is_unexplained()
 
   // Sugar can hide wide V or VI.
   if seconds >= 1.0 and (sugar.is_empty() or ring_width < 0.05) {
-    expect findings.groups.map(group => group.forms) == [[4]] and findings.verdicts[5] is :absent
+    expect outcome.groups() == ["V"] and outcome.verdict("VI") is :absent
   }
 }
 
 // With true references. In a second, the main rings have about the counts of a good exposure.
 fn summary_of_bloom(widths: Widths, sugar: F64, seconds: F64, share: F64) -> Text {
-  var known = widths.with_sugar()
-  known[6].is_ignored = true
+  known = widths.references(cocoa.forms_and_sugar).ignoring("sugar")
   sample = melt
-    + crystals(known[4], 400.0 * (1.0 - share))
-    + crystals(known[5], 400.0 * share)
-    + crystals(known[6], sugar)
-  summary(Scene { sample, seconds }.shot(), known)
+    + known.crystals("V", 400.0 * (1.0 - share))
+    + known.crystals("VI", 400.0 * share)
+    + known.crystals("sugar", sugar)
+  fitted(Scene { sample, seconds }.shot(), known).summary()
 }
 
 test "bloom is named from the shares that README.md gives, and not where V could look the same" {
@@ -474,35 +460,32 @@ test "bloom is named from the shares that README.md gives, and not where V could
 }
 
 test "bloom that has a twin is still named, and bloom with a masked ring is unmeasured" {
-  var known = Widths.narrow.patterns()
-  shot = Scene { sample: melt + crystals(known[4], 200.0) + crystals(known[5], 200.0) }.shot()
-  expect summary(masked(shot, 3.86), known) == "V unmeasured, VI unmeasured"
-  known.push(Pattern { ..known[5], name: "twin" })
-  expect summary(shot, known) == "V, VI/twin"
+  known = Widths.narrow.references()
+  shot = Scene { sample: melt + known.crystals("V", 200.0) + known.crystals("VI", 200.0) }.shot()
+  expect fitted(masked(shot, 3.86), known).summary() == "V unmeasured, VI unmeasured"
+  expect fitted(shot, known.with_twin("VI", "twin")).summary() == "V, VI/twin"
 }
 
 test "only bloom has to outdo every error, so a little II beside III or V beside VI is named" {
-  (widths, minor, major) = each((Widths.narrow, 1, 2), (Widths.wide, 4, 5))
-  known = widths.patterns()
-  sample = melt + crystals(known[minor], 40.0) + crystals(known[major], 360.0)
-  expect summary(Scene { sample, seconds: 100.0 }.shot(), known)
-    == "{known[minor].name}, {known[major].name}"
+  (widths, minor, major) = each((Widths.narrow, "II", "III"), (Widths.wide, "V", "VI"))
+  known = widths.references()
+  sample = melt + known.crystals(minor, 40.0) + known.crystals(major, 360.0)
+  expect fitted(Scene { sample, seconds: 100.0 }.shot(), known).summary() == "{minor}, {major}"
 }
 
 // The forms and sugar, with rings of one width that span a few bins.
-data Sharp { known: List<Pattern>, axis: Axis, search: Search }
+data Sharp { known: References, axis: Axis, search: Search }
 
 // Rounding moves a ring by up to a few of its widths.
 fn any_sharp(edit rng: random.Rng) -> Sharp {
   has_outer_rings = rng.chance(0.3)
   (q_max, least_width) = if has_outer_rings { (2.8, 0.004) } else { (1.85, 0.001) }
   ring_width = least_width * (0.02 / least_width).pow(rng.float())
-  sugar = if has_outer_rings { "{cocoa.sugar}\n{cocoa.outer_sugar}" } else { cocoa.sugar }
+  outer_rows = if has_outer_rings { cocoa.outer_sugar_rows } else { "" }
   bins = ((q_max - 1.1) / ring_width * (3.0 + rng.float())).ceil().to_int_clamped(1, 9999)
   Sharp {
-    known: cocoa.parse("{cocoa.references}\n{sugar}").map(pattern => {
-      pattern.with_rings(ring => Ring { ..ring, width: ring_width })
-    }),
+    known: References.of(Widths.narrow.csv(cocoa.forms_and_sugar) + outer_rows)
+      .with_width(ring_width),
     axis: Axis { q_min: 1.1, q_max, bins },
     search: Search { ..butter.search, ring_width },
   }
@@ -512,23 +495,23 @@ fn Sharp.any_shift(self, edit rng: random.Rng) -> F64 {
   any_shift(edit rng) * @search.ring_width / 0.02
 }
 
-fn Sharp.findings(self, edit rng: random.Rng, rings: List<Gaussian>) -> Findings {
+fn Sharp.outcome(self, edit rng: random.Rng, rings: List<Gaussian>) -> Outcome {
   seconds = 10.0.pow(9.0 * rng.float().powi(2))
   shot = Scene { sample: melt + rings, seconds, axis: @axis }.shot(rng.below(1000))
-  findings_in(shot, @known, @search)
+  fitted(shot, @known, @search)
 }
 
 test "with rounded spacings, a pure form is named alone, however sharp its rings" (seed: u32) {
   var rng = random.new(seed), sharp = any_sharp(edit rng)
-  (form, shift) = (rng.below(6), sharp.any_shift(edit rng))
-  sharp.known[6].is_ignored = true
-  var rings = crystals(unrounded(edit rng, sharp.known[form]), 400.0, shift)
+  (form, shift) = (cocoa.any_of(edit rng, cocoa.forms), sharp.any_shift(edit rng))
+  sharp.known = sharp.known.ignoring("sugar")
+  var rings = crystals(unrounded(edit rng, sharp.known.named(form)), 400.0, shift)
   if rng.chance(0.3) {
-    rings += crystals(unrounded(edit rng, sharp.known[6]), 400.0, shift)
+    rings += crystals(unrounded(edit rng, sharp.known.named("sugar")), 400.0, shift)
   }
 
-  findings = sharp.findings(edit rng, rings)
-  expect findings.groups.map(group => group.forms) == [[form]] and not findings.is_unexplained
+  outcome = sharp.outcome(edit rng, rings)
+  expect outcome.groups() == [form] and not outcome.is_unexplained()
 }
 
 test "sharp references that are rounded and a tenth off explain all but an unlisted ring" (
@@ -537,10 +520,10 @@ test "sharp references that are rounded and a tenth off explain all but an unlis
   var rng = random.new(seed), rings = List<Gaussian>()
   sharp = any_sharp(edit rng)
   (shift, has_unlisted) = (sharp.any_shift(edit rng), rng.chance(0.25))
-  var forms = List<Size>.filled_by(7, form => form)
-  rng.shuffle(edit forms)
-  for form in forms[..rng.between(1, 3)] {
-    real = unrounded(edit rng, sharp.known[form])
+  var names = cocoa.forms_and_sugar
+  rng.shuffle(edit names)
+  for form in names[..rng.between(1, 3)] {
+    real = unrounded(edit rng, sharp.known.named(form))
     rings += a_tenth_off(edit rng, real, 4000.0 * rng.float().powi(3), shift)
   }
 
@@ -548,27 +531,27 @@ test "sharp references that are rounded and a tenth off explain all but an unlis
     rings.push(Gaussian { q: 1.25, area: 400.0, width: sharp.search.ring_width })
   }
 
-  expect sharp.findings(edit rng, rings).is_unexplained == has_unlisted
+  expect sharp.outcome(edit rng, rings).is_unexplained() == has_unlisted
 }
 
 // A pure form with rings 0.003 wide and these errors in its spacings, and no pixels from `gap` on.
-fn sharp_summary(form: Size, errors: [F64], gap: F64, gap_width: F64) -> Text {
+fn sharp_summary(form: Str, errors: [F64], gap: F64, gap_width: F64) -> Text {
   search = Search { ..butter.search, ring_width: 0.003 }
   axis = Axis { q_min: 1.1, q_max: 1.8, bins: 1400 }
-  known = Widths.narrow.patterns()
-    .map(pattern => pattern.with_rings(ring => Ring { ..ring, width: 0.003 }))
-  var shot = Scene { sample: melt + crystals(respaced(known[form], errors), 400.0), axis }.shot()
+  known = Widths.narrow.references().with_width(0.003)
+  var shot =
+    Scene { sample: melt + crystals(respaced(known.named(form), errors), 400.0), axis }.shot()
   shot.profile.bins[axis.bin_of(gap)..axis.bin_of(gap + gap_width)].fill(Bin {
     pixels: 0,
     intensity: none,
   })
 
-  describe(findings_in(shot, known, search), known)
+  fitted(shot, known, search).summary()
 }
 
 test "a sharp, rounded form with a masked ring is unmeasured, and isn't taken for another" {
-  expect sharp_summary(2, [-0.005, 0.0], 1.6, 0.1) == "II unmeasured, III unmeasured"
-  expect sharp_summary(0, [0.005, -0.005], 1.7, 0.004) == "I unmeasured"
+  expect sharp_summary("III", [-0.005, 0.0], 1.6, 0.1) == "II unmeasured, III unmeasured"
+  expect sharp_summary("I", [0.005, -0.005], 1.7, 0.004) == "I unmeasured"
 }
 
 test "the melt has no sharp form, though each ring may be looked for in several places" (
@@ -576,5 +559,5 @@ test "the melt has no sharp form, though each ring may be looked for in several 
 ) {
   var rng = random.new(seed)
   sharp = any_sharp(edit rng)
-  expect describe(sharp.findings(edit rng, []), sharp.known) == ""
+  expect sharp.outcome(edit rng, []).summary() == ""
 }

@@ -6,6 +6,7 @@ import ./cocoa { Widths }
 import ./geometry { Axis, Geometry, Positive }
 import ./inputs { BadInput, Setup }
 import ./lookalikes
+import ./outcomes { Outcome }
 import ./patterns { Ring }
 import ./peaks { Peak }
 import ./pixel_type { PixelType }
@@ -420,35 +421,36 @@ test "a fit finds the shift of forms I and III in a long exposure" { check_share
 
 fn check_shares(widths: Widths, seed: Int) {
   var rng = random.new(seed)
-  (known, placement) = (widths.patterns(), any_placement(edit rng))
-  first = rng.below(5)
-  second = rng.between(first + 1, 5)
+  (known, placement) = (widths.references(), any_placement(edit rng))
+  (first, second) = cocoa.any_two_forms(edit rng)
   (share, shift) = (0.25 + 0.5 * rng.float(), 0.02 * rng.float() - 0.01)
-  parts = cocoa.crystals(known[first], 30.0 * share, shift)
-    + cocoa.crystals(known[second], 30.0 * (1.0 - share), shift)
+  parts = known.crystals(first, 30.0 * share, shift)
+    + known.crystals(second, 30.0 * (1.0 - share), shift)
     + [butter.halo]
   seconds = 10.0.powi(rng.between(4, 8))
   counts = with_counting_noise(edit rng, mean_counts(parts, placement, rng.between(3, 8), seconds))
-  findings = fit_of(known, counts, placement, rng.between(125, 260), seconds)
-  named = findings.groups.map(group => group.forms)
-  expect not findings.is_unexplained
-  if cocoa.could_pass_for_v(widths, first, share) and named == [[4]] { return }
-  expect named == [[first], [second]] and findings.share(findings.groups[0]).is_near(share, 0.02)
+  findings = fit_of(known.patterns, counts, placement, rng.between(125, 260), seconds)
+  outcome = Outcome { findings, known }
+  expect not outcome.is_unexplained()
+  if cocoa.could_pass_for_v(widths, first, share) and outcome.groups() == ["V"] { return }
+  expect outcome.groups() == [first, second] and outcome.share(first).is_near(share, 0.02)
 }
 
 test "no one stray pixel makes a fitted form absent, or credits it to another" (seed: u32) {
   var rng = random.new(seed)
-  (known, form, placement) = (each(Widths.all).patterns(), rng.below(6), any_placement(edit rng))
+  known = each(Widths.all).references()
+  (form, placement) = (cocoa.any_of(edit rng, cocoa.forms), any_placement(edit rng))
   (rows, seconds) = (rng.between(4, 8), 10.0.powi(rng.between(2, 7)))
-  parts = cocoa.crystals(known[form], 30.0) + [butter.halo]
+  parts = known.crystals(form, 30.0) + [butter.halo]
   var counts = with_counting_noise(edit rng, mean_counts(parts, placement, rows, seconds))
   (row, q) = (rng.below(rows), parts[rng.below(parts.size)].q + 0.01 * rng.normal())
   columns = List.filled_by(width, column => (plain.q(placement, column, row) - q).abs())
   column = columns.find_min_by(distance => distance) else panic("there are columns")
   counts[row * width + column] *= 10.0.pow(8.0 * rng.float().powi(2))
-  findings = fit_of(known, counts, placement, rng.between(125, 260), seconds)
-  expect findings.verdicts[form] is not :absent and not findings.is_unexplained
-  expect findings.groups.all(group => group.forms.has(form))
+  findings = fit_of(known.patterns, counts, placement, rng.between(125, 260), seconds)
+  outcome = Outcome { findings, known }
+  expect outcome.verdict(form) is not :absent and not outcome.is_unexplained()
+  expect outcome.credits_only(form)
 }
 
 // Picks one or two pixels that are over four widths from every listed ring. Two are most often side
@@ -475,15 +477,15 @@ fn check_far_strays(
   seed: Int,
   findings_of: fn(Instrument, Exposure, [Pattern]) -> Findings fails BadInput | io.Error,
 ) {
-  var rng = random.new(seed), known = Widths.narrow.patterns()
-  rng.shuffle(edit known)
-  known.truncate(rng.between(2, 6))
+  var rng = random.new(seed), drawn = Widths.narrow.references().patterns
+  rng.shuffle(edit drawn)
+  drawn.truncate(rng.between(2, 6))
   (placement, rows, bins) = (any_placement(edit rng), rng.between(2, 8), rng.between(125, 260))
   (seconds, background_seconds) = (10.0.powi(rng.between(1, 6)), 10.0.powi(rng.between(1, 6)))
   holder = Gaussian { q: 1.5, area: 1000.0 * rng.float(), width: 10.0 }
   parts = [butter.halo, Gaussian { ..holder, area: holder.area * (0.5 + 0.6 * rng.float()) }]
-    + cocoa.crystals(known[0], 30.0)
-    + cocoa.crystals(known[1], 10.0 * F64(rng.below(3)))
+    + cocoa.crystals(drawn[0], 30.0)
+    + cocoa.crystals(drawn[1], 10.0 * F64(rng.below(3)))
   var images = [
     with_counting_noise(edit rng, mean_counts(parts, placement, rows, seconds)),
     with_counting_noise(edit rng, mean_counts([holder], placement, rows, background_seconds)),
@@ -491,14 +493,14 @@ fn check_far_strays(
 
   (instrument, exposure) =
     set_up(images[0], placement, bins, seconds, background_of(images[1], background_seconds))
-  clean = findings_of(instrument, exposure, known)
+  clean = findings_of(instrument, exposure, drawn)
 
   count = each(1.0, -1.0) * 10.0.pow(3.0 + 12.0 * rng.float())
   edit struck = images[each(0, 1)]
-  for pixel in any_far_pixels(edit rng, known, placement, rows) { struck[pixel] = count }
+  for pixel in any_far_pixels(edit rng, drawn, placement, rows) { struck[pixel] = count }
   write_image("image.tif", images[0], :float32)
   write_image("empty.tif", images[1], :float32)
-  found = findings_of(instrument, exposure, known)
+  found = findings_of(instrument, exposure, drawn)
 
   expect found.groups.map(group => group.forms) == clean.groups.map(group => group.forms)
   expect found.is_unexplained == clean.is_unexplained
@@ -621,18 +623,18 @@ test "a form that's too faint to name, or to tell from another, doesn't help V p
 
 fn check_lookalike_of_bloom(seed: Int) {
   var rng = random.new(seed)
-  known = [Widths.narrow, Widths.wide][rng.below(2)].patterns()
+  known = [Widths.narrow, Widths.wide][rng.below(2)].references()
   placement = any_placement(edit rng)
-  share = 10.0 * known[4].main.width * rng.float()
-  other = cocoa.crystals(
-    known[rng.below(4)],
+  share = 10.0 * known.named("V").main.width * rng.float()
+  other = known.crystals(
+    cocoa.any_of(edit rng, ["I", "II", "III", "IV"]),
     if rng.chance(0.3) { 30.0 * rng.float().powi(3) } else { 0.0 },
   )
-  bloom = cocoa.crystals(known[4], 30.0 * (1.0 - share)) + cocoa.crystals(known[5], 30.0 * share)
-  v = lookalikes.most_like(bloom, cocoa.crystals(known[4], 30.0 * (0.9 + 0.2 * rng.float())))
+  bloom = known.crystals("V", 30.0 * (1.0 - share)) + known.crystals("VI", 30.0 * share)
+  v = lookalikes.most_like(bloom, known.crystals("V", 30.0 * (0.9 + 0.2 * rng.float())))
   seconds = 10.0.powi(rng.between(1, 8))
   means = mean_counts(v + [butter.halo] + other, placement, rng.between(2, 8), seconds)
   counts = with_counting_noise(edit rng, means)
-  findings = fit_of(known, counts, placement, rng.between(125, 280), seconds)
-  expect findings.verdicts[5] is not :named(_)
+  findings = fit_of(known.patterns, counts, placement, rng.between(125, 280), seconds)
+  expect Outcome { findings, known }.verdict("VI") is not :named(_)
 }

@@ -2,7 +2,7 @@
 import math { tau }
 import server/scenarios
 import ../butter { Gaussian, halo }
-import ../cocoa { Widths }
+import ../cocoa { References, Widths }
 import ../geometry { Axis, Positive }
 import ../main { with_program }
 import ./rigs { long_rig, timeline_rows }
@@ -22,7 +22,7 @@ table true_spacings(name: Str) -> List<F64> {
 // The melt and these patterns, whose references only have their spacings to two decimals.
 fn true_sample(references: Str, names: [Str], shift: F64 = 0.0) -> List<Gaussian> {
   var parts = cocoa.melt
-  for pattern in cocoa.parse(references).filter(known => names.has(known.name)) {
+  for pattern in References.of(references).patterns.filter(known => names.has(known.name)) {
     for index, ring in cocoa.crystals(pattern, 340.0) {
       parts.push(Gaussian { ..ring, q: tau / true_spacings(pattern.name)[index] + shift })
     }
