@@ -1,8 +1,8 @@
 // Searches plainly for the errors that make some rings most like others. It calls none of the
 // program.
-import math { tau }
 import ./butter { Gaussian }
 import ./cocoa
+import ./inexact { Deviation }
 
 // Each ring's spacing ends up to 0.005 Å off, and its area and width up to a tenth, all times
 // `reach`.
@@ -18,7 +18,7 @@ pub fn most_like(target: [Gaussian], references: [Gaussian], reach: F64 = 1.0) -
       for (kind, way) in [(0, -1.0), (0, 1.0), (1, -1.0), (1, 1.0), (2, -1.0), (2, 1.0)] {
         var tried = errors[index]
         tried[kind] = (tried[kind] + way * step * reach).clamp(-reach, reach)
-        ring = off_by(reference, tried)
+        ring = deviation_at(tried).applied_to(reference)
         after = exchanged(left, rings[index], ring)
         if after.sum(value => value * value) < left.sum(value => value * value) {
           (rings[index], errors[index], left) = (ring, tried, after)
@@ -30,12 +30,10 @@ pub fn most_like(target: [Gaussian], references: [Gaussian], reach: F64 = 1.0) -
   rings
 }
 
-fn off_by(ring: Gaussian, errors: [F64; 3]) -> Gaussian {
-  Gaussian {
-    q: tau / (tau / ring.q + 0.005 * errors[0]),
-    area: ring.area / (1.0 + 0.1 * errors[1]),
-    width: ring.width / (1.0 + 0.1 * errors[2]),
-  }
+// Each error is a fraction of the most that it may be.
+fn deviation_at(errors: [F64; 3]) -> Deviation {
+  [spacing, area, width] = errors
+  Deviation { spacing: 0.005 * spacing, area: 1.0 + 0.1 * area, width: 1.0 + 0.1 * width }
 }
 
 // What's left of the target, with one ring in place of another.

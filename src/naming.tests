@@ -1,10 +1,11 @@
 import math { tau }
 import random
 import ./butter { Gaussian }
-import ./cocoa { References, Scene, Shot, Widths, crystals, melt }
+import ./cocoa { References, Scene, Shot, Widths, melt }
 import ./geometry { Axis }
+import ./inexact { Inexact, any_shift }
 import ./lookalikes
-import ./outcomes { Outcome, fitted }
+import ./outcomes { Outcome, fitted, summary_of }
 import ./patterns { Pattern, Ring }
 import ./profile { Bin }
 
@@ -41,8 +42,7 @@ fn masked(take shot: Shot, spacing: F64) -> Shot {
 // A pure form, with no pixels at one spacing.
 fn summary_with_gap(widths: Widths, form: Str, spacing: F64) -> Text {
   known = widths.references()
-  fitted(masked(Scene { sample: melt + known.crystals(form, 400.0) }.shot(), spacing), known)
-    .summary()
+  summary_of(masked(Scene { sample: melt + known.crystals(form, 400.0) }.shot(), spacing), known)
 }
 
 test summary_with_gap {
@@ -57,7 +57,7 @@ test "an unmeasured form's main ring isn't credited to a form that it could pass
   known = Widths.narrow.references()
   var shot = Scene { sample: melt + known.crystals("III", 400.0), seconds: each(1.0, 1e6) }.shot()
   shot.profile.bins[140..].fill(Bin { pixels: 0, intensity: none })
-  expect fitted(shot, known).summary() == "II unmeasured, III unmeasured"
+  expect summary_of(shot, known) == "II unmeasured, III unmeasured"
 }
 
 test "an image with no pixels leaves every form unmeasured" {
@@ -67,35 +67,13 @@ test "an image with no pixels leaves every form unmeasured" {
     == List.filled(6, Verdict.unmeasured)
 }
 
-// The crystals, if each of their references' areas and widths is up to a tenth off. Half the time,
-// all are a whole tenth off.
-fn a_tenth_off(
-  edit rng: random.Rng,
-  pattern: Pattern,
-  strength: F64,
-  shift: F64 = 0.0,
-) -> List<Gaussian> {
-  is_extreme = rng.chance(0.5)
-  var rings = crystals(pattern, strength, shift)
-  for edit ring in rings {
-    errors = List.filled_by(2, _ => if is_extreme { F64(rng.below(2)) } else { rng.float() })
-    ring.area /= 0.9 + 0.2 * errors[0]
-    ring.width /= 0.9 + 0.2 * errors[1]
-  }
-
-  rings
-}
-
 test "pure V never shows VI, with each area and width up to a tenth off" (seed: u32) {
   var rng = random.new(seed)
   known = each(Widths.all).references()
   seconds = 10.0.pow(-2.0 + 10.0 * rng.float().powi(2))
   shift = 0.02 * rng.float() - 0.01
-  shot = Scene {
-    sample: melt + a_tenth_off(edit rng, known.named("V"), 400.0, shift),
-    seconds,
-  }.shot(seed)
-
+  rings = Inexact(known, "V").a_tenth_off(edit rng).crystals(400.0, shift)
+  shot = Scene { sample: melt + rings, seconds }.shot(seed)
   outcome = fitted(shot, known)
   expect outcome.verdict("VI") is :absent
   expect seconds < 1.0 or outcome.summary() == "V"
@@ -103,16 +81,10 @@ test "pure V never shows VI, with each area and width up to a tenth off" (seed: 
 
 test "the errors that make wide V most like VI don't show it" {
   known = Widths.wide.references()
-  var rings = known.crystals("V", 400.0)
-  errors = [(0.9, 0.9), (1.1, 0.9), (1.1, 1.1), (0.9, 0.9), (1.1, 1.1), (0.9, 0.9)]
-  for index, edit ring in rings {
-    ring.area /= errors[index].0
-    ring.width /= errors[index].1
-  }
-
-  expect fitted(Scene { sample: melt + rings, seconds: each(0.3, 1.0, 4.0, 1e6) }.shot(), known)
-      .summary()
-    == "V"
+  sizes = [(0.9, 0.9), (1.1, 0.9), (1.1, 1.1), (0.9, 0.9), (1.1, 1.1), (0.9, 0.9)]
+  v = Inexact(known, "V").off_by(sizes.map(((area, width)) => (0.0, area, width)))
+  scene = Scene { sample: melt + v.crystals(400.0), seconds: each(0.3, 1.0, 4.0, 1e6) }
+  expect summary_of(scene.shot(), known) == "V"
 }
 
 test "bloom is still seen with references that are a tenth off" (seed: u32) {
@@ -120,8 +92,8 @@ test "bloom is still seen with references that are a tenth off" (seed: u32) {
   (widths, share) = each((Widths.narrow, 0.25), (Widths.wide, 0.5), (Widths.wide, 0.6))
   known = widths.references()
   sample = melt
-    + a_tenth_off(edit rng, known.named("V"), 400.0 * (1.0 - share))
-    + a_tenth_off(edit rng, known.named("VI"), 400.0 * share)
+    + Inexact(known, "V").a_tenth_off(edit rng).crystals(400.0 * (1.0 - share))
+    + Inexact(known, "VI").a_tenth_off(edit rng).crystals(400.0 * share)
   outcome = fitted(Scene { sample, seconds: 100.0 }.shot(seed), known)
   expect widths is :wide or outcome.summary() == "V, VI"
 
@@ -138,9 +110,9 @@ test "equal parts of wide V and VI, a tenth off, are both named in 97 of 100 lon
   summaries = List.filled_by(100, seed => {
     var rng = random.new(seed)
     sample = melt
-      + a_tenth_off(edit rng, known.named("V"), 200.0)
-      + a_tenth_off(edit rng, known.named("VI"), 200.0)
-    fitted(Scene { sample, seconds: 100.0 }.shot(seed), known).summary()
+      + Inexact(known, "V").a_tenth_off(edit rng).crystals(200.0)
+      + Inexact(known, "VI").a_tenth_off(edit rng).crystals(200.0)
+    summary_of(Scene { sample, seconds: 100.0 }.shot(seed), known)
   })
 
   expect summaries.count(named => named == "V, VI") >= 97
@@ -180,18 +152,18 @@ test verdict_beside_a {
 test "a faint form is hidden where another covers its ring, unless that one is unmeasured" {
   known = Widths.narrow.references()
   shot = Scene { sample: melt + known.crystals("III", 400.0) + known.crystals("V", 20.0) }.shot()
-  expect fitted(shot, known).summary() == "III, V hidden"
-  expect fitted(masked(shot, 4.25), known).summary() == "II unmeasured, III unmeasured"
+  expect summary_of(shot, known) == "III, V hidden"
+  expect summary_of(masked(shot, 4.25), known) == "II unmeasured, III unmeasured"
 }
 
 test "an ignored pattern covers rings only where it's present" {
   known = Widths.narrow.references().ignoring("III")
   faint_v = melt + known.crystals("V", 20.0)
-  expect fitted(Scene { sample: faint_v + known.crystals("III", 400.0) }.shot(), known).summary()
+  expect summary_of(Scene { sample: faint_v + known.crystals("III", 400.0) }.shot(), known)
     == "V hidden"
 
   lacking = faint_v.filter(ring => ring.q != tau / 3.87)
-  expect fitted(Scene { sample: lacking }.shot(), known).summary() == ""
+  expect summary_of(Scene { sample: lacking }.shot(), known) == ""
 }
 
 test "an ignored pattern has no part in the shares, however strong it is" {
@@ -224,19 +196,19 @@ test "a strong unlisted ring is unexplained, and changes no form" (seed: u32) {
   unlisted = Gaussian { q, area: 400.0 * 10.0.pow(rng.float()), width: 0.012 + 0.04 * rng.float() }
   sample = melt + known.crystals("V", strength) + [unlisted]
   shot = Scene { sample, seconds: 10.0.powi(rng.between(0, 6)) }.shot(seed)
-  expect fitted(shot, known).summary() == expected
+  expect summary_of(shot, known) == expected
 }
 
 test "a very strong unlisted ring doesn't count as melt that V has to stand clear of" {
   known = Widths.wide.references()
   sample = melt + known.crystals("V", 300.0) + [Gaussian { q: 1.25, area: 4000.0, width: 0.015 }]
-  expect fitted(Scene { sample }.shot(), known).summary() == "V, unexplained"
+  expect summary_of(Scene { sample }.shot(), known) == "V, unexplained"
 }
 
 test "V's main ring alone is unexplained, and isn't V or VI" {
   known = Widths.unequal.references()
   scene = Scene { sample: melt + [Gaussian { q: 1.37, area: 400.0 }], seconds: each(1.0, 1e6) }
-  expect fitted(scene.shot(), known).summary() == "unexplained"
+  expect summary_of(scene.shot(), known) == "unexplained"
 }
 
 test "references that are a tenth off explain any mixture" (seed: u32) {
@@ -244,11 +216,9 @@ test "references that are a tenth off explain any mixture" (seed: u32) {
   known = each(Widths.all).references(cocoa.forms_and_sugar)
   var sample = melt
   for _ in 0..rng.between(1, 3) {
-    sample += a_tenth_off(
-      edit rng,
-      known.named(cocoa.any_of(edit rng, cocoa.forms_and_sugar)),
-      4000.0 * rng.float().powi(3),
-    )
+    name = cocoa.any_of(edit rng, cocoa.forms_and_sugar)
+    strength = 4000.0 * rng.float().powi(3)
+    sample += Inexact(known, name).a_tenth_off(edit rng).crystals(strength)
   }
 
   shot = Scene { sample, seconds: 10.0.powi(rng.between(-1, 9)) }.shot(seed)
@@ -263,34 +233,13 @@ test "a form that lacks an optional ring is still named" {
   expect outcome.groups() == ["V"]
 }
 
-// The pattern as it really is, if each spacing is off by this many ångströms.
-fn respaced(pattern: Pattern, errors: [F64]) -> Pattern {
-  rings = pattern.rings()
-  pattern.with_rings(ring => {
-    place = rings.find(ring) else panic("it's one of the pattern's")
-    Ring { ..ring, q: tau / (tau / ring.q + errors[place]) }
-  })
-}
-
-// Each spacing is up to 0.005 Å off. Half the time, all are that far off, one way or the other.
-fn unrounded(edit rng: random.Rng, pattern: Pattern) -> Pattern {
-  is_extreme = rng.chance(0.5)
-  places = pattern.rings().map(_ => if is_extreme { F64(rng.below(2)) } else { rng.float() })
-  respaced(pattern, places.map(place => 0.01 * place - 0.005))
-}
-
-// Half the time, it's at one end of the tolerance, so that rounding takes some rings past that.
-fn any_shift(edit rng: random.Rng) -> F64 {
-  0.02 * (if rng.chance(0.5) { F64(rng.below(2)) } else { rng.float() }) - 0.01
-}
-
 test "with rounded spacings, a pure form is named alone, or shows nothing if ignored" (seed: u32) {
   var rng = random.new(seed)
   var known = each(Widths.all).references(cocoa.forms_and_sugar)
   (form, is_ignored) = (cocoa.any_of(edit rng, cocoa.forms_and_sugar), rng.chance(0.3))
   if is_ignored { known = known.ignoring(form) }
-  real = unrounded(edit rng, known.named(form))
-  sample = melt + crystals(real, 400.0 * 10.0.pow(rng.float()), any_shift(edit rng))
+  real = Inexact(known, form).rounded(edit rng)
+  sample = melt + real.crystals(400.0 * 10.0.pow(rng.float()), any_shift(edit rng))
   shot = Scene { sample, seconds: 10.0.pow(9.0 * rng.float().powi(2)) }.shot(seed)
   outcome = fitted(shot, known)
   expect outcome.groups() == if is_ignored { [] } else { [form] }
@@ -303,8 +252,8 @@ test "with rounded spacings and narrow rings, any two forms get their own shares
   (first, second) = cocoa.any_two_forms(edit rng)
   (share, shift) = (each(0.25, 0.75, 0.25 + 0.5 * rng.float()), any_shift(edit rng))
   sample = melt
-    + crystals(unrounded(edit rng, known.named(first)), 400.0 * share, shift)
-    + crystals(unrounded(edit rng, known.named(second)), 400.0 * (1.0 - share), shift)
+    + Inexact(known, first).rounded(edit rng).crystals(400.0 * share, shift)
+    + Inexact(known, second).rounded(edit rng).crystals(400.0 * (1.0 - share), shift)
   shot = Scene { sample, seconds: 10.0.pow(9.0 * rng.float().powi(2)) }.shot(seed)
   outcome = fitted(shot, known)
   expect outcome.summary() == "{first}, {second}"
@@ -315,8 +264,9 @@ test "pure V never shows VI, with rounded spacings and sizes a tenth off" (seed:
   var rng = random.new(seed)
   known = each(Widths.all).references()
   seconds = 10.0.pow(-2.0 + 10.0 * rng.float().powi(2))
-  (real, shift) = (unrounded(edit rng, known.named("V")), any_shift(edit rng))
-  shot = Scene { sample: melt + a_tenth_off(edit rng, real, 400.0, shift), seconds }.shot(seed)
+  (real, shift) = (Inexact(known, "V").rounded(edit rng), any_shift(edit rng))
+  sample = melt + real.a_tenth_off(edit rng).crystals(400.0, shift)
+  shot = Scene { sample, seconds }.shot(seed)
   outcome = fitted(shot, known)
   expect outcome.verdict("VI") is :absent
   expect seconds < 1.0 or outcome.groups() == ["V"]
@@ -327,8 +277,9 @@ test "references that are rounded and a tenth off explain all but an unlisted ri
   (known, shift) = (each(Widths.all).references(cocoa.forms_and_sugar), any_shift(edit rng))
   var sample = melt
   for _ in 0..rng.between(1, 3) {
-    real = unrounded(edit rng, known.named(cocoa.any_of(edit rng, cocoa.forms_and_sugar)))
-    sample += a_tenth_off(edit rng, real, 4000.0 * rng.float().powi(3), shift)
+    real = Inexact(known, cocoa.any_of(edit rng, cocoa.forms_and_sugar)).rounded(edit rng)
+    strength = 4000.0 * rng.float().powi(3)
+    sample += real.a_tenth_off(edit rng).crystals(strength, shift)
   }
 
   has_unlisted = rng.chance(0.25)
@@ -340,45 +291,31 @@ test "references that are rounded and a tenth off explain all but an unlisted ri
   expect fitted(shot, known).is_unexplained() == has_unlisted
 }
 
-// Each ring's spacing is off by the first number, and its area and width are divided by the others.
-fn off_by(
-  pattern: Pattern,
-  strength: F64,
-  shift: F64,
-  errors: [(F64, F64, F64)],
-) -> List<Gaussian> {
-  var rings = crystals(respaced(pattern, errors.map(error => error.0)), strength, shift)
-  for index, edit ring in rings {
-    ring.area /= errors[index].1
-    ring.width /= errors[index].2
-  }
-
-  rings
-}
-
 test "form II gets its share beside I or III, whichever way each ring is rounded" {
-  (known, other) = (Widths.narrow.references(), each("I", "III"))
-  errors = [each(-0.005, 0.005), each(-0.005, 0.005), each(-0.005, 0.005)]
+  known = Widths.narrow.references()
+  (other, expected) = each(("I", "I, II"), ("III", "II, III"))
+  errors = List.filled_by(3, _ => (each(-0.005, 0.005), 1.0, 1.0))
   sample = melt
-    + crystals(respaced(known.named("II"), errors[..1]), 100.0, 0.01)
-    + crystals(respaced(known.named(other), errors[1..]), 300.0, 0.01)
+    + Inexact(known, "II").off_by(errors[..1]).crystals(100.0, 0.01)
+    + Inexact(known, other).off_by(errors[1..]).crystals(300.0, 0.01)
   outcome = fitted(Scene { sample, seconds: each(1.0, 1e5) }.shot(), known)
-  expect outcome.groups() == ["II", other].sorted().map(name => "{name}")
+  expect outcome.groups().join(", ") == expected
   expect outcome.share("II").is_near(0.25, 0.03)
 }
 
 test "form I isn't II, though only II's main ring can be shifted to where I's has been rounded" {
   known = Widths.narrow.references()
-  rings = off_by(known.named("I"), 400.0, -0.01, [(0.005, 1.1, 0.9), (-0.005, 0.9, 1.1)])
-  expect fitted(Scene { sample: melt + rings, seconds: 1e4 }.shot(), known).summary() == "I"
+  errors = [(0.005, 1.1, 0.9), (-0.005, 0.9, 1.1)]
+  rings = Inexact(known, "I").off_by(errors).crystals(400.0, -0.01)
+  expect summary_of(Scene { sample: melt + rings, seconds: 1e4 }.shot(), known) == "I"
 }
 
 test "strong V is explained with its main ring rounded one way, and all its others the other" {
   (known, way) = (Widths.narrow.references(), each(-0.005, 0.005))
   others = [(0.9, 1.1), (0.9, 0.9), (1.1, 1.1), (0.9, 1.1), (1.1, 1.1)]
   errors = [(way, 0.9, each(0.9, 1.1))] + others.map(((area, width)) => (-way, area, width))
-  sample = melt + off_by(known.named("V"), 4000.0, each(0.0, 0.01), errors)
-  expect fitted(Scene { sample, seconds: 1e5 }.shot(), known).summary() == "V"
+  sample = melt + Inexact(known, "V").off_by(errors).crystals(4000.0, each(0.0, 0.01))
+  expect summary_of(Scene { sample, seconds: 1e5 }.shot(), known) == "V"
 }
 
 test "the errors that make wide, rounded V most like VI don't show it" {
@@ -402,17 +339,17 @@ test "the errors that make wide, rounded V most like VI don't show it" {
     (0.001, 0.96, 0.91),
   ]
 
-  sample = melt + off_by(known.named("V"), 400.0, -0.0075, each(errors, milder))
-  expect fitted(Scene { sample, seconds: each(0.3, 1.0, 10.0, 1e6) }.shot(), known).summary() == "V"
+  sample = melt + Inexact(known, "V").off_by(each(errors, milder)).crystals(400.0, -0.0075)
+  expect summary_of(Scene { sample, seconds: each(0.3, 1.0, 10.0, 1e6) }.shot(), known) == "V"
 }
 
 test "equal parts of wide V and VI are both named, with sizes that are a tenth off in turn" {
   known = Widths.wide.references()
   errors = List.filled_by(6, place => (0.0, [0.9, 1.1][place % 2], [0.9, 1.1][place / 3]))
   sample = melt
-    + off_by(known.named("V"), 200.0, 0.0, errors)
-    + off_by(known.named("VI"), 200.0, 0.0, errors)
-  expect fitted(Scene { sample, seconds: 100.0 }.shot(), known).summary() == "V, VI"
+    + Inexact(known, "V").off_by(errors).crystals(200.0)
+    + Inexact(known, "VI").off_by(errors[..5]).crystals(200.0)
+  expect summary_of(Scene { sample, seconds: 100.0 }.shot(), known) == "V, VI"
 }
 
 // Errors that are drawn at random almost never add up to another form, so these are searched for.
@@ -443,7 +380,7 @@ fn summary_of_bloom(widths: Widths, sugar: F64, seconds: F64, share: F64) -> Tex
     + known.crystals("V", 400.0 * (1.0 - share))
     + known.crystals("VI", 400.0 * share)
     + known.crystals("sugar", sugar)
-  fitted(Scene { sample, seconds }.shot(), known).summary()
+  summary_of(Scene { sample, seconds }.shot(), known)
 }
 
 test "bloom is named from the shares that README.md gives, and not where V could look the same" {
@@ -462,15 +399,15 @@ test "bloom is named from the shares that README.md gives, and not where V could
 test "bloom that has a twin is still named, and bloom with a masked ring is unmeasured" {
   known = Widths.narrow.references()
   shot = Scene { sample: melt + known.crystals("V", 200.0) + known.crystals("VI", 200.0) }.shot()
-  expect fitted(masked(shot, 3.86), known).summary() == "V unmeasured, VI unmeasured"
-  expect fitted(shot, known.with_twin("VI", "twin")).summary() == "V, VI/twin"
+  expect summary_of(masked(shot, 3.86), known) == "V unmeasured, VI unmeasured"
+  expect summary_of(shot, known.with_twin("VI", "twin")) == "V, VI/twin"
 }
 
 test "only bloom has to outdo every error, so a little II beside III or V beside VI is named" {
   (widths, minor, major) = each((Widths.narrow, "II", "III"), (Widths.wide, "V", "VI"))
   known = widths.references()
   sample = melt + known.crystals(minor, 40.0) + known.crystals(major, 360.0)
-  expect fitted(Scene { sample, seconds: 100.0 }.shot(), known).summary() == "{minor}, {major}"
+  expect summary_of(Scene { sample, seconds: 100.0 }.shot(), known) == "{minor}, {major}"
 }
 
 // The forms and sugar, with rings of one width that span a few bins.
@@ -505,9 +442,9 @@ test "with rounded spacings, a pure form is named alone, however sharp its rings
   var rng = random.new(seed), sharp = any_sharp(edit rng)
   (form, shift) = (cocoa.any_of(edit rng, cocoa.forms), sharp.any_shift(edit rng))
   sharp.known = sharp.known.ignoring("sugar")
-  var rings = crystals(unrounded(edit rng, sharp.known.named(form)), 400.0, shift)
+  var rings = Inexact(sharp.known, form).rounded(edit rng).crystals(400.0, shift)
   if rng.chance(0.3) {
-    rings += crystals(unrounded(edit rng, sharp.known.named("sugar")), 400.0, shift)
+    rings += Inexact(sharp.known, "sugar").rounded(edit rng).crystals(400.0, shift)
   }
 
   outcome = sharp.outcome(edit rng, rings)
@@ -523,8 +460,9 @@ test "sharp references that are rounded and a tenth off explain all but an unlis
   var names = cocoa.forms_and_sugar
   rng.shuffle(edit names)
   for form in names[..rng.between(1, 3)] {
-    real = unrounded(edit rng, sharp.known.named(form))
-    rings += a_tenth_off(edit rng, real, 4000.0 * rng.float().powi(3), shift)
+    real = Inexact(sharp.known, form).rounded(edit rng)
+    strength = 4000.0 * rng.float().powi(3)
+    rings += real.a_tenth_off(edit rng).crystals(strength, shift)
   }
 
   if has_unlisted {
@@ -539,8 +477,8 @@ fn sharp_summary(form: Str, errors: [F64], gap: F64, gap_width: F64) -> Text {
   search = Search { ..butter.search, ring_width: 0.003 }
   axis = Axis { q_min: 1.1, q_max: 1.8, bins: 1400 }
   known = Widths.narrow.references().with_width(0.003)
-  var shot =
-    Scene { sample: melt + crystals(respaced(known.named(form), errors), 400.0), axis }.shot()
+  real = Inexact(known, form).off_by(errors.map(spacing => (spacing, 1.0, 1.0)))
+  var shot = Scene { sample: melt + real.crystals(400.0), axis }.shot()
   shot.profile.bins[axis.bin_of(gap)..axis.bin_of(gap + gap_width)].fill(Bin {
     pixels: 0,
     intensity: none,

@@ -13,6 +13,8 @@ pub fn fitted(shot: Shot, known: References, search: Search = butter.search) -> 
   Outcome { findings, known }
 }
 
+pub fn summary_of(shot: Shot, known: References) -> Text { fitted(shot, known).summary() }
+
 pub fn Outcome.verdict(self, name: Str) -> Verdict { @findings.verdicts[@known.position(name)] }
 
 pub fn Outcome.is_unexplained(self) -> Bool { @findings.is_unexplained }
