@@ -1,4 +1,5 @@
 // Reference rings for forms I to VI and for sugar, and made-up profiles to fit them to.
+import math { tau }
 import random
 import ./butter { Gaussian }
 import ./correction { Scales }
@@ -186,6 +187,12 @@ pub fn Scene.shot(self, seed: Int = 1) -> Shot {
 fn Scene.mean_across(self, bin: Int, parts: [Gaussian]) -> F64 {
   (q, step) = (@axis.center(bin), @axis.bin_width() / 12.0.sqrt())
   (butter.intensity(parts, q - step) + butter.intensity(parts, q + step)) / 2.0
+}
+
+// The same, with no pixels in the bin that has this spacing.
+pub fn Shot.masked_at(take self, spacing: F64) -> Shot {
+  @profile.bins[@profile.axis.bin_of(tau / spacing)] = Bin { pixels: 0, intensity: none }
+  self
 }
 
 pub fn Shot.readings(self) -> List<Reading> {
