@@ -1,8 +1,8 @@
-import io
 import random
 import system { FakeDisk }
 import ./butter { Gaussian }
-import ./cocoa { Widths }
+import ./cocoa { References, Widths }
+import ./forms { Verdict }
 import ./geometry { Axis, Geometry, Positive }
 import ./inputs { BadInput, Setup }
 import ./lookalikes
@@ -105,108 +105,100 @@ fn mean_counts(parts: [Gaussian], placement: Geometry, rows: Size, seconds: F64)
   })
 }
 
-const everywhere = List.filled_by(38, index => 1.13 + 0.02 * F64(index))
-
-// Looks for a form of one ring at each of the places.
-fn findings_in(
-  counts: [F64],
-  placement: Geometry,
+// An image, and all that's needed to make its profile.
+data Image {
+  counts: List<F64>,
+  placement: Geometry = strip,
   bins: Size,
   seconds: Positive,
-  background: Exposure? = none,
-  places: [F64] = everywhere,
-) -> Findings {
-  (instrument, exposure) = set_up(counts, placement, bins, seconds, background)
-  references = places.map(main => Form { name: "", main })
-  identify(instrument, [exposure], references)[0]
+  background: Background? = none,
 }
 
-fn set_up(
-  counts: [F64],
-  placement: Geometry,
-  bins: Size,
-  seconds: Positive,
-  background: Exposure?,
-) -> (Instrument, Exposure) {
-  write_image("image.tif", counts, :float32)
-  exposure = Exposure { image: "image.tif", seconds }
-  axis = Axis { q_min: 1.1, q_max: 1.9, bins }
-  setup = Setup { geometry: placement, profile: axis, search: butter.search }
-  (Instrument { setup, first_image: exposure.image, mask: none, background }, exposure)
+data Background { counts: List<F64>, seconds: Positive }
+
+type Method = without_fit | with_fit
+
+fn Image.findings(self, method: Method, known: [Pattern]) -> Findings {
+  write_image("image.tif", @counts, :float32)
+  if @background is some(empty) { write_image("empty.tif", empty.counts, :float32) }
+  exposure = Exposure { image: "image.tif", seconds: @seconds }
+  axis = Axis { q_min: 1.1, q_max: 1.9, bins: @bins }
+  instrument = Instrument {
+    setup: Setup { geometry: @placement, profile: axis, search: butter.search },
+    first_image: exposure.image,
+    mask: none,
+    background: @background.map(empty => Exposure { image: "empty.tif", seconds: empty.seconds }),
+  }
+
+  match method {
+    :without_fit => identify(instrument, [exposure], known.map(pattern => pattern.form()))[0]
+    :with_fit => fit(instrument, [exposure], known)[0]
+  }
 }
 
-fn fit_of(
-  patterns: [Pattern],
-  counts: [F64],
-  placement: Geometry,
-  bins: Size,
-  seconds: Positive,
-  background: Exposure? = none,
-) -> Findings {
-  (instrument, exposure) = set_up(counts, placement, bins, seconds, background)
-  fit(instrument, [exposure], patterns)[0]
+fn Image.fitted(self, known: References) -> Outcome {
+  Outcome { findings: @findings(:with_fit, known.patterns), known }
+}
+
+fn one_ring_form(q: F64, ring_width: F64 = 0.02) -> Pattern {
+  Pattern { name: "", main: Ring { q, area: 1.0, width: ring_width } }
+}
+
+const everywhere = List.filled_by(38, index => one_ring_form(1.13 + 0.02 * F64(index)))
+
+// The rings that are seen without a fit, wherever they are.
+fn Image.rings(self) -> List<Peak> {
+  @findings(:without_fit, everywhere).groups.flat_map(group => group.rings)
+}
+
+fn Image.ring_near(self, q: F64) -> Peak? { @rings().first_where(ring => ring.q.is_near(q, 0.01)) }
+
+// Without a fit, for a form whose one ring is at q.
+fn Image.verdict_at(self, q: F64) -> Verdict {
+  @findings(:without_fit, [one_ring_form(q)]).verdicts[0]
 }
 
 // Whether a fit names no form and leaves nothing unexplained. A form with one ring is the easiest
 // to name falsely, so it looks for a few of those, of any width.
-fn is_featureless(
-  edit rng: random.Rng,
-  counts: [F64],
-  placement: Geometry,
-  bins: Size,
-  seconds: Positive,
-  background: Exposure? = none,
-) -> Bool {
-  patterns = List.filled_by(rng.between(1, 6), _ => Pattern {
-    name: "",
-    main: Ring { q: 1.1 + 0.8 * rng.float(), area: 1.0, width: 0.02 + 0.105 * rng.float().powi(3) },
+fn Image.is_featureless(self, edit rng: random.Rng) -> Bool {
+  known = List.filled_by(rng.between(1, 6), _ => {
+    one_ring_form(1.1 + 0.8 * rng.float(), 0.02 + 0.105 * rng.float().powi(3))
   })
 
-  findings = fit_of(patterns, counts, placement, bins, seconds, background)
+  findings = @findings(:with_fit, known)
   findings.groups.is_empty() and not findings.is_unexplained
-}
-
-// Where it saw a ring.
-fn rings_in(
-  counts: [F64],
-  placement: Geometry,
-  bins: Size,
-  seconds: Positive,
-  background: Exposure? = none,
-) -> List<F64> {
-  groups = findings_in(counts, placement, bins, seconds, background).groups
-  groups.flat_map(group => group.rings.map(ring => ring.q))
 }
 
 test "bins that are about a pixel wide make no ring of the melt, and still show a real one" {
   melt = Gaussian { q: 1.53, area: 200.0, width: 0.25 }
-  expect rings_in(mean_counts([melt], strip, 6, 1e6), strip, 250, 1e6) == []
+  melted = Image { counts: mean_counts([melt], strip, 6, 1e6), bins: 250, seconds: 1e6 }
+  expect melted.rings() == []
 
   ring = Gaussian { q: 1.41, area: 1.0 }
-  expect rings_in(mean_counts([melt, ring], strip, 6, 1e6), strip, 250, 1e6) is [q]
-    and q.is_near(ring.q, 0.005)
+  setting = Image { ..melted, counts: mean_counts([melt, ring], strip, 6, 1e6) }
+  expect setting.rings() is [seen] and seen.q.is_near(ring.q, 0.005)
 }
 
 // Flags each row of 195 but the middle seven. All of them together would fill each bin evenly.
-fn rings_in_middle_rows(parts: [Gaussian]) -> List<F64> {
+fn rings_in_middle_rows(parts: [Gaussian]) -> List<Peak> {
   placement = Geometry { ..strip, beam_y_pixels: 97.5 }
   var counts = mean_counts(parts, placement, 195, 1e6)
   counts[..94 * width].fill(F64.nan())
   counts[101 * width..].fill(F64.nan())
-  rings_in(counts, placement, 240, 1e6)
+  Image { counts, placement, bins: 240, seconds: 1e6 }.rings()
 }
 
 test "an image that flags all but a few rows makes no ring of the melt, and shows a real one" {
   expect rings_in_middle_rows([butter.halo]) == []
 
   ring = Gaussian { q: 1.41, area: 1.0 }
-  expect rings_in_middle_rows([butter.halo, ring]) is [q] and q.is_near(ring.q, 0.005)
+  expect rings_in_middle_rows([butter.halo, ring]) is [seen] and seen.q.is_near(ring.q, 0.005)
 }
 
 test "a hot pixel that has a bin to itself isn't a ring" {
   var counts = mean_counts([butter.halo], strip, 1, 1.0)
   counts[150] += 5000.0
-  expect rings_in(counts, strip, 250, 1.0) == []
+  expect Image { counts, bins: 250, seconds: 1.0 }.rings() == []
 }
 
 test "melted butter has no rings, however long the exposure" (seed: u32) {
@@ -233,9 +225,9 @@ test "melted butter has no rings, however long the exposure" (seed: u32) {
     }
   }
 
-  bins = rng.between(125, 400)
-  expect rings_in(counts, placement, bins, seconds) == []
-  expect is_featureless(edit rng, counts, placement, bins, seconds)
+  image = Image { counts, placement, bins: rng.between(125, 400), seconds }
+  expect image.rings() == []
+  expect image.is_featureless(edit rng)
 }
 
 test "no one faulty pixel makes a ring of the melt, however few share its bin" (seed: u32) {
@@ -250,9 +242,9 @@ test "no one faulty pixel makes a ring of the melt, however few share its bin" (
 
   // It may be dead, weak or hot.
   counts[rng.below(counts.size)] *= if rng.chance(0.2) { 0.0 } else { (3.0 * rng.normal()).exp() }
-  bins = rng.between(125, 280)
-  expect rings_in(counts, placement, bins, seconds) == []
-  expect is_featureless(edit rng, counts, placement, bins, seconds)
+  image = Image { counts, placement, bins: rng.between(125, 280), seconds }
+  expect image.rings() == []
+  expect image.is_featureless(edit rng)
 }
 
 fn with_counting_noise(edit rng: random.Rng, means: [F64]) -> List<F64> {
@@ -268,11 +260,6 @@ fn with_counting_noise(edit rng: random.Rng, means: [F64]) -> List<F64> {
 
     photons
   })
-}
-
-fn background_of(counts: [F64], seconds: Positive) -> Exposure {
-  write_image("empty.tif", counts, :float32)
-  Exposure { image: "empty.tif", seconds }
 }
 
 test "no melt or blank has a ring, with 0.5 to 1.1 times any holder's background" (seed: u32) {
@@ -306,11 +293,11 @@ test "no melt or blank has a ring, with 0.5 to 1.1 times any holder's background
   }
 
   empty = with_counting_noise(edit rng, rates.map(rate => rate * background_seconds))
-  background = background_of(empty, background_seconds)
+  background = Background { counts: empty, seconds: background_seconds }
   counts = with_counting_noise(edit rng, means)
-  bins = rng.between(125, 280)
-  expect rings_in(counts, placement, bins, seconds, background) == []
-  expect is_featureless(edit rng, counts, placement, bins, seconds, background)
+  image = Image { counts, placement, bins: rng.between(125, 280), seconds, background }
+  expect image.rings() == []
+  expect image.is_featureless(edit rng)
 }
 
 test "a strong ring by the holder's keeps its strength, and so does a faint one far from it" {
@@ -325,17 +312,18 @@ test "a strong ring by the holder's keeps its strength, and so does a faint one 
   seen = holder.map(part => Gaussian { ..part, area: transmission * part.area }) + [ring]
   counts = mean_counts(seen, strip, 6, 1e6)
   empty = mean_counts(holder, strip, 6, 1e6)
-  found = ring_near(ring.q, findings_in(counts, strip, 125, 1e6, background_of(empty, 1e6)))
+  image = Image {
+    counts,
+    bins: 125,
+    seconds: 1e6,
+    background: Background { counts: empty, seconds: 1e6 },
+  }
 
   // With the background already taken out, there's no holder to allow for.
   corrected = List.filled_by(counts.size, pixel => counts[pixel] - empty[pixel])
-  expect found is some(peak)
-    and ring_near(ring.q, findings_in(corrected, strip, 125, 1e6)) is some(expected)
+  expect image.ring_near(ring.q) is some(peak)
+    and Image { ..image, counts: corrected, background: none }.ring_near(ring.q) is some(expected)
     and peak.strength.is_near(expected.strength, 1e-4 * ring.area)
-}
-
-fn ring_near(q: F64, findings: Findings) -> Peak? {
-  findings.groups.flat_map(group => group.rings).first_where(ring => ring.q.is_near(q, 0.01))
 }
 
 test "no one stray pixel makes a clear ring go missing, wherever it falls" (seed: u32) {
@@ -344,18 +332,17 @@ test "no one stray pixel makes a clear ring go missing, wherever it falls" (seed
   (rows, bins) = (rng.between(4, 16), rng.between(125, 260))
   seconds = 10.0.powi(rng.between(1, 7))
   ring = Gaussian { q: 1.3 + 0.4 * rng.float(), area: 5.0 + 20.0 * rng.float() }
-  var counts =
-    with_counting_noise(edit rng, mean_counts([butter.halo, ring], placement, rows, seconds))
-  :named(peak) = findings_in(counts, placement, bins, seconds, places: [ring.q]).verdicts[0]
-    else panic("the ring is strong enough")
+  counts = with_counting_noise(edit rng, mean_counts([butter.halo, ring], placement, rows, seconds))
+  var image = Image { counts, placement, bins, seconds }
+  :named(peak) = image.verdict_at(ring.q) else panic("the ring is strong enough")
 
   // A weaker ring can be drowned by a stray that's too small to swamp the noise.
   least = if peak.strength > 30.0 * peak.noise { 1.0 } else { 100.0 }
   (row, q) = (rng.below(rows), ring.q + 0.02 * rng.normal())
   columns = List.filled_by(width, column => (plain.q(placement, column, row) - q).abs())
   column = columns.find_min_by(distance => distance) else panic("there are columns")
-  counts[row * width + column] *= least * 10.0.pow(5.0 * rng.float().powi(2))
-  expect findings_in(counts, placement, bins, seconds, places: [ring.q]).verdicts[0] is not :absent
+  image.counts[row * width + column] *= least * 10.0.pow(5.0 * rng.float().powi(2))
+  expect image.verdict_at(ring.q) is not :absent
 }
 
 test "with no stray pixel, only a dark image leaves a ring unmeasured, even beside another" (
@@ -376,8 +363,8 @@ test "with no stray pixel, only a dark image leaves a ring unmeasured, even besi
   for pixel, edit mean in means { mean *= 1.0 + unevenness * F64(pixel / width) }
 
   counts = with_counting_noise(edit rng, means)
-  findings =
-    findings_in(counts, placement, rng.between(125, 260), seconds, places: everywhere[4..34])
+  image = Image { counts, placement, bins: rng.between(125, 260), seconds }
+  findings = image.findings(:without_fit, everywhere[4..34])
   is_dark = counts_in_range(counts, counts, placement) == 0.0
   expect findings.verdicts.all(verdict => (verdict is :unmeasured) == is_dark)
 }
@@ -388,7 +375,8 @@ test "a fit makes no ring of the melt in an image that flags all but a few rows"
   var counts = mean_counts([butter.halo], placement, 41, 1e6)
   counts[..rng.between(0, 20) * width].fill(F64.nan())
   counts[rng.between(22, 41) * width..].fill(F64.nan())
-  expect is_featureless(edit rng, counts, placement, rng.between(125, 280), 1e6)
+  image = Image { counts, placement, bins: rng.between(125, 280), seconds: 1e6 }
+  expect image.is_featureless(edit rng)
 }
 
 test "a fit makes no ring of a Lorentzian halo that's 1.25 times halo_width" (seed: u32) {
@@ -405,7 +393,8 @@ fn check_lorentzian_halo(seed: Int) {
   means = pixel_qs.map(q => 300.0 * seconds / (1.0 + (2.0 * (q - center) / 0.3125).powi(2)))
   var counts = with_counting_noise(edit rng, means)
   for pixel, edit count in counts { count /= plain.weight(strip, pixel % width, pixel / width) }
-  expect is_featureless(edit rng, counts, strip, rng.between(125, 280), seconds)
+  image = Image { counts, bins: rng.between(125, 280), seconds }
+  expect image.is_featureless(edit rng)
 }
 
 fn any_placement(edit rng: random.Rng) -> Geometry {
@@ -429,8 +418,8 @@ fn check_shares(widths: Widths, seed: Int) {
     + [butter.halo]
   seconds = 10.0.powi(rng.between(4, 8))
   counts = with_counting_noise(edit rng, mean_counts(parts, placement, rng.between(3, 8), seconds))
-  findings = fit_of(known.patterns, counts, placement, rng.between(125, 260), seconds)
-  outcome = Outcome { findings, known }
+  image = Image { counts, placement, bins: rng.between(125, 260), seconds }
+  outcome = image.fitted(known)
   expect not outcome.is_unexplained()
   if cocoa.could_pass_for_v(widths, first, share) and outcome.groups() == ["V"] { return }
   expect outcome.groups() == [first, second] and outcome.share(first).is_near(share, 0.02)
@@ -447,8 +436,8 @@ test "no one stray pixel makes a fitted form absent, or credits it to another" (
   columns = List.filled_by(width, column => (plain.q(placement, column, row) - q).abs())
   column = columns.find_min_by(distance => distance) else panic("there are columns")
   counts[row * width + column] *= 10.0.pow(8.0 * rng.float().powi(2))
-  findings = fit_of(known.patterns, counts, placement, rng.between(125, 260), seconds)
-  outcome = Outcome { findings, known }
+  image = Image { counts, placement, bins: rng.between(125, 260), seconds }
+  outcome = image.fitted(known)
   expect outcome.verdict(form) is not :absent and not outcome.is_unexplained()
   expect outcome.credits_only(form)
 }
@@ -473,34 +462,31 @@ fn any_far_pixels(
 }
 
 // Compares an image of one or two forms with the same one, where it or its background has strays.
-fn check_far_strays(
-  seed: Int,
-  findings_of: fn(Instrument, Exposure, [Pattern]) -> Findings fails BadInput | io.Error,
-) {
-  var rng = random.new(seed), drawn = Widths.narrow.references().patterns
-  rng.shuffle(edit drawn)
-  drawn.truncate(rng.between(2, 6))
+fn check_far_strays(seed: Int, method: Method) {
+  var rng = random.new(seed), known = Widths.narrow.references().patterns
+  rng.shuffle(edit known)
+  known.truncate(rng.between(2, 6))
   (placement, rows, bins) = (any_placement(edit rng), rng.between(2, 8), rng.between(125, 260))
   (seconds, background_seconds) = (10.0.powi(rng.between(1, 6)), 10.0.powi(rng.between(1, 6)))
   holder = Gaussian { q: 1.5, area: 1000.0 * rng.float(), width: 10.0 }
   parts = [butter.halo, Gaussian { ..holder, area: holder.area * (0.5 + 0.6 * rng.float()) }]
-    + cocoa.crystals(drawn[0], 30.0)
-    + cocoa.crystals(drawn[1], 10.0 * F64(rng.below(3)))
-  var images = [
-    with_counting_noise(edit rng, mean_counts(parts, placement, rows, seconds)),
-    with_counting_noise(edit rng, mean_counts([holder], placement, rows, background_seconds)),
-  ]
+    + cocoa.crystals(known[0], 30.0)
+    + cocoa.crystals(known[1], 10.0 * F64(rng.below(3)))
+  var counts = with_counting_noise(edit rng, mean_counts(parts, placement, rows, seconds))
+  var background = Background {
+    counts: with_counting_noise(
+      edit rng,
+      mean_counts([holder], placement, rows, background_seconds),
+    ),
+    seconds: background_seconds,
+  }
 
-  (instrument, exposure) =
-    set_up(images[0], placement, bins, seconds, background_of(images[1], background_seconds))
-  clean = findings_of(instrument, exposure, drawn)
+  clean = Image { counts, placement, bins, seconds, background }.findings(method, known)
 
   count = each(1.0, -1.0) * 10.0.pow(3.0 + 12.0 * rng.float())
-  edit struck = images[each(0, 1)]
-  for pixel in any_far_pixels(edit rng, drawn, placement, rows) { struck[pixel] = count }
-  write_image("image.tif", images[0], :float32)
-  write_image("empty.tif", images[1], :float32)
-  found = findings_of(instrument, exposure, drawn)
+  edit struck = if each(true, false) { counts } else { background.counts }
+  for pixel in any_far_pixels(edit rng, known, placement, rows) { struck[pixel] = count }
+  found = Image { counts, placement, bins, seconds, background }.findings(method, known)
 
   expect found.groups.map(group => group.forms) == clean.groups.map(group => group.forms)
   expect found.is_unexplained == clean.is_unexplained
@@ -514,23 +500,15 @@ fn check_far_strays(
 }
 
 test "one or two strays that are far from every ring change no form or share" (seed: u32) {
-  check_far_strays(seed, identified)
-}
-
-fn identified(instrument: Instrument, exposure: Exposure, known: [Pattern]) -> Findings {
-  identify(instrument, [exposure], known.map(pattern => pattern.form()))[0]
+  check_far_strays(seed, :without_fit)
 }
 
 test "one or two strays that are far from every ring change no fitted form or share" (seed: u32) {
-  check_far_strays(seed, fitted)
+  check_far_strays(seed, :with_fit)
 }
 
 test "two hot pixels that are all of a bin's aren't an unexplained ring, and cost no name" {
-  check_far_strays(each(63, 228), fitted)
-}
-
-fn fitted(instrument: Instrument, exposure: Exposure, known: [Pattern]) -> Findings {
-  fit(instrument, [exposure], known)[0]
+  check_far_strays(each(63, 228), :with_fit)
 }
 
 // The counts in range, of the pixels that the image doesn't flag.
@@ -555,32 +533,27 @@ fn any_scattering(edit rng: random.Rng) -> List<F64> {
   mean_counts(parts, strip, 4, 1.0)
 }
 
-test "an image is as if all flagged just when it has under a quarter of the background" (
-  seed: u32,
-) {
-  check_darkness(seed)
-}
-
 test "a hot pixel in the background doesn't cost an image the counts in that bin" {
   var empty = List.filled(pixel_qs.size, 1000.0)
   counts =
     mean_counts([Gaussian { q: plain.q(strip, 50, 0), area: 1.0, width: 0.05 }], strip, 4, 1.0)
   scale = 0.26 * counts_in_range(empty, counts) / counts_in_range(counts, counts)
   empty[50] = 1e9
-  found = findings_in(
-    counts.map(count => scale * count),
-    strip,
-    125,
-    1.0,
-    background_of(empty, 1.0),
-    [1.7],
-  )
-  expect found.verdicts == [:absent]
+  image = Image {
+    counts: counts.map(count => scale * count),
+    bins: 125,
+    seconds: 1.0,
+    background: Background { counts: empty, seconds: 1.0 },
+  }
+
+  expect image.verdict_at(1.7) is :absent
 }
 
-fn check_darkness(seed: Int) {
+test "an image is as if all flagged just when it has under a quarter of the background" (
+  seed: u32,
+) {
   var rng = random.new(seed)
-  known = [Pattern { name: "", main: Ring { q: 1.6 + 0.2 * rng.float(), area: 1.0, width: 0.02 } }]
+  known = [one_ring_form(1.6 + 0.2 * rng.float())]
   (seconds, background_seconds) = (10.0.powi(rng.between(0, 4)), 10.0.powi(rng.between(1, 4)))
   rates = any_scattering(edit rng)
   var empty = rates.map(rate => rate * background_seconds)
@@ -603,10 +576,14 @@ fn check_darkness(seed: Int) {
     }
   }
 
-  background = if has_background { some(background_of(empty, background_seconds)) } else { none }
-  (instrument, exposure) = set_up(counts, strip, rng.between(125, 260), seconds, background)
+  var image = Image { counts, bins: rng.between(125, 260), seconds }
+  if has_background {
+    image.background = Background { counts: empty, seconds: background_seconds }
+  }
+
   is_dark = fraction == 0.0 or (has_background and fraction < 0.25)
-  for found in [identified(instrument, exposure, known), fitted(instrument, exposure, known)] {
+  for method in Method.all {
+    found = image.findings(method, known)
     expect (found == Findings { verdicts: [:unmeasured], groups: [] }) == is_dark
   }
 }
@@ -635,6 +612,6 @@ fn check_lookalike_of_bloom(seed: Int) {
   seconds = 10.0.powi(rng.between(1, 8))
   means = mean_counts(v + [butter.halo] + other, placement, rng.between(2, 8), seconds)
   counts = with_counting_noise(edit rng, means)
-  findings = fit_of(known.patterns, counts, placement, rng.between(125, 280), seconds)
-  expect Outcome { findings, known }.verdict("VI") is not :named(_)
+  image = Image { counts, placement, bins: rng.between(125, 280), seconds }
+  expect image.fitted(known).verdict("VI") is not :named(_)
 }
