@@ -30,21 +30,22 @@ pub data Run { bin: u16, start: u16, end: u16 }
 // Where a pixel's count will be, and all else that's needed to add it to its bin.
 pub data Place { weight: F32, background: F32, slot: u16, bin: u16 }
 
-// A stray is left over from its bin's rows, with too few others to be worth another.
+// A leftover is a pixel that its bin's rows have no room for, with too few others to be worth a
+// row.
 pub type Band {
   pub readonly spans: List<Span>,
   pub readonly runs: List<Run>,
   pub readonly rows: List<Row>,
-  pub readonly strays: List<Place>,
+  pub readonly leftovers: List<Place>,
 }
   // No place has a slot that the spans don't fill, and that could hold an earlier band's pixel.
-  claim uses_only(@rows, @strays, slot_pixels(@spans).size)
+  claim uses_only(@rows, @leftovers, slot_pixels(@spans).size)
   claim slot_pixels(@spans).size <= spare_slot
 
 // What's known of the image's pixels from `start` on.
 pub data Stretch { start: Size, map: PixelMap, backgrounds: List<F32> }
 
-// Gives each pixel that has a bin one place, in a row or as a stray.
+// Gives each pixel that has a bin one place, in a row or as a leftover.
 pub fn Stretch.bands(self, bin_count: Size) -> List<Band> {
   claim every bin: u16 {
     identical(result.flat_map(band => band.pixels(bin)), @pixels(bin))
@@ -118,24 +119,29 @@ fn Stretch.sort(self, spans: [Span], bin_count: Size) -> Band {
 
   sizes = @bin_sizes(spans, bin_count)
   var layout = lay_out(sizes)
-  var rows = List.filled(layout.row_count, Row {}), strays = List<Place>(), slot: u16 = 0
-  strays.reserve(layout.stray_count)
+  var rows = List.filled(layout.row_count, Row {}), leftovers = List<Place>(), slot: u16 = 0
+  leftovers.reserve(layout.leftover_count)
   spec planned = layout.vacancies
   spec var filled: [Int] = []
   proof starts_empty(self, planned, rows)
   for done, span in spans {
     invariant filled == slot_pixels(spans[..done])
       and slot == filled.size
-      and uses_only(rows, strays, slot)
+      and uses_only(rows, leftovers, slot)
 
     first = span.start - @start
     for pixel in first..first + span.size {
       invariant filled == slot_pixels(spans[..done]) + range_list(span.start, @start + pixel)
-      invariant @is_sorted_into(filled, planned, layout.vacancies, rows, strays)
+      invariant @is_sorted_into(filled, planned, layout.vacancies, rows, leftovers)
 
       (bin, weight, background) = (@map.bins[pixel], @map.weights[pixel], @backgrounds[pixel])
       if bin != no_bin {
-        put(Place { weight, background, slot, bin }, edit layout.vacancies, edit rows, edit strays)
+        put(
+          Place { weight, background, slot, bin },
+          edit layout.vacancies,
+          edit rows,
+          edit leftovers,
+        )
       }
 
       slot += 1
@@ -143,17 +149,17 @@ fn Stretch.sort(self, spans: [Span], bin_count: Size) -> Band {
     }
   }
 
-  proof holds_its_places(self, filled, planned, layout.vacancies, layout.runs, rows, strays)
+  proof holds_its_places(self, filled, planned, layout.vacancies, layout.runs, rows, leftovers)
   prove every bin: u16 {
     identical(pixels_at(@places(filled, bin), filled), @pixels_among(filled, bin))
   } by {
     @places_are_its_pixels(filled, filled.size, bin)
   }
 
-  Band { spans, runs: layout.runs, rows, strays }
+  Band { spans, runs: layout.runs, rows, leftovers }
 }
 
-data Layout { runs: List<Run>, vacancies: List<Vacancies>, row_count: u32, stray_count: Int }
+data Layout { runs: List<Run>, vacancies: List<Vacancies>, row_count: u32, leftover_count: Int }
 
 // Gives each bin the number of rows that's nearest to its size.
 fn lay_out(sizes: [u32]) -> Layout {
@@ -162,7 +168,7 @@ fn lay_out(sizes: [u32]) -> Layout {
   claim are_apart(result.vacancies, result.row_count) and are_runs_of(result.runs, result.vacancies)
   claim every vacant in result.vacancies { vacant.next == vacant.start }
 
-  var runs = List<Run>(), vacancies = List<Vacancies>(), end: u32 = 0, stray_count = 0
+  var runs = List<Run>(), vacancies = List<Vacancies>(), end: u32 = 0, leftover_count = 0
   for bin, size in sizes {
     (start, row_count) = (end, (size + lanes / 2) / lanes)
     end += row_count
@@ -172,10 +178,10 @@ fn lay_out(sizes: [u32]) -> Layout {
 
     next = start * lanes
     vacancies.push(Vacancies { start: proof_only(next), next, end: end * lanes })
-    stray_count += size - min(size, row_count * lanes)
+    leftover_count += size - min(size, row_count * lanes)
   }
 
-  Layout { runs, vacancies, row_count: end, stray_count }
+  Layout { runs, vacancies, row_count: end, leftover_count }
 }
 
 fn Stretch.bin_sizes(self, spans: [Span], bin_count: Size) -> List<u32> {
@@ -193,26 +199,29 @@ inline fn put(
   place: Place,
   edit vacancies: [Vacancies],
   edit rows: [Row],
-  edit strays: List<Place>,
+  edit leftovers: List<Place>,
 ) {
   require place.slot != spare_slot
-  proved require is_filling(vacancies, rows, strays)
+  proved require is_filling(vacancies, rows, leftovers)
 
-  claim if uses_only(old rows, old strays, place.slot) { uses_only(rows, strays, place.slot + 1) }
-  claim is_filling(vacancies, rows, strays) and have_the_same_lanes(vacancies, old vacancies)
+  claim if uses_only(old rows, old leftovers, place.slot) {
+    uses_only(rows, leftovers, place.slot + 1)
+  }
+
+  claim is_filling(vacancies, rows, leftovers) and have_the_same_lanes(vacancies, old vacancies)
   claim every bin: u16 {
-    before = held(old vacancies, old rows, old strays, bin)
+    before = held(old vacancies, old rows, old leftovers, bin)
     identical(
-      held(vacancies, rows, strays, bin),
+      held(vacancies, rows, leftovers, bin),
       if bin == place.bin { before + [place] } else { before },
     )
   }
 
   vacant = vacancies[place.bin]
-  if vacant.next == vacant.end { return strays.push(place) }
+  if vacant.next == vacant.end { return leftovers.push(place) }
   rows[vacant.next / lanes].put(vacant.next % lanes, place)
   vacancies[place.bin].next += 1
-  proof fills_a_vacancy(place, old vacancies, old rows, vacancies, rows, strays)
+  proof fills_a_vacancy(place, old vacancies, old rows, vacancies, rows, leftovers)
 }
 
 inline fn Row.put(edit self, lane: Size, place: Place) {

@@ -25,7 +25,7 @@ fn places_of(band: Band) -> List<Place> {
   bins = band.runs.flat_map(run => List.filled(run.end - run.start, run.bin))
   expect bins.size == band.rows.size
   expect band.runs.all(run => bins[run.start..run.end].all(bin => bin == run.bin))
-  var places = copy band.strays
+  var places = copy band.leftovers
   for index, row in band.rows {
     for lane, slot in row.slots {
       if slot == spare_slot { continue }

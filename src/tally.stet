@@ -86,7 +86,7 @@ pub simd fn add_band(
     :float32 => add_runs(band, slots, :float32, scales, details, edit tallies)
   }
 
-  add_strays(band.strays, slots, kind, scales, edit tallies)
+  add_leftovers(band.leftovers, slots, kind, scales, edit tallies)
   proof {
     whole = Exposed { slots, kind, scales }
     ignores_stale_slots(whole, exposed, band, details)
@@ -215,8 +215,8 @@ inline fn total(values: [F64; lanes]) -> F64 {
   (four[0] + four[2]) + (four[1] + four[3])
 }
 
-simd fn add_strays(
-  strays: [Place],
+simd fn add_leftovers(
+  leftovers: [Place],
   slots: [u8],
   kind: PixelType,
   scales: Scales,
@@ -229,22 +229,23 @@ simd fn add_strays(
   claim every bin in 0..tallies.size {
     identical(
       tallies[bin].sums(),
-      exposed.with_strays((old tallies)[bin].sums(), bin, strays, strays.size),
+      exposed.with_leftovers((old tallies)[bin].sums(), bin, leftovers, leftovers.size),
     )
   }
 
-  for stray in strays {
-    bits = bits_in(slots, kind, stray.slot)
+  for leftover in leftovers {
+    bits = bits_in(slots, kind, leftover.slot)
     if not kind.is_flagged(bits) {
-      tallies[stray.bin] = tallies[stray.bin].plus(terms_of(stray, kind.count(bits), scales))
+      tallies[leftover.bin] =
+        tallies[leftover.bin].plus(terms_of(leftover, kind.count(bits), scales))
     }
   }
 }
 
-inline fn terms_of(stray: Place, count: F32, scales: Scales) -> Tally {
-  intensity = F64(correction.intensity(count, stray.background, stray.weight, scales))
-  variance = F64(correction.variance(count, stray.background, stray.weight, scales))
-  background = F64(correction.subtracted(stray.background, stray.weight, scales))
+inline fn terms_of(leftover: Place, count: F32, scales: Scales) -> Tally {
+  intensity = F64(correction.intensity(count, leftover.background, leftover.weight, scales))
+  variance = F64(correction.variance(count, leftover.background, leftover.weight, scales))
+  background = F64(correction.subtracted(leftover.background, leftover.weight, scales))
   Tally {
     intensity,
     variance,

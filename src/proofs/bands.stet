@@ -74,21 +74,21 @@ spec fn Stretch.is_sorted_into(
   planned: [Vacancies],
   vacancies: [Vacancies],
   rows: [Row],
-  strays: [Place],
+  leftovers: [Place],
 ) -> Bool {
-  is_filling(vacancies, rows, strays)
+  is_filling(vacancies, rows, leftovers)
     and have_the_same_lanes(vacancies, planned)
     and every bin: u16 {
-      identical(held(vacancies, rows, strays, bin), @places(indexes, bin))
+      identical(held(vacancies, rows, leftovers, bin), @places(indexes, bin))
     }
 }
 
 // What a band that's being sorted has for a bin so far.
-spec fn held(vacancies: [Vacancies], rows: [Row], strays: [Place], bin: u16) -> [Place] {
+spec fn held(vacancies: [Vacancies], rows: [Row], leftovers: [Place], bin: u16) -> [Place] {
   opaque
 
   in_rows = if bin < vacancies.size { places_in(vacancies[bin].rows(rows), bin) } else { [] }
-  in_rows + strays.filter(place => place.bin == bin)
+  in_rows + leftovers.filter(place => place.bin == bin)
 }
 
 spec fn Vacancies.rows(self, rows: [Row]) -> [Row] { between(rows, @start / lanes, @end / lanes) }
@@ -103,14 +103,14 @@ spec fn are_apart(vacancies: [Vacancies], row_count: Int) -> Bool {
   }
 }
 
-// Vacant lanes are padding, and only a bin that has none has strays.
-spec fn is_filling(vacancies: [Vacancies], rows: [Row], strays: [Place]) -> Bool {
+// Vacant lanes are padding, and only a bin that has none has leftovers.
+spec fn is_filling(vacancies: [Vacancies], rows: [Row], leftovers: [Place]) -> Bool {
   opaque
 
   are_apart(vacancies, rows.size)
     and (every vacant in vacancies { is_padding(rows, vacant.next, vacant.end) })
-    and every stray in strays {
-      vacancies.get(stray.bin) is some(vacant) and vacant.next == vacant.end
+    and every leftover in leftovers {
+      vacancies.get(leftover.bin) is some(vacant) and vacant.next == vacant.end
     }
 }
 
@@ -169,14 +169,14 @@ proof fn holds_its_places(
   vacancies: [Vacancies],
   runs: [Run],
   rows: [Row],
-  strays: [Place],
+  leftovers: [Place],
 ) {
-  require stretch.is_sorted_into(indexes, planned, vacancies, rows, strays),
+  require stretch.is_sorted_into(indexes, planned, vacancies, rows, leftovers),
     are_runs_of(runs, planned)
 
   claim every bin: u16 {
     identical(
-      places_in_runs(runs, rows, bin) + strays.filter(place => place.bin == bin),
+      places_in_runs(runs, rows, bin) + leftovers.filter(place => place.bin == bin),
       stretch.places(indexes, bin),
     )
   }
@@ -229,9 +229,9 @@ proof fn fills_a_vacancy(
   before: [Row],
   vacancies: [Vacancies],
   after: [Row],
-  strays: [Place],
+  leftovers: [Place],
 ) {
-  require is_filling(had, before, strays), place.bin < had.size, place.slot != spare_slot
+  require is_filling(had, before, leftovers), place.bin < had.size, place.slot != spare_slot
 
   spec vacant = had[place.bin]
   spec index = vacant.next / lanes
@@ -245,15 +245,15 @@ proof fn fills_a_vacancy(
   require identical(after, before.with_item_at(index, after[index]))
   require has_one_more(before[index], after[index], vacant.next % lanes, place)
 
-  claim is_filling(vacancies, after, strays)
+  claim is_filling(vacancies, after, leftovers)
   claim every bin: u16 {
-    earlier = held(had, before, strays, bin)
+    earlier = held(had, before, leftovers, bin)
     identical(
-      held(vacancies, after, strays, bin),
+      held(vacancies, after, leftovers, bin),
       if bin == place.bin { earlier + [place] } else { earlier },
     )
   }
 
   rows_gain_a_place(before, after, vacant, place)
-  prove strays.filter(stray => stray.bin == place.bin).size == 0
+  prove leftovers.filter(leftover => leftover.bin == place.bin).size == 0
 }

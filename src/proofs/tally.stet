@@ -26,7 +26,7 @@ proof fn ignores_stale_slots(whole: Exposed, own: Exposed, band: Band, details: 
   } by {
     runs_are_alike(whole, own, start, bin, band, details, band.runs.size)
     with_runs = own.with_runs(start, bin, band, details, band.runs.size)
-    strays_are_alike(whole, own, with_runs, bin, band, band.strays.size)
+    leftovers_are_alike(whole, own, with_runs, bin, band, band.leftovers.size)
   }
 }
 
@@ -36,15 +36,15 @@ spec fn are_alike(a: Exposed, b: Exposed, filled: Int) -> Bool {
   }
 }
 
-proof fn strays_are_alike(a: Exposed, b: Exposed, start: Sums, bin: Int, band: Band, done: Int) {
+proof fn leftovers_are_alike(a: Exposed, b: Exposed, start: Sums, bin: Int, band: Band, done: Int) {
   require are_alike(a, b, bands.slot_pixels(band.spans).size)
 
   claim identical(
-    a.with_strays(start, bin, band.strays, done),
-    b.with_strays(start, bin, band.strays, done),
+    a.with_leftovers(start, bin, band.leftovers, done),
+    b.with_leftovers(start, bin, band.leftovers, done),
   )
 
-  if done > 0 { strays_are_alike(a, b, start, bin, band, done - 1) }
+  if done > 0 { leftovers_are_alike(a, b, start, bin, band, done - 1) }
 }
 
 proof fn runs_are_alike(
@@ -91,17 +91,25 @@ pub proof fn counts_its_places(exposed: Exposed, band: Band, details: [Detail]) 
   } by {
     runs_count_their_places(exposed, start, bin, band, details, band.runs.size)
     with_runs = exposed.with_runs(start, bin, band, details, band.runs.size)
-    strays_count_once(exposed, with_runs, bin, band.strays, band.strays.size)
+    leftovers_count_once(exposed, with_runs, bin, band.leftovers, band.leftovers.size)
   }
 }
 
-proof fn strays_count_once(exposed: Exposed, start: Sums, bin: u16, strays: [Place], done: Int) {
-  require 0 <= done <= strays.size
+proof fn leftovers_count_once(
+  exposed: Exposed,
+  start: Sums,
+  bin: u16,
+  leftovers: [Place],
+  done: Int,
+) {
+  require 0 <= done <= leftovers.size
 
-  claim exposed.with_strays(start, bin, strays, done).pixels
-    == start.pixels + exposed.unflagged(strays[..done].filter(place => place.bin == bin))
+  claim exposed.with_leftovers(start, bin, leftovers, done).pixels
+    == start.pixels + exposed.unflagged(leftovers[..done].filter(place => place.bin == bin))
 
-  if done > 0 { strays_count_once(exposed, start, bin, strays, done - 1) }
+  if done > 0 {
+    leftovers_count_once(exposed, start, bin, leftovers, done - 1)
+  }
 }
 
 proof fn runs_count_their_places(

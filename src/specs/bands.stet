@@ -33,9 +33,9 @@ pub spec fn slot_pixels(spans: [Span]) -> [Int] {
   spans.flat_map(span => range_list(span.start, span.start + span.size))
 }
 
-// All that the band holds for a bin, in its rows and among its strays.
+// All that the band holds for a bin, in its rows and among its leftovers.
 pub spec fn Band.places(self, bin: u16) -> [Place] {
-  places_in_runs(@runs, @rows, bin) + @strays.filter(place => place.bin == bin)
+  places_in_runs(@runs, @rows, bin) + @leftovers.filter(place => place.bin == bin)
 }
 
 pub spec fn places_in_runs(runs: [Run], rows: [Row], bin: u16) -> [Place] {
@@ -61,8 +61,8 @@ pub spec fn Row.places(self, bin: u16, lane_count: Int) -> [Place] {
 }
 
 // Whether each place is in one of the first `filled` slots.
-pub spec fn uses_only(rows: [Row], strays: [Place], filled: Int) -> Bool {
-  (every stray in strays { stray.slot < filled }) and every row in rows {
+pub spec fn uses_only(rows: [Row], leftovers: [Place], filled: Int) -> Bool {
+  (every leftover in leftovers { leftover.slot < filled }) and every row in rows {
     every lane in 0..lanes { row.slots[lane] < filled or row.slots[lane] == spare_slot }
   }
 }

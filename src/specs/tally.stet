@@ -67,11 +67,11 @@ spec fn Exposed.rows_total(self, rows: [Row], has_noise: Bool) -> Sums {
 }
 
 pub spec fn Exposed.with_band(self, start: Sums, bin: Int, band: Band, details: [Detail]) -> Sums {
-  @with_strays(
+  @with_leftovers(
     @with_runs(start, bin, band, details, band.runs.size),
     bin,
-    band.strays,
-    band.strays.size,
+    band.leftovers,
+    band.leftovers.size,
   )
 }
 
@@ -93,11 +93,17 @@ pub spec fn Exposed.with_runs(
   )
 }
 
-// A bin's sums after the first `done` strays.
-pub spec fn Exposed.with_strays(self, start: Sums, bin: Int, strays: [Place], done: Int) -> Sums {
-  if not (0 < done <= strays.size) { return start }
-  stray = strays[done - 1]
-  before = @with_strays(start, bin, strays, done - 1)
-  if stray.bin != bin or @count_in(stray.slot) is none { return before }
-  before.plus(@pixel(stray.slot, stray.background, stray.weight))
+// A bin's sums after the first `done` leftovers.
+pub spec fn Exposed.with_leftovers(
+  self,
+  start: Sums,
+  bin: Int,
+  leftovers: [Place],
+  done: Int,
+) -> Sums {
+  if not (0 < done <= leftovers.size) { return start }
+  leftover = leftovers[done - 1]
+  before = @with_leftovers(start, bin, leftovers, done - 1)
+  if leftover.bin != bin or @count_in(leftover.slot) is none { return before }
+  before.plus(@pixel(leftover.slot, leftover.background, leftover.weight))
 }
