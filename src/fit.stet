@@ -3,7 +3,7 @@ import math { pi }
 import ./amounts { Problem }
 import ./doubts { Doubt }
 import ./geometry { Axis }
-import ./melt { Curve, Melt }
+import ./melt { Curve, Error, Melt }
 import ./patterns { Pattern, Ring }
 import ./peaks { Search }
 import ./readings { Reading }
@@ -17,9 +17,6 @@ pub const most_holder = most_transmission - least_transmission
 // holder's, which is its transmission less the least. `gain` is what they take off the chi-square.
 pub data Solution { shift: F64, amounts: List<F64>, gain: F64 }
 
-// A shape that may be added to a ring, or that is a whole ring which the references lack.
-data Error { ring: Ring, is_unlisted: Bool = false, values: List<F64> }
-
 pub type Model {
   pub readonly readings: [Reading],
   pub readonly patterns: [Pattern],
@@ -29,7 +26,6 @@ pub type Model {
   values: List<F64>,  // With the least of the background taken away.
   pub readonly sample: Curve,
   pub readonly holder: Curve,
-  errors: List<Error> = [],        // The melt allows for these.
   pub readonly reach: F64,         // The largest shift.
   doubted_shift: F64? = none,      // Where the doubted rings are.
   pub readonly shifts: List<F64>,  // At even steps from the lowest to the highest.
@@ -104,7 +100,7 @@ pub fn Model.with_fair_doubt(self, start: Solution, is_rounded: Bool) -> Model {
     if is_rounded and not doubt.is_rounded { continue }
     model = @doubting(start, doubt)
     solution = model.best(Trial {})
-    errors = model.melt.amounts_of_doubts(model.left_by(solution, []))
+    errors = model.melt.amounts_of_errors(model.left_by(solution, []))
     if errors.any(error => doubt.size_error * error.abs() > largest_error) { continue }
     misfit = model.misfit(solution) + cost
     if misfit < lowest { (lowest, likeliest) = (misfit, model) }
@@ -134,7 +130,7 @@ fn Model.doubting(self, solution: Solution, doubt: Doubt) -> Model {
       for change in doubt.changes(Ring { ..ring, area: solution.amounts[index] * ring.area }) {
         values = @drawn(change, solution.shift)
         curve = @melt.strip(values)
-        if curve.dot(curve) > least_change { model.allow_for(Error { ring, values }) }
+        if curve.dot(curve) > least_change { model.melt.allow_for(Error { ring, values }) }
       }
     }
   }
@@ -145,26 +141,16 @@ fn Model.doubting(self, solution: Solution, doubt: Doubt) -> Model {
 
 // Lets the image have more or less of this ring, by up to about its area. It isn't shifted.
 pub fn Model.add_unlisted(edit self, ring: Ring) {
-  @allow_for(Error { ring, is_unlisted: true, values: @drawn([ring], 0.0) })
+  @melt.allow_for(Error { ring, is_unlisted: true, values: @drawn([ring], 0.0) })
   @prepare()
-}
-
-fn Model.allow_for(edit self, take error: Error) {
-  @melt.allow_for(error.values)
-  @errors.push(error)
 }
 
 // The melt, with every error but those that could stand in for this ring.
 pub fn Model.melt_around(self, ring: Ring, shift: F64) -> Melt {
-  kept = @errors.filter(error => {
+  @melt.without(error => {
     is_over_it = error.ring.q.is_near(ring.q + shift, ring.width / 2.0)
-    not if error.is_unlisted { is_over_it } else { error.ring == ring }
+    if error.is_unlisted { is_over_it } else { error.ring == ring }
   })
-
-  if kept.size == @errors.size { return @melt }
-  var smooth = @melt.undoubted()
-  for error in kept { smooth.allow_for(error.values) }
-  smooth
 }
 
 // What it costs to bring in a pattern, in chi-square. It's nearly what one needs to be named by
@@ -173,7 +159,7 @@ const cost_of_a_pattern = 22.0
 
 // The lower this is, the likelier the image.
 fn Model.misfit(self, solution: Solution) -> F64 {
-  var costs = @melt.cost_of_doubts()
+  var costs = @melt.cost_of_errors()
 
   // A pattern that gains less than it costs could be left out instead.
   problem = @problem(solution.shift)
@@ -236,12 +222,7 @@ pub fn Model.left_by(self, solution: Solution, kept: [Int]) -> List<F64> {
 
 // What's left once the errors are taken away too, which is the melt and the noise.
 pub fn Model.melt_under(self, solution: Solution) -> List<F64> {
-  var left = @left_by(solution, [])
-  for index, amount in @melt.amounts_of_doubts(left) {
-    for at, edit value in left { value -= amount * @errors[index].values[at] }
-  }
-
-  left
+  @melt.less_errors(@left_by(solution, []))
 }
 
 // Each pattern's at this shift, and then the holder's.

@@ -3,6 +3,7 @@
 // The melt is fitted as a row of overlapping Gaussian bumps, each `halo_width` wide. With heights
 // of either sign, those can make any wider Gaussian. Given huge heights they could make a ring too,
 // so each height is also weighed as if it had been measured as 0, give or take the intensity there.
+import ./patterns { Ring }
 
 // `level` is about the most intensity that the melt could have there.
 pub data Point { q: F64, level: F64, noise: F64 } where level > 0.0
@@ -23,11 +24,15 @@ data Row { first: Size, noise: F64, bumps: [F64; span] }
 pub type Melt {
   rows: List<Row>,
   factor: List<[F64; span]>,  // The Cholesky factor, with entry (i, i - k) at [i][k].
-  doubts: List<Doubt> = [],
+  allowed: List<Allowed> = [],
 }
 
-// One more row of the factor, for a shape that isn't a bump.
-data Doubt { curve: Curve, pivot: F64 }
+// A shape that can be taken away with the melt, with a value for each point. It's one way in which
+// a listed ring may be off, or else a whole ring that the references lack.
+pub data Error { ring: Ring, is_unlisted: Bool = false, values: List<F64> }
+
+// An error, and the row that it adds to the factor.
+data Allowed { error: Error, curve: Curve, pivot: F64 }
 
 // The points are in order of q.
 pub fn Melt.new(points: [Point], halo_width: F64, bin_width: F64) -> Melt {
@@ -118,21 +123,52 @@ pub fn Melt.strip(self, values: [F64]) -> Curve {
   }
 
   var curve = Curve { start, weighted, smooth }
-  for doubt in @doubts { curve.smooth.push(curve.dot(doubt.curve) / doubt.pivot) }
+  for row in @allowed { curve.smooth.push(curve.dot(row.curve) / row.pivot) }
   curve
 }
 
-// From now on, some amount of this shape is taken away with the melt. The amount is weighed as if
+// From now on, some amount of this error is taken away with the melt. The amount is weighed as if
 // it had been measured as 0, give or take 1.
-pub fn Melt.allow_for(edit self, values: [F64]) {
-  curve = @strip(values)
-  @doubts.push(Doubt { pivot: (1.0 + curve.dot(curve)).sqrt(), curve })
+pub fn Melt.allow_for(edit self, take error: Error) {
+  curve = @strip(error.values)
+  @allowed.push(Allowed { error, pivot: (1.0 + curve.dot(curve)).sqrt(), curve })
 }
 
-pub fn Melt.undoubted(self) -> Melt { Melt { rows: @rows, factor: @factor } }
+// The same melt, but no longer allowing for some of its errors.
+pub fn Melt.without(self, is_dropped: fn(Error) -> Bool) -> Melt {
+  if not @allowed.any(row => is_dropped(row.error)) { return self }
+  var rest = Melt { rows: @rows, factor: @factor }
+  for row in @allowed {
+    if not is_dropped(row.error) { rest.allow_for(row.error) }
+  }
 
-// The chi-square that the shapes have to save, for the data to be likelier with them than without.
-pub fn Melt.cost_of_doubts(self) -> F64 { @doubts.sum(doubt => 2.0 * doubt.pivot.ln()) }
+  rest
+}
+
+// The chi-square that the errors have to save, for the data to be likelier with them than without.
+pub fn Melt.cost_of_errors(self) -> F64 { @allowed.sum(row => 2.0 * row.pivot.ln()) }
+
+// The amount of each error that best matches the values.
+pub fn Melt.amounts_of_errors(self, values: [F64]) -> List<F64> {
+  var amounts = copy @strip(values).smooth[@factor.size..]
+  for index, row in reverse @allowed {
+    amounts[index] /= row.pivot
+    for earlier, entry in row.curve.smooth[@factor.size..] {
+      amounts[earlier] -= entry * amounts[index]
+    }
+  }
+
+  amounts
+}
+
+// Takes those amounts of the errors away from the values.
+pub fn Melt.less_errors(self, take values: List<F64>) -> List<F64> {
+  for index, amount in @amounts_of_errors(values) {
+    for at, edit value in values { value -= amount * @allowed[index].error.values[at] }
+  }
+
+  values
+}
 
 // A curve's product with itself is its chi-square.
 pub fn Curve.dot(self, other: Curve) -> F64 {
@@ -157,17 +193,4 @@ pub fn dot(a: [F64], b: [F64]) -> F64 {
 
   for index in whole..a.size { sums[0] += a[index] * b[index] }
   sums.sum()
-}
-
-// The amount of each shape that best matches the values.
-pub fn Melt.amounts_of_doubts(self, values: [F64]) -> List<F64> {
-  var amounts = copy @strip(values).smooth[@factor.size..]
-  for index, doubt in reverse @doubts {
-    amounts[index] /= doubt.pivot
-    for earlier, entry in doubt.curve.smooth[@factor.size..] {
-      amounts[earlier] -= entry * amounts[index]
-    }
-  }
-
-  amounts
 }

@@ -64,11 +64,11 @@ test "there may be no points" {
   expect melt.strip([]).dot(melt.strip([])) == 0.0
 }
 
-test "a shape that's allowed for costs only the square of its amount" {
+test "an error that's allowed for costs only the square of its amount" {
   ring = values_of([Gaussian { q: 1.5, area: 10.0 }])
   var melt = melt_for([butter.halo], 1.0)
-  melt.allow_for(ring)
-  expect melt.amounts_of_doubts(ring) is [amount] and amount.is_near(1.0, 0.01)
+  melt.allow_for(Error { ring: Ring { q: 1.5, area: 10.0, width: 0.02 }, values: ring })
+  expect melt.amounts_of_errors(ring) is [amount] and amount.is_near(1.0, 0.01)
   left = melt.strip(ring.map(value => 2.0 * value))
   expect left.dot(left).is_near(4.0, 0.01)
 }
