@@ -1,8 +1,9 @@
 // Measures what a fitted image shows of each pattern's required rings.
 import ./doubts
-import ./fit { Model, Solution }
+import ./fit { Model }
 import ./geometry { BinRange, Positive }
 import ./melt { Melt }
+import ./mixture { Solution }
 import ./patterns { Pattern, Ring }
 import ./peaks { Peak, Search }
 import ./profile { Profile }

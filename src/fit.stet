@@ -1,21 +1,12 @@
 // Explains a profile as some amount of each pattern, over the melt and the holder.
 import math { pi }
-import ./amounts { Problem }
 import ./doubts { Doubt }
 import ./geometry { Axis }
 import ./melt { Curve, Error, Melt }
+import ./mixture { Mixture, Solution, Trial, least_transmission, most_transmission }
 import ./patterns { Pattern, Ring }
 import ./peaks { Search }
 import ./readings { Reading }
-
-// The least and the most that an image may have of the background that the exposures give.
-const least_transmission = 0.5
-const most_transmission = 1.1
-pub const most_holder = most_transmission - least_transmission
-
-// Every ring is `shift` above its reference. There's an amount for each pattern, and last comes the
-// holder's, which is its transmission less the least. `gain` is what they take off the chi-square.
-pub data Solution { shift: F64, amounts: List<F64>, gain: F64 }
 
 pub type Model {
   pub readonly readings: [Reading],
@@ -29,7 +20,7 @@ pub type Model {
   pub readonly reach: F64,         // The largest shift.
   doubted_shift: F64? = none,      // Where the doubted rings are.
   pub readonly shifts: List<F64>,  // At even steps from the lowest to the highest.
-  coarse: List<Problem>,           // At each of those.
+  coarse: List<Mixture>,           // At each of those.
 }
 
 pub fn Model.new(readings: [Reading], patterns: [Pattern], axis: Axis, search: Search) -> Model {
@@ -71,7 +62,7 @@ pub fn even_steps(reach: F64, width: F64) -> List<F64> {
 fn Model.prepare(edit self) {
   @sample = @melt.strip(@values)
   @holder = @melt.strip(@readings.map(reading => reading.background))
-  @coarse = @shifts.map(shift => @problem(shift))
+  @coarse = @shifts.map(shift => @mixture(shift))
 }
 
 const most_doubt = Doubt { size_error: 0.05, is_rounded: true }
@@ -162,9 +153,9 @@ fn Model.misfit(self, solution: Solution) -> F64 {
   var costs = @melt.cost_of_errors()
 
   // A pattern that gains less than it costs could be left out instead.
-  problem = @problem(solution.shift)
+  mixed = @mixture(solution.shift)
   for index in 0..@patterns.size {
-    rest = Trial { without: [index] }.solve(copy problem, solution.shift)
+    rest = mixed.solve(Trial { without: [index] })
     costs += min(cost_of_a_pattern, solution.gain - rest.gain)
   }
 
@@ -200,9 +191,7 @@ pub fn Model.drawn(self, rings: [Ring], shift: F64) -> List<F64> {
 
 pub fn Model.less_holder(self, solution: Solution) -> List<F64> {
   var left = @values
-  for index, reading in @readings {
-    left[index] -= solution.amounts[@patterns.size] * reading.background
-  }
+  for index, reading in @readings { left[index] -= solution.holder * reading.background }
 
   left
 }
@@ -225,12 +214,14 @@ pub fn Model.melt_under(self, solution: Solution) -> List<F64> {
   @melt.less_errors(@left_by(solution, []))
 }
 
-// Each pattern's at this shift, and then the holder's.
-pub fn Model.curves(self, shift: F64) -> List<Curve> {
-  @patterns.map(pattern => @melt.strip(@drawn(pattern.rings(), shift))) + [@holder]
+// The patterns may be the model's own, or the same with their rings in other places.
+pub fn Model.curves(self, patterns: [Pattern], shift: F64) -> List<Curve> {
+  patterns.map(pattern => @melt.strip(@drawn(pattern.rings(), shift)))
 }
 
-pub fn Model.problem(self, shift: F64) -> Problem { Problem.of(@curves(shift), @sample) }
+pub fn Model.mixture(self, shift: F64) -> Mixture {
+  Mixture(shift, @curves(@patterns, shift), @holder, @sample)
+}
 
 // The background's own noise fits best if less of it is taken away, which would leave the holder's
 // rings behind. Leaning the holder's amount up by this much undoes that, or more than undoes it.
@@ -239,19 +230,14 @@ pub fn Model.holder_lean(self) -> F64 {
     * @readings.sum(reading => (reading.background_noise / reading.point.noise).powi(2))
 }
 
-// `without` lists the patterns that get no amount.
-pub data Trial { without: List<Int> = [], lean: F64 = 0.0 }
-
 pub fn Model.best(self, trial: Trial) -> Solution {
   step = 2.0 * @reach / F64(@coarse.size - 1)
-  tried = List.filled_by(@coarse.size, index => trial.solve(@coarse[index], @shifts[index]))
+  tried = @coarse.map(mixed => mixed.solve(trial))
 
   // The doubts could make the rings by themselves, so in a long exposure the patterns only gain
   // anything very near their shift. The even steps would miss that.
   var best = tried[0]
-  if @doubted_shift is some(shift) {
-    best = @refine(trial.solve(@problem(shift), shift), step, trial)
-  }
+  if @doubted_shift is some(shift) { best = @refine(@mixture(shift).solve(trial), step, trial) }
 
   for index, solution in tried {
     if tried.get(index - 1) is some(before) and before.gain >= solution.gain { continue }
@@ -272,7 +258,7 @@ fn Model.refine(self, take start: Solution, first_step: F64, trial: Trial) -> So
   while step > 1e-6 * first_step {
     step /= 2.0
     shifts = [best.shift - step, best.shift + step].filter(shift => shift.abs() <= @reach)
-    beside = shifts.map(shift => trial.solve(@problem(shift), shift))
+    beside = shifts.map(shift => @mixture(shift).solve(trial))
     is_settled = beside.all(other => other.gain.is_near(best.gain, settled_loss))
     for other in beside {
       if other.gain > best.gain { best = other }
@@ -282,11 +268,4 @@ fn Model.refine(self, take start: Solution, first_step: F64, trial: Trial) -> So
   }
 
   best
-}
-
-// The problem is the one at this shift.
-pub fn Trial.solve(self, take problem: Problem, shift: F64) -> Solution {
-  problem.matches[problem.matches.size - 1] += @lean
-  answer = problem.solve_up_to(most_holder, @without)
-  Solution { shift, amounts: answer.amounts, gain: answer.gain }
 }

@@ -15,7 +15,7 @@ test "the fit finds any amounts, shift and transmission" (seed: u32) {
   measured = scene.shot(seed).readings()
   best = Model(measured, known, cocoa.axis, butter.search).best(Trial {})
   for index, strength in strengths { expect best.amounts[index].is_near(strength, 5.0) }
-  expect (least_transmission + best.amounts[known.size]).is_near(transmission, 0.02)
+  expect (least_transmission + best.holder).is_near(transmission, 0.02)
   expect strengths.sum() == 0.0 or best.shift.is_near(shift, 5e-4)
 }
 
@@ -26,5 +26,5 @@ test "the shift and the transmission keep to their limits" {
   holder: List<Gaussian> = [Gaussian { q: 1.9, area: 100.0 }]
   measured = Scene { sample, holder, transmission }.shot().readings()
   best = Model(measured, known.patterns, cocoa.axis, butter.search).best(Trial {})
-  expect (best.shift, least_transmission + best.amounts[known.patterns.size]) == expected
+  expect (best.shift, least_transmission + best.holder) == expected
 }

@@ -3,8 +3,9 @@
 import math { tau }
 import ./amounts { Limits, Problem }
 import ./doubts
-import ./fit { Model, Solution, Trial }
+import ./fit { Model }
 import ./melt { Curve }
+import ./mixture { Solution, Trial }
 import ./patterns { Pattern, Ring }
 
 // An area or a width may be from this fraction of its reference's up to the inverse.
@@ -72,7 +73,7 @@ fn Guess.unknowns(self, without: [Int]) -> List<Unknown> {
 fn limits_of(model: Model, references: [Pattern], unknown: Unknown) -> Limits {
   match unknown {
     :shift => Limits { low: -model.reach, high: model.reach }
-    :holder => Limits { low: 0.0, high: fit.most_holder }
+    :holder => Limits { low: 0.0, high: mixture.most_holder }
     :amount(_) => Limits { low: 0.0, high: F64.infinity() }
     :spacing(pattern, ring) => {
       spacing = tau / references[pattern].rings()[ring].q
@@ -96,7 +97,7 @@ fn limits_of(model: Model, references: [Pattern], unknown: Unknown) -> Limits {
 fn Guess.value(self, unknown: Unknown) -> F64 {
   match unknown {
     :shift => @solution.shift
-    :holder => @solution.amounts[@rings.size]
+    :holder => @solution.holder
     :amount(pattern) => @solution.amounts[pattern]
     :spacing(pattern, ring) => tau / @rings[pattern][ring].q
     :area(pattern, ring) => @rings[pattern][ring].area
@@ -108,7 +109,7 @@ fn Guess.change(edit self, unknown: Unknown, by: F64) {
   value = @value(unknown) + by
   match unknown {
     :shift => @solution.shift = value
-    :holder => @solution.amounts[@rings.size] = value
+    :holder => @solution.holder = value
     :amount(pattern) => @solution.amounts[pattern] = value
     :spacing(pattern, ring) => @rings[pattern][ring].q = tau / value
     :area(pattern, ring) => @rings[pattern][ring].area = value

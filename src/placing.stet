@@ -1,9 +1,9 @@
 // Moves each sharp ring to where an image has it. Rounding can take such a ring further from its
 // reference than a fit's doubts can follow, and even clear of it.
-import ./amounts { Problem }
 import ./doubts
-import ./fit { Model, Solution, Trial }
+import ./fit { Model }
 import ./melt { Curve }
+import ./mixture { Mixture, Solution, Trial }
 import ./patterns { Pattern, Ring }
 
 // Returns none if no ring is sharp, or the references do about as well as they are.
@@ -27,13 +27,12 @@ pub fn placed(model: Model) -> List<Pattern>? {
 
 fn in_order(count: Size) -> List<Size> { List.filled_by(count, index => index) }
 
-// `curves` has each pattern's, and then the holder's.
+// There's a curve for each pattern.
 data Placing { patterns: List<Pattern>, curves: List<Curve>, solution: Solution }
 
 fn Placing.new(model: Model, take patterns: List<Pattern>, shift: F64) -> Placing {
-  curves =
-    patterns.map(pattern => model.melt.strip(model.drawn(pattern.rings(), shift))) + [model.holder]
-  Placing { patterns, solution: Trial {}.solve(Problem.of(curves, model.sample), shift), curves }
+  curves = model.curves(patterns, shift)
+  Placing { patterns, solution: Mixture(shift, curves, model.holder, model.sample).solve(), curves }
 }
 
 // Noise alone seldom gains this much chi-square. So true references stay as they are, and a pattern
@@ -84,6 +83,7 @@ fn Placing.worth(self, model: Model, index: Size, ring: Curve) -> F64 {
     if other != index { pull -= amount * ring.dot(@curves[other]) }
   }
 
+  pull -= @solution.holder * ring.dot(model.holder)
   2.0 * pull - @solution.amounts[index] * ring.dot(ring)
 }
 

@@ -2,11 +2,11 @@
 //
 // Some patterns are needed if the best fit without them is worse by more than the noise. The
 // others, the melt, the holder and the shift are all free to take their place.
-import ./amounts { Problem }
-import ./fit { Model, Solution, Trial }
+import ./fit { Model }
+import ./mixture { Mixture, Solution, Trial }
 
-// The best fit with one lean, and the problem at its shift.
-pub data Optimum { lean: F64, solution: Solution, problem: Problem }
+// The best fit with one lean, and the mixture at its shift.
+pub data Optimum { lean: F64, solution: Solution, mixture: Mixture }
 
 // The holder's true amount is between those of the optimums, so what counts has to show in each.
 // The first has no lean, and gives the strengths.
@@ -17,7 +17,7 @@ pub fn Fit.new(model: Model) -> Fit {
   leans.push_unique(model.holder_lean())
   optimums = leans.map(lean => {
     solution = model.best(Trial { lean })
-    Optimum { lean, problem: model.problem(solution.shift), solution }
+    Optimum { lean, mixture: model.mixture(solution.shift), solution }
   })
 
   Fit { model, optimums }
@@ -32,7 +32,7 @@ fn Fit.cost_above(self, least: F64, patterns: [Int]) -> F64? {
     (best, trial) = (optimum.solution, Trial { without: copy patterns, lean: optimum.lean })
 
     // Another shift can only cost less, so this often saves looking for one.
-    if best.gain - trial.solve(optimum.problem, best.shift).gain <= least { return none }
+    if best.gain - optimum.mixture.solve(trial).gain <= least { return none }
     lowest = min(lowest, best.gain - @model.best(trial).gain)
   }
 

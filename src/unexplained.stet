@@ -1,10 +1,10 @@
 // Finds what the patterns leave unexplained: a ring that they don't have, or one of theirs that the
 // image lacks. Either would drag the melt with it, and other patterns would be fitted to the
 // ripples.
-import ./amounts { Problem }
-import ./fit { Model, Solution, Trial }
+import ./fit { Model }
 import ./geometry { Axis }
 import ./melt { Curve, Point }
+import ./mixture { Mixture, Solution, Trial }
 import ./patterns { Ring }
 import ./peaks { Search }
 import ./readings { Reading }
@@ -86,30 +86,23 @@ fn spread(axis: Axis, search: Search, area: F64) -> List<Ring> {
 }
 
 // Scores rings by how well the model would do with some of each, at one shift.
-type Audition { model: read Model, shift: F64, curves: List<Curve>, problem: Problem }
+type Audition { model: read Model, shift: F64, curves: List<Curve>, mixture: Mixture }
 
 fn Audition.new(model: Model, shift: F64) -> Audition {
-  Audition { model, shift, curves: model.curves(shift), problem: model.problem(shift) }
+  curves = model.curves(model.patterns, shift)
+  Audition { model, shift, mixture: Mixture(shift, curves, model.holder, model.sample), curves }
 }
 
 fn Audition.gain(self, ring: Ring, trial: Trial = Trial {}) -> F64 {
   curve = @model.melt.strip(@model.drawn([ring], 0.0))
-  shared = @curves.map(other => other.dot(curve))
-
-  // The ring goes first, since the holder has to be last.
-  var products: List<List<F64>> = [[1.0 + curve.dot(curve)] + shared]
-  for index, row in @problem.products { products.push([shared[index]] + row) }
-  trial.solve(
-    Problem { products, matches: [curve.dot(@model.sample)] + @problem.matches },
-    @shift,
-  ).gain
+  @mixture.with_extra(curve, @curves, @model.holder, @model.sample).solve(trial).gain
 }
 
 // The holder's true amount is between those of the two leans, so the ring has to count with each.
 fn Audition.is_over_the_limit(self, ring: Ring) -> Bool {
   [0.0, @model.holder_lean()].all(lean => {
     trial = Trial { lean }
-    @gain(ring, trial) - trial.solve(copy @problem, @shift).gain > limit * limit
+    @gain(ring, trial) - @mixture.solve(trial).gain > limit * limit
   })
 }
 
