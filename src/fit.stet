@@ -14,31 +14,28 @@ pub type Model {
   pub readonly axis: Axis,
   pub readonly melt: Melt,
   pub readonly doubt: Doubt = Doubt {},
-  values: List<F64>,  // With the least of the background taken away.
-  pub readonly sample: Curve,
-  pub readonly holder: Curve,
+  values: List<F64>,               // With the least of the background taken away.
   pub readonly reach: F64,         // The largest shift.
   doubted_shift: F64? = none,      // Where the doubted rings are.
   pub readonly shifts: List<F64>,  // At even steps from the lowest to the highest.
-  coarse: List<Mixture>,           // At each of those.
+
+  // `prepare` works these out, whenever the melt or the patterns have changed.
+  pub readonly sample: Curve = Curve.empty(),
+  pub readonly holder: Curve = Curve.empty(),
+  coarse: List<Mixture> = [],  // At each of the shifts.
 }
 
 pub fn Model.new(readings: [Reading], patterns: [Pattern], axis: Axis, search: Search) -> Model {
-  smooth = Melt(readings.map(reading => reading.point), search.halo_width, axis.bin_width())
-  values = readings.map(reading => reading.mean + (1.0 - least_transmission) * reading.background)
   reach = min(search.tolerance(), axis.q_max - axis.q_min)
   narrowest = patterns.flat_map(pattern => pattern.rings()).map(ring => ring.width).min()
   var model = Model {
     readings,
     patterns,
     axis,
-    sample: smooth.strip(values),
-    values,
-    holder: smooth.strip(readings.map(reading => reading.background)),
-    melt: smooth,
+    melt: Melt(readings.map(reading => reading.point), search.halo_width, axis.bin_width()),
+    values: readings.map(reading => reading.mean + (1.0 - least_transmission) * reading.background),
     reach,
     shifts: even_steps(reach, narrowest else search.ring_width),
-    coarse: [],
   }
 
   model.prepare()

@@ -102,6 +102,8 @@ fn factorize(rows: [Row], bump_count: Size) -> List<[F64; span]> {
 // `weighted` begins at point `start`, and is 0 beyond its ends.
 pub type Curve { start: Size, weighted: List<F64>, smooth: List<F64> }
 
+pub fn Curve.empty() -> Curve { Curve { start: 0, weighted: [], smooth: [] } }
+
 // There's a value for each point.
 pub fn Melt.strip(self, values: [F64]) -> Curve {
   require values.size == @rows.size
