@@ -3,6 +3,10 @@ part proofs/correction
 
 import ./geometry { Positive }
 
+// The least and the most that an image may have of the background that the exposures give.
+pub const least_transmission = 0.5
+pub const most_transmission = 1.1
+
 // The reciprocals of the two exposures, in 1/s.
 pub data Scales { sample: F32, background: F32 }
 

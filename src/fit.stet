@@ -1,9 +1,10 @@
 // Explains a profile as some amount of each pattern, over the melt and the holder.
 import math { pi }
+import ./correction { least_transmission, most_transmission }
 import ./doubts { Doubt }
 import ./geometry { Axis }
 import ./melt { Curve, Error, Melt }
-import ./mixture { Mixture, Solution, Trial, least_transmission, most_transmission }
+import ./mixture { Mixture, Solution, Trial }
 import ./patterns { Pattern, Ring }
 import ./peaks { Search }
 import ./readings { Reading }

@@ -1,10 +1,9 @@
 // Finds how much an image has of each pattern, and of the holder, at one shift.
 import ./amounts { Problem }
+import ./correction { least_transmission, most_transmission }
 import ./melt { Curve }
 
-// The least and the most that an image may have of the background that the exposures give.
-pub const least_transmission = 0.5
-pub const most_transmission = 1.1
+// The upper limit on the holder's amount.
 pub const most_holder = most_transmission - least_transmission
 
 // Every ring is `shift` above its reference.

@@ -6,6 +6,7 @@
 part specs/peaks, proofs/peaks
 
 import json { Json }
+import ./correction { least_transmission, most_transmission }
 import ./geometry { Axis, BinRange, Positive }
 import ./profile { Bin, Intensity, Profile }
 
@@ -354,9 +355,6 @@ fn Probe.sampling_error(self, bin: Int) -> F64? {
   @windows.sampling_error(levels, @largest_offset(bin))
 }
 
-// The least and the most that an image may have of the background that the exposures give.
-const transmissions = [0.5, 1.1]
-
 // Whether the rise would be a ring however much of the background is really in the image. A rise
 // that passes at both ends of the range passes all through it.
 fn Probe.outdoes_the_holder(self, bin: Int, threshold: F64) -> Bool {
@@ -365,7 +363,7 @@ fn Probe.outdoes_the_holder(self, bin: Int, threshold: F64) -> Bool {
   means = @levels(bin, :mean) else return false
   holder = @levels(bin, :background) else return false
   offset = @largest_offset(bin)
-  transmissions.all(transmission => {
+  [least_transmission, most_transmission].all(transmission => {
     excess = 1.0 - transmission
     sample = Levels {
       below: means.below + excess * holder.below,
