@@ -9,6 +9,7 @@ import json { Json }
 import ./correction { least_transmission, most_transmission }
 import ./geometry { Axis, BinRange, Positive }
 import ./profile { Bin, Intensity, Profile }
+import ./strays
 
 // Widths are in 1/Å, and are measured at half height.
 pub data Search is Json {
@@ -260,21 +261,30 @@ fn Probe.new(profile: Profile, search: Search, q: F64) -> Probe {
 // This is 0, unless too much background was subtracted. That leaves a dip, whose rim would pass for
 // a ring if the halo weren't measured from the bottom of it.
 //
-// A dip is only as deep as three bins in a row all go, so one or two stray pixels can't make one.
+// A dip is only as deep as a whole run of bins goes, so one or two stray pixels can't make one.
 fn floor_in(profile: Profile, bins: BinRange) -> F64 {
   require 0 <= bins.start, bins.end <= profile.bins.size
 
   claim is_floor(result, profile, bins.start, bins.end)
 
   var floor = 0.0
-  for bin in bins.start..bins.end - 2 {
-    first = profile.bins[bin].intensity?.mean else continue
-    second = profile.bins[bin + 1].intensity?.mean else continue
-    third = profile.bins[bin + 2].intensity?.mean else continue
-    if first < floor and second < floor and third < floor { floor = max(first, max(second, third)) }
+  for start in bins.start..bins.end - (strays.run - 1) {
+    if top_of_run_below(floor, profile, start) is some(top) { floor = top }
   }
 
   floor
+}
+
+// The highest mean in the run of bins from `start` on, if they're all below the level.
+inline fn top_of_run_below(level: F64, profile: Profile, start: Size) -> F64? {
+  var top = -F64.infinity()
+  for bin in start..start + strays.run {
+    mean = try profile.bins[bin].intensity?.mean
+    if not (mean < level) { return none }
+    top = max(top, mean)
+  }
+
+  top
 }
 
 // The fraction of a Gaussian ring that's inside a span around its center.

@@ -1,9 +1,9 @@
 // Keeps one or two stray pixels, which can each have a bin, from setting a level along a profile.
 
-// A ring is at least this many bins wide.
-const run = 3
+// A level only counts if this many bins in a row all reach it. A ring is at least that wide.
+pub const run = 3
 
-// Cuts each value down to the most that some three in a row, with it among them, all reach.
+// Cuts each value down to the most that a whole run reaches, with it among them.
 pub fn sustained(values: [F64]) -> List<F64> {
   claim result.size == values.size
 
