@@ -2,11 +2,12 @@ import big
 import cli
 import io
 import system
+import ./forms { Findings, Form }
 import ./geometry { Positive }
 import ./inputs { BadInput, Exposure, Instrument, Setup }
-import ./patterns { Pattern }
 import ./report
 import ./series
+import ./tables { Frame }
 import ./tally { Detail }
 import ./timeline
 
@@ -85,28 +86,34 @@ fn run(options: Options) -> Text {
 }
 
 fn run_timeline(options: Options, setup: Setup, folder: Path, chosen: TimelineOptions) -> Text {
-  rings = chosen.rings.path()
-  patterns: List<Pattern>? = if chosen.fit {
-    inputs.read_patterns(rings, setup, chosen.ignore)
+  if chosen.fit {
+    patterns = inputs.read_patterns(chosen.rings.path(), setup, chosen.ignore)
+    Run { frames, exposures, instrument } = read_run(options, setup, folder)
+    findings = series.fit(instrument, exposures, patterns)
+    timeline_text(chosen, frames, findings, patterns.map(pattern => pattern.form()))
   } else {
-    none
+    references = inputs.read_forms(chosen.rings.path())
+    Run { frames, exposures, instrument } = read_run(options, setup, folder)
+    findings = series.identify(instrument, exposures, references)
+    timeline_text(chosen, frames, findings, references)
   }
+}
 
-  references = if patterns is some(whole) {
-    whole.map(pattern => pattern.form())
-  } else {
-    inputs.read_forms(rings)
-  }
+// A series of images, with an exposure for each frame.
+data Run { frames: List<Frame>, exposures: List<Exposure>, instrument: Instrument }
 
+fn read_run(options: Options, setup: Setup, folder: Path) -> Run {
   frames = inputs.read_series(folder)
   exposures = frames.map(frame => inputs.exposure_of(frame, folder))
-  instrument = instrument_of(options, setup, exposures[0].image)
-  findings = if patterns is some(whole) {
-    series.fit(instrument, exposures, whole)
-  } else {
-    series.identify(instrument, exposures, references)
-  }
+  Run { frames, instrument: instrument_of(options, setup, exposures[0].image), exposures }
+}
 
+fn timeline_text(
+  chosen: TimelineOptions,
+  frames: [Frame],
+  findings: [Findings],
+  references: [Form],
+) -> Text {
   entries = timeline.follow(frames, findings, bridge_of(chosen))
   if chosen.csv { return report.timeline_csv(entries, references) }
   report.timeline_table(entries, references)
