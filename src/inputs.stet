@@ -57,20 +57,28 @@ pub data Instrument { setup: Setup, first_image: Path, mask: Path?, background: 
 // A larger section has more pixels in each bin, but takes more memory to sort.
 const section_pixels = 2 * bands.max_pixels
 
+// Only a timeline reads the bins' centroids and background counts. Without `needs_totals`, they're
+// left at 0, which is faster.
 pub fn Instrument.detector(
   self,
   take details: List<Detail>,
   needs_totals: Bool = true,
 ) -> Detector {
-  view = View { ..@view(), needs_totals }
+  view = @view()
   mask_image = @mask.map(path => Image.open_for(view, path))
   background_image = @background.map(exposure => Image.open_for(view, exposure.image))
 
-  sections = read_sections(view, details, mask_image, background_image)
+  sections = read_sections(view, details, mask_image, background_image, needs_totals)
   Detector(view, details, sections, @background?.seconds)
 }
 
-fn read_sections(view: View, details: [Detail], mask: Image?, background: Image?) -> List<Section> {
+fn read_sections(
+  view: View,
+  details: [Detail],
+  mask: Image?,
+  background: Image?,
+  needs_totals: Bool,
+) -> List<Section> {
   claim if succeeds {
     profile.cover(result, view, details, view.width * view.height)
   }
@@ -78,7 +86,8 @@ fn read_sections(view: View, details: [Detail], mask: Image?, background: Image?
   pixels = view.width * view.height
   starts = List.filled_by(pixels.ceil_div(section_pixels), index => index * section_pixels)
   sections = cores.map(starts, start => {
-    read_section(view, details, start, min(section_pixels, pixels - start), mask, background)
+    size = min(section_pixels, pixels - start)
+    read_section(view, details, start, size, mask, background, needs_totals)
   })
 
   prove every index, section in sections {
@@ -100,6 +109,7 @@ fn read_section(
   size: Size,
   mask: Image?,
   background: Image?,
+  needs_totals: Bool,
 ) -> Section {
   claim if succeeds { result.source.is_part_of(view, details, start, start + size) }
 
@@ -109,6 +119,7 @@ fn read_section(
     size,
     (edit values) => read_or_zero(mask, start, edit values),
     (edit counts) => read_or_zero(background, start, edit counts),
+    needs_totals,
   )
 }
 

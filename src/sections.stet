@@ -8,13 +8,7 @@ import ./pixel_type { PixelType }
 import ./tally { Detail }
 
 // Where an image's pixels fall in a profile.
-pub data View {
-  geometry: Geometry,
-  axis: Axis,
-  width: Size,
-  height: Size,
-  needs_totals: Bool = true,  // Only a timeline reads the bins' centroids and background counts.
-} where width > 0
+pub data View { geometry: Geometry, axis: Axis, width: Size, height: Size } where width > 0
 
 // A part of the detector. Each is worked out by itself, so that all the cores can share the job.
 pub type Section {
@@ -35,6 +29,8 @@ pub type Section {
 
 // Sorts `size` pixels from `start` on. It leaves out each that isn't 0 in the mask, or is flagged
 // in the background. The two are read in turn, so that they can share a buffer.
+//
+// The bins' totals take time to add up, and give only their centroids and background counts.
 pub fn View.section<E>(
   self,
   details: [Detail],
@@ -42,6 +38,7 @@ pub fn View.section<E>(
   size: Size,
   read_mask: fn(edit [F32]) fails E,
   read_background: fn(edit [F32]) fails E,
+  needs_totals: Bool = true,
 ) -> Section {
   require details.size == @axis.bins
 
@@ -69,7 +66,7 @@ pub fn View.section<E>(
 
   unchecked = extremes_of(stretch, details.map(detail => detail is not :full))
   bounded = extremes_of(stretch, details.map(detail => detail is :bounded))
-  totals = if @needs_totals { totals_of(stretch, @axis.bins) } else { List<Total>() }
+  totals = if needs_totals { totals_of(stretch, @axis.bins) } else { List<Total>() }
   leave_out(details.map(detail => detail is :skipped | :bounded), edit stretch.map.bins[..])
   prove every bin: u16 {
     identical(stretch.pixels(bin), if source.reads(bin) { source.pixels(bin) } else { [] })
