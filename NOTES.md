@@ -32,7 +32,7 @@ README.md refers to these by number.
     rings", even if areas and widths are a tenth off too.
 13. `--bridge` changes only "appeared" and "disappeared". All else that's reported of each image stays the same.
 14. Each form appears and disappears by turns, and first appears in the first image that names it.
-15. One or two stray pixels, over four widths from every listed ring, never cost a clear form its name.
+15. One or two hot pixels, over four widths from every listed ring, never cost a clear form its name.
 
 ## Other rules
 Neither SPEC.md nor README.md gives these.
@@ -43,14 +43,8 @@ Neither SPEC.md nor README.md gives these.
 - A TIFF is damaged if its pixels overlap each other, its header or its directory. It has no checksum,
   so damage to the pixels themselves, or an offset that moves them onto spare bytes, isn't noticed.
 - If several images are bad, any one of them may be the one that's named.
-- The exit code is 1 for a bad input or lost output. It's 2 for a bad command line, such as `--ignore` without
-  `--fit`.
-- In the CSV timeline, `status` is `appeared`, `disappeared`, `hidden` or `unmeasured` for a form,
-  `present` for a group, and `none` for an image with no named form.
 
 ### Pixels and bins
-- A pixel is flagged if it's negative in int32, the largest value in uint16 or uint32, or not finite in
-  float32. It counts as masked. One that's flagged in the mask or the background is left out of every image.
 - Pixels are taken in the order that they're stored. A TIFF's orientation tag is ignored, in a mask too.
 - A pixel's corrected intensity is its counts per second, less the background's, scaled to the solid
   angle of a pixel that faces the sample at the beam's center. Polarization and absorption aren't

@@ -14,11 +14,15 @@ sys.path.insert(0, str(DEMO))
 import simulate
 
 
-def check(folder, run, tolerance, *options, rings=DEMO / "rings.csv"):
-    output = subprocess.check_output(
-        [os.environ["PROGRAM"], "timeline", folder, "--csv", "--setup", DEMO / "setup.json",
+def timeline(folder, *options, rings=DEMO / "rings.csv"):
+    return subprocess.check_output(
+        [os.environ["PROGRAM"], "timeline", folder, "--setup", DEMO / "setup.json",
          "--rings", rings, "--background", f"{folder}/empty.tif",
          "--background-exposure", str(simulate.BACKGROUND_EXPOSURE), *options], text=True)
+
+
+def check(folder, run, tolerance, *options, rings=DEMO / "rings.csv"):
+    output = timeline(folder, "--csv", *options, rings=rings)
     rows = list(csv.DictReader(output.splitlines()))
 
     def rows_at(time, status):
@@ -50,6 +54,11 @@ check("run", simulate.RUN, 0.03)
 check("run", simulate.RUN, 0.02, "--fit")
 simulate.main(pathlib.Path("bloom"), simulate.BLOOM)
 check("bloom", simulate.BLOOM, 0.02, "--fit")
+
+# README.md shows these two timelines.
+readme = (DEMO.parent / "README.md").read_text()
+for table in timeline("run"), timeline("bloom", "--fit"):
+    assert f"```\n{table}```" in readme, table
 
 # These references are as far from the images' spacings as rounding could put them.
 header, *references = csv.reader((DEMO / "rings.csv").read_text().splitlines())
